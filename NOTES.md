@@ -1,0 +1,13 @@
+# Notes
+
+## Open questions about the spec
+- **How much of a fixed group is fixed?** "Stay intact" is read as all of it: nothing inside the group changes, at any depth, though the group may move as one operand of the chain around it. The other reading, where the mark only stops operands from crossing the brackets, would sometimes finish sooner, but could change a value that the user meant to protect.
+- **Are times whole numbers?** They're taken to be, in a unit of the user's choice, so that "never later" is exact.
+
+## Rules that must always hold
+1. My new tree never finishes later than my old one.
+2. Every one of my operands is used exactly once.
+3. My operations are regrouped only under an operator that I declared associative, and operands change order only under one that I declared commutative.
+4. A group that I marked as fixed comes back exactly as I wrote it.
+5. The ready times are those of the new tree, and the critical path really is what holds up its result.
+6. No other grouping that I allowed would finish sooner.
