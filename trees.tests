@@ -1,0 +1,47 @@
+const plus = Operator { name: "+", delay: 2, is_associative: true, is_commutative: true }
+const negate = Operator { name: "neg", delay: 1 }
+const select = Operator { name: "select", delay: 5 }
+
+test "an operation is ready one delay after its last operand" {
+  var tree = Tree()
+  sum = tree.apply(plus, [tree.input("a", 3), tree.input("b", -4)])
+  negated = tree.apply(negate, [tree.input("c")])
+  _ = tree.apply(select, [negated, sum, tree.input("d", 4)])
+  expect tree.nodes.map(node => node.ready) == [3, -4, 5, 0, 1, 4, 10]
+}
+
+test "the critical path follows the operand that's ready last" {
+  var tree = Tree()
+  early = tree.input("early", 1)
+  sum = tree.apply(plus, [tree.input("a"), early])
+  root = tree.apply(select, [tree.input("late", 2), sum, tree.input("b")])
+  expect tree.critical_path(root) == [early, sum, root]
+  expect tree.critical_path(early) == [early]
+}
+
+test "the critical path takes the leftmost of the operands that tie" {
+  var tree = Tree()
+  right = tree.input("right", 7)
+  left = tree.input("left", 7)
+  root = tree.apply(plus, [left, right])
+  expect tree.critical_path(root) == [left, root]
+}
+
+test "a bad operation is refused, and changes nothing" {
+  var tree = Tree()
+  a = tree.input("a")
+  b = tree.input("b")
+  c = tree.input("c")
+  expect tree.apply(negate, []) fails :no_operands
+  expect tree.apply(plus, [a, 3]) fails :unknown_operand(3)
+  expect tree.apply(plus, [a]) fails :not_binary
+  expect tree.apply(plus, [a, b, c]) fails :not_binary
+  expect tree.nodes.size == 3
+}
+
+test "a ready time can reach the largest Int, but not pass it" {
+  var tree = Tree()
+  last = tree.apply(negate, [tree.input("a", Int.max_value() - 1)])
+  expect tree.nodes[last].ready == Int.max_value()
+  expect tree.apply(negate, [last]) fails :time_overflow
+}
