@@ -2,6 +2,7 @@
 
 pub module
 
+import ./formulas
 import ./trees
 
 pub type Tree = trees.Tree
@@ -12,3 +13,6 @@ pub type Input = trees.Input
 pub type Operator = trees.Operator
 pub type Delay = trees.Delay
 pub type BuildError = trees.BuildError
+
+// Returns the expression under `root` as text, as in "((a + b) * neg(c))".
+pub fn formula(tree: Tree, root: NodeId) -> Text { formulas.write(tree, root) }

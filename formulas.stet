@@ -1,0 +1,44 @@
+// Writes a tree out for people to read.
+
+import ./trees { NodeId, Tree }
+
+type Piece = node(NodeId) | text(Text)
+
+// Returns the expression under `root`, as in "((a + b) * neg(c))". An operation on two operands is
+// written between them, and any other as a call.
+pub fn write(tree: Tree, root: NodeId) -> Text {
+  require root < tree.nodes.size
+
+  var written = "", pending: List<Piece> = [:node(root)]
+  while pending.pop() is some(piece) {
+    match piece {
+      :text(text) => written.add(text)
+      :node(id) => pending.append(pieces_of(tree, id).reversed())
+    }
+  }
+
+  written
+}
+
+fn pieces_of(tree: Tree, id: NodeId) -> List<Piece> {
+  node = tree.nodes[id]
+  match node.kind {
+    :input(input) => [:text(input.name)]
+    :operation(operator) => operation_pieces(operator.name, node.operands)
+  }
+}
+
+fn operation_pieces(name: Str, operands: [NodeId]) -> List<Piece> {
+  is_infix = operands.size == 2
+  var pieces: List<Piece> = [:text(if is_infix { "(" } else { "{name}(" })]
+  for at, operand in operands {
+    if at > 0 {
+      pieces.push(:text(if is_infix { " {name} " } else { ", " }))
+    }
+
+    pieces.push(:node(operand))
+  }
+
+  pieces.push(:text(")"))
+  pieces
+}
