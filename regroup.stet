@@ -2,6 +2,7 @@
 
 pub module
 
+import ./chains
 import ./formulas
 import ./trees
 
@@ -13,6 +14,55 @@ pub type Input = trees.Input
 pub type Operator = trees.Operator
 pub type Delay = trees.Delay
 pub type BuildError = trees.BuildError
+
+// The ids here are positions in the new tree, whose nodes have their own ready times.
+pub data Plan {
+  tree: Tree,
+  root: NodeId,
+  finish: Int,                  // When the root is ready.
+  critical_path: List<NodeId>,  // From an input to the root.
+}
+
+// The ways in which a list of nodes can fail to be one tree.
+pub type NotATree = empty | unused(NodeId) | shared(NodeId)
+
+NotATree is Shown {
+  fn text(self) -> Text {
+    match self {
+      :empty => "the tree has no nodes"
+      :unused(id) => "node {id} isn't the last node, and isn't an operand of any other"
+      :shared(id) => "node {id} is used as an operand more than once"
+    }
+  }
+}
+
+// Regroups a tree, whose root is its last node, so that its result is ready as soon as its
+// operators allow. A chain that can't be made faster is left as it was written.
+pub fn for_earliest_finish(tree: Tree) -> Plan fails NotATree {
+  check_is_one_tree(tree)
+  regrouped = chains.rebuild_all(tree)
+  root = regrouped.nodes.size - 1
+  Plan {
+    root,
+    finish: regrouped.nodes[root].ready,
+    critical_path: regrouped.critical_path(root),
+    tree: regrouped,
+  }
+}
+
+// An unused node would silently be lost, and a shared one would be an operand of two chains.
+fn check_is_one_tree(tree: Tree) fails NotATree {
+  if tree.nodes.is_empty() { fail :empty }
+  var is_used = List.filled(tree.nodes.size, false)
+  for node in tree.nodes {
+    for operand in node.operands {
+      if is_used[operand] { fail :shared(operand) }
+      is_used[operand] = true
+    }
+  }
+
+  if is_used[..tree.nodes.size - 1].find(false) is some(id) { fail :unused(id) }
+}
 
 // Returns the expression under `root` as text, as in "((a + b) * neg(c))".
 pub fn formula(tree: Tree, root: NodeId) -> Text { formulas.write(tree, root) }

@@ -99,3 +99,30 @@ pub fn Tree.critical_path(self, end: NodeId) -> List<NodeId> {
   path.reverse()
   path
 }
+
+// Returns a tree of just `root` and the nodes under it, in the order that they have here.
+internal fn Tree.subtree(self, root: NodeId) -> Tree {
+  require root < @nodes.size
+
+  is_needed = @find_needed(root)
+  var kept = Tree(), new_ids = List<NodeId>.filled(root + 1, 0)
+  for id in 0..=root {
+    if not is_needed[id] { continue }
+    node = @nodes[id]
+    new_ids[id] = kept.add(node.kind, node.operands.map(operand => new_ids[operand]))
+  }
+
+  kept
+}
+
+// Says of each node up to `root` whether `root` depends on it.
+fn Tree.find_needed(self, root: NodeId) -> List<Bool> {
+  var is_needed = List.filled(root + 1, false)
+  is_needed[root] = true
+  for id in reverse 0..root + 1 {
+    if not is_needed[id] { continue }
+    for operand in @nodes[id].operands { is_needed[operand] = true }
+  }
+
+  is_needed
+}

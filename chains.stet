@@ -1,0 +1,87 @@
+// Finds the chains of a tree, and rebuilds them.
+//
+// A *chain* is a connected set of operations that all have the same associative operator. Its top
+// operation is its *head*, and its operands are the nodes just below it.
+
+import ./shapes { Shape }
+import ./trees { Kind, NodeId, Operator, Tree }
+
+// Returns a tree with every chain in its earliest shape, whose last node is its root.
+//
+// A node is only helped by an operand that comes sooner, so the best shape for each chain, taken
+// from the inputs up, is the best for the whole tree.
+pub fn rebuild_all(tree: Tree) -> Tree {
+  require not tree.nodes.is_empty()
+
+  // Each node is copied to the draft, and each chain then gets a second version there. The version
+  // that loses is left unused, and is dropped at the end.
+  var draft = Tree(), new_ids = List<NodeId>()
+  is_inner = find_inner_links(tree)
+  for id, node in tree.nodes {
+    copied = draft.add(node.kind, node.operands.map(operand => new_ids[operand]))
+    new_ids.push(if is_inner[id] { copied } else { improve(edit draft, copied) })
+  }
+
+  draft.subtree(new_ids[tree.nodes.size - 1])
+}
+
+// Says of each node whether it's in a chain, below the head.
+fn find_inner_links(tree: Tree) -> List<Bool> {
+  var is_inner = List.filled(tree.nodes.size, false)
+  for node in tree.nodes {
+    operator = chain_operator(node.kind) else continue
+    for operand in node.operands {
+      is_inner[operand] = is_link(tree.nodes[operand].kind, operator)
+    }
+  }
+
+  is_inner
+}
+
+fn chain_operator(kind: Kind) -> read Operator? {
+  if kind is :operation(operator) and operator.is_associative { operator } else { none }
+}
+
+fn is_link(kind: Kind, operator: Operator) -> Bool { kind is :operation(own) and own == operator }
+
+// Returns the head of a faster version of the chain under `head`, or `head` itself if there's none.
+fn improve(edit draft: Tree, head: NodeId) -> NodeId {
+  operator = chain_operator(draft.nodes[head].kind) else return head
+  operands = chain_operands(draft, head, operator)
+  if operands.size <= 2 or operator.delay == 0 { return head }  // Every shape takes the same time.
+
+  shape = shapes.earliest(operands.map(id => draft.nodes[id].ready), operator.delay)
+  rebuilt = build(edit draft, operator, operands, shape)
+  if draft.nodes[rebuilt].ready < draft.nodes[head].ready { rebuilt } else { head }
+}
+
+// Returns a chain's operands from left to right.
+fn chain_operands(tree: Tree, head: NodeId, operator: Operator) -> List<NodeId> {
+  var found = List<NodeId>(), pending: List<NodeId> = [head]
+  while pending.pop() is some(id) {
+    node = tree.nodes[id]
+    if is_link(node.kind, operator) { pending.extend(node.operands) } else { found.push(id) }
+  }
+
+  found.reverse()
+  found
+}
+
+// Adds a chain of the given shape, and returns its head.
+fn build(edit draft: Tree, operator: Operator, operands: [NodeId], shape: Shape) -> NodeId {
+  var stack = List<NodeId>()
+  for at, operand in operands {
+    for _ in 0..shape.joins_before[at] { join_top_two(edit draft, operator, edit stack) }
+    stack.push(operand)
+  }
+
+  while stack.size > 1 { join_top_two(edit draft, operator, edit stack) }
+  stack[0]
+}
+
+fn join_top_two(edit draft: Tree, operator: Operator, edit stack: List<NodeId>) {
+  require stack.size >= 2
+
+  pair = stack.split_off(stack.size - 2)
+  stack.push(draft.add(:operation(operator), pair))
+}

@@ -1,0 +1,62 @@
+const join = Operator { name: "++", delay: 1, is_associative: true }
+const compose = Operator { name: ".", delay: 3, is_associative: true }
+const minus = Operator { name: "-", delay: 1 }
+const free = Operator { name: "&", delay: 0, is_associative: true }
+const operators: List<Operator> = [join, compose, minus, free]
+
+// Builds a tree from postfix words, as in "a b@3 ++", where b arrives at time 3.
+fn parse(postfix: Str) -> Tree {
+  var tree = Tree(), stack = List<NodeId>()
+  for word in postfix.words() {
+    if operators.first_where(known => known.name == word) is some(operator) {
+      stack.push(tree.apply(operator, stack.split_off(stack.size - 2)))
+    } else {
+      (name, arrival) = word.cut('@')
+      stack.push(tree.input(name, (arrival else "0").to_int() else panic("bad time in {word}")))
+    }
+  }
+
+  tree
+}
+
+fn regrouped(postfix: Str) -> Text {
+  plan = for_earliest_finish(parse(postfix))
+  "{formula(plan.tree, plan.root)} at {plan.finish}"
+}
+
+test "eight values take three rounds in place of seven" {
+  expect regrouped("a b ++ c ++ d ++ e ++ f ++ g ++ h ++")
+    == "(((a ++ b) ++ (c ++ d)) ++ ((e ++ f) ++ (g ++ h))) at 3"
+}
+
+test "a late input goes near the root, and keeps its place in the order" {
+  expect regrouped("a@5 b ++ c ++ d ++") == "(a ++ ((b ++ c) ++ d)) at 6"
+  expect regrouped("a b@5 ++ c ++ d ++") == "((a ++ b) ++ (c ++ d)) at 7"
+  expect regrouped("a b c d@5 ++ ++ ++") == "(((a ++ b) ++ c) ++ d) at 6"
+}
+
+test "a chain ends at another operator, and is shaped by the new times of its operands" {
+  expect regrouped("a b - c - d -") == "(((a - b) - c) - d) at 3"
+  expect regrouped("a b . c . d . e@6 ++ f@6 ++ g@6 ++")
+    == "((((a . b) . (c . d)) ++ e) ++ (f ++ g)) at 8"
+}
+
+test "a tree that can't be made faster comes back as it was" {
+  tree = parse(each("a", "a b ++", "a b c ++ ++", "a b & c & d &", "a b ++ c ++ d@2 ++"))
+  expect for_earliest_finish(tree).tree.nodes == tree.nodes
+}
+
+test "the plan has the new tree's ready times and critical path" {
+  plan = for_earliest_finish(parse("a@5 b ++ c ++"))
+  expect plan.critical_path.map(id => formula(plan.tree, id)) == ["a", "(a ++ (b ++ c))"]
+  expect plan.tree.nodes.map(node => node.ready) == [5, 0, 0, 1, 6]
+}
+
+test "nodes that aren't one tree are refused" {
+  expect for_earliest_finish(Tree()) fails :empty
+  expect for_earliest_finish(parse("a b c ++")) fails :unused(0)
+
+  var tree = parse("a b ++")
+  _ = tree.apply(join, [2, 2])
+  expect for_earliest_finish(tree) fails :shared(2)
+}
