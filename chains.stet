@@ -47,8 +47,11 @@ fn is_link(kind: Kind, operator: Operator) -> Bool { kind is :operation(own) and
 // Returns the head of a faster version of the chain under `head`, or `head` itself if there's none.
 fn improve(edit draft: Tree, head: NodeId) -> NodeId {
   operator = chain_operator(draft.nodes[head].kind) else return head
-  operands = chain_operands(draft, head, operator)
+  var operands = chain_operands(draft, head, operator)
   if operands.size <= 2 or operator.delay == 0 { return head }  // Every shape takes the same time.
+
+  // In some best tree no operand is deeper than an earlier one, so this order is as good as any.
+  if operator.is_commutative { operands.sort_by(id => draft.nodes[id].ready) }
 
   shape = shapes.earliest(operands.map(id => draft.nodes[id].ready), operator.delay)
   rebuilt = build(edit draft, operator, operands, shape)

@@ -1,8 +1,10 @@
+const plus = Operator { name: "+", delay: 1, is_associative: true, is_commutative: true }
+const mean = Operator { name: "mean", delay: 1, is_commutative: true }
 const join = Operator { name: "++", delay: 1, is_associative: true }
 const compose = Operator { name: ".", delay: 3, is_associative: true }
 const minus = Operator { name: "-", delay: 1 }
 const free = Operator { name: "&", delay: 0, is_associative: true }
-const operators: List<Operator> = [join, compose, minus, free]
+const operators: List<Operator> = [plus, mean, join, compose, minus, free]
 
 // Builds a tree from postfix words, as in "a b@3 ++", where b arrives at time 3.
 fn parse(postfix: Str) -> Tree {
@@ -35,6 +37,15 @@ test "a late input goes near the root, and keeps its place in the order" {
   expect regrouped("a b c d@5 ++ ++ ++") == "(((a ++ b) ++ c) ++ d) at 6"
 }
 
+test "under a commutative operator, a late input moves to where it costs least" {
+  expect regrouped("a b@5 + c + d +") == "(((a + c) + d) + b) at 6"
+  expect regrouped("a@2 b + c@1 + d + e@3 +") == "((((b + d) + c) + a) + e) at 4"
+}
+
+test "an operator that's commutative but not associative isn't regrouped" {
+  expect regrouped("a@5 b mean c mean") == "((a mean b) mean c) at 7"
+}
+
 test "a chain ends at another operator, and is shaped by the new times of its operands" {
   expect regrouped("a b - c - d -") == "(((a - b) - c) - d) at 3"
   expect regrouped("a b . c . d . e@6 ++ f@6 ++ g@6 ++")
@@ -42,7 +53,9 @@ test "a chain ends at another operator, and is shaped by the new times of its op
 }
 
 test "a tree that can't be made faster comes back as it was" {
-  tree = parse(each("a", "a b ++", "a b c ++ ++", "a b & c & d &", "a b ++ c ++ d@2 ++"))
+  tree = parse(
+    each("a", "a b ++", "a b c ++ ++", "a b & c & d &", "a@1 b + c@2 +", "a b ++ c ++ d@2 ++")
+  )
   expect for_earliest_finish(tree).tree.nodes == tree.nodes
 }
 
