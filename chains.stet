@@ -1,7 +1,8 @@
 // Finds the chains of a tree, and rebuilds them.
 //
 // A *chain* is a connected set of operations that all have the same associative operator. Its top
-// operation is its *head*, and its operands are the nodes just below it.
+// operation is its *head*, and its operands are the nodes just below it. A fixed group is one
+// operand, whatever its operator is.
 
 import ./shapes { Shape }
 import ./trees { Kind, NodeId, Operator, Tree }
@@ -17,9 +18,10 @@ pub fn rebuild_all(tree: Tree) -> Tree {
   // that loses is left unused, and is dropped at the end.
   var draft = Tree(), new_ids = List<NodeId>()
   is_inner = find_inner_links(tree)
+  is_fixed = find_fixed(tree)
   for id, node in tree.nodes {
     copied = draft.add(node.kind, node.operands.map(operand => new_ids[operand]))
-    new_ids.push(if is_inner[id] { copied } else { improve(edit draft, copied) })
+    new_ids.push(if is_inner[id] or is_fixed[id] { copied } else { improve(edit draft, copied) })
   }
 
   draft.subtree(new_ids[tree.nodes.size - 1])
@@ -36,6 +38,11 @@ fn find_inner_links(tree: Tree) -> List<Bool> {
   }
 
   is_inner
+}
+
+// Says of each node whether it's in a fixed group.
+fn find_fixed(tree: Tree) -> List<Bool> {
+  tree.with_descendants(tree.nodes.map(node => node.kind is :fixed(_)))
 }
 
 fn chain_operator(kind: Kind) -> read Operator? {

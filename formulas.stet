@@ -5,7 +5,7 @@ import ./trees { NodeId, Tree }
 type Piece = node(NodeId) | text(Text)
 
 // Returns the expression under `root`, as in "((a + b) * neg(c))". An operation on two operands is
-// written between them, and any other as a call.
+// written between them, and any other as a call. A fixed group has square brackets.
 pub fn write(tree: Tree, root: NodeId) -> Text {
   require root < tree.nodes.size
 
@@ -24,13 +24,14 @@ fn pieces_of(tree: Tree, id: NodeId) -> List<Piece> {
   node = tree.nodes[id]
   match node.kind {
     :input(input) => [:text(input.name)]
-    :operation(operator) => operation_pieces(operator.name, node.operands)
+    :operation(operator) => operation_pieces(operator.name, node.operands, "(", ")")
+    :fixed(operator) => operation_pieces(operator.name, node.operands, "[", "]")
   }
 }
 
-fn operation_pieces(name: Str, operands: [NodeId]) -> List<Piece> {
+fn operation_pieces(name: Str, operands: [NodeId], open: Str, close: Str) -> List<Piece> {
   is_infix = operands.size == 2
-  var pieces: List<Piece> = [:text(if is_infix { "(" } else { "{name}(" })]
+  var pieces: List<Piece> = [:text(if is_infix { "{open}" } else { "{name}{open}" })]
   for at, operand in operands {
     if at > 0 {
       pieces.push(:text(if is_infix { " {name} " } else { ", " }))
@@ -39,6 +40,6 @@ fn operation_pieces(name: Str, operands: [NodeId]) -> List<Piece> {
     pieces.push(:node(operand))
   }
 
-  pieces.push(:text(")"))
+  pieces.push(:text(close))
   pieces
 }

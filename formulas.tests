@@ -12,6 +12,13 @@ test "two operands are written around their operator, and any other number as a 
   expect write(tree, root) == "select(neg(c), (a + b), d)"
 }
 
+test "a fixed group has square brackets" {
+  var tree = Tree()
+  sum = tree.apply_fixed(plus, [tree.input("a"), tree.input("b")])
+  root = tree.apply_fixed(Operator { name: "neg", delay: 1 }, [sum])
+  expect write(tree, root) == "neg[[a + b]]"
+}
+
 test "a deep tree doesn't overflow the stack" {
   var tree = Tree(), sum = tree.input("x")
   for _ in 0..100_000 { sum = tree.apply(plus, [sum, tree.input("x")]) }

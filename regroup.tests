@@ -6,12 +6,17 @@ const minus = Operator { name: "-", delay: 1 }
 const free = Operator { name: "&", delay: 0, is_associative: true }
 const operators: List<Operator> = [plus, mean, join, compose, minus, free]
 
-// Builds a tree from postfix words, as in "a b@3 ++", where b arrives at time 3.
+// Builds a tree from postfix words, as in "a b@3 ++", where b arrives at time 3. An operator
+// that ends with "!" is fixed.
 fn parse(postfix: Str) -> Tree {
   var tree = Tree(), stack = List<NodeId>()
   for word in postfix.words() {
-    if operators.first_where(known => known.name == word) is some(operator) {
-      stack.push(tree.apply(operator, stack.split_off(stack.size - 2)))
+    if operators.first_where(known => known.name == word.trim_suffix("!")) is some(operator) {
+      pair = stack.split_off(stack.size - 2)
+      is_fixed = word.ends_with("!")
+      stack.push(
+        if is_fixed { tree.apply_fixed(operator, pair) } else { tree.apply(operator, pair) }
+      )
     } else {
       (name, arrival) = word.cut('@')
       stack.push(tree.input(name, (arrival else "0").to_int() else panic("bad time in {word}")))
@@ -50,6 +55,15 @@ test "a chain ends at another operator, and is shaped by the new times of its op
   expect regrouped("a b - c - d -") == "(((a - b) - c) - d) at 3"
   expect regrouped("a b . c . d . e@6 ++ f@6 ++ g@6 ++")
     == "((((a . b) . (c . d)) ++ e) ++ (f ++ g)) at 8"
+}
+
+test "a fixed group moves as one operand of the chain around it" {
+  expect regrouped("a@3 b + c +! d + e +") == "((d + e) + [(a + b) + c]) at 6"
+}
+
+test "nothing changes inside a fixed group, however deep it is" {
+  expect regrouped("a b + c + d + e - f ++!") == "[((((a + b) + c) + d) - e) ++ f] at 5"
+  expect regrouped("a b + c + d + e - f ++") == "((((a + b) + (c + d)) - e) ++ f) at 4"
 }
 
 test "a tree that can't be made faster comes back as it was" {

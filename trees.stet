@@ -16,7 +16,8 @@ pub data Operator {
 
 pub data Input { name: Text, arrival: Int }
 
-pub type Kind = input(Input) | operation(Operator)
+// A fixed operation is the top of a group in which nothing may change.
+pub type Kind = input(Input) | operation(Operator) | fixed(Operator)
 
 // A position in one tree's nodes.
 pub type NodeId = Size
@@ -52,6 +53,13 @@ pub fn Tree.apply(edit self, operator: Operator, operands: [NodeId]) -> NodeId f
   @add(:operation(operator), operands)
 }
 
+// Like `apply`, but marks the operation and everything under it as a group that has to stay intact.
+pub fn Tree.apply_fixed(edit self, operator: Operator, operands: [NodeId]) -> NodeId
+    fails BuildError {
+  @check_operation(operator, operands)
+  @add(:fixed(operator), operands)
+}
+
 fn Tree.check_operation(self, operator: Operator, operands: [NodeId]) fails BuildError {
   if operands.is_empty() { fail :no_operands }
   if operands.first_where(id => id >= @nodes.size) is some(id) { fail :unknown_operand(id) }
@@ -63,7 +71,7 @@ fn Tree.check_operation(self, operator: Operator, operands: [NodeId]) fails Buil
 internal fn Tree.add(edit self, take kind: Kind, take operands: List<NodeId>) -> NodeId {
   ready = match kind {
     :input(input) => input.arrival
-    :operation(operator) => @start_time(operands) + operator.delay
+    :operation(operator) | :fixed(operator) => @start_time(operands) + operator.delay
   }
 
   @nodes.push(Node { kind, operands, ready })
@@ -104,7 +112,7 @@ pub fn Tree.critical_path(self, end: NodeId) -> List<NodeId> {
 internal fn Tree.subtree(self, root: NodeId) -> Tree {
   require root < @nodes.size
 
-  is_needed = @find_needed(root)
+  is_needed = @with_descendants(List.filled_by(@nodes.size, id => id == root))
   var kept = Tree(), new_ids = List<NodeId>.filled(root + 1, 0)
   for id in 0..=root {
     if not is_needed[id] { continue }
@@ -115,14 +123,14 @@ internal fn Tree.subtree(self, root: NodeId) -> Tree {
   kept
 }
 
-// Says of each node up to `root` whether `root` depends on it.
-fn Tree.find_needed(self, root: NodeId) -> List<Bool> {
-  var is_needed = List.filled(root + 1, false)
-  is_needed[root] = true
-  for id in reverse 0..root + 1 {
-    if not is_needed[id] { continue }
-    for operand in @nodes[id].operands { is_needed[operand] = true }
+// Takes a mark for each node, and also marks every node that's under a marked one.
+internal fn Tree.with_descendants(self, take is_marked: List<Bool>) -> List<Bool> {
+  require is_marked.size == @nodes.size
+
+  for id, node in reverse @nodes {
+    if not is_marked[id] { continue }
+    for operand in node.operands { is_marked[operand] = true }
   }
 
-  is_needed
+  is_marked
 }

@@ -36,6 +36,7 @@ test "a bad operation is refused, and changes nothing" {
   expect tree.apply(plus, [a, 3]) fails :unknown_operand(3)
   expect tree.apply(plus, [a]) fails :not_binary
   expect tree.apply(plus, [a, b, c]) fails :not_binary
+  expect tree.apply_fixed(plus, [a, 3]) fails :unknown_operand(3)
   expect tree.nodes.size == 3
 }
 
