@@ -13,6 +13,8 @@ import ./trees { Kind, NodeId, Operator, Tree }
 // from the inputs up, is the best for the whole tree.
 pub fn rebuild_all(tree: Tree) -> Tree {
   require not tree.nodes.is_empty()
+  claim result.nodes.size > 0
+  claim result.nodes[result.nodes.size - 1].ready <= tree.nodes[tree.nodes.size - 1].ready
 
   // Each node is copied to the draft, and each chain then gets a second version there. The version
   // that loses is left unused, and is dropped at the end.
@@ -20,6 +22,12 @@ pub fn rebuild_all(tree: Tree) -> Tree {
   is_inner = find_inner_links(tree)
   is_fixed = find_fixed(tree)
   for id, node in tree.nodes {
+    invariant new_ids.size == id
+    invariant every done in 0..id {
+      new_ids[done] < draft.nodes.size
+        and draft.nodes[new_ids[done]].ready <= tree.nodes[done].ready
+    }
+
     copied = draft.add(node.kind, node.operands.map(operand => new_ids[operand]))
     new_ids.push(if is_inner[id] or is_fixed[id] { copied } else { improve(edit draft, copied) })
   }
@@ -53,6 +61,10 @@ fn is_link(kind: Kind, operator: Operator) -> Bool { kind is :operation(own) and
 
 // Returns the head of a faster version of the chain under `head`, or `head` itself if there's none.
 fn improve(edit draft: Tree, head: NodeId) -> NodeId {
+  proved require head < draft.nodes.size
+  claim (old draft).nodes.is_prefix_of(draft.nodes) and result < draft.nodes.size
+  claim draft.nodes[result].ready <= draft.nodes[head].ready
+
   operator = chain_operator(draft.nodes[head].kind) else return head
   var operands = chain_operands(draft, head, operator)
   if operands.size <= 2 or operator.delay == 0 { return head }  // Every shape takes the same time.
@@ -67,6 +79,8 @@ fn improve(edit draft: Tree, head: NodeId) -> NodeId {
 
 // Returns a chain's operands from left to right.
 fn chain_operands(tree: Tree, head: NodeId, operator: Operator) -> List<NodeId> {
+  claim every id in result { id < tree.nodes.size }
+
   var found = List<NodeId>(), pending: List<NodeId> = [head]
   while pending.pop() is some(id) {
     node = tree.nodes[id]
@@ -79,6 +93,9 @@ fn chain_operands(tree: Tree, head: NodeId, operator: Operator) -> List<NodeId> 
 
 // Adds a chain of the given shape, and returns its head.
 fn build(edit draft: Tree, operator: Operator, operands: [NodeId], shape: Shape) -> NodeId {
+  proved require every id in operands { id < draft.nodes.size }
+  claim (old draft).nodes.is_prefix_of(draft.nodes) and result < draft.nodes.size
+
   var stack = List<NodeId>()
   for at, operand in operands {
     for _ in 0..shape.joins_before[at] { join_top_two(edit draft, operator, edit stack) }
@@ -91,6 +108,9 @@ fn build(edit draft: Tree, operator: Operator, operands: [NodeId], shape: Shape)
 
 fn join_top_two(edit draft: Tree, operator: Operator, edit stack: List<NodeId>) {
   require stack.size >= 2
+  proved require every id in stack { id < draft.nodes.size }
+  claim (old draft).nodes.is_prefix_of(draft.nodes)
+  claim every id in stack { id < draft.nodes.size }
 
   pair = stack.split_off(stack.size - 2)
   stack.push(draft.add(:operation(operator), pair))

@@ -39,6 +39,18 @@ NotATree is Shown {
 // Regroups a tree, whose root is its last node, so that its result is ready as soon as its
 // operators allow. A chain that can't be made faster is left as it was written.
 pub fn for_earliest_finish(tree: Tree) -> Plan fails NotATree {
+  claim if succeeds {
+    result.root == result.tree.nodes.size - 1
+      and result.finish == result.tree.nodes[result.root].ready
+  }
+
+  // The new tree never finishes later than the old one.
+  claim if succeeds { result.finish <= tree.nodes[tree.nodes.size - 1].ready }
+
+  claim if succeeds {
+    trees.is_critical_path(result.critical_path, result.tree.nodes, result.root)
+  }
+
   check_is_one_tree(tree)
   regrouped = chains.rebuild_all(tree)
   root = regrouped.nodes.size - 1

@@ -26,6 +26,8 @@ pub data Node { kind: Kind, operands: List<NodeId>, ready: Int }
 
 // Each node comes after its operands, so the last one is the root.
 pub type Tree { pub readonly nodes: List<Node> }
+  claim every id, node in @nodes { is_well_formed(node.kind, node.operands, id) }
+  claim every node in @nodes { has_right_time(node, @nodes) }
 
 pub type BuildError = no_operands | unknown_operand(NodeId) | not_binary | time_overflow
 
@@ -40,7 +42,11 @@ BuildError is Shown {
   }
 }
 
-pub fn Tree.new() -> Tree { Tree { nodes: [] } }
+pub fn Tree.new() -> Tree {
+  claim result.nodes.is_empty()
+
+  Tree { nodes: [] }
+}
 
 // Adds a value that becomes available at the given time.
 pub fn Tree.input(edit self, name: Str, arrival: Int = 0) -> NodeId {
@@ -61,14 +67,19 @@ pub fn Tree.apply_fixed(edit self, operator: Operator, operands: [NodeId]) -> No
 }
 
 fn Tree.check_operation(self, operator: Operator, operands: [NodeId]) fails BuildError {
+  claim if succeeds { is_well_formed(:operation(operator), operands, @nodes.size) }
+
   if operands.is_empty() { fail :no_operands }
   if operands.first_where(id => id >= @nodes.size) is some(id) { fail :unknown_operand(id) }
   if operator.is_associative and operands.size != 2 { fail :not_binary }
   if @start_time(operands) > Int.max_value() - operator.delay { fail :time_overflow }
 }
 
-// Adds a node that the caller knows to be valid.
 internal fn Tree.add(edit self, take kind: Kind, take operands: List<NodeId>) -> NodeId {
+  proved require is_well_formed(kind, operands, @nodes.size)
+  claim result == old @nodes.size and @nodes.size == result + 1 and @nodes[..result] == old @nodes
+  claim @nodes[result].kind == old kind and @nodes[result].operands == old operands
+
   ready = match kind {
     :input(input) => input.arrival
     :operation(operator) | :fixed(operator) => @start_time(operands) + operator.delay
@@ -84,6 +95,8 @@ fn Tree.start_time(self, operands: [NodeId]) -> Int { @nodes[@latest(operands)].
 // Returns the operand that's ready last, or the leftmost of those that tie.
 fn Tree.latest(self, operands: [NodeId]) -> NodeId {
   require not operands.is_empty()
+  claim operands.has(result)
+  claim every operand in operands { @nodes[operand].ready <= @nodes[result].ready }
 
   var latest = operands[0]
   for operand in operands {
@@ -97,9 +110,14 @@ fn Tree.latest(self, operands: [NodeId]) -> NodeId {
 // moment that the one before it is ready.
 pub fn Tree.critical_path(self, end: NodeId) -> List<NodeId> {
   require end < @nodes.size
+  claim is_critical_path(result, @nodes, end)
 
   var path: List<NodeId> = [end], id = end
   while not @nodes[id].operands.is_empty() {
+    invariant path.size > 0 and path[0] == end and path[path.size - 1] == id
+    invariant every step in path { step < @nodes.size }
+    invariant every at in 1..path.size { holds_up(path[at], path[at - 1], @nodes) }
+
     id = @latest(@nodes[id].operands)
     path.push(id)
   }
@@ -111,10 +129,20 @@ pub fn Tree.critical_path(self, end: NodeId) -> List<NodeId> {
 // Returns a tree of just `root` and the nodes under it, in the order that they have here.
 internal fn Tree.subtree(self, root: NodeId) -> Tree {
   require root < @nodes.size
+  claim result.nodes.size > 0 and result.nodes[result.nodes.size - 1].ready == @nodes[root].ready
 
   is_needed = @with_descendants(List.filled_by(@nodes.size, id => id == root))
   var kept = Tree(), new_ids = List<NodeId>.filled(root + 1, 0)
-  for id in 0..=root {
+  for id in 0..root + 1 {
+    invariant new_ids.size == root + 1
+    invariant every done in 0..id {
+      if is_needed[done] {
+        new_ids[done] < kept.nodes.size and kept.nodes[new_ids[done]].ready == @nodes[done].ready
+      }
+    }
+
+    invariant if id > root { new_ids[root] == kept.nodes.size - 1 }
+
     if not is_needed[id] { continue }
     node = @nodes[id]
     new_ids[id] = kept.add(node.kind, node.operands.map(operand => new_ids[operand]))
@@ -126,6 +154,16 @@ internal fn Tree.subtree(self, root: NodeId) -> Tree {
 // Takes a mark for each node, and also marks every node that's under a marked one.
 internal fn Tree.with_descendants(self, take is_marked: List<Bool>) -> List<Bool> {
   require is_marked.size == @nodes.size
+  claim result.size == @nodes.size
+  claim every id in 0..@nodes.size {
+    if (old is_marked)[id] { result[id] }
+  }
+
+  claim every id, node in @nodes {
+    if result[id] {
+      every operand in node.operands { result[operand] }
+    }
+  }
 
   for id, node in reverse @nodes {
     if not is_marked[id] { continue }
@@ -133,4 +171,51 @@ internal fn Tree.with_descendants(self, take is_marked: List<Bool>) -> List<Bool
   }
 
   is_marked
+}
+
+// The claims above are written in terms of these definitions.
+
+// Whether a node could stand at position `id`.
+pub spec fn is_well_formed(kind: Kind, operands: [NodeId], id: Int) -> Bool {
+  (every operand in operands { operand < id }) and match kind {
+    :input(_) => operands.size == 0
+    :operation(operator) | :fixed(operator) => if operator.is_associative {
+      operands.size == 2
+    } else {
+      operands.size > 0
+    }
+  }
+}
+
+// An input is ready when it arrives, and an operation one delay after its last operand.
+pub spec fn has_right_time(node: Node, nodes: [Node]) -> Bool {
+  match node.kind {
+    :input(input) => node.ready == input.arrival
+    :operation(operator) | :fixed(operator) => (every id in node.operands {
+      id < nodes.size and nodes[id].ready + operator.delay <= node.ready
+    })
+      and (any id in node.operands {
+        id < nodes.size and nodes[id].ready + operator.delay == node.ready
+      })
+  }
+}
+
+// Whether `path` leads from an input to `end` with no wait anywhere along it.
+pub spec fn is_critical_path(path: [NodeId], nodes: [Node], end: NodeId) -> Bool {
+  path.size > 0
+    and path[path.size - 1] == end
+    and (every id in path { id < nodes.size })
+    and nodes[path[0]].kind is :input(_)
+    and every at in 1..path.size { holds_up(path[at - 1], path[at], nodes) }
+}
+
+spec fn holds_up(operand: NodeId, user: NodeId, nodes: [Node]) -> Bool {
+  operand < nodes.size
+    and user < nodes.size
+    and nodes[user].operands.has(operand)
+    and match nodes[user].kind {
+      :input(_) => false
+      :operation(operator) | :fixed(operator) =>
+        nodes[operand].ready + operator.delay == nodes[user].ready
+    }
 }
