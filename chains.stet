@@ -5,6 +5,7 @@
 // operand, whatever its operator is.
 
 import ./shapes { Shape }
+import ./terms { Rewrite, Term, is_allowed, is_regrouping, is_same_chain, pick, spread, spread_all }
 import ./trees { Kind, NodeId, Operator, Tree }
 
 // Returns a tree with every chain in its earliest shape, whose last node is its root.
@@ -15,14 +16,26 @@ pub fn rebuild_all(tree: Tree) -> Tree {
   require not tree.nodes.is_empty()
   claim result.nodes.size > 0
   claim result.nodes[result.nodes.size - 1].ready <= tree.nodes[tree.nodes.size - 1].ready
+  claim is_regrouping(terms.root_term(tree.nodes), terms.root_term(result.nodes))
 
   // Each node is copied to the draft, and each chain then gets a second version there. The version
   // that loses is left unused, and is dropped at the end.
   var draft = Tree(), new_ids = List<NodeId>()
   is_inner = find_inner_links(tree)
   is_fixed = find_fixed(tree)
+  spec var rewrites = List<Rewrite>()
   for id, node in tree.nodes {
-    invariant new_ids.size == id
+    invariant new_ids.size == id and rewrites.size == id
+    invariant every done in 0..id {
+      rewrites[done].before == tree.terms()[done]
+        and rewrites[done].after == draft.terms()[new_ids[done]]
+    }
+
+    invariant every done in 0..id { is_allowed(rewrites[done]) }
+    invariant every done in 0..id {
+      if is_fixed[done] { rewrites[done].after == rewrites[done].before }
+    }
+
     invariant every done in 0..id {
       new_ids[done] < draft.nodes.size
         and draft.nodes[new_ids[done]].ready <= tree.nodes[done].ready
@@ -30,6 +43,18 @@ pub fn rebuild_all(tree: Tree) -> Tree {
 
     copied = draft.add(node.kind, node.operands.map(operand => new_ids[operand]))
     new_ids.push(if is_inner[id] or is_fixed[id] { copied } else { improve(edit draft, copied) })
+    proof terms.term_of_node(tree.nodes, id)
+    spec rewrite = Rewrite {
+      before: tree.terms()[id],
+      after: draft.terms()[new_ids[id]],
+      of_operands: node.operands.map(operand => rewrites[operand]),
+    }
+
+    prove rewrite.of_operands.map(inner => inner.before) == rewrite.before.operands
+    prove rewrite.of_operands.map(inner => inner.after) == draft.terms()[copied].operands
+    prove if is_fixed[id] or node.kind is :input(_) { rewrite.after == rewrite.before }
+    prove is_allowed(rewrite)
+    spec rewrites = rewrites + [rewrite]
   }
 
   draft.subtree(new_ids[tree.nodes.size - 1])
@@ -62,15 +87,19 @@ fn is_link(kind: Kind, operator: Operator) -> Bool { kind is :operation(own) and
 // Returns the head of a faster version of the chain under `head`, or `head` itself if there's none.
 fn improve(edit draft: Tree, head: NodeId) -> NodeId {
   proved require head < draft.nodes.size
-  claim (old draft).nodes.is_prefix_of(draft.nodes) and result < draft.nodes.size
+  claim draft.extends(old draft) and result < draft.nodes.size
   claim draft.nodes[result].ready <= draft.nodes[head].ready
+  claim result == head or is_same_chain(draft.terms()[head], draft.terms()[result])
 
   operator = chain_operator(draft.nodes[head].kind) else return head
   var operands = chain_operands(draft, head, operator)
   if operands.size <= 2 or operator.delay == 0 { return head }  // Every shape takes the same time.
 
   // In some best tree no operand is deeper than an earlier one, so this order is as good as any.
+  spec as_written = operands
+  proof terms.term_of_node(draft.nodes, head)
   if operator.is_commutative { operands.sort_by(id => draft.nodes[id].ready) }
+  proof terms.reordering_permutes_spread(draft.terms(), operands, as_written, operator)
 
   shape = shapes.earliest(operands.map(id => draft.nodes[id].ready), operator.delay)
   rebuilt = build(edit draft, operator, operands, shape)
@@ -79,11 +108,17 @@ fn improve(edit draft: Tree, head: NodeId) -> NodeId {
 
 // Returns a chain's operands from left to right.
 fn chain_operands(tree: Tree, head: NodeId, operator: Operator) -> List<NodeId> {
+  proved require head < tree.nodes.size
   claim every id in result { id < tree.nodes.size }
+  claim spread_at(tree, result, operator) == spread(tree.terms()[head], operator)
 
   var found = List<NodeId>(), pending: List<NodeId> = [head]
   while pending.pop() is some(id) {
+    invariant spread_at(tree, pending, operator) + spread_at(tree, found.reversed(), operator)
+      == spread(tree.terms()[head], operator)
+
     node = tree.nodes[id]
+    proof terms.term_of_node(tree.nodes, id)
     if is_link(node.kind, operator) { pending.extend(node.operands) } else { found.push(id) }
   }
 
@@ -94,24 +129,43 @@ fn chain_operands(tree: Tree, head: NodeId, operator: Operator) -> List<NodeId> 
 // Adds a chain of the given shape, and returns its head.
 fn build(edit draft: Tree, operator: Operator, operands: [NodeId], shape: Shape) -> NodeId {
   proved require every id in operands { id < draft.nodes.size }
-  claim (old draft).nodes.is_prefix_of(draft.nodes) and result < draft.nodes.size
+  claim draft.extends(old draft) and result < draft.nodes.size
+  claim spread(draft.terms()[result], operator) == spread_at(old draft, operands, operator)
 
   var stack = List<NodeId>()
   for at, operand in operands {
-    for _ in 0..shape.joins_before[at] { join_top_two(edit draft, operator, edit stack) }
+    invariant draft.extends(old draft) and every id in stack { id < draft.nodes.size }
+    invariant spread_at(draft, stack, operator) == spread_at(old draft, operands[..at], operator)
+
+    join_top(edit draft, operator, edit stack, shape.joins_before[at])
     stack.push(operand)
   }
 
-  while stack.size > 1 { join_top_two(edit draft, operator, edit stack) }
+  join_top(edit draft, operator, edit stack, stack.size - 1)
   stack[0]
 }
 
-fn join_top_two(edit draft: Tree, operator: Operator, edit stack: List<NodeId>) {
-  require stack.size >= 2
+// Joins the top two nodes of the stack, the given number of times.
+fn join_top(edit draft: Tree, operator: Operator, edit stack: List<NodeId>, joins: Size) {
   proved require every id in stack { id < draft.nodes.size }
-  claim (old draft).nodes.is_prefix_of(draft.nodes)
-  claim every id in stack { id < draft.nodes.size }
+  claim draft.extends(old draft) and every id in stack { id < draft.nodes.size }
+  claim stack.size == old stack.size - joins
+  claim spread_at(draft, stack, operator) == spread_at(old draft, old stack, operator)
 
-  pair = stack.split_off(stack.size - 2)
-  stack.push(draft.add(:operation(operator), pair))
+  for done in 0..joins {
+    invariant draft.extends(old draft) and every id in stack { id < draft.nodes.size }
+    invariant stack.size == old stack.size - done
+    invariant spread_at(draft, stack, operator) == spread_at(old draft, old stack, operator)
+
+    spec earlier = draft.terms()
+    spec ids = stack
+    pair = stack.split_off(stack.size - 2)
+    stack.push(draft.add(:operation(operator), pair))
+    proof terms.join_keeps_spread(earlier, draft.terms(), ids, stack, operator)
+  }
+}
+
+// The operands of the chains under some nodes, from left to right.
+spec fn spread_at(tree: Tree, ids: [NodeId], operator: Operator) -> [Term] {
+  spread_all(pick(tree.terms(), ids), operator)
 }

@@ -4,6 +4,7 @@ pub module
 
 import ./chains
 import ./formulas
+import ./terms
 import ./trees
 
 pub type Tree = trees.Tree
@@ -42,6 +43,12 @@ pub fn for_earliest_finish(tree: Tree) -> Plan fails NotATree {
   claim if succeeds {
     result.root == result.tree.nodes.size - 1
       and result.finish == result.tree.nodes[result.root].ready
+  }
+
+  // Only associative chains are regrouped, only commutative ones are reordered, and nothing in a
+  // fixed group changes.
+  claim if succeeds {
+    terms.is_regrouping(terms.root_term(tree.nodes), terms.root_term(result.tree.nodes))
   }
 
   // The new tree never finishes later than the old one.

@@ -3,6 +3,8 @@
 // A tree is a flat list, and nothing here recurses, because the usual input is as deep as it is
 // long: a million values added from left to right.
 
+import ./terms { Term, pick, terms_of }
+
 // Times are whole numbers, in whatever unit suits the caller.
 pub type Delay = Int where it >= 0
 
@@ -79,6 +81,9 @@ internal fn Tree.add(edit self, take kind: Kind, take operands: List<NodeId>) ->
   proved require is_well_formed(kind, operands, @nodes.size)
   claim result == old @nodes.size and @nodes.size == result + 1 and @nodes[..result] == old @nodes
   claim @nodes[result].kind == old kind and @nodes[result].operands == old operands
+  claim @terms()
+    == (old self).terms()
+      + [Term { kind: old kind, operands: pick((old self).terms(), old operands) }]
 
   ready = match kind {
     :input(input) => input.arrival
@@ -130,6 +135,7 @@ pub fn Tree.critical_path(self, end: NodeId) -> List<NodeId> {
 internal fn Tree.subtree(self, root: NodeId) -> Tree {
   require root < @nodes.size
   claim result.nodes.size > 0 and result.nodes[result.nodes.size - 1].ready == @nodes[root].ready
+  claim result.terms()[result.nodes.size - 1] == @terms()[root]
 
   is_needed = @with_descendants(List.filled_by(@nodes.size, id => id == root))
   var kept = Tree(), new_ids = List<NodeId>.filled(root + 1, 0)
@@ -141,10 +147,15 @@ internal fn Tree.subtree(self, root: NodeId) -> Tree {
       }
     }
 
+    invariant every done in 0..id {
+      if is_needed[done] { kept.terms()[new_ids[done]] == @terms()[done] }
+    }
+
     invariant if id > root { new_ids[root] == kept.nodes.size - 1 }
 
     if not is_needed[id] { continue }
     node = @nodes[id]
+    proof terms.term_of_node(@nodes, id)
     new_ids[id] = kept.add(node.kind, node.operands.map(operand => new_ids[operand]))
   }
 
@@ -174,6 +185,13 @@ internal fn Tree.with_descendants(self, take is_marked: List<Bool>) -> List<Bool
 }
 
 // The claims above are written in terms of these definitions.
+
+internal spec fn Tree.terms(self) -> [Term] { terms_of(@nodes) }
+
+// Whether this tree is an earlier one with some nodes added.
+internal spec fn Tree.extends(self, earlier: Tree) -> Bool {
+  earlier.nodes.is_prefix_of(@nodes) and earlier.terms().is_prefix_of(@terms())
+}
 
 // Whether a node could stand at position `id`.
 pub spec fn is_well_formed(kind: Kind, operands: [NodeId], id: Int) -> Bool {

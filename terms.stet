@@ -1,0 +1,79 @@
+// Says what it means for one expression to be a regrouping of another. All of this is for claims,
+// and none of it runs.
+
+part proofs/terms
+
+import ./trees { Input, Kind, Node, NodeId, Operator }
+
+// An expression with no ids or ready times, so that those of different trees can be compared.
+pub spec data Term { kind: Kind, operands: List<Term> }
+
+// The expression under each node.
+pub spec fn terms_of(nodes: [Node]) -> [Term] {
+  claim result.size == nodes.size
+
+  last = nodes.last() else return []
+  earlier = terms_of(nodes[..nodes.size - 1])
+  earlier + [Term { kind: last.kind, operands: pick(earlier, last.operands) }]
+}
+
+pub spec fn root_term(nodes: [Node]) -> Term {
+  require nodes.size > 0
+
+  terms_of(nodes)[nodes.size - 1]
+}
+
+// The terms with the given ids. A Tree has no id that's out of range, so that term is arbitrary.
+pub spec fn pick(terms: [Term], ids: [NodeId]) -> [Term] {
+  ids.map(id => terms.get(id)
+    else Term { kind: :input(Input { name: "", arrival: 0 }), operands: [] })
+}
+
+// The operands of the chain at the top of a term, from left to right. If the term isn't an
+// operation of this operator, or is fixed, it's the only one.
+pub spec fn spread(term: Term, operator: Operator) -> [Term] {
+  if term.kind == :operation(operator) {
+    term.operands.flat_map(operand => spread(operand, operator))
+  } else {
+    [term]
+  }
+}
+
+pub spec fn spread_all(terms: [Term], operator: Operator) -> [Term] {
+  terms.flat_map(term => spread(term, operator))
+}
+
+// Whether two terms are chains of one associative operator with the same operands, which are in
+// the same order unless the operator is commutative.
+pub spec fn is_same_chain(before: Term, after: Term) -> Bool {
+  :operation(operator) = before.kind else return false
+  operator.is_associative
+    and if operator.is_commutative {
+      is_permutation(spread(after, operator), spread(before, operator))
+    } else {
+      spread(after, operator) == spread(before, operator)
+    }
+}
+
+// How one term became another: first each of its operands was rewritten, and then the term itself.
+pub spec data Rewrite { before: Term, after: Term, of_operands: List<Rewrite> }
+
+// An input or a fixed group can only stay as it is. Any other operation, once its operands have
+// been rewritten, may only be replaced by the same chain in another shape.
+pub spec fn is_allowed(rewrite: Rewrite) -> Bool {
+  if rewrite.before.kind is not :operation(_) { return rewrite.after == rewrite.before }
+  middle = Term {
+    kind: rewrite.before.kind,
+    operands: rewrite.of_operands.map(inner => inner.after),
+  }
+
+  rewrite.of_operands.map(inner => inner.before) == rewrite.before.operands
+    and (every inner in rewrite.of_operands { is_allowed(inner) })
+    and (rewrite.after == middle or is_same_chain(middle, rewrite.after))
+}
+
+pub spec fn is_regrouping(before: Term, after: Term) -> Bool {
+  any rewrite: Rewrite {
+    rewrite.before == before and rewrite.after == after and is_allowed(rewrite)
+  }
+}
