@@ -40,6 +40,7 @@ NotATree is Shown {
 // Regroups a tree, whose root is its last node, so that its result is ready as soon as its
 // operators allow. A chain that can't be made faster is left as it was written.
 pub fn for_earliest_finish(tree: Tree) -> Plan fails NotATree {
+  claim succeeds == is_one_tree(tree)
   claim if succeeds {
     result.root == result.tree.nodes.size - 1
       and result.finish == result.tree.nodes[result.root].ready
@@ -51,6 +52,11 @@ pub fn for_earliest_finish(tree: Tree) -> Plan fails NotATree {
     terms.is_regrouping(terms.root_term(tree.nodes), terms.root_term(result.tree.nodes))
   }
 
+  // Every input and every fixed group is used exactly as often as it was.
+  claim if succeeds {
+    terms.has_same_pieces(terms.root_term(tree.nodes), terms.root_term(result.tree.nodes))
+  }
+
   // The new tree never finishes later than the old one.
   claim if succeeds { result.finish <= tree.nodes[tree.nodes.size - 1].ready }
 
@@ -60,6 +66,7 @@ pub fn for_earliest_finish(tree: Tree) -> Plan fails NotATree {
 
   check_is_one_tree(tree)
   regrouped = chains.rebuild_all(tree)
+  proof terms.regrouping_keeps_pieces(terms.root_term(tree.nodes), terms.root_term(regrouped.nodes))
   root = regrouped.nodes.size - 1
   Plan {
     root,
@@ -71,11 +78,31 @@ pub fn for_earliest_finish(tree: Tree) -> Plan fails NotATree {
 
 // An unused node would silently be lost, and a shared one would be an operand of two chains.
 fn check_is_one_tree(tree: Tree) fails NotATree {
+  claim succeeds == is_one_tree(tree)
+
   if tree.nodes.is_empty() { fail :empty }
   var is_used = List.filled(tree.nodes.size, false)
-  for node in tree.nodes {
-    for operand in node.operands {
-      if is_used[operand] { fail :shared(operand) }
+  for done, node in tree.nodes {
+    invariant is_used.size == tree.nodes.size
+    invariant every id in 0..tree.nodes.size {
+      use_count(tree.nodes[..done], id) == if is_used[id] { 1 } else { 0 }
+    }
+
+    for at, operand in node.operands {
+      invariant is_used.size == tree.nodes.size
+      invariant every id in 0..tree.nodes.size {
+        use_count(tree.nodes[..done], id) + node.operands[..at].count(each => each == id)
+          == if is_used[id] { 1 } else { 0 }
+      }
+
+      if is_used[operand] {
+        prove node.operands.count(each => each == operand)
+          > node.operands[..at].count(each => each == operand)
+        prove use_count(tree.nodes[..done + 1], operand) >= 2
+        prove use_count(tree.nodes, operand) >= use_count(tree.nodes[..done + 1], operand)
+        fail :shared(operand)
+      }
+
       is_used[operand] = true
     }
   }
@@ -85,3 +112,12 @@ fn check_is_one_tree(tree: Tree) fails NotATree {
 
 // Returns the expression under `root` as text, as in "((a + b) * neg(c))".
 pub fn formula(tree: Tree, root: NodeId) -> Text { formulas.write(tree, root) }
+
+// Every node but the last is an operand exactly once.
+spec fn is_one_tree(tree: Tree) -> Bool {
+  tree.nodes.size > 0 and every id in 0..tree.nodes.size - 1 { use_count(tree.nodes, id) == 1 }
+}
+
+spec fn use_count(nodes: [Node], id: Int) -> Int {
+  nodes.sum(node => node.operands.count(each => each == id))
+}

@@ -77,3 +77,20 @@ pub spec fn is_regrouping(before: Term, after: Term) -> Bool {
     rewrite.before == before and rewrite.after == after and is_allowed(rewrite)
   }
 }
+
+// How many times an input, or a fixed group with all that's in it, is an operand in a term. Those
+// that are inside a fixed group count as part of that group.
+pub spec fn times_used(piece: Term, term: Term) -> Int {
+  if term.kind is :operation(_) {
+    term.operands.sum(operand => times_used(piece, operand))
+  } else if term == piece {
+    1
+  } else {
+    0
+  }
+}
+
+// No input or fixed group is lost, repeated, altered or made up.
+pub spec fn has_same_pieces(before: Term, after: Term) -> Bool {
+  every piece: Term { times_used(piece, after) == times_used(piece, before) }
+}

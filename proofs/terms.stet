@@ -63,3 +63,67 @@ proof fn count_in_spread(terms: [Term], operator: Operator, operand: Term) {
   claim spread_all(terms, operator).count_of(operand)
     == terms.sum(term => spread(term, operator).count_of(operand))
 }
+
+pub proof fn regrouping_keeps_pieces(before: Term, after: Term) {
+  require is_regrouping(before, after)
+  claim has_same_pieces(before, after)
+
+  prove every rewrite: Rewrite {
+    if is_allowed(rewrite) { has_same_pieces(rewrite.before, rewrite.after) }
+  } by {
+    rewrite_keeps_pieces(rewrite)
+  }
+}
+
+proof fn rewrite_keeps_pieces(rewrite: Rewrite) {
+  require is_allowed(rewrite)
+  claim every piece: Term {
+    times_used(piece, rewrite.after) == times_used(piece, rewrite.before)
+  } by {
+    rewrite_keeps_piece(rewrite, piece)
+  }
+}
+
+proof fn rewrite_keeps_piece(rewrite: Rewrite, piece: Term) {
+  require is_allowed(rewrite)
+  claim times_used(piece, rewrite.after) == times_used(piece, rewrite.before)
+
+  if rewrite.before.kind is :operation(operator) {
+    prove every inner in rewrite.of_operands {
+      times_used(piece, inner.after) == times_used(piece, inner.before)
+    } by {
+      rewrite_keeps_piece(inner, piece)
+    }
+
+    middle = Term {
+      kind: rewrite.before.kind,
+      operands: rewrite.of_operands.map(inner => inner.after),
+    }
+
+    prove times_used(piece, middle) == times_used(piece, rewrite.before)
+    spread_keeps_piece(middle, operator, piece)
+    spread_keeps_piece(rewrite.after, operator, piece)
+    permutation_sum(
+      spread(rewrite.after, operator),
+      spread(middle, operator),
+      term => times_used(piece, term),
+    )
+  }
+}
+
+proof fn spread_keeps_piece(term: Term, operator: Operator, piece: Term) {
+  claim spread(term, operator).sum(operand => times_used(piece, operand)) == times_used(piece, term)
+
+  prove every operand in term.operands {
+    spread(operand, operator).sum(inner => times_used(piece, inner)) == times_used(piece, operand)
+  } by {
+    spread_keeps_piece(operand, operator, piece)
+  }
+
+  sum_over_spread(term.operands, operator, piece)
+}
+
+proof fn sum_over_spread(terms: [Term], operator: Operator, piece: Term) {
+  claim spread_all(terms, operator).sum(inner => times_used(piece, inner))
+    == terms.sum(term => spread(term, operator).sum(inner => times_used(piece, inner)))
+}
