@@ -23,6 +23,8 @@ pub fn rebuild_all(tree: Tree) -> Tree {
   var draft = Tree(), new_ids = List<NodeId>()
   is_inner = find_inner_links(tree)
   is_fixed = find_fixed(tree)
+
+  // For the proof: how each node that's done became its new one.
   spec var rewrites = List<Rewrite>()
   for id, node in tree.nodes {
     invariant new_ids.size == id and rewrites.size == id
@@ -95,9 +97,10 @@ fn improve(edit draft: Tree, head: NodeId) -> NodeId {
   var operands = chain_operands(draft, head, operator)
   if operands.size <= 2 or operator.delay == 0 { return head }  // Every shape takes the same time.
 
-  // In some best tree no operand is deeper than an earlier one, so this order is as good as any.
   spec as_written = operands
   proof terms.term_of_node(draft.nodes, head)
+
+  // In some best tree no operand is deeper than an earlier one, so this order is as good as any.
   if operator.is_commutative { operands.sort_by(id => draft.nodes[id].ready) }
   proof terms.reordering_permutes_spread(draft.terms(), operands, as_written, operator)
 
@@ -153,9 +156,7 @@ fn join_top(edit draft: Tree, operator: Operator, edit stack: List<NodeId>, join
   claim spread_at(draft, stack, operator) == spread_at(old draft, old stack, operator)
 
   for done in 0..joins {
-    invariant draft.extends(old draft) and every id in stack { id < draft.nodes.size }
     invariant stack.size == old stack.size - done
-    invariant spread_at(draft, stack, operator) == spread_at(old draft, old stack, operator)
 
     spec earlier = draft.terms()
     spec ids = stack

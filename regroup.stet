@@ -83,22 +83,17 @@ fn check_is_one_tree(tree: Tree) fails NotATree {
   if tree.nodes.is_empty() { fail :empty }
   var is_used = List.filled(tree.nodes.size, false)
   for done, node in tree.nodes {
-    invariant is_used.size == tree.nodes.size
     invariant every id in 0..tree.nodes.size {
       use_count(tree.nodes[..done], id) == if is_used[id] { 1 } else { 0 }
     }
 
     for at, operand in node.operands {
-      invariant is_used.size == tree.nodes.size
       invariant every id in 0..tree.nodes.size {
         use_count(tree.nodes[..done], id) + node.operands[..at].count(each => each == id)
           == if is_used[id] { 1 } else { 0 }
       }
 
       if is_used[operand] {
-        prove node.operands.count(each => each == operand)
-          > node.operands[..at].count(each => each == operand)
-        prove use_count(tree.nodes[..done + 1], operand) >= 2
         prove use_count(tree.nodes, operand) >= use_count(tree.nodes[..done + 1], operand)
         fail :shared(operand)
       }

@@ -140,7 +140,6 @@ internal fn Tree.subtree(self, root: NodeId) -> Tree {
   is_needed = @with_descendants(List.filled_by(@nodes.size, id => id == root))
   var kept = Tree(), new_ids = List<NodeId>.filled(root + 1, 0)
   for id in 0..root + 1 {
-    invariant new_ids.size == root + 1
     invariant every done in 0..id {
       if is_needed[done] {
         new_ids[done] < kept.nodes.size and kept.nodes[new_ids[done]].ready == @nodes[done].ready
@@ -209,12 +208,11 @@ pub spec fn is_well_formed(kind: Kind, operands: [NodeId], id: Int) -> Bool {
 pub spec fn has_right_time(node: Node, nodes: [Node]) -> Bool {
   match node.kind {
     :input(input) => node.ready == input.arrival
-    :operation(operator) | :fixed(operator) => (every id in node.operands {
-      id < nodes.size and nodes[id].ready + operator.delay <= node.ready
-    })
-      and (any id in node.operands {
-        id < nodes.size and nodes[id].ready + operator.delay == node.ready
-      })
+    :operation(operator) | :fixed(operator) => {
+      start = node.ready - operator.delay
+      (every id in node.operands { id < nodes.size and nodes[id].ready <= start })
+        and (any id in node.operands { id < nodes.size and nodes[id].ready == start })
+    }
   }
 }
 

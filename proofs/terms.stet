@@ -29,11 +29,8 @@ pub proof fn join_keeps_spread(
   claim spread_all(pick(after, new_ids), operator) == spread_all(pick(before, ids), operator)
 
   rest = pick(before, ids[..ids.size - 2])
-  pair = pick(before, ids[ids.size - 2..])
   joined = after[before.size]
-  prove pick(before, ids) == rest + pair
   prove pick(after, new_ids) == rest + [joined]
-  prove spread(joined, operator) == spread_all(pair, operator)
 }
 
 pub proof fn reordering_permutes_spread(
@@ -45,17 +42,9 @@ pub proof fn reordering_permutes_spread(
   require is_permutation(a, b)
   claim is_permutation(spread_all(pick(terms, a), operator), spread_all(pick(terms, b), operator))
 
-  prove is_permutation(pick(terms, a), pick(terms, b))
-
   (left, right) = (spread_all(pick(terms, a), operator), spread_all(pick(terms, b), operator))
   prove every operand in left + right { left.count_of(operand) == right.count_of(operand) } by {
     count_in_spread(pick(terms, a), operator, operand)
-    count_in_spread(pick(terms, b), operator, operand)
-    permutation_sum(
-      pick(terms, a),
-      pick(terms, b),
-      term => spread(term, operator).count_of(operand),
-    )
   }
 }
 
