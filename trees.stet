@@ -52,11 +52,19 @@ pub fn Tree.new() -> Tree {
 
 // Adds a value that becomes available at the given time.
 pub fn Tree.input(edit self, name: Str, arrival: Int = 0) -> NodeId {
+  claim @has_added(old self, result, :input(Input { name, arrival }), [])
+
   @add(:input(Input { name, arrival }), [])
 }
 
 // Adds an operation on nodes that are already in the tree. A refused call changes nothing.
 pub fn Tree.apply(edit self, operator: Operator, operands: [NodeId]) -> NodeId fails BuildError {
+  claim if succeeds {
+    @has_added(old self, result, :operation(operator), operands)
+  } else {
+    @nodes == old @nodes
+  }
+
   @check_operation(operator, operands)
   @add(:operation(operator), operands)
 }
@@ -64,6 +72,12 @@ pub fn Tree.apply(edit self, operator: Operator, operands: [NodeId]) -> NodeId f
 // Like `apply`, but marks the operation and everything under it as a group that has to stay intact.
 pub fn Tree.apply_fixed(edit self, operator: Operator, operands: [NodeId]) -> NodeId
     fails BuildError {
+  claim if succeeds {
+    @has_added(old self, result, :fixed(operator), operands)
+  } else {
+    @nodes == old @nodes
+  }
+
   @check_operation(operator, operands)
   @add(:fixed(operator), operands)
 }
@@ -79,8 +93,7 @@ fn Tree.check_operation(self, operator: Operator, operands: [NodeId]) fails Buil
 
 internal fn Tree.add(edit self, take kind: Kind, take operands: List<NodeId>) -> NodeId {
   proved require is_well_formed(kind, operands, @nodes.size)
-  claim result == old @nodes.size and @nodes.size == result + 1 and @nodes[..result] == old @nodes
-  claim @nodes[result].kind == old kind and @nodes[result].operands == old operands
+  claim @has_added(old self, result, old kind, old operands)
   claim @terms()
     == (old self).terms()
       + [Term { kind: old kind, operands: pick((old self).terms(), old operands) }]
@@ -190,6 +203,15 @@ internal spec fn Tree.terms(self) -> [Term] { terms_of(@nodes) }
 // Whether this tree is an earlier one with some nodes added.
 internal spec fn Tree.extends(self, earlier: Tree) -> Bool {
   earlier.nodes.is_prefix_of(@nodes) and earlier.terms().is_prefix_of(@terms())
+}
+
+// Whether this tree is an earlier one with just this node added.
+spec fn Tree.has_added(self, earlier: Tree, id: NodeId, kind: Kind, operands: [NodeId]) -> Bool {
+  id == earlier.nodes.size
+    and @nodes.size == id + 1
+    and @nodes[..id] == earlier.nodes
+    and @nodes[id].kind == kind
+    and @nodes[id].operands == operands
 }
 
 // Whether a node could stand at position `id`.
