@@ -87,3 +87,41 @@ test "nodes that aren't one tree are refused" {
   _ = tree.apply(join, [2, 2])
   expect for_earliest_finish(tree) fails :shared(2)
 }
+
+table Extreme | time: Int {
+  first       | Int.min_value()
+  early       | Int.min_value() / 2 - 1
+  zero        | 0
+  late        | Int.max_value() / 2
+  nearly_last | Int.max_value() - 4
+  last        | Int.max_value()
+}
+
+test "a chain that could be built can be regrouped, however extreme its times" {
+  operator = Operator {
+    ..plus,
+    delay: each(1, 2, Int.max_value() / 3, Int.max_value() / 2 + 1, Int.max_value()),
+    is_commutative: each(false, true),
+  }
+
+  for digits in 0..6.pow(4) {
+    arrivals = List.filled_by(4, at => Extreme.all[digits / 6.pow(at) % 6].time)
+    tree = chain_of(operator, arrivals) catch :time_overflow { continue }
+    expect for_earliest_finish(tree).finish <= tree.nodes[tree.nodes.size - 1].ready
+  }
+}
+
+fn chain_of(operator: Operator, arrivals: [Int]) -> Tree {
+  var tree = Tree(), root = tree.input("x", arrivals[0])
+  for arrival in arrivals[1..] {
+    root = tree.apply(operator, [root, tree.input("x", arrival)])
+  }
+
+  tree
+}
+
+test "a failure says which node is at fault" {
+  expect "{NotATree.unused(3)}" == "node 3 isn't the last node, and isn't an operand of any other"
+  expect "{NotATree.shared(2)}" == "node 2 is used as an operand more than once"
+  expect "{BuildError.unknown_operand(9)}" == "the tree has no node 9"
+}
