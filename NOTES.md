@@ -11,3 +11,10 @@
 4. A group that I marked as fixed comes back exactly as I wrote it.
 5. The ready times are those of the new tree, and the critical path really is what holds up its result.
 6. No other grouping that I allowed would finish sooner.
+
+## Other rules
+- A chain is rebuilt only if that makes its own result strictly earlier, whether or not it's on the critical path. Otherwise it keeps its shape and its order.
+- A commutative chain that's rebuilt has its operands in order of ready time, and those that tie keep their order.
+- Operations are in one chain only if their operators agree in name, delay and both laws.
+- An operator that's commutative but not associative is left alone, since swapping two operands saves no time.
+- Where operands tie, the critical path takes the leftmost.
