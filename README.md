@@ -51,10 +51,10 @@ These hold for every call that returns:
 - In any tree, an input is ready when it arrives, and an operation one delay after its last operand.
 - The critical path leads from an input to the root, and each operation on it starts the moment that the node before it is ready.
 - `for_earliest_finish` refuses its nodes exactly when they aren't one tree.
-- `input`, `apply` and `apply_fixed` add just the node that you asked for, or else fail and change nothing.
+- `input`, `apply` and `apply_fixed` add just the node that you asked for, or else fail and change nothing. An operation is refused only if it has the wrong number of operands, one of them isn't in the tree, or its ready time would overflow.
 
 ## What's only tested, or checked at run time
 - **No allowed tree finishes sooner.** Small random trees are compared with every tree that their laws allow, and larger ones with the textbook algorithms.
 - A tree that can't be made faster comes back as it was, and the result has no shared or unused nodes.
 - Calls end and don't panic, even with a million inputs or with times at the ends of Int's range. Indexes and sums are checked at run time, so passing `formula` or `critical_path` an id that's out of range panics, as a negative delay does.
-- Which operations `apply` refuses, and the text from `formula`.
+- Which reason a refusal gives, and the text from `formula`.

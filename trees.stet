@@ -59,6 +59,7 @@ pub fn Tree.input(edit self, name: Str, arrival: Int = 0) -> NodeId {
 
 // Adds an operation on nodes that are already in the tree. A refused call changes nothing.
 pub fn Tree.apply(edit self, operator: Operator, operands: [NodeId]) -> NodeId fails BuildError {
+  claim succeeds == (old self).can_apply(operator, operands)
   claim if succeeds {
     @has_added(old self, result, :operation(operator), operands)
   } else {
@@ -72,6 +73,7 @@ pub fn Tree.apply(edit self, operator: Operator, operands: [NodeId]) -> NodeId f
 // Like `apply`, but marks the operation and everything under it as a group that has to stay intact.
 pub fn Tree.apply_fixed(edit self, operator: Operator, operands: [NodeId]) -> NodeId
     fails BuildError {
+  claim succeeds == (old self).can_apply(operator, operands)
   claim if succeeds {
     @has_added(old self, result, :fixed(operator), operands)
   } else {
@@ -83,7 +85,7 @@ pub fn Tree.apply_fixed(edit self, operator: Operator, operands: [NodeId]) -> No
 }
 
 fn Tree.check_operation(self, operator: Operator, operands: [NodeId]) fails BuildError {
-  claim if succeeds { is_well_formed(:operation(operator), operands, @nodes.size) }
+  claim succeeds == @can_apply(operator, operands)
 
   if operands.is_empty() { fail :no_operands }
   if operands.first_where(id => id >= @nodes.size) is some(id) { fail :unknown_operand(id) }
@@ -212,6 +214,15 @@ spec fn Tree.has_added(self, earlier: Tree, id: NodeId, kind: Kind, operands: [N
     and @nodes[..id] == earlier.nodes
     and @nodes[id].kind == kind
     and @nodes[id].operands == operands
+}
+
+// Whether an operation has the right number of operands, all of them in this tree, and would be
+// ready at a time that fits in an Int.
+spec fn Tree.can_apply(self, operator: Operator, operands: [NodeId]) -> Bool {
+  (if operator.is_associative { operands.size == 2 } else { operands.size >= 1 })
+    and every id in operands {
+      id < @nodes.size and @nodes[id].ready + operator.delay <= Int.max_value()
+    }
 }
 
 // Whether a node could stand at position `id`.

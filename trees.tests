@@ -36,7 +36,9 @@ test "a bad operation is refused, and changes nothing" {
   expect tree.apply(plus, [a, 3]) fails :unknown_operand(3)
   expect tree.apply(plus, [a]) fails :not_binary
   expect tree.apply(plus, [a, b, c]) fails :not_binary
+  expect tree.apply_fixed(negate, []) fails :no_operands
   expect tree.apply_fixed(plus, [a, 3]) fails :unknown_operand(3)
+  expect tree.apply_fixed(plus, [a, b, c]) fails :not_binary
   expect tree.nodes.size == 3
 }
 
@@ -45,4 +47,5 @@ test "a ready time can reach the largest Int, but not pass it" {
   last = tree.apply(negate, [tree.input("a", Int.max_value() - 1)])
   expect tree.nodes[last].ready == Int.max_value()
   expect tree.apply(negate, [last]) fails :time_overflow
+  expect tree.apply_fixed(select, [0, last, 0]) fails :time_overflow
 }
