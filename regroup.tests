@@ -57,6 +57,25 @@ test "a chain ends at another operator, and is shaped by the new times of its op
     == "((((a . b) . (c . d)) ++ e) ++ (f ++ g)) at 8"
 }
 
+test "a chain is rebuilt even if the result doesn't wait for it" {
+  expect regrouped("a b + c + d + e@9 -") == "(((a + b) + (c + d)) - e) at 10"
+  expect regrouped("e@9 a b ++ c ++ d ++ +") == "(e + ((a ++ b) ++ (c ++ d))) at 10"
+}
+
+test "operators that differ only in their delay or in one law aren't in one chain" {
+  other = each(
+    Operator { ..plus, name: "*" },
+    Operator { ..plus, delay: 2 },
+    Operator { ..plus, is_associative: false },
+    Operator { ..plus, is_commutative: false },
+  )
+
+  var tree = Tree()
+  inner = tree.apply(other, [tree.input("a", 9), tree.input("b")])
+  _ = tree.apply(plus, [inner, tree.input("c")])
+  expect for_earliest_finish(tree).tree.nodes == tree.nodes
+}
+
 test "a fixed group moves as one operand of the chain around it" {
   expect regrouped("a@3 b + c +! d + e +") == "((d + e) + [(a + b) + c]) at 6"
 }

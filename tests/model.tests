@@ -182,6 +182,50 @@ test "a larger tree keeps its meaning, and finishes as soon as it can" (seed: In
   expect plan.finish == best_finish(expr) and plan.finish <= finish(expr)
 }
 
+// Checks every chain in `after`, whether or not the root waits for it, against its old self.
+fn expect_earliest_chains(before: Expr, after: Expr) {
+  expect finish(after) == best_finish(before)
+  :operation(operator, old_operands) = before else {
+    expect after == before
+    return
+  }
+
+  :operation(_, new_operands) = after else panic("an operation became {after}")
+  parts = flattened(operator, new_operands)
+  for part in flattened(operator, old_operands) {
+    expect_earliest_chains(part, version_of(part, parts))
+  }
+
+  as_written = with_parts(operator, old_operands, parts)
+  if finish(:operation(operator, as_written)) == finish(after) {
+    expect new_operands == as_written
+  } else {
+    in_order = flattened(operator, as_written)
+    expect parts == if operator.is_commutative { in_order.sorted_by(finish) } else { in_order }
+  }
+}
+
+// Returns what became of one operand of a chain.
+fn version_of(expr: Expr, parts: [Expr]) -> Expr {
+  wanted = normal_form(expr)
+  parts.first_where(part => normal_form(part) == wanted) else panic("{expr} was lost")
+}
+
+// Keeps the shape of a chain, but gives it the new versions of its operands.
+fn with_parts(operator: Operator, operands: [Expr], parts: [Expr]) -> List<Expr> {
+  operands.map(operand => match operand {
+    :operation(inner, below) if inner == operator and operator.is_associative =>
+      :operation(operator, with_parts(operator, below, parts))
+    else => version_of(operand, parts)
+  })
+}
+
+test "every chain is as early as it can be, and is rebuilt only if that helps" (seed: Int) {
+  expr = random_case(seed, most_inputs: 24)
+  plan = plan_for(expr)
+  expect_earliest_chains(expr, expr_at(plan.tree, plan.root))
+}
+
 test "the ready times and the critical path are those of the new tree" (seed: Int) {
   Plan { tree, root, finish: finish_time, critical_path } =
     plan_for(random_case(seed, most_inputs: 30))
