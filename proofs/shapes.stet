@@ -1,0 +1,115 @@
+// The lemmas that show why the stack and the binary search find the best grouping.
+
+part of shapes
+
+// The rounds of the operands that haven't been pushed yet.
+spec data Rounds { left: List<Int> }
+
+spec fn rounded_up(times: [SplitTime], offset: Int) -> [Int] {
+  times.map(time => if time.offset > offset { time.round + 1 } else { time.round })
+}
+
+// Each value is later than both of the two above it, so joining those never holds it up.
+spec fn is_falling(stack: [Int]) -> Bool {
+  every at in 2..stack.size { stack[at - 2] > max(stack[at - 1], stack[at]) }
+}
+
+proof fn top_join_is_free(stack: [Int], to_come: [Int]) {
+  require stack.size >= 2, is_falling(stack)
+  require to_come.size == 0 or stack[stack.size - 2] <= max(stack[stack.size - 1], to_come[0])
+  claim is_falling(join_at(stack, stack.size - 2, 1))
+  claim soonest(join_at(stack, stack.size - 2, 1) + to_come, 1) == soonest(stack + to_come, 1)
+  claim max(stack[stack.size - 2], stack[stack.size - 1]) < soonest(stack + to_come, 1)
+
+  groupings.waits_for_operand(stack + to_come, stack.size - 2, 1)
+  groupings.waits_for_operand(stack + to_come, stack.size - 1, 1)
+  groupings.joining_is_free(stack + to_come, stack.size - 2, 1)
+  groupings.joining_never_helps(stack + to_come, stack.size - 2, 1)
+  prove join_at(stack + to_come, stack.size - 2, 1) == join_at(stack, stack.size - 2, 1) + to_come
+}
+
+proof fn joined_in_rounds(stack: [Int], joins: Int, delay: Int, offset: Int) {
+  require delay > 0
+  decreases joins
+  claim joined(rounds_of(stack, delay, offset), joins, 1)
+    == rounds_of(joined(stack, joins, delay), delay, offset)
+
+  if joins > 0 {
+    joined_in_rounds(stack, joins - 1, delay, offset)
+    before = joined(stack, joins - 1, delay)
+    if before.size >= 2 {
+      groupings.round_of_join(before[before.size - 2], before[before.size - 1], delay, offset)
+      prove join_at(rounds_of(before, delay, offset), before.size - 2, 1)
+        == rounds_of(join_at(before, before.size - 2, delay), delay, offset)
+    }
+  }
+}
+
+proof fn stack_in_rounds(joins_before: [Size], times: [Int], delay: Int, offset: Int) {
+  require joins_before.size <= times.size, delay > 0
+  decreases joins_before.size
+  claim stack_after(joins_before, rounds_of(times, delay, offset), 1)
+    == rounds_of(stack_after(joins_before, times, delay), delay, offset)
+
+  if joins_before.last() is some(joins) {
+    earlier = joins_before[..joins_before.size - 1]
+    stack_in_rounds(earlier, times, delay, offset)
+    joined_in_rounds(stack_after(earlier, times, delay), joins, delay, offset)
+  }
+}
+
+// Rounding every operand up has the same effect as rounding a grouping's finish up.
+proof fn finish_in_rounds(joins_before: [Size], times: [Int], delay: Int, offset: Int) {
+  require joins_before.size == times.size, times.size > 0, delay > 0
+  claim finish_with(joins_before, rounds_of(times, delay, offset), 1)
+    == round_of(finish_with(joins_before, times, delay), delay, offset)
+
+  stack = stack_after(joins_before, times, delay)
+  stack_in_rounds(joins_before, times, delay, offset)
+  joined_in_rounds(stack, stack.size - 1, delay, offset)
+}
+
+spec fn is_split(time: Int, split: SplitTime, delay: Int) -> Bool {
+  time == split.round * delay + split.offset and 0 <= split.offset < delay
+}
+
+proof fn round_of_split(time: Int, round: Int, rest: Int, delay: Int, offset: Int) {
+  require time == round * delay + rest, 0 <= rest < delay, 0 <= offset < delay
+  claim round_of(time, delay, offset) == if rest > offset { round + 1 } else { round }
+
+  groupings.round_is_first(time, round - 1, delay, offset)
+  groupings.round_is_first(time, round, delay, offset)
+  groupings.round_is_first(time, round + 1, delay, offset)
+}
+
+// Some operand has the offset of the best finish, and just the smaller offsets take a round more.
+proof fn search_finds_offset(times: [Int], split: [SplitTime], offsets: [Int], delay: Int) {
+  require times.size > 0, delay > 0, split.size == times.size
+  require every at, time in times { is_split(time, split[at], delay) }
+  require every time in split { offsets.has(time.offset) }
+
+  spec round = soonest(times, delay).floor_div(delay)
+  spec best = soonest(times, delay).floor_mod(delay)
+
+  claim offsets.has(best) and soonest(times, delay) == round * delay + best
+  claim if soonest(times, delay) <= Int.max_value() { round + min(best, 1) <= Int.max_value() }
+  claim every offset in 0..delay {
+    rounded_up(split, offset) == rounds_of(times, delay, offset)
+      and soonest(rounded_up(split, offset), 1) == if best > offset { round + 1 } else { round }
+  } by {
+    prove every at, time in times {
+      rounded_up(split, offset)[at] == round_of(time, delay, offset)
+    } by {
+      round_of_split(time, split[at].round, split[at].offset, delay, offset)
+    }
+
+    groupings.soonest_in_rounds(times, delay, offset)
+    round_of_split(soonest(times, delay), round, best, delay, offset)
+  }
+
+  (critical, depth) = groupings.critical_operand(times, delay)
+  time = split[critical]
+  round_of_split(soonest(times, delay), time.round + depth, time.offset, delay, delay - 1)
+  round_of_split(soonest(times, delay), round, best, delay, delay - 1)
+  prove time.offset == best
+}
