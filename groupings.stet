@@ -1,7 +1,7 @@
 // Says how soon any grouping of a chain's operands could finish, by trying them all. All of this
 // is for claims, and none of it runs.
 
-part proofs/groupings
+part proofs/groupings, proofs/sorting
 
 // The finish of the best grouping of operands that are ready at the given times and stay in order.
 pub spec fn soonest(times: [Int], delay: Int) -> Int {
