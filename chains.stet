@@ -4,7 +4,9 @@
 // operation is its *head*, and its operands are the nodes just below it. A fixed group is one
 // operand, whatever its operator is.
 
-import ./shapes { Shape }
+import ./finishes
+import ./groupings
+import ./shapes { Shape, finish_with, is_grouping, joined, stack_after }
 import ./terms { Rewrite, Term, is_allowed, is_regrouping, is_same_chain, pick, spread, spread_all }
 import ./trees { Kind, NodeId, Operator, Tree }
 
@@ -92,21 +94,41 @@ fn improve(edit draft: Tree, head: NodeId) -> NodeId {
   claim draft.extends(old draft) and result < draft.nodes.size
   claim draft.nodes[result].ready <= draft.nodes[head].ready
   claim result == head or is_same_chain(draft.terms()[head], draft.terms()[result])
+  claim finishes.is_best_shape(draft.terms()[result], draft.terms()[head])
 
   operator = chain_operator(draft.nodes[head].kind) else return head
   var operands = chain_operands(draft, head, operator)
+  proof terms.term_of_node(draft.nodes, head)
+  proof finishes.ready_is_finish(draft, head)
+  proof finishes.best_shape_is_no_later(draft.terms()[head], operator)
   if operands.size <= 2 or operator.delay == 0 { return head }  // Every shape takes the same time.
 
   spec as_written = operands
-  proof terms.term_of_node(draft.nodes, head)
+  proof finishes.all_ready_are_finishes(draft, operands)
 
   // In some best tree no operand is deeper than an earlier one, so this order is as good as any.
-  if operator.is_commutative { operands.sort_by(id => draft.nodes[id].ready) }
+  if operator.is_commutative { sort_by_ready(draft, edit operands) }
   proof terms.reordering_permutes_spread(draft.terms(), operands, as_written, operator)
 
-  shape = shapes.earliest(operands.map(id => draft.nodes[id].ready), operator.delay)
+  times = operands.map(id => draft.nodes[id].ready)
+  prove times == draft.ready_at(operands)
+  shape = shapes.earliest(times, operator.delay)
   rebuilt = build(edit draft, operator, operands, shape)
+  proof finishes.ready_is_finish(draft, rebuilt)
   if draft.nodes[rebuilt].ready < draft.nodes[head].ready { rebuilt } else { head }
+}
+
+fn sort_by_ready(tree: Tree, edit ids: List<NodeId>) {
+  proved require every id in ids { id < tree.nodes.size }
+  claim is_permutation(ids, old ids)
+  claim tree.ready_at(ids) == groupings.earliest_first(tree.ready_at(old ids))
+
+  ids.sort_by(id => tree.nodes[id].ready)
+  prove is_permutation(tree.ready_at(ids), tree.ready_at(old ids))
+  proof groupings.only_one_sorted_order(
+    tree.ready_at(ids),
+    groupings.earliest_first(tree.ready_at(old ids)),
+  )
 }
 
 // Returns a chain's operands from left to right.
@@ -114,11 +136,13 @@ fn chain_operands(tree: Tree, head: NodeId, operator: Operator) -> List<NodeId> 
   proved require head < tree.nodes.size
   claim every id in result { id < tree.nodes.size }
   claim spread_at(tree, result, operator) == spread(tree.terms()[head], operator)
+  claim pick(tree.terms(), result) == spread(tree.terms()[head], operator)
 
   var found = List<NodeId>(), pending: List<NodeId> = [head]
   while pending.pop() is some(id) {
     invariant spread_at(tree, pending, operator) + spread_at(tree, found.reversed(), operator)
       == spread(tree.terms()[head], operator)
+    invariant spread_at(tree, found.reversed(), operator) == pick(tree.terms(), found.reversed())
 
     node = tree.nodes[id]
     proof terms.term_of_node(tree.nodes, id)
@@ -131,14 +155,20 @@ fn chain_operands(tree: Tree, head: NodeId, operator: Operator) -> List<NodeId> 
 
 // Adds a chain of the given shape, and returns its head.
 fn build(edit draft: Tree, operator: Operator, operands: [NodeId], shape: Shape) -> NodeId {
+  spec times = (old draft).ready_at(operands)
+
   proved require every id in operands { id < draft.nodes.size }
+  proved require operands.size > 0 and is_grouping(shape.joins_before, operands.size)
   claim draft.extends(old draft) and result < draft.nodes.size
   claim spread(draft.terms()[result], operator) == spread_at(old draft, operands, operator)
+  claim draft.nodes[result].ready == finish_with(shape.joins_before, times, operator.delay)
 
   var stack = List<NodeId>()
   for at, operand in operands {
     invariant draft.extends(old draft) and every id in stack { id < draft.nodes.size }
     invariant spread_at(draft, stack, operator) == spread_at(old draft, operands[..at], operator)
+    invariant draft.ready_at(stack) == stack_after(shape.joins_before[..at], times, operator.delay)
+    invariant stack.size == at - shape.joins_before[..at].sum() and (at == 0 or stack.size > 0)
 
     join_top(edit draft, operator, edit stack, shape.joins_before[at])
     stack.push(operand)
@@ -151,18 +181,23 @@ fn build(edit draft: Tree, operator: Operator, operands: [NodeId], shape: Shape)
 // Joins the top two nodes of the stack, the given number of times.
 fn join_top(edit draft: Tree, operator: Operator, edit stack: List<NodeId>, joins: Size) {
   proved require every id in stack { id < draft.nodes.size }
+  proved require joins == 0 or joins < stack.size
   claim draft.extends(old draft) and every id in stack { id < draft.nodes.size }
   claim stack.size == old stack.size - joins
   claim spread_at(draft, stack, operator) == spread_at(old draft, old stack, operator)
+  claim draft.ready_at(stack) == joined((old draft).ready_at(old stack), joins, operator.delay)
 
   for done in 0..joins {
     invariant stack.size == old stack.size - done
+    invariant draft.ready_at(stack) == joined((old draft).ready_at(old stack), done, operator.delay)
 
     spec earlier = draft.terms()
     spec ids = stack
+    spec times = draft.ready_at(stack)
     pair = stack.split_off(stack.size - 2)
     stack.push(draft.add(:operation(operator), pair))
     proof terms.join_keeps_spread(earlier, draft.terms(), ids, stack, operator)
+    prove draft.ready_at(stack) == groupings.join_at(times, ids.size - 2, operator.delay)
   }
 }
 

@@ -22,6 +22,23 @@ spec fn best_of_cuts(times: [Int], cut: Int, delay: Int) -> Int {
   if cut == 1 { finish } else { min(finish, best_of_cuts(times, cut - 1, delay)) }
 }
 
+pub spec fn earliest_first(times: [Int]) -> [Int] {
+  opaque
+
+  claim is_rising(result) and is_permutation(result, times)
+
+  last = times.last() else return []
+  sorted = earliest_first(times[..times.size - 1])
+  at = sorted.find_where(time => time > last) else sorted.size
+  sorted[..at] + [last] + sorted[at..]
+}
+
+pub spec fn is_rising(times: [Int]) -> Bool {
+  every later in 0..times.size {
+    every earlier in 0..later { times[earlier] <= times[later] }
+  }
+}
+
 // The times of a chain's operands once those at `at` and `at + 1` have been joined.
 pub spec fn join_at(times: [Int], at: Int, delay: Int) -> [Int] {
   require 0 <= at < times.size - 1

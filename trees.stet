@@ -202,6 +202,10 @@ internal fn Tree.with_descendants(self, take is_marked: List<Bool>) -> List<Bool
 
 internal spec fn Tree.terms(self) -> [Term] { terms_of(@nodes) }
 
+internal spec fn Tree.ready_at(self, ids: [NodeId]) -> [Int] {
+  ids.map(id => if id < @nodes.size { @nodes[id].ready } else { 0 })
+}
+
 // Whether this tree is an earlier one with some nodes added.
 internal spec fn Tree.extends(self, earlier: Tree) -> Bool {
   earlier.nodes.is_prefix_of(@nodes) and earlier.terms().is_prefix_of(@terms())

@@ -95,10 +95,11 @@ proof fn sorted_order_leaves_no_gaps(times: [Int], deadline: Int, levels: Int, d
   }
 }
 
-pub spec fn is_rising(times: [Int]) -> Bool {
-  every later in 0..times.size {
-    every earlier in 0..later { times[earlier] <= times[later] }
-  }
+pub proof fn only_one_sorted_order(a: [Int], b: [Int]) {
+  require is_rising(a), is_rising(b), is_permutation(a, b)
+  claim a == b
+
+  permutation_sorted(a, b, (x, y) => x < y)
 }
 
 pub proof fn sorted_order_is_best(sorted: [Int], times: [Int], delay: Int) {

@@ -1,0 +1,43 @@
+// Says when an expression finishes, and how soon it could. All of this is for claims, and none of
+// it runs.
+
+part proofs/finishes
+
+import ./groupings { earliest_first, soonest }
+import ./terms { Term, spread }
+import ./trees { Kind, NodeId, Operator, Tree }
+
+// When an expression is ready, as it's written.
+pub spec fn finish_of(term: Term) -> Int {
+  match term.kind {
+    :input(input) => input.arrival
+    :operation(operator) | :fixed(operator) =>
+      latest(term.operands.map(operand => finish_of(operand))) + operator.delay
+  }
+}
+
+spec fn latest(times: [Int]) -> Int {
+  claim every time in times { time <= result }
+  claim times.size == 0 or times.has(result)
+
+  last = times.last() else return 0
+  if times.size == 1 { last } else { max(latest(times[..times.size - 1]), last) }
+}
+
+// When each operand of the chain at the top of a term is ready, from left to right.
+pub spec fn chain_times(term: Term, operator: Operator) -> [Int] {
+  spread(term, operator).map(operand => finish_of(operand))
+}
+
+// The times of an operator's operands, sorted if it allows that.
+pub spec fn in_best_order(times: [Int], operator: Operator) -> [Int] {
+  if operator.is_commutative { earliest_first(times) } else { times }
+}
+
+// Whether no other shape of the chain at the top of `before` would finish sooner than `after`.
+pub spec fn is_best_shape(after: Term, before: Term) -> Bool {
+  :operation(operator) = before.kind else return true
+  if not operator.is_associative { return true }
+  finish_of(after)
+    <= soonest(in_best_order(chain_times(before, operator), operator), operator.delay)
+}
