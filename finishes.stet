@@ -1,10 +1,10 @@
 // Says when an expression finishes, and how soon it could. All of this is for claims, and none of
 // it runs.
 
-part proofs/finishes
+part proofs/finishes, proofs/bounds
 
 import ./groupings { earliest_first, soonest }
-import ./terms { Term, spread }
+import ./terms { Rewrite, Term, is_allowed, is_link, is_regrouping, is_same_chain, spread }
 import ./trees { Kind, NodeId, Operator, Tree }
 
 // When an expression is ready, as it's written.

@@ -43,11 +43,17 @@ pub spec fn spread_all(terms: [Term], operator: Operator) -> [Term] {
   terms.flat_map(term => spread(term, operator))
 }
 
+// Whether a term would be part of the chain of an operation that has this operator.
+pub spec fn is_link(term: Term, operator: Operator) -> Bool {
+  operator.is_associative and term.kind == :operation(operator)
+}
+
 // Whether two terms are chains of one associative operator with the same operands, which are in
 // the same order unless the operator is commutative.
 pub spec fn is_same_chain(before: Term, after: Term) -> Bool {
   :operation(operator) = before.kind else return false
   operator.is_associative
+    and after.kind == before.kind
     and if operator.is_commutative {
       is_permutation(spread(after, operator), spread(before, operator))
     } else {

@@ -1,0 +1,227 @@
+// Works out a bound on an expression's finish. No tree beats its bound, and no allowed change moves
+// it, so a tree that meets its bound is the earliest.
+
+part of finishes
+
+// The finish of a term if every chain in it had its best shape.
+pub spec fn bound(term: Term) -> Int { best_join(term.kind, operand_bounds(term)) }
+
+// The bounds of the operands of the operation or the chain at the top of a term, in their best
+// order. An input or a fixed group just has its own finish.
+spec fn operand_bounds(term: Term) -> [Int] {
+  :operation(operator) = term.kind else return [finish_of(term)]
+  bounds = term.operands.flat_map(operand => if is_link(operand, operator) {
+    operand_bounds(operand)
+  } else {
+    [best_join(operand.kind, operand_bounds(operand))]
+  })
+
+  in_best_order(bounds, operator)
+}
+
+spec fn best_join(kind: Kind, times: [Int]) -> Int {
+  :operation(operator) = kind else return latest(times)
+  if operator.is_associative {
+    soonest(times, operator.delay)
+  } else {
+    latest(times) + operator.delay
+  }
+}
+
+// What one operand adds to the `operand_bounds` of an operation.
+spec fn bounds_from(operand: Term, operator: Operator) -> [Int] {
+  if is_link(operand, operator) { operand_bounds(operand) } else { [bound(operand)] }
+}
+
+spec fn bounds_from_all(operands: [Term], operator: Operator) -> [Int] {
+  operands.flat_map(operand => bounds_from(operand, operator))
+}
+
+proof fn bounds_of_operation(term: Term, operator: Operator) {
+  require term.kind == :operation(operator)
+  claim operand_bounds(term) == in_best_order(bounds_from_all(term.operands, operator), operator)
+}
+
+proof fn bounds_of_plain_operation(term: Term, operator: Operator) {
+  require term.kind == :operation(operator), not operator.is_associative
+  claim bound(term) == latest(term.operands.map(operand => bound(operand))) + operator.delay
+
+  bounds_of_operation(term, operator)
+  bounds = term.operands.map(operand => bound(operand))
+  prove bounds_from_all(term.operands, operator) == bounds
+  latest_ignores_order(in_best_order(bounds, operator), bounds)
+}
+
+proof fn latest_ignores_order(a: [Int], b: [Int]) {
+  require is_permutation(a, b)
+  claim latest(a) == latest(b)
+}
+
+proof fn latest_rises(a: [Int], b: [Int]) {
+  require a.size == b.size, every at in 0..a.size { a[at] <= b[at] }
+  claim latest(a) <= latest(b)
+}
+
+pub proof fn no_term_beats_its_bound(term: Term) {
+  require is_binary(term)
+  claim bound(term) <= finish_of(term)
+  claim if term.kind is :operation(operator) and operator.is_associative {
+    operand_bounds(term).size > 0
+  }
+
+  if term.kind is :operation(operator) {
+    if operator.is_associative {
+      (left, right) = (term.operands[0], term.operands[1])
+      no_term_beats_its_bound(left)
+      no_term_beats_its_bound(right)
+      (from_left, from_right) = (bounds_from(left, operator), bounds_from(right, operator))
+      if from_left.size == 1 { groupings.soonest_of_one(from_left, operator.delay) }
+      if from_right.size == 1 { groupings.soonest_of_one(from_right, operator.delay) }
+      bounds_of_operation(term, operator)
+      prove bounds_from_all(term.operands, operator) == from_left + from_right
+      best_order_is_no_later(from_left + from_right, operator)
+      groupings.soonest_of_both(from_left, from_right, operator.delay)
+      finish_of_pair(term, operator)
+    } else {
+      prove every operand in term.operands { bound(operand) <= finish_of(operand) } by {
+        no_term_beats_its_bound(operand)
+      }
+
+      bounds_of_plain_operation(term, operator)
+      latest_rises(
+        term.operands.map(operand => bound(operand)),
+        term.operands.map(operand => finish_of(operand)),
+      )
+    }
+  }
+}
+
+// Whether two lists differ by no more than the reordering that an operator allows.
+spec fn is_as_good(a: [Int], b: [Int], operator: Operator) -> Bool {
+  if operator.is_commutative { is_permutation(a, b) } else { a == b }
+}
+
+proof fn same_best_order(a: [Int], b: [Int], operator: Operator) {
+  require is_as_good(a, b, operator)
+  claim in_best_order(a, operator) == in_best_order(b, operator)
+
+  if operator.is_commutative {
+    groupings.only_one_sorted_order(earliest_first(a), earliest_first(b))
+  }
+}
+
+// A chain's bound depends only on the bounds of its operands, and not on its shape.
+proof fn bounds_of_chain(term: Term, operator: Operator) {
+  require operator.is_associative
+
+  spec bounds = spread(term, operator).map(operand => bound(operand))
+
+  claim is_as_good(bounds_from(term, operator), bounds, operator)
+  claim if is_link(term, operator) { operand_bounds(term) == in_best_order(bounds, operator) }
+
+  if is_link(term, operator) {
+    prove every operand in term.operands {
+      is_as_good(
+        bounds_from(operand, operator),
+        spread(operand, operator).map(inner => bound(inner)),
+        operator,
+      )
+    } by {
+      bounds_of_chain(operand, operator)
+    }
+
+    bounds_of_chains(term.operands, operator)
+    bounds_of_operation(term, operator)
+    same_best_order(bounds_from_all(term.operands, operator), bounds, operator)
+  }
+}
+
+proof fn bounds_of_chains(operands: [Term], operator: Operator) {
+  require every operand in operands {
+    is_as_good(
+      bounds_from(operand, operator),
+      spread(operand, operator).map(inner => bound(inner)),
+      operator,
+    )
+  }
+
+  decreases operands.size
+  claim is_as_good(
+    bounds_from_all(operands, operator),
+    terms.spread_all(operands, operator).map(inner => bound(inner)),
+    operator,
+  )
+
+  if operands.size > 0 { bounds_of_chains(operands[..operands.size - 1], operator) }
+}
+
+// Whether two terms have the same bound, and would give the same one to any operation on them.
+spec fn is_bound_alike(a: Term, b: Term) -> Bool {
+  a.kind == b.kind and operand_bounds(a) == operand_bounds(b)
+}
+
+proof fn operands_keep_bound(before: Term, after: Term, operator: Operator) {
+  require before.kind == :operation(operator), after.kind == before.kind
+  require before.operands.size == after.operands.size
+  require every at, operand in before.operands { is_bound_alike(operand, after.operands[at]) }
+  claim is_bound_alike(before, after)
+
+  bounds_of_operation(before, operator)
+  bounds_of_operation(after, operator)
+  bounds_from_alike(before.operands, after.operands, operator)
+}
+
+proof fn bounds_from_alike(a: [Term], b: [Term], operator: Operator) {
+  require a.size == b.size, every at, operand in a { is_bound_alike(operand, b[at]) }
+  decreases a.size
+  claim bounds_from_all(a, operator) == bounds_from_all(b, operator)
+
+  if a.size > 0 {
+    bounds_from_alike(a[..a.size - 1], b[..a.size - 1], operator)
+  }
+}
+
+proof fn reshaping_keeps_bound(before: Term, after: Term) {
+  require is_same_chain(before, after)
+  claim is_bound_alike(before, after)
+
+  if before.kind is :operation(operator) {
+    bounds_of_chain(before, operator)
+    bounds_of_chain(after, operator)
+    same_best_order(
+      spread(after, operator).map(operand => bound(operand)),
+      spread(before, operator).map(operand => bound(operand)),
+      operator,
+    )
+  }
+}
+
+proof fn rewrite_keeps_bound(rewrite: Rewrite) {
+  require is_allowed(rewrite)
+  claim is_bound_alike(rewrite.before, rewrite.after)
+
+  if rewrite.before.kind is :operation(operator) {
+    prove every inner in rewrite.of_operands { is_bound_alike(inner.before, inner.after) } by {
+      rewrite_keeps_bound(inner)
+    }
+
+    middle = Term {
+      kind: rewrite.before.kind,
+      operands: rewrite.of_operands.map(inner => inner.after),
+    }
+
+    operands_keep_bound(rewrite.before, middle, operator)
+    if rewrite.after != middle { reshaping_keeps_bound(middle, rewrite.after) }
+  }
+}
+
+pub proof fn regrouping_keeps_bound(before: Term, after: Term) {
+  require is_regrouping(before, after)
+  claim bound(after) == bound(before)
+
+  prove every rewrite: Rewrite {
+    if is_allowed(rewrite) { bound(rewrite.after) == bound(rewrite.before) }
+  } by {
+    rewrite_keeps_bound(rewrite)
+  }
+}
