@@ -4,11 +4,11 @@
 // operation is its *head*, and its operands are the nodes just below it. A fixed group is one
 // operand, whatever its operator is.
 
-import ./finishes
+import ./finishes { has_tight_operands, is_tight }
 import ./groupings
 import ./shapes { Shape, finish_with, is_grouping, joined, stack_after }
 import ./terms { Rewrite, Term, is_allowed, is_regrouping, is_same_chain, pick, spread, spread_all }
-import ./trees { Kind, NodeId, Operator, Tree }
+import ./trees { Kind, NodeId, Operator, Tree, is_one_tree }
 
 // Returns a tree with every chain in its earliest shape, whose last node is its root.
 //
@@ -16,7 +16,9 @@ import ./trees { Kind, NodeId, Operator, Tree }
 // from the inputs up, is the best for the whole tree.
 pub fn rebuild_all(tree: Tree) -> Tree {
   require not tree.nodes.is_empty()
+  proved require is_one_tree(tree)
   claim result.nodes.size > 0
+  claim is_tight(terms.root_term(result.nodes))
   claim result.nodes[result.nodes.size - 1].ready <= tree.nodes[tree.nodes.size - 1].ready
   claim is_regrouping(terms.root_term(tree.nodes), terms.root_term(result.nodes))
 
@@ -45,6 +47,20 @@ pub fn rebuild_all(tree: Tree) -> Tree {
         and draft.nodes[new_ids[done]].ready <= tree.nodes[done].ready
     }
 
+    invariant every done in 0..id {
+      is_fixed[done]
+        or if is_inner[done] {
+          has_tight_operands(rewrites[done].after)
+        } else {
+          is_tight(rewrites[done].after)
+        }
+    }
+
+    invariant every done in 0..id {
+      rewrites[done].after.kind == tree.nodes[done].kind
+        and rewrites[done].before.kind == tree.nodes[done].kind
+    }
+
     copied = draft.add(node.kind, node.operands.map(operand => new_ids[operand]))
     new_ids.push(if is_inner[id] or is_fixed[id] { copied } else { improve(edit draft, copied) })
     proof terms.term_of_node(tree.nodes, id)
@@ -58,7 +74,24 @@ pub fn rebuild_all(tree: Tree) -> Tree {
     prove rewrite.of_operands.map(inner => inner.after) == draft.terms()[copied].operands
     prove if is_fixed[id] or node.kind is :input(_) { rewrite.after == rewrite.before }
     prove is_allowed(rewrite)
+    prove if not is_fixed[id] { has_tight_operands(draft.terms()[copied]) } by {
+      prove every operand in node.operands {
+        if is_fixed[operand] { is_tight(rewrites[operand].after) }
+      } by {
+        finishes.pieces_are_tight(rewrites[operand].after)
+      }
+    }
+
+    prove if not is_fixed[id] and not is_inner[id] { is_tight(rewrite.after) } by {
+      finishes.ready_is_finish(draft, new_ids[id])
+      finishes.best_shape_is_tight(draft.terms()[copied], rewrite.after)
+    }
+
     spec rewrites = rewrites + [rewrite]
+  }
+
+  prove if is_fixed[tree.nodes.size - 1] { is_tight(rewrites[tree.nodes.size - 1].after) } by {
+    finishes.pieces_are_tight(rewrites[tree.nodes.size - 1].after)
   }
 
   draft.subtree(new_ids[tree.nodes.size - 1])
@@ -66,6 +99,15 @@ pub fn rebuild_all(tree: Tree) -> Tree {
 
 // Says of each node whether it's in a chain, below the head.
 fn find_inner_links(tree: Tree) -> List<Bool> {
+  proved require is_one_tree(tree)
+  claim result.size == tree.nodes.size and not result[tree.nodes.size - 1]
+  claim every node in tree.nodes {
+    every operand in node.operands {
+      if result[operand] { is_in_chain_of(tree.nodes[operand].kind, node.kind) }
+    }
+  }
+
+  proof trees.one_tree_has_no_two_users(tree)
   var is_inner = List.filled(tree.nodes.size, false)
   for node in tree.nodes {
     operator = chain_operator(node.kind) else continue
@@ -79,6 +121,20 @@ fn find_inner_links(tree: Tree) -> List<Bool> {
 
 // Says of each node whether it's in a fixed group.
 fn find_fixed(tree: Tree) -> List<Bool> {
+  proved require is_one_tree(tree)
+  claim result.size == tree.nodes.size
+  claim if result[tree.nodes.size - 1] { tree.nodes[tree.nodes.size - 1].kind is :fixed(_) }
+  claim every id, node in tree.nodes {
+    if node.kind is :fixed(_) { result[id] }
+  }
+
+  claim every id, node in tree.nodes {
+    every operand in node.operands {
+      result[operand] == (result[id] or tree.nodes[operand].kind is :fixed(_))
+    }
+  }
+
+  proof trees.one_tree_has_no_two_users(tree)
   tree.with_descendants(tree.nodes.map(node => node.kind is :fixed(_)))
 }
 
@@ -204,4 +260,8 @@ fn join_top(edit draft: Tree, operator: Operator, edit stack: List<NodeId>, join
 // The operands of the chains under some nodes, from left to right.
 spec fn spread_at(tree: Tree, ids: [NodeId], operator: Operator) -> [Term] {
   spread_all(pick(tree.terms(), ids), operator)
+}
+
+spec fn is_in_chain_of(operand: Kind, user: Kind) -> Bool {
+  user is :operation(operator) and operator.is_associative and operand == user
 }

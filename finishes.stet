@@ -4,7 +4,9 @@
 part proofs/finishes, proofs/bounds
 
 import ./groupings { earliest_first, soonest }
-import ./terms { Rewrite, Term, is_allowed, is_link, is_regrouping, is_same_chain, spread }
+import ./terms {
+  Rewrite, Term, is_allowed, is_link, is_regrouping, is_same_chain, root_term, spread,
+}
 import ./trees { Kind, NodeId, Operator, Tree }
 
 // When an expression is ready, as it's written.
@@ -40,4 +42,22 @@ pub spec fn is_best_shape(after: Term, before: Term) -> Bool {
   if not operator.is_associative { return true }
   finish_of(after)
     <= soonest(in_best_order(chain_times(before, operator), operator), operator.delay)
+}
+
+// Whether no tree that `term` is allowed to become is ready before `finish`.
+pub spec fn is_unbeaten(finish: Int, term: Term) -> Bool {
+  every other: Tree {
+    if other.nodes.size > 0 and is_regrouping(term, root_term(other.nodes)) {
+      finish <= other.nodes[other.nodes.size - 1].ready
+    }
+  }
+}
+
+// Whether that's true of each chain's own result too, wherever it is outside the fixed groups.
+pub spec fn has_unbeaten_operands(term: Term) -> Bool {
+  :operation(operator) = term.kind else return true
+  every operand in term.operands {
+    has_unbeaten_operands(operand)
+      and (is_link(operand, operator) or is_unbeaten(finish_of(operand), operand))
+  }
 }

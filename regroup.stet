@@ -3,9 +3,10 @@
 pub module
 
 import ./chains
+import ./finishes
 import ./formulas
 import ./terms
-import ./trees
+import ./trees { is_one_tree, use_count }
 
 pub type Tree = trees.Tree
 pub type Node = trees.Node
@@ -60,6 +61,16 @@ pub fn for_earliest_finish(tree: Tree) -> Plan fails NotATree {
   // The new tree never finishes later than the old one.
   claim if succeeds { result.finish <= tree.nodes[tree.nodes.size - 1].ready }
 
+  // No other tree that's allowed would finish sooner.
+  claim if succeeds {
+    finishes.is_unbeaten(result.finish, terms.root_term(tree.nodes))
+  }
+
+  // The same goes for every chain in the new tree, whether or not the root waits for it.
+  claim if succeeds {
+    finishes.has_unbeaten_operands(terms.root_term(result.tree.nodes))
+  }
+
   claim if succeeds {
     trees.is_critical_path(result.critical_path, result.tree.nodes, result.root)
   }
@@ -67,6 +78,7 @@ pub fn for_earliest_finish(tree: Tree) -> Plan fails NotATree {
   check_is_one_tree(tree)
   regrouped = chains.rebuild_all(tree)
   proof terms.regrouping_keeps_pieces(terms.root_term(tree.nodes), terms.root_term(regrouped.nodes))
+  proof finishes.tight_tree_is_unbeaten(terms.root_term(tree.nodes), regrouped)
   root = regrouped.nodes.size - 1
   Plan {
     root,
@@ -107,12 +119,3 @@ fn check_is_one_tree(tree: Tree) fails NotATree {
 
 // Returns the expression under `root` as text, as in "((a + b) * neg(c))".
 pub fn formula(tree: Tree, root: NodeId) -> Text { formulas.write(tree, root) }
-
-// Every node but the last is an operand exactly once.
-spec fn is_one_tree(tree: Tree) -> Bool {
-  tree.nodes.size > 0 and every id in 0..tree.nodes.size - 1 { use_count(tree.nodes, id) == 1 }
-}
-
-spec fn use_count(nodes: [Node], id: Int) -> Int {
-  nodes.sum(node => node.operands.count(each => each == id))
-}

@@ -3,6 +3,8 @@
 // A tree is a flat list, and nothing here recurses, because the usual input is as deep as it is
 // long: a million values added from left to right.
 
+part proofs/trees
+
 import ./terms { Term, pick, terms_of }
 
 // Times are whole numbers, in whatever unit suits the caller.
@@ -190,7 +192,17 @@ internal fn Tree.with_descendants(self, take is_marked: List<Bool>) -> List<Bool
     }
   }
 
+  claim every id in 0..@nodes.size {
+    if result[id] { (old is_marked)[id] or @has_marked_user(id, result, 0) }
+  }
+
   for id, node in reverse @nodes {
+    invariant every other in 0..@nodes.size {
+      if is_marked[other] {
+        (old is_marked)[other] or @has_marked_user(other, is_marked, id)
+      }
+    }
+
     if not is_marked[id] { continue }
     for operand in node.operands { is_marked[operand] = true }
   }
@@ -204,6 +216,13 @@ internal spec fn Tree.terms(self) -> [Term] { terms_of(@nodes) }
 
 internal spec fn Tree.ready_at(self, ids: [NodeId]) -> [Int] {
   ids.map(id => if id < @nodes.size { @nodes[id].ready } else { 0 })
+}
+
+// Whether a node is an operand of a marked one, whose id is `from` or more.
+internal spec fn Tree.has_marked_user(self, id: NodeId, is_marked: [Bool], from: Int) -> Bool {
+  any user in from..@nodes.size {
+    0 <= user < is_marked.size and is_marked[user] and @nodes[user].operands.has(id)
+  }
 }
 
 // Whether this tree is an earlier one with some nodes added.
@@ -227,6 +246,15 @@ spec fn Tree.can_apply(self, operator: Operator, operands: [NodeId]) -> Bool {
     and every id in operands {
       id < @nodes.size and @nodes[id].ready + operator.delay <= Int.max_value()
     }
+}
+
+// Every node but the last is an operand exactly once.
+pub spec fn is_one_tree(tree: Tree) -> Bool {
+  tree.nodes.size > 0 and every id in 0..tree.nodes.size - 1 { use_count(tree.nodes, id) == 1 }
+}
+
+pub spec fn use_count(nodes: [Node], id: Int) -> Int {
+  nodes.sum(node => node.operands.count(each => each == id))
 }
 
 // Whether a node could stand at position `id`.

@@ -225,3 +225,101 @@ pub proof fn regrouping_keeps_bound(before: Term, after: Term) {
     rewrite_keeps_bound(rewrite)
   }
 }
+
+// Whether each chain below the top one, and each other operation, finishes at its bound.
+pub spec fn has_tight_operands(term: Term) -> Bool {
+  :operation(operator) = term.kind else return true
+  every operand in term.operands {
+    has_tight_operands(operand)
+      and (is_link(operand, operator) or finish_of(operand) == bound(operand))
+  }
+}
+
+pub spec fn is_tight(term: Term) -> Bool {
+  finish_of(term) == bound(term) and has_tight_operands(term)
+}
+
+pub proof fn pieces_are_tight(term: Term) {
+  require term.kind is not :operation(_)
+  claim is_tight(term)
+}
+
+proof fn tight_in_chain(term: Term, operator: Operator) {
+  require operator.is_associative
+  claim (every part in spread(term, operator) { is_tight(part) })
+    == if is_link(term, operator) { has_tight_operands(term) } else { is_tight(term) }
+
+  if is_link(term, operator) {
+    prove every operand in term.operands {
+      (every part in spread(operand, operator) { is_tight(part) })
+        == if is_link(operand, operator) { has_tight_operands(operand) } else { is_tight(operand) }
+    } by {
+      tight_in_chain(operand, operator)
+    }
+  }
+}
+
+// The best shape for operands that meet their bounds meets its own.
+pub proof fn best_shape_is_tight(before: Term, after: Term) {
+  require has_tight_operands(before), is_binary(after), is_best_shape(after, before)
+  require after == before or is_same_chain(before, after)
+  claim is_tight(after)
+
+  if before.kind is :operation(operator) {
+    if operator.is_associative {
+      tight_in_chain(before, operator)
+      tight_in_chain(after, operator)
+      prove every part in spread(after, operator) { is_tight(part) }
+      prove chain_times(before, operator) == spread(before, operator).map(part => bound(part))
+      bounds_of_chain(before, operator)
+      if after != before { reshaping_keeps_bound(before, after) }
+      no_term_beats_its_bound(after)
+    } else {
+      bounds_of_plain_operation(before, operator)
+      prove before.operands.map(operand => bound(operand))
+        == before.operands.map(operand => finish_of(operand))
+    }
+  } else {
+    pieces_are_tight(before)
+  }
+}
+
+pub proof fn bound_is_unbeaten(term: Term) {
+  claim is_unbeaten(bound(term), term)
+
+  prove every other: Tree {
+    if other.nodes.size > 0 and is_regrouping(term, root_term(other.nodes)) {
+      bound(term) <= other.nodes[other.nodes.size - 1].ready
+    }
+  } by {
+    ready_is_finish(other, other.nodes.size - 1)
+    no_term_beats_its_bound(root_term(other.nodes))
+    regrouping_keeps_bound(term, root_term(other.nodes))
+  }
+}
+
+proof fn tight_operands_are_unbeaten(term: Term) {
+  require has_tight_operands(term)
+  claim has_unbeaten_operands(term)
+
+  if term.kind is :operation(_) {
+    prove every operand in term.operands {
+      has_unbeaten_operands(operand) and is_unbeaten(bound(operand), operand)
+    } by {
+      tight_operands_are_unbeaten(operand)
+      bound_is_unbeaten(operand)
+    }
+  }
+}
+
+pub proof fn tight_tree_is_unbeaten(before: Term, tree: Tree) {
+  require tree.nodes.size > 0
+  require is_regrouping(before, root_term(tree.nodes)), is_tight(root_term(tree.nodes))
+  claim is_unbeaten(tree.nodes[tree.nodes.size - 1].ready, before)
+  claim has_unbeaten_operands(root_term(tree.nodes))
+
+  ready_is_finish(tree, tree.nodes.size - 1)
+  regrouping_keeps_bound(before, root_term(tree.nodes))
+  bound_is_unbeaten(before)
+  tight_operands_are_unbeaten(root_term(tree.nodes))
+}
