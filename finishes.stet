@@ -4,6 +4,7 @@
 part proofs/finishes, proofs/bounds
 
 import ./groupings { earliest_first, soonest }
+import ./laws { Derivation, follows_from, is_one_step, is_rotation, leads_to }
 import ./terms {
   Rewrite, Term, is_allowed, is_link, is_regrouping, is_same_chain, root_term, spread,
 }
@@ -44,10 +45,15 @@ pub spec fn is_best_shape(after: Term, before: Term) -> Bool {
     <= soonest(in_best_order(chain_times(before, operator), operator), operator.delay)
 }
 
+// Either definition of what's allowed will do, so that a gap in one of them can't hide a tree.
+spec fn may_become(before: Term, after: Term) -> Bool {
+  is_regrouping(before, after) or follows_from(after, before)
+}
+
 // Whether no tree that `term` is allowed to become is ready before `finish`.
 pub spec fn is_unbeaten(finish: Int, term: Term) -> Bool {
   every other: Tree {
-    if other.nodes.size > 0 and is_regrouping(term, root_term(other.nodes)) {
+    if other.nodes.size > 0 and may_become(term, root_term(other.nodes)) {
       finish <= other.nodes[other.nodes.size - 1].ready
     }
   }

@@ -226,6 +226,93 @@ pub proof fn regrouping_keeps_bound(before: Term, after: Term) {
   }
 }
 
+proof fn rotation_keeps_bound(before: Term, after: Term, operator: Operator) {
+  require is_link(before, operator), is_rotation(before, after)
+  claim is_bound_alike(before, after)
+
+  (inner, c) = (before.operands[0], before.operands[1])
+  (a, b) = (inner.operands[0], inner.operands[1])
+  spread_of_pair(before, operator)
+  spread_of_pair(inner, operator)
+  spread_of_pair(after, operator)
+  spread_of_pair(after.operands[1], operator)
+  prove spread(after, operator) == spread(a, operator) + spread(b, operator) + spread(c, operator)
+  prove spread(after, operator) == spread(before, operator)
+  reshaping_keeps_bound(before, after)
+}
+
+proof fn spread_of_pair(term: Term, operator: Operator) {
+  require term.kind == :operation(operator), term.operands.size == 2
+  claim spread(term, operator)
+    == spread(term.operands[0], operator) + spread(term.operands[1], operator)
+}
+
+proof fn swap_keeps_bound(before: Term, after: Term, operator: Operator) {
+  require before.kind == :operation(operator), after.kind == before.kind, operator.is_commutative
+  require is_permutation(after.operands, before.operands)
+  claim is_bound_alike(before, after)
+
+  (a, b) = (bounds_from_all(after.operands, operator), bounds_from_all(before.operands, operator))
+  prove every time in a + b { a.count_of(time) == b.count_of(time) } by {
+    count_in_bounds(after.operands, operator, time)
+    count_in_bounds(before.operands, operator, time)
+  }
+
+  bounds_of_operation(before, operator)
+  bounds_of_operation(after, operator)
+  same_best_order(a, b, operator)
+}
+
+proof fn count_in_bounds(operands: [Term], operator: Operator, time: Int) {
+  claim bounds_from_all(operands, operator).count_of(time)
+    == operands.sum(operand => bounds_from(operand, operator).count_of(time))
+}
+
+proof fn step_keeps_bound(before: Term, after: Term) {
+  require is_one_step(before, after)
+  claim is_bound_alike(before, after)
+
+  if before.kind is :operation(operator) {
+    if operator.is_commutative and is_permutation(after.operands, before.operands) {
+      swap_keeps_bound(before, after, operator)
+    } else if operator.is_associative and is_rotation(before, after) {
+      rotation_keeps_bound(before, after, operator)
+    } else if operator.is_associative and is_rotation(after, before) {
+      rotation_keeps_bound(after, before, operator)
+    } else {
+      prove every at, operand in before.operands {
+        is_bound_alike(operand, after.operands[at])
+      } by {
+        if operand != after.operands[at] { step_keeps_bound(operand, after.operands[at]) }
+      }
+
+      operands_keep_bound(before, after, operator)
+    }
+  }
+}
+
+proof fn steps_keep_bound(steps: [Term], first: Term, last: Term) {
+  require leads_to(steps, first, last)
+  decreases steps.size
+  claim bound(last) == bound(first)
+
+  if steps.size > 1 {
+    steps_keep_bound(steps[..steps.size - 1], first, steps[steps.size - 2])
+    step_keeps_bound(steps[steps.size - 2], last)
+  }
+}
+
+proof fn laws_keep_bound(before: Term, after: Term) {
+  require follows_from(after, before)
+  claim bound(after) == bound(before)
+
+  prove every derivation: Derivation {
+    if leads_to(derivation.steps, before, after) { bound(after) == bound(before) }
+  } by {
+    steps_keep_bound(derivation.steps, before, after)
+  }
+}
+
 // Whether each chain below the top one, and each other operation, finishes at its bound.
 pub spec fn has_tight_operands(term: Term) -> Bool {
   :operation(operator) = term.kind else return true
@@ -288,13 +375,17 @@ pub proof fn bound_is_unbeaten(term: Term) {
   claim is_unbeaten(bound(term), term)
 
   prove every other: Tree {
-    if other.nodes.size > 0 and is_regrouping(term, root_term(other.nodes)) {
+    if other.nodes.size > 0 and may_become(term, root_term(other.nodes)) {
       bound(term) <= other.nodes[other.nodes.size - 1].ready
     }
   } by {
     ready_is_finish(other, other.nodes.size - 1)
     no_term_beats_its_bound(root_term(other.nodes))
-    regrouping_keeps_bound(term, root_term(other.nodes))
+    if is_regrouping(term, root_term(other.nodes)) {
+      regrouping_keeps_bound(term, root_term(other.nodes))
+    } else {
+      laws_keep_bound(term, root_term(other.nodes))
+    }
   }
 }
 
