@@ -4,11 +4,13 @@
 // operation is its *head*, and its operands are the nodes just below it. A fixed group is one
 // operand, whatever its operator is.
 
+part proofs/chains
+
 import ./finishes { has_tight_operands, is_tight }
 import ./groupings
 import ./shapes { Shape, finish_with, is_grouping, joined, stack_after }
 import ./terms { Rewrite, Term, is_allowed, is_regrouping, is_same_chain, pick, spread, spread_all }
-import ./trees { Kind, NodeId, Operator, Tree, is_one_tree }
+import ./trees { Kind, NodeId, Operator, Tree, is_one_tree, paths, paths_from }
 
 // Returns a tree with every chain in its earliest shape, whose last node is its root.
 //
@@ -17,7 +19,7 @@ import ./trees { Kind, NodeId, Operator, Tree, is_one_tree }
 pub fn rebuild_all(tree: Tree) -> Tree {
   require not tree.nodes.is_empty()
   proved require is_one_tree(tree)
-  claim result.nodes.size > 0
+  claim is_one_tree(result)
   claim is_tight(terms.root_term(result.nodes))
   claim result.nodes[result.nodes.size - 1].ready <= tree.nodes[tree.nodes.size - 1].ready
   claim is_regrouping(terms.root_term(tree.nodes), terms.root_term(result.nodes))
@@ -30,8 +32,10 @@ pub fn rebuild_all(tree: Tree) -> Tree {
 
   // For the proof: how each node that's done became its new one.
   spec var rewrites = List<Rewrite>()
+  spec var origins = List<Int>()
   for id, node in tree.nodes {
     invariant new_ids.size == id and rewrites.size == id
+    invariant shares_no_more(draft, new_ids, tree, origins)
     invariant every done in 0..id {
       rewrites[done].before == tree.terms()[done]
         and rewrites[done].after == draft.terms()[new_ids[done]]
@@ -61,8 +65,14 @@ pub fn rebuild_all(tree: Tree) -> Tree {
         and rewrites[done].before.kind == tree.nodes[done].kind
     }
 
+    spec earlier = draft
+    spec earlier_ids = new_ids
     copied = draft.add(node.kind, node.operands.map(operand => new_ids[operand]))
+    proof adding_shares_nothing(earlier, draft, [], copied)
+    prove is_made_from(draft, [copied], earlier, node.operands.map(operand => new_ids[operand]))
     new_ids.push(if is_inner[id] or is_fixed[id] { copied } else { improve(edit draft, copied) })
+    proof next_node_shares_no_more(earlier, draft, earlier_ids, new_ids[id], tree, origins)
+    spec origins = with_origin(origins, draft, id)
     proof terms.term_of_node(tree.nodes, id)
     spec rewrite = Rewrite {
       before: tree.terms()[id],
@@ -94,6 +104,7 @@ pub fn rebuild_all(tree: Tree) -> Tree {
     finishes.pieces_are_tight(rewrites[tree.nodes.size - 1].after)
   }
 
+  proof root_shares_nothing(draft, new_ids, tree, origins)
   draft.subtree(new_ids[tree.nodes.size - 1])
 }
 
@@ -151,7 +162,9 @@ fn improve(edit draft: Tree, head: NodeId) -> NodeId {
   claim draft.nodes[result].ready <= draft.nodes[head].ready
   claim result == head or is_same_chain(draft.terms()[head], draft.terms()[result])
   claim finishes.is_best_shape(draft.terms()[result], draft.terms()[head])
+  claim is_made_from(draft, [result], old draft, [head])
 
+  proof is_made_from_itself(draft, draft, [head])
   operator = chain_operator(draft.nodes[head].kind) else return head
   var operands = chain_operands(draft, head, operator)
   proof terms.term_of_node(draft.nodes, head)
@@ -165,12 +178,14 @@ fn improve(edit draft: Tree, head: NodeId) -> NodeId {
   // In some best tree no operand is deeper than an earlier one, so this order is as good as any.
   if operator.is_commutative { sort_by_ready(draft, edit operands) }
   proof terms.reordering_permutes_spread(draft.terms(), operands, as_written, operator)
+  proof reordering_shares_nothing(draft, operands, as_written)
 
   times = operands.map(id => draft.nodes[id].ready)
   prove times == draft.ready_at(operands)
   shape = shapes.earliest(times, operator.delay)
   rebuilt = build(edit draft, operator, operands, shape)
   proof finishes.ready_is_finish(draft, rebuilt)
+  proof is_made_from_itself(old draft, draft, [head])
   if draft.nodes[rebuilt].ready < draft.nodes[head].ready { rebuilt } else { head }
 }
 
@@ -193,15 +208,21 @@ fn chain_operands(tree: Tree, head: NodeId, operator: Operator) -> List<NodeId> 
   claim every id in result { id < tree.nodes.size }
   claim spread_at(tree, result, operator) == spread(tree.terms()[head], operator)
   claim pick(tree.terms(), result) == spread(tree.terms()[head], operator)
+  claim is_made_from(tree, result, tree, [head])
 
+  proof is_made_from_itself(tree, tree, [head])
   var found = List<NodeId>(), pending: List<NodeId> = [head]
   while pending.pop() is some(id) {
     invariant spread_at(tree, pending, operator) + spread_at(tree, found.reversed(), operator)
       == spread(tree.terms()[head], operator)
     invariant spread_at(tree, found.reversed(), operator) == pick(tree.terms(), found.reversed())
+    invariant is_made_from(tree, pending + found.reversed(), tree, [head])
 
     node = tree.nodes[id]
     proof terms.term_of_node(tree.nodes, id)
+    proof opening_shares_nothing(tree, pending, id, found.reversed())
+    prove is_made_from(tree, pending + [id] + found.reversed(), tree, [head])
+    prove pending + (found + [id]).reversed() == pending + [id] + found.reversed()
     if is_link(node.kind, operator) { pending.extend(node.operands) } else { found.push(id) }
   }
 
@@ -218,19 +239,24 @@ fn build(edit draft: Tree, operator: Operator, operands: [NodeId], shape: Shape)
   claim draft.extends(old draft) and result < draft.nodes.size
   claim spread(draft.terms()[result], operator) == spread_at(old draft, operands, operator)
   claim draft.nodes[result].ready == finish_with(shape.joins_before, times, operator.delay)
+  claim is_made_from(draft, [result], old draft, operands)
 
+  proof is_made_from_itself(draft, draft, [])
   var stack = List<NodeId>()
   for at, operand in operands {
     invariant draft.extends(old draft) and every id in stack { id < draft.nodes.size }
     invariant spread_at(draft, stack, operator) == spread_at(old draft, operands[..at], operator)
     invariant draft.ready_at(stack) == stack_after(shape.joins_before[..at], times, operator.delay)
     invariant stack.size == at - shape.joins_before[..at].sum() and (at == 0 or stack.size > 0)
+    invariant is_made_from(draft, stack, old draft, operands[..at])
 
     join_top(edit draft, operator, edit stack, shape.joins_before[at])
+    proof pushing_shares_nothing(draft, stack, old draft, operands, at)
     stack.push(operand)
   }
 
   join_top(edit draft, operator, edit stack, stack.size - 1)
+  prove stack == [stack[0]]
   stack[0]
 }
 
@@ -242,17 +268,22 @@ fn join_top(edit draft: Tree, operator: Operator, edit stack: List<NodeId>, join
   claim stack.size == old stack.size - joins
   claim spread_at(draft, stack, operator) == spread_at(old draft, old stack, operator)
   claim draft.ready_at(stack) == joined((old draft).ready_at(old stack), joins, operator.delay)
+  claim is_made_from(draft, stack, old draft, old stack)
 
+  proof is_made_from_itself(draft, draft, stack)
   for done in 0..joins {
+    invariant is_made_from(draft, stack, old draft, old stack)
     invariant stack.size == old stack.size - done
     invariant draft.ready_at(stack) == joined((old draft).ready_at(old stack), done, operator.delay)
 
-    spec earlier = draft.terms()
+    spec earlier = draft
     spec ids = stack
     spec times = draft.ready_at(stack)
     pair = stack.split_off(stack.size - 2)
     stack.push(draft.add(:operation(operator), pair))
-    proof terms.join_keeps_spread(earlier, draft.terms(), ids, stack, operator)
+    proof adding_shares_nothing(earlier, draft, ids[..ids.size - 2], stack[stack.size - 1])
+    prove is_made_from(draft, stack, earlier, ids)
+    proof terms.join_keeps_spread(earlier.terms(), draft.terms(), ids, stack, operator)
     prove draft.ready_at(stack) == groupings.join_at(times, ids.size - 2, operator.delay)
   }
 }

@@ -42,6 +42,9 @@ NotATree is Shown {
 // operators allow. A chain that can't be made faster is left as it was written.
 pub fn for_earliest_finish(tree: Tree) -> Plan fails NotATree {
   claim succeeds == is_one_tree(tree)
+
+  // The new tree has no shared or unused nodes, so the claims about its root cover all of it.
+  claim if succeeds { is_one_tree(result.tree) }
   claim if succeeds {
     result.root == result.tree.nodes.size - 1
       and result.finish == result.tree.nodes[result.root].ready
