@@ -8,7 +8,7 @@ part proofs/chains
 
 import ./finishes { has_tight_operands, is_tight }
 import ./groupings
-import ./shapes { Shape, finish_with, is_grouping, joined, stack_after }
+import ./shapes { Shape, are_all_by, finish_with, is_grouping, joined, stack_after }
 import ./terms { Rewrite, Term, is_allowed, is_regrouping, is_same_chain, pick, spread, spread_all }
 import ./trees { Kind, NodeId, Operator, Tree, is_one_tree, paths, paths_from }
 
@@ -236,6 +236,7 @@ fn build(edit draft: Tree, operator: Operator, operands: [NodeId], shape: Shape)
 
   proved require every id in operands { id < draft.nodes.size }
   proved require operands.size > 0 and is_grouping(shape.joins_before, operands.size)
+  proved require finish_with(shape.joins_before, times, operator.delay) <= Int.max_value()
   claim draft.extends(old draft) and result < draft.nodes.size
   claim spread(draft.terms()[result], operator) == spread_at(old draft, operands, operator)
   claim draft.nodes[result].ready == finish_with(shape.joins_before, times, operator.delay)
@@ -250,11 +251,13 @@ fn build(edit draft: Tree, operator: Operator, operands: [NodeId], shape: Shape)
     invariant stack.size == at - shape.joins_before[..at].sum() and (at == 0 or stack.size > 0)
     invariant is_made_from(draft, stack, old draft, operands[..at])
 
+    proof shapes.no_join_is_after_finish(shape.joins_before, times, at, operator.delay)
     join_top(edit draft, operator, edit stack, shape.joins_before[at])
     proof pushing_shares_nothing(draft, stack, old draft, operands, at)
     stack.push(operand)
   }
 
+  proof shapes.no_join_is_after_finish(shape.joins_before, times, operands.size, operator.delay)
   join_top(edit draft, operator, edit stack, stack.size - 1)
   prove stack == [stack[0]]
   stack[0]
@@ -264,6 +267,7 @@ fn build(edit draft: Tree, operator: Operator, operands: [NodeId], shape: Shape)
 fn join_top(edit draft: Tree, operator: Operator, edit stack: List<NodeId>, joins: Size) {
   proved require every id in stack { id < draft.nodes.size }
   proved require joins == 0 or joins < stack.size
+  proved require are_all_by(joined(draft.ready_at(stack), joins, operator.delay), Int.max_value())
   claim draft.extends(old draft) and every id in stack { id < draft.nodes.size }
   claim stack.size == old stack.size - joins
   claim spread_at(draft, stack, operator) == spread_at(old draft, old stack, operator)
@@ -279,6 +283,14 @@ fn join_top(edit draft: Tree, operator: Operator, edit stack: List<NodeId>, join
     spec earlier = draft
     spec ids = stack
     spec times = draft.ready_at(stack)
+    proof shapes.fewer_joins_are_sooner(
+      (old draft).ready_at(old stack),
+      done + 1,
+      joins,
+      operator.delay,
+      Int.max_value(),
+    )
+    prove groupings.join_at(times, ids.size - 2, operator.delay)[ids.size - 2] <= Int.max_value()
     pair = stack.split_off(stack.size - 2)
     stack.push(draft.add(:operation(operator), pair))
     proof adding_shares_nothing(earlier, draft, ids[..ids.size - 2], stack[stack.size - 1])

@@ -11,6 +11,10 @@ pub fn write(tree: Tree, root: NodeId) -> Text {
 
   var written = "", pending: List<Piece> = [:node(root)]
   while pending.pop() is some(piece) {
+    invariant every later in pending {
+      if later is :node(id) { id < tree.nodes.size }
+    }
+
     match piece {
       :text(text) => written.add(text)
       :node(id) => pending.append(pieces_of(tree, id).reversed())
@@ -21,6 +25,11 @@ pub fn write(tree: Tree, root: NodeId) -> Text {
 }
 
 fn pieces_of(tree: Tree, id: NodeId) -> List<Piece> {
+  proved require id < tree.nodes.size
+  claim every piece in result {
+    if piece is :node(operand) { operand < id }
+  }
+
   node = tree.nodes[id]
   match node.kind {
     :input(input) => [:text(input.name)]
@@ -30,6 +39,10 @@ fn pieces_of(tree: Tree, id: NodeId) -> List<Piece> {
 }
 
 fn operation_pieces(name: Str, operands: [NodeId], open: Str, close: Str) -> List<Piece> {
+  claim every piece in result {
+    if piece is :node(id) { operands.has(id) }
+  }
+
   is_infix = operands.size == 2
   var pieces: List<Piece> = [:text(if is_infix { "{open}" } else { "{name}{open}" })]
   for at, operand in operands {

@@ -2,6 +2,8 @@
 
 pub module
 
+must not panic
+
 import ./chains
 import ./finishes
 import ./formulas
@@ -121,4 +123,8 @@ fn check_is_one_tree(tree: Tree) fails NotATree {
 }
 
 // Returns the expression under `root` as text, as in "((a + b) * neg(c))".
-pub fn formula(tree: Tree, root: NodeId) -> Text { formulas.write(tree, root) }
+pub fn formula(tree: Tree, root: NodeId) -> Text {
+  require root < tree.nodes.size
+
+  formulas.write(tree, root)
+}

@@ -97,6 +97,10 @@ fn Tree.check_operation(self, operator: Operator, operands: [NodeId]) fails Buil
 
 internal fn Tree.add(edit self, take kind: Kind, take operands: List<NodeId>) -> NodeId {
   proved require is_well_formed(kind, operands, @nodes.size)
+  proved require if kind is :operation(operator) | :fixed(operator) {
+    @can_apply(operator, operands)
+  }
+
   claim @has_added(old self, result, old kind, old operands)
   claim @terms()
     == (old self).terms()
@@ -112,11 +116,16 @@ internal fn Tree.add(edit self, take kind: Kind, take operands: List<NodeId>) ->
 }
 
 // Any number of operations can run at once, so one waits for nothing but its operands.
-fn Tree.start_time(self, operands: [NodeId]) -> Int { @nodes[@latest(operands)].ready }
+fn Tree.start_time(self, operands: [NodeId]) -> Int {
+  proved require operands.size > 0 and every operand in operands { operand < @nodes.size }
+
+  @nodes[@latest(operands)].ready
+}
 
 // Returns the operand that's ready last, or the leftmost of those that tie.
 fn Tree.latest(self, operands: [NodeId]) -> NodeId {
   require not operands.is_empty()
+  proved require every operand in operands { operand < @nodes.size }
   claim operands.has(result)
   claim every operand in operands { @nodes[operand].ready <= @nodes[result].ready }
 
@@ -154,12 +163,13 @@ internal fn Tree.subtree(self, root: NodeId) -> Tree {
   claim result.nodes.size > 0 and result.nodes[result.nodes.size - 1].ready == @nodes[root].ready
   claim result.terms()[result.nodes.size - 1] == @terms()[root]
   claim if @shares_nothing_under(root) { is_one_tree(result) }
+  claim never panics
 
   is_needed = @with_descendants(List.filled_by(@nodes.size, id => id == root))
   var kept = Tree(), new_ids = List<NodeId>.filled(root + 1, 0)
   spec var origins = List<Int>()
   for id in 0..root + 1 {
-    invariant origins.size == kept.nodes.size
+    invariant origins.size == kept.nodes.size and new_ids.size == root + 1
     invariant every origin in origins { 0 <= origin < id and is_needed[origin] }
     invariant every done in 0..id {
       if is_needed[done] {
@@ -182,8 +192,9 @@ internal fn Tree.subtree(self, root: NodeId) -> Tree {
     if not is_needed[id] { continue }
     node = @nodes[id]
     proof terms.term_of_node(@nodes, id)
+    operands = node.operands.map(operand => new_ids[operand])
     spec before = kept
-    new_ids[id] = kept.add(node.kind, node.operands.map(operand => new_ids[operand]))
+    new_ids[id] = kept.add(node.kind, operands)
     proof copy_has_same_paths(before, kept, self, id, kept.nodes[new_ids[id]].operands, origins)
     prove every done in 0..id {
       if is_needed[done] {
@@ -270,7 +281,7 @@ spec fn Tree.has_added(self, earlier: Tree, id: NodeId, kind: Kind, operands: [N
 
 // Whether an operation has the right number of operands, all of them in this tree, and would be
 // ready at a time that fits in an Int.
-spec fn Tree.can_apply(self, operator: Operator, operands: [NodeId]) -> Bool {
+internal spec fn Tree.can_apply(self, operator: Operator, operands: [NodeId]) -> Bool {
   (if operator.is_associative { operands.size == 2 } else { operands.size >= 1 })
     and every id in operands {
       id < @nodes.size and @nodes[id].ready + operator.delay <= Int.max_value()

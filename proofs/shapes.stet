@@ -113,3 +113,58 @@ proof fn search_finds_offset(times: [Int], split: [SplitTime], offsets: [Int], d
   round_of_split(soonest(times, delay), round, best, delay, delay - 1)
   prove time.offset == best
 }
+
+pub spec fn are_all_by(times: [Int], deadline: Int) -> Bool {
+  every time in times { time <= deadline }
+}
+
+// A join is no earlier than its operands.
+pub proof fn fewer_joins_are_sooner(
+  stack: [Int],
+  fewer: Int,
+  joins: Int,
+  delay: Int,
+  deadline: Int,
+) {
+  require 0 <= fewer <= joins, delay >= 0, are_all_by(joined(stack, joins, delay), deadline)
+  decreases joins
+  claim are_all_by(joined(stack, fewer, delay), deadline)
+
+  if fewer < joins {
+    before = joined(stack, joins - 1, delay)
+    prove every at, time in before {
+      time
+        <= joined(stack, joins, delay)[if before.size < 2 { at } else { min(at, before.size - 2) }]
+    }
+
+    fewer_joins_are_sooner(stack, fewer, joins - 1, delay, deadline)
+  }
+}
+
+proof fn size_after_joins(stack: [Int], joins: Int, delay: Int) {
+  require 0 <= joins < stack.size
+  claim joined(stack, joins, delay).size == stack.size - joins
+}
+
+// Nothing on the stack is ever later than the finish, so no join overflows if the last one doesn't.
+pub proof fn no_join_is_after_finish(joins_before: [Size], times: [Int], at: Int, delay: Int) {
+  require joins_before.size == times.size, 0 <= at <= times.size, times.size > 0, delay >= 0
+  decreases times.size - at
+
+  spec stack = stack_after(joins_before[..at], times, delay)
+  spec joins = if at < times.size { Int(joins_before[at]) } else { stack.size - 1 }
+  spec finish = finish_with(joins_before, times, delay)
+
+  claim are_all_by(joined(stack, joins, delay), finish) and are_all_by(stack, finish)
+
+  if at < times.size {
+    no_join_is_after_finish(joins_before, times, at + 1, delay)
+    prove stack_after(joins_before[..at + 1], times, delay)
+      == joined(stack, joins, delay) + [times[at]]
+  } else {
+    prove joins_before[..at] == joins_before
+    size_after_joins(stack, joins, delay)
+  }
+
+  fewer_joins_are_sooner(stack, 0, joins, delay, finish)
+}
