@@ -217,6 +217,7 @@ fn chain_operands(tree: Tree, head: NodeId, operator: Operator) -> List<NodeId> 
       == spread(tree.terms()[head], operator)
     invariant spread_at(tree, found.reversed(), operator) == pick(tree.terms(), found.reversed())
     invariant is_made_from(tree, pending + found.reversed(), tree, [head])
+    decreases terms.total_size(pick(tree.terms(), pending))
 
     node = tree.nodes[id]
     proof terms.term_of_node(tree.nodes, id)

@@ -1,5 +1,8 @@
 // Writes a tree out for people to read.
 
+part proofs/formulas
+
+import ./terms
 import ./trees { NodeId, Tree }
 
 type Piece = node(NodeId) | text(Text)
@@ -14,6 +17,8 @@ pub fn write(tree: Tree, root: NodeId) -> Text {
     invariant every later in pending {
       if later is :node(id) { id < tree.nodes.size }
     }
+
+    decreases (nodes_left(tree, pending), pending.size)
 
     match piece {
       :text(text) => written.add(text)
@@ -30,7 +35,10 @@ fn pieces_of(tree: Tree, id: NodeId) -> List<Piece> {
     if piece is :node(operand) { operand < id }
   }
 
+  claim nodes_left(tree, result) < nodes_left(tree, [:node(id)])
+
   node = tree.nodes[id]
+  proof terms.term_of_node(tree.nodes, id)
   match node.kind {
     :input(input) => [:text(input.name)]
     :operation(operator) => operation_pieces(operator.name, node.operands, "(", ")")
@@ -43,9 +51,13 @@ fn operation_pieces(name: Str, operands: [NodeId], open: Str, close: Str) -> Lis
     if piece is :node(id) { operands.has(id) }
   }
 
+  claim ids_in(result) == operands
+
   is_infix = operands.size == 2
   var pieces: List<Piece> = [:text(if is_infix { "{open}" } else { "{name}{open}" })]
   for at, operand in operands {
+    invariant ids_in(pieces) == operands[..at]
+
     if at > 0 {
       pieces.push(:text(if is_infix { " {name} " } else { ", " }))
     }

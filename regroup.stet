@@ -3,6 +3,7 @@
 pub module
 
 must not panic
+must terminate
 
 import ./chains
 import ./finishes

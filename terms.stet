@@ -29,6 +29,15 @@ pub spec fn pick(terms: [Term], ids: [NodeId]) -> [Term] {
     else Term { kind: :input(Input { name: "", arrival: 0 }), operands: [] })
 }
 
+// The number of inputs and operations in some terms, which bounds the work of walking them.
+pub spec fn total_size(terms: [Term]) -> Int { terms.sum(term => size_of(term)) }
+
+pub spec fn size_of(term: Term) -> Int {
+  claim result > 0
+
+  1 + term.operands.sum(operand => size_of(operand))
+}
+
 // The operands of the chain at the top of a term, from left to right. If the term isn't an
 // operation of this operator, or is fixed, it's the only one.
 pub spec fn spread(term: Term, operator: Operator) -> [Term] {

@@ -148,6 +148,7 @@ pub fn Tree.critical_path(self, end: NodeId) -> List<NodeId> {
     invariant path.size > 0 and path[0] == end and path[path.size - 1] == id
     invariant every step in path { step < @nodes.size }
     invariant every at in 1..path.size { holds_up(path[at], path[at - 1], @nodes) }
+    decreases id
 
     id = @latest(@nodes[id].operands)
     path.push(id)
