@@ -67,7 +67,7 @@ pub fn rebuild_all(tree: Tree) -> Tree {
 
     spec earlier = draft
     spec earlier_ids = new_ids
-    copied = draft.add(node.kind, node.operands.map(operand => new_ids[operand]))
+    copied = draft.add(node.kind, trees.renumber(node.operands, new_ids))
     proof adding_shares_nothing(earlier, draft, [], copied)
     prove is_made_from(draft, [copied], earlier, node.operands.map(operand => new_ids[operand]))
     new_ids.push(if is_inner[id] or is_fixed[id] { copied } else { improve(edit draft, copied) })

@@ -164,7 +164,6 @@ internal fn Tree.subtree(self, root: NodeId) -> Tree {
   claim result.nodes.size > 0 and result.nodes[result.nodes.size - 1].ready == @nodes[root].ready
   claim result.terms()[result.nodes.size - 1] == @terms()[root]
   claim if @shares_nothing_under(root) { is_one_tree(result) }
-  claim never panics
 
   is_needed = @with_descendants(List.filled_by(@nodes.size, id => id == root))
   var kept = Tree(), new_ids = List<NodeId>.filled(root + 1, 0)
@@ -193,9 +192,8 @@ internal fn Tree.subtree(self, root: NodeId) -> Tree {
     if not is_needed[id] { continue }
     node = @nodes[id]
     proof terms.term_of_node(@nodes, id)
-    operands = node.operands.map(operand => new_ids[operand])
     spec before = kept
-    new_ids[id] = kept.add(node.kind, operands)
+    new_ids[id] = kept.add(node.kind, renumber(node.operands, new_ids))
     proof copy_has_same_paths(before, kept, self, id, kept.nodes[new_ids[id]].operands, origins)
     prove every done in 0..id {
       if is_needed[done] {
@@ -213,6 +211,15 @@ internal fn Tree.subtree(self, root: NodeId) -> Tree {
   }
 
   kept
+}
+
+// Returns the ids that some nodes have in a copy of their tree.
+internal fn renumber(ids: [NodeId], new_ids: [NodeId]) -> List<NodeId> {
+  proved require every id in ids { id < new_ids.size }
+  claim never panics
+  claim result == ids.map(id => new_ids[id])
+
+  ids.map(id => new_ids[id])
 }
 
 // Takes a mark for each node, and also marks every node that's under a marked one.
