@@ -4,7 +4,7 @@
 // operation is its *head*, and its operands are the nodes just below it. A fixed group is one
 // operand, whatever its operator is.
 
-part proofs/chains
+part proofs/progress, proofs/sharing
 
 import ./finishes { has_tight_operands, is_tight }
 import ./groupings
@@ -30,80 +30,40 @@ pub fn rebuild_all(tree: Tree) -> Tree {
   is_inner = find_inner_links(tree)
   is_fixed = find_fixed(tree)
 
-  // For the proof: how each node that's done became its new one.
+  // For the proof: how each node that's done became its new one, and which node each one in the
+  // draft was made for.
   spec var rewrites = List<Rewrite>()
   spec var origins = List<Int>()
   for id, node in tree.nodes {
-    invariant new_ids.size == id and rewrites.size == id
-    invariant shares_no_more(draft, new_ids, tree, origins)
-    invariant every done in 0..id {
-      rewrites[done].before == tree.terms()[done]
-        and rewrites[done].after == draft.terms()[new_ids[done]]
-    }
-
-    invariant every done in 0..id { is_allowed(rewrites[done]) }
-    invariant every done in 0..id {
-      if is_fixed[done] { rewrites[done].after == rewrites[done].before }
-    }
-
-    invariant every done in 0..id {
+    invariant new_ids.size == id and every done in 0..id {
       new_ids[done] < draft.nodes.size
         and draft.nodes[new_ids[done]].ready <= tree.nodes[done].ready
     }
 
-    invariant every done in 0..id {
-      is_fixed[done]
-        or if is_inner[done] {
-          has_tight_operands(rewrites[done].after)
-        } else {
-          is_tight(rewrites[done].after)
-        }
-    }
-
-    invariant every done in 0..id {
-      rewrites[done].after.kind == tree.nodes[done].kind
-        and rewrites[done].before.kind == tree.nodes[done].kind
-    }
+    invariant are_rewrites(rewrites, tree, is_fixed, pick(draft.terms(), new_ids))
+    invariant are_tight(pick(draft.terms(), new_ids), is_inner, is_fixed)
+    invariant shares_no_more(draft, new_ids, tree, origins)
 
     spec earlier = draft
-    spec earlier_ids = new_ids
+    spec results = pick(draft.terms(), new_ids)
     copied = draft.add(node.kind, trees.renumber(node.operands, new_ids))
+    prove draft.terms()[copied] == next_copy(tree, results)
     proof adding_shares_nothing(earlier, draft, [], copied)
     prove is_made_from(draft, [copied], earlier, node.operands.map(operand => new_ids[operand]))
-    new_ids.push(if is_inner[id] or is_fixed[id] { copied } else { improve(edit draft, copied) })
-    proof next_node_shares_no_more(earlier, draft, earlier_ids, new_ids[id], tree, origins)
+    new_id = if is_inner[id] or is_fixed[id] { copied } else { improve(edit draft, copied) }
+
+    spec after = draft.terms()[new_id]
+    proof finishes.ready_is_finish(draft, new_id)
+    proof results_grow(earlier, draft, new_ids, new_id)
+    proof next_node_is_rewritten(rewrites, tree, is_fixed, results, after)
+    proof next_node_is_tight(rewrites, tree, is_inner, is_fixed, results, after)
+    proof next_node_shares_no_more(earlier, draft, new_ids, new_id, tree, origins)
+    spec rewrites = rewrites + [next_rewrite(rewrites, tree, after)]
     spec origins = with_origin(origins, draft, id)
-    proof terms.term_of_node(tree.nodes, id)
-    spec rewrite = Rewrite {
-      before: tree.terms()[id],
-      after: draft.terms()[new_ids[id]],
-      of_operands: node.operands.map(operand => rewrites[operand]),
-    }
-
-    prove rewrite.of_operands.map(inner => inner.before) == rewrite.before.operands
-    prove rewrite.of_operands.map(inner => inner.after) == draft.terms()[copied].operands
-    prove if is_fixed[id] or node.kind is :input(_) { rewrite.after == rewrite.before }
-    prove is_allowed(rewrite)
-    prove if not is_fixed[id] { has_tight_operands(draft.terms()[copied]) } by {
-      prove every operand in node.operands {
-        if is_fixed[operand] { is_tight(rewrites[operand].after) }
-      } by {
-        finishes.pieces_are_tight(rewrites[operand].after)
-      }
-    }
-
-    prove if not is_fixed[id] and not is_inner[id] { is_tight(rewrite.after) } by {
-      finishes.ready_is_finish(draft, new_ids[id])
-      finishes.best_shape_is_tight(draft.terms()[copied], rewrite.after)
-    }
-
-    spec rewrites = rewrites + [rewrite]
+    new_ids.push(new_id)
   }
 
-  prove if is_fixed[tree.nodes.size - 1] { is_tight(rewrites[tree.nodes.size - 1].after) } by {
-    finishes.pieces_are_tight(rewrites[tree.nodes.size - 1].after)
-  }
-
+  proof root_is_done(rewrites, tree, is_inner, is_fixed, pick(draft.terms(), new_ids))
   proof root_shares_nothing(draft, new_ids, tree, origins)
   draft.subtree(new_ids[tree.nodes.size - 1])
 }
@@ -111,12 +71,7 @@ pub fn rebuild_all(tree: Tree) -> Tree {
 // Says of each node whether it's in a chain, below the head.
 fn find_inner_links(tree: Tree) -> List<Bool> {
   proved require is_one_tree(tree)
-  claim result.size == tree.nodes.size and not result[tree.nodes.size - 1]
-  claim every node in tree.nodes {
-    every operand in node.operands {
-      if result[operand] { is_in_chain_of(tree.nodes[operand].kind, node.kind) }
-    }
-  }
+  claim result.size == tree.nodes.size and marks_inner_links(result, tree)
 
   proof trees.one_tree_has_no_two_users(tree)
   var is_inner = List.filled(tree.nodes.size, false)
@@ -133,17 +88,7 @@ fn find_inner_links(tree: Tree) -> List<Bool> {
 // Says of each node whether it's in a fixed group.
 fn find_fixed(tree: Tree) -> List<Bool> {
   proved require is_one_tree(tree)
-  claim result.size == tree.nodes.size
-  claim if result[tree.nodes.size - 1] { tree.nodes[tree.nodes.size - 1].kind is :fixed(_) }
-  claim every id, node in tree.nodes {
-    if node.kind is :fixed(_) { result[id] }
-  }
-
-  claim every id, node in tree.nodes {
-    every operand in node.operands {
-      result[operand] == (result[id] or tree.nodes[operand].kind is :fixed(_))
-    }
-  }
+  claim result.size == tree.nodes.size and marks_fixed(result, tree)
 
   proof trees.one_tree_has_no_two_users(tree)
   tree.with_descendants(tree.nodes.map(node => node.kind is :fixed(_)))
@@ -304,8 +249,4 @@ fn join_top(edit draft: Tree, operator: Operator, edit stack: List<NodeId>, join
 // The operands of the chains under some nodes, from left to right.
 spec fn spread_at(tree: Tree, ids: [NodeId], operator: Operator) -> [Term] {
   spread_all(pick(tree.terms(), ids), operator)
-}
-
-spec fn is_in_chain_of(operand: Kind, user: Kind) -> Bool {
-  user is :operation(operator) and operator.is_associative and operand == user
 }
