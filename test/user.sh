@@ -1,0 +1,24 @@
+#!/bin/sh
+# Adds the package to a new project, and runs the README's example there.
+#
+# A user's project proves the package's guards again, and without proofs/found. So a proof that only
+# just passes here can fail there, and then nobody can use the package.
+set -eu
+
+package=$(pwd)
+scratch=$(mktemp -d)
+trap 'rm -rf "$scratch"' EXIT
+
+stet new "$scratch/user" tool empty
+cd "$scratch/user"
+stet add "$package" local/regroup
+sed -n '/^```stet$/,/^```$/{/^```/!p;}' "$package/README.md" > src/main.stet
+stet prove --thorough
+stet run src/main.stet > printed.txt
+
+diff - printed.txt <<'END'
+(((b + c) + d) + a)
+ready at 6
+a at 5
+(((b + c) + d) + a) at 6
+END
