@@ -40,8 +40,13 @@ pub fn rebuild_all(tree: Tree) -> Tree {
         and draft.nodes[new_ids[done]].ready <= tree.nodes[done].ready
     }
 
+    // Each node that's done was changed only as its laws allow.
     invariant are_rewrites(rewrites, tree, is_fixed, pick(draft.terms(), new_ids))
+
+    // It's as early as it can be.
     invariant are_tight(pick(draft.terms(), new_ids), is_inner, is_fixed)
+
+    // It uses no node twice.
     invariant shares_no_more(draft, new_ids, tree, origins)
 
     spec earlier = draft
@@ -63,6 +68,7 @@ pub fn rebuild_all(tree: Tree) -> Tree {
     new_ids.push(new_id)
   }
 
+  // The root is no inner link, and is in a fixed group only as its top, so it's earliest too.
   proof root_is_done(rewrites, tree, is_inner, is_fixed, pick(draft.terms(), new_ids))
   proof root_shares_nothing(draft, new_ids, tree, origins)
   draft.subtree(new_ids[tree.nodes.size - 1])
@@ -120,7 +126,7 @@ fn improve(edit draft: Tree, head: NodeId) -> NodeId {
   spec as_written = operands
   proof finishes.all_ready_are_finishes(draft, operands)
 
-  // In some best tree no operand is deeper than an earlier one, so this order is as good as any.
+  // This order is as good as any, as proofs/sorting.stet shows.
   if operator.is_commutative { sort_by_ready(draft, edit operands) }
   proof terms.reordering_permutes_spread(draft.terms(), operands, as_written, operator)
   proof reordering_shares_nothing(draft, operands, as_written)
@@ -140,7 +146,6 @@ fn sort_by_ready(tree: Tree, edit ids: List<NodeId>) {
   claim tree.ready_at(ids) == groupings.earliest_first(tree.ready_at(old ids))
 
   ids.sort_by(id => tree.nodes[id].ready)
-  prove is_permutation(tree.ready_at(ids), tree.ready_at(old ids))
   proof groupings.only_one_sorted_order(
     tree.ready_at(ids),
     groupings.earliest_first(tree.ready_at(old ids)),
@@ -220,11 +225,10 @@ fn join_top(edit draft: Tree, operator: Operator, edit stack: List<NodeId>, join
   claim draft.ready_at(stack) == joined((old draft).ready_at(old stack), joins, operator.delay)
   claim is_made_from(draft, stack, old draft, old stack)
 
-  proof is_made_from_itself(draft, draft, stack)
   for done in 0..joins {
-    invariant is_made_from(draft, stack, old draft, old stack)
-    invariant stack.size == old stack.size - done
+    // The nodes on the stack are ready when the shape's stack machine says that they are.
     invariant draft.ready_at(stack) == joined((old draft).ready_at(old stack), done, operator.delay)
+    invariant is_made_from(draft, stack, old draft, old stack)
 
     spec earlier = draft
     spec ids = stack
@@ -236,11 +240,9 @@ fn join_top(edit draft: Tree, operator: Operator, edit stack: List<NodeId>, join
       operator.delay,
       Int.max_value(),
     )
-    prove groupings.join_at(times, ids.size - 2, operator.delay)[ids.size - 2] <= Int.max_value()
     pair = stack.split_off(stack.size - 2)
     stack.push(draft.add(:operation(operator), pair))
     proof adding_shares_nothing(earlier, draft, ids[..ids.size - 2], stack[stack.size - 1])
-    prove is_made_from(draft, stack, earlier, ids)
     proof terms.join_keeps_spread(earlier.terms(), draft.terms(), ids, stack, operator)
     prove draft.ready_at(stack) == groupings.join_at(times, ids.size - 2, operator.delay)
   }

@@ -56,8 +56,6 @@ fn operation_pieces(name: Str, operands: [NodeId], open: Str, close: Str) -> Lis
   is_infix = operands.size == 2
   var pieces: List<Piece> = [:text(if is_infix { "{open}" } else { "{name}{open}" })]
   for at, operand in operands {
-    invariant ids_in(pieces) == operands[..at]
-
     if at > 0 {
       pieces.push(:text(if is_infix { " {name} " } else { ", " }))
     }

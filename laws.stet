@@ -48,8 +48,6 @@ pub proof fn laws_can_be_used(operator: Operator, a: Term, b: Term, c: Term) {
   spec b_ac = Term { kind, operands: [b, Term { kind, operands: [a, c] }] }
 
   claim if operator.is_commutative and operator.is_associative { follows_from(b_ac, ab_c) } by {
-    prove is_one_step(ab, ba)
-    prove is_one_step(ab_c, ba_c) and is_one_step(ba_c, b_ac)
     prove leads_to(Derivation { steps: [ab_c, ba_c, b_ac] }.steps, ab_c, b_ac)
   }
 }

@@ -30,7 +30,6 @@ pub fn earliest(times: [Int], delay: Int) -> Shape {
   var offsets = split.map(time => time.offset).sorted()
   offsets.dedup()
 
-  // A smaller offset is earlier, unless so many operands miss their rounds that it takes one more.
   proof search_finds_offset(times, split, offsets, delay)
   spec best_offset = soonest(times, delay).floor_mod(delay)
   prove every offset in offsets { 0 <= offset < delay }
@@ -38,6 +37,7 @@ pub fn earliest(times: [Int], delay: Int) -> Shape {
     every i in 0..j { offsets[i] < offsets[j] }
   }
 
+  // A smaller offset is earlier, unless so many operands miss their rounds that it takes one more.
   fewest_rounds = group_in_rounds(split, delay - 1).last_round
   prove every offset in offsets {
     (group_in_rounds(split, offset).last_round > fewest_rounds) == (offset < best_offset)
@@ -76,12 +76,10 @@ fn group_in_rounds(times: [SplitTime], offset: Int) -> Grouping {
     proof groupings.waits_for_operand(rounds, at, 1)
     round = if time.offset > offset { time.round + 1 } else { time.round }
     joins_before.push(join_up_to(edit stack, round, proof_only(Rounds { left: rounds[at..] })))
-    prove stack + [round] + rounds[at + 1..] == stack + rounds[at..]
     stack.push(round)
   }
 
   _ = join_up_to(edit stack, Int.max_value(), proof_only(Rounds { left: [] }))
-  proof groupings.soonest_of_one(stack, 1)
   Grouping { shape: Shape { joins_before }, last_round: stack[0] }
 }
 
@@ -98,18 +96,15 @@ fn join_up_to(edit stack: List<Int>, next_round: Int, to_come: ProofOnly<Rounds>
 
   var joins: Size = 0
   while stack.size >= 2 {
-    invariant stack == joined(old stack, joins, 1) and stack.size == old stack.size - joins
-    invariant joins == 0 or stack.size > 0
+    // While the stack is falling, a join leaves the best finish that's still possible as it was.
     invariant is_falling(stack)
     invariant soonest(stack + to_come.left, 1) == soonest(old stack + to_come.left, 1)
 
     (left, right) = (stack[stack.size - 2], stack[stack.size - 1])
     if left > max(right, next_round) { break }
     proof top_join_is_free(stack, to_come.left)
-    spec expected = join_at(stack, stack.size - 2, 1)
     stack.truncate(stack.size - 2)
     stack.push(max(left, right) + 1)
-    prove stack == expected
     joins += 1
   }
 

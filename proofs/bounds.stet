@@ -75,9 +75,6 @@ pub proof fn no_term_beats_its_bound(term: Term) {
       no_term_beats_its_bound(left)
       no_term_beats_its_bound(right)
       (from_left, from_right) = (bounds_from(left, operator), bounds_from(right, operator))
-      if from_left.size == 1 { groupings.soonest_of_one(from_left, operator.delay) }
-      if from_right.size == 1 { groupings.soonest_of_one(from_right, operator.delay) }
-      bounds_of_operation(term, operator)
       prove bounds_from_all(term.operands, operator) == from_left + from_right
       best_order_is_no_later(from_left + from_right, operator)
       groupings.soonest_of_both(from_left, from_right, operator.delay)
@@ -233,11 +230,7 @@ proof fn rotation_keeps_bound(before: Term, after: Term, operator: Operator) {
   (inner, c) = (before.operands[0], before.operands[1])
   (a, b) = (inner.operands[0], inner.operands[1])
   spread_of_pair(before, operator)
-  spread_of_pair(inner, operator)
-  spread_of_pair(after, operator)
-  spread_of_pair(after.operands[1], operator)
   prove spread(after, operator) == spread(a, operator) + spread(b, operator) + spread(c, operator)
-  prove spread(after, operator) == spread(before, operator)
   reshaping_keeps_bound(before, after)
 }
 
@@ -255,11 +248,9 @@ proof fn swap_keeps_bound(before: Term, after: Term, operator: Operator) {
   (a, b) = (bounds_from_all(after.operands, operator), bounds_from_all(before.operands, operator))
   prove every time in a + b { a.count_of(time) == b.count_of(time) } by {
     count_in_bounds(after.operands, operator, time)
-    count_in_bounds(before.operands, operator, time)
   }
 
   bounds_of_operation(before, operator)
-  bounds_of_operation(after, operator)
   same_best_order(a, b, operator)
 }
 
@@ -356,7 +347,6 @@ pub proof fn best_shape_is_tight(before: Term, after: Term) {
     if operator.is_associative {
       tight_in_chain(before, operator)
       tight_in_chain(after, operator)
-      prove every part in spread(after, operator) { is_tight(part) }
       prove chain_times(before, operator) == spread(before, operator).map(part => bound(part))
       bounds_of_chain(before, operator)
       if after != before { reshaping_keeps_bound(before, after) }
@@ -366,8 +356,6 @@ pub proof fn best_shape_is_tight(before: Term, after: Term) {
       prove before.operands.map(operand => bound(operand))
         == before.operands.map(operand => finish_of(operand))
     }
-  } else {
-    pieces_are_tight(before)
   }
 }
 

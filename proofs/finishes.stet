@@ -70,8 +70,6 @@ proof fn chain_as_written(term: Term, operator: Operator) {
       chain_times(right, operator),
       operator.delay,
     )
-  } else {
-    groupings.soonest_of_one(times, operator.delay)
   }
 }
 

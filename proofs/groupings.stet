@@ -51,7 +51,6 @@ pub proof fn soonest_of_both(left: [Int], right: [Int], delay: Int) {
 
   both = left + right
   no_cut_is_better(both, left.size, both.size - 1, delay)
-  prove both[..left.size] == left and both[left.size..] == right
 }
 
 pub proof fn waits_for_operand(times: [Int], at: Int, delay: Int) {
@@ -59,9 +58,7 @@ pub proof fn waits_for_operand(times: [Int], at: Int, delay: Int) {
   decreases times.size
   claim soonest(times, delay) >= times[at] + if times.size == 1 { 0 } else { delay }
 
-  if times.size == 1 {
-    soonest_of_one(times, delay)
-  } else {
+  if times.size > 1 {
     cut = best_cut(times, delay)
     if at < cut {
       waits_for_operand(times[..cut], at, delay)
@@ -80,7 +77,6 @@ proof fn first_operand_can_go(times: [Int], delay: Int) {
   if cut > 1 {
     first_operand_can_go(times[..cut], delay)
     soonest_of_both(times[..cut][1..], times[cut..], delay)
-    prove times[..cut][1..] + times[cut..] == times[1..]
   }
 }
 
@@ -93,11 +89,9 @@ proof fn last_operand_can_wait(times: [Int], later: Int, delay: Int) {
   cut = best_cut(times, delay)
   (left, right) = (times[..cut], times[cut..])
   new_right = right[..right.size - 1] + [later]
-  prove times[..times.size - 1] + [later] == left + new_right
   soonest_of_both(left, new_right, delay)
   if right.size == 1 {
     waits_for_operand(left, cut - 1, delay)
-    soonest_of_one(new_right, delay)
   } else {
     last_operand_can_wait(right, later, delay)
   }
@@ -109,24 +103,15 @@ pub proof fn joining_never_helps(times: [Int], at: Int, delay: Int) {
   claim soonest(times, delay) <= soonest(join_at(times, at, delay), delay)
 
   joined = join_at(times, at, delay)
-  if times.size == 2 {
-    soonest_of_both(times[..1], times[1..], delay)
-    prove times[..1] + times[1..] == times
-    soonest_of_one(times[..1], delay)
-    soonest_of_one(times[1..], delay)
-    soonest_of_one(joined, delay)
-  } else {
+  if times.size > 2 {
     cut = best_cut(joined, delay)
     old_cut = if at < cut { cut + 1 } else { cut }
     (left, right) = (times[..old_cut], times[old_cut..])
     soonest_of_both(left, right, delay)
-    prove left + right == times
     if at < cut {
       joining_never_helps(left, at, delay)
-      prove joined[..cut] == join_at(left, at, delay) and joined[cut..] == right
     } else {
       joining_never_helps(right, at - cut, delay)
-      prove joined[..cut] == left and joined[cut..] == join_at(right, at - cut, delay)
     }
   }
 }
@@ -140,35 +125,24 @@ pub proof fn joining_is_free(times: [Int], at: Int, delay: Int) {
   decreases times.size
   claim soonest(join_at(times, at, delay), delay) <= soonest(times, delay)
 
-  joined = join_at(times, at, delay)
   cut = best_cut(times, delay)
   (left, right) = (times[..cut], times[cut..])
   if at + 1 < cut {
     joining_is_free(left, at, delay)
     soonest_of_both(join_at(left, at, delay), right, delay)
-    prove joined == join_at(left, at, delay) + right
   } else if at >= cut {
     joining_is_free(right, at - cut, delay)
     soonest_of_both(left, join_at(right, at - cut, delay), delay)
-    prove joined == left + join_at(right, at - cut, delay)
   } else {
     // The best grouping parts the two, so their result takes the place of the first.
     new_left = left[..at] + [max(times[at], times[at + 1]) + delay]
-    waits_for_operand(left, at, delay)
     waits_for_operand(right, 0, delay)
-    if at > 0 {
-      last_operand_can_wait(left, new_left[at], delay)
-    } else {
-      soonest_of_one(new_left, delay)
-    }
+    if at > 0 { last_operand_can_wait(left, new_left[at], delay) }
 
-    if right.size == 1 {
-      prove joined == new_left
-    } else {
+    if right.size > 1 {
       waits_for_operand(right, 1, delay)
       first_operand_can_go(right, delay)
       soonest_of_both(new_left, right[1..], delay)
-      prove joined == new_left + right[1..]
     }
   }
 }
@@ -192,11 +166,6 @@ pub proof fn round_of_join(left: Int, right: Int, delay: Int, offset: Int) {
   require delay > 0
   claim round_of(max(left, right) + delay, delay, offset)
     == max(round_of(left, delay, offset), round_of(right, delay, offset)) + 1
-
-  round = round_of(max(left, right) + delay, delay, offset)
-  round_is_first(left, round - 1, delay, offset)
-  round_is_first(right, round - 1, delay, offset)
-  round_is_first(max(left, right), round - 2, delay, offset)
 }
 
 pub spec fn rounds_of(times: [Int], delay: Int, offset: Int) -> [Int] {
@@ -215,14 +184,12 @@ pub proof fn soonest_in_rounds(times: [Int], delay: Int, offset: Int) {
   rounds = rounds_of(times, delay, offset)
   if times.size == 1 {
     soonest_of_one(times, delay)
-    soonest_of_one(rounds, 1)
   } else {
     (cut, round_cut) = (best_cut(times, delay), best_cut(rounds, 1))
     cut_in_rounds(times, cut, delay, offset)
     cut_in_rounds(times, round_cut, delay, offset)
     no_cut_is_better(rounds, cut, times.size - 1, 1)
     no_cut_is_better(times, round_cut, times.size - 1, delay)
-    round_is_first(soonest(times, delay), soonest(rounds, 1), delay, offset)
   }
 }
 
@@ -232,10 +199,9 @@ proof fn cut_in_rounds(times: [Int], cut: Int, delay: Int, offset: Int) {
   claim finish_with_cut(rounds_of(times, delay, offset), cut, 1)
     == round_of(finish_with_cut(times, cut, delay), delay, offset)
 
+  // The induction covers both sides of the cut.
   soonest_in_rounds(times[..cut], delay, offset)
   soonest_in_rounds(times[cut..], delay, offset)
-  prove rounds_of(times, delay, offset)[..cut] == rounds_of(times[..cut], delay, offset)
-  prove rounds_of(times, delay, offset)[cut..] == rounds_of(times[cut..], delay, offset)
   round_of_join(soonest(times[..cut], delay), soonest(times[cut..], delay), delay, offset)
 }
 

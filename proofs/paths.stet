@@ -35,11 +35,7 @@ pub proof fn paths_stay(earlier: [Node], later: [Node], from: Int, to: Int) {
   decreases later.size
   claim paths(later, from, to) == paths(earlier, from, to)
 
-  if later.size > earlier.size {
-    paths_stay(earlier, later[..later.size - 1], from, to)
-  } else {
-    prove later == earlier
-  }
+  if later.size > earlier.size { paths_stay(earlier, later[..later.size - 1], from, to) }
 }
 
 pub proof fn paths_of_node(tree: Tree, from: Int, to: Int) {
@@ -49,11 +45,8 @@ pub proof fn paths_of_node(tree: Tree, from: Int, to: Int) {
   claim if to >= from { paths_from(tree.nodes, tree.nodes[from].operands, to) == 0 }
 
   paths_stay(tree.nodes[..from + 1], tree.nodes, from, to)
-  prove tree.nodes[..from + 1][..from] == tree.nodes[..from]
   prove every id in tree.nodes[from].operands {
     paths(tree.nodes, id, to) == (paths_to(tree.nodes[..from], to).get(id) else 0)
-  } by {
-    paths_stay(tree.nodes[..from], tree.nodes, id, to)
   }
 }
 
@@ -123,9 +116,6 @@ proof fn paths_by_last_step(tree: Tree, from: Int, to: Int) {
     paths_by_last_step(tree, operand, to)
   }
 
-  prove paths_from(tree.nodes, operands, to)
-    == operands.sum(operand => paths_via(tree.nodes, operand, to, tree.nodes.size))
-      + uses_by(tree.nodes[from], to)
   paths_of_node(tree, from, to)
   paths_via_operands(tree, from, to, tree.nodes.size)
 }
@@ -173,11 +163,7 @@ proof fn paths_via_user(nodes: [Node], from: Int, to: NodeId, user: Int, users: 
   decreases users
   claim paths_via(nodes, from, to, users) >= paths(nodes, from, user)
 
-  if user < users - 1 {
-    paths_via_user(nodes, from, to, user, users - 1)
-  } else {
-    prove uses_by(nodes[user], to) >= 1
-  }
+  if user < users - 1 { paths_via_user(nodes, from, to, user, users - 1) }
 }
 
 // If each marked node is the root or has a marked user, there's a path from the root to each.
@@ -256,10 +242,6 @@ proof fn same_paths_stay(
   require 0 <= copied < before.size, original < id
   require has_same_paths(before, copied, source, original, origins)
   claim has_same_paths(after, copied, source, original, origins + [id])
-
-  prove every to in 0..origins.size { paths(after, copied, to) == paths(before, copied, to) } by {
-    paths_stay(before, after, copied, to)
-  }
 }
 
 proof fn copy_is_one_tree(

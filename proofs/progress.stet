@@ -120,12 +120,6 @@ proof fn next_node_is_tight(
 
   id = results.size
   if not is_fixed[id] {
-    prove every operand in tree.nodes[id].operands {
-      if is_fixed[operand] { is_tight(results[operand]) }
-    } by {
-      finishes.pieces_are_tight(results[operand])
-    }
-
     prove has_tight_operands(next_copy(tree, results))
     if not is_inner[id] {
       finishes.best_shape_is_tight(next_copy(tree, results), after)

@@ -25,7 +25,6 @@ proof fn top_join_is_free(stack: [Int], to_come: [Int]) {
   groupings.waits_for_operand(stack + to_come, stack.size - 1, 1)
   groupings.joining_is_free(stack + to_come, stack.size - 2, 1)
   groupings.joining_never_helps(stack + to_come, stack.size - 2, 1)
-  prove join_at(stack + to_come, stack.size - 2, 1) == join_at(stack, stack.size - 2, 1) + to_come
 }
 
 proof fn joined_in_rounds(stack: [Int], joins: Int, delay: Int, offset: Int) {
@@ -34,15 +33,7 @@ proof fn joined_in_rounds(stack: [Int], joins: Int, delay: Int, offset: Int) {
   claim joined(rounds_of(stack, delay, offset), joins, 1)
     == rounds_of(joined(stack, joins, delay), delay, offset)
 
-  if joins > 0 {
-    joined_in_rounds(stack, joins - 1, delay, offset)
-    before = joined(stack, joins - 1, delay)
-    if before.size >= 2 {
-      groupings.round_of_join(before[before.size - 2], before[before.size - 1], delay, offset)
-      prove join_at(rounds_of(before, delay, offset), before.size - 2, 1)
-        == rounds_of(join_at(before, before.size - 2, delay), delay, offset)
-    }
-  }
+  if joins > 0 { joined_in_rounds(stack, joins - 1, delay, offset) }
 }
 
 proof fn stack_in_rounds(joins_before: [Size], times: [Int], delay: Int, offset: Int) {
@@ -76,10 +67,6 @@ spec fn is_split(time: Int, split: SplitTime, delay: Int) -> Bool {
 proof fn round_of_split(time: Int, round: Int, rest: Int, delay: Int, offset: Int) {
   require time == round * delay + rest, 0 <= rest < delay, 0 <= offset < delay
   claim round_of(time, delay, offset) == if rest > offset { round + 1 } else { round }
-
-  groupings.round_is_first(time, round - 1, delay, offset)
-  groupings.round_is_first(time, round, delay, offset)
-  groupings.round_is_first(time, round + 1, delay, offset)
 }
 
 // Some operand has the offset of the best finish, and just the smaller offsets take a round more.
@@ -131,12 +118,6 @@ pub proof fn fewer_joins_are_sooner(
   claim are_all_by(joined(stack, fewer, delay), deadline)
 
   if fewer < joins {
-    before = joined(stack, joins - 1, delay)
-    prove every at, time in before {
-      time
-        <= joined(stack, joins, delay)[if before.size < 2 { at } else { min(at, before.size - 2) }]
-    }
-
     fewer_joins_are_sooner(stack, fewer, joins - 1, delay, deadline)
   }
 }
@@ -159,10 +140,7 @@ pub proof fn no_join_is_after_finish(joins_before: [Size], times: [Int], at: Int
 
   if at < times.size {
     no_join_is_after_finish(joins_before, times, at + 1, delay)
-    prove stack_after(joins_before[..at + 1], times, delay)
-      == joined(stack, joins, delay) + [times[at]]
   } else {
-    prove joins_before[..at] == joins_before
     size_after_joins(stack, joins, delay)
   }
 

@@ -41,12 +41,6 @@ proof fn is_made_in_two_steps(
 proof fn reordering_shares_nothing(tree: Tree, a: [NodeId], b: [NodeId]) {
   require is_permutation(a, b)
   claim is_made_from(tree, a, tree, b)
-
-  prove every to in 0..tree.nodes.size {
-    paths_from(tree.nodes, a, to) == paths_from(tree.nodes, b, to)
-  } by {
-    permutation_sum(a, b, id => paths(tree.nodes, id, to))
-  }
 }
 
 proof fn opening_shares_nothing(tree: Tree, before: [NodeId], id: NodeId, after: [NodeId]) {
@@ -94,9 +88,7 @@ proof fn adding_shares_nothing(earlier: Tree, draft: Tree, others: [NodeId], id:
         1
       }
   } by {
-    trees.paths_of_node(draft, id, to)
     trees.paths_from_stay(earlier.nodes, draft.nodes, others, to)
-    trees.paths_from_stay(earlier.nodes, draft.nodes, draft.nodes[id].operands, to)
   }
 }
 
@@ -155,12 +147,6 @@ proof fn next_node_shares_no_more(
       operand => paths(earlier.nodes, new_ids.get(operand) else 0, to),
       operand => paths(tree.nodes, operand, origin),
     )
-    prove paths_from(earlier.nodes, operands.map(operand => new_ids[operand]), to)
-      == operands.sum(operand => paths(earlier.nodes, new_ids.get(operand) else 0, to))
-  }
-
-  prove every to, origin in all_origins {
-    paths(draft.nodes, new_id, to) <= paths(tree.nodes, id, origin)
   }
 }
 
@@ -171,8 +157,4 @@ proof fn root_shares_nothing(draft: Tree, new_ids: [NodeId], tree: Tree, origins
   claim draft.shares_nothing_under(new_ids[tree.nodes.size - 1])
 
   trees.one_tree_has_one_path(tree, 0)
-  prove every to, origin in origins {
-    paths(draft.nodes, new_ids[tree.nodes.size - 1], to)
-      <= paths(tree.nodes, tree.nodes.size - 1, origin)
-  }
 }

@@ -36,9 +36,6 @@ proof fn covered_in_halves(times: [Int], cut: Int, deadline: Int, levels: Int, d
   claim covered(times, deadline, levels, delay)
     == covered(times[..cut], deadline - delay, levels - 1, delay)
       + covered(times[cut..], deadline - delay, levels - 1, delay)
-
-  prove covered(times, deadline, levels, delay)
-    == covered(times, deadline - delay, levels - 1, delay)
 }
 
 proof fn any_order_fits(times: [Int], deadline: Int, levels: Int, delay: Int) {
@@ -51,7 +48,6 @@ proof fn any_order_fits(times: [Int], deadline: Int, levels: Int, delay: Int) {
       waits_for_operand(times, at, delay)
     }
 
-    prove times[0] <= deadline - delay
     cut = best_cut(times, delay)
     any_order_fits(times[..cut], deadline - delay, levels - 1, delay)
     any_order_fits(times[cut..], deadline - delay, levels - 1, delay)
@@ -79,9 +75,7 @@ proof fn sorted_order_leaves_no_gaps(times: [Int], deadline: Int, levels: Int, d
   claim soonest(packed, delay) <= deadline
   claim packed.size == times.size or covered(packed, deadline, levels, delay) >= places(levels)
 
-  if levels <= 0 or times[times.size - 1] > deadline - delay {
-    soonest_of_one(packed, delay)
-  } else {
+  if levels > 0 and times[times.size - 1] <= deadline - delay {
     sorted_order_leaves_no_gaps(times, deadline - delay, levels - 1, delay)
     cut = left_over(times, deadline - delay, levels - 1, delay)
     if cut > 0 {
@@ -90,7 +84,6 @@ proof fn sorted_order_leaves_no_gaps(times: [Int], deadline: Int, levels: Int, d
       prove packed == left + times[cut..]
       prove packed[..left.size] == left and packed[left.size..] == times[cut..]
       soonest_of_both(left, times[cut..], delay)
-      covered_in_halves(packed, left.size, deadline, levels, delay)
     }
   }
 }
@@ -112,13 +105,11 @@ pub proof fn sorted_order_is_best(sorted: [Int], times: [Int], delay: Int) {
     prove sorted[critical_operand(sorted, 0).0] <= deadline
   } else {
     levels = deadline - sorted[0]
-    prove are_in_reach(sorted, deadline, levels)
-    prove are_in_reach(times, deadline, levels)
     any_order_fits(times, deadline, levels, delay)
     permutation_sum(sorted, times, time => covered_by(time, deadline, levels, delay))
     sorted_order_leaves_no_gaps(sorted, deadline, levels, delay)
-    cut = left_over(sorted, deadline, levels, delay)
-    prove if cut > 0 { covered(sorted[..cut], deadline, levels, delay) > 0 }
-    prove cut == 0
+
+    // One that was left over would need a place more than there are.
+    prove left_over(sorted, deadline, levels, delay) == 0
   }
 }
