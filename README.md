@@ -44,17 +44,32 @@ demo/main.stet also shows an operator that can't be reordered, and a fixed group
 - It takes O(n log n) time and doesn't recurse, so a tree can be any depth. A million inputs take about a second, and under 1 GB with both trees.
 
 ## What's proved
-These hold for every call that returns:
+Of `for_earliest_finish`, for every tree:
+- **No allowed tree finishes sooner.** That covers every tree that any number of uses of your operators' declared laws could make of yours, outside its fixed groups.
+- Every chain outside the fixed groups is as early as it can be too, whether or not the root waits for it.
 - The new tree never finishes later than the old one.
-- Every input is used exactly as often as it was, and every fixed group comes back unaltered.
+- The result is one tree, with no shared or unused nodes. Every input is used exactly as often as it was, and every fixed group comes back unaltered.
 - The only changes are to the grouping of an associative operator's chains, and to the order of their operands if it's commutative too.
-- In any tree, an input is ready when it arrives, and an operation one delay after its last operand.
 - The critical path leads from an input to the root, and each operation on it starts the moment that the node before it is ready.
-- `for_earliest_finish` refuses its nodes exactly when they aren't one tree.
-- `input`, `apply` and `apply_fixed` add just the node that you asked for, or else fail and change nothing. An operation is refused only if it has the wrong number of operands, one of them isn't in the tree, or its ready time would overflow.
+- It refuses its nodes exactly when they aren't one tree.
 
-## What's only tested, or checked at run time
-- **No allowed tree finishes sooner.** Small random trees are compared with every tree that their laws allow, and larger ones with the textbook algorithms.
-- A tree that can't be made faster comes back as it was, and the result has no shared or unused nodes.
-- Calls end and don't panic, even with a million inputs or with times at the ends of Int's range. Indexes and sums are checked at run time, so passing `formula` or `critical_path` an id that's out of range panics, as a negative delay does.
+Of the rest:
+- In any tree, an input is ready when it arrives, and an operation one delay after its last operand.
+- `input`, `apply` and `apply_fixed` add just the node that you asked for, or else fail and change nothing. An operation is refused exactly when it has the wrong number of operands, one of them isn't in the tree, or its ready time would overflow.
+- Every call ends, and none panics, even with times at the ends of Int's range.
+
+The claims are in regroup.stet and trees.stet. What they mean by "allowed" is in laws.stet and terms.stet, and by "sooner" in finishes.stet. The arguments are in proofs/.
+
+### Where the proofs stop
+- They assume that memory doesn't run out, and that Stet's own library does what it claims. They don't say how long a call takes. `formula` writes a shared node out at each use, so for nodes that aren't one tree its text can be exponentially long.
+- Your own arguments are checked at run time. Passing `formula` or `critical_path` an id that's out of range panics, as a negative id or delay does.
+- `stet add` still says that 3 loops may not terminate, because it doesn't use the proofs that they do. For the same reason, a program with `must terminate` can't use the package.
+- `stet add` and your first `stet prove` repeat the proof that nothing panics, which takes some seconds.
+
+## What's only tested
+- A chain that can't be made faster keeps its shape and its order. One that's rebuilt under a commutative operator has its operands in order of ready time, with ties as they were.
+- The critical path takes the leftmost of the operands that tie.
 - Which reason a refusal gives, and the text from `formula`.
+- Depth and size: a script regroups trees of a million inputs. The time and memory given above were measured by hand.
+
+Tests also check the proved rules without the claims' definitions. Small random trees are compared with every tree that their laws allow, and larger ones with the textbook algorithms.
