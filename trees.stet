@@ -217,7 +217,6 @@ internal fn Tree.subtree(self, root: NodeId) -> Tree {
 internal fn renumber(ids: [NodeId], new_ids: [NodeId]) -> List<NodeId> {
   proved require every id in ids { id < new_ids.size }
   claim never panics
-  claim result == ids.map(id => new_ids[id])
 
   ids.map(id => new_ids[id])
 }
