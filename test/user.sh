@@ -1,5 +1,5 @@
 #!/bin/sh
-# Adds the package to a new project, and runs the README's example there.
+# Adds the package to a new project, and runs the README's example there under `must terminate`.
 #
 # A user's project proves the package's guards again, and without proofs/found. So a proof that only
 # just passes here can fail there, and then nobody can use the package.
@@ -12,7 +12,8 @@ trap 'rm -rf "$scratch"' EXIT
 stet new "$scratch/user" tool empty
 cd "$scratch/user"
 stet add "$package" local/regroup
-sed -n '/^```stet$/,/^```$/{/^```/!p;}' "$package/README.md" > src/main.stet
+printf 'must terminate\n\n' > src/main.stet
+sed -n '/^```stet$/,/^```$/{/^```/!p;}' "$package/README.md" >> src/main.stet
 stet prove --thorough
 stet run src/main.stet > printed.txt
 
