@@ -11,7 +11,12 @@ trap 'rm -rf "$scratch"' EXIT
 
 stet new "$scratch/user" tool empty
 cd "$scratch/user"
-stet add "$package" local/regroup
+stet add "$package" local/regroup > added.txt 2>&1 || { cat added.txt; exit 1; }
+
+# This covers all of the package, and not just what the example calls. Users should be shown no loop
+# that may not end, and nothing that could panic.
+if grep -E 'terminate|panic' added.txt; then exit 1; fi
+
 printf 'must terminate\n\n' > src/main.stet
 sed -n '/^```stet$/,/^```$/{/^```/!p;}' "$package/README.md" >> src/main.stet
 stet prove --thorough
