@@ -56,14 +56,13 @@ Of `for_earliest_finish`, for every tree:
 Of the rest:
 - In any tree, an input is ready when it arrives, and an operation one delay after its last operand.
 - `input`, `apply` and `apply_fixed` add just the node that you asked for, or else fail and change nothing. An operation is refused exactly when it has the wrong number of operands, one of them isn't in the tree, or its ready time would overflow.
-- Every call ends, and none panics, even with times at the ends of Int's range.
+- Every call ends, and none panics, even with times at the ends of Int's range. A program with `must terminate` can use the package.
 
 The claims are in regroup.stet and trees.stet. What they mean by "allowed" is in laws.stet and terms.stet, and by "sooner" in finishes.stet. The arguments are in proofs/.
 
 ### Where the proofs stop
 - They assume that memory doesn't run out, and that Stet's own library does what it claims. They don't say how long a call takes. `formula` writes a shared node out at each use, so for nodes that aren't one tree its text can be exponentially long.
 - Your own arguments are checked at run time. Passing `formula` or `critical_path` an id that's out of range panics, as a negative id or delay does.
-- `stet add` still says that 3 loops may not terminate, because it doesn't use the proofs that they do. For the same reason, a program with `must terminate` can't use the package.
 - `stet add` and your first `stet prove` repeat the proof that nothing panics, which takes some seconds.
 
 ## What's only tested

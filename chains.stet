@@ -154,7 +154,7 @@ fn sort_by_ready(tree: Tree, edit ids: List<NodeId>) {
 
 // Returns a chain's operands from left to right.
 fn chain_operands(tree: Tree, head: NodeId, operator: Operator) -> List<NodeId> {
-  proved require head < tree.nodes.size
+  proved require head < tree.nodes.size and operator.is_associative
   claim every id in result { id < tree.nodes.size }
   claim spread_at(tree, result, operator) == spread(tree.terms()[head], operator)
   claim pick(tree.terms(), result) == spread(tree.terms()[head], operator)
@@ -167,14 +167,26 @@ fn chain_operands(tree: Tree, head: NodeId, operator: Operator) -> List<NodeId> 
       == spread(tree.terms()[head], operator)
     invariant spread_at(tree, found.reversed(), operator) == pick(tree.terms(), found.reversed())
     invariant is_made_from(tree, pending + found.reversed(), tree, [head])
-    decreases terms.total_size(pick(tree.terms(), pending))
+
+    // A user's project needs a measure that takes no claims, so this is the room left in the lists.
+    decreases (2 * Size.max_items() - pending.size - found.size, pending.size)
 
     node = tree.nodes[id]
     proof terms.term_of_node(tree.nodes, id)
     proof opening_shares_nothing(tree, pending, id, found.reversed())
     prove is_made_from(tree, pending + [id] + found.reversed(), tree, [head])
     prove pending + (found + [id]).reversed() == pending + [id] + found.reversed()
-    if is_link(node.kind, operator) { pending.extend(node.operands) } else { found.push(id) }
+    spec nodes_left = terms.total_size(pick(tree.terms(), pending + [id]))
+    if is_link(node.kind, operator) {
+      // A link has just these two, and naming them shows that the room left falls.
+      prove node.operands[..2] == node.operands
+      pending.extend(node.operands[..2])
+    } else {
+      found.push(id)
+    }
+
+    // Each pass leaves fewer nodes to walk, so the loop would end even with unlimited memory.
+    prove 0 <= terms.total_size(pick(tree.terms(), pending)) < nodes_left
   }
 
   found.reverse()

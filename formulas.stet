@@ -11,6 +11,7 @@ type Piece = node(NodeId) | text(Text)
 // written between them, and any other as a call. A fixed group has square brackets.
 pub fn write(tree: Tree, root: NodeId) -> Text {
   require root < tree.nodes.size
+  claim terminates
 
   var written = "", pending: List<Piece> = [:node(root)]
   while pending.pop() is some(piece) {
@@ -18,19 +19,27 @@ pub fn write(tree: Tree, root: NodeId) -> Text {
       if later is :node(id) { id < tree.nodes.size }
     }
 
-    decreases (nodes_left(tree, pending), pending.size)
+    // A user's project needs a measure that takes no claims, so this is the room left in the text.
+    decreases (Size.max_items() - written.size, pending.size)
 
+    spec before = pending + [piece]
     match piece {
       :text(text) => written.add(text)
-      :node(id) => pending.append(pieces_of(tree, id).reversed())
+      :node(id) => pending.append(start_node(edit written, tree, id).reversed())
     }
+
+    // Each pass leaves less to write, so the loop would end even with unlimited memory.
+    prove nodes_left(tree, pending) < nodes_left(tree, before)
+      or (nodes_left(tree, pending) == nodes_left(tree, before) and pending.size < before.size)
   }
 
   written
 }
 
-fn pieces_of(tree: Tree, id: NodeId) -> List<Piece> {
+// Writes a node as far as its first operand, and returns the pieces that are left.
+fn start_node(edit written: Text, tree: Tree, id: NodeId) -> List<Piece> {
   proved require id < tree.nodes.size
+  claim written.size > old written.size or (written.size == old written.size and result.is_empty())
   claim every piece in result {
     if piece is :node(operand) { operand < id }
   }
@@ -40,13 +49,23 @@ fn pieces_of(tree: Tree, id: NodeId) -> List<Piece> {
   node = tree.nodes[id]
   proof terms.term_of_node(tree.nodes, id)
   match node.kind {
-    :input(input) => [:text(input.name)]
-    :operation(operator) => operation_pieces(operator.name, node.operands, "(", ")")
-    :fixed(operator) => operation_pieces(operator.name, node.operands, "[", "]")
+    :input(input) => {
+      written.add(input.name)
+      []
+    }
+    :operation(operator) => start_operation(edit written, operator.name, node.operands, "(", ")")
+    :fixed(operator) => start_operation(edit written, operator.name, node.operands, "[", "]")
   }
 }
 
-fn operation_pieces(name: Str, operands: [NodeId], open: Str, close: Str) -> List<Piece> {
+fn start_operation(
+  edit written: Text,
+  name: Str,
+  operands: [NodeId],
+  open: Str,
+  close: Str,
+) -> List<Piece> {
+  claim written.size >= old written.size + open.size
   claim every piece in result {
     if piece is :node(id) { operands.has(id) }
   }
@@ -54,7 +73,10 @@ fn operation_pieces(name: Str, operands: [NodeId], open: Str, close: Str) -> Lis
   claim ids_in(result) == operands
 
   is_infix = operands.size == 2
-  var pieces: List<Piece> = [:text(if is_infix { "{open}" } else { "{name}{open}" })]
+  if not is_infix { written.add(name) }
+  written.add(open)
+
+  var pieces = List<Piece>()
   for at, operand in operands {
     if at > 0 {
       pieces.push(:text(if is_infix { " {name} " } else { ", " }))

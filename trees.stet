@@ -119,22 +119,23 @@ internal fn Tree.add(edit self, take kind: Kind, take operands: List<NodeId>) ->
 fn Tree.start_time(self, operands: [NodeId]) -> Int {
   proved require operands.size > 0 and every operand in operands { operand < @nodes.size }
 
-  @nodes[@latest(operands)].ready
+  @nodes[latest(@nodes, operands)].ready
 }
 
 // Returns the operand that's ready last, or the leftmost of those that tie.
-fn Tree.latest(self, operands: [NodeId]) -> NodeId {
+fn latest(nodes: [Node], operands: [NodeId]) -> NodeId {
   require not operands.is_empty()
-  proved require every operand in operands { operand < @nodes.size }
+  proved require every operand in operands { operand < nodes.size }
+  claim result < nodes.size
   claim operands.has(result)
-  claim every operand in operands { @nodes[operand].ready <= @nodes[result].ready }
+  claim every operand in operands { nodes[operand].ready <= nodes[result].ready }
 
-  var latest = operands[0]
+  var found = operands[0]
   for operand in operands {
-    if @nodes[operand].ready > @nodes[latest].ready { latest = operand }
+    if nodes[operand].ready > nodes[found].ready { found = operand }
   }
 
-  latest
+  found
 }
 
 // Returns the nodes that hold up `end`, from an input to `end` itself. Each of them starts the
@@ -150,7 +151,8 @@ pub fn Tree.critical_path(self, end: NodeId) -> List<NodeId> {
     invariant every at in 1..path.size { holds_up(path[at], path[at - 1], @nodes) }
     decreases id
 
-    id = @latest(@nodes[id].operands)
+    // Looking only at the earlier nodes lets a user's project see that `id` falls, without claims.
+    id = latest(@nodes[..id], @nodes[id].operands)
     path.push(id)
   }
 
