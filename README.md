@@ -51,11 +51,11 @@ Of `for_earliest_finish`, for every tree:
 - The result is one tree, with no shared or unused nodes. Every input is used exactly as often as it was, and every fixed group comes back unaltered.
 - The only changes are to the grouping of an associative operator's chains, and to the order of their operands if it's commutative too.
 - The critical path leads from an input to the root, and each operation on it starts the moment that the node before it is ready.
-- It refuses its nodes exactly when they aren't one tree.
+- It refuses its nodes exactly when they aren't one tree, and the reason that it gives is true of them.
 
 Of the rest:
 - In any tree, an input is ready when it arrives, and an operation one delay after its last operand.
-- `input`, `apply` and `apply_fixed` add just the node that you asked for, or else fail and change nothing. An operation is refused exactly when it has the wrong number of operands, one of them isn't in the tree, or its ready time would overflow.
+- `input`, `apply` and `apply_fixed` add just the node that you asked for, or else fail and change nothing. An operation is refused exactly when it has the wrong number of operands, one of them isn't in the tree, or its ready time would overflow. The reason given is true of it.
 - Every call ends, and none panics, even with times at the ends of Int's range. A program with `must terminate` can use the package.
 
 The claims are in regroup.stet and trees.stet. What they mean by "allowed" is in laws.stet and terms.stet, and by "sooner" in finishes.stet. The arguments are in proofs/.
@@ -68,7 +68,7 @@ The claims are in regroup.stet and trees.stet. What they mean by "allowed" is in
 ## What's only tested
 - A chain that can't be made faster keeps its shape and its order. One that's rebuilt under a commutative operator has its operands in order of ready time, with ties as they were.
 - The critical path takes the leftmost of the operands that tie.
-- Which reason a refusal gives, and the text from `formula`.
+- The text from `formula`, and the wording of failures.
 - Depth and size: a script regroups trees of a million inputs. The time and memory given above were measured by hand.
 
 Tests also check the proved rules without the claims' definitions. Small random trees are compared with every tree that their laws allow, and larger ones with the textbook algorithms.

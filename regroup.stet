@@ -45,6 +45,7 @@ NotATree is Shown {
 // operators allow. A chain that can't be made faster is left as it was written.
 pub fn for_earliest_finish(tree: Tree) -> Plan fails NotATree {
   claim succeeds == is_one_tree(tree)
+  claim if fails NotATree(reason) { is_true_of(reason, tree) }
 
   // The new tree has no shared or unused nodes, so the claims about its root cover all of it.
   claim if succeeds { is_one_tree(result.tree) }
@@ -97,6 +98,7 @@ pub fn for_earliest_finish(tree: Tree) -> Plan fails NotATree {
 // An unused node would silently be lost, and a shared one would be an operand of two chains.
 fn check_is_one_tree(tree: Tree) fails NotATree {
   claim succeeds == is_one_tree(tree)
+  claim if fails NotATree(reason) { is_true_of(reason, tree) }
 
   if tree.nodes.is_empty() { fail :empty }
   var is_used = List.filled(tree.nodes.size, false)
@@ -121,6 +123,15 @@ fn check_is_one_tree(tree: Tree) fails NotATree {
   }
 
   if is_used[..tree.nodes.size - 1].find(false) is some(id) { fail :unused(id) }
+}
+
+// Whether a refusal names a fault that the tree really has.
+spec fn is_true_of(reason: NotATree, tree: Tree) -> Bool {
+  match reason {
+    :empty => tree.nodes.size == 0
+    :unused(id) => id < tree.nodes.size - 1 and use_count(tree.nodes, id) == 0
+    :shared(id) => use_count(tree.nodes, id) > 1
+  }
 }
 
 // Returns the expression under `root` as text, as in "((a + b) * neg(c))".

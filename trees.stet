@@ -62,6 +62,7 @@ pub fn Tree.input(edit self, name: Str, arrival: Int = 0) -> NodeId {
 // Adds an operation on nodes that are already in the tree. A refused call changes nothing.
 pub fn Tree.apply(edit self, operator: Operator, operands: [NodeId]) -> NodeId fails BuildError {
   claim succeeds == (old self).can_apply(operator, operands)
+  claim if fails BuildError(reason) { (old self).has_fault(reason, operator, operands) }
   claim if succeeds {
     @has_added(old self, result, :operation(operator), operands)
   } else {
@@ -76,6 +77,7 @@ pub fn Tree.apply(edit self, operator: Operator, operands: [NodeId]) -> NodeId f
 pub fn Tree.apply_fixed(edit self, operator: Operator, operands: [NodeId]) -> NodeId
     fails BuildError {
   claim succeeds == (old self).can_apply(operator, operands)
+  claim if fails BuildError(reason) { (old self).has_fault(reason, operator, operands) }
   claim if succeeds {
     @has_added(old self, result, :fixed(operator), operands)
   } else {
@@ -88,6 +90,7 @@ pub fn Tree.apply_fixed(edit self, operator: Operator, operands: [NodeId]) -> No
 
 fn Tree.check_operation(self, operator: Operator, operands: [NodeId]) fails BuildError {
   claim succeeds == @can_apply(operator, operands)
+  claim if fails BuildError(reason) { @has_fault(reason, operator, operands) }
 
   if operands.is_empty() { fail :no_operands }
   if operands.first_where(id => id >= @nodes.size) is some(id) { fail :unknown_operand(id) }
@@ -295,6 +298,18 @@ internal spec fn Tree.can_apply(self, operator: Operator, operands: [NodeId]) ->
     and every id in operands {
       id < @nodes.size and @nodes[id].ready + operator.delay <= Int.max_value()
     }
+}
+
+// Whether a refusal names a fault that the operation really has.
+spec fn Tree.has_fault(self, reason: BuildError, operator: Operator, operands: [NodeId]) -> Bool {
+  match reason {
+    :no_operands => operands.size == 0
+    :unknown_operand(id) => operands.has(id) and id >= @nodes.size
+    :not_binary => operator.is_associative and operands.size != 2
+    :time_overflow => any id in operands {
+      id < @nodes.size and @nodes[id].ready + operator.delay > Int.max_value()
+    }
+  }
 }
 
 // Every node but the last is an operand exactly once.
