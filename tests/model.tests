@@ -240,7 +240,8 @@ test "the ready times and the critical path are those of the new tree" (seed: In
         time = input.arrival
       }
       :operation(operator) | :fixed(operator) => {
-        expect at > 0 and tree.nodes[id].operands.has(critical_path[at - 1])
+        leftmost = tree.nodes[id].operands.first_where(operand => tree.nodes[operand].ready == time)
+        expect at > 0 and leftmost == critical_path[at - 1]
         time += operator.delay
       }
     }
@@ -252,4 +253,36 @@ test "the ready times and the critical path are those of the new tree" (seed: In
 test "the result is one tree, and regrouping it again changes nothing" (seed: Int) {
   tree = plan_for(random_case(seed, most_inputs: 60)).tree
   expect regroup.for_earliest_finish(tree).tree.nodes == tree.nodes
+}
+
+// Copies a tree, adding its nodes in a random order in which operands still come first.
+fn scrambled(tree: Tree, edit rng: random.Rng) -> Tree {
+  var ranks = List<Int>()
+  for node in tree.nodes {
+    ranks.push((node.operands.map(operand => ranks[operand]).max() else 0) + 1 + rng.below(20))
+  }
+
+  var copied = Tree(), new_ids = List<NodeId>.filled(ranks.size, 0)
+  for id in List.filled_by(ranks.size, at => at).sorted_by(at => ranks[at]) {
+    operands = tree.nodes[id].operands.map(operand => new_ids[operand])
+    new_ids[id] = match tree.nodes[id].kind {
+      :input(input) => copied.input(input.name, input.arrival)
+      :operation(operator) => copied.apply(operator, operands)
+      :fixed(operator) => copied.apply_fixed(operator, operands)
+    }
+  }
+
+  copied
+}
+
+// The other tests add operands from left to right, so they can't tell a tie that's broken by
+// position from one that's broken by id.
+test "the order in which the nodes were added makes no difference" (seed: Int) {
+  var tree = Tree(), rng = random.new(seed)
+  _ = add_expr(edit tree, random_case(seed, most_inputs: 30))
+  plan = regroup.for_earliest_finish(tree)
+  other = regroup.for_earliest_finish(scrambled(tree, edit rng))
+  expect expr_at(other.tree, other.root) == expr_at(plan.tree, plan.root)
+  expect other.critical_path.map(id => expr_at(other.tree, id))
+    == plan.critical_path.map(id => expr_at(plan.tree, id))
 }
