@@ -17,6 +17,16 @@ fn random_expr(edit rng: random.Rng, operators: [Operator], first: Int, inputs: 
     return :operation(unary, [random_expr(edit rng, operators, first, inputs)])
   }
 
+  if inputs >= 3 and rng.below(20) == 0 {
+    ends = [0, 1 + rng.below(inputs - 2), inputs - 1, inputs]
+    parts = List.filled_by(
+      3,
+      at => random_expr(edit rng, operators, first + ends[at], ends[at + 1] - ends[at]),
+    )
+    select = Operator { name: "select", delay: 2 }
+    return if rng.below(4) == 0 { :fixed(select, parts) } else { :operation(select, parts) }
+  }
+
   on_left = if rng.below(2) == 0 { inputs - 1 } else { 1 + rng.below(inputs - 1) }
   left = random_expr(edit rng, operators, first, on_left)
   right = random_expr(edit rng, operators, first + on_left, inputs - on_left)
@@ -285,4 +295,21 @@ test "the order in which the nodes were added makes no difference" (seed: Int) {
   expect expr_at(other.tree, other.root) == expr_at(plan.tree, plan.root)
   expect other.critical_path.map(id => expr_at(other.tree, id))
     == plan.critical_path.map(id => expr_at(plan.tree, id))
+}
+
+fn text_of(expr: Expr) -> Text {
+  match expr {
+    :input(name, _) => name
+    :operation(operator, [a, b]) => "({text_of(a)} {operator.name} {text_of(b)})"
+    :fixed(operator, [a, b]) => "[{text_of(a)} {operator.name} {text_of(b)}]"
+    :operation(operator, operands) => "{operator.name}({operands.map(text_of).join(", ")})"
+    :fixed(operator, operands) => "{operator.name}[{operands.map(text_of).join(", ")}]"
+  }
+}
+
+test "the formula of any node is its expression" (seed: Int) {
+  tree = plan_for(random_case(seed, most_inputs: 30)).tree
+  for id in 0..tree.nodes.size {
+    expect regroup.formula(tree, id) == text_of(expr_at(tree, id))
+  }
 }
