@@ -29,6 +29,12 @@ fn main() {
     panic("a tree without chains changed")
   }
 
+  // Each of these chains has three operands and is rebuilt, so no work on one may grow with the
+  // tree.
+  if regrouped_finish("short chains", [plus, plus, times, times], together) != inputs + 2 {
+    panic("a short chain wasn't rebuilt")
+  }
+
   // Every offset differs, so the search for a shape is as long as it can be. The tree has to be
   // balanced, since the arrivals are less than one delay apart.
   delay = 1_000_000_000_000
