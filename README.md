@@ -41,7 +41,7 @@ demo/main.stet also shows an operator that can't be reordered, and a fixed group
 - Times are whole numbers in any unit. An arrival may be negative, but a delay may not.
 - An id is a position in one tree, so the old tree's ids mean nothing in the new one. Know your inputs by their names.
 - The package takes your word for an operator's laws. Floating-point addition, for one, rounds differently once it's regrouped.
-- It takes O(n log n) time and doesn't recurse, so a tree can be any depth. A million inputs take about a second, and under 1 GB with both trees.
+- It takes O(n log n) time and doesn't recurse, so a tree can be any depth. Two million nodes, which is a sum of a million inputs, take about a second, and under 1 GB with both trees.
 
 ## What's proved
 Of `for_earliest_finish`, for every tree:
@@ -63,11 +63,13 @@ The claims are in regroup.stet and trees.stet. What they mean by "allowed" is in
 ### Where the proofs stop
 - They assume that memory doesn't run out, and that Stet's own library does what it claims. They don't say how long a call takes. `formula` writes a shared node out at each use, so for nodes that aren't one tree its text can be exponentially long.
 - Your own arguments are checked at run time. Passing `formula` or `critical_path` an id that's out of range panics, as a negative id or delay does.
+- A program with `must not panic` can't use the package, because that line doesn't use the package's proofs. `must only panic explicitly` works, and so does `claim never panics` on your own function.
 - `stet add` and your first `stet prove` repeat the proof that nothing panics, which takes some seconds.
 
 ## What's only tested
 - A chain that can't be made faster keeps its shape and its order. One that's rebuilt under a commutative operator has its operands in order of ready time, with ties as they were.
 - The critical path takes the leftmost of the operands that tie.
+- The order in which you add the nodes makes no difference to the new expression.
 - The text from `formula`, and the wording of failures.
 - Depth and size: a script regroups trees of a million inputs. The time and memory given above were measured by hand.
 
