@@ -240,6 +240,8 @@ fn join_top(edit draft: Tree, operator: Operator, edit stack: List<NodeId>, join
   for done in 0..joins {
     // The nodes on the stack are ready when the shape's stack machine says that they are.
     invariant draft.ready_at(stack) == joined((old draft).ready_at(old stack), done, operator.delay)
+
+    // The joins so far use no node twice.
     invariant is_made_from(draft, stack, old draft, old stack)
 
     spec earlier = draft

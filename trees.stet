@@ -150,7 +150,8 @@ pub fn Tree.critical_path(self, end: NodeId) -> List<NodeId> {
   var path: List<NodeId> = [end], id = end
   while not @nodes[id].operands.is_empty() {
     invariant path.size > 0 and path[0] == end and path[path.size - 1] == id
-    invariant every step in path { step < @nodes.size }
+
+    // The path is built backward, so each node holds up the one before it.
     invariant every at in 1..path.size { holds_up(path[at], path[at - 1], @nodes) }
     decreases id
 

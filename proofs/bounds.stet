@@ -78,7 +78,6 @@ pub proof fn no_term_beats_its_bound(term: Term) {
       prove bounds_from_all(term.operands, operator) == from_left + from_right
       best_order_is_no_later(from_left + from_right, operator)
       groupings.soonest_of_both(from_left, from_right, operator.delay)
-      finish_of_pair(term, operator)
     } else {
       prove every operand in term.operands { bound(operand) <= finish_of(operand) } by {
         no_term_beats_its_bound(operand)
@@ -230,6 +229,8 @@ proof fn rotation_keeps_bound(before: Term, after: Term, operator: Operator) {
   (inner, c) = (before.operands[0], before.operands[1])
   (a, b) = (inner.operands[0], inner.operands[1])
   spread_of_pair(before, operator)
+
+  // Both groupings are one chain, with the same operands in the same order.
   prove spread(after, operator) == spread(a, operator) + spread(b, operator) + spread(c, operator)
   reshaping_keeps_bound(before, after)
 }

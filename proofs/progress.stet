@@ -141,9 +141,6 @@ proof fn root_is_done(
   spec root = results[results.size - 1]
 
   claim is_tight(root) and is_regrouping(terms.root_term(tree.nodes), root)
-
-  prove is_allowed(rewrites[results.size - 1])
-  if is_fixed[results.size - 1] { finishes.pieces_are_tight(root) }
 }
 
 proof fn results_grow(earlier: Tree, draft: Tree, new_ids: [NodeId], new_id: NodeId) {

@@ -106,7 +106,6 @@ pub proof fn sorted_order_is_best(sorted: [Int], times: [Int], delay: Int) {
   } else {
     levels = deadline - sorted[0]
     any_order_fits(times, deadline, levels, delay)
-    permutation_sum(sorted, times, time => covered_by(time, deadline, levels, delay))
     sorted_order_leaves_no_gaps(sorted, deadline, levels, delay)
 
     // One that was left over would need a place more than there are.
