@@ -141,6 +141,9 @@ proof fn root_is_done(
   spec root = results[results.size - 1]
 
   claim is_tight(root) and is_regrouping(terms.root_term(tree.nodes), root)
+
+  // A fixed root can't change, so it's already as early as it can be.
+  if is_fixed[results.size - 1] { finishes.pieces_are_tight(root) }
 }
 
 proof fn results_grow(earlier: Tree, draft: Tree, new_ids: [NodeId], new_id: NodeId) {
