@@ -1,10 +1,7 @@
 # Notes
 
 ## Open questions about the spec
-- **How much of a fixed group is fixed?** "Stay intact" is read as all of it: nothing inside the group changes, at any depth, though the group may move as one operand of the chain around it. The other reading, where the mark only stops operands from crossing the brackets, would sometimes finish sooner, but could change a value that the user meant to protect.
-- **Are times whole numbers?** They're taken to be, in a unit of the user's choice, so that "never later" is exact.
-- **Should `formula` refuse shared nodes?** It writes one out at each use, so 24 doublings of one input make 117 MB of text, and 40 would use up memory. It could fail, as `for_earliest_finish` does, but then a user couldn't print the nodes that were just refused.
-- **Must a program with `must not panic` be able to use the package?** It can't now, since Stet then wants some 25 guards proved without the package's claims. Replacing them with fallbacks would allow it, but would turn a later bug into a wrong answer.
+None.
 
 ## Rules that must always hold
 1. My new tree never finishes later than my old one.
@@ -14,9 +11,21 @@
 5. The ready times are those of the new tree, and the critical path really is what holds up its result.
 6. No other grouping that I allowed would finish sooner.
 
+Of a block, where a value is *kept* if it's a result or is an operand more than once:
+
+7. Each kept value is computed exactly once, and the new block has just as many inputs and operations as mine.
+8. Each result, and each node that an old id leads to, computes what it did before, by the laws that I declared, with my fixed groups intact.
+9. No result is later than it was, and no grouping that stops at the kept values would make any result sooner.
+
 ## Other rules
+- A fixed group is fixed at every depth, even a part of it that's a result or is also used outside it. The group may move as one operand of the chain around it.
 - A chain is rebuilt only if that makes its own result strictly earlier, whether or not it's on the critical path. Otherwise it keeps its shape and its order.
 - A commutative chain that's rebuilt has its operands in order of ready time, and those that tie keep their order.
 - Operations are in one chain only if their operators agree in name, delay and both laws.
 - An operator that's commutative but not associative is left alone, since swapping two operands saves no time.
 - Where operands tie, the critical path takes the leftmost.
+- A chain stops at a kept value, which is one operand of it for each use. Nothing is copied, even where that would be sooner, and nodes that look alike aren't merged.
+- Where a block's results tie, its finish and critical path are those of the first listed.
+- Only the inner operations of a rebuilt chain have no new id, even if the same grouping happens to come back.
+- A block is refused for having no results, then for the first listed result that isn't a node, and then for the lowest node that's neither a result nor an operand.
+- A listing has no newline after its last line, and is empty if the block has no operations.
