@@ -1,4 +1,4 @@
-// Writes a tree out for people to read.
+// Writes a tree or a block out for people to read.
 
 part proofs/formulas
 
@@ -7,9 +7,24 @@ import ./trees { NodeId, Tree }
 
 type Piece = node(NodeId) | text(Text)
 
+// Returns a line for each kept operation, in which the other kept operations go by their ids.
+pub fn write_block(tree: Tree, is_kept: [Bool]) -> Text {
+  require is_kept.size == tree.nodes.size
+
+  has_line =
+    List.filled_by(is_kept.size, id => is_kept[id] and tree.nodes[id].kind is not :input(_))
+  var lines = List<Text>()
+  for id in 0..tree.nodes.size {
+    if has_line[id] { lines.push("%{id} = {write(tree, id, has_line)}") }
+  }
+
+  lines.join("\n")
+}
+
 // Returns the expression under `root`, as in "((a + b) * neg(c))". An operation on two operands is
-// written between them, and any other as a call. A fixed group has square brackets.
-pub fn write(tree: Tree, root: NodeId) -> Text {
+// written between them, and any other as a call. A fixed group has square brackets. A node
+// below the root that has a line of its own is written as its id, as in "%2".
+pub fn write(tree: Tree, root: NodeId, has_line: [Bool] = []) -> Text {
   require root < tree.nodes.size
   claim terminates
 
@@ -25,6 +40,7 @@ pub fn write(tree: Tree, root: NodeId) -> Text {
     spec before = pending + [piece]
     match piece {
       :text(text) => written.add(text)
+      :node(id) if id != root and has_line.get(id) == true => written.add("%{id}")
       :node(id) => pending.append(start_node(edit written, tree, id).reversed())
     }
 

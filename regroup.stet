@@ -5,6 +5,7 @@ pub module
 must not panic
 must terminate
 
+import ./blocks
 import ./chains
 import ./finishes
 import ./formulas
@@ -19,6 +20,7 @@ pub type Input = trees.Input
 pub type Operator = trees.Operator
 pub type Delay = trees.Delay
 pub type BuildError = trees.BuildError
+pub type NotABlock = blocks.NotABlock
 
 // The ids here are positions in the new tree, whose nodes have their own ready times.
 pub data Plan {
@@ -139,4 +141,10 @@ pub fn formula(tree: Tree, root: NodeId) -> Text {
   require root < tree.nodes.size
 
   formulas.write(tree, root)
+}
+
+// Returns a line such as "%4 = ((%2 * %2) + a)" for each kept operation of a block, by rising id.
+// There's no newline after the last.
+pub fn listing(tree: Tree, results: [NodeId]) -> Text fails NotABlock {
+  formulas.write_block(tree, blocks.find_kept(tree, results))
 }
