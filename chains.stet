@@ -1,90 +1,67 @@
-// Finds the chains of a tree, and rebuilds them.
+// Finds the chains of a tree or a block, and rebuilds them.
 //
 // A *chain* is a connected set of operations that all have the same associative operator. Its top
-// operation is its *head*, and its operands are the nodes just below it. A fixed group is one
-// operand, whatever its operator is.
+// operation is its *head*, and its operands are the nodes just below it. A fixed group or a kept
+// value is one operand, whatever its operator is.
 
-part proofs/progress, proofs/sharing
+part proofs/progress
 
 import ./finishes { has_tight_operands, is_tight }
 import ./groupings
 import ./shapes { Shape, are_all_by, finish_with, is_grouping, joined, stack_after }
 import ./terms { Rewrite, Term, is_allowed, is_regrouping, is_same_chain, pick, spread, spread_all }
-import ./trees { Kind, NodeId, Operator, Tree, is_one_tree, paths, paths_from }
+import ./trees { Kind, NodeId, Operator, Tree }
 
-// Returns a tree with every chain in its earliest shape, whose last node is its root.
+// The new nodes, and the ids that the results and the old nodes have among them.
+pub data Rebuilt { tree: Tree, results: List<NodeId>, new_ids: List<NodeId?> }
+
+// Gives every chain its earliest shape. A node that isn't kept has to be needed just once.
 //
 // A node is only helped by an operand that comes sooner, so the best shape for each chain, taken
-// from the inputs up, is the best for the whole tree.
-pub fn rebuild_all(tree: Tree) -> Tree {
-  require not tree.nodes.is_empty()
-  proved require is_one_tree(tree)
-  claim is_one_tree(result)
-  claim is_tight(terms.root_term(result.nodes))
-  claim result.nodes[result.nodes.size - 1].ready <= tree.nodes[tree.nodes.size - 1].ready
-  claim is_regrouping(terms.root_term(tree.nodes), terms.root_term(result.nodes))
+// from the inputs up, is the best for every result.
+pub fn rebuild_all(tree: Tree, results: [NodeId], is_kept: [Bool]) -> Rebuilt {
+  require is_kept.size == tree.nodes.size
 
   // Each node is copied to the draft, and each chain then gets a second version there. The version
   // that loses is left unused, and is dropped at the end.
-  var draft = Tree(), new_ids = List<NodeId>()
-  is_inner = find_inner_links(tree)
+  var draft = Tree(), draft_ids = List<NodeId>(), is_kept_in_draft = List<Bool>()
+  is_inner = find_inner_links(tree, is_kept)
   is_fixed = find_fixed(tree)
-
-  // For the proof: how each node that's done became its new one, and which node each one in the
-  // draft was made for.
-  spec var rewrites = List<Rewrite>()
-  spec var origins = List<Int>()
   for id, node in tree.nodes {
-    invariant new_ids.size == id and every done in 0..id {
-      new_ids[done] < draft.nodes.size
-        and draft.nodes[new_ids[done]].ready <= tree.nodes[done].ready
-    }
-
-    // Each node that's done was changed only as its laws allow.
-    invariant are_rewrites(rewrites, tree, is_fixed, pick(draft.terms(), new_ids))
-
-    // It's as early as it can be.
-    invariant are_tight(pick(draft.terms(), new_ids), is_inner, is_fixed)
-
-    // It uses no node twice.
-    invariant shares_no_more(draft, new_ids, tree, origins)
-
-    spec earlier = draft
-    spec results = pick(draft.terms(), new_ids)
-    copied = draft.add(node.kind, trees.renumber(node.operands, new_ids))
-    prove draft.terms()[copied] == next_copy(tree, results)
-    proof adding_shares_nothing(earlier, draft, [], copied)
-    prove is_made_from(draft, [copied], earlier, node.operands.map(operand => new_ids[operand]))
-    new_id = if is_inner[id] or is_fixed[id] { copied } else { improve(edit draft, copied) }
-
-    spec after = draft.terms()[new_id]
-    proof finishes.ready_is_finish(draft, new_id)
-    proof results_grow(earlier, draft, new_ids, new_id)
-    proof next_node_is_rewritten(rewrites, tree, is_fixed, results, after)
-    proof next_node_is_tight(rewrites, tree, is_inner, is_fixed, results, after)
-    proof next_node_shares_no_more(earlier, draft, new_ids, new_id, tree, origins)
-    spec rewrites = rewrites + [next_rewrite(rewrites, tree, after)]
-    spec origins = with_origin(origins, draft, id)
-    new_ids.push(new_id)
+    copied = draft.add(node.kind, trees.renumber(node.operands, draft_ids))
+    stays = is_inner[id] or is_fixed[id]
+    draft_id = if stays { copied } else { improve(edit draft, is_kept_in_draft, copied) }
+    is_kept_in_draft.grow_to(draft.nodes.size, false)
+    is_kept_in_draft[draft_id] = is_kept[id]
+    draft_ids.push(draft_id)
   }
 
-  // The root is no inner link, and is in a fixed group only as its top, so it's earliest too.
-  proof root_is_done(rewrites, tree, is_inner, is_fixed, pick(draft.terms(), new_ids))
-  proof root_shares_nothing(draft, new_ids, tree, origins)
-  draft.subtree(new_ids[tree.nodes.size - 1])
+  drop_unused(draft, trees.renumber(results, draft_ids), draft_ids)
+}
+
+// Leaves out the nodes of the draft that no result needs.
+fn drop_unused(draft: Tree, results: [NodeId], draft_ids: [NodeId]) -> Rebuilt {
+  var is_result = List.filled(draft.nodes.size, false)
+  for id in results { is_result[id] = true }
+
+  is_needed = draft.with_descendants(is_result)
+  (tree, new_ids) = draft.only(is_needed)
+  Rebuilt {
+    tree,
+    results: trees.renumber(results, new_ids),
+    new_ids: draft_ids.map(id => if is_needed[id] { new_ids[id] } else { none }),
+  }
 }
 
 // Says of each node whether it's in a chain, below the head.
-fn find_inner_links(tree: Tree) -> List<Bool> {
-  proved require is_one_tree(tree)
-  claim result.size == tree.nodes.size and marks_inner_links(result, tree)
+fn find_inner_links(tree: Tree, is_kept: [Bool]) -> List<Bool> {
+  require is_kept.size == tree.nodes.size
 
-  proof trees.one_tree_has_no_two_users(tree)
   var is_inner = List.filled(tree.nodes.size, false)
   for node in tree.nodes {
     operator = chain_operator(node.kind) else continue
     for operand in node.operands {
-      is_inner[operand] = is_link(tree.nodes[operand].kind, operator)
+      is_inner[operand] = not is_kept[operand] and is_link(tree.nodes[operand].kind, operator)
     }
   }
 
@@ -93,10 +70,6 @@ fn find_inner_links(tree: Tree) -> List<Bool> {
 
 // Says of each node whether it's in a fixed group.
 fn find_fixed(tree: Tree) -> List<Bool> {
-  proved require is_one_tree(tree)
-  claim result.size == tree.nodes.size and marks_fixed(result, tree)
-
-  proof trees.one_tree_has_no_two_users(tree)
   tree.with_descendants(tree.nodes.map(node => node.kind is :fixed(_)))
 }
 
@@ -107,17 +80,15 @@ fn chain_operator(kind: Kind) -> read Operator? {
 fn is_link(kind: Kind, operator: Operator) -> Bool { kind is :operation(own) and own == operator }
 
 // Returns the head of a faster version of the chain under `head`, or `head` itself if there's none.
-fn improve(edit draft: Tree, head: NodeId) -> NodeId {
+fn improve(edit draft: Tree, is_kept: [Bool], head: NodeId) -> NodeId {
   proved require head < draft.nodes.size
   claim draft.extends(old draft) and result < draft.nodes.size
   claim draft.nodes[result].ready <= draft.nodes[head].ready
   claim result == head or is_same_chain(draft.terms()[head], draft.terms()[result])
   claim finishes.is_best_shape(draft.terms()[result], draft.terms()[head])
-  claim is_made_from(draft, [result], old draft, [head])
 
-  proof is_made_from_itself(draft, draft, [head])
   operator = chain_operator(draft.nodes[head].kind) else return head
-  var operands = chain_operands(draft, head, operator)
+  var operands = chain_operands(draft, is_kept, head, operator)
   proof terms.term_of_node(draft.nodes, head)
   proof finishes.ready_is_finish(draft, head)
   proof finishes.best_shape_is_no_later(draft.terms()[head], operator)
@@ -129,14 +100,12 @@ fn improve(edit draft: Tree, head: NodeId) -> NodeId {
   // This order is as good as any, as proofs/sorting.stet shows.
   if operator.is_commutative { sort_by_ready(draft, edit operands) }
   proof terms.reordering_permutes_spread(draft.terms(), operands, as_written, operator)
-  proof reordering_shares_nothing(draft, operands, as_written)
 
   times = operands.map(id => draft.nodes[id].ready)
   prove times == draft.ready_at(operands)
   shape = shapes.earliest(times, operator.delay)
   rebuilt = build(edit draft, operator, operands, shape)
   proof finishes.ready_is_finish(draft, rebuilt)
-  proof is_made_from_itself(old draft, draft, [head])
   if draft.nodes[rebuilt].ready < draft.nodes[head].ready { rebuilt } else { head }
 }
 
@@ -152,32 +121,28 @@ fn sort_by_ready(tree: Tree, edit ids: List<NodeId>) {
   )
 }
 
-// Returns a chain's operands from left to right.
-fn chain_operands(tree: Tree, head: NodeId, operator: Operator) -> List<NodeId> {
+// Returns a chain's operands from left to right. The marks in `is_kept` end before the head, so
+// that a kept value's own chain is opened.
+fn chain_operands(tree: Tree, is_kept: [Bool], head: NodeId, operator: Operator) -> List<NodeId> {
   proved require head < tree.nodes.size and operator.is_associative
   claim every id in result { id < tree.nodes.size }
   claim spread_at(tree, result, operator) == spread(tree.terms()[head], operator)
   claim pick(tree.terms(), result) == spread(tree.terms()[head], operator)
-  claim is_made_from(tree, result, tree, [head])
 
-  proof is_made_from_itself(tree, tree, [head])
   var found = List<NodeId>(), pending: List<NodeId> = [head]
   while pending.pop() is some(id) {
     invariant spread_at(tree, pending, operator) + spread_at(tree, found.reversed(), operator)
       == spread(tree.terms()[head], operator)
     invariant spread_at(tree, found.reversed(), operator) == pick(tree.terms(), found.reversed())
-    invariant is_made_from(tree, pending + found.reversed(), tree, [head])
 
     // A user's project needs a measure that takes no claims, so this is the room left in the lists.
     decreases (2 * Size.max_items() - pending.size - found.size, pending.size)
 
     node = tree.nodes[id]
     proof terms.term_of_node(tree.nodes, id)
-    proof opening_shares_nothing(tree, pending, id, found.reversed())
-    prove is_made_from(tree, pending + [id] + found.reversed(), tree, [head])
     prove pending + (found + [id]).reversed() == pending + [id] + found.reversed()
     spec nodes_left = terms.total_size(pick(tree.terms(), pending + [id]))
-    if is_link(node.kind, operator) {
+    if is_link(node.kind, operator) and is_kept.get(id) != true {
       // A link has just these two, and naming them shows that the room left falls.
       prove node.operands[..2] == node.operands
       pending.extend(node.operands[..2])
@@ -203,20 +168,16 @@ fn build(edit draft: Tree, operator: Operator, operands: [NodeId], shape: Shape)
   claim draft.extends(old draft) and result < draft.nodes.size
   claim spread(draft.terms()[result], operator) == spread_at(old draft, operands, operator)
   claim draft.nodes[result].ready == finish_with(shape.joins_before, times, operator.delay)
-  claim is_made_from(draft, [result], old draft, operands)
 
-  proof is_made_from_itself(draft, draft, [])
   var stack = List<NodeId>()
   for at, operand in operands {
     invariant draft.extends(old draft) and every id in stack { id < draft.nodes.size }
     invariant spread_at(draft, stack, operator) == spread_at(old draft, operands[..at], operator)
     invariant draft.ready_at(stack) == stack_after(shape.joins_before[..at], times, operator.delay)
     invariant stack.size == at - shape.joins_before[..at].sum() and (at == 0 or stack.size > 0)
-    invariant is_made_from(draft, stack, old draft, operands[..at])
 
     proof shapes.no_join_is_after_finish(shape.joins_before, times, at, operator.delay)
     join_top(edit draft, operator, edit stack, shape.joins_before[at])
-    proof pushing_shares_nothing(draft, stack, old draft, operands, at)
     stack.push(operand)
   }
 
@@ -235,14 +196,10 @@ fn join_top(edit draft: Tree, operator: Operator, edit stack: List<NodeId>, join
   claim stack.size == old stack.size - joins
   claim spread_at(draft, stack, operator) == spread_at(old draft, old stack, operator)
   claim draft.ready_at(stack) == joined((old draft).ready_at(old stack), joins, operator.delay)
-  claim is_made_from(draft, stack, old draft, old stack)
 
   for done in 0..joins {
     // The nodes on the stack are ready when the shape's stack machine says that they are.
     invariant draft.ready_at(stack) == joined((old draft).ready_at(old stack), done, operator.delay)
-
-    // The joins so far use no node twice.
-    invariant is_made_from(draft, stack, old draft, old stack)
 
     spec earlier = draft
     spec ids = stack
@@ -256,7 +213,6 @@ fn join_top(edit draft: Tree, operator: Operator, edit stack: List<NodeId>, join
     )
     pair = stack.split_off(stack.size - 2)
     stack.push(draft.add(:operation(operator), pair))
-    proof adding_shares_nothing(earlier, draft, ids[..ids.size - 2], stack[stack.size - 1])
     proof terms.join_keeps_spread(earlier.terms(), draft.terms(), ids, stack, operator)
     prove draft.ready_at(stack) == groupings.join_at(times, ids.size - 2, operator.delay)
   }

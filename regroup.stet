@@ -30,6 +30,19 @@ pub data Plan {
   critical_path: List<NodeId>,  // From an input to the root.
 }
 
+// The same for a block. The ids are again positions in the new nodes.
+pub data BlockPlan {
+  tree: Tree,
+  results: List<NodeId>,  // In the order that they were listed.
+  finish: Int,            // When the latest result is ready.
+  // From an input to that result, or the first listed of those that tie.
+  critical_path: List<NodeId>,
+
+  // For each old id, the node that computes the same value. Only the inner operations of a chain
+  // that was rebuilt have none.
+  new_ids: List<NodeId?>,
+}
+
 // The ways in which a list of nodes can fail to be one tree.
 pub type NotATree = empty | unused(NodeId) | shared(NodeId)
 
@@ -85,7 +98,10 @@ pub fn for_earliest_finish(tree: Tree) -> Plan fails NotATree {
   }
 
   check_is_one_tree(tree)
-  regrouped = chains.rebuild_all(tree)
+
+  // A tree keeps none of its operands, so no chain has to stop early.
+  is_kept = List.filled(tree.nodes.size, false)
+  chains.Rebuilt { tree: regrouped, .. } = chains.rebuild_all(tree, [tree.nodes.size - 1], is_kept)
   proof terms.regrouping_keeps_pieces(terms.root_term(tree.nodes), terms.root_term(regrouped.nodes))
   proof finishes.tight_tree_is_unbeaten(terms.root_term(tree.nodes), regrouped)
   root = regrouped.nodes.size - 1
@@ -133,6 +149,21 @@ spec fn is_true_of(reason: NotATree, tree: Tree) -> Bool {
     :empty => tree.nodes.size == 0
     :unused(id) => id < tree.nodes.size - 1 and use_count(tree.nodes, id) == 0
     :shared(id) => use_count(tree.nodes, id) > 1
+  }
+}
+
+// Regroups a block, whose nodes may be shared, so that each result is ready as soon as the
+// operators allow. A value that's a result, or is an operand more than once, is *kept*: it stays
+// one node, and the chains that use it stop there.
+pub fn block_for_earliest_finish(tree: Tree, results: [NodeId]) -> BlockPlan fails NotABlock {
+  rebuilt = chains.rebuild_all(tree, results, blocks.find_kept(tree, results))
+  last = trees.latest(rebuilt.tree.nodes, rebuilt.results)
+  BlockPlan {
+    finish: rebuilt.tree.nodes[last].ready,
+    critical_path: rebuilt.tree.critical_path(last),
+    tree: rebuilt.tree,
+    results: rebuilt.results,
+    new_ids: rebuilt.new_ids,
   }
 }
 

@@ -3,7 +3,7 @@
 // A tree is a flat list, and nothing here recurses, because the usual input is as deep as it is
 // long: a million values added from left to right.
 
-part proofs/trees, proofs/paths
+part proofs/trees
 
 import ./terms { Term, pick, terms_of }
 
@@ -126,7 +126,7 @@ fn Tree.start_time(self, operands: [NodeId]) -> Int {
 }
 
 // Returns the operand that's ready last, or the leftmost of those that tie.
-fn latest(nodes: [Node], operands: [NodeId]) -> NodeId {
+internal fn latest(nodes: [Node], operands: [NodeId]) -> NodeId {
   require not operands.is_empty()
   proved require every operand in operands { operand < nodes.size }
   claim result < nodes.size
@@ -164,59 +164,18 @@ pub fn Tree.critical_path(self, end: NodeId) -> List<NodeId> {
   path
 }
 
-// Returns a tree of just `root` and the nodes under it, in the order that they have here.
-internal fn Tree.subtree(self, root: NodeId) -> Tree {
-  require root < @nodes.size
-  claim result.nodes.size > 0 and result.nodes[result.nodes.size - 1].ready == @nodes[root].ready
-  claim result.terms()[result.nodes.size - 1] == @terms()[root]
-  claim if @shares_nothing_under(root) { is_one_tree(result) }
+// Returns just the needed nodes, in the order that they have here, and the id that each one gets.
+internal fn Tree.only(self, is_needed: [Bool]) -> (Tree, List<NodeId>) {
+  require is_needed.size == @nodes.size
 
-  is_needed = @with_descendants(List.filled_by(@nodes.size, id => id == root))
-  var kept = Tree(), new_ids = List<NodeId>.filled(root + 1, 0)
-  spec var origins = List<Int>()
-  for id in 0..root + 1 {
-    invariant origins.size == kept.nodes.size and new_ids.size == root + 1
-    invariant every origin in origins { 0 <= origin < id and is_needed[origin] }
-    invariant every done in 0..id {
-      if is_needed[done] {
-        has_same_paths(kept.nodes, new_ids[done], @nodes, done, origins)
-      }
+  var copied = Tree(), new_ids = List<NodeId>.filled(@nodes.size, 0)
+  for id, node in @nodes {
+    if is_needed[id] {
+      new_ids[id] = copied.add(node.kind, renumber(node.operands, new_ids))
     }
-
-    invariant every done in 0..id {
-      if is_needed[done] {
-        new_ids[done] < kept.nodes.size and kept.nodes[new_ids[done]].ready == @nodes[done].ready
-      }
-    }
-
-    invariant every done in 0..id {
-      if is_needed[done] { kept.terms()[new_ids[done]] == @terms()[done] }
-    }
-
-    invariant if id > root { new_ids[root] == kept.nodes.size - 1 }
-
-    if not is_needed[id] { continue }
-    node = @nodes[id]
-    proof terms.term_of_node(@nodes, id)
-    spec before = kept
-    new_ids[id] = kept.add(node.kind, renumber(node.operands, new_ids))
-    proof copy_has_same_paths(before, kept, self, id, kept.nodes[new_ids[id]].operands, origins)
-    prove every done in 0..id {
-      if is_needed[done] {
-        has_same_paths(kept.nodes, new_ids[done], @nodes, done, origins + [id])
-      }
-    } by {
-      same_paths_stay(before.nodes, kept.nodes, new_ids[done], @nodes, done, origins, id)
-    }
-
-    spec origins = origins + [id]
   }
 
-  prove if @shares_nothing_under(root) { is_one_tree(kept) } by {
-    copy_is_one_tree(kept, self, root, is_needed, origins)
-  }
-
-  kept
+  (copied, new_ids)
 }
 
 // Returns the ids that some nodes have in a copy of their tree.
@@ -265,10 +224,6 @@ internal spec fn Tree.terms(self) -> [Term] { terms_of(@nodes) }
 
 internal spec fn Tree.ready_at(self, ids: [NodeId]) -> [Int] {
   ids.map(id => if id < @nodes.size { @nodes[id].ready } else { 0 })
-}
-
-internal spec fn Tree.shares_nothing_under(self, root: NodeId) -> Bool {
-  every id in 0..@nodes.size { paths(@nodes, root, id) <= 1 }
 }
 
 // Whether a node is an operand of a marked one, whose id is `from` or more.

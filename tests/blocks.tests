@@ -1,9 +1,23 @@
 // Small blocks whose answers were worked out by hand.
 
-import regroup { NodeId, NotABlock, Operator, Tree, listing }
+import regroup {
+  BlockPlan, NodeId, NotABlock, Operator, Tree, block_for_earliest_finish, formula, listing,
+}
 
 const plus = Operator { name: "+", delay: 1, is_associative: true, is_commutative: true }
 const times = Operator { ..plus, name: "*", delay: 3 }
+const join = Operator { name: "++", delay: 1, is_associative: true }
+
+// Combines a node with a new input for each name, from left to right.
+fn chain(edit tree: Tree, operator: Operator, first: NodeId, names: Str) -> NodeId {
+  var head = first
+  for name in names.words() { head = tree.apply(operator, [head, tree.input(name)]) }
+  head
+}
+
+fn ready_at(tree: Tree, ids: [NodeId]) -> List<Int> { ids.map(id => tree.nodes[id].ready) }
+
+fn path_of(plan: BlockPlan) -> List<Text> { plan.critical_path.map(id => formula(plan.tree, id)) }
 
 // Node 2 is a + b, and node 3 is its square.
 fn squared_sum() -> Tree {
@@ -22,6 +36,133 @@ fn doublings() -> Tree {
 
 fn expect_refusal(tree: Tree, results: [NodeId], reason: NotABlock) {
   expect listing(tree, results) fails reason
+  expect block_for_earliest_finish(tree, results) fails reason
+}
+
+test "a shared value is regrouped, and its users wait for its new time" {
+  var tree = Tree()
+  t = chain(edit tree, plus, tree.input("a"), "b c d")
+  p = chain(edit tree, plus, t, "e f g")
+  q = tree.apply(times, [t, t])
+  expect ready_at(tree, [p, q]) == [6, 6]
+
+  plan = block_for_earliest_finish(tree, [p, q])
+  new_t = plan.new_ids[t] else panic("t is kept")
+  expect formula(plan.tree, new_t) == "((a + b) + (c + d))"
+  expect plan.tree.nodes[new_t].ready == 2 and ready_at(plan.tree, plan.results) == [3, 5]
+  expect plan.tree.nodes.size == 14 and plan.tree.nodes.count(node => node.kind is :input(_)) == 7
+  expect plan.finish == 5
+  expect path_of(plan)[..2] == ["a", "(a + b)"]
+    and plan.critical_path[2..] == [new_t, plan.results[1]]
+}
+
+test "a shared value isn't copied, and of results that tie the first listed has the path" {
+  var tree = Tree()
+  a = tree.input("a", 5)
+  t = chain(edit tree, plus, a, "b")
+  u = chain(edit tree, plus, t, "c")
+  v = chain(edit tree, plus, t, "d")
+
+  (first, second) = each((v, u), (u, v))
+  plan = block_for_earliest_finish(tree, [first, second])
+  expect plan.tree.nodes == tree.nodes and plan.results == [first, second]
+  expect ready_at(plan.tree, plan.results) == [7, 7] and plan.finish == 7
+  expect plan.critical_path == [a, t, first]
+}
+
+test "a chain stops at a result, and goes through the same node if it isn't one" {
+  var tree = Tree()
+  t = chain(edit tree, join, tree.input("a"), "b c d e")
+  s = chain(edit tree, join, t, "f g h")
+  expect ready_at(tree, [s, t]) == [7, 4]
+
+  both = block_for_earliest_finish(tree, [s, t])
+  expect ready_at(both.tree, both.results) == [4, 3]
+  expect listing(both.tree, both.results)
+    == "%8 = (((a ++ b) ++ (c ++ d)) ++ e)\n%14 = (%8 ++ ((f ++ g) ++ h))"
+
+  alone = block_for_earliest_finish(tree, [s])
+  as_tree = regroup.for_earliest_finish(tree)
+  expect alone.finish == 3 and alone.results == [as_tree.root]
+  expect alone.tree.nodes == as_tree.tree.nodes and alone.critical_path == as_tree.critical_path
+}
+
+test "a part of a fixed group stays as written, even if it's used outside or is a result" {
+  var tree = Tree()
+  t = chain(edit tree, plus, tree.input("a"), "b c d")
+  f = tree.apply_fixed(times, [t, tree.input("e")])
+  u = chain(edit tree, plus, t, "x y z")
+  expect tree.nodes[u].ready == 6
+
+  results: List<NodeId> = if each(false, true) { [f, u, t] } else { [f, u] }
+  plan = block_for_earliest_finish(tree, results)
+  expect listing(plan.tree, plan.results)
+    == "%6 = (((a + b) + c) + d)\n%8 = [%6 * e]\n%14 = (((x + y) + z) + %6)"
+  expect plan.new_ids[t] == 6 and ready_at(plan.tree, [6] + plan.results[..2]) == [3, 6, 4]
+}
+
+// ((x + x) + c) + d, where the inputs are nodes 0 to 3, and one of them arrives at 5.
+fn sum_with_late_input(late: NodeId) -> Tree {
+  var tree = Tree()
+  for id, name in ["x", "x", "c", "d"] {
+    _ = tree.input(name, if id == late { 5 } else { 0 })
+  }
+
+  _ = tree.apply(plus, [tree.apply(plus, [tree.apply(plus, [0, 1]), 2]), 3])
+  tree
+}
+
+test "each old id leads to its own value, but for the inner operations of a rebuilt chain" {
+  tree = sum_with_late_input(0)
+  plan = block_for_earliest_finish(tree, [6, 0, 6])
+  expect plan.results == [6, 0, 6] and ready_at(plan.tree, plan.results) == [6, 5, 6]
+  expect plan.new_ids == [0, 1, 2, 3, none, none, 6]
+  expect plan.tree.nodes[..4] == tree.nodes[..4]
+  expect plan.tree.nodes[4..].map(node => node.operands) == [[1, 2], [4, 3], [5, 0]]
+}
+
+test "every old id leads to a node if nothing is rebuilt" {
+  tree = sum_with_late_input(3)
+  plan = block_for_earliest_finish(tree, [6, 0, 6])
+  expect plan.tree.nodes == tree.nodes and plan.new_ids == [0, 1, 2, 3, 4, 5, 6]
+}
+
+test "an inner operation of a rebuilt chain leads nowhere, even if its grouping comes back" {
+  var tree = Tree()
+  ab = chain(edit tree, plus, tree.input("a"), "b")
+  sum = chain(edit tree, plus, ab, "c d")
+  plan = block_for_earliest_finish(tree, [sum])
+  expect formula(plan.tree, plan.results[0]) == "((a + b) + (c + d))" and plan.new_ids[ab] is none
+}
+
+test "a value is one operand of a chain for each use, and nodes that look alike aren't merged" {
+  var tree = Tree()
+  (a, b) = (tree.input("a"), tree.input("b"))
+  (t, twin) = (tree.apply(plus, [a, b]), tree.apply(plus, [a, b]))
+  var sum = t
+  for operand in [twin, t, twin] { sum = tree.apply(plus, [sum, operand]) }
+
+  plan = block_for_earliest_finish(tree, [sum])
+  expect listing(plan.tree, plan.results)
+    == "%2 = (a + b)\n%3 = (a + b)\n%6 = ((%2 + %3) + (%2 + %3))"
+}
+
+test "an input can be the result that's ready last" {
+  var tree = squared_sum()
+  late = tree.input("late", 9)
+  plan = block_for_earliest_finish(tree, [3, late])
+  expect plan.finish == 9 and plan.critical_path == [late]
+}
+
+test "a block may share a node that a tree may not" {
+  expect block_for_earliest_finish(squared_sum(), [3]).finish == 4
+  expect regroup.for_earliest_finish(squared_sum()) fails :shared(2)
+}
+
+test "sharing doesn't multiply the work" {
+  tree = doublings()
+  plan = block_for_earliest_finish(tree, [60])
+  expect plan.tree.nodes == tree.nodes and plan.results == [60] and plan.finish == 60
 }
 
 test "a block is refused for no results, then an unknown result, then an unused node" {
@@ -52,7 +193,7 @@ test "a listing has a line for each kept operation, by rising id" {
   _ = tree.apply(plus, [3, 0])
   expect listing(tree, [4]) == "%2 = (a + b)\n%4 = ((%2 * %2) + a)"
   expect listing(tree, [4, 1, 3, 4]) == "%2 = (a + b)\n%3 = (%2 * %2)\n%4 = (%3 + a)"
-  expect regroup.formula(tree, 4) == "(((a + b) * (a + b)) + a)"
+  expect formula(tree, 4) == "(((a + b) * (a + b)) + a)"
 }
 
 test "a listing writes a shared value once" {
