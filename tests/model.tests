@@ -4,7 +4,7 @@
 import random
 import regroup { NodeId, Operator, Plan, Tree }
 
-type Expr = input(Text, Int) | operation(Operator, List<Expr>) | fixed(Operator, List<Expr>)
+pub type Expr = input(Text, Int) | operation(Operator, List<Expr>) | fixed(Operator, List<Expr>)
 
 // Every input has a name of its own, so that one can't stand in for another.
 fn random_expr(edit rng: random.Rng, operators: [Operator], first: Int, inputs: Int) -> Expr {
@@ -37,15 +37,18 @@ fn random_expr(edit rng: random.Rng, operators: [Operator], first: Int, inputs: 
   }
 }
 
-fn random_case(seed: Int, most_inputs: Int) -> Expr {
-  var rng = random.new(seed)
-  operators = List.filled_by(3, at => Operator {
+pub fn random_operators(edit rng: random.Rng) -> List<Operator> {
+  List.filled_by(3, at => Operator {
     name: "op{at}",
     delay: rng.below(6),
     is_associative: rng.below(5) > 0,
     is_commutative: rng.below(2) > 0,
   })
+}
 
+fn random_case(seed: Int, most_inputs: Int) -> Expr {
+  var rng = random.new(seed)
+  operators = random_operators(edit rng)
   inputs = most_inputs - rng.below(most_inputs / 2)
   random_expr(edit rng, operators, 0, inputs)
 }
@@ -64,7 +67,7 @@ fn add_expr(edit tree: Tree, expr: Expr) -> NodeId {
   }
 }
 
-fn expr_at(tree: Tree, id: NodeId) -> Expr {
+pub fn expr_at(tree: Tree, id: NodeId) -> Expr {
   operands = tree.nodes[id].operands.map(operand => expr_at(tree, operand))
   match tree.nodes[id].kind {
     :input(input) => :input(input.name, input.arrival)
@@ -73,13 +76,13 @@ fn expr_at(tree: Tree, id: NodeId) -> Expr {
   }
 }
 
-fn plan_for(expr: Expr) -> Plan {
+pub fn plan_for(expr: Expr) -> Plan {
   var tree = Tree()
   _ = add_expr(edit tree, expr)
   regroup.for_earliest_finish(tree)
 }
 
-fn finish(expr: Expr) -> Int {
+pub fn finish(expr: Expr) -> Int {
   match expr {
     :input(_, arrival) => arrival
     :operation(operator, operands) | :fixed(operator, operands) =>
@@ -115,7 +118,7 @@ fn rewrites(expr: Expr) -> List<Expr> {
   found
 }
 
-fn all_allowed(expr: Expr) -> List<Expr> {
+pub fn all_allowed(expr: Expr) -> List<Expr> {
   var seen = Set.of([expr]), pending: List<Expr> = [expr]
   while pending.pop() is some(next) {
     for rewritten in rewrites(next) {
@@ -146,14 +149,14 @@ fn flattened(operator: Operator, operands: [Expr]) -> List<Expr> {
 }
 
 // Two expressions have the same text here exactly when the laws can turn one into the other.
-fn normal_form(expr: Expr) -> Text {
+pub fn normal_form(expr: Expr) -> Text {
   :operation(operator, operands) = expr else return "{expr}"
   var parts = flattened(operator, operands).map(normal_form)
   if operator.is_commutative { parts.sort() }
   "{operator}({parts.join(", ")})"
 }
 
-fn best_finish(expr: Expr) -> Int {
+pub fn best_finish(expr: Expr) -> Int {
   :operation(operator, operands) = expr else return finish(expr)
   times = flattened(operator, operands).map(best_finish)
   if not operator.is_associative { return latest(times) + operator.delay }
@@ -297,7 +300,7 @@ test "the order in which the nodes were added makes no difference" (seed: Int) {
     == plan.critical_path.map(id => expr_at(plan.tree, id))
 }
 
-fn text_of(expr: Expr) -> Text {
+pub fn text_of(expr: Expr) -> Text {
   match expr {
     :input(name, _) => name
     :operation(operator, [a, b]) => "({text_of(a)} {operator.name} {text_of(b)})"
@@ -312,4 +315,14 @@ test "the formula of any node is its expression" (seed: Int) {
   for id in 0..tree.nodes.size {
     expect regroup.formula(tree, id) == text_of(expr_at(tree, id))
   }
+}
+
+test "one tree, given as a block, gets the same nodes and path" (seed: Int) {
+  var in_order = Tree(), rng = random.new(seed)
+  _ = add_expr(edit in_order, random_case(seed, most_inputs: 60))
+  tree = scrambled(in_order, edit rng)
+  plan = regroup.for_earliest_finish(tree)
+  block = regroup.block_for_earliest_finish(tree, [tree.nodes.size - 1])
+  expect block.tree.nodes == plan.tree.nodes and block.results == [plan.root]
+  expect block.finish == plan.finish and block.critical_path == plan.critical_path
 }
