@@ -1,0 +1,61 @@
+// Regroups and lists blocks of about a million operations. Work that grew with the block for each
+// result, or for each use of a shared value, would never finish here.
+
+import regroup { BlockPlan, NodeId, Operator, Tree }
+
+const plus = Operator { name: "+", delay: 1, is_associative: true, is_commutative: true }
+
+fn regrouped(title: Str, tree: Tree, results: [NodeId], lines: Int) -> BlockPlan {
+  started = Clock.monotonic()
+  plan = regroup.block_for_earliest_finish(tree, results)
+  before = regroup.listing(tree, results)
+  after = regroup.listing(plan.tree, plan.results)
+  Console.print("{title}: ready at {plan.finish}, in {Clock.monotonic() - started}")
+  if plan.tree.nodes.size != tree.nodes.size { panic("{title}: the number of nodes changed") }
+  if before.lines().size != lines or after.lines().size != lines {
+    panic("{title}: a listing doesn't have {lines} lines")
+  }
+
+  plan
+}
+
+// s = s + a + b + c, again and again, with each s as a result.
+fn running_sums() {
+  var tree = Tree(), sum = tree.input("s"), results = List<NodeId>()
+  terms = [tree.input("a"), tree.input("b"), tree.input("c")]
+  for _ in 0..300_000 {
+    for term in terms { sum = tree.apply(plus, [sum, term]) }
+    results.push(sum)
+  }
+
+  plan = regrouped("running sums", tree, results, lines: 300_000)
+  if tree.nodes[sum].ready != 900_000 or plan.finish != 300_001 { panic("the finish is wrong") }
+  for at, id in plan.results {
+    if plan.tree.nodes[id].ready != at + 2 { panic("sum {at} isn't ready at {at + 2}") }
+  }
+}
+
+// x = x + x, which has 2^1,000,000 paths.
+fn doublings() {
+  var tree = Tree(), x = tree.input("x")
+  for _ in 0..1_000_000 { x = tree.apply(plus, [x, x]) }
+  plan = regrouped("doublings", tree, [x], lines: 1_000_000)
+  if plan.critical_path.size != 1_000_001 { panic("the path doesn't have every doubling") }
+}
+
+// A long sum is every operand of another, and both are listed as results many times.
+fn shared_sum() {
+  var tree = Tree(), shared = tree.input("x")
+  for _ in 1..1 << 19 { shared = tree.apply(plus, [shared, 0]) }
+  var total = shared
+  for _ in 1..1 << 19 { total = tree.apply(plus, [total, shared]) }
+
+  results = List.filled_by(1_000_000, at => if at % 2 == 0 { shared } else { total })
+  if regrouped("a shared sum", tree, results, lines: 2).finish != 38 { panic("it isn't balanced") }
+}
+
+fn main() {
+  running_sums()
+  doublings()
+  shared_sum()
+}
