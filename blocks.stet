@@ -2,7 +2,7 @@
 //
 // A value is *kept* if it's a result, or is an operand more than once.
 
-import ./trees { NodeId, Tree }
+import ./trees { NodeId, Tree, use_count }
 
 // The ways in which nodes and results can fail to be a block, in the order that they're checked.
 pub type NotABlock = no_results | unknown_result(NodeId) | unused(NodeId)
@@ -19,15 +19,38 @@ NotABlock is Shown {
 
 // Says of each node whether it's kept.
 pub fn find_kept(tree: Tree, results: [NodeId]) -> List<Bool> fails NotABlock {
+  claim succeeds == is_block(tree, results)
+  claim if fails NotABlock(reason) { is_first_fault(reason, tree, results) }
+  claim if succeeds {
+    result.size == tree.nodes.size
+      and every id in 0..tree.nodes.size { result[id] == keeps(tree, results, id) }
+  }
+
   if results.is_empty() { fail :no_results }
   if results.first_where(id => id >= tree.nodes.size) is some(id) { fail :unknown_result(id) }
 
   var is_kept = List.filled(tree.nodes.size, false)
-  for id in results { is_kept[id] = true }
+  for at, id in results {
+    invariant every other in 0..tree.nodes.size { is_kept[other] == results[..at].has(other) }
+
+    is_kept[id] = true
+  }
 
   var is_used = copy is_kept
-  for node in tree.nodes {
-    for operand in node.operands {
+  for done, node in tree.nodes {
+    invariant every id in 0..tree.nodes.size {
+      count = use_count(tree.nodes[..done], id)
+      is_used[id] == (results.has(id) or count > 0)
+        and is_kept[id] == (results.has(id) or count > 1)
+    }
+
+    for at, operand in node.operands {
+      invariant every id in 0..tree.nodes.size {
+        count = use_count(tree.nodes[..done], id) + node.operands[..at].count(each => each == id)
+        is_used[id] == (results.has(id) or count > 0)
+          and is_kept[id] == (results.has(id) or count > 1)
+      }
+
       if is_used[operand] { is_kept[operand] = true }
       is_used[operand] = true
     }
@@ -35,4 +58,38 @@ pub fn find_kept(tree: Tree, results: [NodeId]) -> List<Bool> fails NotABlock {
 
   if is_used.find(false) is some(id) { fail :unused(id) }
   is_kept
+}
+
+// The claims above are written in terms of these definitions.
+
+pub spec fn is_block(tree: Tree, results: [NodeId]) -> Bool {
+  results.size > 0
+    and are_nodes(results, tree)
+    and every id in 0..tree.nodes.size { uses(tree, results, id) }
+}
+
+// Whether a refusal names a fault that's really there, and none that's checked before it is.
+pub spec fn is_first_fault(reason: NotABlock, tree: Tree, results: [NodeId]) -> Bool {
+  match reason {
+    :no_results => results.size == 0
+    :unknown_result(id) => id >= tree.nodes.size
+      and any at, listed in results { listed == id and are_nodes(results[..at], tree) }
+    :unused(id) => results.size > 0
+      and are_nodes(results, tree)
+      and id < tree.nodes.size
+      and not uses(tree, results, id)
+      and every lower in 0..id { uses(tree, results, lower) }
+  }
+}
+
+spec fn are_nodes(ids: [NodeId], tree: Tree) -> Bool {
+  every id in ids { id < tree.nodes.size }
+}
+
+spec fn uses(tree: Tree, results: [NodeId], id: NodeId) -> Bool {
+  results.has(id) or use_count(tree.nodes, id) > 0
+}
+
+pub spec fn keeps(tree: Tree, results: [NodeId], id: NodeId) -> Bool {
+  results.has(id) or use_count(tree.nodes, id) > 1
 }

@@ -156,6 +156,9 @@ spec fn is_true_of(reason: NotATree, tree: Tree) -> Bool {
 // operators allow. A value that's a result, or is an operand more than once, is *kept*: it stays
 // one node, and the chains that use it stop there.
 pub fn block_for_earliest_finish(tree: Tree, results: [NodeId]) -> BlockPlan fails NotABlock {
+  claim succeeds == blocks.is_block(tree, results)
+  claim if fails NotABlock(reason) { blocks.is_first_fault(reason, tree, results) }
+
   rebuilt = chains.rebuild_all(tree, results, blocks.find_kept(tree, results))
   last = trees.latest(rebuilt.tree.nodes, rebuilt.results)
   BlockPlan {
@@ -177,5 +180,8 @@ pub fn formula(tree: Tree, root: NodeId) -> Text {
 // Returns a line such as "%4 = ((%2 * %2) + a)" for each kept operation of a block, by rising id.
 // There's no newline after the last.
 pub fn listing(tree: Tree, results: [NodeId]) -> Text fails NotABlock {
+  claim succeeds == blocks.is_block(tree, results)
+  claim if fails NotABlock(reason) { blocks.is_first_fault(reason, tree, results) }
+
   formulas.write_block(tree, blocks.find_kept(tree, results))
 }
