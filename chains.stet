@@ -4,13 +4,15 @@
 // operation is its *head*, and its operands are the nodes just below it. A fixed group or a kept
 // value is one operand, whatever its operator is.
 
-part proofs/progress
+part proofs/links, proofs/progress
 
 import ./finishes { has_tight_operands, is_tight }
 import ./groupings
 import ./shapes { Shape, are_all_by, finish_with, is_grouping, joined, stack_after }
-import ./terms { Rewrite, Term, is_allowed, is_regrouping, is_same_chain, pick, spread, spread_all }
-import ./trees { Kind, NodeId, Operator, Tree }
+import ./terms {
+  Marks, Rewrite, Term, is_allowed, is_regrouping, is_same_chain, pick, spread, spread_all,
+}
+import ./trees { Kind, Node, NodeId, Operator, Tree }
 
 // The new nodes, and the ids that the results and the old nodes have among them.
 pub data Rebuilt { tree: Tree, results: List<NodeId>, new_ids: List<NodeId?> }
@@ -30,7 +32,12 @@ pub fn rebuild_all(tree: Tree, results: [NodeId], is_kept: [Bool]) -> Rebuilt {
   for id, node in tree.nodes {
     copied = draft.add(node.kind, trees.renumber(node.operands, draft_ids))
     stays = is_inner[id] or is_fixed[id]
-    draft_id = if stays { copied } else { improve(edit draft, is_kept_in_draft, copied) }
+    draft_id = if stays {
+      copied
+    } else {
+      improve(edit draft, is_kept_in_draft, copied, proof_only(terms.no_marks()))
+    }
+
     is_kept_in_draft.grow_to(draft.nodes.size, false)
     is_kept_in_draft[draft_id] = is_kept[id]
     draft_ids.push(draft_id)
@@ -80,32 +87,34 @@ fn chain_operator(kind: Kind) -> read Operator? {
 fn is_link(kind: Kind, operator: Operator) -> Bool { kind is :operation(own) and own == operator }
 
 // Returns the head of a faster version of the chain under `head`, or `head` itself if there's none.
-fn improve(edit draft: Tree, is_kept: [Bool], head: NodeId) -> NodeId {
-  proved require head < draft.nodes.size
-  claim draft.extends(old draft) and result < draft.nodes.size
+fn improve(edit draft: Tree, is_kept: [Bool], head: NodeId, marks: ProofOnly<Marks>) -> NodeId {
+  proved require is_kept.size <= head < draft.nodes.size
+    and are_on_kept(marks, is_kept, draft.nodes)
+  claim draft.extends(old draft, marks) and result < draft.nodes.size
   claim draft.nodes[result].ready <= draft.nodes[head].ready
-  claim result == head or is_same_chain(draft.terms()[head], draft.terms()[result])
-  claim finishes.is_best_shape(draft.terms()[result], draft.terms()[head])
+  claim result == head or is_same_chain(draft.terms(marks)[head], draft.terms(marks)[result])
+  claim finishes.is_best_shape(draft.terms(marks)[result], draft.terms(marks)[head])
 
+  proof terms.term_of_node(draft.nodes, head, marks)
   operator = chain_operator(draft.nodes[head].kind) else return head
   var operands = chain_operands(draft, is_kept, head, operator)
-  proof terms.term_of_node(draft.nodes, head)
-  proof finishes.ready_is_finish(draft, head)
-  proof finishes.best_shape_is_no_later(draft.terms()[head], operator)
+  proof operands_are_spread(draft, is_kept, head, operator, marks)
+  proof finishes.ready_is_finish(draft, head, marks)
+  proof finishes.best_shape_is_no_later(draft.terms(marks)[head], operator)
   if operands.size <= 2 or operator.delay == 0 { return head }  // Every shape takes the same time.
 
   spec as_written = operands
-  proof finishes.all_ready_are_finishes(draft, operands)
+  proof finishes.all_ready_are_finishes(draft, operands, marks)
 
   // This order is as good as any, as proofs/sorting.stet shows.
   if operator.is_commutative { sort_by_ready(draft, edit operands) }
-  proof terms.reordering_permutes_spread(draft.terms(), operands, as_written, operator)
+  proof terms.reordering_permutes_spread(draft.terms(marks), operands, as_written, operator)
 
   times = operands.map(id => draft.nodes[id].ready)
   prove times == draft.ready_at(operands)
   shape = shapes.earliest(times, operator.delay)
-  rebuilt = build(edit draft, operator, operands, shape)
-  proof finishes.ready_is_finish(draft, rebuilt)
+  rebuilt = build(edit draft, operator, operands, shape, marks)
+  proof finishes.ready_is_finish(draft, rebuilt, marks)
   if draft.nodes[rebuilt].ready < draft.nodes[head].ready { rebuilt } else { head }
 }
 
@@ -126,22 +135,21 @@ fn sort_by_ready(tree: Tree, edit ids: List<NodeId>) {
 fn chain_operands(tree: Tree, is_kept: [Bool], head: NodeId, operator: Operator) -> List<NodeId> {
   proved require head < tree.nodes.size and operator.is_associative
   claim every id in result { id < tree.nodes.size }
-  claim spread_at(tree, result, operator) == spread(tree.terms()[head], operator)
-  claim pick(tree.terms(), result) == spread(tree.terms()[head], operator)
+  claim result == operands_under(tree.nodes, is_kept, head, operator)
 
   var found = List<NodeId>(), pending: List<NodeId> = [head]
   while pending.pop() is some(id) {
-    invariant spread_at(tree, pending, operator) + spread_at(tree, found.reversed(), operator)
-      == spread(tree.terms()[head], operator)
-    invariant spread_at(tree, found.reversed(), operator) == pick(tree.terms(), found.reversed())
+    invariant pending.flat_map(top => operands_under(tree.nodes, is_kept, top, operator))
+        + found.reversed()
+      == operands_under(tree.nodes, is_kept, head, operator)
 
     // A user's project needs a measure that takes no claims, so this is the room left in the lists.
     decreases (2 * Size.max_items() - pending.size - found.size, pending.size)
 
     node = tree.nodes[id]
-    proof terms.term_of_node(tree.nodes, id)
+    proof terms.term_of_node(tree.nodes, id, terms.no_marks())
     prove pending + (found + [id]).reversed() == pending + [id] + found.reversed()
-    spec nodes_left = terms.total_size(pick(tree.terms(), pending + [id]))
+    spec nodes_left = terms.total_size(pick(tree.terms(terms.no_marks()), pending + [id]))
     if is_link(node.kind, operator) and is_kept.get(id) != true {
       // A link has just these two, and naming them shows that the room left falls.
       prove node.operands[..2] == node.operands
@@ -151,7 +159,7 @@ fn chain_operands(tree: Tree, is_kept: [Bool], head: NodeId, operator: Operator)
     }
 
     // Each pass leaves fewer nodes to walk, so the loop would end even with unlimited memory.
-    prove 0 <= terms.total_size(pick(tree.terms(), pending)) < nodes_left
+    prove 0 <= terms.total_size(pick(tree.terms(terms.no_marks()), pending)) < nodes_left
   }
 
   found.reverse()
@@ -159,42 +167,58 @@ fn chain_operands(tree: Tree, is_kept: [Bool], head: NodeId, operator: Operator)
 }
 
 // Adds a chain of the given shape, and returns its head.
-fn build(edit draft: Tree, operator: Operator, operands: [NodeId], shape: Shape) -> NodeId {
+fn build(
+  edit draft: Tree,
+  operator: Operator,
+  operands: [NodeId],
+  shape: Shape,
+  marks: ProofOnly<Marks>,
+) -> NodeId {
   spec times = (old draft).ready_at(operands)
 
   proved require every id in operands { id < draft.nodes.size }
+  proved require marks.by_id.size <= draft.nodes.size
   proved require operands.size > 0 and is_grouping(shape.joins_before, operands.size)
   proved require finish_with(shape.joins_before, times, operator.delay) <= Int.max_value()
-  claim draft.extends(old draft) and result < draft.nodes.size
-  claim spread(draft.terms()[result], operator) == spread_at(old draft, operands, operator)
+  claim draft.extends(old draft, marks) and result < draft.nodes.size
+  claim spread(draft.terms(marks)[result], operator)
+    == spread_at(old draft, operands, operator, marks)
   claim draft.nodes[result].ready == finish_with(shape.joins_before, times, operator.delay)
 
   var stack = List<NodeId>()
   for at, operand in operands {
-    invariant draft.extends(old draft) and every id in stack { id < draft.nodes.size }
-    invariant spread_at(draft, stack, operator) == spread_at(old draft, operands[..at], operator)
+    invariant draft.extends(old draft, marks) and every id in stack { id < draft.nodes.size }
+    invariant spread_at(draft, stack, operator, marks)
+      == spread_at(old draft, operands[..at], operator, marks)
     invariant draft.ready_at(stack) == stack_after(shape.joins_before[..at], times, operator.delay)
     invariant stack.size == at - shape.joins_before[..at].sum() and (at == 0 or stack.size > 0)
 
     proof shapes.no_join_is_after_finish(shape.joins_before, times, at, operator.delay)
-    join_top(edit draft, operator, edit stack, shape.joins_before[at])
+    join_top(edit draft, operator, edit stack, shape.joins_before[at], marks)
     stack.push(operand)
   }
 
   proof shapes.no_join_is_after_finish(shape.joins_before, times, operands.size, operator.delay)
-  join_top(edit draft, operator, edit stack, stack.size - 1)
+  join_top(edit draft, operator, edit stack, stack.size - 1, marks)
   prove stack == [stack[0]]
   stack[0]
 }
 
 // Joins the top two nodes of the stack, the given number of times.
-fn join_top(edit draft: Tree, operator: Operator, edit stack: List<NodeId>, joins: Size) {
+fn join_top(
+  edit draft: Tree,
+  operator: Operator,
+  edit stack: List<NodeId>,
+  joins: Size,
+  marks: ProofOnly<Marks>,
+) {
+  proved require marks.by_id.size <= draft.nodes.size
   proved require every id in stack { id < draft.nodes.size }
   proved require joins == 0 or joins < stack.size
   proved require are_all_by(joined(draft.ready_at(stack), joins, operator.delay), Int.max_value())
-  claim draft.extends(old draft) and every id in stack { id < draft.nodes.size }
+  claim draft.extends(old draft, marks) and every id in stack { id < draft.nodes.size }
   claim stack.size == old stack.size - joins
-  claim spread_at(draft, stack, operator) == spread_at(old draft, old stack, operator)
+  claim spread_at(draft, stack, operator, marks) == spread_at(old draft, old stack, operator, marks)
   claim draft.ready_at(stack) == joined((old draft).ready_at(old stack), joins, operator.delay)
 
   for done in 0..joins {
@@ -213,12 +237,12 @@ fn join_top(edit draft: Tree, operator: Operator, edit stack: List<NodeId>, join
     )
     pair = stack.split_off(stack.size - 2)
     stack.push(draft.add(:operation(operator), pair))
-    proof terms.join_keeps_spread(earlier.terms(), draft.terms(), ids, stack, operator)
+    proof terms.join_keeps_spread(earlier.terms(marks), draft.terms(marks), ids, stack, operator)
     prove draft.ready_at(stack) == groupings.join_at(times, ids.size - 2, operator.delay)
   }
 }
 
 // The operands of the chains under some nodes, from left to right.
-spec fn spread_at(tree: Tree, ids: [NodeId], operator: Operator) -> [Term] {
-  spread_all(pick(tree.terms(), ids), operator)
+spec fn spread_at(tree: Tree, ids: [NodeId], operator: Operator, marks: Marks) -> [Term] {
+  spread_all(pick(tree.terms(marks), ids), operator)
 }

@@ -6,7 +6,8 @@ part proofs/finishes, proofs/bounds
 import ./groupings { earliest_first, soonest }
 import ./laws { Derivation, follows_from, is_one_step, is_rotation, leads_to }
 import ./terms {
-  Rewrite, Term, is_allowed, is_link, is_regrouping, is_same_chain, root_term, spread,
+  Mark, Marks, Rewrite, Term, is_allowed, is_link, is_regrouping, is_same_chain, marked, root_term,
+  spread,
 }
 import ./trees { Kind, NodeId, Operator, Tree }
 

@@ -8,19 +8,46 @@ import ./trees { Input, Kind, Node, NodeId, Operator }
 // An expression with no ids or ready times, so that those of different trees can be compared.
 pub spec data Term { kind: Kind, operands: List<Term> }
 
+// Tells one of a block's values from all others, however alike they look, by its id in the old
+// block.
+pub spec data Mark { id: NodeId, is_fixed: Bool }
+
+// A mark, or none, for each of the first nodes. A tree needs no marks.
+pub spec data Marks { by_id: List<Mark?> }
+
+pub spec fn no_marks() -> Marks { Marks { by_id: [] } }
+
+pub spec fn Marks.at(self, id: Int) -> Mark? {
+  if 0 <= id < @by_id.size { @by_id[id] } else { none }
+}
+
+// A marked value is wrapped in an operation of its own, as in `%2(a + b)`, which takes no time and
+// has no laws. So no chain reaches through it, and only its inside can be regrouped. If the value
+// is in a fixed group, the wrapper is fixed too, wherever the value is used.
+pub spec fn marked(term: Term, mark: Mark?) -> Term {
+  some(own) = mark else return term
+  Term {
+    kind: if own.is_fixed { :fixed(wrapper(own)) } else { :operation(wrapper(own)) },
+    operands: [term],
+  }
+}
+
+spec fn wrapper(mark: Mark) -> Operator { Operator { name: "%{mark.id}", delay: 0 } }
+
 // The expression under each node.
-pub spec fn terms_of(nodes: [Node]) -> [Term] {
+pub spec fn terms_of(nodes: [Node], marks: Marks) -> [Term] {
   claim result.size == nodes.size
 
   last = nodes.last() else return []
-  earlier = terms_of(nodes[..nodes.size - 1])
-  earlier + [Term { kind: last.kind, operands: pick(earlier, last.operands) }]
+  earlier = terms_of(nodes[..nodes.size - 1], marks)
+  term = Term { kind: last.kind, operands: pick(earlier, last.operands) }
+  earlier + [marked(term, marks.at(earlier.size))]
 }
 
 pub spec fn root_term(nodes: [Node]) -> Term {
   require nodes.size > 0
 
-  terms_of(nodes)[nodes.size - 1]
+  terms_of(nodes, no_marks())[nodes.size - 1]
 }
 
 // The terms with the given ids. A Tree has no id that's out of range, so that term is arbitrary.

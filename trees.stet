@@ -5,7 +5,7 @@
 
 part proofs/trees
 
-import ./terms { Term, pick, terms_of }
+import ./terms { Marks, Term, terms_of }
 
 // Times are whole numbers, in whatever unit suits the caller.
 pub type Delay = Int where it >= 0
@@ -105,9 +105,6 @@ internal fn Tree.add(edit self, take kind: Kind, take operands: List<NodeId>) ->
   }
 
   claim @has_added(old self, result, old kind, old operands)
-  claim @terms()
-    == (old self).terms()
-      + [Term { kind: old kind, operands: pick((old self).terms(), old operands) }]
 
   ready = match kind {
     :input(input) => input.arrival
@@ -220,7 +217,7 @@ internal fn Tree.with_descendants(self, take is_marked: List<Bool>) -> List<Bool
 
 // The claims above are written in terms of these definitions.
 
-internal spec fn Tree.terms(self) -> [Term] { terms_of(@nodes) }
+internal spec fn Tree.terms(self, marks: Marks) -> [Term] { terms_of(@nodes, marks) }
 
 internal spec fn Tree.ready_at(self, ids: [NodeId]) -> [Int] {
   ids.map(id => if id < @nodes.size { @nodes[id].ready } else { 0 })
@@ -234,8 +231,8 @@ internal spec fn Tree.has_marked_user(self, id: NodeId, is_marked: [Bool], from:
 }
 
 // Whether this tree is an earlier one with some nodes added.
-internal spec fn Tree.extends(self, earlier: Tree) -> Bool {
-  earlier.nodes.is_prefix_of(@nodes) and earlier.terms().is_prefix_of(@terms())
+internal spec fn Tree.extends(self, earlier: Tree, marks: Marks) -> Bool {
+  earlier.nodes.is_prefix_of(@nodes) and earlier.terms(marks).is_prefix_of(@terms(marks))
 }
 
 // Whether this tree is an earlier one with just this node added.

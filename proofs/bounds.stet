@@ -368,7 +368,7 @@ pub proof fn bound_is_unbeaten(term: Term) {
       bound(term) <= other.nodes[other.nodes.size - 1].ready
     }
   } by {
-    ready_is_finish(other, other.nodes.size - 1)
+    ready_is_finish(other, other.nodes.size - 1, terms.no_marks())
     no_term_beats_its_bound(root_term(other.nodes))
     if is_regrouping(term, root_term(other.nodes)) {
       regrouping_keeps_bound(term, root_term(other.nodes))
@@ -398,7 +398,7 @@ pub proof fn tight_tree_is_unbeaten(before: Term, tree: Tree) {
   claim is_unbeaten(tree.nodes[tree.nodes.size - 1].ready, before)
   claim has_unbeaten_operands(root_term(tree.nodes))
 
-  ready_is_finish(tree, tree.nodes.size - 1)
+  ready_is_finish(tree, tree.nodes.size - 1, terms.no_marks())
   regrouping_keeps_bound(before, root_term(tree.nodes))
   bound_is_unbeaten(before)
   tight_operands_are_unbeaten(root_term(tree.nodes))

@@ -10,30 +10,40 @@ pub spec fn is_binary(term: Term) -> Bool {
 }
 
 // A node's ready time is the finish of its term.
-pub proof fn ready_is_finish(tree: Tree, id: Int) {
+pub proof fn ready_is_finish(tree: Tree, id: Int, marks: Marks) {
   require 0 <= id < tree.nodes.size
   decreases id
-  claim finish_of(tree.terms()[id]) == tree.nodes[id].ready and is_binary(tree.terms()[id])
+
+  spec all = tree.terms(marks)
+
+  claim finish_of(all[id]) == tree.nodes[id].ready and is_binary(all[id])
 
   node = tree.nodes[id]
-  terms.term_of_node(tree.nodes, id)
+  terms.term_of_node(tree.nodes, id, marks)
   prove every operand in node.operands {
-    finish_of(tree.terms()[operand]) == tree.nodes[operand].ready
-      and is_binary(tree.terms()[operand])
+    finish_of(all[operand]) == tree.nodes[operand].ready and is_binary(all[operand])
   } by {
-    ready_is_finish(tree, operand)
+    ready_is_finish(tree, operand, marks)
   }
 
-  prove tree.terms()[id].operands.map(operand => finish_of(operand))
+  term = Term { kind: node.kind, operands: terms.pick(all, node.operands) }
+  prove term.operands.map(operand => finish_of(operand))
     == node.operands.map(operand => tree.nodes[operand].ready)
+  prove finish_of(term) == node.ready and is_binary(term)
+  mark_takes_no_time(term, marks.at(id))
 }
 
-pub proof fn all_ready_are_finishes(tree: Tree, ids: [NodeId]) {
-  require every id in ids { id < tree.nodes.size }
-  claim terms.pick(tree.terms(), ids).map(term => finish_of(term)) == tree.ready_at(ids)
+proof fn mark_takes_no_time(term: Term, mark: Mark?) {
+  require is_binary(term)
+  claim finish_of(marked(term, mark)) == finish_of(term) and is_binary(marked(term, mark))
+}
 
-  prove every id in ids { finish_of(tree.terms()[id]) == tree.nodes[id].ready } by {
-    ready_is_finish(tree, id)
+pub proof fn all_ready_are_finishes(tree: Tree, ids: [NodeId], marks: Marks) {
+  require every id in ids { id < tree.nodes.size }
+  claim terms.pick(tree.terms(marks), ids).map(term => finish_of(term)) == tree.ready_at(ids)
+
+  prove every id in ids { finish_of(tree.terms(marks)[id]) == tree.nodes[id].ready } by {
+    ready_is_finish(tree, id, marks)
   }
 }
 

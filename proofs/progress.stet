@@ -34,7 +34,7 @@ spec fn are_rewrites(rewrites: [Rewrite], tree: Tree, is_fixed: [Bool], results:
   rewrites.size == results.size
     and rewrites.size <= min(tree.nodes.size, is_fixed.size)
     and every id, rewrite in rewrites {
-      rewrite.before == tree.terms()[id]
+      rewrite.before == tree.terms(terms.no_marks())[id]
         and rewrite.after == results[id]
         and rewrite.after.kind == tree.nodes[id].kind
         and is_allowed(rewrite)
@@ -54,7 +54,7 @@ spec fn next_rewrite(rewrites: [Rewrite], tree: Tree, after: Term) -> Rewrite {
   require rewrites.size < tree.nodes.size
 
   Rewrite {
-    before: tree.terms()[rewrites.size],
+    before: tree.terms(terms.no_marks())[rewrites.size],
     after,
     of_operands: tree.nodes[rewrites.size].operands.map(operand => rewrites[operand]),
   }
@@ -80,7 +80,7 @@ proof fn next_node_is_rewritten(
   )
 
   id = results.size
-  terms.term_of_node(tree.nodes, id)
+  terms.term_of_node(tree.nodes, id, terms.no_marks())
   rewrite = next_rewrite(rewrites, tree, after)
   prove rewrite.of_operands.map(inner => inner.before) == rewrite.before.operands
   prove rewrite.of_operands.map(inner => inner.after) == next_copy(tree, results).operands
@@ -147,8 +147,8 @@ proof fn root_is_done(
 }
 
 proof fn results_grow(earlier: Tree, draft: Tree, new_ids: [NodeId], new_id: NodeId) {
-  require draft.extends(earlier), new_id < draft.nodes.size
+  require draft.extends(earlier, terms.no_marks()), new_id < draft.nodes.size
   require every id in new_ids { id < earlier.nodes.size }
-  claim pick(draft.terms(), new_ids + [new_id])
-    == pick(earlier.terms(), new_ids) + [draft.terms()[new_id]]
+  claim pick(draft.terms(terms.no_marks()), new_ids + [new_id])
+    == pick(earlier.terms(terms.no_marks()), new_ids) + [draft.terms(terms.no_marks())[new_id]]
 }

@@ -2,14 +2,31 @@
 
 part of terms
 
-// A node's term is made of its kind and its operands' terms.
-pub proof fn term_of_node(nodes: [Node], id: Int) {
+// A node's term is made of its kind, its operands' terms and its mark.
+pub proof fn term_of_node(nodes: [Node], id: Int, marks: Marks) {
   require 0 <= id < nodes.size, every operand in nodes[id].operands { operand < id }
   decreases nodes.size
-  claim terms_of(nodes)[id].kind == nodes[id].kind
-  claim terms_of(nodes)[id].operands == pick(terms_of(nodes), nodes[id].operands)
 
-  if id < nodes.size - 1 { term_of_node(nodes[..nodes.size - 1], id) }
+  spec all = terms_of(nodes, marks)
+
+  claim all[id]
+    == marked(Term { kind: nodes[id].kind, operands: pick(all, nodes[id].operands) }, marks.at(id))
+
+  if id < nodes.size - 1 { term_of_node(nodes[..nodes.size - 1], id, marks) }
+}
+
+// Later nodes and their marks make no difference to a term.
+pub proof fn terms_stay(earlier: [Node], earlier_marks: Marks, nodes: [Node], marks: Marks) {
+  require earlier.is_prefix_of(nodes),
+    every id in 0..earlier.size { marks.at(id) == earlier_marks.at(id) }
+  decreases nodes.size
+  claim terms_of(earlier, earlier_marks).is_prefix_of(terms_of(nodes, marks))
+
+  if nodes.size > earlier.size {
+    terms_stay(earlier, earlier_marks, nodes[..nodes.size - 1], marks)
+  } else if nodes.size > 0 {
+    terms_stay(earlier[..nodes.size - 1], earlier_marks, nodes[..nodes.size - 1], marks)
+  }
 }
 
 // Replacing the last two ids with that of their join leaves the same operands in the same order.

@@ -1,0 +1,55 @@
+// Says which nodes the walk down a chain finds, and that those are the operands of its term.
+
+part of chains
+
+// Whether the operations that have marks are just those that are kept.
+spec fn are_on_kept(marks: Marks, is_kept: [Bool], nodes: [Node]) -> Bool {
+  marks.by_id.size == is_kept.size and is_kept.size <= nodes.size and every id, kept in is_kept {
+    nodes[id].kind is :input(_) or kept == (marks.at(id) is not none)
+  }
+}
+
+// The two operands of a node, if a chain of this operator goes through it.
+spec fn opened(
+  nodes: [Node],
+  is_kept: [Bool],
+  id: NodeId,
+  operator: Operator,
+) -> (NodeId, NodeId)? {
+  node = try nodes.get(id)
+  [left, right] = node.operands else return none
+  is_open = node.kind == :operation(operator) and is_kept.get(id) != true
+  if is_open and left < id and right < id { (left, right) } else { none }
+}
+
+spec fn operands_under(nodes: [Node], is_kept: [Bool], id: NodeId, operator: Operator) -> [NodeId] {
+  decreases id
+
+  (left, right) = opened(nodes, is_kept, id, operator) else return [id]
+  operands_under(nodes, is_kept, left, operator) + operands_under(nodes, is_kept, right, operator)
+}
+
+proof fn operands_are_spread(
+  tree: Tree,
+  is_kept: [Bool],
+  id: NodeId,
+  operator: Operator,
+  marks: Marks,
+) {
+  require id < tree.nodes.size, operator.is_associative, are_on_kept(marks, is_kept, tree.nodes)
+  decreases id
+
+  spec operands = operands_under(tree.nodes, is_kept, id, operator)
+
+  claim pick(tree.terms(marks), operands) == spread(tree.terms(marks)[id], operator)
+  claim spread_at(tree, operands, operator, marks) == spread(tree.terms(marks)[id], operator)
+
+  terms.term_of_node(tree.nodes, id, marks)
+  if opened(tree.nodes, is_kept, id, operator) is some((left, right)) {
+    operands_are_spread(tree, is_kept, left, operator, marks)
+    operands_are_spread(tree, is_kept, right, operator, marks)
+    prove tree.terms(marks)[id].operands == [tree.terms(marks)[left], tree.terms(marks)[right]]
+  } else {
+    prove tree.terms(marks)[id].kind != :operation(operator)
+  }
+}
