@@ -2,6 +2,7 @@
 //
 // A value is *kept* if it's a result, or is an operand more than once.
 
+import ./terms { Mark, Marks }
 import ./trees { NodeId, Tree, use_count }
 
 // The ways in which nodes and results can fail to be a block, in the order that they're checked.
@@ -92,4 +93,16 @@ spec fn uses(tree: Tree, results: [NodeId], id: NodeId) -> Bool {
 
 pub spec fn keeps(tree: Tree, results: [NodeId], id: NodeId) -> Bool {
   results.has(id) or use_count(tree.nodes, id) > 1
+}
+
+// Each kept value and each input is marked with its id, so that no other can stand in for it.
+pub spec fn marks_of(tree: Tree, results: [NodeId]) -> Marks {
+  Marks { by_id: range_list(0, tree.nodes.size).map(id => mark_of(tree, results, id)) }
+}
+
+spec fn mark_of(tree: Tree, results: [NodeId], id: Int) -> Mark? {
+  require 0 <= id < tree.nodes.size
+
+  if not keeps(tree, results, id) and tree.nodes[id].kind is not :input(_) { return none }
+  Mark { id, is_fixed: trees.is_in_fixed_group(tree.nodes, id) }
 }

@@ -10,60 +10,122 @@ import ./finishes { has_tight_operands, is_tight }
 import ./groupings
 import ./shapes { Shape, are_all_by, finish_with, is_grouping, joined, stack_after }
 import ./terms {
-  Marks, Rewrite, Term, is_allowed, is_regrouping, is_same_chain, pick, spread, spread_all,
+  Mark, Marks, Rewrite, Term, is_allowed, is_regrouping, is_same_chain, marked, pick, spread,
+  spread_all,
 }
-import ./trees { Kind, Node, NodeId, Operator, Tree }
+import ./trees { Kind, Node, NodeId, Operator, Tree, keeps_all_shared, use_count }
 
 // The new nodes, and the ids that the results and the old nodes have among them.
 pub data Rebuilt { tree: Tree, results: List<NodeId>, new_ids: List<NodeId?> }
 
 // Gives every chain its earliest shape. A node that isn't kept has to be needed just once.
-//
-// A node is only helped by an operand that comes sooner, so the best shape for each chain, taken
-// from the inputs up, is the best for every result.
-pub fn rebuild_all(tree: Tree, results: [NodeId], is_kept: [Bool]) -> Rebuilt {
+pub fn rebuild_all(
+  tree: Tree,
+  results: [NodeId],
+  is_kept: [Bool],
+  marks: ProofOnly<Marks>,
+) -> Rebuilt {
   require is_kept.size == tree.nodes.size
 
-  // Each node is copied to the draft, and each chain then gets a second version there. The version
-  // that loses is left unused, and is dropped at the end.
+  draft = make_draft(tree, is_kept, marks)
+  draft_results = trees.renumber(results, draft.ids)
+  var is_result = List.filled(draft.tree.nodes.size, false)
+  for id in draft_results { is_result[id] = true }
+
+  // The version of a chain that lost is what no result needs.
+  is_needed = draft.tree.with_descendants(is_result)
+  (regrouped, final_ids) = draft.tree.only(is_needed)
+  Rebuilt {
+    tree: regrouped,
+    results: trees.renumber(draft_results, final_ids),
+    new_ids: draft.ids.map(id => if is_needed[id] { final_ids[id] } else { none }),
+  }
+}
+
+// A copy of each node, and a second version of each chain. The version that loses is left unused.
+type Draft { tree: Tree, ids: List<NodeId>, marks: ProofOnly<Marks> }
+
+// A node is only helped by an operand that comes sooner, so the best shape for each chain, taken
+// from the inputs up, is the best for every result.
+fn make_draft(tree: Tree, is_kept: [Bool], marks: ProofOnly<Marks>) -> Draft {
+  require is_kept.size == tree.nodes.size
+  proved require keeps_all_shared(is_kept, tree) and are_marks_for(marks, tree, is_kept)
+  claim result.ids.size == tree.nodes.size and are_no_later(result.tree, result.ids, tree)
+  claim are_carried(result.marks, result.ids, marks)
+  claim are_regrouped(pick(result.tree.terms(result.marks), result.ids), tree, is_kept, marks)
+
   var draft = Tree(), draft_ids = List<NodeId>(), is_kept_in_draft = List<Bool>()
   is_inner = find_inner_links(tree, is_kept)
   is_fixed = find_fixed(tree)
+  proof fixed_groups_are_marked(is_fixed, tree, is_kept)
+
+  // For the proof: how each node that's done became its new one, and the marks of the new ones.
+  spec var rewrites = List<Rewrite>()
+  spec var draft_marks = terms.no_marks()
   for id, node in tree.nodes {
+    invariant draft_ids.size == id and are_no_later(draft, draft_ids, tree)
+    invariant is_kept_in_draft.size == draft.nodes.size
+    invariant are_on_kept(draft_marks, is_kept_in_draft, draft.nodes)
+    invariant are_carried(draft_marks, draft_ids, marks)
+
+    // Each node that's done was changed only as its laws allow.
+    invariant are_rewrites(
+      rewrites,
+      tree,
+      marks,
+      is_fixed,
+      pick(draft.terms(draft_marks), draft_ids),
+    )
+
+    // It's as early as it can be.
+    invariant are_tight(pick(draft.terms(draft_marks), draft_ids), is_kept, is_inner, is_fixed)
+
+    spec earlier = draft
+    spec was_kept = is_kept_in_draft
+    spec done = pick(draft.terms(draft_marks), draft_ids)
     copied = draft.add(node.kind, trees.renumber(node.operands, draft_ids))
-    stays = is_inner[id] or is_fixed[id]
-    draft_id = if stays {
+    prove draft.terms(draft_marks)[copied] == next_copy(tree, done)
+    prove are_on_kept(draft_marks, is_kept_in_draft, draft.nodes)
+    draft_id = if is_inner[id] or is_fixed[id] {
       copied
     } else {
-      improve(edit draft, is_kept_in_draft, copied, proof_only(terms.no_marks()))
+      improve(edit draft, is_kept_in_draft, copied, proof_only(draft_marks))
     }
 
     is_kept_in_draft.grow_to(draft.nodes.size, false)
     is_kept_in_draft[draft_id] = is_kept[id]
+
+    spec after = draft.terms(draft_marks)[draft_id]
+    proof finishes.ready_is_finish(draft, draft_id, draft_marks)
+    proof next_node_is_no_later(earlier, draft, draft_ids, draft_id, tree)
+    proof next_node_is_marked(earlier, draft, draft_ids, draft_id, draft_marks, marks)
+    proof next_node_is_rewritten(rewrites, tree, marks, is_kept, is_fixed, done, after)
+    proof next_node_is_tight(rewrites, tree, marks, is_kept, is_inner, is_fixed, done, after)
+    spec rewrites = rewrites + [next_rewrite(rewrites, tree, marks, after)]
+    spec draft_marks = with_mark(draft_marks, draft, draft_id, marks.at(id))
     draft_ids.push(draft_id)
   }
 
-  drop_unused(draft, trees.renumber(results, draft_ids), draft_ids)
-}
-
-// Leaves out the nodes of the draft that no result needs.
-fn drop_unused(draft: Tree, results: [NodeId], draft_ids: [NodeId]) -> Rebuilt {
-  var is_result = List.filled(draft.nodes.size, false)
-  for id in results { is_result[id] = true }
-
-  is_needed = draft.with_descendants(is_result)
-  (tree, new_ids) = draft.only(is_needed)
-  Rebuilt {
+  proof all_are_done(
+    rewrites,
     tree,
-    results: trees.renumber(results, new_ids),
-    new_ids: draft_ids.map(id => if is_needed[id] { new_ids[id] } else { none }),
-  }
+    marks,
+    is_kept,
+    is_inner,
+    is_fixed,
+    pick(draft.terms(draft_marks), draft_ids),
+  )
+  Draft { tree: draft, ids: draft_ids, marks: proof_only(draft_marks) }
 }
 
 // Says of each node whether it's in a chain, below the head.
 fn find_inner_links(tree: Tree, is_kept: [Bool]) -> List<Bool> {
   require is_kept.size == tree.nodes.size
+  proved require keeps_all_shared(is_kept, tree)
+  claim result.size == tree.nodes.size and marks_inner_links(result, tree, is_kept)
 
+  proof trees.only_kept_have_two_users(tree, is_kept)
+  proof trees.operands_are_used(tree)
   var is_inner = List.filled(tree.nodes.size, false)
   for node in tree.nodes {
     operator = chain_operator(node.kind) else continue
@@ -77,7 +139,12 @@ fn find_inner_links(tree: Tree, is_kept: [Bool]) -> List<Bool> {
 
 // Says of each node whether it's in a fixed group.
 fn find_fixed(tree: Tree) -> List<Bool> {
-  tree.with_descendants(tree.nodes.map(node => node.kind is :fixed(_)))
+  claim result.size == tree.nodes.size
+  claim every id in 0..tree.nodes.size { result[id] == trees.is_in_fixed_group(tree.nodes, id) }
+
+  is_fixed = tree.with_descendants(tree.nodes.map(node => node.kind is :fixed(_)))
+  proof finds_fixed_groups(is_fixed, tree, 0)
+  is_fixed
 }
 
 fn chain_operator(kind: Kind) -> read Operator? {
@@ -91,6 +158,7 @@ fn improve(edit draft: Tree, is_kept: [Bool], head: NodeId, marks: ProofOnly<Mar
   proved require is_kept.size <= head < draft.nodes.size
     and are_on_kept(marks, is_kept, draft.nodes)
   claim draft.extends(old draft, marks) and result < draft.nodes.size
+  claim result >= head and draft.nodes[result].kind == draft.nodes[head].kind
   claim draft.nodes[result].ready <= draft.nodes[head].ready
   claim result == head or is_same_chain(draft.terms(marks)[head], draft.terms(marks)[result])
   claim finishes.is_best_shape(draft.terms(marks)[result], draft.terms(marks)[head])
@@ -181,6 +249,10 @@ fn build(
   proved require operands.size > 0 and is_grouping(shape.joins_before, operands.size)
   proved require finish_with(shape.joins_before, times, operator.delay) <= Int.max_value()
   claim draft.extends(old draft, marks) and result < draft.nodes.size
+  claim if operands.size > 1 {
+    result >= (old draft).nodes.size and draft.nodes[result].kind == :operation(operator)
+  }
+
   claim spread(draft.terms(marks)[result], operator)
     == spread_at(old draft, operands, operator, marks)
   claim draft.nodes[result].ready == finish_with(shape.joins_before, times, operator.delay)
@@ -218,6 +290,11 @@ fn join_top(
   proved require are_all_by(joined(draft.ready_at(stack), joins, operator.delay), Int.max_value())
   claim draft.extends(old draft, marks) and every id in stack { id < draft.nodes.size }
   claim stack.size == old stack.size - joins
+  claim if joins > 0 {
+    stack[stack.size - 1] >= (old draft).nodes.size
+      and draft.nodes[stack[stack.size - 1]].kind == :operation(operator)
+  }
+
   claim spread_at(draft, stack, operator, marks) == spread_at(old draft, old stack, operator, marks)
   claim draft.ready_at(stack) == joined((old draft).ready_at(old stack), joins, operator.delay)
 
@@ -239,6 +316,18 @@ fn join_top(
     stack.push(draft.add(:operation(operator), pair))
     proof terms.join_keeps_spread(earlier.terms(marks), draft.terms(marks), ids, stack, operator)
     prove draft.ready_at(stack) == groupings.join_at(times, ids.size - 2, operator.delay)
+  }
+}
+
+// Whether there's a mark for each kept node, which says if it's in a fixed group, and none for any
+// other operation.
+pub spec fn are_marks_for(marks: Marks, tree: Tree, is_kept: [Bool]) -> Bool {
+  is_kept.size == tree.nodes.size and every id, node in tree.nodes {
+    match marks.at(id) {
+      some(mark) => (is_kept[id] or node.kind is :input(_))
+        and mark.is_fixed == trees.is_in_fixed_group(tree.nodes, id)
+      none => not is_kept[id]
+    }
   }
 }
 

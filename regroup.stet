@@ -101,7 +101,8 @@ pub fn for_earliest_finish(tree: Tree) -> Plan fails NotATree {
 
   // A tree keeps none of its operands, so no chain has to stop early.
   is_kept = List.filled(tree.nodes.size, false)
-  chains.Rebuilt { tree: regrouped, .. } = chains.rebuild_all(tree, [tree.nodes.size - 1], is_kept)
+  chains.Rebuilt { tree: regrouped, .. } =
+    chains.rebuild_all(tree, [tree.nodes.size - 1], is_kept, proof_only(terms.no_marks()))
   proof terms.regrouping_keeps_pieces(terms.root_term(tree.nodes), terms.root_term(regrouped.nodes))
   proof finishes.tight_tree_is_unbeaten(terms.root_term(tree.nodes), regrouped)
   root = regrouped.nodes.size - 1
@@ -159,7 +160,12 @@ pub fn block_for_earliest_finish(tree: Tree, results: [NodeId]) -> BlockPlan fai
   claim succeeds == blocks.is_block(tree, results)
   claim if fails NotABlock(reason) { blocks.is_first_fault(reason, tree, results) }
 
-  rebuilt = chains.rebuild_all(tree, results, blocks.find_kept(tree, results))
+  rebuilt = chains.rebuild_all(
+    tree,
+    results,
+    blocks.find_kept(tree, results),
+    proof_only(blocks.marks_of(tree, results)),
+  )
   last = trees.latest(rebuilt.tree.nodes, rebuilt.results)
   BlockPlan {
     finish: rebuilt.tree.nodes[last].ready,

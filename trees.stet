@@ -274,6 +274,22 @@ pub spec fn use_count(nodes: [Node], id: Int) -> Int {
   nodes.sum(node => node.operands.count(each => each == id))
 }
 
+// Whether these marks are on every node that's an operand more than once.
+pub spec fn keeps_all_shared(is_kept: [Bool], tree: Tree) -> Bool {
+  is_kept.size == tree.nodes.size
+    and every id, kept in is_kept { kept or use_count(tree.nodes, id) <= 1 }
+}
+
+// Whether a node is fixed, or is anywhere under one that is.
+pub spec fn is_in_fixed_group(nodes: [Node], id: Int) -> Bool {
+  require 0 <= id < nodes.size
+  decreases nodes.size - id
+
+  nodes[id].kind is :fixed(_) or any user in id + 1..nodes.size {
+    nodes[user].operands.any(operand => operand == id) and is_in_fixed_group(nodes, user)
+  }
+}
+
 // Whether a node could stand at position `id`.
 pub spec fn is_well_formed(kind: Kind, operands: [NodeId], id: Int) -> Bool {
   (every operand in operands { operand < id }) and match kind {

@@ -403,3 +403,13 @@ pub proof fn tight_tree_is_unbeaten(before: Term, tree: Tree) {
   bound_is_unbeaten(before)
   tight_operands_are_unbeaten(root_term(tree.nodes))
 }
+
+// A mark adds no time, and a fixed one leaves nothing to improve.
+pub proof fn marked_is_tight(term: Term, mark: Mark?) {
+  require is_tight(term) or (mark is some(own) and own.is_fixed)
+  claim is_tight(marked(term, mark))
+
+  if marked(term, mark).kind is :operation(operator) and mark is not none {
+    bounds_of_plain_operation(marked(term, mark), operator)
+  }
+}

@@ -1,154 +1,305 @@
-// What's known of the nodes that `rebuild_all` has done, and why doing one more keeps it true.
+// What's known of the nodes that `make_draft` has done, and why doing one more keeps it true.
 
 part of chains
 
-// Whether the marks are on just the nodes that are in a fixed group.
-spec fn marks_fixed(is_fixed: [Bool], tree: Tree) -> Bool {
-  opaque
-  is_fixed.size == tree.nodes.size
-    and (every id, node in tree.nodes {
-      (is_fixed[id] or node.kind is not :fixed(_)) and every operand in node.operands {
-        is_fixed[operand] == (is_fixed[id] or tree.nodes[operand].kind is :fixed(_))
-      }
-    })
-    and (is_fixed.last() != true or tree.nodes[tree.nodes.size - 1].kind is :fixed(_))
+proof fn finds_fixed_groups(is_fixed: [Bool], tree: Tree, first: Int) {
+  require is_fixed.size == tree.nodes.size, 0 <= first <= tree.nodes.size
+  require every id, node in tree.nodes {
+    is_fixed[id] == (node.kind is :fixed(_) or tree.has_marked_user(id, is_fixed, 0))
+  }
+
+  decreases tree.nodes.size - first
+  claim every id in first..tree.nodes.size {
+    is_fixed[id] == trees.is_in_fixed_group(tree.nodes, id)
+  }
+
+  if first < tree.nodes.size {
+    finds_fixed_groups(is_fixed, tree, first + 1)
+    prove is_fixed[first] == trees.is_in_fixed_group(tree.nodes, first)
+  }
 }
 
-// Whether every node that's marked is in the chain of the operation that uses it.
-spec fn marks_inner_links(is_inner: [Bool], tree: Tree) -> Bool {
+// Whether the flags are on just the nodes that are in a fixed group. An operation outside the group
+// can only use its top, or a part of it whose mark is fixed.
+spec fn marks_fixed(is_fixed: [Bool], tree: Tree, is_kept: [Bool]) -> Bool {
   opaque
-  is_inner.size == tree.nodes.size and is_inner.last() != true and every node in tree.nodes {
-    every operand in node.operands {
-      not is_inner[operand] or is_in_chain_of(tree.nodes[operand].kind, node.kind)
+  is_fixed.size == tree.nodes.size
+    and is_kept.size == tree.nodes.size
+    and every id, node in tree.nodes {
+      is_fixed[id] == trees.is_in_fixed_group(tree.nodes, id)
+        and (if node.kind is :fixed(_) {
+          is_fixed[id]
+        } else {
+          not is_fixed[id] or use_count(tree.nodes, id) > 0
+        })
+        and every operand in node.operands {
+          if is_fixed[id] {
+            is_fixed[operand]
+          } else {
+            not is_fixed[operand] or is_kept[operand] or tree.nodes[operand].kind is :fixed(_)
+          }
+        }
     }
-  }
+}
+
+proof fn fixed_groups_are_marked(is_fixed: [Bool], tree: Tree, is_kept: [Bool]) {
+  require is_fixed.size == tree.nodes.size, keeps_all_shared(is_kept, tree)
+  require every id in 0..tree.nodes.size { is_fixed[id] == trees.is_in_fixed_group(tree.nodes, id) }
+  claim marks_fixed(is_fixed, tree, is_kept)
+
+  trees.only_kept_have_two_users(tree, is_kept)
+  trees.operands_are_used(tree)
+}
+
+// Whether every node that's flagged is in the chain of the one operation that uses it.
+spec fn marks_inner_links(is_inner: [Bool], tree: Tree, is_kept: [Bool]) -> Bool {
+  opaque
+  is_inner.size == tree.nodes.size
+    and is_kept.size == tree.nodes.size
+    and every id, node in tree.nodes {
+      (not is_inner[id]
+          or (not is_kept[id] and node.kind is :operation(_) and use_count(tree.nodes, id) > 0))
+        and every operand in node.operands {
+          not is_inner[operand] or is_in_chain_of(tree.nodes[operand].kind, node.kind)
+        }
+    }
 }
 
 spec fn is_in_chain_of(operand: Kind, user: Kind) -> Bool {
   user is :operation(operator) and operator.is_associative and operand == user
 }
 
-// Whether these are allowed rewrites of the first nodes of a tree, and give the draft's terms.
-spec fn are_rewrites(rewrites: [Rewrite], tree: Tree, is_fixed: [Bool], results: [Term]) -> Bool {
+// Whether the first nodes of a tree have these ids in the draft, in the same order, and each is
+// still of its kind and is no later.
+spec fn are_no_later(draft: Tree, ids: [NodeId], tree: Tree) -> Bool {
+  ids.size <= tree.nodes.size and every done, id in ids {
+    id < draft.nodes.size
+      and draft.nodes[id].kind == tree.nodes[done].kind
+      and draft.nodes[id].ready <= tree.nodes[done].ready
+      and every before in 0..done { ids[before] < id }
+  }
+}
+
+proof fn next_node_is_no_later(earlier: Tree, draft: Tree, ids: [NodeId], id: NodeId, tree: Tree) {
+  require are_no_later(earlier, ids, tree), ids.size < tree.nodes.size
+  require earlier.nodes.is_prefix_of(draft.nodes), earlier.nodes.size <= id < draft.nodes.size
+
+  spec node = tree.nodes[ids.size]
+  spec copied = draft.nodes[earlier.nodes.size]
+
+  require copied.kind == node.kind, copied.operands == node.operands.map(operand => ids[operand])
+  require draft.nodes[id].kind == copied.kind, draft.nodes[id].ready <= copied.ready
+
+  claim are_no_later(draft, ids + [id], tree)
+
+  prove copied.ready <= node.ready
+}
+
+// Whether the nodes at `ids` have the marks of the old nodes, and no others have any.
+spec fn are_carried(draft_marks: Marks, ids: [NodeId], marks: Marks) -> Bool {
   opaque
-  rewrites.size == results.size
+  (every done, id in ids { draft_marks.at(id) == marks.at(done) })
+    and every id, mark in draft_marks.by_id { mark is none or ids.any(each => each == id) }
+}
+
+spec fn with_mark(marks: Marks, draft: Tree, id: NodeId, mark: Mark?) -> Marks {
+  added =
+    range_list(marks.by_id.size, draft.nodes.size).map(new => if new == id { mark } else { none })
+  Marks { by_id: marks.by_id + added }
+}
+
+proof fn next_node_is_marked(
+  earlier: Tree,
+  draft: Tree,
+  ids: [NodeId],
+  id: NodeId,
+  draft_marks: Marks,
+  marks: Marks,
+) {
+  require earlier.nodes.is_prefix_of(draft.nodes), earlier.nodes.size <= id < draft.nodes.size
+  require draft_marks.by_id.size == earlier.nodes.size,
+    every done in ids { done < earlier.nodes.size }
+  require are_carried(draft_marks, ids, marks)
+
+  spec mark = marks.at(ids.size)
+  spec all_marks = with_mark(draft_marks, draft, id, mark)
+
+  claim are_carried(all_marks, ids + [id], marks)
+  claim pick(draft.terms(all_marks), ids + [id])
+    == pick(earlier.terms(draft_marks), ids) + [marked(draft.terms(draft_marks)[id], mark)]
+
+  terms.terms_stay(earlier.nodes, draft_marks, draft.nodes, all_marks)
+  terms.terms_stay(draft.nodes[..id], draft_marks, draft.nodes, all_marks)
+  terms.terms_stay(draft.nodes[..id], draft_marks, draft.nodes, draft_marks)
+  terms.term_of_node(draft.nodes, id, draft_marks)
+  terms.term_of_node(draft.nodes, id, all_marks)
+  prove pick(draft.terms(all_marks), draft.nodes[id].operands)
+    == pick(draft.terms(draft_marks), draft.nodes[id].operands)
+  prove draft.terms(all_marks)[id] == marked(draft.terms(draft_marks)[id], mark)
+  prove pick(draft.terms(all_marks), ids) == pick(earlier.terms(draft_marks), ids)
+}
+
+// Whether these are allowed rewrites of the first nodes of a tree, and give the draft's terms.
+spec fn are_rewrites(
+  rewrites: [Rewrite],
+  tree: Tree,
+  marks: Marks,
+  is_fixed: [Bool],
+  done: [Term],
+) -> Bool {
+  opaque
+  rewrites.size == done.size
     and rewrites.size <= min(tree.nodes.size, is_fixed.size)
     and every id, rewrite in rewrites {
-      rewrite.before == tree.terms(terms.no_marks())[id]
-        and rewrite.after == results[id]
-        and rewrite.after.kind == tree.nodes[id].kind
+      rewrite.before == tree.terms(marks)[id]
+        and rewrite.after == done[id]
+        and (marks.at(id) is not none or rewrite.after.kind == tree.nodes[id].kind)
         and is_allowed(rewrite)
         and (not is_fixed[id] or rewrite.after == rewrite.before)
     }
 }
 
 // The next node, with the new versions of its operands.
-spec fn next_copy(tree: Tree, results: [Term]) -> Term {
-  require results.size < tree.nodes.size
+spec fn next_copy(tree: Tree, done: [Term]) -> Term {
+  require done.size < tree.nodes.size
 
-  node = tree.nodes[results.size]
-  Term { kind: node.kind, operands: pick(results, node.operands) }
+  node = tree.nodes[done.size]
+  Term { kind: node.kind, operands: pick(done, node.operands) }
 }
 
-spec fn next_rewrite(rewrites: [Rewrite], tree: Tree, after: Term) -> Rewrite {
+// How the next node became `after`, inside any mark that it has.
+spec fn inner_rewrite(rewrites: [Rewrite], tree: Tree, marks: Marks, after: Term) -> Rewrite {
   require rewrites.size < tree.nodes.size
 
+  node = tree.nodes[rewrites.size]
   Rewrite {
-    before: tree.terms(terms.no_marks())[rewrites.size],
+    before: Term { kind: node.kind, operands: pick(tree.terms(marks), node.operands) },
     after,
-    of_operands: tree.nodes[rewrites.size].operands.map(operand => rewrites[operand]),
+    of_operands: node.operands.map(operand => rewrites[operand]),
   }
+}
+
+spec fn next_rewrite(rewrites: [Rewrite], tree: Tree, marks: Marks, after: Term) -> Rewrite {
+  require rewrites.size < tree.nodes.size
+
+  terms.marked_rewrite(inner_rewrite(rewrites, tree, marks, after), marks.at(rewrites.size))
 }
 
 proof fn next_node_is_rewritten(
   rewrites: [Rewrite],
   tree: Tree,
+  marks: Marks,
+  is_kept: [Bool],
   is_fixed: [Bool],
-  results: [Term],
+  done: [Term],
   after: Term,
 ) {
-  require results.size < tree.nodes.size, marks_fixed(is_fixed, tree)
-  require are_rewrites(rewrites, tree, is_fixed, results)
-  require after == next_copy(tree, results)
-    or (not is_fixed[results.size] and is_same_chain(next_copy(tree, results), after))
-  claim rewrites.size == results.size
+  require done.size < tree.nodes.size, marks_fixed(is_fixed, tree, is_kept)
+  require are_marks_for(marks, tree, is_kept), are_rewrites(rewrites, tree, marks, is_fixed, done)
+  require after == next_copy(tree, done)
+    or (not is_fixed[done.size] and is_same_chain(next_copy(tree, done), after))
+  claim rewrites.size == done.size
   claim are_rewrites(
-    rewrites + [next_rewrite(rewrites, tree, after)],
+    rewrites + [next_rewrite(rewrites, tree, marks, after)],
     tree,
+    marks,
     is_fixed,
-    results + [after],
+    done + [marked(after, marks.at(done.size))],
   )
 
-  id = results.size
-  terms.term_of_node(tree.nodes, id, terms.no_marks())
-  rewrite = next_rewrite(rewrites, tree, after)
+  id = done.size
+  terms.term_of_node(tree.nodes, id, marks)
+  rewrite = inner_rewrite(rewrites, tree, marks, after)
   prove rewrite.of_operands.map(inner => inner.before) == rewrite.before.operands
-  prove rewrite.of_operands.map(inner => inner.after) == next_copy(tree, results).operands
+  prove rewrite.of_operands.map(inner => inner.after) == next_copy(tree, done).operands
   prove if is_fixed[id] or tree.nodes[id].kind is :input(_) { after == rewrite.before }
   prove is_allowed(rewrite)
+  terms.marked_rewrite_is_allowed(rewrite, marks.at(id))
 }
 
-// Whether each result is as early as it can be. An inner link only needs operands that are, and
-// what's in a fixed group stays as it is.
-spec fn are_tight(results: [Term], is_inner: [Bool], is_fixed: [Bool]) -> Bool {
+// Whether each node that's done is as early as it can be. Unless it's kept, an inner link only
+// needs operands that are, and what's in a fixed group stays as it is.
+spec fn are_tight(done: [Term], is_kept: [Bool], is_inner: [Bool], is_fixed: [Bool]) -> Bool {
   opaque
-  results.size <= min(is_inner.size, is_fixed.size) and every id, term in results {
-    is_fixed[id] or if is_inner[id] { has_tight_operands(term) } else { is_tight(term) }
+  done.size <= min(is_kept.size, min(is_inner.size, is_fixed.size)) and every id, term in done {
+    (is_fixed[id] and not is_kept[id])
+      or if is_inner[id] { has_tight_operands(term) } else { is_tight(term) }
   }
 }
 
 proof fn next_node_is_tight(
   rewrites: [Rewrite],
   tree: Tree,
+  marks: Marks,
+  is_kept: [Bool],
   is_inner: [Bool],
   is_fixed: [Bool],
-  results: [Term],
+  done: [Term],
   after: Term,
 ) {
-  require results.size < tree.nodes.size,
-    marks_fixed(is_fixed, tree),
-    marks_inner_links(is_inner, tree)
-  require are_rewrites(rewrites, tree, is_fixed, results), are_tight(results, is_inner, is_fixed)
-  require after == next_copy(tree, results) or is_same_chain(next_copy(tree, results), after)
-  require if is_inner[results.size] or is_fixed[results.size] {
-    after == next_copy(tree, results)
+  require done.size < tree.nodes.size, are_marks_for(marks, tree, is_kept)
+  require marks_fixed(is_fixed, tree, is_kept), marks_inner_links(is_inner, tree, is_kept)
+  require are_rewrites(rewrites, tree, marks, is_fixed, done),
+    are_tight(done, is_kept, is_inner, is_fixed)
+  require after == next_copy(tree, done) or is_same_chain(next_copy(tree, done), after)
+  require if is_inner[done.size] or is_fixed[done.size] {
+    after == next_copy(tree, done)
   } else {
-    finishes.is_binary(after) and finishes.is_best_shape(after, next_copy(tree, results))
+    finishes.is_binary(after) and finishes.is_best_shape(after, next_copy(tree, done))
   }
 
-  claim are_tight(results + [after], is_inner, is_fixed)
+  claim are_tight(done + [marked(after, marks.at(done.size))], is_kept, is_inner, is_fixed)
 
-  id = results.size
+  id = done.size
   if not is_fixed[id] {
-    prove has_tight_operands(next_copy(tree, results))
-    if not is_inner[id] {
-      finishes.best_shape_is_tight(next_copy(tree, results), after)
+    prove every operand in tree.nodes[id].operands {
+      if is_fixed[operand] { is_tight(done[operand]) }
+    } by {
+      if not is_kept[operand] { finishes.pieces_are_tight(done[operand]) }
     }
+
+    prove has_tight_operands(next_copy(tree, done))
+    if not is_inner[id] {
+      finishes.best_shape_is_tight(next_copy(tree, done), after)
+      finishes.marked_is_tight(after, marks.at(id))
+    }
+  } else if is_kept[id] {
+    finishes.marked_is_tight(after, marks.at(id))
   }
 }
 
-proof fn root_is_done(
+// Whether each node became a regrouping of itself, or stayed as it was if it's in a fixed group.
+// One that's kept, or that no operation uses, is as early as it can be.
+spec fn are_regrouped(done: [Term], tree: Tree, is_kept: [Bool], marks: Marks) -> Bool {
+  opaque
+  done.size == tree.nodes.size and is_kept.size == done.size and every id, term in done {
+    is_regrouping(tree.terms(marks)[id], term)
+      and (not trees.is_in_fixed_group(tree.nodes, id) or term == tree.terms(marks)[id])
+      and (is_tight(term) or (not is_kept[id] and use_count(tree.nodes, id) > 0))
+  }
+}
+
+proof fn all_are_done(
   rewrites: [Rewrite],
   tree: Tree,
+  marks: Marks,
+  is_kept: [Bool],
   is_inner: [Bool],
   is_fixed: [Bool],
-  results: [Term],
+  done: [Term],
 ) {
-  require results.size == tree.nodes.size, results.size > 0
-  require marks_fixed(is_fixed, tree), marks_inner_links(is_inner, tree)
-  require are_rewrites(rewrites, tree, is_fixed, results), are_tight(results, is_inner, is_fixed)
+  require done.size == tree.nodes.size, are_marks_for(marks, tree, is_kept)
+  require marks_fixed(is_fixed, tree, is_kept), marks_inner_links(is_inner, tree, is_kept)
+  require are_rewrites(rewrites, tree, marks, is_fixed, done),
+    are_tight(done, is_kept, is_inner, is_fixed)
+  claim are_regrouped(done, tree, is_kept, marks)
 
-  spec root = results[results.size - 1]
-
-  claim is_tight(root) and is_regrouping(terms.root_term(tree.nodes), root)
+  prove every rewrite in rewrites { is_regrouping(rewrite.before, rewrite.after) }
 
   // A fixed root can't change, so it's already as early as it can be.
-  if is_fixed[results.size - 1] { finishes.pieces_are_tight(root) }
-}
-
-proof fn results_grow(earlier: Tree, draft: Tree, new_ids: [NodeId], new_id: NodeId) {
-  require draft.extends(earlier, terms.no_marks()), new_id < draft.nodes.size
-  require every id in new_ids { id < earlier.nodes.size }
-  claim pick(draft.terms(terms.no_marks()), new_ids + [new_id])
-    == pick(earlier.terms(terms.no_marks()), new_ids) + [draft.terms(terms.no_marks())[new_id]]
+  prove every id, term in done {
+    if not is_kept[id] and tree.nodes[id].kind is :fixed(_) { is_tight(term) }
+  } by {
+    finishes.pieces_are_tight(term)
+  }
 }

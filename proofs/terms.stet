@@ -29,6 +29,20 @@ pub proof fn terms_stay(earlier: [Node], earlier_marks: Marks, nodes: [Node], ma
   }
 }
 
+pub spec fn marked_rewrite(inner: Rewrite, mark: Mark?) -> Rewrite {
+  if mark is none { return inner }
+  Rewrite {
+    before: marked(inner.before, mark),
+    after: marked(inner.after, mark),
+    of_operands: [inner],
+  }
+}
+
+pub proof fn marked_rewrite_is_allowed(inner: Rewrite, mark: Mark?) {
+  require is_allowed(inner), if mark is some(own) and own.is_fixed { inner.after == inner.before }
+  claim is_allowed(marked_rewrite(inner, mark))
+}
+
 // Replacing the last two ids with that of their join leaves the same operands in the same order.
 pub proof fn join_keeps_spread(
   before: [Term],

@@ -2,33 +2,38 @@
 
 part of trees
 
-pub proof fn has_one_user(tree: Tree, operand: NodeId, first: Int, second: Int) {
-  require is_one_tree(tree), 0 <= first < second < tree.nodes.size
-  require tree.nodes[first].operands.has(operand)
-  claim not tree.nodes[second].operands.has(operand)
+proof fn operand_is_used(nodes: [Node], user: Int, operand: NodeId) {
+  require 0 <= user < nodes.size, nodes[user].operands.has(operand)
+  claim use_count(nodes, operand) > use_count(nodes[..user], operand)
 
-  prove use_count(tree.nodes[..first + 1], operand) >= 1
-  prove use_count(tree.nodes[..second], operand) >= 1
-  prove use_count(tree.nodes[..second + 1], operand) <= 1
+  prove use_count(nodes[..user + 1], operand) > use_count(nodes[..user], operand)
 }
 
-pub spec fn has_no_two_users(nodes: [Node]) -> Bool {
-  every second in 0..nodes.size {
-    every first in 0..second {
-      every operand in nodes[first].operands { not nodes[second].operands.has(operand) }
-    }
+pub proof fn operands_are_used(tree: Tree) {
+  claim every user, node in tree.nodes {
+    every operand in node.operands { use_count(tree.nodes, operand) > 0 }
+  } by {
+    operand_is_used(tree.nodes, user, operand)
   }
 }
 
-pub proof fn one_tree_has_no_two_users(tree: Tree) {
-  require is_one_tree(tree)
-  claim has_no_two_users(tree.nodes)
+proof fn two_users_are_two_uses(nodes: [Node], operand: NodeId, first: Int, second: Int) {
+  require 0 <= first < second < nodes.size, nodes[first].operands.has(operand)
+  claim if nodes[second].operands.has(operand) { use_count(nodes, operand) > 1 } by {
+    operand_is_used(nodes[..second], first, operand)
+    operand_is_used(nodes, second, operand)
+  }
+}
 
-  prove every second in 0..tree.nodes.size {
+pub proof fn only_kept_have_two_users(tree: Tree, is_kept: [Bool]) {
+  require keeps_all_shared(is_kept, tree)
+  claim every second in 0..tree.nodes.size {
     every first in 0..second {
-      every operand in tree.nodes[first].operands { not tree.nodes[second].operands.has(operand) }
+      every operand in tree.nodes[first].operands {
+        is_kept[operand] or not tree.nodes[second].operands.has(operand)
+      }
     }
   } by {
-    has_one_user(tree, operand, first, second)
+    two_users_are_two_uses(tree.nodes, operand, first, second)
   }
 }
