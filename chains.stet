@@ -4,7 +4,7 @@
 // operation is its *head*, and its operands are the nodes just below it. A fixed group or a kept
 // value is one operand, whatever its operator is.
 
-part proofs/links, proofs/progress
+part proofs/links, proofs/progress, proofs/sharing
 
 import ./finishes { has_tight_operands, is_tight }
 import ./groupings
@@ -13,7 +13,9 @@ import ./terms {
   Mark, Marks, Rewrite, Term, is_allowed, is_regrouping, is_same_chain, marked, pick, spread,
   spread_all,
 }
-import ./trees { Kind, Node, NodeId, Operator, Tree, keeps_all_shared, use_count }
+import ./trees {
+  Kind, Node, NodeId, Operator, Tree, keeps_all_shared, kinds_of, nodes_at, use_count,
+}
 
 // The new nodes, and the ids that the results and the old nodes have among them.
 pub data Rebuilt { tree: Tree, results: List<NodeId>, new_ids: List<NodeId?> }
@@ -43,7 +45,7 @@ pub fn rebuild_all(
 }
 
 // A copy of each node, and a second version of each chain. The version that loses is left unused.
-type Draft { tree: Tree, ids: List<NodeId>, marks: ProofOnly<Marks> }
+type Draft { tree: Tree, ids: List<NodeId>, marks: ProofOnly<Marks>, lost: ProofOnly<Lost> }
 
 // A node is only helped by an operand that comes sooner, so the best shape for each chain, taken
 // from the inputs up, is the best for every result.
@@ -53,15 +55,18 @@ fn make_draft(tree: Tree, is_kept: [Bool], marks: ProofOnly<Marks>) -> Draft {
   claim result.ids.size == tree.nodes.size and are_no_later(result.tree, result.ids, tree)
   claim are_carried(result.marks, result.ids, marks)
   claim are_regrouped(pick(result.tree.terms(result.marks), result.ids), tree, is_kept, marks)
+  claim are_counted(result.tree, result.ids, result.lost.ids, result.marks, tree)
 
   var draft = Tree(), draft_ids = List<NodeId>(), is_kept_in_draft = List<Bool>()
   is_inner = find_inner_links(tree, is_kept)
   is_fixed = find_fixed(tree)
   proof fixed_groups_are_marked(is_fixed, tree, is_kept)
 
-  // For the proof: how each node that's done became its new one, and the marks of the new ones.
+  // For the proof: how each node that's done became its new one, the marks of the new ones, and the
+  // operations of the versions that lost.
   spec var rewrites = List<Rewrite>()
   spec var draft_marks = terms.no_marks()
+  spec var lost = List<Int>()
   for id, node in tree.nodes {
     invariant draft_ids.size == id and are_no_later(draft, draft_ids, tree)
     invariant is_kept_in_draft.size == draft.nodes.size
@@ -80,18 +85,25 @@ fn make_draft(tree: Tree, is_kept: [Bool], marks: ProofOnly<Marks>) -> Draft {
     // It's as early as it can be.
     invariant are_tight(pick(draft.terms(draft_marks), draft_ids), is_kept, is_inner, is_fixed)
 
+    // Leaving out what lost, no node has been copied or merged.
+    invariant are_counted(draft, draft_ids, lost, draft_marks, tree)
+
     spec earlier = draft
     spec was_kept = is_kept_in_draft
     spec done = pick(draft.terms(draft_marks), draft_ids)
     copied = draft.add(node.kind, trees.renumber(node.operands, draft_ids))
     prove draft.terms(draft_marks)[copied] == next_copy(tree, done)
     prove are_on_kept(draft_marks, is_kept_in_draft, draft.nodes)
+    spec with_copy = draft
+    proof replaces_itself(draft, copied, draft_marks)
     draft_id = if is_inner[id] or is_fixed[id] {
       copied
     } else {
       improve(edit draft, is_kept_in_draft, copied, proof_only(draft_marks))
     }
 
+    spec losers = losing_links(with_copy, was_kept, copied, draft, draft_id)
+    prove replaces(draft, draft_id, losers, with_copy, copied, draft_marks)
     is_kept_in_draft.grow_to(draft.nodes.size, false)
     is_kept_in_draft[draft_id] = is_kept[id]
 
@@ -101,6 +113,19 @@ fn make_draft(tree: Tree, is_kept: [Bool], marks: ProofOnly<Marks>) -> Draft {
     proof next_node_is_marked(earlier, draft, draft_ids, draft_id, draft_marks, marks)
     proof next_node_is_rewritten(rewrites, tree, marks, is_kept, is_fixed, done, after)
     proof next_node_is_tight(rewrites, tree, marks, is_kept, is_inner, is_fixed, done, after)
+    proof next_node_is_counted(
+      earlier,
+      with_copy,
+      draft,
+      draft_ids,
+      draft_id,
+      lost,
+      losers,
+      draft_marks,
+      marks.at(id),
+      tree,
+    )
+    spec lost = lost + losers
     spec rewrites = rewrites + [next_rewrite(rewrites, tree, marks, after)]
     spec draft_marks = with_mark(draft_marks, draft, draft_id, marks.at(id))
     draft_ids.push(draft_id)
@@ -115,7 +140,12 @@ fn make_draft(tree: Tree, is_kept: [Bool], marks: ProofOnly<Marks>) -> Draft {
     is_fixed,
     pick(draft.terms(draft_marks), draft_ids),
   )
-  Draft { tree: draft, ids: draft_ids, marks: proof_only(draft_marks) }
+  Draft {
+    tree: draft,
+    ids: draft_ids,
+    marks: proof_only(draft_marks),
+    lost: proof_only(Lost { ids: lost }),
+  }
 }
 
 // Says of each node whether it's in a chain, below the head.
@@ -162,7 +192,16 @@ fn improve(edit draft: Tree, is_kept: [Bool], head: NodeId, marks: ProofOnly<Mar
   claim draft.nodes[result].ready <= draft.nodes[head].ready
   claim result == head or is_same_chain(draft.terms(marks)[head], draft.terms(marks)[result])
   claim finishes.is_best_shape(draft.terms(marks)[result], draft.terms(marks)[head])
+  claim replaces(
+    draft,
+    result,
+    losing_links(old draft, is_kept, head, draft, result),
+    old draft,
+    head,
+    marks,
+  )
 
+  proof replaces_itself(draft, head, marks)
   proof terms.term_of_node(draft.nodes, head, marks)
   operator = chain_operator(draft.nodes[head].kind) else return head
   var operands = chain_operands(draft, is_kept, head, operator)
@@ -172,6 +211,7 @@ fn improve(edit draft: Tree, is_kept: [Bool], head: NodeId, marks: ProofOnly<Mar
   if operands.size <= 2 or operator.delay == 0 { return head }  // Every shape takes the same time.
 
   spec as_written = operands
+  spec chain = operator
   proof finishes.all_ready_are_finishes(draft, operands, marks)
 
   // This order is as good as any, as proofs/sorting.stet shows.
@@ -183,6 +223,7 @@ fn improve(edit draft: Tree, is_kept: [Bool], head: NodeId, marks: ProofOnly<Mar
   shape = shapes.earliest(times, operator.delay)
   rebuilt = build(edit draft, operator, operands, shape, marks)
   proof finishes.ready_is_finish(draft, rebuilt, marks)
+  proof either_version_can_lose(old draft, is_kept, head, chain, operands, draft, rebuilt, marks)
   if draft.nodes[rebuilt].ready < draft.nodes[head].ready { rebuilt } else { head }
 }
 
@@ -256,7 +297,9 @@ fn build(
   claim spread(draft.terms(marks)[result], operator)
     == spread_at(old draft, operands, operator, marks)
   claim draft.nodes[result].ready == finish_with(shape.joins_before, times, operator.delay)
+  claim is_joined_from(draft, [result], old draft, operands, operator)
 
+  proof is_joined_from_itself(draft, [], operator)
   var stack = List<NodeId>()
   for at, operand in operands {
     invariant draft.extends(old draft, marks) and every id in stack { id < draft.nodes.size }
@@ -264,9 +307,11 @@ fn build(
       == spread_at(old draft, operands[..at], operator, marks)
     invariant draft.ready_at(stack) == stack_after(shape.joins_before[..at], times, operator.delay)
     invariant stack.size == at - shape.joins_before[..at].sum() and (at == 0 or stack.size > 0)
+    invariant is_joined_from(draft, stack, old draft, operands[..at], operator)
 
     proof shapes.no_join_is_after_finish(shape.joins_before, times, at, operator.delay)
     join_top(edit draft, operator, edit stack, shape.joins_before[at], marks)
+    proof pushing_adds_no_use(draft, stack, old draft, operands, at, operator)
     stack.push(operand)
   }
 
@@ -297,10 +342,15 @@ fn join_top(
 
   claim spread_at(draft, stack, operator, marks) == spread_at(old draft, old stack, operator, marks)
   claim draft.ready_at(stack) == joined((old draft).ready_at(old stack), joins, operator.delay)
+  claim is_joined_from(draft, stack, old draft, old stack, operator)
 
+  proof is_joined_from_itself(draft, stack, operator)
   for done in 0..joins {
     // The nodes on the stack are ready when the shape's stack machine says that they are.
     invariant draft.ready_at(stack) == joined((old draft).ready_at(old stack), done, operator.delay)
+
+    // The joins so far use no node twice.
+    invariant is_joined_from(draft, stack, old draft, old stack, operator)
 
     spec earlier = draft
     spec ids = stack
@@ -314,6 +364,7 @@ fn join_top(
     )
     pair = stack.split_off(stack.size - 2)
     stack.push(draft.add(:operation(operator), pair))
+    proof join_takes_two(earlier, ids, draft, stack, operator)
     proof terms.join_keeps_spread(earlier.terms(marks), draft.terms(marks), ids, stack, operator)
     prove draft.ready_at(stack) == groupings.join_at(times, ids.size - 2, operator.delay)
   }

@@ -274,6 +274,14 @@ pub spec fn use_count(nodes: [Node], id: Int) -> Int {
   nodes.sum(node => node.operands.count(each => each == id))
 }
 
+pub spec fn kinds_of(nodes: [Node]) -> [Kind] { nodes.map(node => node.kind) }
+
+// The nodes with the given ids. No proof has an id that's out of range, so that node is arbitrary.
+internal spec fn nodes_at(nodes: [Node], ids: [Int]) -> [Node] {
+  ids.map(id => nodes.get(id)
+    else Node { kind: :input(Input { name: "", arrival: 0 }), operands: [], ready: 0 })
+}
+
 // Whether these marks are on every node that's an operand more than once.
 pub spec fn keeps_all_shared(is_kept: [Bool], tree: Tree) -> Bool {
   is_kept.size == tree.nodes.size

@@ -53,3 +53,47 @@ proof fn operands_are_spread(
     prove tree.terms(marks)[id].kind != :operation(operator)
   }
 }
+
+// The operations that the same walk goes through.
+spec fn links_under(nodes: [Node], is_kept: [Bool], id: NodeId, operator: Operator) -> [Int] {
+  decreases id
+  claim every link in result {
+    0 <= link < nodes.size
+      and link <= id
+      and nodes[link].kind == :operation(operator)
+      and is_kept.get(link) != true
+  }
+
+  (left, right) = opened(nodes, is_kept, id, operator) else return []
+  links_under(nodes, is_kept, left, operator)
+    + links_under(nodes, is_kept, right, operator)
+    + [Int(id)]
+}
+
+// The links use each operand of the chain once, and each link but the head.
+proof fn links_use_operands(
+  nodes: [Node],
+  is_kept: [Bool],
+  head: NodeId,
+  operator: Operator,
+  id: Int,
+) {
+  decreases head
+
+  spec links = links_under(nodes, is_kept, head, operator)
+  spec operands = operands_under(nodes, is_kept, head, operator)
+
+  claim operands.size == links.size + 1
+  claim use_count(nodes_at(nodes, links), id) + one_if(id == head)
+    == operands.count(each => each == id) + links.count_of(id)
+
+  if opened(nodes, is_kept, head, operator) is some((left, right)) {
+    links_use_operands(nodes, is_kept, left, operator, id)
+    links_use_operands(nodes, is_kept, right, operator, id)
+    prove nodes_at(nodes, links)
+      == nodes_at(nodes, links_under(nodes, is_kept, left, operator))
+        + nodes_at(nodes, links_under(nodes, is_kept, right, operator))
+        + [nodes[head]]
+    prove nodes[head].operands == [left, right]
+  }
+}

@@ -37,3 +37,10 @@ pub proof fn only_kept_have_two_users(tree: Tree, is_kept: [Bool]) {
     two_users_are_two_uses(tree.nodes, operand, first, second)
   }
 }
+
+pub proof fn later_nodes_are_unused(tree: Tree, id: Int) {
+  require id >= tree.nodes.size - 1
+  claim use_count(tree.nodes, id) == 0
+
+  prove every node in tree.nodes { node.operands.count(each => each == id) == 0 }
+}
