@@ -106,3 +106,44 @@ spec fn mark_of(tree: Tree, results: [NodeId], id: Int) -> Mark? {
   if not keeps(tree, results, id) and tree.nodes[id].kind is not :input(_) { return none }
   Mark { id, is_fixed: trees.is_in_fixed_group(tree.nodes, id) }
 }
+
+// The same marks, on the new nodes that the old ids lead to.
+pub spec fn carried(marks: Marks, new_ids: [NodeId?], regrouped: Tree) -> Marks {
+  Marks { by_id: range_list(0, regrouped.nodes.size).map(at => marks.at(try old_id(new_ids, at))) }
+}
+
+pub spec fn old_id(new_ids: [NodeId?], at: Int) -> Int? {
+  new_ids.find_where(new_id => new_id is some(own) and own == at)
+}
+
+// Whether each old id leads to a node of its own, if any, which is of the same kind, is no later
+// and is an operand just as often. Any other new node is an operand once.
+pub spec fn has_same_nodes(regrouped: Tree, new_ids: [NodeId?], tree: Tree) -> Bool {
+  new_ids.size == tree.nodes.size
+    and (every id, new_id in new_ids {
+      if new_id is some(at) {
+        at < regrouped.nodes.size
+          and old_id(new_ids, at) == id
+          and regrouped.nodes[at].kind == tree.nodes[id].kind
+          and regrouped.nodes[at].ready <= tree.nodes[id].ready
+          and use_count(regrouped.nodes, at) == use_count(tree.nodes, id)
+      }
+    })
+    and every at in 0..regrouped.nodes.size {
+      old_id(new_ids, at) is not none or use_count(regrouped.nodes, at) == 1
+    }
+}
+
+// Whether each node that an old id leads to is a regrouping of the old one, and is just the same if
+// that's in a fixed group.
+pub spec fn has_same_values(regrouped: Tree, new_ids: [NodeId?], tree: Tree, marks: Marks) -> Bool {
+  before = tree.terms(marks)
+  after = regrouped.terms(carried(marks, new_ids, regrouped))
+  new_ids.size == tree.nodes.size and every id, new_id in new_ids {
+    if new_id is some(at) {
+      at < after.size
+        and terms.is_regrouping(before[id], after[at])
+        and (not trees.is_in_fixed_group(tree.nodes, id) or after[at] == before[id])
+    }
+  }
+}

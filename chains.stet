@@ -4,8 +4,9 @@
 // operation is its *head*, and its operands are the nodes just below it. A fixed group or a kept
 // value is one operand, whatever its operator is.
 
-part proofs/links, proofs/progress, proofs/sharing
+part proofs/links, proofs/progress, proofs/sharing, proofs/dropping
 
+import ./blocks { carried, is_block, old_id }
 import ./finishes { has_tight_operands, is_tight }
 import ./groupings
 import ./shapes { Shape, are_all_by, finish_with, is_grouping, joined, stack_after }
@@ -14,7 +15,7 @@ import ./terms {
   spread_all,
 }
 import ./trees {
-  Kind, Node, NodeId, Operator, Tree, keeps_all_shared, kinds_of, nodes_at, use_count,
+  Kind, Node, NodeId, Operator, Tree, ids_where, keeps_all_shared, kinds_of, nodes_at, use_count,
 }
 
 // The new nodes, and the ids that the results and the old nodes have among them.
@@ -28,20 +29,41 @@ pub fn rebuild_all(
   marks: ProofOnly<Marks>,
 ) -> Rebuilt {
   require is_kept.size == tree.nodes.size
+  proved require is_block(tree, results) and needs_others_once(is_kept, tree, results)
+  proved require are_marks_for(marks, tree, is_kept)
+  claim result.results.size == results.size
+    and every id in result.results { id < result.tree.nodes.size }
+  claim blocks.has_same_nodes(result.tree, result.new_ids, tree)
+  claim every at, id in results { result.new_ids[id] == result.results[at] }
+  claim is_permutation(kinds_of(result.tree.nodes), kinds_of(tree.nodes))
+  claim lacks_only_links(result.new_ids, tree, marks)
+  claim blocks.has_same_values(result.tree, result.new_ids, tree, marks)
+  claim has_tight_values(result.tree, result.new_ids, results, is_kept, marks)
 
   draft = make_draft(tree, is_kept, marks)
   draft_results = trees.renumber(results, draft.ids)
   var is_result = List.filled(draft.tree.nodes.size, false)
-  for id in draft_results { is_result[id] = true }
+  for at, id in draft_results {
+    invariant every other in 0..is_result.size {
+      is_result[other] == draft_results[..at].has(other)
+    }
+
+    is_result[id] = true
+  }
 
   // The version of a chain that lost is what no result needs.
   is_needed = draft.tree.with_descendants(is_result)
+  proof just_the_lost_are_dropped(draft, tree, results, is_kept, marks, is_needed, 0)
   (regrouped, final_ids) = draft.tree.only(is_needed)
-  Rebuilt {
-    tree: regrouped,
-    results: trees.renumber(draft_results, final_ids),
-    new_ids: draft.ids.map(id => if is_needed[id] { final_ids[id] } else { none }),
-  }
+  new_ids = draft.ids.map(id => if is_needed[id] { final_ids[id] } else { none })
+
+  proof trees.needed_are_copied(regrouped, draft.tree, is_needed, final_ids)
+  prove is_final(regrouped, new_ids, draft, is_needed, final_ids)
+  proof dropping_keeps_nodes(regrouped, new_ids, draft, is_needed, final_ids, tree, marks)
+  proof dropping_keeps_values(
+    regrouped, new_ids, draft, is_needed, final_ids, tree, results, is_kept, marks,
+  )
+  Rebuilt { tree: regrouped, results: trees.renumber(draft_results, final_ids), new_ids }
 }
 
 // A copy of each node, and a second version of each chain. The version that loses is left unused.
@@ -367,6 +389,39 @@ fn join_top(
     proof join_takes_two(earlier, ids, draft, stack, operator)
     proof terms.join_keeps_spread(earlier.terms(marks), draft.terms(marks), ids, stack, operator)
     prove draft.ready_at(stack) == groupings.join_at(times, ids.size - 2, operator.delay)
+  }
+}
+
+// Whether each node that isn't kept is either a result or an operand, just once.
+pub spec fn needs_others_once(is_kept: [Bool], tree: Tree, results: [NodeId]) -> Bool {
+  is_kept.size == tree.nodes.size and every id, kept in is_kept {
+    kept or use_count(tree.nodes, id) == if results.any(each => each == id) { 0 } else { 1 }
+  }
+}
+
+// Whether the old ids that lead nowhere are all of unmarked, associative operations.
+pub spec fn lacks_only_links(new_ids: [NodeId?], tree: Tree, marks: Marks) -> Bool {
+  new_ids.size == tree.nodes.size and every id, new_id in new_ids {
+    new_id is not none
+      or (marks.at(id) is none
+        and tree.nodes[id].kind is :operation(operator)
+        and operator.is_associative)
+  }
+}
+
+// Whether each result and each kept value is as early as it can be.
+pub spec fn has_tight_values(
+  regrouped: Tree,
+  new_ids: [NodeId?],
+  results: [NodeId],
+  is_kept: [Bool],
+  marks: Marks,
+) -> Bool {
+  after = regrouped.terms(carried(marks, new_ids, regrouped))
+  is_kept.size == new_ids.size and every id, new_id in new_ids {
+    if new_id is some(at) and (is_kept[id] or results.any(each => each == id)) {
+      at < after.size and is_tight(after[at])
+    }
   }
 }
 

@@ -5,6 +5,8 @@ pub module
 must not panic
 must terminate
 
+part proofs/regroup
+
 import ./blocks
 import ./chains
 import ./finishes
@@ -101,8 +103,10 @@ pub fn for_earliest_finish(tree: Tree) -> Plan fails NotATree {
 
   // A tree keeps none of its operands, so no chain has to stop early.
   is_kept = List.filled(tree.nodes.size, false)
-  chains.Rebuilt { tree: regrouped, .. } =
+  proof trees.later_nodes_are_unused(tree, tree.nodes.size - 1)
+  chains.Rebuilt { tree: regrouped, new_ids, .. } =
     chains.rebuild_all(tree, [tree.nodes.size - 1], is_kept, proof_only(terms.no_marks()))
+  proof one_tree_stays_one(tree, regrouped, new_ids)
   proof terms.regrouping_keeps_pieces(terms.root_term(tree.nodes), terms.root_term(regrouped.nodes))
   proof finishes.tight_tree_is_unbeaten(terms.root_term(tree.nodes), regrouped)
   root = regrouped.nodes.size - 1

@@ -3,7 +3,7 @@
 // A tree is a flat list, and nothing here recurses, because the usual input is as deep as it is
 // long: a million values added from left to right.
 
-part proofs/trees
+part proofs/trees, proofs/copies
 
 import ./terms { Marks, Term, terms_of }
 
@@ -164,12 +164,21 @@ pub fn Tree.critical_path(self, end: NodeId) -> List<NodeId> {
 // Returns just the needed nodes, in the order that they have here, and the id that each one gets.
 internal fn Tree.only(self, is_needed: [Bool]) -> (Tree, List<NodeId>) {
   require is_needed.size == @nodes.size
+  proved require @has_all_operands(is_needed)
+  claim result.0.is_copy_of(self, ids_where(is_needed), result.1)
 
   var copied = Tree(), new_ids = List<NodeId>.filled(@nodes.size, 0)
   for id, node in @nodes {
-    if is_needed[id] {
-      new_ids[id] = copied.add(node.kind, renumber(node.operands, new_ids))
-    }
+    invariant copied.is_copy_of(self, ids_where(is_needed[..id]), new_ids)
+
+    prove ids_where(is_needed[..id + 1])
+      == ids_where(is_needed[..id]) + if is_needed[id] { [id] } else { [] }
+    if not is_needed[id] { continue }
+    spec earlier = copied
+    spec earlier_ids = new_ids
+    proof operands_are_copied(copied, self, is_needed, id, new_ids)
+    new_ids[id] = copied.add(node.kind, renumber(node.operands, new_ids))
+    proof copy_grows(earlier, earlier_ids, copied, new_ids, self, ids_where(is_needed[..id]), id)
   }
 
   (copied, new_ids)
@@ -191,12 +200,7 @@ internal fn Tree.with_descendants(self, take is_marked: List<Bool>) -> List<Bool
     if (old is_marked)[id] { result[id] }
   }
 
-  claim every id, node in @nodes {
-    if result[id] {
-      every operand in node.operands { result[operand] }
-    }
-  }
-
+  claim @has_all_operands(result)
   claim every id in 0..@nodes.size {
     if result[id] { (old is_marked)[id] or @has_marked_user(id, result, 0) }
   }
@@ -221,6 +225,15 @@ internal spec fn Tree.terms(self, marks: Marks) -> [Term] { terms_of(@nodes, mar
 
 internal spec fn Tree.ready_at(self, ids: [NodeId]) -> [Int] {
   ids.map(id => if id < @nodes.size { @nodes[id].ready } else { 0 })
+}
+
+// Whether the operands of each marked node are marked too.
+internal spec fn Tree.has_all_operands(self, is_marked: [Bool]) -> Bool {
+  is_marked.size == @nodes.size and every id, node in @nodes {
+    if is_marked[id] {
+      every operand in node.operands { is_marked[operand] }
+    }
+  }
 }
 
 // Whether a node is an operand of a marked one, whose id is `from` or more.

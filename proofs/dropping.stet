@@ -1,0 +1,276 @@
+// Shows that the nodes that no result needs are just those that lost, and that what's known of the
+// draft stays true once they're dropped.
+
+part of chains
+
+// Whether each node from `first` on either is needed or has lost, once.
+spec fn are_needed_or_lost(is_needed: [Bool], lost: [Int], first: Int) -> Bool {
+  first >= 0
+    and every id in first..is_needed.size { lost.count_of(id) == one_if(not is_needed[id]) }
+}
+
+proof fn range_has_each_once(size: Int, id: Int) {
+  require size >= 0
+  decreases size
+  claim range_list(0, size).count_of(id) == one_if(0 <= id < size)
+
+  if size > 0 {
+    range_has_each_once(size - 1, id)
+    prove range_list(0, size) == range_list(0, size - 1) + [size - 1]
+  }
+}
+
+proof fn filter_keeps_count(ids: [Int], first: Int, id: Int) {
+  claim ids.filter(each => each >= first).count_of(id)
+    == if id >= first { ids.count_of(id) } else { 0 }
+}
+
+proof fn needed_and_lost_are_all(is_needed: [Bool], lost: [Int], first: Int) {
+  require are_needed_or_lost(is_needed, lost, first), every id in lost { 0 <= id < is_needed.size }
+
+  spec all = range_list(0, is_needed.size)
+  spec parts = ids_where(is_needed) + lost
+
+  claim is_permutation(parts.filter(id => id >= first), all.filter(id => id >= first))
+
+  prove every id in parts + all {
+    parts.filter(each => each >= first).count_of(id)
+      == all.filter(each => each >= first).count_of(id)
+  } by {
+    range_has_each_once(is_needed.size, id)
+    filter_keeps_count(parts, first, id)
+    filter_keeps_count(all, first, id)
+  }
+}
+
+spec fn uses_by(nodes: [Node], user: Int, id: Int) -> Int {
+  if nodes.get(user) is some(node) { node.operands.count(each => each == id) } else { 0 }
+}
+
+proof fn earlier_nodes_are_no_users(tree: Tree, users: [Int], id: Int) {
+  claim use_count(nodes_at(tree.nodes, users), id)
+    == users.filter(user => user >= id + 1).sum(user => uses_by(tree.nodes, user, id))
+  decreases users.size
+
+  if users.last() is some(user) {
+    earlier_nodes_are_no_users(tree, users[..users.size - 1], id)
+    prove user > id or uses_by(tree.nodes, user, id) == 0
+  }
+}
+
+// Once that's known of the later nodes, a node's tally counts the needed nodes that use it.
+proof fn tally_counts_needed_users(draft: Tree, is_needed: [Bool], lost: [Int], id: Int) {
+  require is_needed.size == draft.nodes.size, 0 <= id < is_needed.size
+  require are_needed_or_lost(is_needed, lost, id + 1),
+    every loser in lost { 0 <= loser < is_needed.size }
+
+  spec uses = use_count(nodes_at(draft.nodes, ids_where(is_needed)), id)
+
+  claim tally(draft.nodes, lost, id) == uses + lost.count_of(id) by {
+    (all, parts) = (range_list(0, is_needed.size), ids_where(is_needed) + lost)
+    needed_and_lost_are_all(is_needed, lost, id + 1)
+    earlier_nodes_are_no_users(draft, parts, id)
+    earlier_nodes_are_no_users(draft, all, id)
+    permutation_sum(
+      parts.filter(user => user >= id + 1),
+      all.filter(user => user >= id + 1),
+      user => uses_by(draft.nodes, user, id),
+    )
+    prove nodes_at(draft.nodes, all) == draft.nodes
+  }
+
+  claim uses >= 0 and (uses > 0) == draft.has_marked_user(id, is_needed, 0) by {
+    users = nodes_at(draft.nodes, ids_where(is_needed))
+    prove (uses > 0) == users.any(user => user.operands.has(id))
+    prove every user, needed in is_needed { not needed or ids_where(is_needed).has(user) }
+  }
+}
+
+// By induction from the last node down.
+proof fn just_the_lost_are_dropped(
+  draft: Draft,
+  tree: Tree,
+  results: [NodeId],
+  is_kept: [Bool],
+  marks: Marks,
+  is_needed: [Bool],
+  first: Int,
+) {
+  require is_block(tree, results),
+    needs_others_once(is_kept, tree, results),
+    are_marks_for(marks, tree, is_kept)
+  require draft.ids.size == tree.nodes.size, are_no_later(draft.tree, draft.ids, tree)
+  require are_carried(draft.marks, draft.ids, marks)
+  require are_counted(draft.tree, draft.ids, draft.lost.ids, draft.marks, tree)
+  require is_needed.size == draft.tree.nodes.size, 0 <= first <= is_needed.size
+  require every id, needed in is_needed {
+    needed
+      == (results.any(listed => draft.ids[listed] == id)
+        or draft.tree.has_marked_user(id, is_needed, 0))
+  }
+
+  decreases is_needed.size - first
+  claim are_needed_or_lost(is_needed, draft.lost.ids, first)
+
+  if first < is_needed.size {
+    just_the_lost_are_dropped(draft, tree, results, is_kept, marks, is_needed, first + 1)
+    tally_counts_needed_users(draft.tree, is_needed, draft.lost.ids, first)
+    times_lost = draft.lost.ids.count_of(first)
+    if draft.ids.find_where(id => id == first) is some(origin) {
+      prove tally(draft.tree.nodes, draft.lost.ids, first) == use_count(tree.nodes, origin)
+      prove results.any(listed => draft.ids[listed] == first) == results.has(origin)
+      prove if is_kept[origin] { times_lost == 0 }
+      prove results.has(origin) or use_count(tree.nodes, origin) > 0
+    } else {
+      prove tally(draft.tree.nodes, draft.lost.ids, first) == 1
+    }
+
+    prove times_lost == one_if(not is_needed[first])
+  }
+}
+
+// Whether these are the draft's nodes that haven't lost, and the ids that the old ones have there.
+spec fn is_final(
+  regrouped: Tree,
+  new_ids: [NodeId?],
+  draft: Draft,
+  is_needed: [Bool],
+  final_ids: [NodeId],
+) -> Bool {
+  draft.tree.has_all_operands(is_needed)
+    and are_needed_or_lost(is_needed, draft.lost.ids, 0)
+    and regrouped.is_copy_of(draft.tree, ids_where(is_needed), final_ids)
+    and new_ids.size == draft.ids.size
+    and every done, id in draft.ids {
+      id < is_needed.size and new_ids[done] == if is_needed[id] { final_ids[id] } else { none }
+    }
+}
+
+// A needed node of the draft is the new version of the same old node before and after.
+proof fn old_id_stays(
+  regrouped: Tree,
+  new_ids: [NodeId?],
+  draft: Draft,
+  is_needed: [Bool],
+  final_ids: [NodeId],
+  tree: Tree,
+  id: Int,
+) {
+  require is_final(regrouped, new_ids, draft, is_needed, final_ids),
+    are_no_later(draft.tree, draft.ids, tree)
+  require 0 <= id < is_needed.size, is_needed[id]
+  claim every done, draft_id in draft.ids {
+    (old_id(new_ids, final_ids[id]) == done) == (draft_id == id)
+  }
+
+  trees.needed_are_copied(regrouped, draft.tree, is_needed, final_ids)
+  prove every done, draft_id in draft.ids { (new_ids[done] == final_ids[id]) == (draft_id == id) }
+}
+
+proof fn dropping_keeps_nodes(
+  regrouped: Tree,
+  new_ids: [NodeId?],
+  draft: Draft,
+  is_needed: [Bool],
+  final_ids: [NodeId],
+  tree: Tree,
+  marks: Marks,
+) {
+  spec nodes = draft.tree.nodes
+  spec lost = draft.lost.ids
+  spec origins = ids_where(is_needed)
+
+  require is_final(regrouped, new_ids, draft, is_needed, final_ids)
+  require draft.ids.size == tree.nodes.size, are_no_later(draft.tree, draft.ids, tree)
+  require are_carried(draft.marks, draft.ids, marks),
+    are_counted(draft.tree, draft.ids, lost, draft.marks, tree)
+
+  claim lacks_only_links(new_ids, tree, marks) by {
+    prove every id in draft.ids { is_needed[id] or lost.has(id) }
+  }
+
+  claim is_permutation(kinds_of(regrouped.nodes), kinds_of(tree.nodes)) by {
+    all = range_list(0, nodes.size)
+    needed_and_lost_are_all(is_needed, lost, 0)
+    prove is_permutation(origins + lost, all)
+    prove nodes_at(nodes, all) == nodes
+    prove is_permutation(nodes_at(nodes, origins + lost), nodes)
+    prove kinds_of(nodes_at(nodes, origins + lost))
+      == kinds_of(regrouped.nodes) + kinds_of(nodes_at(nodes, lost))
+    prove is_permutation(
+      kinds_of(regrouped.nodes) + kinds_of(nodes_at(nodes, lost)),
+      kinds_of(nodes),
+    )
+  }
+
+  claim blocks.has_same_nodes(regrouped, new_ids, tree) by {
+    trees.needed_are_copied(regrouped, draft.tree, is_needed, final_ids)
+    prove every id, needed in is_needed {
+      if needed {
+        use_count(regrouped.nodes, final_ids[id]) == tally(nodes, lost, id)
+      }
+    } by {
+      trees.copy_has_same_uses(regrouped, draft.tree, is_needed, final_ids, id)
+      tally_counts_needed_users(draft.tree, is_needed, lost, id)
+    }
+
+    prove every done, id in draft.ids {
+      if is_needed[id] {
+        old_id(new_ids, final_ids[id]) == done
+          and use_count(regrouped.nodes, final_ids[id]) == use_count(tree.nodes, done)
+      }
+    } by {
+      old_id_stays(regrouped, new_ids, draft, is_needed, final_ids, tree, id)
+    }
+
+    prove every at in 0..regrouped.nodes.size {
+      old_id(new_ids, at) is not none or use_count(regrouped.nodes, at) == 1
+    } by {
+      old_id_stays(regrouped, new_ids, draft, is_needed, final_ids, tree, origins[at])
+    }
+  }
+}
+
+proof fn dropping_keeps_values(
+  regrouped: Tree,
+  new_ids: [NodeId?],
+  draft: Draft,
+  is_needed: [Bool],
+  final_ids: [NodeId],
+  tree: Tree,
+  results: [NodeId],
+  is_kept: [Bool],
+  marks: Marks,
+) {
+  require is_final(regrouped, new_ids, draft, is_needed, final_ids),
+    needs_others_once(is_kept, tree, results)
+  require are_no_later(draft.tree, draft.ids, tree), are_carried(draft.marks, draft.ids, marks)
+  require are_regrouped(pick(draft.tree.terms(draft.marks), draft.ids), tree, is_kept, marks)
+  claim blocks.has_same_values(regrouped, new_ids, tree, marks)
+  claim has_tight_values(regrouped, new_ids, results, is_kept, marks)
+
+  new_marks = carried(marks, new_ids, regrouped)
+  trees.needed_are_copied(regrouped, draft.tree, is_needed, final_ids)
+  prove every id, needed in is_needed {
+    if needed { new_marks.at(final_ids[id]) == draft.marks.at(id) }
+  } by {
+    old_id_stays(regrouped, new_ids, draft, is_needed, final_ids, tree, id)
+  }
+
+  done = pick(draft.tree.terms(draft.marks), draft.ids)
+  prove every id, new_id in new_ids {
+    if new_id is some(at) {
+      at < regrouped.nodes.size and regrouped.terms(new_marks)[at] == done[id]
+    }
+  } by {
+    trees.copy_has_same_term(
+      regrouped,
+      new_marks,
+      draft.tree,
+      draft.marks,
+      is_needed,
+      final_ids,
+      draft.ids[id],
+    )
+  }
+}
