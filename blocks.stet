@@ -2,6 +2,7 @@
 //
 // A value is *kept* if it's a result, or is an operand more than once.
 
+import ./finishes
 import ./terms { Mark, Marks }
 import ./trees { NodeId, Tree, use_count }
 
@@ -116,6 +117,16 @@ pub spec fn old_id(new_ids: [NodeId?], at: Int) -> Int? {
   new_ids.find_where(new_id => new_id is some(own) and own == at)
 }
 
+// Whether the old ids that lead nowhere are all of unmarked, associative operations.
+pub spec fn lacks_only_links(new_ids: [NodeId?], tree: Tree, marks: Marks) -> Bool {
+  new_ids.size == tree.nodes.size and every id, new_id in new_ids {
+    new_id is not none
+      or (marks.at(id) is none
+        and tree.nodes[id].kind is :operation(operator)
+        and operator.is_associative)
+  }
+}
+
 // Whether each old id leads to a node of its own, if any, which is of the same kind, is no later
 // and is an operand just as often. Any other new node is an operand once.
 pub spec fn has_same_nodes(regrouped: Tree, new_ids: [NodeId?], tree: Tree) -> Bool {
@@ -144,6 +155,23 @@ pub spec fn has_same_values(regrouped: Tree, new_ids: [NodeId?], tree: Tree, mar
       at < after.size
         and terms.is_regrouping(before[id], after[at])
         and (not trees.is_in_fixed_group(tree.nodes, id) or after[at] == before[id])
+    }
+  }
+}
+
+// Whether each kept value leads to a node, and no allowed regrouping of it is ready before that is.
+pub spec fn has_unbeaten_values(
+  regrouped: Tree,
+  new_ids: [NodeId?],
+  tree: Tree,
+  results: [NodeId],
+) -> Bool {
+  before = tree.terms(marks_of(tree, results))
+  new_ids.size == tree.nodes.size and every id in 0..tree.nodes.size {
+    if keeps(tree, results, id) {
+      new_ids[id] is some(at)
+        and at < regrouped.nodes.size
+        and finishes.is_unbeaten_in_any_block(regrouped.nodes[at].ready, before[id])
     }
   }
 }

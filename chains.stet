@@ -6,7 +6,7 @@
 
 part proofs/links, proofs/progress, proofs/sharing, proofs/dropping
 
-import ./blocks { carried, is_block, old_id }
+import ./blocks { carried, is_block, lacks_only_links, old_id }
 import ./finishes { has_tight_operands, is_tight }
 import ./groupings
 import ./shapes { Shape, are_all_by, finish_with, is_grouping, joined, stack_after }
@@ -396,16 +396,6 @@ fn join_top(
 pub spec fn needs_others_once(is_kept: [Bool], tree: Tree, results: [NodeId]) -> Bool {
   is_kept.size == tree.nodes.size and every id, kept in is_kept {
     kept or use_count(tree.nodes, id) == if results.any(each => each == id) { 0 } else { 1 }
-  }
-}
-
-// Whether the old ids that lead nowhere are all of unmarked, associative operations.
-pub spec fn lacks_only_links(new_ids: [NodeId?], tree: Tree, marks: Marks) -> Bool {
-  new_ids.size == tree.nodes.size and every id, new_id in new_ids {
-    new_id is not none
-      or (marks.at(id) is none
-        and tree.nodes[id].kind is :operation(operator)
-        and operator.is_associative)
   }
 }
 

@@ -68,3 +68,14 @@ pub spec fn has_unbeaten_operands(term: Term) -> Bool {
       and (is_link(operand, operator) or is_unbeaten(finish_of(operand), operand))
   }
 }
+
+// Whether no node of any block, with any marks, is ready before `finish` if `term` may become it.
+pub spec fn is_unbeaten_in_any_block(finish: Int, term: Term) -> Bool {
+  every other: Tree {
+    every marks: Marks {
+      every id, node in other.nodes {
+        if may_become(term, other.terms(marks)[id]) { finish <= node.ready }
+      }
+    }
+  }
+}

@@ -161,15 +161,53 @@ spec fn is_true_of(reason: NotATree, tree: Tree) -> Bool {
 // operators allow. A value that's a result, or is an operand more than once, is *kept*: it stays
 // one node, and the chains that use it stop there.
 pub fn block_for_earliest_finish(tree: Tree, results: [NodeId]) -> BlockPlan fails NotABlock {
+  spec marks = blocks.marks_of(tree, results)
+
   claim succeeds == blocks.is_block(tree, results)
   claim if fails NotABlock(reason) { blocks.is_first_fault(reason, tree, results) }
 
-  rebuilt = chains.rebuild_all(
-    tree,
-    results,
-    blocks.find_kept(tree, results),
-    proof_only(blocks.marks_of(tree, results)),
-  )
+  // The new nodes are a block too, whose results are the old ones, in the same order.
+  claim if succeeds { blocks.is_block(result.tree, result.results) }
+  claim if succeeds {
+    result.new_ids.size == tree.nodes.size
+      and result.results.size == results.size
+      and every at, id in results { result.new_ids[id] == result.results[at] }
+  }
+
+  // There are just as many of each input, and of each operator's operations.
+  claim if succeeds {
+    is_permutation(trees.kinds_of(result.tree.nodes), trees.kinds_of(tree.nodes))
+  }
+
+  // Only an associative operation that isn't kept can lead nowhere.
+  claim if succeeds { blocks.lacks_only_links(result.new_ids, tree, marks) }
+
+  // No node is copied or merged, and none is later than it was.
+  claim if succeeds { blocks.has_same_nodes(result.tree, result.new_ids, tree) }
+
+  // Each value changes only as its laws allow, and still reads the very same inputs and kept
+  // values.
+  claim if succeeds {
+    blocks.has_same_values(result.tree, result.new_ids, tree, marks)
+  }
+
+  // No other block that's allowed would have any result, or any other kept value, sooner.
+  claim if succeeds {
+    blocks.has_unbeaten_values(result.tree, result.new_ids, tree, results)
+  }
+
+  claim if succeeds {
+    (every id in result.results { result.tree.nodes[id].ready <= result.finish })
+      and any id in result.results {
+        result.tree.nodes[id].ready == result.finish
+          and trees.is_critical_path(result.critical_path, result.tree.nodes, id)
+      }
+  }
+
+  is_kept = blocks.find_kept(tree, results)
+  rebuilt = chains.rebuild_all(tree, results, is_kept, proof_only(marks))
+  proof block_stays_one(tree, results, rebuilt)
+  proof kept_values_are_unbeaten(tree, results, is_kept, rebuilt)
   last = trees.latest(rebuilt.tree.nodes, rebuilt.results)
   BlockPlan {
     finish: rebuilt.tree.nodes[last].ready,

@@ -413,3 +413,28 @@ pub proof fn marked_is_tight(term: Term, mark: Mark?) {
     bounds_of_plain_operation(marked(term, mark), operator)
   }
 }
+
+pub proof fn tight_value_is_unbeaten(before: Term, tree: Tree, marks: Marks, id: NodeId) {
+  require id < tree.nodes.size
+  require is_regrouping(before, tree.terms(marks)[id]), is_tight(tree.terms(marks)[id])
+  claim is_unbeaten_in_any_block(tree.nodes[id].ready, before)
+
+  ready_is_finish(tree, id, marks)
+  regrouping_keeps_bound(before, tree.terms(marks)[id])
+  prove every other: Tree {
+    every other_marks: Marks {
+      every at, node in other.nodes {
+        if may_become(before, other.terms(other_marks)[at]) { bound(before) <= node.ready }
+      }
+    }
+  } by {
+    after = other.terms(other_marks)[at]
+    ready_is_finish(other, at, other_marks)
+    no_term_beats_its_bound(after)
+    if is_regrouping(before, after) {
+      regrouping_keeps_bound(before, after)
+    } else {
+      laws_keep_bound(before, after)
+    }
+  }
+}

@@ -21,3 +21,38 @@ proof fn one_tree_stays_one(tree: Tree, regrouped: Tree, new_ids: [NodeId?]) {
 
   terms.terms_stay(regrouped.nodes, marks, regrouped.nodes, terms.no_marks())
 }
+
+proof fn block_stays_one(tree: Tree, results: [NodeId], rebuilt: chains.Rebuilt) {
+  require blocks.is_block(tree, results), blocks.has_same_nodes(rebuilt.tree, rebuilt.new_ids, tree)
+  require rebuilt.results.size == results.size
+  require every at, id in results { rebuilt.new_ids[id] == rebuilt.results[at] }
+  claim blocks.is_block(rebuilt.tree, rebuilt.results)
+}
+
+proof fn kept_values_are_unbeaten(
+  tree: Tree,
+  results: [NodeId],
+  is_kept: [Bool],
+  rebuilt: chains.Rebuilt,
+) {
+  spec marks = blocks.marks_of(tree, results)
+
+  require is_kept.size == tree.nodes.size
+  require every id in 0..tree.nodes.size { is_kept[id] == blocks.keeps(tree, results, id) }
+  require blocks.lacks_only_links(rebuilt.new_ids, tree, marks)
+  require blocks.has_same_values(rebuilt.tree, rebuilt.new_ids, tree, marks)
+  require chains.has_tight_values(rebuilt.tree, rebuilt.new_ids, results, is_kept, marks)
+
+  claim blocks.has_unbeaten_values(rebuilt.tree, rebuilt.new_ids, tree, results)
+
+  new_marks = blocks.carried(marks, rebuilt.new_ids, rebuilt.tree)
+  prove every id, new_id in rebuilt.new_ids {
+    if is_kept[id] and new_id is some(at) {
+      finishes.is_unbeaten_in_any_block(rebuilt.tree.nodes[at].ready, tree.terms(marks)[id])
+    }
+  } by {
+    if new_id is some(own) {
+      finishes.tight_value_is_unbeaten(tree.terms(marks)[id], rebuilt.tree, new_marks, own)
+    }
+  }
+}
