@@ -3,6 +3,8 @@
 // A *chain* is a connected set of operations that all have the same associative operator. Its top
 // operation is its *head*, and its operands are the nodes just below it. A fixed group or a kept
 // value is one operand, whatever its operator is.
+//
+// The `marks` that are passed around here are only for the claims. terms.stet says what they mean.
 
 part proofs/links, proofs/progress, proofs/sharing, proofs/dropping
 

@@ -9,17 +9,6 @@ spec fn are_needed_or_lost(is_needed: [Bool], lost: [Int], first: Int) -> Bool {
     and every id in first..is_needed.size { lost.count_of(id) == one_if(not is_needed[id]) }
 }
 
-proof fn range_has_each_once(size: Int, id: Int) {
-  require size >= 0
-  decreases size
-  claim range_list(0, size).count_of(id) == one_if(0 <= id < size)
-
-  if size > 0 {
-    range_has_each_once(size - 1, id)
-    prove range_list(0, size) == range_list(0, size - 1) + [size - 1]
-  }
-}
-
 proof fn filter_keeps_count(ids: [Int], first: Int, id: Int) {
   claim ids.filter(each => each >= first).count_of(id)
     == if id >= first { ids.count_of(id) } else { 0 }
@@ -37,7 +26,7 @@ proof fn needed_and_lost_are_all(is_needed: [Bool], lost: [Int], first: Int) {
     parts.filter(each => each >= first).count_of(id)
       == all.filter(each => each >= first).count_of(id)
   } by {
-    range_has_each_once(is_needed.size, id)
+    range_has_each_once(0, is_needed.size, id)
     filter_keeps_count(parts, first, id)
     filter_keeps_count(all, first, id)
   }
@@ -80,10 +69,25 @@ proof fn tally_counts_needed_users(draft: Tree, is_needed: [Bool], lost: [Int], 
   }
 
   claim uses >= 0 and (uses > 0) == draft.has_marked_user(id, is_needed, 0) by {
-    users = nodes_at(draft.nodes, ids_where(is_needed))
-    prove (uses > 0) == users.any(user => user.operands.has(id))
-    prove every user, needed in is_needed { not needed or ids_where(is_needed).has(user) }
+    counts_any_user(draft.nodes, ids_where(is_needed), id)
+    prove every user in 0..is_needed.size {
+      if is_needed[user] and draft.nodes[user].operands.has(id) { uses > 0 }
+    } by {
+      prove ids_where(is_needed).count_of(user) == 1
+      prove ids_where(is_needed).has(user)
+    }
   }
+}
+
+proof fn counts_any_user(nodes: [Node], users: [Int], id: NodeId) {
+  require every user in users { 0 <= user < nodes.size }
+  decreases users.size
+
+  spec uses = use_count(nodes_at(nodes, users), id)
+
+  claim uses >= 0 and (uses > 0) == any user in users { nodes[user].operands.has(id) }
+
+  if users.size > 0 { counts_any_user(nodes, users[..users.size - 1], id) }
 }
 
 // By induction from the last node down.

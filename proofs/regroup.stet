@@ -27,6 +27,18 @@ proof fn block_stays_one(tree: Tree, results: [NodeId], rebuilt: chains.Rebuilt)
   require rebuilt.results.size == results.size
   require every at, id in results { rebuilt.new_ids[id] == rebuilt.results[at] }
   claim blocks.is_block(rebuilt.tree, rebuilt.results)
+
+  prove every at, id in rebuilt.results {
+    rebuilt.new_ids[results[at]] == id and id < rebuilt.tree.nodes.size
+  }
+
+  prove every at in 0..rebuilt.tree.nodes.size {
+    rebuilt.results.has(at) or use_count(rebuilt.tree.nodes, at) > 0
+  } by {
+    if blocks.old_id(rebuilt.new_ids, at) is some(id) and results.find(id) is some(listed) {
+      prove rebuilt.results[listed] == at
+    }
+  }
 }
 
 proof fn kept_values_are_unbeaten(

@@ -159,12 +159,16 @@ proof fn either_version_can_lose(
   require is_joined_from(draft, [rebuilt], earlier, operands, operator)
 
   spec links = links_under(earlier.nodes, is_kept, head, operator)
-  spec joins = range_list(earlier.nodes.size, draft.nodes.size)
 
-  claim replaces(draft, head, joins, earlier, head, marks) by {
-    prove nodes_at(draft.nodes, joins) == draft.nodes[earlier.nodes.size..]
-    prove draft.nodes == earlier.nodes + draft.nodes[earlier.nodes.size..]
-    prove every id in 0..draft.nodes.size { joins.count_of(id) == one_if(id >= earlier.nodes.size) }
+  claim replaces(
+    draft,
+    head,
+    range_list(earlier.nodes.size, draft.nodes.size),
+    earlier,
+    head,
+    marks,
+  ) by {
+    joins_can_lose(earlier, head, operator, draft, marks)
   }
 
   claim replaces(draft, rebuilt, links, earlier, head, marks) by {
@@ -178,6 +182,43 @@ proof fn either_version_can_lose(
     } by {
       links_use_operands(earlier.nodes, is_kept, head, operator, id)
     }
+  }
+}
+
+proof fn joins_can_lose(
+  earlier: Tree,
+  head: NodeId,
+  operator: Operator,
+  draft: Tree,
+  marks: Marks,
+) {
+  spec joins = range_list(earlier.nodes.size, draft.nodes.size)
+
+  require head < earlier.nodes.size, marks.by_id.size <= earlier.nodes.size
+  require earlier.nodes.is_prefix_of(draft.nodes), operator.is_associative
+  require every id in earlier.nodes.size..draft.nodes.size {
+    draft.nodes[id].kind == :operation(operator)
+  }
+
+  claim replaces(draft, head, joins, earlier, head, marks)
+
+  prove nodes_at(draft.nodes, joins) == draft.nodes[earlier.nodes.size..]
+  prove draft.nodes == earlier.nodes + draft.nodes[earlier.nodes.size..]
+  prove every id in 0..draft.nodes.size {
+    joins.count_of(id) == one_if(id >= earlier.nodes.size)
+  } by {
+    range_has_each_once(earlier.nodes.size, draft.nodes.size, id)
+  }
+}
+
+proof fn range_has_each_once(from: Int, to: Int, id: Int) {
+  require from <= to
+  decreases to - from
+  claim range_list(from, to).count_of(id) == one_if(from <= id < to)
+
+  if from < to {
+    range_has_each_once(from, to - 1, id)
+    prove range_list(from, to) == range_list(from, to - 1) + [to - 1]
   }
 }
 
