@@ -1,5 +1,5 @@
 # regroup
-Reshapes chains of associative operations so that an expression's result is ready soonest. You give it a tree, the time at which each input arrives and how long each operator takes. It returns a new tree, every node's ready time and the path that holds up the result. It assumes that independent operations can run at once.
+Reshapes chains of associative operations so that an expression's result is ready soonest. You give it a tree, the time at which each input arrives and how long each operator takes. It returns a new tree, every node's ready time and the path that holds up the result. It assumes that independent operations can run at once. It can also take a whole [block](#blocks), with shared values and several results.
 
 Add it to a Stet project with `stet add PATH/TO/THIS/FOLDER local/regroup`, and then:
 
@@ -26,6 +26,49 @@ fn main() {
 
 demo/main.stet also shows an operator that can't be reordered, and a fixed group. Build it with `stet build demo/main.stet -o tmp/demo`, and run `tmp/demo`.
 
+## Blocks
+A block is nodes, built in the same way, and a list of result ids. A node may be an operand any number of times. A result may be an input, may feed other operations, and may be listed twice.
+
+```stet
+import local/regroup { Operator, Tree }
+
+const plus = Operator { name: "+", delay: 1, is_associative: true, is_commutative: true }
+const times = Operator { ..plus, name: "*", delay: 3 }
+
+fn main() {
+  // t = a + b + c + d, p = t + e + f + g and q = t * t. As written, p and q are ready at 6.
+  var tree = Tree()
+  var t = tree.input("a")
+  for name in ["b", "c", "d"] { t = tree.apply(plus, [t, tree.input(name)]) }
+  var p = t
+  for name in ["e", "f", "g"] { p = tree.apply(plus, [p, tree.input(name)]) }
+  q = tree.apply(times, [t, t])
+
+  plan = regroup.block_for_earliest_finish(tree, [p, q])
+
+  // %6 = ((a + b) + (c + d))
+  // %12 = (((e + f) + g) + %6)
+  // %13 = (%6 * %6)
+  Console.print(regroup.listing(plan.tree, plan.results))
+  for id in plan.results {
+    Console.print("%{id} at {plan.tree.nodes[id].ready}")  // %12 at 3, and then %13 at 5
+  }
+
+  if plan.new_ids[t] is some(id) { Console.print("t is now %{id}") }  // t is now %6
+}
+```
+
+A value is **kept** if it's a result, or is an operand more than once, as `t` is even in `t * t` alone. It's one node in the new block, and all its users read that node. So a chain stops at a kept value, whose own chain is regrouped too. Nothing is copied, even where that would be sooner, and nodes that look alike aren't merged. Everything under a fixed mark stays as written, even a part that's a result or is also used outside the group.
+
+| A `BlockPlan` has | Which is |
+|-|-|
+| `tree` | The new nodes, with their ready times. |
+| `results` | Each result's new id, in the order that you listed them. |
+| `finish`, `critical_path` | The latest result's ready time, and its path. Of results that tie, it's the first listed. |
+| `new_ids` | For each old id, the new node that computes the same value. Only the inner operations of a rebuilt chain have none, even if the same grouping happens to come back. |
+
+Both calls on blocks fail with `NotABlock`, for the first of these that applies: `:no_results`, `:unknown_result(id)` for the first listed result that isn't a node, and `:unused(id)` for the lowest node that's neither a result nor an operand.
+
 ## Calls
 | Call | What it does |
 |-|-|
@@ -35,13 +78,16 @@ demo/main.stet also shows an operator that can't be reordered, and a fixed group
 | `tree.nodes` | Lists each node's `kind`, `operands` and `ready` time. Operands come first, so one loop can turn a tree back into your own form. |
 | `tree.critical_path(id)` | Returns the nodes that hold up a node, starting from an input. |
 | `regroup.for_earliest_finish(tree)` | Returns a `Plan`, with the new `tree`, its `root`, its `finish` and its `critical_path`. |
-| `regroup.formula(tree, id)` | Writes an expression as text, with a fixed group in square brackets. |
+| `regroup.formula(tree, id)` | Writes an expression as text, with a fixed group in square brackets. It writes a shared node out at each use, so use `listing` for those. |
+| `regroup.block_for_earliest_finish(tree, results)` | Returns a `BlockPlan`. |
+| `regroup.listing(tree, results)` | Writes any block, old or new, as text with a line `%ID = FORMULA` for each kept operation, by rising id. A kept operation inside a formula is written `%ID`, and an input by its name. |
 
-- The last node that you add is the root, and every other node has to be an operand exactly once, or `for_earliest_finish` fails with `NotATree`. For `x * x`, add the input twice.
+- In a tree, the last node that you add is the root, and every other node has to be an operand exactly once, or `for_earliest_finish` fails with `NotATree`. For `x * x`, add the input twice, or use a block.
 - Times are whole numbers in any unit. An arrival may be negative, but a delay may not.
-- An id is a position in one tree, so the old tree's ids mean nothing in the new one. Know your inputs by their names.
+- An id is a position in one tree, so the old tree's ids mean nothing in the new one. Know your inputs by their names, or use a block's `new_ids`.
 - The package takes your word for an operator's laws. Floating-point addition, for one, rounds differently once it's regrouped.
 - It takes O(n log n) time and doesn't recurse, so a tree can be any depth. Two million nodes, which is a sum of a million inputs, take about a second, and under 1 GB with both trees.
+- The same goes for a block, however many results it has and however much is shared. A million operations are regrouped and listed in about a second.
 
 ## What's proved
 Of `for_earliest_finish`, for every tree:
@@ -53,15 +99,24 @@ Of `for_earliest_finish`, for every tree:
 - The critical path leads from an input to the root, and each operation on it starts the moment that the node before it is ready.
 - It refuses its nodes exactly when they aren't one tree, and the reason that it gives is true of them.
 
+Of `block_for_earliest_finish`, for every block:
+- **No allowed block has any result sooner,** nor any other kept value. That covers all that your operators' laws could make of it, without reaching through a kept value or into a fixed group.
+- No result, and no node that an old id leads to, is later than it was.
+- Each result, and each node that an old id leads to, computes what it did before, from the very same inputs and kept values, even where others look alike. The only changes are those that your laws allow, and there are none in a fixed group.
+- Each kept value is computed exactly once. It leads to a node of its own, as each input does, which is an operand just as often as it was. No other node becomes shared, and none is unused.
+- There are just as many inputs as before, and just as many operations of each operator.
+- The results keep their order. The finish is the latest one's ready time, and the critical path leads to a result that's ready then, with no wait along it.
+- It refuses a block exactly as described above, with the first reason that applies and the right node. So does `listing`.
+
 Of the rest:
 - In any tree, an input is ready when it arrives, and an operation one delay after its last operand.
 - `input`, `apply` and `apply_fixed` add just the node that you asked for, or else fail and change nothing. An operation is refused exactly when it has the wrong number of operands, one of them isn't in the tree, or its ready time would overflow. The reason given is true of it.
 - Every call ends, and none panics, even with times at the ends of Int's range. A program with `must terminate` can use the package.
 
-The claims are in regroup.stet and trees.stet. What they mean by "allowed" is in laws.stet and terms.stet, and by "sooner" in finishes.stet. The arguments are in proofs/.
+The claims are in regroup.stet and trees.stet. What they mean by "allowed" is in laws.stet and terms.stet, and by "sooner" in finishes.stet. What they say of blocks is spelled out in blocks.stet. The arguments are in proofs/.
 
 ### Where the proofs stop
-- They assume that memory doesn't run out, and that Stet's own library does what it claims. They don't say how long a call takes. `formula` writes a shared node out at each use, so for nodes that aren't one tree its text can be exponentially long.
+- They assume that memory doesn't run out, and that Stet's own library does what it claims. They don't say how long a call takes. `formula` writes a shared node out at each use, so for nodes that aren't one tree its text can be exponentially long. `listing` writes each operation once.
 - Your own arguments are checked at run time. Passing `formula` or `critical_path` an id that's out of range panics, as a negative id or delay does.
 - A program with `must not panic` can't use the package, because that line doesn't use the package's proofs. `must only panic explicitly` works, and so does `claim never panics` on your own function.
 - `stet add` and your first `stet prove` repeat the proof that nothing panics, which takes some seconds.
@@ -70,7 +125,10 @@ The claims are in regroup.stet and trees.stet. What they mean by "allowed" is in
 - A chain that can't be made faster keeps its shape and its order. One that's rebuilt under a commutative operator has its operands in order of ready time, with ties as they were.
 - The critical path takes the leftmost of the operands that tie.
 - The order in which you add the nodes makes no difference to the new expression.
-- The text from `formula`, and the wording of failures.
-- Depth and size: a script regroups trees of a million inputs. The time and memory given above were measured by hand.
+- In a block, the first two of these hold too, a chain that no kept value waits for is as early as it can be, and the first listed of the results that tie has the path.
+- Just which old ids lead nowhere. It's only proved that they're associative operations that aren't kept.
+- One tree, given as a block with its root as the only result, gets the same nodes and path as from `for_earliest_finish`.
+- The text from `formula` and `listing`, and the wording of failures.
+- Depth and size: scripts regroup trees of a million inputs, and regroup and list blocks of a million operations. The time and memory given above were measured by hand.
 
-Tests also check the proved rules without the claims' definitions. Small random trees are compared with every tree that their laws allow, and larger ones with the textbook algorithms.
+Tests also check the proved rules without the claims' definitions. Small random trees are compared with every tree that their laws allow, and larger ones with the textbook algorithms. Random blocks are cut into trees at their kept values, and compared in the same ways.

@@ -1,5 +1,5 @@
 #!/bin/sh
-# Adds the package to a new project, and runs the README's example there under `must terminate`.
+# Adds the package to a new project, and runs the README's examples there under `must terminate`.
 #
 # A user's project proves the package's guards again, and without proofs/found. So a proof that only
 # just passes here can fail there, and then nobody can use the package.
@@ -17,14 +17,29 @@ stet add "$package" local/regroup > added.txt 2>&1 || { cat added.txt; exit 1; }
 # that may not end, and nothing that could panic.
 if grep -E 'terminate|panic' added.txt; then exit 1; fi
 
-printf 'must terminate\n\n' > src/main.stet
-sed -n '/^```stet$/,/^```$/{/^```/!p;}' "$package/README.md" >> src/main.stet
-stet prove --thorough
-stet run src/main.stet > printed.txt
+# Runs the README's example with the given number, and compares what it prints with standard input.
+expect_example() {
+  cat > expected.txt
+  printf 'must terminate\n\n' > src/main.stet
+  awk -v wanted="$1" '/^```/ { inside = /stet/ && ++seen == wanted; next } inside' \
+    "$package/README.md" >> src/main.stet
+  stet prove --thorough
+  stet run src/main.stet > printed.txt
+  diff expected.txt printed.txt
+}
 
-diff - printed.txt <<'END'
+expect_example 1 <<'END'
 (((b + c) + d) + a)
 ready at 6
 a at 5
 (((b + c) + d) + a) at 6
+END
+
+expect_example 2 <<'END'
+%6 = ((a + b) + (c + d))
+%12 = (((e + f) + g) + %6)
+%13 = (%6 * %6)
+%12 at 3
+%13 at 5
+t is now %6
 END
