@@ -32,11 +32,7 @@ pub fn find_kept(tree: Tree, results: [NodeId]) -> List<Bool> fails NotABlock {
   if results.first_where(id => id >= tree.nodes.size) is some(id) { fail :unknown_result(id) }
 
   var is_kept = List.filled(tree.nodes.size, false)
-  for at, id in results {
-    invariant every other in 0..tree.nodes.size { is_kept[other] == results[..at].has(other) }
-
-    is_kept[id] = true
-  }
+  for id in results { is_kept[id] = true }
 
   var is_used = copy is_kept
   for done, node in tree.nodes {

@@ -59,8 +59,6 @@ pub fn rebuild_all(
   (regrouped, final_ids) = draft.tree.only(is_needed)
   new_ids = draft.ids.map(id => if is_needed[id] { final_ids[id] } else { none })
 
-  proof trees.needed_are_copied(regrouped, draft.tree, is_needed, final_ids)
-  prove is_final(regrouped, new_ids, draft, is_needed, final_ids)
   proof dropping_keeps_nodes(regrouped, new_ids, draft, is_needed, final_ids, tree, marks)
   proof dropping_keeps_values(
     regrouped, new_ids, draft, is_needed, final_ids, tree, results, is_kept, marks,
@@ -178,8 +176,6 @@ fn find_inner_links(tree: Tree, is_kept: [Bool]) -> List<Bool> {
   proved require keeps_all_shared(is_kept, tree)
   claim result.size == tree.nodes.size and marks_inner_links(result, tree, is_kept)
 
-  proof trees.only_kept_have_two_users(tree, is_kept)
-  proof trees.operands_are_used(tree)
   var is_inner = List.filled(tree.nodes.size, false)
   for node in tree.nodes {
     operator = chain_operator(node.kind) else continue
@@ -225,12 +221,10 @@ fn improve(edit draft: Tree, is_kept: [Bool], head: NodeId, marks: ProofOnly<Mar
     marks,
   )
 
-  proof replaces_itself(draft, head, marks)
   proof terms.term_of_node(draft.nodes, head, marks)
   operator = chain_operator(draft.nodes[head].kind) else return head
   var operands = chain_operands(draft, is_kept, head, operator)
   proof operands_are_spread(draft, is_kept, head, operator, marks)
-  proof finishes.ready_is_finish(draft, head, marks)
   proof finishes.best_shape_is_no_later(draft.terms(marks)[head], operator)
   if operands.size <= 2 or operator.delay == 0 { return head }  // Every shape takes the same time.
 
@@ -368,7 +362,6 @@ fn join_top(
   claim draft.ready_at(stack) == joined((old draft).ready_at(old stack), joins, operator.delay)
   claim is_joined_from(draft, stack, old draft, old stack, operator)
 
-  proof is_joined_from_itself(draft, stack, operator)
   for done in 0..joins {
     // The nodes on the stack are ready when the shape's stack machine says that they are.
     invariant draft.ready_at(stack) == joined((old draft).ready_at(old stack), done, operator.delay)

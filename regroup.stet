@@ -103,7 +103,6 @@ pub fn for_earliest_finish(tree: Tree) -> Plan fails NotATree {
 
   // A tree keeps none of its operands, so no chain has to stop early.
   is_kept = List.filled(tree.nodes.size, false)
-  proof trees.later_nodes_are_unused(tree, tree.nodes.size - 1)
   chains.Rebuilt { tree: regrouped, new_ids, .. } =
     chains.rebuild_all(tree, [tree.nodes.size - 1], is_kept, proof_only(terms.no_marks()))
   proof one_tree_stays_one(tree, regrouped, new_ids)

@@ -169,10 +169,9 @@ internal fn Tree.only(self, is_needed: [Bool]) -> (Tree, List<NodeId>) {
 
   var copied = Tree(), new_ids = List<NodeId>.filled(@nodes.size, 0)
   for id, node in @nodes {
+    // The needed nodes so far have been copied, and no others.
     invariant copied.is_copy_of(self, ids_where(is_needed[..id]), new_ids)
 
-    prove ids_where(is_needed[..id + 1])
-      == ids_where(is_needed[..id]) + if is_needed[id] { [id] } else { [] }
     if not is_needed[id] { continue }
     spec earlier = copied
     spec earlier_ids = new_ids

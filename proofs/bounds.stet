@@ -408,10 +408,6 @@ pub proof fn tight_tree_is_unbeaten(before: Term, tree: Tree) {
 pub proof fn marked_is_tight(term: Term, mark: Mark?) {
   require is_tight(term) or (mark is some(own) and own.is_fixed)
   claim is_tight(marked(term, mark))
-
-  if marked(term, mark).kind is :operation(operator) and mark is not none {
-    bounds_of_plain_operation(marked(term, mark), operator)
-  }
 }
 
 pub proof fn tight_value_is_unbeaten(before: Term, tree: Tree, marks: Marks, id: NodeId) {
@@ -429,8 +425,9 @@ pub proof fn tight_value_is_unbeaten(before: Term, tree: Tree, marks: Marks, id:
     }
   } by {
     after = other.terms(other_marks)[at]
-    ready_is_finish(other, at, other_marks)
     no_term_beats_its_bound(after)
+
+    // The bound is the same by either definition of what's allowed.
     if is_regrouping(before, after) {
       regrouping_keeps_bound(before, after)
     } else {

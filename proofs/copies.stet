@@ -29,8 +29,6 @@ pub proof fn needed_are_copied(copied: Tree, source: Tree, is_needed: [Bool], ne
     if needed {
       new_ids[id] < copied.nodes.size and ids_where(is_needed)[new_ids[id]] == id
     }
-  } by {
-    prove ids_where(is_needed).has(id)
   }
 }
 
@@ -75,11 +73,6 @@ proof fn copy_grows(
   require copied.nodes[new_ids[id]].ready == node.ready
 
   claim copied.is_copy_of(source, origins + [id], new_ids)
-
-  prove every origin in origins + [id] {
-    source.nodes[origin].operands.map(operand => new_ids[operand])
-      == source.nodes[origin].operands.map(operand => earlier_ids[operand])
-  }
 }
 
 pub proof fn copy_has_same_term(

@@ -28,7 +28,6 @@ proof fn needed_and_lost_are_all(is_needed: [Bool], lost: [Int], first: Int) {
   } by {
     range_has_each_once(0, is_needed.size, id)
     filter_keeps_count(parts, first, id)
-    filter_keeps_count(all, first, id)
   }
 }
 
@@ -43,7 +42,6 @@ proof fn earlier_nodes_are_no_users(tree: Tree, users: [Int], id: Int) {
 
   if users.last() is some(user) {
     earlier_nodes_are_no_users(tree, users[..users.size - 1], id)
-    prove user > id or uses_by(tree.nodes, user, id) == 0
   }
 }
 
@@ -121,15 +119,15 @@ proof fn just_the_lost_are_dropped(
     tally_counts_needed_users(draft.tree, is_needed, draft.lost.ids, first)
     times_lost = draft.lost.ids.count_of(first)
     if draft.ids.find_where(id => id == first) is some(origin) {
+      // A kept value never loses, and is a result or is used. Any other has one use or loss at
+      // most.
       prove tally(draft.tree.nodes, draft.lost.ids, first) == use_count(tree.nodes, origin)
       prove results.any(listed => draft.ids[listed] == first) == results.has(origin)
       prove if is_kept[origin] { times_lost == 0 }
-      prove results.has(origin) or use_count(tree.nodes, origin) > 0
     } else {
+      // A node that no old id leads to either has one needed user or has lost once.
       prove tally(draft.tree.nodes, draft.lost.ids, first) == 1
     }
-
-    prove times_lost == one_if(not is_needed[first])
   }
 }
 
@@ -168,7 +166,6 @@ proof fn old_id_stays(
   }
 
   trees.needed_are_copied(regrouped, draft.tree, is_needed, final_ids)
-  prove every done, draft_id in draft.ids { (new_ids[done] == final_ids[id]) == (draft_id == id) }
 }
 
 proof fn dropping_keeps_nodes(
@@ -254,7 +251,6 @@ proof fn dropping_keeps_values(
   claim has_tight_values(regrouped, new_ids, results, is_kept, marks)
 
   new_marks = carried(marks, new_ids, regrouped)
-  trees.needed_are_copied(regrouped, draft.tree, is_needed, final_ids)
   prove every id, needed in is_needed {
     if needed { new_marks.at(final_ids[id]) == draft.marks.at(id) }
   } by {

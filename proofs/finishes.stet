@@ -27,15 +27,7 @@ pub proof fn ready_is_finish(tree: Tree, id: Int, marks: Marks) {
   }
 
   term = Term { kind: node.kind, operands: terms.pick(all, node.operands) }
-  prove term.operands.map(operand => finish_of(operand))
-    == node.operands.map(operand => tree.nodes[operand].ready)
   prove finish_of(term) == node.ready and is_binary(term)
-  mark_takes_no_time(term, marks.at(id))
-}
-
-proof fn mark_takes_no_time(term: Term, mark: Mark?) {
-  require is_binary(term)
-  claim finish_of(marked(term, mark)) == finish_of(term) and is_binary(marked(term, mark))
 }
 
 pub proof fn all_ready_are_finishes(tree: Tree, ids: [NodeId], marks: Marks) {

@@ -13,10 +13,7 @@ proof fn finds_fixed_groups(is_fixed: [Bool], tree: Tree, first: Int) {
     is_fixed[id] == trees.is_in_fixed_group(tree.nodes, id)
   }
 
-  if first < tree.nodes.size {
-    finds_fixed_groups(is_fixed, tree, first + 1)
-    prove is_fixed[first] == trees.is_in_fixed_group(tree.nodes, first)
-  }
+  if first < tree.nodes.size { finds_fixed_groups(is_fixed, tree, first + 1) }
 }
 
 // Whether the flags are on just the nodes that are in a fixed group. An operation outside the group
@@ -48,7 +45,6 @@ proof fn fixed_groups_are_marked(is_fixed: [Bool], tree: Tree, is_kept: [Bool]) 
   claim marks_fixed(is_fixed, tree, is_kept)
 
   trees.only_kept_have_two_users(tree, is_kept)
-  trees.operands_are_used(tree)
 }
 
 // Whether every node that's flagged is in the chain of the one operation that uses it.
@@ -91,8 +87,6 @@ proof fn next_node_is_no_later(earlier: Tree, draft: Tree, ids: [NodeId], id: No
   require draft.nodes[id].kind == copied.kind, draft.nodes[id].ready <= copied.ready
 
   claim are_no_later(draft, ids + [id], tree)
-
-  prove copied.ready <= node.ready
 }
 
 // Whether the nodes at `ids` have the marks of the old nodes, and no others have any.
@@ -136,7 +130,6 @@ proof fn next_node_is_marked(
   prove pick(draft.terms(all_marks), draft.nodes[id].operands)
     == pick(draft.terms(draft_marks), draft.nodes[id].operands)
   prove draft.terms(all_marks)[id] == marked(draft.terms(draft_marks)[id], mark)
-  prove pick(draft.terms(all_marks), ids) == pick(earlier.terms(draft_marks), ids)
 }
 
 // Whether these are allowed rewrites of the first nodes of a tree, and give the draft's terms.
@@ -294,12 +287,8 @@ proof fn all_are_done(
     are_tight(done, is_kept, is_inner, is_fixed)
   claim are_regrouped(done, tree, is_kept, marks)
 
-  prove every rewrite in rewrites { is_regrouping(rewrite.before, rewrite.after) }
-
   // A fixed root can't change, so it's already as early as it can be.
   prove every id, term in done {
     if not is_kept[id] and tree.nodes[id].kind is :fixed(_) { is_tight(term) }
-  } by {
-    finishes.pieces_are_tight(term)
   }
 }

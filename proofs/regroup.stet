@@ -14,10 +14,7 @@ proof fn one_tree_stays_one(tree: Tree, regrouped: Tree, new_ids: [NodeId?]) {
   claim regrouped.terms(marks) == regrouped.terms(terms.no_marks())
 
   trees.later_nodes_are_unused(regrouped, root)
-  prove blocks.old_id(new_ids, root) == tree.nodes.size - 1
-  prove every id in 0..root { use_count(regrouped.nodes, id) == 1 } by {
-    prove blocks.old_id(new_ids, id) != tree.nodes.size - 1
-  }
+  prove every id in 0..root { use_count(regrouped.nodes, id) == 1 }
 
   terms.terms_stay(regrouped.nodes, marks, regrouped.nodes, terms.no_marks())
 }
@@ -28,16 +25,8 @@ proof fn block_stays_one(tree: Tree, results: [NodeId], rebuilt: chains.Rebuilt)
   require every at, id in results { rebuilt.new_ids[id] == rebuilt.results[at] }
   claim blocks.is_block(rebuilt.tree, rebuilt.results)
 
-  prove every at, id in rebuilt.results {
-    rebuilt.new_ids[results[at]] == id and id < rebuilt.tree.nodes.size
-  }
-
   prove every at in 0..rebuilt.tree.nodes.size {
     rebuilt.results.has(at) or use_count(rebuilt.tree.nodes, at) > 0
-  } by {
-    if blocks.old_id(rebuilt.new_ids, at) is some(id) and results.find(id) is some(listed) {
-      prove rebuilt.results[listed] == at
-    }
   }
 }
 

@@ -70,10 +70,6 @@ proof fn join_takes_two(
   require ids.size == others + 1, ids[..others] == earlier_ids[..others], ids[others] == join
 
   claim is_joined_from(draft, ids, earlier, earlier_ids, operator)
-
-  prove ids == earlier_ids[..others] + [ids[others]]
-  prove earlier_ids == earlier_ids[..others] + earlier_ids[others..]
-  prove draft.nodes == earlier.nodes + [draft.nodes[join]]
 }
 
 proof fn pushing_adds_no_use(
@@ -174,8 +170,6 @@ proof fn either_version_can_lose(
   claim replaces(draft, rebuilt, links, earlier, head, marks) by {
     prove nodes_at(draft.nodes, links) == nodes_at(earlier.nodes, links)
     links_use_operands(earlier.nodes, is_kept, head, operator, 0)
-    prove kinds_of(nodes_at(draft.nodes, links)) == kinds_of(draft.nodes[earlier.nodes.size..])
-    prove are_links(links, draft.nodes, marks)
     prove every id in 0..draft.nodes.size {
       tally(draft.nodes, links, id) + one_if(id == rebuilt)
         == use_count(earlier.nodes, id) + one_if(id == head) + one_if(id >= earlier.nodes.size)
@@ -204,11 +198,7 @@ proof fn joins_can_lose(
 
   prove nodes_at(draft.nodes, joins) == draft.nodes[earlier.nodes.size..]
   prove draft.nodes == earlier.nodes + draft.nodes[earlier.nodes.size..]
-  prove every id in 0..draft.nodes.size {
-    joins.count_of(id) == one_if(id >= earlier.nodes.size)
-  } by {
-    range_has_each_once(earlier.nodes.size, draft.nodes.size, id)
-  }
+  prove every id in 0..draft.nodes.size { joins.count_of(id) == one_if(id >= earlier.nodes.size) }
 }
 
 proof fn range_has_each_once(from: Int, to: Int, id: Int) {
@@ -216,10 +206,7 @@ proof fn range_has_each_once(from: Int, to: Int, id: Int) {
   decreases to - from
   claim range_list(from, to).count_of(id) == one_if(from <= id < to)
 
-  if from < to {
-    range_has_each_once(from, to - 1, id)
-    prove range_list(from, to) == range_list(from, to - 1) + [to - 1]
-  }
+  if from < to { range_has_each_once(from, to - 1, id) }
 }
 
 // Whether the draft's nodes that haven't lost are of the same kinds as the first nodes of the tree.
