@@ -58,7 +58,7 @@ fn main() {
 }
 ```
 
-A value is **kept** if it's a result, or is an operand more than once, as `t` is even in `t * t` alone. It's one node in the new block, and all its users read that node. So a chain stops at a kept value, whose own chain is regrouped too. Nothing is copied, even where that would be sooner, and nodes that look alike aren't merged. Everything under a fixed mark stays as written, even a part that's a result or is also used outside the group.
+A value is **kept** if it's a result, or is an operand more than once (`t * t` counts twice). It's one node in the new block, and all its users read that node. So a chain stops at a kept value, whose own chain is regrouped too. Nothing is copied, even where that would be sooner, and nodes that look alike aren't merged. Everything under a fixed mark stays as written, even a part that's a result or is also used outside the group.
 
 | A `BlockPlan` has | Which is |
 |-|-|
@@ -125,7 +125,7 @@ The claims are in regroup.stet and trees.stet. What they mean by "allowed" is in
 - A chain that can't be made faster keeps its shape and its order. One that's rebuilt under a commutative operator has its operands in order of ready time, with ties as they were.
 - The critical path takes the leftmost of the operands that tie.
 - The order in which you add the nodes makes no difference to the new expression.
-- In a block, the first two of these hold too, a chain that no kept value waits for is as early as it can be, and the first listed of the results that tie has the path.
+- In a block, the same rules on ties and on leaving a chain alone hold, a chain that no kept value waits for is as early as it can be, and the first listed of the results that tie has the path.
 - Just which old ids lead nowhere. It's only proved that they're associative operations that aren't kept.
 - One tree, given as a block with its root as the only result, gets the same nodes and path as from `for_earliest_finish`.
 - The text from `formula` and `listing`, and the wording of failures.
