@@ -1,7 +1,7 @@
 # Notes
 
 ## Open questions about the spec
-None.
+- **Does a fixed mark still count when its own node is left out?** Say `t = a + b + c + d` is under a fixed `t * e`, and only t is needed. It's taken to count, by rules 4 and 8, so t stays as written and is ready at 3. The other reading, where the mark goes with its node, has t ready at 2, but could change a value that the user meant to protect, just because another result wasn't asked for.
 
 ## Rules that must always hold
 1. My new tree never finishes later than my old one.
@@ -17,8 +17,14 @@ Of a block, where a value is *kept* if it's a result or is an operand more than 
 8. Each result, and each node that an old id leads to, computes what it did before, by the laws that I declared, with my fixed groups intact.
 9. No result is later than it was, and no grouping that stops at the kept values would make any result sooner.
 
+If I ask for unneeded nodes to be left out, where a node is *needed* if it's a result or an operand of a needed node, those rules hold of the needed nodes, and only uses by them make a value kept. Also:
+
+10. Nothing that a result needs is lost, and each result computes what it did before.
+11. A block that's accepted when I don't ask gets just the same answer when I do.
+
 ## Other rules
 - A fixed group is fixed at every depth, even a part of it that's a result or is also used outside it. The group may move as one operand of the chain around it.
+- If the top of a fixed group is left out, each part that's needed stays as written, and is one operand of the chain around it. It gets no fixed mark of its own in the new block.
 - A chain is rebuilt only if that makes its own result strictly earlier, whether or not it's on the critical path. Otherwise it keeps its shape and its order.
 - A commutative chain that's rebuilt has its operands in order of ready time, and those that tie keep their order.
 - Operations are in one chain only if their operators agree in name, delay and both laws.
@@ -26,6 +32,6 @@ Of a block, where a value is *kept* if it's a result or is an operand more than 
 - Where operands tie, the critical path takes the leftmost.
 - A chain stops at a kept value, which is one operand of it for each use. Nothing is copied, even where that would be sooner, and nodes that look alike aren't merged.
 - Where a block's results tie, its finish and critical path are those of the first listed.
-- Only the inner operations of a rebuilt chain have no new id, even if the same grouping happens to come back.
-- A block is refused for having no results, then for the first listed result that isn't a node, and then for the lowest node that's neither a result nor an operand.
+- The inner operations of a rebuilt chain have no new id, even if the same grouping happens to come back. Nor do the nodes that are left out, and all others have one.
+- A block is refused for having no results, then for the first listed result that isn't a node, and then, unless unneeded nodes are to be left out, for the lowest node that's neither a result nor an operand.
 - A listing has no newline after its last line, and is empty if the block has no operations.
