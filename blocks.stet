@@ -1,6 +1,7 @@
 // Checks that some nodes and results are a block, and finds the values that it keeps.
 //
-// A value is *kept* if it's a result, or is an operand more than once.
+// A value is *kept* if it's a result, or is an operand more than once. A node is *needed* if it's a
+// result, or is an operand of a needed node.
 
 import ./finishes
 import ./terms { Mark, Marks }
@@ -28,12 +29,7 @@ pub fn find_kept(tree: Tree, results: [NodeId]) -> List<Bool> fails NotABlock {
       and every id in 0..tree.nodes.size { result[id] == keeps(tree, results, id) }
   }
 
-  if results.is_empty() { fail :no_results }
-  if results.first_where(id => id >= tree.nodes.size) is some(id) { fail :unknown_result(id) }
-
-  var is_kept = List.filled(tree.nodes.size, false)
-  for id in results { is_kept[id] = true }
-
+  var is_kept = find_results(tree, results)
   var is_used = copy is_kept
   for done, node in tree.nodes {
     invariant every id in 0..tree.nodes.size {
@@ -56,6 +52,21 @@ pub fn find_kept(tree: Tree, results: [NodeId]) -> List<Bool> fails NotABlock {
 
   if is_used.find(false) is some(id) { fail :unused(id) }
   is_kept
+}
+
+// Says of each node whether it's needed.
+pub fn find_needed(tree: Tree, results: [NodeId]) -> List<Bool> fails NotABlock {
+  tree.with_descendants(find_results(tree, results))
+}
+
+// Says of each node whether it's a result.
+fn find_results(tree: Tree, results: [NodeId]) -> List<Bool> fails NotABlock {
+  if results.is_empty() { fail :no_results }
+  if results.first_where(id => id >= tree.nodes.size) is some(id) { fail :unknown_result(id) }
+
+  var is_result = List.filled(tree.nodes.size, false)
+  for id in results { is_result[id] = true }
+  is_result
 }
 
 // The claims above are written in terms of these definitions.

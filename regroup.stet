@@ -41,7 +41,7 @@ pub data BlockPlan {
   critical_path: List<NodeId>,
 
   // For each old id, the node that computes the same value. Only the inner operations of a chain
-  // that was rebuilt have none.
+  // that was rebuilt have none, and any nodes that were left out.
   new_ids: List<NodeId?>,
 }
 
@@ -207,6 +207,24 @@ pub fn block_for_earliest_finish(tree: Tree, results: [NodeId]) -> BlockPlan fai
   rebuilt = chains.rebuild_all(tree, results, is_kept, proof_only(marks))
   proof block_stays_one(tree, results, rebuilt)
   proof kept_values_are_unbeaten(tree, results, is_kept, rebuilt)
+  plan_of(rebuilt)
+}
+
+// Regroups just the nodes that the results need, and leaves out the rest. A node is *needed* if
+// it's a result, or is an operand of a needed node, and only uses by those make a value kept.
+pub fn needed_for_earliest_finish(tree: Tree, results: [NodeId]) -> BlockPlan fails NotABlock {
+  is_needed = blocks.find_needed(tree, results)
+  (remaining, ids) = tree.only(is_needed)
+  remaining_results = trees.renumber(results, ids)
+  is_kept = blocks.find_kept(remaining, remaining_results)
+  spec marks = blocks.marks_of(remaining, remaining_results)
+  rebuilt = chains.rebuild_all(remaining, remaining_results, is_kept, proof_only(marks))
+  new_ids =
+    List.filled_by(ids.size, id => if is_needed[id] { rebuilt.new_ids[ids[id]] } else { none })
+  plan_of(chains.Rebuilt { ..rebuilt, new_ids })
+}
+
+fn plan_of(take rebuilt: chains.Rebuilt) -> BlockPlan {
   last = trees.latest(rebuilt.tree.nodes, rebuilt.results)
   BlockPlan {
     finish: rebuilt.tree.nodes[last].ready,

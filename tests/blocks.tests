@@ -4,20 +4,22 @@ import regroup {
   BlockPlan, NodeId, NotABlock, Operator, Tree, block_for_earliest_finish, formula, listing,
 }
 
-const plus = Operator { name: "+", delay: 1, is_associative: true, is_commutative: true }
-const times = Operator { ..plus, name: "*", delay: 3 }
+pub const plus = Operator { name: "+", delay: 1, is_associative: true, is_commutative: true }
+pub const times = Operator { ..plus, name: "*", delay: 3 }
 const join = Operator { name: "++", delay: 1, is_associative: true }
 
 // Combines a node with a new input for each name, from left to right.
-fn chain(edit tree: Tree, operator: Operator, first: NodeId, names: Str) -> NodeId {
+pub fn chain(edit tree: Tree, operator: Operator, first: NodeId, names: Str) -> NodeId {
   var head = first
   for name in names.words() { head = tree.apply(operator, [head, tree.input(name)]) }
   head
 }
 
-fn ready_at(tree: Tree, ids: [NodeId]) -> List<Int> { ids.map(id => tree.nodes[id].ready) }
+pub fn ready_at(tree: Tree, ids: [NodeId]) -> List<Int> { ids.map(id => tree.nodes[id].ready) }
 
-fn path_of(plan: BlockPlan) -> List<Text> { plan.critical_path.map(id => formula(plan.tree, id)) }
+pub fn path_of(plan: BlockPlan) -> List<Text> {
+  plan.critical_path.map(id => formula(plan.tree, id))
+}
 
 // Node 2 is a + b, and node 3 is its square.
 fn squared_sum() -> Tree {
