@@ -23,14 +23,16 @@ import ./trees {
 // The new nodes, and the ids that the results and the old nodes have among them.
 pub data Rebuilt { tree: Tree, results: List<NodeId>, new_ids: List<NodeId?> }
 
-// Gives every chain its earliest shape. A node that isn't kept has to be needed just once.
+// Gives every chain its earliest shape, but leaves the nodes in `is_fixed` as they are. A node that
+// isn't kept has to be needed just once.
 pub fn rebuild_all(
   tree: Tree,
   results: [NodeId],
   is_kept: [Bool],
+  is_fixed: [Bool],
   marks: ProofOnly<Marks>,
 ) -> Rebuilt {
-  require is_kept.size == tree.nodes.size
+  require is_kept.size == tree.nodes.size, is_fixed.size == tree.nodes.size
   proved require is_block(tree, results) and needs_others_once(is_kept, tree, results)
   proved require are_marks_for(marks, tree, is_kept)
   claim result.results.size == results.size
@@ -42,7 +44,7 @@ pub fn rebuild_all(
   claim blocks.has_same_values(result.tree, result.new_ids, tree, marks)
   claim has_tight_values(result.tree, result.new_ids, results, is_kept, marks)
 
-  draft = make_draft(tree, is_kept, marks)
+  draft = make_draft(tree, is_kept, is_fixed, marks)
   draft_results = trees.renumber(results, draft.ids)
   var is_result = List.filled(draft.tree.nodes.size, false)
   for at, id in draft_results {
@@ -71,8 +73,8 @@ type Draft { tree: Tree, ids: List<NodeId>, marks: ProofOnly<Marks>, lost: Proof
 
 // A node is only helped by an operand that comes sooner, so the best shape for each chain, taken
 // from the inputs up, is the best for every result.
-fn make_draft(tree: Tree, is_kept: [Bool], marks: ProofOnly<Marks>) -> Draft {
-  require is_kept.size == tree.nodes.size
+fn make_draft(tree: Tree, is_kept: [Bool], is_fixed: [Bool], marks: ProofOnly<Marks>) -> Draft {
+  require is_kept.size == tree.nodes.size, is_fixed.size == tree.nodes.size
   proved require keeps_all_shared(is_kept, tree) and are_marks_for(marks, tree, is_kept)
   claim result.ids.size == tree.nodes.size and are_no_later(result.tree, result.ids, tree)
   claim are_carried(result.marks, result.ids, marks)
@@ -81,7 +83,6 @@ fn make_draft(tree: Tree, is_kept: [Bool], marks: ProofOnly<Marks>) -> Draft {
 
   var draft = Tree(), draft_ids = List<NodeId>(), is_kept_in_draft = List<Bool>()
   is_inner = find_inner_links(tree, is_kept)
-  is_fixed = find_fixed(tree)
   proof fixed_groups_are_marked(is_fixed, tree, is_kept)
 
   // For the proof: how each node that's done became its new one, the marks of the new ones, and the
@@ -188,7 +189,7 @@ fn find_inner_links(tree: Tree, is_kept: [Bool]) -> List<Bool> {
 }
 
 // Says of each node whether it's in a fixed group.
-fn find_fixed(tree: Tree) -> List<Bool> {
+pub fn find_fixed(tree: Tree) -> List<Bool> {
   claim result.size == tree.nodes.size
   claim every id in 0..tree.nodes.size { result[id] == trees.is_in_fixed_group(tree.nodes, id) }
 

@@ -11,6 +11,7 @@ import ./blocks
 import ./chains
 import ./finishes
 import ./formulas
+import ./remainders
 import ./terms
 import ./trees { is_one_tree, use_count }
 
@@ -103,8 +104,9 @@ pub fn for_earliest_finish(tree: Tree) -> Plan fails NotATree {
 
   // A tree keeps none of its operands, so no chain has to stop early.
   is_kept = List.filled(tree.nodes.size, false)
+  is_fixed = chains.find_fixed(tree)
   chains.Rebuilt { tree: regrouped, new_ids, .. } =
-    chains.rebuild_all(tree, [tree.nodes.size - 1], is_kept, proof_only(terms.no_marks()))
+    chains.rebuild_all(tree, [tree.nodes.size - 1], is_kept, is_fixed, proof_only(terms.no_marks()))
   proof one_tree_stays_one(tree, regrouped, new_ids)
   proof terms.regrouping_keeps_pieces(terms.root_term(tree.nodes), terms.root_term(regrouped.nodes))
   proof finishes.tight_tree_is_unbeaten(terms.root_term(tree.nodes), regrouped)
@@ -204,7 +206,7 @@ pub fn block_for_earliest_finish(tree: Tree, results: [NodeId]) -> BlockPlan fai
   }
 
   is_kept = blocks.find_kept(tree, results)
-  rebuilt = chains.rebuild_all(tree, results, is_kept, proof_only(marks))
+  rebuilt = chains.rebuild_all(tree, results, is_kept, chains.find_fixed(tree), proof_only(marks))
   proof block_stays_one(tree, results, rebuilt)
   proof kept_values_are_unbeaten(tree, results, is_kept, rebuilt)
   plan_of(rebuilt)
@@ -212,15 +214,13 @@ pub fn block_for_earliest_finish(tree: Tree, results: [NodeId]) -> BlockPlan fai
 
 // Regroups just the nodes that the results need, and leaves out the rest. A node is *needed* if
 // it's a result, or is an operand of a needed node, and only uses by those make a value kept.
+// What's needed of a fixed group stays as written, even if the group's top is left out.
 pub fn needed_for_earliest_finish(tree: Tree, results: [NodeId]) -> BlockPlan fails NotABlock {
-  is_needed = blocks.find_needed(tree, results)
-  (remaining, ids) = tree.only(is_needed)
-  remaining_results = trees.renumber(results, ids)
-  is_kept = blocks.find_kept(remaining, remaining_results)
-  spec marks = blocks.marks_of(remaining, remaining_results)
-  rebuilt = chains.rebuild_all(remaining, remaining_results, is_kept, proof_only(marks))
-  new_ids =
-    List.filled_by(ids.size, id => if is_needed[id] { rebuilt.new_ids[ids[id]] } else { none })
+  rest = remainders.remainder_of(tree, results)
+  spec marks = blocks.marks_of(rest.tree, rest.results)
+  rebuilt =
+    chains.rebuild_all(rest.tree, rest.results, rest.is_kept, rest.is_fixed, proof_only(marks))
+  new_ids = rest.ids.map(id => rebuilt.new_ids[try id])
   plan_of(chains.Rebuilt { ..rebuilt, new_ids })
 }
 
