@@ -2,7 +2,7 @@
 // its kept values, pass the times along, and give each tree to the slow models.
 
 import random
-import regroup { BlockPlan, NodeId, Operator, Tree }
+import regroup { BlockPlan, Node, NodeId, Operator, Tree }
 import ./model { Expr, all_allowed, best_finish, expr_at, finish, normal_form, plan_for, text_of }
 
 type Block { tree: Tree, results: List<NodeId> }
@@ -202,4 +202,85 @@ test "a listing has the formula of each kept operation, before and after" (seed:
   BlockPlan { tree, results, .. } = block.regrouped()
   expect regroup.listing(block.tree, block.results) == block.listing()
   expect regroup.listing(tree, results) == Block { tree, results }.listing()
+}
+
+// The same nodes, with a few results drawn from anywhere, so that others are likely to be unneeded.
+fn with_some_results(seed: Int, most_operations: Int) -> Block {
+  tree = random_block(seed, most_operations).tree
+  var rng = random.new(~seed)
+  Block { tree, results: List.filled_by(1 + rng.below(4), _ => NodeId(rng.below(tree.nodes.size))) }
+}
+
+fn Block.needed_regrouped(self) -> BlockPlan { regroup.needed_for_earliest_finish(@tree, @results) }
+
+fn Block.needed_ids(self) -> List<NodeId> {
+  var found = Set<NodeId>(), pending = copy @results
+  while pending.pop() is some(id) {
+    if not found.has(id) { pending.extend(@tree.nodes[id].operands) }
+    found.add(id)
+  }
+
+  found.keys().sorted()
+}
+
+fn position(id: NodeId, ids: [NodeId]) -> NodeId { ids.find(id) else panic("{id} isn't listed") }
+
+// Copies and renumbers the needed nodes, and marks each one that was in a fixed group as fixed.
+fn Block.trimmed_by_hand(self) -> Block {
+  (needed, fixed) = (@needed_ids(), @fixed_ids())
+  var tree = Tree()
+  for id in needed {
+    operands = @tree.nodes[id].operands.map(operand => position(operand, needed))
+    _ = match @tree.nodes[id].kind {
+      :input(input) => tree.input(input.name, input.arrival)
+      :operation(operator) if not fixed.has(id) => tree.apply(operator, operands)
+      :operation(operator) | :fixed(operator) => tree.apply_fixed(operator, operands)
+    }
+  }
+
+  Block { tree, results: @results.map(id => position(id, needed)) }
+}
+
+fn without_fixed_marks(tree: Tree) -> List<Node> {
+  tree.nodes.map(node => match node.kind {
+    :fixed(operator) => Node { ..node, kind: :operation(operator) }
+    :input(_) | :operation(_) => node
+  })
+}
+
+test "leaving out the unneeded nodes gives what trimming the block by hand does" (seed: Int) {
+  block = with_some_results(seed, most_operations: 60)
+  (plan, by_hand) = (block.needed_regrouped(), block.trimmed_by_hand().regrouped())
+  expect without_fixed_marks(plan.tree) == without_fixed_marks(by_hand.tree)
+  expect plan.results == by_hand.results and plan.finish == by_hand.finish
+  expect plan.critical_path == by_hand.critical_path
+
+  needed = block.needed_ids()
+  expect plan.new_ids == block.ids().map(id => by_hand.new_ids[try needed.find(id)])
+  expect plan.tree.nodes.map(node => "{node.kind}").sorted()
+    == needed.map(id => "{block.tree.nodes[id].kind}").sorted()
+}
+
+test "leaving nodes out changes no value, and no part of a fixed group" (seed: Int) {
+  block = with_some_results(seed, most_operations: 24)
+  (plan, fixed) = (block.needed_regrouped(), block.fixed_ids())
+  for at, id in block.results { expect plan.new_ids[id] == plan.results[at] }
+  for id in block.needed_ids() {
+    some(new_id) = plan.new_ids[id] else {
+      expect not fixed.has(id)
+      continue
+    }
+
+    (before, after) = (expr_at(block.tree, id), expr_at(plan.tree, new_id))
+    expect normal_form(after) == normal_form(before) and finish(after) <= finish(before)
+    if fixed.has(id) { expect after == before }
+  }
+}
+
+test "a block with no unneeded nodes gets the same answer from both calls" (seed: Int) {
+  block = random_block(seed, most_operations: 40)
+  (asked, plain) = (block.needed_regrouped(), block.regrouped())
+  expect asked.tree.nodes == plain.tree.nodes and asked.new_ids == plain.new_ids
+  expect asked.results == plain.results and asked.finish == plain.finish
+  expect asked.critical_path == plain.critical_path
 }
