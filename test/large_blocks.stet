@@ -54,8 +54,52 @@ fn shared_sum() {
   if regrouped("a shared sum", tree, results, lines: 2).finish != 38 { panic("it isn't balanced") }
 }
 
+fn needed(title: Str, tree: Tree, results: [NodeId], nodes: Int, finish: Int) -> BlockPlan {
+  started = Clock.monotonic()
+  plan = regroup.needed_for_earliest_finish(tree, results)
+  Console.print("{title}: ready at {plan.finish}, in {Clock.monotonic() - started}")
+  if plan.tree.nodes.size != nodes { panic("{title}: there aren't {nodes} nodes") }
+  if plan.finish != finish { panic("{title}: it isn't ready at {finish}") }
+  plan
+}
+
+// The running sums again, where only the 100,000th is wanted.
+fn one_running_sum() {
+  var tree = Tree(), sum = tree.input("s"), sums = List<NodeId>()
+  terms = [tree.input("a"), tree.input("b"), tree.input("c")]
+  for _ in 0..300_000 {
+    for term in terms { sum = tree.apply(plus, [sum, term]) }
+    sums.push(sum)
+  }
+
+  plan = needed("one running sum", tree, [sums[99_999]], nodes: 300_004, finish: 19)
+  if plan.tree.nodes.count(node => node.kind is :input(_)) != 4 { panic("there aren't 4 inputs") }
+}
+
+// A long sum, each step of which also starts a chain that isn't needed.
+fn sum_with_dead_ends() {
+  var tree = Tree(), sum = tree.input("x")
+  for _ in 1..1 << 19 {
+    sum = tree.apply(plus, [sum, 0])
+    _ = tree.apply(plus, [sum, sum])
+  }
+
+  _ = needed("dead ends", tree, List.filled(1_000_000, sum), nodes: 1 << 19, finish: 19)
+}
+
+// The first half of a million doublings, which are all under one fixed mark.
+fn half_of_fixed_doublings() {
+  var tree = Tree(), x = tree.input("x")
+  for _ in 1..1_000_000 { x = tree.apply(plus, [x, x]) }
+  _ = tree.apply_fixed(plus, [x, x])
+  _ = needed("half of the doublings", tree, [500_000], nodes: 500_001, finish: 500_000)
+}
+
 fn main() {
   running_sums()
   doublings()
   shared_sum()
+  one_running_sum()
+  sum_with_dead_ends()
+  half_of_fixed_doublings()
 }
