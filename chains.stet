@@ -34,14 +34,15 @@ pub fn rebuild_all(
 ) -> Rebuilt {
   require is_kept.size == tree.nodes.size, is_fixed.size == tree.nodes.size
   proved require is_block(tree, results) and needs_others_once(is_kept, tree, results)
-  proved require are_marks_for(marks, tree, is_kept)
+  proved require marks_fixed(is_fixed, tree, is_kept)
+  proved require are_marks_for(marks, tree, is_kept, is_fixed)
   claim result.results.size == results.size
     and every id in result.results { id < result.tree.nodes.size }
   claim blocks.has_same_nodes(result.tree, result.new_ids, tree)
   claim every at, id in results { result.new_ids[id] == result.results[at] }
   claim is_permutation(kinds_of(result.tree.nodes), kinds_of(tree.nodes))
   claim lacks_only_links(result.new_ids, tree, marks)
-  claim blocks.has_same_values(result.tree, result.new_ids, tree, marks)
+  claim has_regrouped_values(result.tree, result.new_ids, tree, is_fixed, marks)
   claim has_tight_values(result.tree, result.new_ids, results, is_kept, marks)
 
   draft = make_draft(tree, is_kept, is_fixed, marks)
@@ -57,13 +58,13 @@ pub fn rebuild_all(
 
   // The version of a chain that lost is what no result needs.
   is_needed = draft.tree.with_descendants(is_result)
-  proof just_the_lost_are_dropped(draft, tree, results, is_kept, marks, is_needed, 0)
+  proof just_the_lost_are_dropped(draft, tree, results, is_kept, is_fixed, marks, is_needed, 0)
   (regrouped, final_ids) = draft.tree.only(is_needed)
   new_ids = draft.ids.map(id => if is_needed[id] { final_ids[id] } else { none })
 
   proof dropping_keeps_nodes(regrouped, new_ids, draft, is_needed, final_ids, tree, marks)
   proof dropping_keeps_values(
-    regrouped, new_ids, draft, is_needed, final_ids, tree, results, is_kept, marks,
+    regrouped, new_ids, draft, is_needed, final_ids, tree, results, is_kept, is_fixed, marks,
   )
   Rebuilt { tree: regrouped, results: trees.renumber(draft_results, final_ids), new_ids }
 }
@@ -75,15 +76,21 @@ type Draft { tree: Tree, ids: List<NodeId>, marks: ProofOnly<Marks>, lost: Proof
 // from the inputs up, is the best for every result.
 fn make_draft(tree: Tree, is_kept: [Bool], is_fixed: [Bool], marks: ProofOnly<Marks>) -> Draft {
   require is_kept.size == tree.nodes.size, is_fixed.size == tree.nodes.size
-  proved require keeps_all_shared(is_kept, tree) and are_marks_for(marks, tree, is_kept)
+  proved require keeps_all_shared(is_kept, tree) and marks_fixed(is_fixed, tree, is_kept)
+  proved require are_marks_for(marks, tree, is_kept, is_fixed)
   claim result.ids.size == tree.nodes.size and are_no_later(result.tree, result.ids, tree)
   claim are_carried(result.marks, result.ids, marks)
-  claim are_regrouped(pick(result.tree.terms(result.marks), result.ids), tree, is_kept, marks)
+  claim are_regrouped(
+    pick(result.tree.terms(result.marks), result.ids),
+    tree,
+    is_kept,
+    is_fixed,
+    marks,
+  )
   claim are_counted(result.tree, result.ids, result.lost.ids, result.marks, tree)
 
   var draft = Tree(), draft_ids = List<NodeId>(), is_kept_in_draft = List<Bool>()
   is_inner = find_inner_links(tree, is_kept)
-  proof fixed_groups_are_marked(is_fixed, tree, is_kept)
 
   // For the proof: how each node that's done became its new one, the marks of the new ones, and the
   // operations of the versions that lost.
@@ -395,6 +402,28 @@ pub spec fn needs_others_once(is_kept: [Bool], tree: Tree, results: [NodeId]) ->
   }
 }
 
+// Whether each node that an old id leads to is a regrouping of the old one, and is just the same if
+// that's flagged as fixed.
+pub spec fn has_regrouped_values(
+  regrouped: Tree,
+  new_ids: [NodeId?],
+  tree: Tree,
+  is_fixed: [Bool],
+  marks: Marks,
+) -> Bool {
+  before = tree.terms(marks)
+  after = regrouped.terms(carried(marks, new_ids, regrouped))
+  new_ids.size == tree.nodes.size
+    and is_fixed.size == new_ids.size
+    and every id, new_id in new_ids {
+      if new_id is some(at) {
+        at < after.size
+          and is_regrouping(before[id], after[at])
+          and (not is_fixed[id] or after[at] == before[id])
+      }
+    }
+}
+
 // Whether each result and each kept value is as early as it can be.
 pub spec fn has_tight_values(
   regrouped: Tree,
@@ -413,14 +442,15 @@ pub spec fn has_tight_values(
 
 // Whether there's a mark for each kept node, which says if it's in a fixed group, and none for any
 // other operation.
-pub spec fn are_marks_for(marks: Marks, tree: Tree, is_kept: [Bool]) -> Bool {
-  is_kept.size == tree.nodes.size and every id, node in tree.nodes {
-    match marks.at(id) {
-      some(mark) => (is_kept[id] or node.kind is :input(_))
-        and mark.is_fixed == trees.is_in_fixed_group(tree.nodes, id)
-      none => not is_kept[id]
+pub spec fn are_marks_for(marks: Marks, tree: Tree, is_kept: [Bool], is_fixed: [Bool]) -> Bool {
+  is_kept.size == tree.nodes.size
+    and is_fixed.size == tree.nodes.size
+    and every id, node in tree.nodes {
+      match marks.at(id) {
+        some(mark) => (is_kept[id] or node.kind is :input(_)) and mark.is_fixed == is_fixed[id]
+        none => not is_kept[id]
+      }
     }
-  }
 }
 
 // The operands of the chains under some nodes, from left to right.

@@ -105,6 +105,7 @@ pub fn for_earliest_finish(tree: Tree) -> Plan fails NotATree {
   // A tree keeps none of its operands, so no chain has to stop early.
   is_kept = List.filled(tree.nodes.size, false)
   is_fixed = chains.find_fixed(tree)
+  proof chains.fixed_groups_are_marked(is_fixed, tree, is_kept)
   chains.Rebuilt { tree: regrouped, new_ids, .. } =
     chains.rebuild_all(tree, [tree.nodes.size - 1], is_kept, is_fixed, proof_only(terms.no_marks()))
   proof one_tree_stays_one(tree, regrouped, new_ids)
@@ -206,7 +207,9 @@ pub fn block_for_earliest_finish(tree: Tree, results: [NodeId]) -> BlockPlan fai
   }
 
   is_kept = blocks.find_kept(tree, results)
-  rebuilt = chains.rebuild_all(tree, results, is_kept, chains.find_fixed(tree), proof_only(marks))
+  is_fixed = chains.find_fixed(tree)
+  proof chains.fixed_groups_are_marked(is_fixed, tree, is_kept)
+  rebuilt = chains.rebuild_all(tree, results, is_kept, is_fixed, proof_only(marks))
   proof block_stays_one(tree, results, rebuilt)
   proof kept_values_are_unbeaten(tree, results, is_kept, rebuilt)
   plan_of(rebuilt)
@@ -225,6 +228,9 @@ pub fn needed_for_earliest_finish(tree: Tree, results: [NodeId]) -> BlockPlan fa
 }
 
 fn plan_of(take rebuilt: chains.Rebuilt) -> BlockPlan {
+  proved require rebuilt.results.size > 0
+    and every id in rebuilt.results { id < rebuilt.tree.nodes.size }
+
   last = trees.latest(rebuilt.tree.nodes, rebuilt.results)
   BlockPlan {
     finish: rebuilt.tree.nodes[last].ready,

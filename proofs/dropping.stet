@@ -94,13 +94,14 @@ proof fn just_the_lost_are_dropped(
   tree: Tree,
   results: [NodeId],
   is_kept: [Bool],
+  is_fixed: [Bool],
   marks: Marks,
   is_needed: [Bool],
   first: Int,
 ) {
   require is_block(tree, results),
     needs_others_once(is_kept, tree, results),
-    are_marks_for(marks, tree, is_kept)
+    are_marks_for(marks, tree, is_kept, is_fixed)
   require draft.ids.size == tree.nodes.size, are_no_later(draft.tree, draft.ids, tree)
   require are_carried(draft.marks, draft.ids, marks)
   require are_counted(draft.tree, draft.ids, draft.lost.ids, draft.marks, tree)
@@ -115,7 +116,7 @@ proof fn just_the_lost_are_dropped(
   claim are_needed_or_lost(is_needed, draft.lost.ids, first)
 
   if first < is_needed.size {
-    just_the_lost_are_dropped(draft, tree, results, is_kept, marks, is_needed, first + 1)
+    just_the_lost_are_dropped(draft, tree, results, is_kept, is_fixed, marks, is_needed, first + 1)
     tally_counts_needed_users(draft.tree, is_needed, draft.lost.ids, first)
     times_lost = draft.lost.ids.count_of(first)
     if draft.ids.find_where(id => id == first) is some(origin) {
@@ -241,13 +242,20 @@ proof fn dropping_keeps_values(
   tree: Tree,
   results: [NodeId],
   is_kept: [Bool],
+  is_fixed: [Bool],
   marks: Marks,
 ) {
   require is_final(regrouped, new_ids, draft, is_needed, final_ids),
     needs_others_once(is_kept, tree, results)
   require are_no_later(draft.tree, draft.ids, tree), are_carried(draft.marks, draft.ids, marks)
-  require are_regrouped(pick(draft.tree.terms(draft.marks), draft.ids), tree, is_kept, marks)
-  claim blocks.has_same_values(regrouped, new_ids, tree, marks)
+  require are_regrouped(
+    pick(draft.tree.terms(draft.marks), draft.ids),
+    tree,
+    is_kept,
+    is_fixed,
+    marks,
+  )
+  claim has_regrouped_values(regrouped, new_ids, tree, is_fixed, marks)
   claim has_tight_values(regrouped, new_ids, results, is_kept, marks)
 
   new_marks = carried(marks, new_ids, regrouped)

@@ -16,19 +16,18 @@ proof fn finds_fixed_groups(is_fixed: [Bool], tree: Tree, first: Int) {
   if first < tree.nodes.size { finds_fixed_groups(is_fixed, tree, first + 1) }
 }
 
-// Whether the flags are on just the nodes that are in a fixed group. An operation outside the group
-// can only use its top, or a part of it whose mark is fixed.
-spec fn marks_fixed(is_fixed: [Bool], tree: Tree, is_kept: [Bool]) -> Bool {
+// Whether the flags are on each fixed node, and on all that's under a flagged one. An operation
+// outside a group can only use its top, or a part of it whose mark is fixed.
+pub spec fn marks_fixed(is_fixed: [Bool], tree: Tree, is_kept: [Bool]) -> Bool {
   opaque
   is_fixed.size == tree.nodes.size
     and is_kept.size == tree.nodes.size
     and every id, node in tree.nodes {
-      is_fixed[id] == trees.is_in_fixed_group(tree.nodes, id)
-        and (if node.kind is :fixed(_) {
-          is_fixed[id]
-        } else {
-          not is_fixed[id] or use_count(tree.nodes, id) > 0
-        })
+      (if node.kind is :fixed(_) {
+        is_fixed[id]
+      } else {
+        not is_fixed[id] or is_kept[id] or use_count(tree.nodes, id) > 0
+      })
         and every operand in node.operands {
           if is_fixed[id] {
             is_fixed[operand]
@@ -39,7 +38,7 @@ spec fn marks_fixed(is_fixed: [Bool], tree: Tree, is_kept: [Bool]) -> Bool {
     }
 }
 
-proof fn fixed_groups_are_marked(is_fixed: [Bool], tree: Tree, is_kept: [Bool]) {
+pub proof fn fixed_groups_are_marked(is_fixed: [Bool], tree: Tree, is_kept: [Bool]) {
   require is_fixed.size == tree.nodes.size, keeps_all_shared(is_kept, tree)
   require every id in 0..tree.nodes.size { is_fixed[id] == trees.is_in_fixed_group(tree.nodes, id) }
   claim marks_fixed(is_fixed, tree, is_kept)
@@ -188,7 +187,8 @@ proof fn next_node_is_rewritten(
   after: Term,
 ) {
   require done.size < tree.nodes.size, marks_fixed(is_fixed, tree, is_kept)
-  require are_marks_for(marks, tree, is_kept), are_rewrites(rewrites, tree, marks, is_fixed, done)
+  require are_marks_for(marks, tree, is_kept, is_fixed),
+    are_rewrites(rewrites, tree, marks, is_fixed, done)
   require after == next_copy(tree, done)
     or (not is_fixed[done.size] and is_same_chain(next_copy(tree, done), after))
   claim rewrites.size == done.size
@@ -230,7 +230,7 @@ proof fn next_node_is_tight(
   done: [Term],
   after: Term,
 ) {
-  require done.size < tree.nodes.size, are_marks_for(marks, tree, is_kept)
+  require done.size < tree.nodes.size, are_marks_for(marks, tree, is_kept, is_fixed)
   require marks_fixed(is_fixed, tree, is_kept), marks_inner_links(is_inner, tree, is_kept)
   require are_rewrites(rewrites, tree, marks, is_fixed, done),
     are_tight(done, is_kept, is_inner, is_fixed)
@@ -263,13 +263,22 @@ proof fn next_node_is_tight(
 
 // Whether each node became a regrouping of itself, or stayed as it was if it's in a fixed group.
 // One that's kept, or that no operation uses, is as early as it can be.
-spec fn are_regrouped(done: [Term], tree: Tree, is_kept: [Bool], marks: Marks) -> Bool {
+spec fn are_regrouped(
+  done: [Term],
+  tree: Tree,
+  is_kept: [Bool],
+  is_fixed: [Bool],
+  marks: Marks,
+) -> Bool {
   opaque
-  done.size == tree.nodes.size and is_kept.size == done.size and every id, term in done {
-    is_regrouping(tree.terms(marks)[id], term)
-      and (not trees.is_in_fixed_group(tree.nodes, id) or term == tree.terms(marks)[id])
-      and (is_tight(term) or (not is_kept[id] and use_count(tree.nodes, id) > 0))
-  }
+  done.size == tree.nodes.size
+    and is_kept.size == done.size
+    and is_fixed.size == done.size
+    and every id, term in done {
+      is_regrouping(tree.terms(marks)[id], term)
+        and (not is_fixed[id] or term == tree.terms(marks)[id])
+        and (is_tight(term) or (not is_kept[id] and use_count(tree.nodes, id) > 0))
+    }
 }
 
 proof fn all_are_done(
@@ -281,11 +290,11 @@ proof fn all_are_done(
   is_fixed: [Bool],
   done: [Term],
 ) {
-  require done.size == tree.nodes.size, are_marks_for(marks, tree, is_kept)
+  require done.size == tree.nodes.size, are_marks_for(marks, tree, is_kept, is_fixed)
   require marks_fixed(is_fixed, tree, is_kept), marks_inner_links(is_inner, tree, is_kept)
   require are_rewrites(rewrites, tree, marks, is_fixed, done),
     are_tight(done, is_kept, is_inner, is_fixed)
-  claim are_regrouped(done, tree, is_kept, marks)
+  claim are_regrouped(done, tree, is_kept, is_fixed, marks)
 
   // A fixed root can't change, so it's already as early as it can be.
   prove every id, term in done {
