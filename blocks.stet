@@ -1,7 +1,6 @@
 // Checks that some nodes and results are a block, and finds the values that it keeps.
 //
-// A value is *kept* if it's a result, or is an operand more than once. A node is *needed* if it's a
-// result, or is an operand of a needed node.
+// A value is *kept* if it's a result, or is an operand more than once.
 
 import ./finishes
 import ./terms { Mark, Marks }
@@ -54,13 +53,18 @@ pub fn find_kept(tree: Tree, results: [NodeId]) -> List<Bool> fails NotABlock {
   is_kept
 }
 
-// Says of each node whether it's needed.
-pub fn find_needed(tree: Tree, results: [NodeId]) -> List<Bool> fails NotABlock {
-  tree.with_descendants(find_results(tree, results))
-}
-
 // Says of each node whether it's a result.
-fn find_results(tree: Tree, results: [NodeId]) -> List<Bool> fails NotABlock {
+pub fn find_results(tree: Tree, results: [NodeId]) -> List<Bool> fails NotABlock {
+  claim succeeds == has_results(tree, results)
+  claim if fails NotABlock(reason) {
+    reason is not :unused(_) and is_first_fault(reason, tree, results)
+  }
+
+  claim if succeeds {
+    result.size == tree.nodes.size
+      and every id in 0..tree.nodes.size { result[id] == results.has(id) }
+  }
+
   if results.is_empty() { fail :no_results }
   if results.first_where(id => id >= tree.nodes.size) is some(id) { fail :unknown_result(id) }
 
@@ -75,6 +79,10 @@ pub spec fn is_block(tree: Tree, results: [NodeId]) -> Bool {
   results.size > 0
     and are_nodes(results, tree)
     and every id in 0..tree.nodes.size { uses(tree, results, id) }
+}
+
+pub spec fn has_results(tree: Tree, results: [NodeId]) -> Bool {
+  results.size > 0 and are_nodes(results, tree)
 }
 
 // Whether a refusal names a fault that's really there, and none that's checked before it is.

@@ -219,11 +219,34 @@ pub fn block_for_earliest_finish(tree: Tree, results: [NodeId]) -> BlockPlan fai
 // it's a result, or is an operand of a needed node, and only uses by those make a value kept.
 // What's needed of a fixed group stays as written, even if the group's top is left out.
 pub fn needed_for_earliest_finish(tree: Tree, results: [NodeId]) -> BlockPlan fails NotABlock {
+  claim succeeds == blocks.has_results(tree, results)
+  claim if fails NotABlock(reason) {
+    reason is not :unused(_) and blocks.is_first_fault(reason, tree, results)
+  }
+
+  // The new nodes are a block, whose results are the old ones, in the same order.
+  claim if succeeds { blocks.is_block(result.tree, result.results) }
+  claim if succeeds {
+    result.new_ids.size == tree.nodes.size
+      and result.results.size == results.size
+      and every at, id in results { result.new_ids[id] == result.results[at] }
+  }
+
+  claim if succeeds {
+    (every id in result.results { result.tree.nodes[id].ready <= result.finish })
+      and any id in result.results {
+        result.tree.nodes[id].ready == result.finish
+          and trees.is_critical_path(result.critical_path, result.tree.nodes, id)
+      }
+  }
+
   rest = remainders.remainder_of(tree, results)
-  spec marks = blocks.marks_of(rest.tree, rest.results)
+  spec marks = remainders.remaining_marks(tree, results)
+  proof remainders.can_be_rebuilt(rest, tree, results)
   rebuilt =
     chains.rebuild_all(rest.tree, rest.results, rest.is_kept, rest.is_fixed, proof_only(marks))
-  new_ids = rest.ids.map(id => rebuilt.new_ids[try id])
+  proof block_stays_one(rest.tree, rest.results, rebuilt)
+  new_ids = rest.by_old_id(rebuilt.new_ids)
   plan_of(chains.Rebuilt { ..rebuilt, new_ids })
 }
 

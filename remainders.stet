@@ -1,22 +1,38 @@
 // Leaves out the nodes that no result needs, so that what remains can be regrouped as a block.
+//
+// A node is *needed* if it's a result, or is an operand of a needed node.
+
+part proofs/remainders
 
 import ./blocks { NotABlock }
 import ./chains
-import ./trees { NodeId, Tree }
+import ./terms { Mark, Marks }
+import ./trees { Node, NodeId, Tree, ids_where, is_in_fixed_group, use_count }
 
-// The needed nodes, in their old order. The results and the flags go by their ids here.
+// The needed nodes, in their old order.
 pub data Remainder {
   tree: Tree,
   results: List<NodeId>,
   is_kept: List<Bool>,   // The kept values, and the parts of a fixed group that have lost a user.
   is_fixed: List<Bool>,  // The nodes that were in a fixed group, even if its top was left out.
-  ids: List<NodeId?>,    // The id here of each old node that's needed.
+
+  // Only these go by old id. They say whether each node remains, and if so, its id here.
+  is_needed: List<Bool>,
+  ids: List<NodeId>,
 }
 
 pub fn remainder_of(tree: Tree, results: [NodeId]) -> Remainder fails NotABlock {
-  is_needed = blocks.find_needed(tree, results)
+  claim succeeds == blocks.has_results(tree, results)
+  claim if fails NotABlock(reason) {
+    reason is not :unused(_) and blocks.is_first_fault(reason, tree, results)
+  }
+
+  claim if succeeds { is_remainder(result, tree, results) }
+
+  is_needed = find_needed(tree, results)
   (remaining, ids) = tree.only(is_needed)
   remaining_results = trees.renumber(results, ids)
+  proof needed_nodes_are_a_block(remaining, remaining_results, ids, tree, results)
   is_kept = blocks.find_kept(remaining, remaining_results)
 
   // A chain stops at the top of a fixed group. Where that's gone, it has to stop at the parts.
@@ -27,13 +43,46 @@ pub fn remainder_of(tree: Tree, results: [NodeId]) -> Remainder fails NotABlock 
     results: remaining_results,
     is_kept: List.filled_by(is_kept.size, at => is_kept[at] or is_part[at]),
     is_fixed: of_needed(is_fixed, is_needed),
-    ids: List.filled_by(ids.size, id => if is_needed[id] { ids[id] } else { none }),
+    is_needed,
+    ids,
   }
+}
+
+// Takes the new id of each remaining node, and returns that of each old one.
+pub fn Remainder.by_old_id(self, new_ids: [NodeId?]) -> List<NodeId?> {
+  proved require @ids.size == @is_needed.size
+    and every id, needed in @is_needed { not needed or @ids[id] < new_ids.size }
+  claim result.size == @ids.size and every id, needed in @is_needed {
+    result[id] == if needed { new_ids[@ids[id]] } else { none }
+  }
+
+  List.filled_by(@ids.size, id => if @is_needed[id] { new_ids[@ids[id]] } else { none })
+}
+
+// Says of each node whether it's needed.
+fn find_needed(tree: Tree, results: [NodeId]) -> List<Bool> fails NotABlock {
+  claim succeeds == blocks.has_results(tree, results)
+  claim if fails NotABlock(reason) {
+    reason is not :unused(_) and blocks.is_first_fault(reason, tree, results)
+  }
+
+  claim if succeeds {
+    result == needed_flags(tree, results) and tree.has_all_operands(result)
+  }
+
+  is_needed = tree.with_descendants(blocks.find_results(tree, results))
+  proof finds_needed_nodes(is_needed, tree, results, 0)
+  is_needed
 }
 
 // Says of each node whether it's an operand of a node in a fixed group that's left out.
 fn find_fixed_parts(tree: Tree, is_fixed: [Bool], is_needed: [Bool]) -> List<Bool> {
   require is_fixed.size == tree.nodes.size, is_needed.size == tree.nodes.size
+  claim result.size == tree.nodes.size and every id in 0..tree.nodes.size {
+    result[id] == any user in 0..tree.nodes.size {
+      is_fixed[user] and not is_needed[user] and tree.nodes[user].operands.has(id)
+    }
+  }
 
   var is_part = List.filled(tree.nodes.size, false)
   for id, node in tree.nodes {
@@ -47,11 +96,62 @@ fn find_fixed_parts(tree: Tree, is_fixed: [Bool], is_needed: [Bool]) -> List<Boo
 // Takes a flag for each node, and returns those of the needed ones.
 fn of_needed(flags: [Bool], is_needed: [Bool]) -> List<Bool> {
   require flags.size == is_needed.size
+  claim result == ids_where(is_needed).map(id => flags[id])
 
   var found = List<Bool>()
-  for id, flag in flags {
-    if is_needed[id] { found.push(flag) }
+  for done, flag in flags {
+    invariant found == ids_where(is_needed[..done]).map(id => flags[id])
+
+    if is_needed[done] { found.push(flag) }
   }
 
   found
+}
+
+// The claims on leaving nodes out are written in terms of these definitions. Their ids are those of
+// the block as it was given.
+
+pub spec fn needs(tree: Tree, results: [NodeId], id: Int) -> Bool {
+  require 0 <= id < tree.nodes.size
+  decreases tree.nodes.size - id
+
+  results.any(listed => listed == id) or any user in id + 1..tree.nodes.size {
+    tree.nodes[user].operands.any(operand => operand == id) and needs(tree, results, user)
+  }
+}
+
+spec fn needed_flags(tree: Tree, results: [NodeId]) -> [Bool] {
+  range_list(0, tree.nodes.size).map(id => needs(tree, results, id))
+}
+
+pub spec fn needed_nodes(tree: Tree, results: [NodeId]) -> [Node] {
+  trees.nodes_at(tree.nodes, ids_where(needed_flags(tree, results)))
+}
+
+// Only the uses by needed nodes count.
+spec fn keeps(tree: Tree, results: [NodeId], id: NodeId) -> Bool {
+  results.has(id) or use_count(needed_nodes(tree, results), id) > 1
+}
+
+// Whether a node is an operand of one that's in a fixed group and isn't needed.
+spec fn is_fixed_part(tree: Tree, results: [NodeId], id: NodeId) -> Bool {
+  any user in 0..tree.nodes.size {
+    is_in_fixed_group(tree.nodes, user)
+      and not needs(tree, results, user)
+      and tree.nodes[user].operands.has(id)
+  }
+}
+
+// Each kept value and each input is marked with its id, as in any block. So is each part of a fixed
+// group whose user is left out, since its mark is then all that says that it's fixed.
+pub spec fn marks_of(tree: Tree, results: [NodeId]) -> Marks {
+  Marks { by_id: range_list(0, tree.nodes.size).map(id => mark_of(tree, results, id)) }
+}
+
+spec fn mark_of(tree: Tree, results: [NodeId], id: Int) -> Mark? {
+  require 0 <= id < tree.nodes.size
+
+  is_marked =
+    keeps(tree, results, id) or tree.nodes[id].kind is :input(_) or is_fixed_part(tree, results, id)
+  if is_marked { Mark { id, is_fixed: is_in_fixed_group(tree.nodes, id) } } else { none }
 }

@@ -77,7 +77,7 @@ proof fn tally_counts_needed_users(draft: Tree, is_needed: [Bool], lost: [Int], 
   }
 }
 
-proof fn counts_any_user(nodes: [Node], users: [Int], id: NodeId) {
+pub proof fn counts_any_user(nodes: [Node], users: [Int], id: NodeId) {
   require every user in users { 0 <= user < nodes.size }
   decreases users.size
 

@@ -1,0 +1,168 @@
+// Shows that the needed nodes are a block that can be rebuilt.
+
+part of remainders
+
+proof fn finds_needed_nodes(is_needed: [Bool], tree: Tree, results: [NodeId], first: Int) {
+  require is_needed.size == tree.nodes.size, 0 <= first <= tree.nodes.size
+  require every id in 0..tree.nodes.size {
+    is_needed[id] == (results.has(id) or tree.has_marked_user(id, is_needed, 0))
+  }
+
+  decreases tree.nodes.size - first
+  claim every id in first..tree.nodes.size { is_needed[id] == needs(tree, results, id) }
+
+  if first < tree.nodes.size { finds_needed_nodes(is_needed, tree, results, first + 1) }
+}
+
+// Whether these are just the needed nodes, and the ids that the results and the old nodes have
+// there.
+spec fn is_trimmed(
+  remaining: Tree,
+  remaining_results: [NodeId],
+  ids: [NodeId],
+  tree: Tree,
+  results: [NodeId],
+) -> Bool {
+  blocks.has_results(tree, results)
+    and tree.has_all_operands(needed_flags(tree, results))
+    and remaining.is_copy_of(tree, ids_where(needed_flags(tree, results)), ids)
+    and remaining_results == results.map(id => ids[id])
+}
+
+// A remaining node is a result if it was, and has just the uses that needed nodes made of it.
+proof fn uses_remain(
+  remaining: Tree,
+  remaining_results: [NodeId],
+  ids: [NodeId],
+  tree: Tree,
+  results: [NodeId],
+  id: Int,
+) {
+  require is_trimmed(remaining, remaining_results, ids, tree, results)
+  require 0 <= id < tree.nodes.size, needs(tree, results, id)
+  claim remaining_results.has(ids[id]) == results.has(id)
+  claim use_count(remaining.nodes, ids[id]) == use_count(needed_nodes(tree, results), id)
+
+  trees.needed_are_copied(remaining, tree, needed_flags(tree, results), ids)
+  trees.copy_has_same_uses(remaining, tree, needed_flags(tree, results), ids, id)
+  prove every listed in results { needs(tree, results, listed) }
+}
+
+proof fn needed_node_is_used(tree: Tree, results: [NodeId], id: Int) {
+  require 0 <= id < tree.nodes.size, needs(tree, results, id)
+  claim results.has(id) or use_count(needed_nodes(tree, results), id) > 0
+
+  origins = ids_where(needed_flags(tree, results))
+  chains.counts_any_user(tree.nodes, origins, id)
+  prove every user in 0..tree.nodes.size {
+    if needs(tree, results, user) { origins.has(user) }
+  } by {
+    prove origins.count_of(user) == 1
+  }
+}
+
+proof fn needed_nodes_are_a_block(
+  remaining: Tree,
+  remaining_results: [NodeId],
+  ids: [NodeId],
+  tree: Tree,
+  results: [NodeId],
+) {
+  require is_trimmed(remaining, remaining_results, ids, tree, results)
+  claim blocks.is_block(remaining, remaining_results)
+
+  trees.needed_are_copied(remaining, tree, needed_flags(tree, results), ids)
+  prove every listed in results { needs(tree, results, listed) }
+  origins = ids_where(needed_flags(tree, results))
+  prove every at in 0..remaining.nodes.size {
+    remaining_results.has(at) or use_count(remaining.nodes, at) > 0
+  } by {
+    uses_remain(remaining, remaining_results, ids, tree, results, origins[at])
+    needed_node_is_used(tree, results, origins[at])
+  }
+}
+
+pub spec fn is_remainder(rest: Remainder, tree: Tree, results: [NodeId]) -> Bool {
+  rest.is_needed == needed_flags(tree, results)
+    and is_trimmed(rest.tree, rest.results, rest.ids, tree, results)
+    and blocks.is_block(rest.tree, rest.results)
+    and rest.is_kept.size == rest.tree.nodes.size
+    and rest.is_fixed.size == rest.tree.nodes.size
+    and every at, id in ids_where(rest.is_needed) {
+      rest.is_fixed[at] == is_in_fixed_group(tree.nodes, id)
+        and rest.is_kept[at]
+          == (blocks.keeps(rest.tree, rest.results, at) or is_fixed_part(tree, results, id))
+    }
+}
+
+// The marks of the needed nodes, by the ids that those have once the others are left out.
+pub spec fn remaining_marks(tree: Tree, results: [NodeId]) -> Marks {
+  Marks { by_id: ids_where(needed_flags(tree, results)).map(id => marks_of(tree, results).at(id)) }
+}
+
+// A fixed operand of a node that isn't fixed has a fixed user too. If that remains, the operand is
+// shared, and if not, it's a part that has lost a user.
+proof fn fixed_operand_is_kept(rest: Remainder, tree: Tree, results: [NodeId], user: Int, id: Int) {
+  require is_remainder(rest, tree, results), 0 <= id < user < tree.nodes.size
+  require needs(tree, results, user), tree.nodes[user].operands.has(id)
+  require is_in_fixed_group(tree.nodes, id), not is_in_fixed_group(tree.nodes, user)
+  claim rest.ids[id] < rest.is_kept.size
+    and (rest.is_kept[rest.ids[id]] or tree.nodes[id].kind is :fixed(_))
+
+  trees.needed_are_copied(rest.tree, tree, rest.is_needed, rest.ids)
+  trees.only_kept_have_two_users(rest.tree, rest.is_kept)
+  prove every other in 0..tree.nodes.size {
+    if needs(tree, results, other) and tree.nodes[other].operands.has(id) {
+      rest.tree.nodes[rest.ids[other]].operands.has(rest.ids[id])
+    }
+  }
+}
+
+proof fn fixed_parts_are_marked(rest: Remainder, tree: Tree, results: [NodeId]) {
+  require is_remainder(rest, tree, results)
+  claim chains.marks_fixed(rest.is_fixed, rest.tree, rest.is_kept)
+
+  trees.needed_are_copied(rest.tree, tree, rest.is_needed, rest.ids)
+  origins = ids_where(rest.is_needed)
+  prove every at, node in rest.tree.nodes {
+    every place, operand in node.operands {
+      if rest.is_fixed[at] {
+        rest.is_fixed[operand]
+      } else {
+        not rest.is_fixed[operand]
+          or rest.is_kept[operand]
+          or rest.tree.nodes[operand].kind is :fixed(_)
+      }
+    }
+  } by {
+    id = tree.nodes[origins[at]].operands[place]
+    prove operand == rest.ids[id] and origins[operand] == id
+    if rest.is_fixed[operand] and not rest.is_fixed[at] {
+      fixed_operand_is_kept(rest, tree, results, origins[at], id)
+    }
+  }
+}
+
+proof fn kept_values_are_marked(rest: Remainder, tree: Tree, results: [NodeId]) {
+  require is_remainder(rest, tree, results)
+  claim chains.are_marks_for(remaining_marks(tree, results), rest.tree, rest.is_kept, rest.is_fixed)
+
+  prove every at, id in ids_where(rest.is_needed) {
+    rest.is_kept[at] == (keeps(tree, results, id) or is_fixed_part(tree, results, id))
+  } by {
+    uses_remain(rest.tree, rest.results, rest.ids, tree, results, id)
+  }
+}
+
+pub proof fn can_be_rebuilt(rest: Remainder, tree: Tree, results: [NodeId]) {
+  require is_remainder(rest, tree, results)
+  claim chains.needs_others_once(rest.is_kept, rest.tree, rest.results)
+  claim chains.marks_fixed(rest.is_fixed, rest.tree, rest.is_kept)
+  claim chains.are_marks_for(remaining_marks(tree, results), rest.tree, rest.is_kept, rest.is_fixed)
+  claim every id, needed in rest.is_needed { not needed or rest.ids[id] < rest.tree.nodes.size }
+  claim every id in results { rest.is_needed[id] }
+
+  trees.needed_are_copied(rest.tree, tree, rest.is_needed, rest.ids)
+  fixed_parts_are_marked(rest, tree, results)
+  kept_values_are_marked(rest, tree, results)
+}
