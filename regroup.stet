@@ -219,6 +219,8 @@ pub fn block_for_earliest_finish(tree: Tree, results: [NodeId]) -> BlockPlan fai
 // it's a result, or is an operand of a needed node, and only uses by those make a value kept.
 // What's needed of a fixed group stays as written, even if the group's top is left out.
 pub fn needed_for_earliest_finish(tree: Tree, results: [NodeId]) -> BlockPlan fails NotABlock {
+  spec marks = remainders.marks_of(tree, results)
+
   claim succeeds == blocks.has_results(tree, results)
   claim if fails NotABlock(reason) {
     reason is not :unused(_) and blocks.is_first_fault(reason, tree, results)
@@ -232,6 +234,33 @@ pub fn needed_for_earliest_finish(tree: Tree, results: [NodeId]) -> BlockPlan fa
       and every at, id in results { result.new_ids[id] == result.results[at] }
   }
 
+  // There are just as many of each input, and of each operator's operations, as were needed.
+  claim if succeeds {
+    is_permutation(
+      trees.kinds_of(result.tree.nodes),
+      trees.kinds_of(remainders.needed_nodes(tree, results)),
+    )
+  }
+
+  // A node that isn't needed leads nowhere. Of the rest, only an associative operation that isn't
+  // kept can.
+  claim if succeeds { remainders.lacks_unneeded(result.new_ids, tree, results) }
+
+  // No node is copied or merged, and none is later than it was.
+  claim if succeeds {
+    remainders.has_same_nodes(result.tree, result.new_ids, tree, results)
+  }
+
+  // Each value changes only as its laws allow, and not at all if it was in a fixed group.
+  claim if succeeds {
+    blocks.has_same_values(result.tree, result.new_ids, tree, marks)
+  }
+
+  // No other block that's allowed would have any result, or any other kept value, sooner.
+  claim if succeeds {
+    remainders.has_unbeaten_values(result.tree, result.new_ids, tree, results)
+  }
+
   claim if succeeds {
     (every id in result.results { result.tree.nodes[id].ready <= result.finish })
       and any id in result.results {
@@ -241,12 +270,14 @@ pub fn needed_for_earliest_finish(tree: Tree, results: [NodeId]) -> BlockPlan fa
   }
 
   rest = remainders.remainder_of(tree, results)
-  spec marks = remainders.remaining_marks(tree, results)
+  spec rest_marks = remainders.remaining_marks(tree, results)
   proof remainders.can_be_rebuilt(rest, tree, results)
   rebuilt =
-    chains.rebuild_all(rest.tree, rest.results, rest.is_kept, rest.is_fixed, proof_only(marks))
+    chains.rebuild_all(rest.tree, rest.results, rest.is_kept, rest.is_fixed, proof_only(rest_marks))
   proof block_stays_one(rest.tree, rest.results, rebuilt)
   new_ids = rest.by_old_id(rebuilt.new_ids)
+  proof remainders.old_ids_lead_to_same_nodes(rebuilt, new_ids, rest, tree, results)
+  proof remainders.old_ids_lead_to_same_values(rebuilt, new_ids, rest, tree, results)
   plan_of(chains.Rebuilt { ..rebuilt, new_ids })
 }
 

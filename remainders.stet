@@ -2,10 +2,11 @@
 //
 // A node is *needed* if it's a result, or is an operand of a needed node.
 
-part proofs/remainders
+part proofs/remainders, proofs/renumbering
 
-import ./blocks { NotABlock }
-import ./chains
+import ./blocks { NotABlock, carried, old_id }
+import ./chains { Rebuilt }
+import ./finishes
 import ./terms { Mark, Marks }
 import ./trees { Node, NodeId, Tree, ids_where, is_in_fixed_group, use_count }
 
@@ -154,4 +155,59 @@ spec fn mark_of(tree: Tree, results: [NodeId], id: Int) -> Mark? {
   is_marked =
     keeps(tree, results, id) or tree.nodes[id].kind is :input(_) or is_fixed_part(tree, results, id)
   if is_marked { Mark { id, is_fixed: is_in_fixed_group(tree.nodes, id) } } else { none }
+}
+
+// Whether the old ids that lead nowhere are all those that aren't needed, and otherwise only those
+// of unmarked, associative operations.
+pub spec fn lacks_unneeded(new_ids: [NodeId?], tree: Tree, results: [NodeId]) -> Bool {
+  new_ids.size == tree.nodes.size and every id, new_id in new_ids {
+    if needs(tree, results, id) {
+      new_id is not none
+        or (marks_of(tree, results).at(id) is none
+          and tree.nodes[id].kind is :operation(operator)
+          and operator.is_associative)
+    } else {
+      new_id is none
+    }
+  }
+}
+
+// Whether each old id leads to a node of its own, if any, which is of the same kind, is no later
+// and is an operand as often as it was of needed nodes. Any other new node is an operand once.
+pub spec fn has_same_nodes(
+  regrouped: Tree,
+  new_ids: [NodeId?],
+  tree: Tree,
+  results: [NodeId],
+) -> Bool {
+  new_ids.size == tree.nodes.size
+    and (every id, new_id in new_ids {
+      if new_id is some(at) {
+        at < regrouped.nodes.size
+          and old_id(new_ids, at) == id
+          and regrouped.nodes[at].kind == tree.nodes[id].kind
+          and regrouped.nodes[at].ready <= tree.nodes[id].ready
+          and use_count(regrouped.nodes, at) == use_count(needed_nodes(tree, results), id)
+      }
+    })
+    and every at in 0..regrouped.nodes.size {
+      old_id(new_ids, at) is not none or use_count(regrouped.nodes, at) == 1
+    }
+}
+
+// Whether each kept value leads to a node, and no allowed regrouping of it is ready before that is.
+pub spec fn has_unbeaten_values(
+  regrouped: Tree,
+  new_ids: [NodeId?],
+  tree: Tree,
+  results: [NodeId],
+) -> Bool {
+  before = tree.terms(marks_of(tree, results))
+  new_ids.size == tree.nodes.size and every id in 0..tree.nodes.size {
+    if needs(tree, results, id) and keeps(tree, results, id) {
+      new_ids[id] is some(at)
+        and at < regrouped.nodes.size
+        and finishes.is_unbeaten_in_any_block(regrouped.nodes[at].ready, before[id])
+    }
+  }
 }
