@@ -166,3 +166,59 @@ pub proof fn can_be_rebuilt(rest: Remainder, tree: Tree, results: [NodeId]) {
   fixed_parts_are_marked(rest, tree, results)
   kept_values_are_marked(rest, tree, results)
 }
+
+// In a block, following a node's users always ends at a result.
+proof fn block_needs_all(tree: Tree, results: [NodeId], first: Int) {
+  require blocks.is_block(tree, results), 0 <= first <= tree.nodes.size
+  decreases tree.nodes.size - first
+  claim every id in first..tree.nodes.size { needs(tree, results, id) }
+
+  if first < tree.nodes.size {
+    block_needs_all(tree, results, first + 1)
+    all = range_list(0, tree.nodes.size)
+    prove trees.nodes_at(tree.nodes, all) == tree.nodes
+    chains.counts_any_user(tree.nodes, all, first)
+  }
+}
+
+proof fn all_flags_give_all_ids(flags: [Bool]) {
+  require every flag in flags { flag }
+  decreases flags.size
+  claim ids_where(flags) == range_list(0, flags.size)
+
+  if flags.size > 0 { all_flags_give_all_ids(flags[..flags.size - 1]) }
+}
+
+proof fn block_keeps_its_ids(rest: Remainder, tree: Tree, results: [NodeId]) {
+  require is_remainder(rest, tree, results), blocks.is_block(tree, results)
+  claim ids_where(rest.is_needed) == range_list(0, tree.nodes.size)
+  claim every id in 0..tree.nodes.size { needs(tree, results, id) and rest.ids[id] == id }
+  claim rest.tree.nodes == tree.nodes and rest.results == results
+  claim needed_nodes(tree, results) == tree.nodes
+
+  block_needs_all(tree, results, 0)
+  all_flags_give_all_ids(rest.is_needed)
+  prove every id in 0..tree.nodes.size { rest.ids[id] == id } by {
+    prove ids_where(rest.is_needed)[id] == id
+  }
+
+  prove every id, node in tree.nodes { rest.tree.nodes[id].operands == node.operands }
+}
+
+// Nothing is left out of a block, so it's rebuilt from the same nodes, flags and marks.
+pub proof fn whole_block_remains(rest: Remainder, tree: Tree, results: [NodeId]) {
+  require is_remainder(rest, tree, results)
+  claim if blocks.is_block(tree, results) {
+    identical(rest.tree, tree)
+      and rest.results == results
+      and remaining_marks(tree, results) == blocks.marks_of(tree, results)
+      and every id in 0..tree.nodes.size {
+        rest.is_needed[id]
+          and rest.ids[id] == id
+          and rest.is_kept[id] == blocks.keeps(tree, results, id)
+          and rest.is_fixed[id] == is_in_fixed_group(tree.nodes, id)
+      }
+  }
+
+  if blocks.is_block(tree, results) { block_keeps_its_ids(rest, tree, results) }
+}
