@@ -1,5 +1,5 @@
 # regroup
-Reshapes chains of associative operations so that an expression's result is ready soonest. You give it a tree, the time at which each input arrives and how long each operator takes. It returns a new tree, every node's ready time and the path that holds up the result. It assumes that independent operations can run at once. It can also take a whole [block](#blocks), with shared values and several results.
+Reshapes chains of associative operations so that an expression's result is ready soonest. You give it a tree, the time at which each input arrives and how long each operator takes. It returns a new tree, every node's ready time and the path that holds up the result. It assumes that independent operations can run at once. It can also take a whole [block](#blocks), with shared values and several results, and can [leave out](#leaving-out-unneeded-nodes) the nodes that no result needs.
 
 Add it to a Stet project with `stet add PATH/TO/THIS/FOLDER local/regroup`, and then:
 
@@ -65,9 +65,37 @@ A value is **kept** if it's a result, or is an operand more than once (`t * t` c
 | `tree` | The new nodes, with their ready times. |
 | `results` | Each result's new id, in the order that you listed them. |
 | `finish`, `critical_path` | The latest result's ready time, and its path. Of results that tie, it's the first listed. |
-| `new_ids` | For each old id, the new node that computes the same value. Only the inner operations of a rebuilt chain have none, even if the same grouping happens to come back. |
+| `new_ids` | For each old id, the new node that computes the same value. Only the inner operations of a rebuilt chain have none, even if the same grouping happens to come back, and any nodes that were left out. |
 
-Both calls on blocks fail with `NotABlock`, for the first of these that applies: `:no_results`, `:unknown_result(id)` for the first listed result that isn't a node, and `:unused(id)` for the lowest node that's neither a result nor an operand.
+`block_for_earliest_finish` and `listing` fail with `NotABlock`, for the first of these that applies: `:no_results`, `:unknown_result(id)` for the first listed result that isn't a node, and `:unused(id)` for the lowest node that's neither a result nor an operand.
+
+### Leaving out unneeded nodes
+To have unneeded nodes left out rather than refused, call `needed_for_earliest_finish`. A node is **needed** if it's a result, or is an operand of a needed node.
+
+```stet
+import local/regroup { Operator, Tree }
+
+const plus = Operator { name: "+", delay: 1, is_associative: true, is_commutative: true }
+
+fn main() {
+  // t = a + b, u = t + c and v = t + d, where a is late. As written, u is ready at 7.
+  var tree = Tree()
+  t = tree.apply(plus, [tree.input("a", arrival: 5), tree.input("b")])
+  u = tree.apply(plus, [t, tree.input("c")])
+  v = tree.apply(plus, [t, tree.input("d")])
+
+  // Only u is wanted, so v and d are left out, and t is no longer shared.
+  plan = regroup.needed_for_earliest_finish(tree, [u])
+  Console.print(regroup.listing(plan.tree, plan.results))        // %4 = ((b + c) + a)
+  Console.print("ready at {plan.finish}")                        // ready at 6
+  if plan.new_ids[v] is none { Console.print("v is left out") }  // v is left out
+}
+```
+
+- The other nodes, inputs and operations alike, aren't in the new block, and their old ids lead to none. You still give and read your own old ids.
+- A use by a node that's left out doesn't count toward making a value kept. What remains is regrouped as any block is.
+- What's needed of a fixed group stays as written, even if the group's top is left out. The mark goes with the top, though, so regrouping the new block again could change those parts.
+- It fails with `:no_results` or `:unknown_result(id)` as above, and never with `:unused`.
 
 ## Calls
 | Call | What it does |
@@ -80,6 +108,7 @@ Both calls on blocks fail with `NotABlock`, for the first of these that applies:
 | `regroup.for_earliest_finish(tree)` | Returns a `Plan`, with the new `tree`, its `root`, its `finish` and its `critical_path`. |
 | `regroup.formula(tree, id)` | Writes an expression as text, with a fixed group in square brackets. It writes a shared node out at each use, so use `listing` for those. |
 | `regroup.block_for_earliest_finish(tree, results)` | Returns a `BlockPlan`. |
+| `regroup.needed_for_earliest_finish(tree, results)` | The same, but leaves out the nodes that no result needs. |
 | `regroup.listing(tree, results)` | Writes any block, old or new, as text with a line `%ID = FORMULA` for each kept operation, by rising id. A kept operation inside a formula is written `%ID`, and an input by its name. |
 
 - In a tree, the last node that you add is the root, and every other node has to be an operand exactly once, or `for_earliest_finish` fails with `NotATree`. For `x * x`, add the input twice, or use a block.
@@ -87,7 +116,7 @@ Both calls on blocks fail with `NotABlock`, for the first of these that applies:
 - An id is a position in one tree, so the old tree's ids mean nothing in the new one. Know your inputs by their names, or use a block's `new_ids`.
 - The package takes your word for an operator's laws. Floating-point addition, for one, rounds differently once it's regrouped.
 - It takes O(n log n) time and doesn't recurse, so a tree can be any depth. Two million nodes, which is a sum of a million inputs, take about a second, and under 1 GB with both trees.
-- The same goes for a block, however many results it has and however much is shared. A million operations are regrouped and listed in about a second.
+- The same goes for a block, however many results it has and however much is shared or left out. A million operations are regrouped and listed in about a second.
 
 ## What's proved
 Of `for_earliest_finish`, for every tree:
@@ -108,12 +137,19 @@ Of `block_for_earliest_finish`, for every block:
 - The results keep their order. The finish is the latest one's ready time, and the critical path leads to a result that's ready then, with no wait along it.
 - It refuses a block exactly as described above, with the first reason that applies and the right node. So does `listing`.
 
+Of `needed_for_earliest_finish`, for any nodes and results:
+- **Nothing that a result needs is lost, and each result computes what it did before.** So does each node that an old id leads to, and one that was in a fixed group is unaltered, even if the group's top is left out.
+- **A block that `block_for_earliest_finish` accepts gets just the same answer.**
+- Each node that isn't needed leads to none. There are just as many inputs as were needed, and just as many operations of each operator.
+- All else that's proved of a block's answer holds too, counting only the needed nodes and their uses. So no allowed block has any result sooner, and a use by a node that's left out stops no chain, unless that node is in a fixed group.
+- It refuses exactly when there are no results or one isn't a node, and names the first that isn't.
+
 Of the rest:
 - In any tree, an input is ready when it arrives, and an operation one delay after its last operand.
 - `input`, `apply` and `apply_fixed` add just the node that you asked for, or else fail and change nothing. An operation is refused exactly when it has the wrong number of operands, one of them isn't in the tree, or its ready time would overflow. The reason given is true of it.
 - Every call ends, and none panics, even with times at the ends of Int's range. A program with `must terminate` can use the package.
 
-The claims are in regroup.stet and trees.stet. What they mean by "allowed" is in laws.stet and terms.stet, and by "sooner" in finishes.stet. What they say of blocks is spelled out in blocks.stet. The arguments are in proofs/.
+The claims are in regroup.stet and trees.stet. What they mean by "allowed" is in laws.stet and terms.stet, and by "sooner" in finishes.stet. What they say of blocks is spelled out in blocks.stet, and of needed nodes in remainders.stet. The arguments are in proofs/.
 
 ### Where the proofs stop
 - They assume that memory doesn't run out, and that Stet's own library does what it claims. They don't say how long a call takes. `formula` writes a shared node out at each use, so for nodes that aren't one tree its text can be exponentially long. `listing` writes each operation once.
@@ -126,9 +162,10 @@ The claims are in regroup.stet and trees.stet. What they mean by "allowed" is in
 - The critical path takes the leftmost of the operands that tie.
 - The order in which you add the nodes makes no difference to the new expression.
 - In a block, the same rules on ties and on leaving a chain alone hold, a chain that no kept value waits for is as early as it can be, and the first listed of the results that tie has the path.
-- Just which old ids lead nowhere. It's only proved that they're associative operations that aren't kept.
+- Those rules also hold when nodes are left out. What remains gets the nodes, ids and path that it would if you trimmed and renumbered it by hand, and marked what remains of your fixed groups.
+- Just which of the needed nodes' old ids lead nowhere. It's only proved that they're associative operations that aren't kept.
 - One tree, given as a block with its root as the only result, gets the same nodes and path as from `for_earliest_finish`.
 - The text from `formula` and `listing`, and the wording of failures.
-- Depth and size: scripts regroup trees of a million inputs, and regroup and list blocks of a million operations. The time and memory given above were measured by hand.
+- Depth and size: scripts regroup trees of a million inputs, regroup and list blocks of a million operations, and leave nodes out of such blocks. The time and memory given above were measured by hand.
 
 Tests also check the proved rules without the claims' definitions. Small random trees are compared with every tree that their laws allow, and larger ones with the textbook algorithms. Random blocks are cut into trees at their kept values, and compared in the same ways.

@@ -43,3 +43,9 @@ expect_example 2 <<'END'
 %13 at 5
 t is now %6
 END
+
+expect_example 3 <<'END'
+%4 = ((b + c) + a)
+ready at 6
+v is left out
+END
