@@ -100,10 +100,8 @@ fn of_needed(flags: [Bool], is_needed: [Bool]) -> List<Bool> {
   claim result == ids_where(is_needed).map(id => flags[id])
 
   var found = List<Bool>()
-  for done, flag in flags {
-    invariant found == ids_where(is_needed[..done]).map(id => flags[id])
-
-    if is_needed[done] { found.push(flag) }
+  for id, flag in flags {
+    if is_needed[id] { found.push(flag) }
   }
 
   found

@@ -43,6 +43,7 @@ pub proof fn fixed_groups_are_marked(is_fixed: [Bool], tree: Tree, is_kept: [Boo
   require every id in 0..tree.nodes.size { is_fixed[id] == trees.is_in_fixed_group(tree.nodes, id) }
   claim marks_fixed(is_fixed, tree, is_kept)
 
+  // A part that's used outside its group has a user inside it too, so it's kept.
   trees.only_kept_have_two_users(tree, is_kept)
 }
 

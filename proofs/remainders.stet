@@ -162,7 +162,6 @@ pub proof fn can_be_rebuilt(rest: Remainder, tree: Tree, results: [NodeId]) {
   claim every id, needed in rest.is_needed { not needed or rest.ids[id] < rest.tree.nodes.size }
   claim every id in results { rest.is_needed[id] }
 
-  trees.needed_are_copied(rest.tree, tree, rest.is_needed, rest.ids)
   fixed_parts_are_marked(rest, tree, results)
   kept_values_are_marked(rest, tree, results)
 }
@@ -176,7 +175,6 @@ proof fn block_needs_all(tree: Tree, results: [NodeId], first: Int) {
   if first < tree.nodes.size {
     block_needs_all(tree, results, first + 1)
     all = range_list(0, tree.nodes.size)
-    prove trees.nodes_at(tree.nodes, all) == tree.nodes
     chains.counts_any_user(tree.nodes, all, first)
   }
 }
@@ -198,9 +196,7 @@ proof fn block_keeps_its_ids(rest: Remainder, tree: Tree, results: [NodeId]) {
 
   block_needs_all(tree, results, 0)
   all_flags_give_all_ids(rest.is_needed)
-  prove every id in 0..tree.nodes.size { rest.ids[id] == id } by {
-    prove ids_where(rest.is_needed)[id] == id
-  }
+  prove every id in 0..tree.nodes.size { rest.ids[id] == id }
 
   prove every id, node in tree.nodes { rest.tree.nodes[id].operands == node.operands }
 }

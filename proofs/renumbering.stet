@@ -33,11 +33,6 @@ proof fn old_id_is_origin(
   }
 
   trees.needed_are_copied(rest.tree, tree, rest.is_needed, rest.ids)
-  if old_id(rebuilt.new_ids, at) is some(between) {
-    prove new_ids[origins[between]] == rebuilt.new_ids[between]
-  }
-
-  if old_id(new_ids, at) is some(id) { prove old_id(rebuilt.new_ids, at) == rest.ids[id] }
 }
 
 pub proof fn old_ids_lead_to_same_nodes(
@@ -56,7 +51,6 @@ pub proof fn old_ids_lead_to_same_nodes(
   }
 
   claim has_same_nodes(rebuilt.tree, new_ids, tree, results) by {
-    trees.needed_are_copied(rest.tree, tree, rest.is_needed, rest.ids)
     prove every id, new_id in new_ids {
       if new_id is some(at) {
         old_id(new_ids, at) == id
@@ -71,8 +65,6 @@ pub proof fn old_ids_lead_to_same_nodes(
 
     prove every at in 0..rebuilt.tree.nodes.size {
       old_id(new_ids, at) is not none or use_count(rebuilt.tree.nodes, at) == 1
-    } by {
-      old_id_is_origin(rebuilt, new_ids, rest, tree, at)
     }
   }
 }
@@ -89,7 +81,6 @@ proof fn terms_remain(rest: Remainder, tree: Tree, results: [NodeId]) {
       rest.tree.terms(rest_marks).get(rest.ids[id]) == tree.terms(marks)[id]
     }
   } by {
-    trees.needed_are_copied(rest.tree, tree, rest.is_needed, rest.ids)
     trees.copy_has_same_term(rest.tree, rest_marks, tree, marks, rest.is_needed, rest.ids, id)
   }
 }
