@@ -155,7 +155,7 @@ The claims are in regroup.stet and trees.stet. What they mean by "allowed" is in
 - They assume that memory doesn't run out, and that Stet's own library does what it claims. They don't say how long a call takes. `formula` writes a shared node out at each use, so for nodes that aren't one tree its text can be exponentially long. `listing` writes each operation once.
 - Your own arguments are checked at run time. Passing `formula` or `critical_path` an id that's out of range panics, as a negative id or delay does.
 - A program with `must not panic` can't use the package, because that line doesn't use the package's proofs. `must only panic explicitly` works, and so does `claim never panics` on your own function.
-- `stet add` and your first `stet prove` repeat the proof that nothing panics, which takes some seconds.
+- `stet add` and your first `stet prove` repeat the proof that nothing panics, which can take about a minute.
 
 ## What's only tested
 - A chain that can't be made faster keeps its shape and its order. One that's rebuilt under a commutative operator has its operands in order of ready time, with ties as they were.

@@ -226,11 +226,6 @@ pub fn needed_for_earliest_finish(tree: Tree, results: [NodeId]) -> BlockPlan fa
     reason is not :unused(_) and blocks.is_first_fault(reason, tree, results)
   }
 
-  // A block that's accepted as it is gets just the same answer here.
-  claim if succeeds and blocks.is_block(tree, results) {
-    identical(result, block_for_earliest_finish(tree, results))
-  }
-
   // The new nodes are a block, whose results are the old ones, in the same order.
   claim if succeeds { blocks.is_block(result.tree, result.results) }
   claim if succeeds {
@@ -283,8 +278,23 @@ pub fn needed_for_earliest_finish(tree: Tree, results: [NodeId]) -> BlockPlan fa
   new_ids = rest.by_old_id(rebuilt.new_ids)
   proof remainders.old_ids_lead_to_same_nodes(rebuilt, new_ids, rest, tree, results)
   proof remainders.old_ids_lead_to_same_values(rebuilt, new_ids, rest, tree, results)
-  proof whole_block_is_rebuilt_alike(tree, results, rest, rebuilt, new_ids)
   plan_of(chains.Rebuilt { ..rebuilt, new_ids })
+}
+
+// A block that's accepted as it is gets just the same answer from both calls, whose own claims say
+// that neither refuses it. As a claim on the call above, this would slow each user's first proof.
+pub proof fn whole_block_gets_same_plan(tree: Tree, results: [NodeId]) {
+  require blocks.is_block(tree, results)
+  claim if needed_for_earliest_finish(tree, results) returns asked {
+    if block_for_earliest_finish(tree, results) returns plain { identical(asked, plain) }
+  }
+
+  if remainders.remainder_of(tree, results) returns rest {
+    whole_block_is_rebuilt_alike(tree, results, rest)
+    if block_for_earliest_finish(tree, results) returns plain {
+      prove rest.by_old_id(plain.new_ids) == plain.new_ids
+    }
+  }
 }
 
 fn plan_of(take rebuilt: chains.Rebuilt) -> BlockPlan {

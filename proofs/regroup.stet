@@ -59,23 +59,13 @@ proof fn kept_values_are_unbeaten(
 }
 
 // If every node is needed, both calls on blocks pass the same arguments to `rebuild_all`.
-proof fn whole_block_is_rebuilt_alike(
-  tree: Tree,
-  results: [NodeId],
-  rest: remainders.Remainder,
-  rebuilt: chains.Rebuilt,
-  new_ids: [NodeId?],
-) {
-  require remainders.is_remainder(rest, tree, results),
-    remainders.leads_through(new_ids, rest, rebuilt)
-  claim if blocks.is_block(tree, results) {
-    identical(rest.tree, tree)
-      and rest.results == results
-      and rest.is_kept == blocks.find_kept(tree, results)
-      and rest.is_fixed == chains.find_fixed(tree)
-      and remainders.remaining_marks(tree, results) == blocks.marks_of(tree, results)
-      and new_ids == rebuilt.new_ids
-  }
+proof fn whole_block_is_rebuilt_alike(tree: Tree, results: [NodeId], rest: remainders.Remainder) {
+  require blocks.is_block(tree, results), remainders.is_remainder(rest, tree, results)
+  claim identical(rest.tree, tree) and rest.results == results
+  claim rest.is_kept == blocks.find_kept(tree, results) and rest.is_fixed == chains.find_fixed(tree)
+  claim remainders.remaining_marks(tree, results) == blocks.marks_of(tree, results)
+  claim rest.ids.size == tree.nodes.size
+    and every id in 0..tree.nodes.size { rest.is_needed[id] and rest.ids[id] == id }
 
   remainders.whole_block_remains(rest, tree, results)
 }
