@@ -172,11 +172,7 @@ proof fn block_needs_all(tree: Tree, results: [NodeId], first: Int) {
   decreases tree.nodes.size - first
   claim every id in first..tree.nodes.size { needs(tree, results, id) }
 
-  if first < tree.nodes.size {
-    block_needs_all(tree, results, first + 1)
-    all = range_list(0, tree.nodes.size)
-    chains.counts_any_user(tree.nodes, all, first)
-  }
+  if first < tree.nodes.size { block_needs_all(tree, results, first + 1) }
 }
 
 proof fn all_flags_give_all_ids(flags: [Bool]) {
