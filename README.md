@@ -115,44 +115,48 @@ fn main() {
 - Times are whole numbers in any unit. An arrival may be negative, but a delay may not.
 - An id is a position in one tree, so the old tree's ids mean nothing in the new one. Know your inputs by their names, or use a block's `new_ids`.
 - The package takes your word for an operator's laws. Floating-point addition, for one, rounds differently once it's regrouped.
-- It takes O(n log n) time and doesn't recurse, so a tree can be any depth. Two million nodes, which is a sum of a million inputs, take about a second, and under 1 GB with both trees.
-- The same goes for a block, however many results it has and however much is shared or left out. A million operations are regrouped and listed in about a second.
+- It takes O(n log n) time and doesn't recurse, so a tree can be any depth. Two million nodes, which is a sum of a million inputs, take about a second, and about 1 GB with both trees.
+- The same goes for a block, however many results it has and however much is shared or left out. A million operations are regrouped and listed in about a second. Leaving nodes out can take a third more memory.
 
 ## What's proved
+A change is **allowed** if it regroups a chain of one associative operator, or reorders the operands of a commutative one, outside your fixed groups. Two operators are the same only if their names, delays and laws all agree, so a `+` that takes 1 is never regrouped with a `+` that takes 2.
+
 Of `for_earliest_finish`, for every tree:
-- **No allowed tree finishes sooner.** That covers every tree that any number of uses of your operators' declared laws could make of yours, outside its fixed groups.
+- **No allowed tree finishes sooner,** however many changes it takes to reach.
 - Every chain outside the fixed groups is as early as it can be too, whether or not the root waits for it.
 - The new tree never finishes later than the old one.
 - The result is one tree, with no shared or unused nodes. Every input is used exactly as often as it was, and every fixed group comes back unaltered.
-- The only changes are to the grouping of an associative operator's chains, and to the order of their operands if it's commutative too.
+- Only allowed changes are made, and operands are reordered only if their operator is associative too.
 - The critical path leads from an input to the root, and each operation on it starts the moment that the node before it is ready.
-- It refuses its nodes exactly when they aren't one tree, and the reason that it gives is true of them.
+- It refuses your nodes exactly when they aren't one tree, and gives a true reason.
 
 Of `block_for_earliest_finish`, for every block:
-- **No allowed block has any result sooner,** nor any other kept value. That covers all that your operators' laws could make of it, without reaching through a kept value or into a fixed group.
+- **No allowed block has any result sooner,** nor any other kept value. Here a chain has to stop at a kept value, so a block that copied one might still be sooner.
 - No result, and no node that an old id leads to, is later than it was.
-- Each result, and each node that an old id leads to, computes what it did before, from the very same inputs and kept values, even where others look alike. The only changes are those that your laws allow, and there are none in a fixed group.
-- Each kept value is computed exactly once. It leads to a node of its own, as each input does, which is an operand just as often as it was. No other node becomes shared, and none is unused.
+- Each result, and each node that an old id leads to, computes what it did before, from the very same inputs and kept values, even where others look alike. Only allowed changes are made, so there are none in a fixed group.
+- Each kept value is computed exactly once. Each kept value and each input has a new node of its own, which is an operand just as often as before. No other node becomes shared, and none is unused.
 - There are just as many inputs as before, and just as many operations of each operator.
 - The results keep their order. The finish is the latest one's ready time, and the critical path leads to a result that's ready then, with no wait along it.
 - It refuses a block exactly as described above, with the first reason that applies and the right node. So does `listing`.
 
 Of `needed_for_earliest_finish`, for any nodes and results:
-- **Nothing that a result needs is lost, and each result computes what it did before.** So does each node that an old id leads to, and one that was in a fixed group is unaltered, even if the group's top is left out.
+- **Nothing that a result needs is lost, and each result computes what it did before.** So does each node that an old id leads to.
 - **A block that `block_for_earliest_finish` accepts gets just the same answer.**
-- Each node that isn't needed leads to none. There are just as many inputs as were needed, and just as many operations of each operator.
-- All else that's proved of a block's answer holds too, counting only the needed nodes and their uses. So no allowed block has any result sooner, and a use by a node that's left out stops no chain, unless that node is in a fixed group.
+- The old id of each node that isn't needed leads to none. There are just as many inputs as were needed, and just as many operations of each operator.
+- What's needed of a fixed group stays as written, even if the group's top is left out.
+- All else that's proved of a block's answer holds too, counting only the needed nodes and their uses. So no allowed block has any result sooner. A fixed group that's left out still counts as fixed, though, so deleting it yourself might give a sooner result.
 - It refuses exactly when there are no results or one isn't a node, and names the first that isn't.
 
 Of the rest:
 - In any tree, an input is ready when it arrives, and an operation one delay after its last operand.
 - `input`, `apply` and `apply_fixed` add just the node that you asked for, or else fail and change nothing. An operation is refused exactly when it has the wrong number of operands, one of them isn't in the tree, or its ready time would overflow. The reason given is true of it.
-- Every call ends, and none panics, even with times at the ends of Int's range. A program with `must terminate` can use the package.
+- Every call with valid arguments ends without a panic, even with times at the ends of Int's range. A program with `must terminate` can use the package.
 
 The claims are in regroup.stet and trees.stet. What they mean by "allowed" is in laws.stet and terms.stet, and by "sooner" in finishes.stet. What they say of blocks is spelled out in blocks.stet, and of needed nodes in remainders.stet. The arguments are in proofs/.
 
 ### Where the proofs stop
-- They assume that memory doesn't run out, and that Stet's own library does what it claims. They don't say how long a call takes. `formula` writes a shared node out at each use, so for nodes that aren't one tree its text can be exponentially long. `listing` writes each operation once.
+- "Computes what it did before" is only as true as the laws that you declared.
+- The proofs assume that memory doesn't run out, and that Stet's own library does what it claims. They don't say how long a call takes. `formula` writes a shared node out at each use, so for nodes that aren't one tree its text can be exponentially long. `listing` writes each operation once.
 - Your own arguments are checked at run time. Passing `formula` or `critical_path` an id that's out of range panics, as a negative id or delay does.
 - A program with `must not panic` can't use the package, because that line doesn't use the package's proofs. `must only panic explicitly` works, and so does `claim never panics` on your own function.
 - `stet add` and your first `stet prove` repeat the proof that nothing panics, which can take about a minute.
