@@ -17,3 +17,18 @@ These are gaps that README.md or NOTES.md names, or that follow from the tickets
 4. **`formula` can fill memory on a small block.** After 24 steps of `x = x + x`, it returns 100 MB, and each further step doubles that. The listing is 400 bytes. The ticket on blocks chose to keep this.
 5. **Some bad ids panic, and aren't refused.** A result of 9 in a block of four nodes is refused, but a result of -1 stops the caller as it becomes a `NodeId`. So does passing `formula` an id that's out of range.
 6. **A program with `must not panic` can't be released,** even if it only builds a tree. The ticket on blocks chose to keep this too.
+
+## 2027-01-09, of fdcac81
+**No bug was found.** This review looked where the one above didn't, and its six gaps still stand.
+
+### What was tried
+- **Known answers.** SHA-256 of 201 messages, in blocks of up to 720,000 nodes, with random delays, arrivals, fixed marks and wanted words. Running each regrouped block gave the right words of the digest. And 5,024 chains of up to 500,000 operands, built backward from a known best finish with delays of up to a billion, all reached it exactly.
+- **One change at a time,** on 20,000 blocks of up to 3,000 operations. Shifting or scaling the times kept the shape, and reversing the results kept the nodes. Fewer results, more commutative operators or no fixed marks never made a result later. A later input never made one sooner, or later by more than its own lateness. Regrouping an answer again changed it only where a fixed node had been left out, as in gap 1.
+- **Growth.** Eleven shapes at 250,000 and a million steps, such as all different arrivals under a large delay, alternating operators, nested fixed groups and long names. Four times the size took four to six times as long. Building inside a record, reusing a tree's own operands and small calls on a large tree were quick, and nothing stalled under `stet run` or in a user's test.
+- **Other callers.** A package that wraps this one, built for Python and JavaScript. The two agreed on 3,201 blocks, with times near ±2^52 and names with emoji, NUL or no text. A program that adds both the wrapper and this package can pass a tree between them. Six ways to forge or alter a tree's nodes from outside were all refused by the compiler.
+
+### For the owner to decide
+7. **An old id is silently accepted in the new tree.** Regroup `t = a + b` and `u = t + c`, with a at 5 and result u. Then `needed_for_earliest_finish(plan.tree, [t])` returns the input c alone, ready at 0, though `plan.new_ids[t]` is none. README.md warns of this, but it's an easy slip between two passes, and that call has no `:unused` refusal to catch it. Should old and new ids be told apart?
+8. **None of the README's three examples releases under `must only panic explicitly`,** though it says that the line works. The guards that aren't proved are the examples' own: `formula(plan.tree, id)` for an id on the critical path, `plan.new_ids[t]` and `plan.new_ids[v]`. Each releases once it has an explicit check, such as `plan.new_ids.get(t) else panic("…")`. Should README.md say so?
+9. **A wrapper for Python can't pass the refusals on as they are.** An `export fn` that fails with `regroup.BuildError | regroup.NotABlock` is rejected as `not-exportable`, for a type "in a private module". `NotATree` can be passed on, and JavaScript takes the other two. A wrapper that catches them and fails with its own type works.
+10. **One operation with another delay splits a chain, without warning.** `a + b + c + d` with a at 5 is ready at 6. If just the middle `+` takes 2, as a wider adder might, it stays as written and is ready at 9. README.md and NOTES.md give this rule.
