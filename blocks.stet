@@ -174,6 +174,27 @@ pub spec fn has_same_values(regrouped: Tree, new_ids: [NodeId?], tree: Tree, mar
   }
 }
 
+// Whether each node that was in a fixed group leads to one that's in a fixed group, and no others
+// are.
+pub spec fn has_same_protection(regrouped: Tree, new_ids: [NodeId?], tree: Tree) -> Bool {
+  fixes_nothing_free(regrouped, new_ids, tree) and every id, new_id in new_ids {
+    if trees.is_in_fixed_group(tree.nodes, id) { is_protected(regrouped, new_id) }
+  }
+}
+
+pub spec fn is_protected(tree: Tree, id: NodeId?) -> Bool {
+  id is some(at) and at < tree.nodes.size and trees.is_in_fixed_group(tree.nodes, at)
+}
+
+// Whether each new node that's in a fixed group comes from an old one that was.
+pub spec fn fixes_nothing_free(regrouped: Tree, new_ids: [NodeId?], tree: Tree) -> Bool {
+  new_ids.size == tree.nodes.size and every at in 0..regrouped.nodes.size {
+    if trees.is_in_fixed_group(regrouped.nodes, at) {
+      old_id(new_ids, at) is some(id) and trees.is_in_fixed_group(tree.nodes, id)
+    }
+  }
+}
+
 // Whether each kept value leads to a node, and no allowed regrouping of it is ready before that is.
 pub spec fn has_unbeaten_values(
   regrouped: Tree,

@@ -193,6 +193,9 @@ pub fn block_for_earliest_finish(tree: Tree, results: [NodeId]) -> BlockPlan fai
     blocks.has_same_values(result.tree, result.new_ids, tree, marks)
   }
 
+  // What was protected still is, so a second pass can't change it, and nothing else is.
+  claim if succeeds { blocks.has_same_protection(result.tree, result.new_ids, tree) }
+
   // No other block that's allowed would have any result, or any other kept value, sooner.
   claim if succeeds {
     blocks.has_unbeaten_values(result.tree, result.new_ids, tree, results)
@@ -254,6 +257,11 @@ pub fn needed_for_earliest_finish(tree: Tree, results: [NodeId]) -> BlockPlan fa
   // Each value changes only as its laws allow, and not at all if it was in a fixed group.
   claim if succeeds {
     blocks.has_same_values(result.tree, result.new_ids, tree, marks)
+  }
+
+  // What was protected still is if it's needed, and nothing else is.
+  claim if succeeds {
+    remainders.has_same_protection(result.tree, result.new_ids, tree, results)
   }
 
   // No other block that's allowed would have any result, or any other kept value, sooner.

@@ -193,6 +193,21 @@ pub spec fn has_same_nodes(
     }
 }
 
+// Whether each needed operation that was in a fixed group leads to one that's in a fixed group, and
+// nothing that was free does.
+pub spec fn has_same_protection(
+  regrouped: Tree,
+  new_ids: [NodeId?],
+  tree: Tree,
+  results: [NodeId],
+) -> Bool {
+  blocks.fixes_nothing_free(regrouped, new_ids, tree) and every id, node in tree.nodes {
+    if is_in_fixed_group(tree.nodes, id) and needs(tree, results, id) {
+      node.kind is :input(_) or blocks.is_protected(regrouped, new_ids[id])
+    }
+  }
+}
+
 // Whether each kept value leads to a node, and no allowed regrouping of it is ready before that is.
 pub spec fn has_unbeaten_values(
   regrouped: Tree,

@@ -277,6 +277,32 @@ test "leaving nodes out changes no value, and no part of a fixed group" (seed: I
   }
 }
 
+test "just what I protected stays protected, however often the answer is regrouped" (seed: Int) {
+  var rng = random.new(seed), block = with_some_results(seed, most_operations: 24)
+  for pass in 0..4 {
+    plan = if pass % 2 == 0 { block.needed_regrouped() } else { block.regrouped() }
+    answer = Block { tree: plan.tree, results: plan.results }
+    (was_fixed, is_fixed) = (block.fixed_ids(), answer.fixed_ids())
+    for id in block.needed_ids() {
+      if not was_fixed.has(id) or block.tree.nodes[id].kind is :input(_) { continue }
+      expect plan.new_ids[id] is some(new_id)
+        and is_fixed.has(new_id)
+        and block.tree.nodes[id].operands.map(operand => plan.new_ids[operand])
+          == plan.tree.nodes[new_id].operands.map(operand => some(operand))
+    }
+
+    for new_id in is_fixed {
+      expect plan.new_ids.find(new_id) is some(id) and was_fixed.has(id)
+    }
+
+    // A pass that leaves nodes out asks for other results, so that more tops are lost.
+    block = answer
+    if pass % 2 == 1 {
+      block.results = List.filled_by(2, _ => NodeId(rng.below(plan.tree.nodes.size)))
+    }
+  }
+}
+
 test "a block with no unneeded nodes gets the same answer from both calls" (seed: Int) {
   block = random_block(seed, most_operations: 40)
   (asked, plain) = (block.needed_regrouped(), block.regrouped())
