@@ -1,7 +1,7 @@
 # Notes
 
 ## Open questions about the spec
-- **Does a fixed mark still count when its own node is left out?** Say `t = a + b + c + d` is under a fixed `t * e`, and only t is needed. It's taken to count, by rules 4 and 8, so t stays as written and is ready at 3. The other reading, where the mark goes with its node, has t ready at 2, but could change a value that the user meant to protect, just because another result wasn't asked for.
+None.
 
 ## Rules that must always hold
 1. My new tree never finishes later than my old one.
@@ -22,9 +22,13 @@ If I ask for unneeded nodes to be left out, where a node is *needed* if it's a r
 10. Nothing that a result needs is lost, and each result computes what it did before.
 11. A block that's accepted when I don't ask gets just the same answer when I do.
 
+Of every call:
+
+12. What I protected and still need stays protected, however often I regroup the answer, and nothing that I left free becomes fixed.
+
 ## Other rules
 - A fixed group is fixed at every depth, even a part of it that's a result or is also used outside it. The group may move as one operand of the chain around it.
-- If the top of a fixed group is left out, each part that's needed stays as written, and is one operand of the chain around it. It gets no fixed mark of its own in the new block.
+- If the top of a fixed group is left out, each outermost part that's needed is one operand of the chain around it.
 - A chain is rebuilt only if that makes its own result strictly earlier, whether or not it's on the critical path. Otherwise it keeps its shape and its order.
 - A commutative chain that's rebuilt has its operands in order of ready time, and those that tie keep their order.
 - Operations are in one chain only if their operators agree in name, delay and both laws.

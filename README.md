@@ -94,7 +94,8 @@ fn main() {
 
 - The other nodes, inputs and operations alike, aren't in the new block, and their old ids lead to none. You still give and read your own old ids.
 - A use by a node that's left out doesn't count toward making a value kept. What remains is regrouped as any block is.
-- What's needed of a fixed group stays as written, even if the group's top is left out. The mark goes with the top, though, so regrouping the new block again could change those parts.
+- A fixed mark still counts when its own node is left out, even where that makes a result later. What's needed of the group stays as written, and its outermost operations get a mark, so they stay protected if you regroup the answer. With `t = a + b + c + d` under a fixed `t * e`, asking for t alone gives `[((a + b) + c) + d]`.
+- An operation gets no new mark if it's under another needed one that was in a fixed group, so a group whose top remains comes back exactly as you wrote it. Your own marks on needed nodes stay, and an input never gets one.
 - It fails with `:no_results` or `:unknown_result(id)` as above, and never with `:unused`.
 
 ## Calls

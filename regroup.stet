@@ -194,7 +194,9 @@ pub fn block_for_earliest_finish(tree: Tree, results: [NodeId]) -> BlockPlan fai
   }
 
   // What was protected still is, so a second pass can't change it, and nothing else is.
-  claim if succeeds { blocks.has_same_protection(result.tree, result.new_ids, tree) }
+  claim if succeeds {
+    blocks.has_same_protection(result.tree, result.new_ids, tree)
+  }
 
   // No other block that's allowed would have any result, or any other kept value, sooner.
   claim if succeeds {
@@ -220,10 +222,9 @@ pub fn block_for_earliest_finish(tree: Tree, results: [NodeId]) -> BlockPlan fai
 
 // Regroups just the nodes that the results need, and leaves out the rest. A node is *needed* if
 // it's a result, or is an operand of a needed node, and only uses by those make a value kept.
-// What's needed of a fixed group stays as written, even if the group's top is left out.
+// What's needed of a fixed group stays as written. If the group's top is left out, the outermost
+// operations that remain of it get a fixed mark.
 pub fn needed_for_earliest_finish(tree: Tree, results: [NodeId]) -> BlockPlan fails NotABlock {
-  spec marks = remainders.marks_of(tree, results)
-
   claim succeeds == blocks.has_results(tree, results)
   claim if fails NotABlock(reason) {
     reason is not :unused(_) and blocks.is_first_fault(reason, tree, results)
@@ -249,14 +250,15 @@ pub fn needed_for_earliest_finish(tree: Tree, results: [NodeId]) -> BlockPlan fa
   // kept can.
   claim if succeeds { remainders.lacks_unneeded(result.new_ids, tree, results) }
 
-  // No node is copied or merged, and none is later than it was.
+  // No node is copied or merged, and none is later than it was. Just the outermost parts of a fixed
+  // group get a new mark.
   claim if succeeds {
     remainders.has_same_nodes(result.tree, result.new_ids, tree, results)
   }
 
   // Each value changes only as its laws allow, and not at all if it was in a fixed group.
   claim if succeeds {
-    blocks.has_same_values(result.tree, result.new_ids, tree, marks)
+    remainders.has_same_values(result.tree, result.new_ids, tree, results)
   }
 
   // What was protected still is if it's needed, and nothing else is.

@@ -10,12 +10,12 @@ import ./finishes
 import ./terms { Mark, Marks }
 import ./trees { Node, NodeId, Tree, ids_where, is_in_fixed_group, use_count }
 
-// The needed nodes, in their old order.
+// The needed nodes, in their old order. What remains of each fixed group has a mark at its top.
 pub data Remainder {
   tree: Tree,
   results: List<NodeId>,
-  is_kept: List<Bool>,   // The kept values, and the parts of a fixed group that have lost a user.
-  is_fixed: List<Bool>,  // The nodes that were in a fixed group, even if its top was left out.
+  is_kept: List<Bool>,
+  is_fixed: List<Bool>,
 
   // Only these go by old id. They say whether each node remains, and if so, its id here.
   is_needed: List<Bool>,
@@ -31,19 +31,16 @@ pub fn remainder_of(tree: Tree, results: [NodeId]) -> Remainder fails NotABlock 
   claim if succeeds { is_remainder(result, tree, results) }
 
   is_needed = find_needed(tree, results)
-  (remaining, ids) = tree.only(is_needed)
+  (needed, ids) = tree.only(is_needed)
+  var remaining = needed
+  remaining.fix(of_needed(find_outermost(tree, is_needed), is_needed))
   remaining_results = trees.renumber(results, ids)
   proof needed_nodes_are_a_block(remaining, remaining_results, ids, tree, results)
-  is_kept = blocks.find_kept(remaining, remaining_results)
-
-  // A chain stops at the top of a fixed group. Where that's gone, it has to stop at the parts.
-  is_fixed = chains.find_fixed(tree)
-  is_part = of_needed(find_fixed_parts(tree, is_fixed, is_needed), is_needed)
   Remainder {
+    is_kept: blocks.find_kept(remaining, remaining_results),
+    is_fixed: chains.find_fixed(remaining),
     tree: remaining,
     results: remaining_results,
-    is_kept: List.filled_by(is_kept.size, at => is_kept[at] or is_part[at]),
-    is_fixed: of_needed(is_fixed, is_needed),
     is_needed,
     ids,
   }
@@ -76,22 +73,26 @@ fn find_needed(tree: Tree, results: [NodeId]) -> List<Bool> fails NotABlock {
   is_needed
 }
 
-// Says of each node whether it's an operand of a node in a fixed group that's left out.
-fn find_fixed_parts(tree: Tree, is_fixed: [Bool], is_needed: [Bool]) -> List<Bool> {
-  require is_fixed.size == tree.nodes.size, is_needed.size == tree.nodes.size
+// Says of each node whether it's in a fixed group, but isn't an operand of a needed node that is.
+fn find_outermost(tree: Tree, is_needed: [Bool]) -> List<Bool> {
+  require is_needed.size == tree.nodes.size
   claim result.size == tree.nodes.size and every id in 0..tree.nodes.size {
-    result[id] == any user in 0..tree.nodes.size {
-      is_fixed[user] and not is_needed[user] and tree.nodes[user].operands.has(id)
-    }
+    result[id]
+      == (is_in_fixed_group(tree.nodes, id) and not any user in 0..tree.nodes.size {
+        is_in_fixed_group(tree.nodes, user)
+          and is_needed[user]
+          and tree.nodes[user].operands.has(id)
+      })
   }
 
-  var is_part = List.filled(tree.nodes.size, false)
+  is_fixed = chains.find_fixed(tree)
+  var is_outermost = copy is_fixed
   for id, node in tree.nodes {
-    if is_needed[id] or not is_fixed[id] { continue }
-    for operand in node.operands { is_part[operand] = true }
+    if not is_needed[id] or not is_fixed[id] { continue }
+    for operand in node.operands { is_outermost[operand] = false }
   }
 
-  is_part
+  is_outermost
 }
 
 // Takes a flag for each node, and returns those of the needed ones.
@@ -123,8 +124,26 @@ spec fn needed_flags(tree: Tree, results: [NodeId]) -> [Bool] {
   range_list(0, tree.nodes.size).map(id => needs(tree, results, id))
 }
 
+// Whether a node is an operand of a needed one that's in a fixed group.
+spec fn has_fixed_user(tree: Tree, results: [NodeId], id: Int) -> Bool {
+  any user in 0..tree.nodes.size {
+    is_in_fixed_group(tree.nodes, user)
+      and needs(tree, results, user)
+      and tree.nodes[user].operands.any(operand => operand == id)
+  }
+}
+
+// The nodes as they were given, with a fixed mark on each operation that's in a fixed group and has
+// no needed user that is.
+spec fn with_new_marks(tree: Tree, results: [NodeId]) -> Tree {
+  tree.with_fixed(
+    range_list(0, tree.nodes.size)
+      .map(id => is_in_fixed_group(tree.nodes, id) and not has_fixed_user(tree, results, id))
+  )
+}
+
 pub spec fn needed_nodes(tree: Tree, results: [NodeId]) -> [Node] {
-  trees.nodes_at(tree.nodes, ids_where(needed_flags(tree, results)))
+  trees.nodes_at(with_new_marks(tree, results).nodes, ids_where(needed_flags(tree, results)))
 }
 
 // Only the uses by needed nodes count.
@@ -132,27 +151,24 @@ spec fn keeps(tree: Tree, results: [NodeId], id: NodeId) -> Bool {
   results.has(id) or use_count(needed_nodes(tree, results), id) > 1
 }
 
-// Whether a node is an operand of one that's in a fixed group and isn't needed.
-spec fn is_fixed_part(tree: Tree, results: [NodeId], id: NodeId) -> Bool {
-  any user in 0..tree.nodes.size {
-    is_in_fixed_group(tree.nodes, user)
-      and not needs(tree, results, user)
-      and tree.nodes[user].operands.has(id)
-  }
+// An operation stays in a fixed group if it was in one, and an input only along with a user.
+spec fn stays_fixed(tree: Tree, results: [NodeId], id: Int) -> Bool {
+  require 0 <= id < tree.nodes.size
+
+  is_in_fixed_group(tree.nodes, id)
+    and (tree.nodes[id].kind is not :input(_) or has_fixed_user(tree, results, id))
 }
 
-// Each kept value and each input is marked with its id, as in any block. So is each part of a fixed
-// group whose user is left out, since its mark is then all that says that it's fixed.
-pub spec fn marks_of(tree: Tree, results: [NodeId]) -> Marks {
+// Each kept value and each input is marked with its id, as in any block.
+spec fn marks_of(tree: Tree, results: [NodeId]) -> Marks {
   Marks { by_id: range_list(0, tree.nodes.size).map(id => mark_of(tree, results, id)) }
 }
 
 spec fn mark_of(tree: Tree, results: [NodeId], id: Int) -> Mark? {
   require 0 <= id < tree.nodes.size
 
-  is_marked =
-    keeps(tree, results, id) or tree.nodes[id].kind is :input(_) or is_fixed_part(tree, results, id)
-  if is_marked { Mark { id, is_fixed: is_in_fixed_group(tree.nodes, id) } } else { none }
+  if not keeps(tree, results, id) and tree.nodes[id].kind is not :input(_) { return none }
+  Mark { id, is_fixed: stays_fixed(tree, results, id) }
 }
 
 // Whether the old ids that lead nowhere are all those that aren't needed, and otherwise only those
@@ -170,8 +186,9 @@ pub spec fn lacks_unneeded(new_ids: [NodeId?], tree: Tree, results: [NodeId]) ->
   }
 }
 
-// Whether each old id leads to a node of its own, if any, which is of the same kind, is no later
-// and is an operand as often as it was of needed nodes. Any other new node is an operand once.
+// Whether each old id leads to a node of its own, if any, which is of the same kind but for a new
+// mark, is no later and is an operand as often as it was of needed nodes. Any other new node is an
+// operand once.
 pub spec fn has_same_nodes(
   regrouped: Tree,
   new_ids: [NodeId?],
@@ -183,7 +200,7 @@ pub spec fn has_same_nodes(
       if new_id is some(at) {
         at < regrouped.nodes.size
           and old_id(new_ids, at) == id
-          and regrouped.nodes[at].kind == tree.nodes[id].kind
+          and regrouped.nodes[at].kind == with_new_marks(tree, results).nodes[id].kind
           and regrouped.nodes[at].ready <= tree.nodes[id].ready
           and use_count(regrouped.nodes, at) == use_count(needed_nodes(tree, results), id)
       }
@@ -191,6 +208,26 @@ pub spec fn has_same_nodes(
     and every at in 0..regrouped.nodes.size {
       old_id(new_ids, at) is not none or use_count(regrouped.nodes, at) == 1
     }
+}
+
+// Whether each node that an old id leads to is a regrouping of the old one with its new marks, and
+// is just the same if that's in a fixed group.
+pub spec fn has_same_values(
+  regrouped: Tree,
+  new_ids: [NodeId?],
+  tree: Tree,
+  results: [NodeId],
+) -> Bool {
+  marks = marks_of(tree, results)
+  before = with_new_marks(tree, results).terms(marks)
+  after = regrouped.terms(carried(marks, new_ids, regrouped))
+  new_ids.size == tree.nodes.size and every id, new_id in new_ids {
+    if new_id is some(at) {
+      at < after.size
+        and terms.is_regrouping(before[id], after[at])
+        and (not stays_fixed(tree, results, id) or after[at] == before[id])
+    }
+  }
 }
 
 // Whether each needed operation that was in a fixed group leads to one that's in a fixed group, and
@@ -215,7 +252,7 @@ pub spec fn has_unbeaten_values(
   tree: Tree,
   results: [NodeId],
 ) -> Bool {
-  before = tree.terms(marks_of(tree, results))
+  before = with_new_marks(tree, results).terms(marks_of(tree, results))
   new_ids.size == tree.nodes.size and every id in 0..tree.nodes.size {
     if needs(tree, results, id) and keeps(tree, results, id) {
       new_ids[id] is some(at)

@@ -183,6 +183,16 @@ internal fn Tree.only(self, is_needed: [Bool]) -> (Tree, List<NodeId>) {
   (copied, new_ids)
 }
 
+// Puts a fixed mark on each flagged node that's an operation.
+internal fn Tree.fix(edit self, is_top: [Bool]) {
+  require is_top.size == @nodes.size
+  claim @nodes == (old self).with_fixed(is_top).nodes
+
+  for id, flag in is_top {
+    if flag and @nodes[id].kind is :operation(operator) { @nodes[id].kind = :fixed(operator) }
+  }
+}
+
 // Returns the ids that some nodes have in a copy of their tree.
 internal fn renumber(ids: [NodeId], new_ids: [NodeId]) -> List<NodeId> {
   proved require every id in ids { id < new_ids.size }
@@ -224,6 +234,19 @@ internal spec fn Tree.terms(self, marks: Marks) -> [Term] { terms_of(@nodes, mar
 
 internal spec fn Tree.ready_at(self, ids: [NodeId]) -> [Int] {
   ids.map(id => if id < @nodes.size { @nodes[id].ready } else { 0 })
+}
+
+// The same nodes, with a fixed mark on each flagged operation.
+internal spec fn Tree.with_fixed(self, is_top: [Bool]) -> Tree {
+  Tree {
+    nodes: range_list(0, @nodes.size).map(id => match @nodes[id].kind {
+      :operation(operator) if is_top.get(id) == true => Node {
+        ..@nodes[id],
+        kind: :fixed(operator),
+      }
+      else => @nodes[id]
+    }),
+  }
 }
 
 // Whether the operands of each marked node are marked too.

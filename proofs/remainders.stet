@@ -90,8 +90,7 @@ pub spec fn is_remainder(rest: Remainder, tree: Tree, results: [NodeId]) -> Bool
     and rest.is_fixed.size == rest.tree.nodes.size
     and every at, id in ids_where(rest.is_needed) {
       rest.is_fixed[at] == is_in_fixed_group(tree.nodes, id)
-        and rest.is_kept[at]
-          == (blocks.keeps(rest.tree, rest.results, at) or is_fixed_part(tree, results, id))
+        and rest.is_kept[at] == (blocks.keeps(rest.tree, rest.results, at))
     }
 }
 
@@ -148,7 +147,7 @@ proof fn kept_values_are_marked(rest: Remainder, tree: Tree, results: [NodeId]) 
   claim chains.are_marks_for(remaining_marks(tree, results), rest.tree, rest.is_kept, rest.is_fixed)
 
   prove every at, id in ids_where(rest.is_needed) {
-    rest.is_kept[at] == (keeps(tree, results, id) or is_fixed_part(tree, results, id))
+    rest.is_kept[at] == (keeps(tree, results, id))
   } by {
     uses_remain(rest.tree, rest.results, rest.ids, tree, results, id)
   }

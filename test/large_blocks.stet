@@ -92,8 +92,25 @@ fn half_of_fixed_doublings() {
   var tree = Tree(), x = tree.input("x")
   for _ in 1..1_000_000 { x = tree.apply(plus, [x, x]) }
   _ = tree.apply_fixed(plus, [x, x])
-  _ = needed("half of the doublings", tree, [500_000], nodes: 500_001, finish: 500_000)
+  plan = needed("half of the doublings", tree, [500_000], nodes: 500_001, finish: 500_000)
+  if count_marks(plan.tree) != 1 { panic("there isn't just one mark") }
 }
+
+// Half a million sums, each of which is a result and is under a fixed mark that's left out.
+fn many_lost_marks() {
+  var tree = Tree(), sums = List<NodeId>()
+  x = tree.input("x")
+  for _ in 0..500_000 {
+    sum = tree.apply(plus, [x, x])
+    _ = tree.apply_fixed(plus, [sum, x])
+    sums.push(sum)
+  }
+
+  plan = needed("many lost marks", tree, sums, nodes: 500_001, finish: 1)
+  if count_marks(plan.tree) != sums.size { panic("a sum has no mark") }
+}
+
+fn count_marks(tree: Tree) -> Int { tree.nodes.count(node => node.kind is :fixed(_)) }
 
 fn main() {
   running_sums()
@@ -102,4 +119,5 @@ fn main() {
   one_running_sum()
   sum_with_dead_ends()
   half_of_fixed_doublings()
+  many_lost_marks()
 }

@@ -2,7 +2,7 @@
 // its kept values, pass the times along, and give each tree to the slow models.
 
 import random
-import regroup { BlockPlan, Node, NodeId, Operator, Tree }
+import regroup { BlockPlan, NodeId, Operator, Tree }
 import ./model { Expr, all_allowed, best_finish, expr_at, finish, normal_form, plan_for, text_of }
 
 type Block { tree: Tree, results: List<NodeId> }
@@ -225,15 +225,22 @@ fn Block.needed_ids(self) -> List<NodeId> {
 
 fn position(id: NodeId, ids: [NodeId]) -> NodeId { ids.find(id) else panic("{id} isn't listed") }
 
-// Copies and renumbers the needed nodes, and marks each one that was in a fixed group as fixed.
+fn Block.is_under(self, id: NodeId, top: NodeId) -> Bool {
+  id != top and Block { tree: @tree, results: [top] }.needed_ids().has(id)
+}
+
+// Copies and renumbers the needed nodes. Of those that were in a fixed group, each operation that
+// isn't under another is marked as fixed.
 fn Block.trimmed_by_hand(self) -> Block {
   (needed, fixed) = (@needed_ids(), @fixed_ids())
+  parts = needed.filter(id => fixed.has(id))
+  outermost = parts.filter(id => not parts.any(other => @is_under(id, other)))
   var tree = Tree()
   for id in needed {
     operands = @tree.nodes[id].operands.map(operand => position(operand, needed))
     _ = match @tree.nodes[id].kind {
       :input(input) => tree.input(input.name, input.arrival)
-      :operation(operator) if not fixed.has(id) => tree.apply(operator, operands)
+      :operation(operator) if not outermost.has(id) => tree.apply(operator, operands)
       :operation(operator) | :fixed(operator) => tree.apply_fixed(operator, operands)
     }
   }
@@ -241,37 +248,32 @@ fn Block.trimmed_by_hand(self) -> Block {
   Block { tree, results: @results.map(id => position(id, needed)) }
 }
 
-fn without_fixed_marks(tree: Tree) -> List<Node> {
-  tree.nodes.map(node => match node.kind {
-    :fixed(operator) => Node { ..node, kind: :operation(operator) }
-    :input(_) | :operation(_) => node
-  })
-}
-
 test "leaving out the unneeded nodes gives what trimming the block by hand does" (seed: Int) {
   block = with_some_results(seed, most_operations: 60)
-  (plan, by_hand) = (block.needed_regrouped(), block.trimmed_by_hand().regrouped())
-  expect without_fixed_marks(plan.tree) == without_fixed_marks(by_hand.tree)
+  trimmed = block.trimmed_by_hand()
+  (plan, by_hand) = (block.needed_regrouped(), trimmed.regrouped())
+  expect plan.tree.nodes == by_hand.tree.nodes
   expect plan.results == by_hand.results and plan.finish == by_hand.finish
   expect plan.critical_path == by_hand.critical_path
 
   needed = block.needed_ids()
   expect plan.new_ids == block.ids().map(id => by_hand.new_ids[try needed.find(id)])
   expect plan.tree.nodes.map(node => "{node.kind}").sorted()
-    == needed.map(id => "{block.tree.nodes[id].kind}").sorted()
+    == trimmed.tree.nodes.map(node => "{node.kind}").sorted()
 }
 
 test "leaving nodes out changes no value, and no part of a fixed group" (seed: Int) {
   block = with_some_results(seed, most_operations: 24)
   (plan, fixed) = (block.needed_regrouped(), block.fixed_ids())
   for at, id in block.results { expect plan.new_ids[id] == plan.results[at] }
-  for id in block.needed_ids() {
+  trimmed = block.trimmed_by_hand()
+  for trimmed_id, id in block.needed_ids() {
     some(new_id) = plan.new_ids[id] else {
       expect not fixed.has(id)
       continue
     }
 
-    (before, after) = (expr_at(block.tree, id), expr_at(plan.tree, new_id))
+    (before, after) = (expr_at(trimmed.tree, trimmed_id), expr_at(plan.tree, new_id))
     expect normal_form(after) == normal_form(before) and finish(after) <= finish(before)
     if fixed.has(id) { expect after == before }
   }

@@ -1,7 +1,7 @@
 // Small blocks with nodes that no result needs, whose answers were worked out by hand.
 
 import regroup {
-  NodeId, Tree, block_for_earliest_finish, formula, listing, needed_for_earliest_finish,
+  Node, NodeId, Tree, block_for_earliest_finish, formula, listing, needed_for_earliest_finish,
 }
 import ./blocks { chain, path_of, plus, ready_at, times }
 
@@ -99,7 +99,8 @@ test "a result stays as written if it's in a fixed group whose top is left out" 
   top = tree.apply_fixed(times, [chain(edit tree, plus, t, each("", "e f")), tree.input("g")])
 
   plan = needed_for_earliest_finish(tree, [t])
-  expect plan.tree.nodes == tree.nodes[..t + 1] and plan.finish == 3 and plan.new_ids[top] is none
+  expect plan.tree.nodes == tree.nodes[..t] + [Node { ..tree.nodes[t], kind: :fixed(plus) }]
+  expect plan.finish == 3 and plan.new_ids[top] is none
 }
 
 test "what's needed of a fixed group is one operand of the chain around it" {
@@ -109,7 +110,7 @@ test "what's needed of a fixed group is one operand of the chain around it" {
   u = chain(edit tree, plus, t, "x y z")
 
   plan = needed_for_earliest_finish(tree, [u])
-  expect listing(plan.tree, plan.results) == "%10 = (((x + y) + z) + ((a + b) + c))"
+  expect listing(plan.tree, plan.results) == "%10 = (((x + y) + z) + [(a + b) + c])"
   expect plan.new_ids[t] == 4 and plan.finish == 8
 }
 
