@@ -6,7 +6,7 @@
 //
 // The `marks` that are passed around here are only for the claims. terms.stet says what they mean.
 
-part proofs/links, proofs/progress, proofs/sharing, proofs/dropping
+part proofs/links, proofs/progress, proofs/sharing, proofs/dropping, proofs/protection
 
 import ./blocks { carried, is_block, lacks_only_links, old_id }
 import ./finishes { has_tight_operands, is_tight }
@@ -44,6 +44,7 @@ pub fn rebuild_all(
   claim lacks_only_links(result.new_ids, tree, marks)
   claim has_regrouped_values(result.tree, result.new_ids, tree, is_fixed, marks)
   claim has_tight_values(result.tree, result.new_ids, results, is_kept, marks)
+  claim has_intact_groups(result.tree, result.new_ids, tree, is_fixed)
 
   draft = make_draft(tree, is_kept, is_fixed, marks)
   draft_results = trees.renumber(results, draft.ids)
@@ -66,6 +67,7 @@ pub fn rebuild_all(
   proof dropping_keeps_values(
     regrouped, new_ids, draft, is_needed, final_ids, tree, results, is_kept, is_fixed, marks,
   )
+  proof dropping_keeps_groups(regrouped, new_ids, draft, is_needed, final_ids, tree, is_fixed)
   Rebuilt { tree: regrouped, results: trees.renumber(draft_results, final_ids), new_ids }
 }
 
@@ -88,6 +90,7 @@ fn make_draft(tree: Tree, is_kept: [Bool], is_fixed: [Bool], marks: ProofOnly<Ma
     marks,
   )
   claim are_counted(result.tree, result.ids, result.lost.ids, result.marks, tree)
+  claim are_intact(result.tree, result.ids, tree, is_fixed)
 
   var draft = Tree(), draft_ids = List<NodeId>(), is_kept_in_draft = List<Bool>()
   is_inner = find_inner_links(tree, is_kept)
@@ -117,6 +120,9 @@ fn make_draft(tree: Tree, is_kept: [Bool], is_fixed: [Bool], marks: ProofOnly<Ma
 
     // Leaving out what lost, no node has been copied or merged.
     invariant are_counted(draft, draft_ids, lost, draft_marks, tree)
+
+    // Each node in a fixed group has its own operands still.
+    invariant are_intact(draft, draft_ids, tree, is_fixed)
 
     spec earlier = draft
     spec was_kept = is_kept_in_draft
@@ -154,6 +160,9 @@ fn make_draft(tree: Tree, is_kept: [Bool], is_fixed: [Bool], marks: ProofOnly<Ma
       draft_marks,
       marks.at(id),
       tree,
+    )
+    proof next_node_is_intact(
+      earlier, with_copy, draft, draft_ids, draft_id, losers, draft_marks, tree, is_kept, is_fixed,
     )
     spec lost = lost + losers
     spec rewrites = rewrites + [next_rewrite(rewrites, tree, marks, after)]
@@ -421,6 +430,31 @@ pub spec fn has_regrouped_values(
           and is_regrouping(before[id], after[at])
           and (not is_fixed[id] or after[at] == before[id])
       }
+    }
+}
+
+// Whether each flagged node that leads anywhere has the nodes that its own operands lead to, and
+// each fixed mark is on a node that an old id leads to.
+pub spec fn has_intact_groups(
+  regrouped: Tree,
+  new_ids: [NodeId?],
+  tree: Tree,
+  is_fixed: [Bool],
+) -> Bool {
+  opaque
+  new_ids.size == tree.nodes.size
+    and is_fixed.size == new_ids.size
+    and (every id, node in tree.nodes {
+      if is_fixed[id] and new_ids[id] is some(at) {
+        at < regrouped.nodes.size
+          and regrouped.nodes[at].operands.size == node.operands.size
+          and every place, operand in node.operands {
+            new_ids[operand] == regrouped.nodes[at].operands[place]
+          }
+      }
+    })
+    and every at, node in regrouped.nodes {
+      node.kind is not :fixed(_) or old_id(new_ids, at) is not none
     }
 }
 

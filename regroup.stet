@@ -217,6 +217,7 @@ pub fn block_for_earliest_finish(tree: Tree, results: [NodeId]) -> BlockPlan fai
   rebuilt = chains.rebuild_all(tree, results, is_kept, is_fixed, proof_only(marks))
   proof block_stays_one(tree, results, rebuilt)
   proof kept_values_are_unbeaten(tree, results, is_kept, rebuilt)
+  proof chains.protection_stays(rebuilt, tree, is_fixed, marks)
   plan_of(rebuilt)
 }
 

@@ -1,0 +1,145 @@
+// Shows that the nodes of a fixed group are still in one once they're rebuilt, and no others are.
+
+part of chains
+
+// Whether each flagged node that's done has the new versions of its own operands, and each fixed
+// mark in the draft is on the new version of an old node.
+spec fn are_intact(draft: Tree, ids: [NodeId], tree: Tree, is_fixed: [Bool]) -> Bool {
+  opaque
+  ids.size <= min(tree.nodes.size, is_fixed.size)
+    and (every done, id in ids {
+      id < draft.nodes.size
+        and (not is_fixed[done]
+          or draft.nodes[id].operands == tree.nodes[done].operands.map(operand => ids[operand]))
+    })
+    and every id, node in draft.nodes { node.kind is not :fixed(_) or ids.any(each => each == id) }
+}
+
+proof fn next_node_is_intact(
+  earlier: Tree,
+  with_copy: Tree,
+  draft: Tree,
+  ids: [NodeId],
+  winner: NodeId,
+  losers: [Int],
+  marks: Marks,
+  tree: Tree,
+  is_kept: [Bool],
+  is_fixed: [Bool],
+) {
+  spec copied = earlier.nodes.size
+  spec done = ids.size
+
+  require done < tree.nodes.size, marks_fixed(is_fixed, tree, is_kept)
+  require with_copy.nodes.size == copied + 1, with_copy.nodes[..copied] == earlier.nodes
+  require with_copy.nodes[copied].kind == tree.nodes[done].kind
+  require with_copy.nodes[copied].operands == tree.nodes[done].operands.map(operand => ids[operand])
+  require winner < draft.nodes.size, replaces(draft, winner, losers, with_copy, copied, marks)
+  require are_intact(earlier, ids, tree, is_fixed), winner == copied or not is_fixed[done]
+
+  claim are_intact(draft, ids + [winner], tree, is_fixed)
+
+  // The nodes that were added are of the same kinds as those that lost.
+  prove every id in copied + 1..draft.nodes.size { draft.nodes[id].kind is :operation(_) } by {
+    prove kinds_of(draft.nodes[copied + 1..])[id - copied - 1] == draft.nodes[id].kind
+    prove kinds_of(nodes_at(draft.nodes, losers))[id - copied - 1] is :operation(_)
+  }
+
+  all = ids + [winner]
+  prove every before in 0..=done {
+    tree.nodes[before].operands.map(operand => all[operand])
+      == tree.nodes[before].operands.map(operand => ids[operand])
+  }
+}
+
+proof fn dropping_keeps_groups(
+  regrouped: Tree,
+  new_ids: [NodeId?],
+  draft: Draft,
+  is_needed: [Bool],
+  final_ids: [NodeId],
+  tree: Tree,
+  is_fixed: [Bool],
+) {
+  require is_final(regrouped, new_ids, draft, is_needed, final_ids)
+  require draft.ids.size == tree.nodes.size, is_fixed.size == tree.nodes.size
+  require are_intact(draft.tree, draft.ids, tree, is_fixed)
+  claim has_intact_groups(regrouped, new_ids, tree, is_fixed)
+
+  trees.needed_are_copied(regrouped, draft.tree, is_needed, final_ids)
+}
+
+// Whether the flags are on just the nodes in fixed groups, and those have been rebuilt intact.
+spec fn is_rebuilt_intact(rebuilt: Rebuilt, tree: Tree, is_fixed: [Bool], marks: Marks) -> Bool {
+  blocks.has_same_nodes(rebuilt.tree, rebuilt.new_ids, tree)
+    and lacks_only_links(rebuilt.new_ids, tree, marks)
+    and has_intact_groups(rebuilt.tree, rebuilt.new_ids, tree, is_fixed)
+    and every id, flag in is_fixed { flag == trees.is_in_fixed_group(tree.nodes, id) }
+}
+
+// By induction from a group's top down.
+proof fn fixed_node_stays_fixed(
+  rebuilt: Rebuilt,
+  tree: Tree,
+  is_fixed: [Bool],
+  marks: Marks,
+  id: Int,
+) {
+  require is_rebuilt_intact(rebuilt, tree, is_fixed, marks), 0 <= id < tree.nodes.size
+  decreases tree.nodes.size - id
+  claim if is_fixed[id] { blocks.is_protected(rebuilt.tree, rebuilt.new_ids[id]) }
+
+  if is_fixed[id] and tree.nodes[id].kind is not :fixed(_) {
+    user = trees.fixed_user(tree, id)
+    fixed_node_stays_fixed(rebuilt, tree, is_fixed, marks, user)
+    if rebuilt.new_ids[user] is some(new_user)
+        and tree.nodes[user].operands.find(id) is some(place) {
+      trees.operands_are_fixed(rebuilt.tree, new_user)
+      prove rebuilt.new_ids[id] == rebuilt.tree.nodes[new_user].operands[place]
+    }
+  }
+}
+
+proof fn fixed_node_was_fixed(
+  rebuilt: Rebuilt,
+  tree: Tree,
+  is_fixed: [Bool],
+  marks: Marks,
+  at: Int,
+) {
+  require is_rebuilt_intact(rebuilt, tree, is_fixed, marks), 0 <= at < rebuilt.tree.nodes.size
+  decreases rebuilt.tree.nodes.size - at
+  claim if trees.is_in_fixed_group(rebuilt.tree.nodes, at) {
+    old_id(rebuilt.new_ids, at) is some(id) and is_fixed[id]
+  }
+
+  nodes = rebuilt.tree.nodes
+  if trees.is_in_fixed_group(nodes, at) and nodes[at].kind is not :fixed(_) {
+    user = trees.fixed_user(rebuilt.tree, at)
+    fixed_node_was_fixed(rebuilt, tree, is_fixed, marks, user)
+    if old_id(rebuilt.new_ids, user) is some(old_user)
+        and nodes[user].operands.find(at) is some(place) {
+      trees.operands_are_fixed(tree, old_user)
+      prove rebuilt.new_ids[tree.nodes[old_user].operands[place]] == nodes[user].operands[place]
+    }
+  }
+}
+
+pub proof fn protection_stays(rebuilt: Rebuilt, tree: Tree, is_fixed: [Bool], marks: Marks) {
+  require is_rebuilt_intact(rebuilt, tree, is_fixed, marks)
+  claim blocks.has_same_protection(rebuilt.tree, rebuilt.new_ids, tree)
+
+  prove every id, flag in is_fixed {
+    if flag { blocks.is_protected(rebuilt.tree, rebuilt.new_ids[id]) }
+  } by {
+    fixed_node_stays_fixed(rebuilt, tree, is_fixed, marks, id)
+  }
+
+  prove every at in 0..rebuilt.tree.nodes.size {
+    if trees.is_in_fixed_group(rebuilt.tree.nodes, at) {
+      old_id(rebuilt.new_ids, at) is some(id) and is_fixed[id]
+    }
+  } by {
+    fixed_node_was_fixed(rebuilt, tree, is_fixed, marks, at)
+  }
+}
