@@ -135,6 +135,7 @@ Of `block_for_earliest_finish`, for every block:
 - **No allowed block has any result sooner,** nor any other kept value. Here a chain has to stop at a kept value, so a block that copied one might still be sooner.
 - No result, and no node that an old id leads to, is later than it was.
 - Each result, and each node that an old id leads to, computes what it did before, from the very same inputs and kept values, even where others look alike. Only allowed changes are made, so there are none in a fixed group.
+- **What was in a fixed group still is, and nothing else is.** So it stays protected, however often you regroup the answer.
 - Each kept value is computed exactly once. Each kept value and each input has a new node of its own, which is an operand just as often as before. No other node becomes shared, and none is unused.
 - There are just as many inputs as before, and just as many operations of each operator.
 - The results keep their order. The finish is the latest one's ready time, and the critical path leads to a result that's ready then, with no wait along it.
@@ -144,8 +145,9 @@ Of `needed_for_earliest_finish`, for any nodes and results:
 - **Nothing that a result needs is lost, and each result computes what it did before.** So does each node that an old id leads to.
 - **A block that `block_for_earliest_finish` accepts gets just the same answer.**
 - The old id of each node that isn't needed leads to none. There are just as many inputs as were needed, and just as many operations of each operator.
-- What's needed of a fixed group stays as written, even if the group's top is left out.
-- All else that's proved of a block's answer holds too, counting only the needed nodes and their uses. So no allowed block has any result sooner. A fixed group that's left out still counts as fixed, though, so deleting it yourself might give a sooner result.
+- **Each needed operation that was in a fixed group stays as written and is still in one,** even if the group's top is left out. Nothing that was free is in one.
+- An operation gets a new mark exactly when it has none, was in a fixed group, and isn't an operand of a needed one that was. Your own marks on needed nodes stay, and an input never gets one.
+- All else that's proved of a block's answer holds too, counting only the needed nodes, their uses and their new marks. So no allowed block has any result sooner. A fixed group that's left out still counts as fixed, though, so deleting it yourself might give a sooner result.
 - It refuses exactly when there are no results or one isn't a node, and names the first that isn't.
 
 Of the rest:
@@ -167,8 +169,8 @@ The claims are in regroup.stet and trees.stet. What they mean by "allowed" is in
 - The critical path takes the leftmost of the operands that tie.
 - The order in which you add the nodes makes no difference to the new expression.
 - In a block, the same rules on ties and on leaving a chain alone hold, a chain that no kept value waits for is as early as it can be, and the first listed of the results that tie has the path.
-- Those rules also hold when nodes are left out. What remains gets the nodes, ids and path that it would if you trimmed and renumbered it by hand, and marked what remains of your fixed groups.
-- Just which of the needed nodes' old ids lead nowhere. It's only proved that they're associative operations that aren't kept.
+- Those rules also hold when nodes are left out. What remains gets the nodes, ids and path that it would if you trimmed and renumbered it by hand, and marked the outermost operations that remain of your fixed groups.
+- Just which of the needed nodes' old ids lead nowhere. It's only proved that they're associative operations that aren't kept or in a fixed group.
 - One tree, given as a block with its root as the only result, gets the same nodes and path as from `for_earliest_finish`.
 - The text from `formula` and `listing`, and the wording of failures.
 - Depth and size: scripts regroup trees of a million inputs, regroup and list blocks of a million operations, and leave nodes out of such blocks. The time and memory given above were measured by hand.

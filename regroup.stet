@@ -289,6 +289,8 @@ pub fn needed_for_earliest_finish(tree: Tree, results: [NodeId]) -> BlockPlan fa
   new_ids = rest.by_old_id(rebuilt.new_ids)
   proof remainders.old_ids_lead_to_same_nodes(rebuilt, new_ids, rest, tree, results)
   proof remainders.old_ids_lead_to_same_values(rebuilt, new_ids, rest, tree, results)
+  proof chains.protection_stays(rebuilt, rest.tree, rest.is_fixed, rest_marks)
+  proof remainders.old_ids_lead_to_same_protection(rebuilt, new_ids, rest, tree, results)
   plan_of(chains.Rebuilt { ..rebuilt, new_ids })
 }
 

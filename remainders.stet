@@ -31,10 +31,13 @@ pub fn remainder_of(tree: Tree, results: [NodeId]) -> Remainder fails NotABlock 
   claim if succeeds { is_remainder(result, tree, results) }
 
   is_needed = find_needed(tree, results)
-  (needed, ids) = tree.only(is_needed)
-  var remaining = needed
-  remaining.fix(of_needed(find_outermost(tree, is_needed), is_needed))
+  var (remaining, ids) = tree.only(is_needed)
+  spec needed = remaining
+  is_top = find_outermost(tree, chains.find_fixed(tree), is_needed)
+  prove is_top == outermost_flags(tree, results)
+  remaining.fix(of_needed(is_top, is_needed))
   remaining_results = trees.renumber(results, ids)
+  proof marks_go_on_copy(needed, remaining, ids, tree, results)
   proof needed_nodes_are_a_block(remaining, remaining_results, ids, tree, results)
   Remainder {
     is_kept: blocks.find_kept(remaining, remaining_results),
@@ -74,18 +77,15 @@ fn find_needed(tree: Tree, results: [NodeId]) -> List<Bool> fails NotABlock {
 }
 
 // Says of each node whether it's in a fixed group, but isn't an operand of a needed node that is.
-fn find_outermost(tree: Tree, is_needed: [Bool]) -> List<Bool> {
-  require is_needed.size == tree.nodes.size
+fn find_outermost(tree: Tree, is_fixed: [Bool], is_needed: [Bool]) -> List<Bool> {
+  require is_fixed.size == tree.nodes.size, is_needed.size == tree.nodes.size
   claim result.size == tree.nodes.size and every id in 0..tree.nodes.size {
     result[id]
-      == (is_in_fixed_group(tree.nodes, id) and not any user in 0..tree.nodes.size {
-        is_in_fixed_group(tree.nodes, user)
-          and is_needed[user]
-          and tree.nodes[user].operands.has(id)
+      == (is_fixed[id] and not any user in 0..tree.nodes.size {
+        is_fixed[user] and is_needed[user] and tree.nodes[user].operands.has(id)
       })
   }
 
-  is_fixed = chains.find_fixed(tree)
   var is_outermost = copy is_fixed
   for id, node in tree.nodes {
     if not is_needed[id] or not is_fixed[id] { continue }
@@ -125,21 +125,28 @@ spec fn needed_flags(tree: Tree, results: [NodeId]) -> [Bool] {
 }
 
 // Whether a node is an operand of a needed one that's in a fixed group.
-spec fn has_fixed_user(tree: Tree, results: [NodeId], id: Int) -> Bool {
+spec fn has_fixed_user(tree: Tree, results: [NodeId], id: NodeId) -> Bool {
   any user in 0..tree.nodes.size {
     is_in_fixed_group(tree.nodes, user)
       and needs(tree, results, user)
-      and tree.nodes[user].operands.any(operand => operand == id)
+      and tree.nodes[user].operands.has(id)
   }
 }
 
-// The nodes as they were given, with a fixed mark on each operation that's in a fixed group and has
-// no needed user that is.
+spec fn is_outermost(tree: Tree, results: [NodeId], id: Int) -> Bool {
+  require 0 <= id < tree.nodes.size
+
+  is_in_fixed_group(tree.nodes, id) and not has_fixed_user(tree, results, id)
+}
+
+spec fn outermost_flags(tree: Tree, results: [NodeId]) -> [Bool] {
+  range_list(0, tree.nodes.size).map(id => is_outermost(tree, results, id))
+}
+
+// The nodes as they were given, with a mark on the outermost operations of what's needed of each
+// fixed group.
 spec fn with_new_marks(tree: Tree, results: [NodeId]) -> Tree {
-  tree.with_fixed(
-    range_list(0, tree.nodes.size)
-      .map(id => is_in_fixed_group(tree.nodes, id) and not has_fixed_user(tree, results, id))
-  )
+  tree.with_fixed(outermost_flags(tree, results))
 }
 
 pub spec fn needed_nodes(tree: Tree, results: [NodeId]) -> [Node] {

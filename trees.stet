@@ -238,6 +238,10 @@ internal spec fn Tree.ready_at(self, ids: [NodeId]) -> [Int] {
 
 // The same nodes, with a fixed mark on each flagged operation.
 internal spec fn Tree.with_fixed(self, is_top: [Bool]) -> Tree {
+  claim result.nodes.size == @nodes.size and every id, node in @nodes {
+    result.nodes[id].operands == node.operands and result.nodes[id].ready == node.ready
+  }
+
   Tree {
     nodes: range_list(0, @nodes.size).map(id => match @nodes[id].kind {
       :operation(operator) if is_top.get(id) == true => Node {

@@ -14,8 +14,8 @@ proof fn finds_needed_nodes(is_needed: [Bool], tree: Tree, results: [NodeId], fi
   if first < tree.nodes.size { finds_needed_nodes(is_needed, tree, results, first + 1) }
 }
 
-// Whether these are just the needed nodes, and the ids that the results and the old nodes have
-// there.
+// Whether these are just the needed nodes with their new marks, and the ids that the results and
+// the old nodes have there.
 spec fn is_trimmed(
   remaining: Tree,
   remaining_results: [NodeId],
@@ -23,10 +23,29 @@ spec fn is_trimmed(
   tree: Tree,
   results: [NodeId],
 ) -> Bool {
+  marked = with_new_marks(tree, results)
   blocks.has_results(tree, results)
-    and tree.has_all_operands(needed_flags(tree, results))
-    and remaining.is_copy_of(tree, ids_where(needed_flags(tree, results)), ids)
+    and marked.has_all_operands(needed_flags(tree, results))
+    and remaining.is_copy_of(marked, ids_where(needed_flags(tree, results)), ids)
     and remaining_results == results.map(id => ids[id])
+}
+
+// It makes no difference whether the nodes are marked before or after they're copied.
+proof fn marks_go_on_copy(
+  needed: Tree,
+  remaining: Tree,
+  ids: [NodeId],
+  tree: Tree,
+  results: [NodeId],
+) {
+  spec origins = ids_where(needed_flags(tree, results))
+
+  require needed.is_copy_of(tree, origins, ids), tree.has_all_operands(needed_flags(tree, results))
+  require remaining.nodes
+    == needed.with_fixed(origins.map(id => outermost_flags(tree, results)[id])).nodes
+
+  claim remaining.is_copy_of(with_new_marks(tree, results), origins, ids)
+  claim with_new_marks(tree, results).has_all_operands(needed_flags(tree, results))
 }
 
 // A remaining node is a result if it was, and has just the uses that needed nodes made of it.
@@ -43,8 +62,19 @@ proof fn uses_remain(
   claim remaining_results.has(ids[id]) == results.has(id)
   claim use_count(remaining.nodes, ids[id]) == use_count(needed_nodes(tree, results), id)
 
-  trees.needed_are_copied(remaining, tree, needed_flags(tree, results), ids)
-  trees.copy_has_same_uses(remaining, tree, needed_flags(tree, results), ids, id)
+  trees.needed_are_copied(
+    remaining,
+    with_new_marks(tree, results),
+    needed_flags(tree, results),
+    ids,
+  )
+  trees.copy_has_same_uses(
+    remaining,
+    with_new_marks(tree, results),
+    needed_flags(tree, results),
+    ids,
+    id,
+  )
   prove every listed in results { needs(tree, results, listed) }
 }
 
@@ -53,7 +83,7 @@ proof fn needed_node_is_used(tree: Tree, results: [NodeId], id: Int) {
   claim results.has(id) or use_count(needed_nodes(tree, results), id) > 0
 
   origins = ids_where(needed_flags(tree, results))
-  chains.counts_any_user(tree.nodes, origins, id)
+  chains.counts_any_user(with_new_marks(tree, results).nodes, origins, id)
   prove every user in 0..tree.nodes.size {
     if needs(tree, results, user) { origins.has(user) }
   } by {
@@ -71,7 +101,12 @@ proof fn needed_nodes_are_a_block(
   require is_trimmed(remaining, remaining_results, ids, tree, results)
   claim blocks.is_block(remaining, remaining_results)
 
-  trees.needed_are_copied(remaining, tree, needed_flags(tree, results), ids)
+  trees.needed_are_copied(
+    remaining,
+    with_new_marks(tree, results),
+    needed_flags(tree, results),
+    ids,
+  )
   prove every listed in results { needs(tree, results, listed) }
   origins = ids_where(needed_flags(tree, results))
   prove every at in 0..remaining.nodes.size {
@@ -88,9 +123,9 @@ pub spec fn is_remainder(rest: Remainder, tree: Tree, results: [NodeId]) -> Bool
     and blocks.is_block(rest.tree, rest.results)
     and rest.is_kept.size == rest.tree.nodes.size
     and rest.is_fixed.size == rest.tree.nodes.size
-    and every at, id in ids_where(rest.is_needed) {
-      rest.is_fixed[at] == is_in_fixed_group(tree.nodes, id)
-        and rest.is_kept[at] == (blocks.keeps(rest.tree, rest.results, at))
+    and every at in 0..rest.tree.nodes.size {
+      rest.is_fixed[at] == is_in_fixed_group(rest.tree.nodes, at)
+        and rest.is_kept[at] == blocks.keeps(rest.tree, rest.results, at)
     }
 }
 
@@ -99,46 +134,55 @@ pub spec fn remaining_marks(tree: Tree, results: [NodeId]) -> Marks {
   Marks { by_id: ids_where(needed_flags(tree, results)).map(id => marks_of(tree, results).at(id)) }
 }
 
-// A fixed operand of a node that isn't fixed has a fixed user too. If that remains, the operand is
-// shared, and if not, it's a part that has lost a user.
-proof fn fixed_operand_is_kept(rest: Remainder, tree: Tree, results: [NodeId], user: Int, id: Int) {
-  require is_remainder(rest, tree, results), 0 <= id < user < tree.nodes.size
-  require needs(tree, results, user), tree.nodes[user].operands.has(id)
-  require is_in_fixed_group(tree.nodes, id), not is_in_fixed_group(tree.nodes, user)
-  claim rest.ids[id] < rest.is_kept.size
-    and (rest.is_kept[rest.ids[id]] or tree.nodes[id].kind is :fixed(_))
+// Going up from an operation through its needed, fixed users ends at one that has a mark.
+proof fn part_stays_fixed(rest: Remainder, tree: Tree, results: [NodeId], id: Int) {
+  require is_remainder(rest, tree, results), 0 <= id < tree.nodes.size, needs(tree, results, id)
+  require stays_fixed(tree, results, id)
+  decreases tree.nodes.size - id
+  claim rest.ids[id] < rest.tree.nodes.size and is_in_fixed_group(rest.tree.nodes, rest.ids[id])
 
-  trees.needed_are_copied(rest.tree, tree, rest.is_needed, rest.ids)
-  trees.only_kept_have_two_users(rest.tree, rest.is_kept)
-  prove every other in 0..tree.nodes.size {
-    if needs(tree, results, other) and tree.nodes[other].operands.has(id) {
-      rest.tree.nodes[rest.ids[other]].operands.has(rest.ids[id])
+  trees.needed_are_copied(rest.tree, with_new_marks(tree, results), rest.is_needed, rest.ids)
+  prove every user in 0..tree.nodes.size {
+    if is_in_fixed_group(tree.nodes, user)
+        and needs(tree, results, user)
+        and tree.nodes[user].operands.has(id) {
+      is_in_fixed_group(rest.tree.nodes, rest.ids[id])
+    }
+  } by {
+    part_stays_fixed(rest, tree, results, user)
+    trees.operands_are_fixed(rest.tree, rest.ids[user])
+    prove rest.tree.nodes[rest.ids[user]].operands.has(rest.ids[id])
+  }
+}
+
+proof fn only_parts_are_fixed(rest: Remainder, tree: Tree, results: [NodeId], at: Int) {
+  spec origins = ids_where(rest.is_needed)
+
+  require is_remainder(rest, tree, results), 0 <= at < rest.tree.nodes.size
+  require is_in_fixed_group(rest.tree.nodes, at)
+  decreases rest.tree.nodes.size - at
+
+  claim stays_fixed(tree, results, origins[at])
+
+  trees.needed_are_copied(rest.tree, with_new_marks(tree, results), rest.is_needed, rest.ids)
+  if rest.tree.nodes[at].kind is not :fixed(_) {
+    user = trees.fixed_user(rest.tree, at)
+    only_parts_are_fixed(rest, tree, results, user)
+    trees.operands_are_fixed(tree, origins[user])
+    if rest.tree.nodes[user].operands.find(at) is some(place) {
+      prove tree.nodes[origins[user]].operands[place] == origins[at]
+      prove has_fixed_user(tree, results, origins[at])
     }
   }
 }
 
-proof fn fixed_parts_are_marked(rest: Remainder, tree: Tree, results: [NodeId]) {
+proof fn groups_remain(rest: Remainder, tree: Tree, results: [NodeId]) {
   require is_remainder(rest, tree, results)
-  claim chains.marks_fixed(rest.is_fixed, rest.tree, rest.is_kept)
-
-  trees.needed_are_copied(rest.tree, tree, rest.is_needed, rest.ids)
-  origins = ids_where(rest.is_needed)
-  prove every at, node in rest.tree.nodes {
-    every place, operand in node.operands {
-      if rest.is_fixed[at] {
-        rest.is_fixed[operand]
-      } else {
-        not rest.is_fixed[operand]
-          or rest.is_kept[operand]
-          or rest.tree.nodes[operand].kind is :fixed(_)
-      }
-    }
+  claim every at, id in ids_where(rest.is_needed) {
+    rest.is_fixed[at] == stays_fixed(tree, results, id)
   } by {
-    id = tree.nodes[origins[at]].operands[place]
-    prove operand == rest.ids[id] and origins[operand] == id
-    if rest.is_fixed[operand] and not rest.is_fixed[at] {
-      fixed_operand_is_kept(rest, tree, results, origins[at], id)
-    }
+    if rest.is_fixed[at] { only_parts_are_fixed(rest, tree, results, at) }
+    if stays_fixed(tree, results, id) { part_stays_fixed(rest, tree, results, id) }
   }
 }
 
@@ -146,8 +190,9 @@ proof fn kept_values_are_marked(rest: Remainder, tree: Tree, results: [NodeId]) 
   require is_remainder(rest, tree, results)
   claim chains.are_marks_for(remaining_marks(tree, results), rest.tree, rest.is_kept, rest.is_fixed)
 
+  groups_remain(rest, tree, results)
   prove every at, id in ids_where(rest.is_needed) {
-    rest.is_kept[at] == (keeps(tree, results, id))
+    rest.is_kept[at] == keeps(tree, results, id)
   } by {
     uses_remain(rest.tree, rest.results, rest.ids, tree, results, id)
   }
@@ -161,7 +206,7 @@ pub proof fn can_be_rebuilt(rest: Remainder, tree: Tree, results: [NodeId]) {
   claim every id, needed in rest.is_needed { not needed or rest.ids[id] < rest.tree.nodes.size }
   claim every id in results { rest.is_needed[id] }
 
-  fixed_parts_are_marked(rest, tree, results)
+  chains.fixed_groups_are_marked(rest.is_fixed, rest.tree, rest.is_kept)
   kept_values_are_marked(rest, tree, results)
 }
 
@@ -182,14 +227,33 @@ proof fn all_flags_give_all_ids(flags: [Bool]) {
   if flags.size > 0 { all_flags_give_all_ids(flags[..flags.size - 1]) }
 }
 
+// If every node is needed, each fixed group still has its top.
+proof fn block_gets_no_marks(tree: Tree, results: [NodeId]) {
+  require every id in 0..tree.nodes.size { needs(tree, results, id) }
+  claim with_new_marks(tree, results).nodes == tree.nodes
+  claim every id in 0..tree.nodes.size {
+    stays_fixed(tree, results, id) == is_in_fixed_group(tree.nodes, id)
+  }
+
+  prove every id, node in tree.nodes {
+    if is_in_fixed_group(tree.nodes, id) and node.kind is not :fixed(_) {
+      has_fixed_user(tree, results, id)
+    }
+  }
+}
+
 proof fn block_keeps_its_ids(rest: Remainder, tree: Tree, results: [NodeId]) {
   require is_remainder(rest, tree, results), blocks.is_block(tree, results)
   claim ids_where(rest.is_needed) == range_list(0, tree.nodes.size)
   claim every id in 0..tree.nodes.size { needs(tree, results, id) and rest.ids[id] == id }
   claim rest.tree.nodes == tree.nodes and rest.results == results
   claim needed_nodes(tree, results) == tree.nodes
+  claim every id in 0..tree.nodes.size {
+    stays_fixed(tree, results, id) == is_in_fixed_group(tree.nodes, id)
+  }
 
   block_needs_all(tree, results, 0)
+  block_gets_no_marks(tree, results)
   all_flags_give_all_ids(rest.is_needed)
   prove every id in 0..tree.nodes.size { rest.ids[id] == id }
 

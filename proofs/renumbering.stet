@@ -20,19 +20,19 @@ proof fn old_id_is_origin(
   rebuilt: Rebuilt,
   new_ids: [NodeId?],
   rest: Remainder,
-  tree: Tree,
+  source: Tree,
   at: Int,
 ) {
   spec origins = ids_where(rest.is_needed)
 
-  require rest.tree.is_copy_of(tree, origins, rest.ids), leads_through(new_ids, rest, rebuilt)
+  require rest.tree.is_copy_of(source, origins, rest.ids), leads_through(new_ids, rest, rebuilt)
 
   claim match old_id(rebuilt.new_ids, at) {
     some(between) => old_id(new_ids, at) == origins[between]
     none => old_id(new_ids, at) is none
   }
 
-  trees.needed_are_copied(rest.tree, tree, rest.is_needed, rest.ids)
+  trees.needed_are_copied(rest.tree, source, rest.is_needed, rest.ids)
 }
 
 pub proof fn old_ids_lead_to_same_nodes(
@@ -42,12 +42,14 @@ pub proof fn old_ids_lead_to_same_nodes(
   tree: Tree,
   results: [NodeId],
 ) {
+  spec marked = with_new_marks(tree, results)
+
   require is_remainder(rest, tree, results), leads_through(new_ids, rest, rebuilt)
   require blocks.lacks_only_links(rebuilt.new_ids, rest.tree, remaining_marks(tree, results))
 
   claim trees.kinds_of(rest.tree.nodes) == trees.kinds_of(needed_nodes(tree, results))
   claim lacks_unneeded(new_ids, tree, results) by {
-    trees.needed_are_copied(rest.tree, tree, rest.is_needed, rest.ids)
+    trees.needed_are_copied(rest.tree, marked, rest.is_needed, rest.ids)
   }
 
   claim has_same_nodes(rebuilt.tree, new_ids, tree, results) by {
@@ -58,7 +60,7 @@ pub proof fn old_ids_lead_to_same_nodes(
       }
     } by {
       if new_id is some(own) {
-        old_id_is_origin(rebuilt, new_ids, rest, tree, own)
+        old_id_is_origin(rebuilt, new_ids, rest, marked, own)
         uses_remain(rest.tree, rest.results, rest.ids, tree, results, id)
       }
     }
@@ -73,15 +75,16 @@ pub proof fn old_ids_lead_to_same_nodes(
 proof fn terms_remain(rest: Remainder, tree: Tree, results: [NodeId]) {
   spec rest_marks = remaining_marks(tree, results)
   spec marks = marks_of(tree, results)
+  spec marked = with_new_marks(tree, results)
 
   require is_remainder(rest, tree, results)
 
   claim every id, needed in rest.is_needed {
     if needed {
-      rest.tree.terms(rest_marks).get(rest.ids[id]) == tree.terms(marks)[id]
+      rest.tree.terms(rest_marks).get(rest.ids[id]) == marked.terms(marks)[id]
     }
   } by {
-    trees.copy_has_same_term(rest.tree, rest_marks, tree, marks, rest.is_needed, rest.ids, id)
+    trees.copy_has_same_term(rest.tree, rest_marks, marked, marks, rest.is_needed, rest.ids, id)
   }
 }
 
@@ -101,7 +104,7 @@ proof fn same_marks_are_carried(
   claim rebuilt.tree.terms(direct) == rebuilt.tree.terms(indirect)
 
   prove every at in 0..rebuilt.tree.nodes.size { direct.at(at) == indirect.at(at) } by {
-    old_id_is_origin(rebuilt, new_ids, rest, tree, at)
+    old_id_is_origin(rebuilt, new_ids, rest, with_new_marks(tree, results), at)
   }
 
   terms.terms_stay(rebuilt.tree.nodes, direct, rebuilt.tree.nodes, indirect)
@@ -116,6 +119,7 @@ pub proof fn old_ids_lead_to_same_values(
 ) {
   spec rest_marks = remaining_marks(tree, results)
   spec marks = marks_of(tree, results)
+  spec marked = with_new_marks(tree, results)
 
   require is_remainder(rest, tree, results), leads_through(new_ids, rest, rebuilt)
   require lacks_unneeded(new_ids, tree, results)
@@ -126,26 +130,52 @@ pub proof fn old_ids_lead_to_same_values(
     rebuilt.tree, rebuilt.new_ids, rest.results, rest.is_kept, rest_marks,
   )
 
-  claim blocks.has_same_values(rebuilt.tree, new_ids, tree, marks) by {
-    trees.needed_are_copied(rest.tree, tree, rest.is_needed, rest.ids)
+  claim has_same_values(rebuilt.tree, new_ids, tree, results) by {
+    groups_remain(rest, tree, results)
+    trees.needed_are_copied(rest.tree, marked, rest.is_needed, rest.ids)
     terms_remain(rest, tree, results)
     same_marks_are_carried(rebuilt, new_ids, rest, tree, results)
   }
 
   claim has_unbeaten_values(rebuilt.tree, new_ids, tree, results) by {
-    trees.needed_are_copied(rest.tree, tree, rest.is_needed, rest.ids)
+    trees.needed_are_copied(rest.tree, marked, rest.is_needed, rest.ids)
     terms_remain(rest, tree, results)
     new_marks = carried(rest_marks, rebuilt.new_ids, rebuilt.tree)
     prove every id, new_id in new_ids {
       if keeps(tree, results, id) and new_id is some(at) {
-        finishes.is_unbeaten_in_any_block(rebuilt.tree.nodes[at].ready, tree.terms(marks)[id])
+        finishes.is_unbeaten_in_any_block(rebuilt.tree.nodes[at].ready, marked.terms(marks)[id])
       }
     } by {
       if new_id is some(own) {
         uses_remain(rest.tree, rest.results, rest.ids, tree, results, id)
         prove rest.is_kept[rest.ids[id]]
-        finishes.tight_value_is_unbeaten(tree.terms(marks)[id], rebuilt.tree, new_marks, own)
+        finishes.tight_value_is_unbeaten(marked.terms(marks)[id], rebuilt.tree, new_marks, own)
       }
     }
+  }
+}
+
+pub proof fn old_ids_lead_to_same_protection(
+  rebuilt: Rebuilt,
+  new_ids: [NodeId?],
+  rest: Remainder,
+  tree: Tree,
+  results: [NodeId],
+) {
+  spec marked = with_new_marks(tree, results)
+
+  require is_remainder(rest, tree, results), leads_through(new_ids, rest, rebuilt)
+  require blocks.has_same_protection(rebuilt.tree, rebuilt.new_ids, rest.tree)
+
+  claim has_same_protection(rebuilt.tree, new_ids, tree, results)
+
+  trees.needed_are_copied(rest.tree, marked, rest.is_needed, rest.ids)
+  groups_remain(rest, tree, results)
+  prove every at in 0..rebuilt.tree.nodes.size {
+    if is_in_fixed_group(rebuilt.tree.nodes, at) {
+      old_id(new_ids, at) is some(id) and is_in_fixed_group(tree.nodes, id)
+    }
+  } by {
+    old_id_is_origin(rebuilt, new_ids, rest, marked, at)
   }
 }
