@@ -215,3 +215,19 @@ test "a block of inputs alone has an empty listing" {
   a = tree.input("a")
   expect listing(tree, [a]) == ""
 }
+
+test "a listing quotes an input whose name could be taken for an id" {
+  var tree = Tree()
+  _ = tree.apply(plus, [tree.input("%2"), tree.input("%3")])
+  _ = tree.apply(plus, [tree.apply(times, [2, 0]), 2])
+  expect listing(tree, [4]).lines() == [`%2 = ("%2" + "%3")`, `%4 = ((%2 * "%2") + %2)`]
+  expect formula(tree, 2) == "(%2 + %3)"
+  expect tree.nodes[0].kind is :input(input) and input.name == "%2"
+}
+
+test "a listing escapes quotes and backslashes, but only in a name that it quotes" {
+  var tree = Tree()
+  for name in [`"%2"`, `a\b`, `5%\`] { _ = tree.input(name) }
+  _ = tree.apply(Operator { name: "%", delay: 1 }, [tree.apply(plus, [0, 1]), 2])
+  expect listing(tree, [4]) == `%4 = (("\"%2\"" + a\b) % "5%\\")`
+}
