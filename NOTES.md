@@ -25,6 +25,7 @@ If I ask for unneeded nodes to be left out, where a node is *needed* if it's a r
 Of every call:
 
 12. What I protected and still need stays protected, however often I regroup the answer, and nothing that I left free becomes fixed.
+13. A listing never writes an input just as it would write an operation's id.
 
 ## Other rules
 - A fixed group is fixed at every depth, even a part of it that's a result or is also used outside it. The group may move as one operand of the chain around it.

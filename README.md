@@ -69,6 +69,8 @@ A value is **kept** if it's a result, or is an operand more than once (`t * t` c
 
 `block_for_earliest_finish` and `listing` fail with `NotABlock`, for the first of these that applies: `:no_results`, `:unknown_result(id)` for the first listed result that isn't a node, and `:unused(id)` for the lowest node that's neither a result nor an operand.
 
+In a `listing`, an input whose name has a `%` or a `"` anywhere in it is written between double quotes, with a backslash before each `"` and each backslash in the name. So `%3 = (%2 * "%2")` is node 2 times the input named `%2`. Other names, operators' names and the text from `formula` are never quoted. Two inputs of one name still look alike, and a name such as `a + b` still reads as a formula.
+
 ### Leaving out unneeded nodes
 To have unneeded nodes left out rather than refused, call `needed_for_earliest_finish`. A node is **needed** if it's a result, or is an operand of a needed node.
 
@@ -110,7 +112,7 @@ fn main() {
 | `regroup.formula(tree, id)` | Writes an expression as text, with a fixed group in square brackets. It writes a shared node out at each use, so use `listing` for those. |
 | `regroup.block_for_earliest_finish(tree, results)` | Returns a `BlockPlan`. |
 | `regroup.needed_for_earliest_finish(tree, results)` | The same, but leaves out the nodes that no result needs. |
-| `regroup.listing(tree, results)` | Writes any block, old or new, as text with a line `%ID = FORMULA` for each kept operation, by rising id. A kept operation inside a formula is written `%ID`, and an input by its name. |
+| `regroup.listing(tree, results)` | Writes any block, old or new, as text with a line `%ID = FORMULA` for each kept operation, by rising id. A kept operation inside a formula is written `%ID`, and an input by its name, [quoted](#blocks) if it has a `%` or a `"`. |
 
 - In a tree, the last node that you add is the root, and every other node has to be an operand exactly once, or `for_earliest_finish` fails with `NotATree`. For `x * x`, add the input twice, or use a block.
 - Times are whole numbers in any unit. An arrival may be negative, but a delay may not.
@@ -172,7 +174,7 @@ The claims are in regroup.stet and trees.stet. What they mean by "allowed" is in
 - Those rules also hold when nodes are left out. What remains gets the nodes, ids and path that it would if you trimmed and renumbered it by hand, and marked the outermost operations that remain of your fixed groups.
 - Just which of the needed nodes' old ids lead nowhere. It's only proved that they're associative operations that aren't kept or in a fixed group.
 - One tree, given as a block with its root as the only result, gets the same nodes and path as from `for_earliest_finish`.
-- The text from `formula` and `listing`, and the wording of failures.
+- The text from `formula` and `listing`, and the wording of failures. Listings with awkward names are read back, to check that no input is taken for an id or for another name.
 - Depth and size: scripts regroup trees of a million inputs, regroup and list blocks of a million operations, and leave nodes out of such blocks. The time and memory given above were measured by hand.
 
 Tests also check the proved rules without the claims' definitions. Small random trees are compared with every tree that their laws allow, and larger ones with the textbook algorithms. Random blocks are cut into trees at their kept values, and compared in the same ways.

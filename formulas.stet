@@ -7,7 +7,8 @@ import ./trees { NodeId, Tree }
 
 type Piece = node(NodeId) | text(Text)
 
-// Returns a line for each kept operation, in which the other kept operations go by their ids.
+// Returns a line for each kept operation, in which the other kept operations go by their ids, and
+// no input can be taken for one of those.
 pub fn write_block(tree: Tree, is_kept: [Bool]) -> Text {
   require is_kept.size == tree.nodes.size
 
@@ -15,7 +16,9 @@ pub fn write_block(tree: Tree, is_kept: [Bool]) -> Text {
     List.filled_by(is_kept.size, id => is_kept[id] and tree.nodes[id].kind is not :input(_))
   var lines = List<Text>()
   for id in 0..tree.nodes.size {
-    if has_line[id] { lines.push("%{id} = {write(tree, id, has_line)}") }
+    if has_line[id] {
+      lines.push("%{id} = {write(tree, id, has_line, quotes_names: true)}")
+    }
   }
 
   lines.join("\n")
@@ -24,7 +27,7 @@ pub fn write_block(tree: Tree, is_kept: [Bool]) -> Text {
 // Returns the expression under `root`, as in "((a + b) * neg(c))". An operation on two operands is
 // written between them, and any other as a call. A fixed group has square brackets. A node
 // below the root that has a line of its own is written as its id, as in "%2".
-pub fn write(tree: Tree, root: NodeId, has_line: [Bool] = []) -> Text {
+pub fn write(tree: Tree, root: NodeId, has_line: [Bool] = [], quotes_names: Bool = false) -> Text {
   require root < tree.nodes.size
   claim terminates
 
@@ -41,6 +44,8 @@ pub fn write(tree: Tree, root: NodeId, has_line: [Bool] = []) -> Text {
     match piece {
       :text(text) => written.add(text)
       :node(id) if id != root and has_line.get(id) == true => written.add("%{id}")
+      :node(id) if quotes_names and tree.nodes[id].kind is :input(input) =>
+        write_listed_name(edit written, input.name)
       :node(id) => pending.append(start_node(edit written, tree, id).reversed())
     }
 
@@ -50,6 +55,20 @@ pub fn write(tree: Tree, root: NodeId, has_line: [Bool] = []) -> Text {
   }
 
   written
+}
+
+// A name with a `%` could be taken for an id, and one with a `"` for another name in its quotes.
+fn write_listed_name(edit written: Text, name: Str) {
+  claim written.size >= old written.size
+  claim not written.bytes[old written.size..].starts_with("%")
+
+  if name.has('%') or name.has('"') {
+    written.push('"')
+    written.add(name.replace(`\`, `\\`).replace(`"`, `\"`))
+    written.push('"')
+  } else {
+    written.add(name)
+  }
 }
 
 // Writes a node as far as its first operand, and returns the pieces that are left.

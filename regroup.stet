@@ -332,7 +332,7 @@ pub fn formula(tree: Tree, root: NodeId) -> Text {
 }
 
 // Returns a line such as "%4 = ((%2 * %2) + a)" for each kept operation of a block, by rising id.
-// There's no newline after the last.
+// There's no newline after the last. An input's name is quoted if it has a `%` or a `"` in it.
 pub fn listing(tree: Tree, results: [NodeId]) -> Text fails NotABlock {
   claim succeeds == blocks.is_block(tree, results)
   claim if fails NotABlock(reason) { blocks.is_first_fault(reason, tree, results) }
