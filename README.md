@@ -117,6 +117,7 @@ fn main() {
 - In a tree, the last node that you add is the root, and every other node has to be an operand exactly once, or `for_earliest_finish` fails with `NotATree`. For `x * x`, add the input twice, or use a block.
 - Times are whole numbers in any unit. An arrival may be negative, but a delay may not.
 - An id is a position in one tree, so the old tree's ids mean nothing in the new one. Know your inputs by their names, or use a block's `new_ids`.
+- A package that wraps this one for another language, such as Python, can pass `BuildError`, `NotATree` and `NotABlock` on as they are.
 - The package takes your word for an operator's laws. Floating-point addition, for one, rounds differently once it's regrouped.
 - It takes O(n log n) time and doesn't recurse, so a tree can be any depth. Two million nodes, which is a sum of a million inputs, take about a second, and about 1 GB with both trees.
 - The same goes for a block, however many results it has and however much is shared or left out. A million operations are regrouped and listed in about a second. Leaving nodes out can take a third more memory.
@@ -175,6 +176,7 @@ The claims are in regroup.stet and trees.stet. What they mean by "allowed" is in
 - Just which of the needed nodes' old ids lead nowhere. It's only proved that they're associative operations that aren't kept or in a fixed group.
 - One tree, given as a block with its root as the only result, gets the same nodes and path as from `for_earliest_finish`.
 - The text from `formula` and `listing`, and the wording of failures. Listings with awkward names are read back, to check that no input is taken for an id or for another name.
+- That a wrapper for Python releases, and passes on each refusal with its wording.
 - Depth and size: scripts regroup trees of a million inputs, regroup and list blocks of a million operations, and leave nodes out of such blocks. The time and memory given above were measured by hand.
 
 Tests also check the proved rules without the claims' definitions. Small random trees are compared with every tree that their laws allow, and larger ones with the textbook algorithms. Random blocks are cut into trees at their kept values, and compared in the same ways.

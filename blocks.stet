@@ -3,21 +3,9 @@
 // A value is *kept* if it's a result, or is an operand more than once.
 
 import ./finishes
+import ./regroup { NotABlock }
 import ./terms { Mark, Marks }
 import ./trees { NodeId, Tree, use_count }
-
-// The ways in which nodes and results can fail to be a block, in the order that they're checked.
-pub type NotABlock = no_results | unknown_result(NodeId) | unused(NodeId)
-
-NotABlock is Shown {
-  fn text(self) -> Text {
-    match self {
-      :no_results => "the block has no results"
-      :unknown_result(id) => "the block has no node {id}, which is listed as a result"
-      :unused(id) => "node {id} is neither a result nor an operand"
-    }
-  }
-}
 
 // Says of each node whether it's kept.
 pub fn find_kept(tree: Tree, results: [NodeId]) -> List<Bool> fails NotABlock {

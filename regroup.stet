@@ -22,8 +22,6 @@ pub type Kind = trees.Kind
 pub type Input = trees.Input
 pub type Operator = trees.Operator
 pub type Delay = trees.Delay
-pub type BuildError = trees.BuildError
-pub type NotABlock = blocks.NotABlock
 
 // The ids here are positions in the new tree, whose nodes have their own ready times.
 pub data Plan {
@@ -44,6 +42,36 @@ pub data BlockPlan {
   // For each old id, the node that computes the same value. Only the inner operations of a chain
   // that was rebuilt have none, and any nodes that were left out.
   new_ids: List<NodeId?>,
+}
+
+// The three refusals are declared here, and not given aliases, because a wrapper can't pass a
+// failure on to Python if its type is from a private module.
+
+// The ways in which an operation can be refused.
+pub type BuildError = no_operands | unknown_operand(NodeId) | not_binary | time_overflow
+
+BuildError is Shown {
+  fn text(self) -> Text {
+    match self {
+      :no_operands => "an operation needs at least one operand"
+      :unknown_operand(id) => "the tree has no node {id}"
+      :not_binary => "an associative operator takes exactly two operands"
+      :time_overflow => "the operation's ready time doesn't fit in an Int"
+    }
+  }
+}
+
+// The ways in which nodes and results can fail to be a block, in the order that they're checked.
+pub type NotABlock = no_results | unknown_result(NodeId) | unused(NodeId)
+
+NotABlock is Shown {
+  fn text(self) -> Text {
+    match self {
+      :no_results => "the block has no results"
+      :unknown_result(id) => "the block has no node {id}, which is listed as a result"
+      :unused(id) => "node {id} is neither a result nor an operand"
+    }
+  }
 }
 
 // The ways in which a list of nodes can fail to be one tree.

@@ -4,9 +4,10 @@
 
 part proofs/remainders, proofs/renumbering
 
-import ./blocks { NotABlock, carried, old_id }
+import ./blocks { carried, old_id }
 import ./chains { Rebuilt }
 import ./finishes
+import ./regroup { NotABlock }
 import ./terms { Mark, Marks }
 import ./trees { Node, NodeId, Tree, ids_where, is_in_fixed_group, use_count }
 

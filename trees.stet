@@ -5,6 +5,7 @@
 
 part proofs/trees, proofs/copies
 
+import ./regroup { BuildError }
 import ./terms { Marks, Term, terms_of }
 
 // Times are whole numbers, in whatever unit suits the caller.
@@ -32,19 +33,6 @@ pub data Node { kind: Kind, operands: List<NodeId>, ready: Int }
 pub type Tree { pub readonly nodes: List<Node> }
   claim every id, node in @nodes { is_well_formed(node.kind, node.operands, id) }
   claim every node in @nodes { has_right_time(node, @nodes) }
-
-pub type BuildError = no_operands | unknown_operand(NodeId) | not_binary | time_overflow
-
-BuildError is Shown {
-  fn text(self) -> Text {
-    match self {
-      :no_operands => "an operation needs at least one operand"
-      :unknown_operand(id) => "the tree has no node {id}"
-      :not_binary => "an associative operator takes exactly two operands"
-      :time_overflow => "the operation's ready time doesn't fit in an Int"
-    }
-  }
-}
 
 pub fn Tree.new() -> Tree {
   claim result.nodes.is_empty()
