@@ -1,5 +1,6 @@
 #!/bin/sh
-# Adds the package to a new project, and runs the README's examples there under `must terminate`.
+# Adds the package to a new project, and releases and runs the README's examples there, under the
+# two lines that it says a program can have.
 #
 # A user's project proves the package's guards again, and without proofs/found. So a proof that only
 # just passes here can fail there, and then nobody can use the package.
@@ -17,14 +18,16 @@ stet add "$package" local/regroup > added.txt 2>&1 || { cat added.txt; exit 1; }
 # that may not end, and nothing that could panic.
 if grep -E 'terminate|panic' added.txt; then exit 1; fi
 
-# Runs the README's example with the given number, and compares what it prints with standard input.
+# Releases the README's example with the given number, and compares what it prints with standard
+# input.
 expect_example() {
   cat > expected.txt
-  printf 'must terminate\n\n' > src/main.stet
+  printf 'must terminate\nmust only panic explicitly\n\n' > src/main.stet
   awk -v wanted="$1" '/^```/ { inside = /stet/ && ++seen == wanted; next } inside' \
     "$package/README.md" >> src/main.stet
   stet prove --thorough
-  stet run src/main.stet > printed.txt
+  stet release -o out/example
+  out/example > printed.txt
   diff expected.txt printed.txt
 }
 
