@@ -18,8 +18,10 @@ fn main() {
   Console.print(regroup.formula(plan.tree, plan.root))  // (((b + c) + d) + a)
   Console.print("ready at {plan.finish}")               // ready at 6
   for id in plan.critical_path {
+    node = plan.tree.nodes.get(id) else panic("the path is in the new tree")
+
     // a at 5, and then (((b + c) + d) + a) at 6
-    Console.print("{regroup.formula(plan.tree, id)} at {plan.tree.nodes[id].ready}")
+    Console.print("{regroup.formula(plan.tree, id)} at {node.ready}")
   }
 }
 ```
@@ -54,7 +56,8 @@ fn main() {
     Console.print("%{id} at {plan.tree.nodes[id].ready}")  // %12 at 3, and then %13 at 5
   }
 
-  if plan.new_ids[t] is some(id) { Console.print("t is now %{id}") }  // t is now %6
+  new_t = plan.new_ids.get(t) else panic("t is one of the old nodes")
+  if new_t is some(id) { Console.print("t is now %{id}") }  // t is now %6
 }
 ```
 
@@ -88,9 +91,11 @@ fn main() {
 
   // Only u is wanted, so v and d are left out, and t is no longer shared.
   plan = regroup.needed_for_earliest_finish(tree, [u])
-  Console.print(regroup.listing(plan.tree, plan.results))        // %4 = ((b + c) + a)
-  Console.print("ready at {plan.finish}")                        // ready at 6
-  if plan.new_ids[v] is none { Console.print("v is left out") }  // v is left out
+  Console.print(regroup.listing(plan.tree, plan.results))  // %4 = ((b + c) + a)
+  Console.print("ready at {plan.finish}")                  // ready at 6
+
+  new_v = plan.new_ids.get(v) else panic("v is one of the old nodes")
+  if new_v is none { Console.print("v is left out") }  // v is left out
 }
 ```
 
@@ -165,6 +170,7 @@ The claims are in regroup.stet and trees.stet. What they mean by "allowed" is in
 - The proofs assume that memory doesn't run out, and that Stet's own library does what it claims. They don't say how long a call takes. `formula` writes a shared node out at each use, so for nodes that aren't one tree its text can be exponentially long. `listing` writes each operation once.
 - Your own arguments are checked at run time. Passing `formula` or `critical_path` an id that's out of range panics, as a negative id or delay does.
 - A program with `must not panic` can't use the package, because that line doesn't use the package's proofs. `must only panic explicitly` works, and so does `claim never panics` on your own function.
+- Under `must only panic explicitly`, your own code has to check that an id is in range before it indexes `nodes` or `new_ids` with it, or passes it to `formula` or `critical_path`, wherever Stet can't prove that, as the examples do with `get(id) else panic("…")`.
 - `stet add` and your first `stet prove` repeat the proof that nothing panics, which can take about a minute.
 
 ## What's only tested
