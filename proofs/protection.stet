@@ -40,16 +40,7 @@ proof fn next_node_is_intact(
   claim are_intact(draft, ids + [winner], tree, is_fixed)
 
   // The nodes that were added are of the same kinds as those that lost.
-  prove every id in copied + 1..draft.nodes.size { draft.nodes[id].kind is :operation(_) } by {
-    prove kinds_of(draft.nodes[copied + 1..])[id - copied - 1] == draft.nodes[id].kind
-    prove kinds_of(nodes_at(draft.nodes, losers))[id - copied - 1] is :operation(_)
-  }
-
-  all = ids + [winner]
-  prove every before in 0..=done {
-    tree.nodes[before].operands.map(operand => all[operand])
-      == tree.nodes[before].operands.map(operand => ids[operand])
-  }
+  prove every id in copied + 1..draft.nodes.size { draft.nodes[id].kind is :operation(_) }
 }
 
 proof fn dropping_keeps_groups(
@@ -65,8 +56,6 @@ proof fn dropping_keeps_groups(
   require draft.ids.size == tree.nodes.size, is_fixed.size == tree.nodes.size
   require are_intact(draft.tree, draft.ids, tree, is_fixed)
   claim has_intact_groups(regrouped, new_ids, tree, is_fixed)
-
-  trees.needed_are_copied(regrouped, draft.tree, is_needed, final_ids)
 }
 
 // Whether the flags are on just the nodes in fixed groups, and those have been rebuilt intact.
@@ -92,11 +81,7 @@ proof fn fixed_node_stays_fixed(
   if is_fixed[id] and tree.nodes[id].kind is not :fixed(_) {
     user = trees.fixed_user(tree, id)
     fixed_node_stays_fixed(rebuilt, tree, is_fixed, marks, user)
-    if rebuilt.new_ids[user] is some(new_user)
-        and tree.nodes[user].operands.find(id) is some(place) {
-      trees.operands_are_fixed(rebuilt.tree, new_user)
-      prove rebuilt.new_ids[id] == rebuilt.tree.nodes[new_user].operands[place]
-    }
+    if rebuilt.new_ids[user] is some(new_user) { trees.operands_are_fixed(rebuilt.tree, new_user) }
   }
 }
 
@@ -119,7 +104,6 @@ proof fn fixed_node_was_fixed(
     fixed_node_was_fixed(rebuilt, tree, is_fixed, marks, user)
     if old_id(rebuilt.new_ids, user) is some(old_user)
         and nodes[user].operands.find(at) is some(place) {
-      trees.operands_are_fixed(tree, old_user)
       prove rebuilt.new_ids[tree.nodes[old_user].operands[place]] == nodes[user].operands[place]
     }
   }

@@ -234,12 +234,6 @@ proof fn block_gets_no_marks(tree: Tree, results: [NodeId]) {
   claim every id in 0..tree.nodes.size {
     stays_fixed(tree, results, id) == is_in_fixed_group(tree.nodes, id)
   }
-
-  prove every id, node in tree.nodes {
-    if is_in_fixed_group(tree.nodes, id) and node.kind is not :fixed(_) {
-      has_fixed_user(tree, results, id)
-    }
-  }
 }
 
 proof fn block_keeps_its_ids(rest: Remainder, tree: Tree, results: [NodeId]) {
@@ -255,9 +249,6 @@ proof fn block_keeps_its_ids(rest: Remainder, tree: Tree, results: [NodeId]) {
   block_needs_all(tree, results, 0)
   block_gets_no_marks(tree, results)
   all_flags_give_all_ids(rest.is_needed)
-  prove every id in 0..tree.nodes.size { rest.ids[id] == id }
-
-  prove every id, node in tree.nodes { rest.tree.nodes[id].operands == node.operands }
 }
 
 // Nothing is left out of a block, so it's rebuilt from the same nodes, flags and marks.

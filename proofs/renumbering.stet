@@ -169,7 +169,6 @@ pub proof fn old_ids_lead_to_same_protection(
 
   claim has_same_protection(rebuilt.tree, new_ids, tree, results)
 
-  trees.needed_are_copied(rest.tree, marked, rest.is_needed, rest.ids)
   groups_remain(rest, tree, results)
   prove every at in 0..rebuilt.tree.nodes.size {
     if is_in_fixed_group(rebuilt.tree.nodes, at) {
