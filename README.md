@@ -121,7 +121,7 @@ fn main() {
 
 - In a tree, the last node that you add is the root, and every other node has to be an operand exactly once, or `for_earliest_finish` fails with `NotATree`. For `x * x`, add the input twice, or use a block.
 - Times are whole numbers in any unit. An arrival may be negative, but a delay may not.
-- An id is a position in one tree, so the old tree's ids mean nothing in the new one. Know your inputs by their names, or use a block's `new_ids`.
+- An id is a position in one tree, so the old tree's ids mean nothing in the new one. An old id that's in range there is accepted, though it may name some other node. Know your inputs by their names, or use a block's `new_ids`.
 - A package that wraps this one for another language, such as Python, can pass `BuildError`, `NotATree` and `NotABlock` on as they are.
 - The package takes your word for an operator's laws. Floating-point addition, for one, rounds differently once it's regrouped.
 - It takes O(n log n) time and doesn't recurse, so a tree can be any depth. Two million nodes, which is a sum of a million inputs, take about a second, and about 1 GB with both trees.

@@ -1,4 +1,5 @@
 # Reviews
+Of the gaps below, 1, 3, 8 and 9 have since been mended. The owner chose to keep the others, as limits that README.md gives.
 
 ## 2027-01-09, of ba81b41
 **No bug was found in the package.** One figure in README.md was too low: it gave "under 1 GB" for two million nodes, even when nodes are left out. On a sum of a million inputs, `needed_for_earliest_finish` peaks at 1.05 GB with names like `x123`, and 1.18 GB with names of 35 bytes. The other two calls take 0.82 and 0.92 GB.
