@@ -98,6 +98,16 @@ test "the plan has the new tree's ready times and critical path" {
   expect plan.tree.nodes.map(node => node.ready) == [5, 0, 0, 1, 6]
 }
 
+test "arrivals may be negative, and the path takes the left of the root's operands if they tie" {
+  tree = parse("a@-1 b@-7 . c@-7 . d@-5 .")
+  expect tree.nodes[6].ready == 8
+
+  plan = for_earliest_finish(tree)
+  expect formula(plan.tree, plan.root) == "(a . ((b . c) . d))" and plan.finish == 2
+  expect plan.tree.nodes[plan.root].operands.map(id => plan.tree.nodes[id].ready) == [-1, -1]
+  expect plan.critical_path == [0, plan.root] and formula(plan.tree, 0) == "a"
+}
+
 test "nodes that aren't one tree are refused" {
   expect for_earliest_finish(Tree()) fails :empty
   expect for_earliest_finish(parse("a b c ++")) fails :unused(0)

@@ -42,6 +42,25 @@ test "a bad operation is refused, and changes nothing" {
   expect tree.nodes.size == 3
 }
 
+test "an operation with several faults is refused for the first, whether it's fixed or not" {
+  var tree = Tree()
+  for arrival in [0, Int.max_value()] { _ = tree.input("x", arrival) }
+  quick = Operator { ..plus, delay: 1 }
+  refusals: List<(List<NodeId>, BuildError)> = [
+    ([], :no_operands),
+    ([0, 9, 7], :unknown_operand(9)),
+    ([0, 1, 0], :not_binary),
+    ([0, 1], :time_overflow),
+  ]
+
+  for (operands, reason) in refusals {
+    expect tree.apply(quick, operands) fails reason
+    expect tree.apply_fixed(quick, operands) fails reason
+  }
+
+  expect tree.nodes.size == 2
+}
+
 test "a ready time can reach the largest Int, but not pass it" {
   var tree = Tree()
   last = tree.apply(negate, [tree.input("a", Int.max_value() - 1)])

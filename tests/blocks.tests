@@ -149,6 +149,38 @@ test "a value is one operand of a chain for each use, and nodes that look alike 
     == "%2 = (a + b)\n%3 = (a + b)\n%6 = ((%2 + %3) + (%2 + %3))"
 }
 
+test "the halves of a rebuilt chain aren't merged, even if they look alike" {
+  var tree = Tree(), sum = tree.input("x")
+  for _ in 0..3 { sum = tree.apply(plus, [sum, 0]) }
+
+  plan = block_for_earliest_finish(tree, [3])
+  expect plan.finish == 2 and listing(plan.tree, plan.results) == "%3 = ((x + x) + (x + x))"
+  expect plan.tree.nodes.size == 4 and plan.tree.nodes.count(node => node.kind is :input(_)) == 1
+  expect plan.new_ids == [0, none, none, 3]
+  expect regroup.for_earliest_finish(tree) fails :shared(0)
+}
+
+test "a chain that takes no time comes back as written" {
+  var tree = Tree()
+  last = chain(edit tree, Operator { ..plus, name: "&", delay: 0 }, tree.input("a", 5), "b c d")
+
+  plan = block_for_earliest_finish(tree, [last])
+  expect plan.tree.nodes == tree.nodes and plan.finish == 5
+  expect plan.new_ids == [0, 1, 2, 3, 4, 5, 6] and plan.critical_path == [0, 2, 4, 6]
+}
+
+test "a shared value keeps its places in a chain that can't be reordered" {
+  compose = Operator { name: ".", delay: 3, is_associative: true }
+  var tree = Tree()
+  t = chain(edit tree, compose, tree.input("a", 3), "b")
+  r = tree.apply(compose, [chain(edit tree, compose, t, "c d"), t])
+  expect tree.nodes[r].ready == 15
+
+  plan = block_for_earliest_finish(tree, [r])
+  expect plan.finish == 12
+  expect listing(plan.tree, plan.results) == "%2 = (a . b)\n%7 = ((%2 . (c . d)) . %2)"
+}
+
 test "an input can be the result that's ready last" {
   var tree = squared_sum()
   late = tree.input("late", 9)

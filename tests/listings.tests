@@ -2,7 +2,7 @@
 // are called.
 
 import random
-import regroup { NodeId, Tree }
+import regroup { NodeId, Operator, Tree }
 import ./blocks { plus }
 
 type Operand = input(Text) | operation(Int)
@@ -53,4 +53,12 @@ test "each operand in a listing reads back as the operation or the name that it 
 
     expect [read_operand(left.trim_prefix("(")), read_operand(right.trim_suffix(")"))] == operands
   }
+}
+
+test "an input that's a result has no line, and only a listing quotes its name" {
+  var tree = Tree()
+  for name in ["%0", "%1"] { _ = tree.input(name) }
+  _ = tree.apply_fixed(Operator { name: "neg", delay: 1 }, [0])
+  expect regroup.listing(tree, [1, 2, 0]) == `%2 = neg["%0"]`
+  expect regroup.formula(tree, 2) == "neg[%0]"
 }

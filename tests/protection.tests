@@ -1,7 +1,7 @@
 // What's needed of a fixed group has to stay protected in the answer, even if its top is left out.
 
 import regroup {
-  BlockPlan, NodeId, Tree, block_for_earliest_finish, formula, needed_for_earliest_finish,
+  BlockPlan, NodeId, Operator, Tree, block_for_earliest_finish, formula, needed_for_earliest_finish,
 }
 import ./blocks { chain, plus, ready_at, times }
 
@@ -90,4 +90,18 @@ test "my own mark stays under a new one" {
   t = chain(edit tree, plus, own, "c d")
   _ = tree.apply_fixed(times, [t, t])
   expect formulas_of(needed_for_earliest_finish(tree, [t])) == ["[([a + b] + c) + d]"]
+}
+
+test "each outermost part gets a mark, whatever its operator" {
+  var tree = Tree()
+  s = chain(edit tree, plus, tree.input("a"), "b")
+  sum = chain(edit tree, plus, tree.input("c"), "d e f")
+  n = tree.apply(Operator { name: "neg", delay: 1 }, [sum])
+  _ = tree.apply_fixed(times, [s, n])
+  u = chain(edit tree, plus, tree.apply(plus, [n, s]), "x y")
+
+  plan = needed_for_earliest_finish(tree, [u])
+  expect formulas_of(plan) == ["(((x + y) + [a + b]) + neg[(((c + d) + e) + f)])"]
+  expect plan.finish == 5 and plan.tree.nodes.count(node => node.kind is :fixed(_)) == 2
+  expect formula(plan.tree, plan.critical_path[0]) == "c"
 }
