@@ -157,11 +157,6 @@ pub spec fn round_of(time: Int, delay: Int, offset: Int) -> Int {
   (time - offset + delay - 1).floor_div(delay)
 }
 
-pub proof fn round_is_first(time: Int, round: Int, delay: Int, offset: Int) {
-  require delay > 0
-  claim (round_of(time, delay, offset) <= round) == (time <= round * delay + offset)
-}
-
 pub proof fn round_of_join(left: Int, right: Int, delay: Int, offset: Int) {
   require delay > 0
   claim round_of(max(left, right) + delay, delay, offset)

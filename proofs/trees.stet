@@ -2,19 +2,6 @@
 
 part of trees
 
-proof fn operand_is_used(nodes: [Node], user: Int, operand: NodeId) {
-  require 0 <= user < nodes.size, nodes[user].operands.has(operand)
-  claim use_count(nodes, operand) > use_count(nodes[..user], operand)
-}
-
-pub proof fn operands_are_used(tree: Tree) {
-  claim every user, node in tree.nodes {
-    every operand in node.operands { use_count(tree.nodes, operand) > 0 }
-  } by {
-    operand_is_used(tree.nodes, user, operand)
-  }
-}
-
 pub proof fn only_kept_have_two_users(tree: Tree, is_kept: [Bool]) {
   require keeps_all_shared(is_kept, tree)
   claim every second in 0..tree.nodes.size {
