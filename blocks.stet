@@ -4,7 +4,7 @@
 
 import ./finishes
 import ./regroup { NotABlock }
-import ./terms { Mark, Marks }
+import ./terms { Label, Labels }
 import ./trees { NodeId, Tree, use_count }
 
 // Says of each node whether it's kept.
@@ -99,32 +99,34 @@ pub spec fn keeps(tree: Tree, results: [NodeId], id: NodeId) -> Bool {
   results.has(id) or use_count(tree.nodes, id) > 1
 }
 
-// Each kept value and each input is marked with its id, so that no other can stand in for it.
-pub spec fn marks_of(tree: Tree, results: [NodeId]) -> Marks {
-  Marks { by_id: range_list(0, tree.nodes.size).map(id => mark_of(tree, results, id)) }
+// Each kept value and each input is labeled with its id, so that no other can stand in for it.
+pub spec fn labels_of(tree: Tree, results: [NodeId]) -> Labels {
+  Labels { by_id: range_list(0, tree.nodes.size).map(id => label_of(tree, results, id)) }
 }
 
-spec fn mark_of(tree: Tree, results: [NodeId], id: Int) -> Mark? {
+spec fn label_of(tree: Tree, results: [NodeId], id: Int) -> Label? {
   require 0 <= id < tree.nodes.size
 
   if not keeps(tree, results, id) and tree.nodes[id].kind is not :input(_) { return none }
-  Mark { id, is_fixed: trees.is_in_fixed_group(tree.nodes, id) }
+  Label { id, is_fixed: trees.is_in_fixed_group(tree.nodes, id) }
 }
 
-// The same marks, on the new nodes that the old ids lead to.
-pub spec fn carried(marks: Marks, new_ids: [NodeId?], regrouped: Tree) -> Marks {
-  Marks { by_id: range_list(0, regrouped.nodes.size).map(at => marks.at(try old_id(new_ids, at))) }
+// The same labels, on the new nodes that the old ids lead to.
+pub spec fn carried(labels: Labels, new_ids: [NodeId?], regrouped: Tree) -> Labels {
+  Labels {
+    by_id: range_list(0, regrouped.nodes.size).map(at => labels.at(try old_id(new_ids, at))),
+  }
 }
 
 pub spec fn old_id(new_ids: [NodeId?], at: Int) -> Int? {
   new_ids.find_where(new_id => new_id is some(own) and own == at)
 }
 
-// Whether the old ids that lead nowhere are all of unmarked, associative operations.
-pub spec fn lacks_only_links(new_ids: [NodeId?], tree: Tree, marks: Marks) -> Bool {
+// Whether the old ids that lead nowhere are all of unlabeled, associative operations.
+pub spec fn lacks_only_links(new_ids: [NodeId?], tree: Tree, labels: Labels) -> Bool {
   new_ids.size == tree.nodes.size and every id, new_id in new_ids {
     new_id is not none
-      or (marks.at(id) is none
+      or (labels.at(id) is none
         and tree.nodes[id].kind is :operation(operator)
         and operator.is_associative)
   }
@@ -150,9 +152,14 @@ pub spec fn has_same_nodes(regrouped: Tree, new_ids: [NodeId?], tree: Tree) -> B
 
 // Whether each node that an old id leads to is a regrouping of the old one, and is just the same if
 // that's in a fixed group.
-pub spec fn has_same_values(regrouped: Tree, new_ids: [NodeId?], tree: Tree, marks: Marks) -> Bool {
-  before = tree.terms(marks)
-  after = regrouped.terms(carried(marks, new_ids, regrouped))
+pub spec fn has_same_values(
+  regrouped: Tree,
+  new_ids: [NodeId?],
+  tree: Tree,
+  labels: Labels,
+) -> Bool {
+  before = tree.terms(labels)
+  after = regrouped.terms(carried(labels, new_ids, regrouped))
   new_ids.size == tree.nodes.size and every id, new_id in new_ids {
     if new_id is some(at) {
       at < after.size
@@ -190,7 +197,7 @@ pub spec fn has_unbeaten_values(
   tree: Tree,
   results: [NodeId],
 ) -> Bool {
-  before = tree.terms(marks_of(tree, results))
+  before = tree.terms(labels_of(tree, results))
   new_ids.size == tree.nodes.size and every id in 0..tree.nodes.size {
     if keeps(tree, results, id) {
       new_ids[id] is some(at)

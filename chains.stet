@@ -4,7 +4,7 @@
 // operation is its *head*, and its operands are the nodes just below it. A fixed group or a kept
 // value is one operand, whatever its operator is.
 //
-// The `marks` that are passed around here are only for the claims. terms.stet says what they mean.
+// The `labels` that are passed around here are only for the claims. terms.stet says what they mean.
 
 part proofs/links, proofs/progress, proofs/sharing, proofs/dropping, proofs/protection
 
@@ -13,7 +13,7 @@ import ./finishes { has_tight_operands, is_tight }
 import ./groupings
 import ./shapes { Shape, are_all_by, finish_with, is_grouping, joined, stack_after }
 import ./terms {
-  Mark, Marks, Rewrite, Term, is_allowed, is_regrouping, is_same_chain, marked, pick, spread,
+  Label, Labels, Rewrite, Term, is_allowed, is_regrouping, is_same_chain, labeled, pick, spread,
   spread_all,
 }
 import ./trees {
@@ -30,23 +30,23 @@ pub fn rebuild_all(
   results: [NodeId],
   is_kept: [Bool],
   is_fixed: [Bool],
-  marks: ProofOnly<Marks>,
+  labels: ProofOnly<Labels>,
 ) -> Rebuilt {
   require is_kept.size == tree.nodes.size, is_fixed.size == tree.nodes.size
   proved require is_block(tree, results) and needs_others_once(is_kept, tree, results)
-  proved require marks_fixed(is_fixed, tree, is_kept)
-  proved require are_marks_for(marks, tree, is_kept, is_fixed)
+  proved require flags_fixed(is_fixed, tree, is_kept)
+  proved require are_labels_for(labels, tree, is_kept, is_fixed)
   claim result.results.size == results.size
     and every id in result.results { id < result.tree.nodes.size }
   claim blocks.has_same_nodes(result.tree, result.new_ids, tree)
   claim every at, id in results { result.new_ids[id] == result.results[at] }
   claim is_permutation(kinds_of(result.tree.nodes), kinds_of(tree.nodes))
-  claim lacks_only_links(result.new_ids, tree, marks)
-  claim has_regrouped_values(result.tree, result.new_ids, tree, is_fixed, marks)
-  claim has_tight_values(result.tree, result.new_ids, results, is_kept, marks)
+  claim lacks_only_links(result.new_ids, tree, labels)
+  claim has_regrouped_values(result.tree, result.new_ids, tree, is_fixed, labels)
+  claim has_tight_values(result.tree, result.new_ids, results, is_kept, labels)
   claim has_intact_groups(result.tree, result.new_ids, tree, is_fixed)
 
-  draft = make_draft(tree, is_kept, is_fixed, marks)
+  draft = make_draft(tree, is_kept, is_fixed, labels)
   draft_results = trees.renumber(results, draft.ids)
   var is_result = List.filled(draft.tree.nodes.size, false)
   for at, id in draft_results {
@@ -59,96 +59,96 @@ pub fn rebuild_all(
 
   // The version of a chain that lost is what no result needs.
   is_needed = draft.tree.with_descendants(is_result)
-  proof just_the_lost_are_dropped(draft, tree, results, is_kept, is_fixed, marks, is_needed, 0)
+  proof just_the_lost_are_dropped(draft, tree, results, is_kept, is_fixed, labels, is_needed, 0)
   (regrouped, final_ids) = draft.tree.only(is_needed)
   new_ids = draft.ids.map(id => if is_needed[id] { final_ids[id] } else { none })
 
-  proof dropping_keeps_nodes(regrouped, new_ids, draft, is_needed, final_ids, tree, marks)
+  proof dropping_keeps_nodes(regrouped, new_ids, draft, is_needed, final_ids, tree, labels)
   proof dropping_keeps_values(
-    regrouped, new_ids, draft, is_needed, final_ids, tree, results, is_kept, is_fixed, marks,
+    regrouped, new_ids, draft, is_needed, final_ids, tree, results, is_kept, is_fixed, labels,
   )
   proof dropping_keeps_groups(regrouped, new_ids, draft, is_needed, final_ids, tree, is_fixed)
   Rebuilt { tree: regrouped, results: trees.renumber(draft_results, final_ids), new_ids }
 }
 
 // A copy of each node, and a second version of each chain. The version that loses is left unused.
-type Draft { tree: Tree, ids: List<NodeId>, marks: ProofOnly<Marks>, lost: ProofOnly<Lost> }
+type Draft { tree: Tree, ids: List<NodeId>, labels: ProofOnly<Labels>, lost: ProofOnly<Lost> }
 
 // A node is only helped by an operand that comes sooner, so the best shape for each chain, taken
 // from the inputs up, is the best for every result.
-fn make_draft(tree: Tree, is_kept: [Bool], is_fixed: [Bool], marks: ProofOnly<Marks>) -> Draft {
+fn make_draft(tree: Tree, is_kept: [Bool], is_fixed: [Bool], labels: ProofOnly<Labels>) -> Draft {
   require is_kept.size == tree.nodes.size, is_fixed.size == tree.nodes.size
-  proved require keeps_all_shared(is_kept, tree) and marks_fixed(is_fixed, tree, is_kept)
-  proved require are_marks_for(marks, tree, is_kept, is_fixed)
+  proved require keeps_all_shared(is_kept, tree) and flags_fixed(is_fixed, tree, is_kept)
+  proved require are_labels_for(labels, tree, is_kept, is_fixed)
   claim result.ids.size == tree.nodes.size and are_no_later(result.tree, result.ids, tree)
-  claim are_carried(result.marks, result.ids, marks)
+  claim are_carried(result.labels, result.ids, labels)
   claim are_regrouped(
-    pick(result.tree.terms(result.marks), result.ids),
+    pick(result.tree.terms(result.labels), result.ids),
     tree,
     is_kept,
     is_fixed,
-    marks,
+    labels,
   )
-  claim are_counted(result.tree, result.ids, result.lost.ids, result.marks, tree)
+  claim are_counted(result.tree, result.ids, result.lost.ids, result.labels, tree)
   claim are_intact(result.tree, result.ids, tree, is_fixed)
 
   var draft = Tree(), draft_ids = List<NodeId>(), is_kept_in_draft = List<Bool>()
   is_inner = find_inner_links(tree, is_kept)
 
-  // For the proof: how each node that's done became its new one, the marks of the new ones, and the
-  // operations of the versions that lost.
+  // For the proof: how each node that's done became its new one, the labels of the new ones, and
+  // the operations of the versions that lost.
   spec var rewrites = List<Rewrite>()
-  spec var draft_marks = terms.no_marks()
+  spec var draft_labels = terms.no_labels()
   spec var lost = List<Int>()
   for id, node in tree.nodes {
     invariant draft_ids.size == id and are_no_later(draft, draft_ids, tree)
     invariant is_kept_in_draft.size == draft.nodes.size
-    invariant are_on_kept(draft_marks, is_kept_in_draft, draft.nodes)
-    invariant are_carried(draft_marks, draft_ids, marks)
+    invariant are_on_kept(draft_labels, is_kept_in_draft, draft.nodes)
+    invariant are_carried(draft_labels, draft_ids, labels)
 
     // Each node that's done was changed only as its laws allow.
     invariant are_rewrites(
       rewrites,
       tree,
-      marks,
+      labels,
       is_fixed,
-      pick(draft.terms(draft_marks), draft_ids),
+      pick(draft.terms(draft_labels), draft_ids),
     )
 
     // It's as early as it can be.
-    invariant are_tight(pick(draft.terms(draft_marks), draft_ids), is_kept, is_inner, is_fixed)
+    invariant are_tight(pick(draft.terms(draft_labels), draft_ids), is_kept, is_inner, is_fixed)
 
     // Leaving out what lost, no node has been copied or merged.
-    invariant are_counted(draft, draft_ids, lost, draft_marks, tree)
+    invariant are_counted(draft, draft_ids, lost, draft_labels, tree)
 
     // Each node in a fixed group has its own operands still.
     invariant are_intact(draft, draft_ids, tree, is_fixed)
 
     spec earlier = draft
     spec was_kept = is_kept_in_draft
-    spec done = pick(draft.terms(draft_marks), draft_ids)
+    spec done = pick(draft.terms(draft_labels), draft_ids)
     copied = draft.add(node.kind, trees.renumber(node.operands, draft_ids))
-    prove draft.terms(draft_marks)[copied] == next_copy(tree, done)
-    prove are_on_kept(draft_marks, is_kept_in_draft, draft.nodes)
+    prove draft.terms(draft_labels)[copied] == next_copy(tree, done)
+    prove are_on_kept(draft_labels, is_kept_in_draft, draft.nodes)
     spec with_copy = draft
-    proof replaces_itself(draft, copied, draft_marks)
+    proof replaces_itself(draft, copied, draft_labels)
     draft_id = if is_inner[id] or is_fixed[id] {
       copied
     } else {
-      improve(edit draft, is_kept_in_draft, copied, proof_only(draft_marks))
+      improve(edit draft, is_kept_in_draft, copied, proof_only(draft_labels))
     }
 
     spec losers = losing_links(with_copy, was_kept, copied, draft, draft_id)
-    prove replaces(draft, draft_id, losers, with_copy, copied, draft_marks)
+    prove replaces(draft, draft_id, losers, with_copy, copied, draft_labels)
     is_kept_in_draft.grow_to(draft.nodes.size, false)
     is_kept_in_draft[draft_id] = is_kept[id]
 
-    spec after = draft.terms(draft_marks)[draft_id]
-    proof finishes.ready_is_finish(draft, draft_id, draft_marks)
+    spec after = draft.terms(draft_labels)[draft_id]
+    proof finishes.ready_is_finish(draft, draft_id, draft_labels)
     proof next_node_is_no_later(earlier, draft, draft_ids, draft_id, tree)
-    proof next_node_is_marked(earlier, draft, draft_ids, draft_id, draft_marks, marks)
-    proof next_node_is_rewritten(rewrites, tree, marks, is_kept, is_fixed, done, after)
-    proof next_node_is_tight(rewrites, tree, marks, is_kept, is_inner, is_fixed, done, after)
+    proof next_node_is_labeled(earlier, draft, draft_ids, draft_id, draft_labels, labels)
+    proof next_node_is_rewritten(rewrites, tree, labels, is_kept, is_fixed, done, after)
+    proof next_node_is_tight(rewrites, tree, labels, is_kept, is_inner, is_fixed, done, after)
     proof next_node_is_counted(
       earlier,
       with_copy,
@@ -157,32 +157,32 @@ fn make_draft(tree: Tree, is_kept: [Bool], is_fixed: [Bool], marks: ProofOnly<Ma
       draft_id,
       lost,
       losers,
-      draft_marks,
-      marks.at(id),
+      draft_labels,
+      labels.at(id),
       tree,
     )
     proof next_node_is_intact(
-      earlier, with_copy, draft, draft_ids, draft_id, losers, draft_marks, tree, is_kept, is_fixed,
+      earlier, with_copy, draft, draft_ids, draft_id, losers, draft_labels, tree, is_kept, is_fixed,
     )
     spec lost = lost + losers
-    spec rewrites = rewrites + [next_rewrite(rewrites, tree, marks, after)]
-    spec draft_marks = with_mark(draft_marks, draft, draft_id, marks.at(id))
+    spec rewrites = rewrites + [next_rewrite(rewrites, tree, labels, after)]
+    spec draft_labels = with_label(draft_labels, draft, draft_id, labels.at(id))
     draft_ids.push(draft_id)
   }
 
   proof all_are_done(
     rewrites,
     tree,
-    marks,
+    labels,
     is_kept,
     is_inner,
     is_fixed,
-    pick(draft.terms(draft_marks), draft_ids),
+    pick(draft.terms(draft_labels), draft_ids),
   )
   Draft {
     tree: draft,
     ids: draft_ids,
-    marks: proof_only(draft_marks),
+    labels: proof_only(draft_labels),
     lost: proof_only(Lost { ids: lost }),
   }
 }
@@ -191,7 +191,7 @@ fn make_draft(tree: Tree, is_kept: [Bool], is_fixed: [Bool], marks: ProofOnly<Ma
 fn find_inner_links(tree: Tree, is_kept: [Bool]) -> List<Bool> {
   require is_kept.size == tree.nodes.size
   proved require keeps_all_shared(is_kept, tree)
-  claim result.size == tree.nodes.size and marks_inner_links(result, tree, is_kept)
+  claim result.size == tree.nodes.size and flags_inner_links(result, tree, is_kept)
 
   var is_inner = List.filled(tree.nodes.size, false)
   for node in tree.nodes {
@@ -221,44 +221,44 @@ fn chain_operator(kind: Kind) -> read Operator? {
 fn is_link(kind: Kind, operator: Operator) -> Bool { kind is :operation(own) and own == operator }
 
 // Returns the head of a faster version of the chain under `head`, or `head` itself if there's none.
-fn improve(edit draft: Tree, is_kept: [Bool], head: NodeId, marks: ProofOnly<Marks>) -> NodeId {
+fn improve(edit draft: Tree, is_kept: [Bool], head: NodeId, labels: ProofOnly<Labels>) -> NodeId {
   proved require is_kept.size <= head < draft.nodes.size
-    and are_on_kept(marks, is_kept, draft.nodes)
-  claim draft.extends(old draft, marks) and result < draft.nodes.size
+    and are_on_kept(labels, is_kept, draft.nodes)
+  claim draft.extends(old draft, labels) and result < draft.nodes.size
   claim result >= head and draft.nodes[result].kind == draft.nodes[head].kind
   claim draft.nodes[result].ready <= draft.nodes[head].ready
-  claim result == head or is_same_chain(draft.terms(marks)[head], draft.terms(marks)[result])
-  claim finishes.is_best_shape(draft.terms(marks)[result], draft.terms(marks)[head])
+  claim result == head or is_same_chain(draft.terms(labels)[head], draft.terms(labels)[result])
+  claim finishes.is_best_shape(draft.terms(labels)[result], draft.terms(labels)[head])
   claim replaces(
     draft,
     result,
     losing_links(old draft, is_kept, head, draft, result),
     old draft,
     head,
-    marks,
+    labels,
   )
 
-  proof terms.term_of_node(draft.nodes, head, marks)
+  proof terms.term_of_node(draft.nodes, head, labels)
   operator = chain_operator(draft.nodes[head].kind) else return head
   var operands = chain_operands(draft, is_kept, head, operator)
-  proof operands_are_spread(draft, is_kept, head, operator, marks)
-  proof finishes.best_shape_is_no_later(draft.terms(marks)[head], operator)
+  proof operands_are_spread(draft, is_kept, head, operator, labels)
+  proof finishes.best_shape_is_no_later(draft.terms(labels)[head], operator)
   if operands.size <= 2 or operator.delay == 0 { return head }  // Every shape takes the same time.
 
   spec as_written = operands
   spec chain = operator
-  proof finishes.all_ready_are_finishes(draft, operands, marks)
+  proof finishes.all_ready_are_finishes(draft, operands, labels)
 
   // This order is as good as any, as proofs/sorting.stet shows.
   if operator.is_commutative { sort_by_ready(draft, edit operands) }
-  proof terms.reordering_permutes_spread(draft.terms(marks), operands, as_written, operator)
+  proof terms.reordering_permutes_spread(draft.terms(labels), operands, as_written, operator)
 
   times = operands.map(id => draft.nodes[id].ready)
   prove times == draft.ready_at(operands)
   shape = shapes.earliest(times, operator.delay)
-  rebuilt = build(edit draft, operator, operands, shape, marks)
-  proof finishes.ready_is_finish(draft, rebuilt, marks)
-  proof either_version_can_lose(old draft, is_kept, head, chain, operands, draft, rebuilt, marks)
+  rebuilt = build(edit draft, operator, operands, shape, labels)
+  proof finishes.ready_is_finish(draft, rebuilt, labels)
+  proof either_version_can_lose(old draft, is_kept, head, chain, operands, draft, rebuilt, labels)
   if draft.nodes[rebuilt].ready < draft.nodes[head].ready { rebuilt } else { head }
 }
 
@@ -274,7 +274,7 @@ fn sort_by_ready(tree: Tree, edit ids: List<NodeId>) {
   )
 }
 
-// Returns a chain's operands from left to right. The marks in `is_kept` end before the head, so
+// Returns a chain's operands from left to right. The flags in `is_kept` end before the head, so
 // that a kept value's own chain is opened.
 fn chain_operands(tree: Tree, is_kept: [Bool], head: NodeId, operator: Operator) -> List<NodeId> {
   proved require head < tree.nodes.size and operator.is_associative
@@ -291,9 +291,9 @@ fn chain_operands(tree: Tree, is_kept: [Bool], head: NodeId, operator: Operator)
     decreases (2 * Size.max_items() - pending.size - found.size, pending.size)
 
     node = tree.nodes[id]
-    proof terms.term_of_node(tree.nodes, id, terms.no_marks())
+    proof terms.term_of_node(tree.nodes, id, terms.no_labels())
     prove pending + (found + [id]).reversed() == pending + [id] + found.reversed()
-    spec nodes_left = terms.total_size(pick(tree.terms(terms.no_marks()), pending + [id]))
+    spec nodes_left = terms.total_size(pick(tree.terms(terms.no_labels()), pending + [id]))
     if is_link(node.kind, operator) and is_kept.get(id) != true {
       // A link has just these two, and naming them shows that the room left falls.
       prove node.operands[..2] == node.operands
@@ -303,7 +303,7 @@ fn chain_operands(tree: Tree, is_kept: [Bool], head: NodeId, operator: Operator)
     }
 
     // Each pass leaves fewer nodes to walk, so the loop would end even with unlimited memory.
-    prove 0 <= terms.total_size(pick(tree.terms(terms.no_marks()), pending)) < nodes_left
+    prove 0 <= terms.total_size(pick(tree.terms(terms.no_labels()), pending)) < nodes_left
   }
 
   found.reverse()
@@ -316,42 +316,42 @@ fn build(
   operator: Operator,
   operands: [NodeId],
   shape: Shape,
-  marks: ProofOnly<Marks>,
+  labels: ProofOnly<Labels>,
 ) -> NodeId {
   spec times = (old draft).ready_at(operands)
 
   proved require every id in operands { id < draft.nodes.size }
-  proved require marks.by_id.size <= draft.nodes.size
+  proved require labels.by_id.size <= draft.nodes.size
   proved require operands.size > 0 and is_grouping(shape.joins_before, operands.size)
   proved require finish_with(shape.joins_before, times, operator.delay) <= Int.max_value()
-  claim draft.extends(old draft, marks) and result < draft.nodes.size
+  claim draft.extends(old draft, labels) and result < draft.nodes.size
   claim if operands.size > 1 {
     result >= (old draft).nodes.size and draft.nodes[result].kind == :operation(operator)
   }
 
-  claim spread(draft.terms(marks)[result], operator)
-    == spread_at(old draft, operands, operator, marks)
+  claim spread(draft.terms(labels)[result], operator)
+    == spread_at(old draft, operands, operator, labels)
   claim draft.nodes[result].ready == finish_with(shape.joins_before, times, operator.delay)
   claim is_joined_from(draft, [result], old draft, operands, operator)
 
   proof is_joined_from_itself(draft, [], operator)
   var stack = List<NodeId>()
   for at, operand in operands {
-    invariant draft.extends(old draft, marks) and every id in stack { id < draft.nodes.size }
-    invariant spread_at(draft, stack, operator, marks)
-      == spread_at(old draft, operands[..at], operator, marks)
+    invariant draft.extends(old draft, labels) and every id in stack { id < draft.nodes.size }
+    invariant spread_at(draft, stack, operator, labels)
+      == spread_at(old draft, operands[..at], operator, labels)
     invariant draft.ready_at(stack) == stack_after(shape.joins_before[..at], times, operator.delay)
     invariant stack.size == at - shape.joins_before[..at].sum() and (at == 0 or stack.size > 0)
     invariant is_joined_from(draft, stack, old draft, operands[..at], operator)
 
     proof shapes.no_join_is_after_finish(shape.joins_before, times, at, operator.delay)
-    join_top(edit draft, operator, edit stack, shape.joins_before[at], marks)
+    join_top(edit draft, operator, edit stack, shape.joins_before[at], labels)
     proof pushing_adds_no_use(draft, stack, old draft, operands, at, operator)
     stack.push(operand)
   }
 
   proof shapes.no_join_is_after_finish(shape.joins_before, times, operands.size, operator.delay)
-  join_top(edit draft, operator, edit stack, stack.size - 1, marks)
+  join_top(edit draft, operator, edit stack, stack.size - 1, labels)
   prove stack == [stack[0]]
   stack[0]
 }
@@ -362,20 +362,21 @@ fn join_top(
   operator: Operator,
   edit stack: List<NodeId>,
   joins: Size,
-  marks: ProofOnly<Marks>,
+  labels: ProofOnly<Labels>,
 ) {
-  proved require marks.by_id.size <= draft.nodes.size
+  proved require labels.by_id.size <= draft.nodes.size
   proved require every id in stack { id < draft.nodes.size }
   proved require joins == 0 or joins < stack.size
   proved require are_all_by(joined(draft.ready_at(stack), joins, operator.delay), Int.max_value())
-  claim draft.extends(old draft, marks) and every id in stack { id < draft.nodes.size }
+  claim draft.extends(old draft, labels) and every id in stack { id < draft.nodes.size }
   claim stack.size == old stack.size - joins
   claim if joins > 0 {
     stack[stack.size - 1] >= (old draft).nodes.size
       and draft.nodes[stack[stack.size - 1]].kind == :operation(operator)
   }
 
-  claim spread_at(draft, stack, operator, marks) == spread_at(old draft, old stack, operator, marks)
+  claim spread_at(draft, stack, operator, labels)
+    == spread_at(old draft, old stack, operator, labels)
   claim draft.ready_at(stack) == joined((old draft).ready_at(old stack), joins, operator.delay)
   claim is_joined_from(draft, stack, old draft, old stack, operator)
 
@@ -399,7 +400,7 @@ fn join_top(
     pair = stack.split_off(stack.size - 2)
     stack.push(draft.add(:operation(operator), pair))
     proof join_takes_two(earlier, ids, draft, stack, operator)
-    proof terms.join_keeps_spread(earlier.terms(marks), draft.terms(marks), ids, stack, operator)
+    proof terms.join_keeps_spread(earlier.terms(labels), draft.terms(labels), ids, stack, operator)
     prove draft.ready_at(stack) == groupings.join_at(times, ids.size - 2, operator.delay)
   }
 }
@@ -418,10 +419,10 @@ pub spec fn has_regrouped_values(
   new_ids: [NodeId?],
   tree: Tree,
   is_fixed: [Bool],
-  marks: Marks,
+  labels: Labels,
 ) -> Bool {
-  before = tree.terms(marks)
-  after = regrouped.terms(carried(marks, new_ids, regrouped))
+  before = tree.terms(labels)
+  after = regrouped.terms(carried(labels, new_ids, regrouped))
   new_ids.size == tree.nodes.size
     and is_fixed.size == new_ids.size
     and every id, new_id in new_ids {
@@ -464,9 +465,9 @@ pub spec fn has_tight_values(
   new_ids: [NodeId?],
   results: [NodeId],
   is_kept: [Bool],
-  marks: Marks,
+  labels: Labels,
 ) -> Bool {
-  after = regrouped.terms(carried(marks, new_ids, regrouped))
+  after = regrouped.terms(carried(labels, new_ids, regrouped))
   is_kept.size == new_ids.size and every id, new_id in new_ids {
     if new_id is some(at) and (is_kept[id] or results.any(each => each == id)) {
       at < after.size and is_tight(after[at])
@@ -474,20 +475,20 @@ pub spec fn has_tight_values(
   }
 }
 
-// Whether there's a mark for each kept node, which says if it's in a fixed group, and none for any
+// Whether there's a label for each kept node, which says if it's in a fixed group, and none for any
 // other operation.
-pub spec fn are_marks_for(marks: Marks, tree: Tree, is_kept: [Bool], is_fixed: [Bool]) -> Bool {
+pub spec fn are_labels_for(labels: Labels, tree: Tree, is_kept: [Bool], is_fixed: [Bool]) -> Bool {
   is_kept.size == tree.nodes.size
     and is_fixed.size == tree.nodes.size
     and every id, node in tree.nodes {
-      match marks.at(id) {
-        some(mark) => (is_kept[id] or node.kind is :input(_)) and mark.is_fixed == is_fixed[id]
+      match labels.at(id) {
+        some(label) => (is_kept[id] or node.kind is :input(_)) and label.is_fixed == is_fixed[id]
         none => not is_kept[id]
       }
     }
 }
 
 // The operands of the chains under some nodes, from left to right.
-spec fn spread_at(tree: Tree, ids: [NodeId], operator: Operator, marks: Marks) -> [Term] {
-  spread_all(pick(tree.terms(marks), ids), operator)
+spec fn spread_at(tree: Tree, ids: [NodeId], operator: Operator, labels: Labels) -> [Term] {
+  spread_all(pick(tree.terms(labels), ids), operator)
 }

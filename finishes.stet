@@ -6,8 +6,8 @@ part proofs/finishes, proofs/bounds
 import ./groupings { earliest_first, soonest }
 import ./laws { Derivation, follows_from, is_one_step, is_rotation, leads_to }
 import ./terms {
-  Mark, Marks, Rewrite, Term, is_allowed, is_link, is_regrouping, is_same_chain, marked, root_term,
-  spread,
+  Label, Labels, Rewrite, Term, is_allowed, is_link, is_regrouping, is_same_chain, labeled,
+  root_term, spread,
 }
 import ./trees { Kind, NodeId, Operator, Tree }
 
@@ -69,12 +69,12 @@ pub spec fn has_unbeaten_operands(term: Term) -> Bool {
   }
 }
 
-// Whether no node of any block, with any marks, is ready before `finish` if `term` may become it.
+// Whether no node of any block, with any labels, is ready before `finish` if `term` may become it.
 pub spec fn is_unbeaten_in_any_block(finish: Int, term: Term) -> Bool {
   every other: Tree {
-    every marks: Marks {
+    every labels: Labels {
       every id, node in other.nodes {
-        if may_become(term, other.terms(marks)[id]) { finish <= node.ready }
+        if may_become(term, other.terms(labels)[id]) { finish <= node.ready }
       }
     }
   }

@@ -82,7 +82,7 @@ fn start_node(edit written: Text, tree: Tree, id: NodeId) -> List<Piece> {
   claim nodes_left(tree, result) < nodes_left(tree, [:node(id)])
 
   node = tree.nodes[id]
-  proof terms.term_of_node(tree.nodes, id, terms.no_marks())
+  proof terms.term_of_node(tree.nodes, id, terms.no_labels())
   match node.kind {
     :input(input) => {
       written.add(input.name)

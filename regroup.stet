@@ -133,9 +133,14 @@ pub fn for_earliest_finish(tree: Tree) -> Plan fails NotATree {
   // A tree keeps none of its operands, so no chain has to stop early.
   is_kept = List.filled(tree.nodes.size, false)
   is_fixed = chains.find_fixed(tree)
-  proof chains.fixed_groups_are_marked(is_fixed, tree, is_kept)
-  chains.Rebuilt { tree: regrouped, new_ids, .. } =
-    chains.rebuild_all(tree, [tree.nodes.size - 1], is_kept, is_fixed, proof_only(terms.no_marks()))
+  proof chains.fixed_groups_are_flagged(is_fixed, tree, is_kept)
+  chains.Rebuilt { tree: regrouped, new_ids, .. } = chains.rebuild_all(
+    tree,
+    [tree.nodes.size - 1],
+    is_kept,
+    is_fixed,
+    proof_only(terms.no_labels()),
+  )
   proof one_tree_stays_one(tree, regrouped, new_ids)
   proof terms.regrouping_keeps_pieces(terms.root_term(tree.nodes), terms.root_term(regrouped.nodes))
   proof finishes.tight_tree_is_unbeaten(terms.root_term(tree.nodes), regrouped)
@@ -191,7 +196,7 @@ spec fn is_true_of(reason: NotATree, tree: Tree) -> Bool {
 // operators allow. A value that's a result, or is an operand more than once, is *kept*: it stays
 // one node, and the chains that use it stop there.
 pub fn block_for_earliest_finish(tree: Tree, results: [NodeId]) -> BlockPlan fails NotABlock {
-  spec marks = blocks.marks_of(tree, results)
+  spec labels = blocks.labels_of(tree, results)
 
   claim succeeds == blocks.is_block(tree, results)
   claim if fails NotABlock(reason) { blocks.is_first_fault(reason, tree, results) }
@@ -210,7 +215,7 @@ pub fn block_for_earliest_finish(tree: Tree, results: [NodeId]) -> BlockPlan fai
   }
 
   // Only an associative operation that isn't kept can lead nowhere.
-  claim if succeeds { blocks.lacks_only_links(result.new_ids, tree, marks) }
+  claim if succeeds { blocks.lacks_only_links(result.new_ids, tree, labels) }
 
   // No node is copied or merged, and none is later than it was.
   claim if succeeds { blocks.has_same_nodes(result.tree, result.new_ids, tree) }
@@ -218,7 +223,7 @@ pub fn block_for_earliest_finish(tree: Tree, results: [NodeId]) -> BlockPlan fai
   // Each value changes only as its laws allow, and still reads the very same inputs and kept
   // values.
   claim if succeeds {
-    blocks.has_same_values(result.tree, result.new_ids, tree, marks)
+    blocks.has_same_values(result.tree, result.new_ids, tree, labels)
   }
 
   // What was protected still is, so a second pass can't change it, and nothing else is.
@@ -241,11 +246,11 @@ pub fn block_for_earliest_finish(tree: Tree, results: [NodeId]) -> BlockPlan fai
 
   is_kept = blocks.find_kept(tree, results)
   is_fixed = chains.find_fixed(tree)
-  proof chains.fixed_groups_are_marked(is_fixed, tree, is_kept)
-  rebuilt = chains.rebuild_all(tree, results, is_kept, is_fixed, proof_only(marks))
+  proof chains.fixed_groups_are_flagged(is_fixed, tree, is_kept)
+  rebuilt = chains.rebuild_all(tree, results, is_kept, is_fixed, proof_only(labels))
   proof block_stays_one(tree, results, rebuilt)
   proof kept_values_are_unbeaten(tree, results, is_kept, rebuilt)
-  proof chains.protection_stays(rebuilt, tree, is_fixed, marks)
+  proof chains.protection_stays(rebuilt, tree, is_fixed, labels)
   plan_of(rebuilt)
 }
 
@@ -309,15 +314,20 @@ pub fn needed_for_earliest_finish(tree: Tree, results: [NodeId]) -> BlockPlan fa
   }
 
   rest = remainders.remainder_of(tree, results)
-  spec rest_marks = remainders.remaining_marks(tree, results)
+  spec rest_labels = remainders.remaining_labels(tree, results)
   proof remainders.can_be_rebuilt(rest, tree, results)
-  rebuilt =
-    chains.rebuild_all(rest.tree, rest.results, rest.is_kept, rest.is_fixed, proof_only(rest_marks))
+  rebuilt = chains.rebuild_all(
+    rest.tree,
+    rest.results,
+    rest.is_kept,
+    rest.is_fixed,
+    proof_only(rest_labels),
+  )
   proof block_stays_one(rest.tree, rest.results, rebuilt)
   new_ids = rest.by_old_id(rebuilt.new_ids)
   proof remainders.old_ids_lead_to_same_nodes(rebuilt, new_ids, rest, tree, results)
   proof remainders.old_ids_lead_to_same_values(rebuilt, new_ids, rest, tree, results)
-  proof chains.protection_stays(rebuilt, rest.tree, rest.is_fixed, rest_marks)
+  proof chains.protection_stays(rebuilt, rest.tree, rest.is_fixed, rest_labels)
   proof remainders.old_ids_lead_to_same_protection(rebuilt, new_ids, rest, tree, results)
   plan_of(chains.Rebuilt { ..rebuilt, new_ids })
 }

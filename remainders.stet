@@ -8,7 +8,7 @@ import ./blocks { carried, old_id }
 import ./chains { Rebuilt }
 import ./finishes
 import ./regroup { NotABlock }
-import ./terms { Mark, Marks }
+import ./terms { Label, Labels }
 import ./trees { Node, NodeId, Tree, ids_where, is_in_fixed_group, use_count }
 
 // The needed nodes, in their old order. What remains of each fixed group has a mark at its top.
@@ -167,25 +167,25 @@ spec fn stays_fixed(tree: Tree, results: [NodeId], id: Int) -> Bool {
     and (tree.nodes[id].kind is not :input(_) or has_fixed_user(tree, results, id))
 }
 
-// Each kept value and each input is marked with its id, as in any block.
-spec fn marks_of(tree: Tree, results: [NodeId]) -> Marks {
-  Marks { by_id: range_list(0, tree.nodes.size).map(id => mark_of(tree, results, id)) }
+// Each kept value and each input is labeled with its id, as in any block.
+spec fn labels_of(tree: Tree, results: [NodeId]) -> Labels {
+  Labels { by_id: range_list(0, tree.nodes.size).map(id => label_of(tree, results, id)) }
 }
 
-spec fn mark_of(tree: Tree, results: [NodeId], id: Int) -> Mark? {
+spec fn label_of(tree: Tree, results: [NodeId], id: Int) -> Label? {
   require 0 <= id < tree.nodes.size
 
   if not keeps(tree, results, id) and tree.nodes[id].kind is not :input(_) { return none }
-  Mark { id, is_fixed: stays_fixed(tree, results, id) }
+  Label { id, is_fixed: stays_fixed(tree, results, id) }
 }
 
 // Whether the old ids that lead nowhere are all those that aren't needed, and otherwise only those
-// of unmarked, associative operations.
+// of unlabeled, associative operations.
 pub spec fn lacks_unneeded(new_ids: [NodeId?], tree: Tree, results: [NodeId]) -> Bool {
   new_ids.size == tree.nodes.size and every id, new_id in new_ids {
     if needs(tree, results, id) {
       new_id is not none
-        or (marks_of(tree, results).at(id) is none
+        or (labels_of(tree, results).at(id) is none
           and tree.nodes[id].kind is :operation(operator)
           and operator.is_associative)
     } else {
@@ -226,9 +226,9 @@ pub spec fn has_same_values(
   tree: Tree,
   results: [NodeId],
 ) -> Bool {
-  marks = marks_of(tree, results)
-  before = with_new_marks(tree, results).terms(marks)
-  after = regrouped.terms(carried(marks, new_ids, regrouped))
+  labels = labels_of(tree, results)
+  before = with_new_marks(tree, results).terms(labels)
+  after = regrouped.terms(carried(labels, new_ids, regrouped))
   new_ids.size == tree.nodes.size and every id, new_id in new_ids {
     if new_id is some(at) {
       at < after.size
@@ -260,7 +260,7 @@ pub spec fn has_unbeaten_values(
   tree: Tree,
   results: [NodeId],
 ) -> Bool {
-  before = with_new_marks(tree, results).terms(marks_of(tree, results))
+  before = with_new_marks(tree, results).terms(labels_of(tree, results))
   new_ids.size == tree.nodes.size and every id in 0..tree.nodes.size {
     if needs(tree, results, id) and keeps(tree, results, id) {
       new_ids[id] is some(at)

@@ -1,5 +1,9 @@
 // Says what it means for one expression to be a regrouping of another. All of this is for claims,
 // and none of it runs.
+//
+// A *label* is the proofs' own name for a value. It has nothing to do with a *mark*, which is what
+// a user puts on a fixed group, or with a *flag*, which is an item of any list of a Bool for each
+// node.
 
 part proofs/terms
 
@@ -10,44 +14,44 @@ pub spec data Term { kind: Kind, operands: List<Term> }
 
 // Tells one of a block's values from all others, however alike they look, by its id in the old
 // block.
-pub spec data Mark { id: NodeId, is_fixed: Bool }
+pub spec data Label { id: NodeId, is_fixed: Bool }
 
-// A mark, or none, for each of the first nodes. A tree needs no marks.
-pub spec data Marks { by_id: List<Mark?> }
+// A label, or none, for each of the first nodes. A tree needs no labels.
+pub spec data Labels { by_id: List<Label?> }
 
-pub spec fn no_marks() -> Marks { Marks { by_id: [] } }
+pub spec fn no_labels() -> Labels { Labels { by_id: [] } }
 
-pub spec fn Marks.at(self, id: Int) -> Mark? {
+pub spec fn Labels.at(self, id: Int) -> Label? {
   if 0 <= id < @by_id.size { @by_id[id] } else { none }
 }
 
-// A marked value is wrapped in an operation of its own, as in `%2(a + b)`, which takes no time and
+// A labeled value is wrapped in an operation of its own, as in `%2(a + b)`, which takes no time and
 // has no laws. So no chain reaches through it, and only its inside can be regrouped. If the value
 // is in a fixed group, the wrapper is fixed too, wherever the value is used.
-pub spec fn marked(term: Term, mark: Mark?) -> Term {
-  some(own) = mark else return term
+pub spec fn labeled(term: Term, label: Label?) -> Term {
+  some(own) = label else return term
   Term {
     kind: if own.is_fixed { :fixed(wrapper(own)) } else { :operation(wrapper(own)) },
     operands: [term],
   }
 }
 
-spec fn wrapper(mark: Mark) -> Operator { Operator { name: "%{mark.id}", delay: 0 } }
+spec fn wrapper(label: Label) -> Operator { Operator { name: "%{label.id}", delay: 0 } }
 
 // The expression under each node.
-pub spec fn terms_of(nodes: [Node], marks: Marks) -> [Term] {
+pub spec fn terms_of(nodes: [Node], labels: Labels) -> [Term] {
   claim result.size == nodes.size
 
   last = nodes.last() else return []
-  earlier = terms_of(nodes[..nodes.size - 1], marks)
+  earlier = terms_of(nodes[..nodes.size - 1], labels)
   term = Term { kind: last.kind, operands: pick(earlier, last.operands) }
-  earlier + [marked(term, marks.at(earlier.size))]
+  earlier + [labeled(term, labels.at(earlier.size))]
 }
 
 pub spec fn root_term(nodes: [Node]) -> Term {
   require nodes.size > 0
 
-  terms_of(nodes, no_marks())[nodes.size - 1]
+  terms_of(nodes, no_labels())[nodes.size - 1]
 }
 
 // The terms with the given ids. A Tree has no id that's out of range, so that term is arbitrary.

@@ -6,7 +6,7 @@
 part proofs/trees, proofs/copies
 
 import ./regroup { BuildError }
-import ./terms { Marks, Term, terms_of }
+import ./terms { Labels, Term, terms_of }
 
 // Times are whole numbers, in whatever unit suits the caller.
 pub type Delay = Int where it >= 0
@@ -189,36 +189,34 @@ internal fn renumber(ids: [NodeId], new_ids: [NodeId]) -> List<NodeId> {
   ids.map(id => new_ids[id])
 }
 
-// Takes a mark for each node, and also marks every node that's under a marked one.
-internal fn Tree.with_descendants(self, take is_marked: List<Bool>) -> List<Bool> {
-  require is_marked.size == @nodes.size
+// Takes a flag for each node, and also flags every node that's under a flagged one.
+internal fn Tree.with_descendants(self, take flags: List<Bool>) -> List<Bool> {
+  require flags.size == @nodes.size
   claim result.size == @nodes.size
   claim every id in 0..@nodes.size {
-    if (old is_marked)[id] { result[id] }
+    if (old flags)[id] { result[id] }
   }
 
   claim @has_all_operands(result)
   claim every id in 0..@nodes.size {
-    if result[id] { (old is_marked)[id] or @has_marked_user(id, result, 0) }
+    if result[id] { (old flags)[id] or @has_flagged_user(id, result, 0) }
   }
 
   for id, node in reverse @nodes {
     invariant every other in 0..@nodes.size {
-      if is_marked[other] {
-        (old is_marked)[other] or @has_marked_user(other, is_marked, id)
-      }
+      if flags[other] { (old flags)[other] or @has_flagged_user(other, flags, id) }
     }
 
-    if not is_marked[id] { continue }
-    for operand in node.operands { is_marked[operand] = true }
+    if not flags[id] { continue }
+    for operand in node.operands { flags[operand] = true }
   }
 
-  is_marked
+  flags
 }
 
 // The claims above are written in terms of these definitions.
 
-internal spec fn Tree.terms(self, marks: Marks) -> [Term] { terms_of(@nodes, marks) }
+internal spec fn Tree.terms(self, labels: Labels) -> [Term] { terms_of(@nodes, labels) }
 
 internal spec fn Tree.ready_at(self, ids: [NodeId]) -> [Int] {
   ids.map(id => if id < @nodes.size { @nodes[id].ready } else { 0 })
@@ -241,25 +239,25 @@ internal spec fn Tree.with_fixed(self, is_top: [Bool]) -> Tree {
   }
 }
 
-// Whether the operands of each marked node are marked too.
-internal spec fn Tree.has_all_operands(self, is_marked: [Bool]) -> Bool {
-  is_marked.size == @nodes.size and every id, node in @nodes {
-    if is_marked[id] {
-      every operand in node.operands { is_marked[operand] }
+// Whether the operands of each flagged node are flagged too.
+internal spec fn Tree.has_all_operands(self, flags: [Bool]) -> Bool {
+  flags.size == @nodes.size and every id, node in @nodes {
+    if flags[id] {
+      every operand in node.operands { flags[operand] }
     }
   }
 }
 
-// Whether a node is an operand of a marked one, whose id is `from` or more.
-internal spec fn Tree.has_marked_user(self, id: NodeId, is_marked: [Bool], from: Int) -> Bool {
+// Whether a node is an operand of a flagged one, whose id is `from` or more.
+internal spec fn Tree.has_flagged_user(self, id: NodeId, flags: [Bool], from: Int) -> Bool {
   any user in from..@nodes.size {
-    0 <= user < is_marked.size and is_marked[user] and @nodes[user].operands.has(id)
+    0 <= user < flags.size and flags[user] and @nodes[user].operands.has(id)
   }
 }
 
 // Whether this tree is an earlier one with some nodes added.
-internal spec fn Tree.extends(self, earlier: Tree, marks: Marks) -> Bool {
-  earlier.nodes.is_prefix_of(@nodes) and earlier.terms(marks).is_prefix_of(@terms(marks))
+internal spec fn Tree.extends(self, earlier: Tree, labels: Labels) -> Bool {
+  earlier.nodes.is_prefix_of(@nodes) and earlier.terms(labels).is_prefix_of(@terms(labels))
 }
 
 // Whether this tree is an earlier one with just this node added.
@@ -309,7 +307,7 @@ internal spec fn nodes_at(nodes: [Node], ids: [Int]) -> [Node] {
     else Node { kind: :input(Input { name: "", arrival: 0 }), operands: [], ready: 0 })
 }
 
-// Whether these marks are on every node that's an operand more than once.
+// Whether these flags are on every node that's an operand more than once.
 pub spec fn keeps_all_shared(is_kept: [Bool], tree: Tree) -> Bool {
   is_kept.size == tree.nodes.size
     and every id, kept in is_kept { kept or use_count(tree.nodes, id) <= 1 }

@@ -368,7 +368,7 @@ pub proof fn bound_is_unbeaten(term: Term) {
       bound(term) <= other.nodes[other.nodes.size - 1].ready
     }
   } by {
-    ready_is_finish(other, other.nodes.size - 1, terms.no_marks())
+    ready_is_finish(other, other.nodes.size - 1, terms.no_labels())
     no_term_beats_its_bound(root_term(other.nodes))
     if is_regrouping(term, root_term(other.nodes)) {
       regrouping_keeps_bound(term, root_term(other.nodes))
@@ -398,33 +398,33 @@ pub proof fn tight_tree_is_unbeaten(before: Term, tree: Tree) {
   claim is_unbeaten(tree.nodes[tree.nodes.size - 1].ready, before)
   claim has_unbeaten_operands(root_term(tree.nodes))
 
-  ready_is_finish(tree, tree.nodes.size - 1, terms.no_marks())
+  ready_is_finish(tree, tree.nodes.size - 1, terms.no_labels())
   regrouping_keeps_bound(before, root_term(tree.nodes))
   bound_is_unbeaten(before)
   tight_operands_are_unbeaten(root_term(tree.nodes))
 }
 
-// A mark adds no time, and a fixed one leaves nothing to improve.
-pub proof fn marked_is_tight(term: Term, mark: Mark?) {
-  require is_tight(term) or (mark is some(own) and own.is_fixed)
-  claim is_tight(marked(term, mark))
+// A label adds no time, and a fixed one leaves nothing to improve.
+pub proof fn labeled_is_tight(term: Term, label: Label?) {
+  require is_tight(term) or (label is some(own) and own.is_fixed)
+  claim is_tight(labeled(term, label))
 }
 
-pub proof fn tight_value_is_unbeaten(before: Term, tree: Tree, marks: Marks, id: NodeId) {
+pub proof fn tight_value_is_unbeaten(before: Term, tree: Tree, labels: Labels, id: NodeId) {
   require id < tree.nodes.size
-  require is_regrouping(before, tree.terms(marks)[id]), is_tight(tree.terms(marks)[id])
+  require is_regrouping(before, tree.terms(labels)[id]), is_tight(tree.terms(labels)[id])
   claim is_unbeaten_in_any_block(tree.nodes[id].ready, before)
 
-  ready_is_finish(tree, id, marks)
-  regrouping_keeps_bound(before, tree.terms(marks)[id])
+  ready_is_finish(tree, id, labels)
+  regrouping_keeps_bound(before, tree.terms(labels)[id])
   prove every other: Tree {
-    every other_marks: Marks {
+    every other_labels: Labels {
       every at, node in other.nodes {
-        if may_become(before, other.terms(other_marks)[at]) { bound(before) <= node.ready }
+        if may_become(before, other.terms(other_labels)[at]) { bound(before) <= node.ready }
       }
     }
   } by {
-    after = other.terms(other_marks)[at]
+    after = other.terms(other_labels)[at]
     no_term_beats_its_bound(after)
 
     // The bound is the same by either definition of what's allowed.

@@ -77,9 +77,9 @@ proof fn copy_grows(
 
 pub proof fn copy_has_same_term(
   copied: Tree,
-  new_marks: Marks,
+  new_labels: Labels,
   source: Tree,
-  marks: Marks,
+  labels: Labels,
   is_needed: [Bool],
   new_ids: [NodeId],
   id: Int,
@@ -87,25 +87,25 @@ pub proof fn copy_has_same_term(
   require source.has_all_operands(is_needed),
     copied.is_copy_of(source, ids_where(is_needed), new_ids)
   require every other, needed in is_needed {
-    not needed or new_marks.at(new_ids[other]) == marks.at(other)
+    not needed or new_labels.at(new_ids[other]) == labels.at(other)
   }
 
   require 0 <= id < is_needed.size, is_needed[id]
   decreases id
-  claim copied.terms(new_marks).get(new_ids[id]) == source.terms(marks)[id]
+  claim copied.terms(new_labels).get(new_ids[id]) == source.terms(labels)[id]
 
   needed_are_copied(copied, source, is_needed, new_ids)
   operands = source.nodes[id].operands
   prove every operand in operands {
-    copied.terms(new_marks).get(new_ids[operand]) == source.terms(marks)[operand]
+    copied.terms(new_labels).get(new_ids[operand]) == source.terms(labels)[operand]
   } by {
-    copy_has_same_term(copied, new_marks, source, marks, is_needed, new_ids, operand)
+    copy_has_same_term(copied, new_labels, source, labels, is_needed, new_ids, operand)
   }
 
-  terms.term_of_node(source.nodes, id, marks)
-  terms.term_of_node(copied.nodes, new_ids[id], new_marks)
-  prove terms.pick(copied.terms(new_marks), copied.nodes[new_ids[id]].operands)
-    == terms.pick(source.terms(marks), operands)
+  terms.term_of_node(source.nodes, id, labels)
+  terms.term_of_node(copied.nodes, new_ids[id], new_labels)
+  prove terms.pick(copied.terms(new_labels), copied.nodes[new_ids[id]].operands)
+    == terms.pick(source.terms(labels), operands)
 }
 
 pub proof fn copy_has_same_uses(

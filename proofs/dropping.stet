@@ -66,7 +66,7 @@ proof fn tally_counts_needed_users(draft: Tree, is_needed: [Bool], lost: [Int], 
     prove nodes_at(draft.nodes, all) == draft.nodes
   }
 
-  claim uses >= 0 and (uses > 0) == draft.has_marked_user(id, is_needed, 0) by {
+  claim uses >= 0 and (uses > 0) == draft.has_flagged_user(id, is_needed, 0) by {
     counts_any_user(draft.nodes, ids_where(is_needed), id)
     prove every user in 0..is_needed.size {
       if is_needed[user] and draft.nodes[user].operands.has(id) { uses > 0 }
@@ -95,28 +95,28 @@ proof fn just_the_lost_are_dropped(
   results: [NodeId],
   is_kept: [Bool],
   is_fixed: [Bool],
-  marks: Marks,
+  labels: Labels,
   is_needed: [Bool],
   first: Int,
 ) {
   require is_block(tree, results),
     needs_others_once(is_kept, tree, results),
-    are_marks_for(marks, tree, is_kept, is_fixed)
+    are_labels_for(labels, tree, is_kept, is_fixed)
   require draft.ids.size == tree.nodes.size, are_no_later(draft.tree, draft.ids, tree)
-  require are_carried(draft.marks, draft.ids, marks)
-  require are_counted(draft.tree, draft.ids, draft.lost.ids, draft.marks, tree)
+  require are_carried(draft.labels, draft.ids, labels)
+  require are_counted(draft.tree, draft.ids, draft.lost.ids, draft.labels, tree)
   require is_needed.size == draft.tree.nodes.size, 0 <= first <= is_needed.size
   require every id, needed in is_needed {
     needed
       == (results.any(listed => draft.ids[listed] == id)
-        or draft.tree.has_marked_user(id, is_needed, 0))
+        or draft.tree.has_flagged_user(id, is_needed, 0))
   }
 
   decreases is_needed.size - first
   claim are_needed_or_lost(is_needed, draft.lost.ids, first)
 
   if first < is_needed.size {
-    just_the_lost_are_dropped(draft, tree, results, is_kept, is_fixed, marks, is_needed, first + 1)
+    just_the_lost_are_dropped(draft, tree, results, is_kept, is_fixed, labels, is_needed, first + 1)
     tally_counts_needed_users(draft.tree, is_needed, draft.lost.ids, first)
     times_lost = draft.lost.ids.count_of(first)
     if draft.ids.find_where(id => id == first) is some(origin) {
@@ -176,7 +176,7 @@ proof fn dropping_keeps_nodes(
   is_needed: [Bool],
   final_ids: [NodeId],
   tree: Tree,
-  marks: Marks,
+  labels: Labels,
 ) {
   spec nodes = draft.tree.nodes
   spec lost = draft.lost.ids
@@ -184,10 +184,10 @@ proof fn dropping_keeps_nodes(
 
   require is_final(regrouped, new_ids, draft, is_needed, final_ids)
   require draft.ids.size == tree.nodes.size, are_no_later(draft.tree, draft.ids, tree)
-  require are_carried(draft.marks, draft.ids, marks),
-    are_counted(draft.tree, draft.ids, lost, draft.marks, tree)
+  require are_carried(draft.labels, draft.ids, labels),
+    are_counted(draft.tree, draft.ids, lost, draft.labels, tree)
 
-  claim lacks_only_links(new_ids, tree, marks) by {
+  claim lacks_only_links(new_ids, tree, labels) by {
     prove every id in draft.ids { is_needed[id] or lost.has(id) }
   }
 
@@ -243,39 +243,39 @@ proof fn dropping_keeps_values(
   results: [NodeId],
   is_kept: [Bool],
   is_fixed: [Bool],
-  marks: Marks,
+  labels: Labels,
 ) {
   require is_final(regrouped, new_ids, draft, is_needed, final_ids),
     needs_others_once(is_kept, tree, results)
-  require are_no_later(draft.tree, draft.ids, tree), are_carried(draft.marks, draft.ids, marks)
+  require are_no_later(draft.tree, draft.ids, tree), are_carried(draft.labels, draft.ids, labels)
   require are_regrouped(
-    pick(draft.tree.terms(draft.marks), draft.ids),
+    pick(draft.tree.terms(draft.labels), draft.ids),
     tree,
     is_kept,
     is_fixed,
-    marks,
+    labels,
   )
-  claim has_regrouped_values(regrouped, new_ids, tree, is_fixed, marks)
-  claim has_tight_values(regrouped, new_ids, results, is_kept, marks)
+  claim has_regrouped_values(regrouped, new_ids, tree, is_fixed, labels)
+  claim has_tight_values(regrouped, new_ids, results, is_kept, labels)
 
-  new_marks = carried(marks, new_ids, regrouped)
+  new_labels = carried(labels, new_ids, regrouped)
   prove every id, needed in is_needed {
-    if needed { new_marks.at(final_ids[id]) == draft.marks.at(id) }
+    if needed { new_labels.at(final_ids[id]) == draft.labels.at(id) }
   } by {
     old_id_stays(regrouped, new_ids, draft, is_needed, final_ids, tree, id)
   }
 
-  done = pick(draft.tree.terms(draft.marks), draft.ids)
+  done = pick(draft.tree.terms(draft.labels), draft.ids)
   prove every id, new_id in new_ids {
     if new_id is some(at) {
-      at < regrouped.nodes.size and regrouped.terms(new_marks)[at] == done[id]
+      at < regrouped.nodes.size and regrouped.terms(new_labels)[at] == done[id]
     }
   } by {
     trees.copy_has_same_term(
       regrouped,
-      new_marks,
+      new_labels,
       draft.tree,
-      draft.marks,
+      draft.labels,
       is_needed,
       final_ids,
       draft.ids[id],

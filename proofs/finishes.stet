@@ -10,32 +10,32 @@ pub spec fn is_binary(term: Term) -> Bool {
 }
 
 // A node's ready time is the finish of its term.
-pub proof fn ready_is_finish(tree: Tree, id: Int, marks: Marks) {
+pub proof fn ready_is_finish(tree: Tree, id: Int, labels: Labels) {
   require 0 <= id < tree.nodes.size
   decreases id
 
-  spec all = tree.terms(marks)
+  spec all = tree.terms(labels)
 
   claim finish_of(all[id]) == tree.nodes[id].ready and is_binary(all[id])
 
   node = tree.nodes[id]
-  terms.term_of_node(tree.nodes, id, marks)
+  terms.term_of_node(tree.nodes, id, labels)
   prove every operand in node.operands {
     finish_of(all[operand]) == tree.nodes[operand].ready and is_binary(all[operand])
   } by {
-    ready_is_finish(tree, operand, marks)
+    ready_is_finish(tree, operand, labels)
   }
 
   term = Term { kind: node.kind, operands: terms.pick(all, node.operands) }
   prove finish_of(term) == node.ready and is_binary(term)
 }
 
-pub proof fn all_ready_are_finishes(tree: Tree, ids: [NodeId], marks: Marks) {
+pub proof fn all_ready_are_finishes(tree: Tree, ids: [NodeId], labels: Labels) {
   require every id in ids { id < tree.nodes.size }
-  claim terms.pick(tree.terms(marks), ids).map(term => finish_of(term)) == tree.ready_at(ids)
+  claim terms.pick(tree.terms(labels), ids).map(term => finish_of(term)) == tree.ready_at(ids)
 
-  prove every id in ids { finish_of(tree.terms(marks)[id]) == tree.nodes[id].ready } by {
-    ready_is_finish(tree, id, marks)
+  prove every id in ids { finish_of(tree.terms(labels)[id]) == tree.nodes[id].ready } by {
+    ready_is_finish(tree, id, labels)
   }
 }
 

@@ -16,7 +16,7 @@ spec fn nodes_left(tree: Tree, pieces: [Piece]) -> Int {
 spec fn size_at(tree: Tree, id: NodeId) -> Int {
   claim result >= 0
 
-  if tree.terms(terms.no_marks()).get(id) is some(term) { terms.size_of(term) } else { 0 }
+  if tree.terms(terms.no_labels()).get(id) is some(term) { terms.size_of(term) } else { 0 }
 }
 
 proof fn nodes_left_by_id(tree: Tree, pieces: [Piece]) {

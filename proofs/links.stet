@@ -2,10 +2,10 @@
 
 part of chains
 
-// Whether the operations that have marks are just those that are kept.
-spec fn are_on_kept(marks: Marks, is_kept: [Bool], nodes: [Node]) -> Bool {
-  marks.by_id.size == is_kept.size and is_kept.size <= nodes.size and every id, kept in is_kept {
-    nodes[id].kind is :input(_) or kept == (marks.at(id) is not none)
+// Whether the operations that have labels are just those that are kept.
+spec fn are_on_kept(labels: Labels, is_kept: [Bool], nodes: [Node]) -> Bool {
+  labels.by_id.size == is_kept.size and is_kept.size <= nodes.size and every id, kept in is_kept {
+    nodes[id].kind is :input(_) or kept == (labels.at(id) is not none)
   }
 }
 
@@ -34,23 +34,23 @@ proof fn operands_are_spread(
   is_kept: [Bool],
   id: NodeId,
   operator: Operator,
-  marks: Marks,
+  labels: Labels,
 ) {
-  require id < tree.nodes.size, operator.is_associative, are_on_kept(marks, is_kept, tree.nodes)
+  require id < tree.nodes.size, operator.is_associative, are_on_kept(labels, is_kept, tree.nodes)
   decreases id
 
   spec operands = operands_under(tree.nodes, is_kept, id, operator)
 
-  claim pick(tree.terms(marks), operands) == spread(tree.terms(marks)[id], operator)
-  claim spread_at(tree, operands, operator, marks) == spread(tree.terms(marks)[id], operator)
+  claim pick(tree.terms(labels), operands) == spread(tree.terms(labels)[id], operator)
+  claim spread_at(tree, operands, operator, labels) == spread(tree.terms(labels)[id], operator)
 
-  terms.term_of_node(tree.nodes, id, marks)
+  terms.term_of_node(tree.nodes, id, labels)
   if opened(tree.nodes, is_kept, id, operator) is some((left, right)) {
-    operands_are_spread(tree, is_kept, left, operator, marks)
-    operands_are_spread(tree, is_kept, right, operator, marks)
-    prove tree.terms(marks)[id].operands == [tree.terms(marks)[left], tree.terms(marks)[right]]
+    operands_are_spread(tree, is_kept, left, operator, labels)
+    operands_are_spread(tree, is_kept, right, operator, labels)
+    prove tree.terms(labels)[id].operands == [tree.terms(labels)[left], tree.terms(labels)[right]]
   } else {
-    prove tree.terms(marks)[id].kind != :operation(operator)
+    prove tree.terms(labels)[id].kind != :operation(operator)
   }
 }
 

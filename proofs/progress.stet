@@ -5,7 +5,7 @@ part of chains
 proof fn finds_fixed_groups(is_fixed: [Bool], tree: Tree, first: Int) {
   require is_fixed.size == tree.nodes.size, 0 <= first <= tree.nodes.size
   require every id, node in tree.nodes {
-    is_fixed[id] == (node.kind is :fixed(_) or tree.has_marked_user(id, is_fixed, 0))
+    is_fixed[id] == (node.kind is :fixed(_) or tree.has_flagged_user(id, is_fixed, 0))
   }
 
   decreases tree.nodes.size - first
@@ -17,8 +17,8 @@ proof fn finds_fixed_groups(is_fixed: [Bool], tree: Tree, first: Int) {
 }
 
 // Whether the flags are on each fixed node, and on all that's under a flagged one. An operation
-// outside a group can only use its top, or a part of it whose mark is fixed.
-pub spec fn marks_fixed(is_fixed: [Bool], tree: Tree, is_kept: [Bool]) -> Bool {
+// outside a group can only use its top, or a part of it whose label is fixed.
+pub spec fn flags_fixed(is_fixed: [Bool], tree: Tree, is_kept: [Bool]) -> Bool {
   opaque
   is_fixed.size == tree.nodes.size
     and is_kept.size == tree.nodes.size
@@ -38,17 +38,17 @@ pub spec fn marks_fixed(is_fixed: [Bool], tree: Tree, is_kept: [Bool]) -> Bool {
     }
 }
 
-pub proof fn fixed_groups_are_marked(is_fixed: [Bool], tree: Tree, is_kept: [Bool]) {
+pub proof fn fixed_groups_are_flagged(is_fixed: [Bool], tree: Tree, is_kept: [Bool]) {
   require is_fixed.size == tree.nodes.size, keeps_all_shared(is_kept, tree)
   require every id in 0..tree.nodes.size { is_fixed[id] == trees.is_in_fixed_group(tree.nodes, id) }
-  claim marks_fixed(is_fixed, tree, is_kept)
+  claim flags_fixed(is_fixed, tree, is_kept)
 
   // A part that's used outside its group has a user inside it too, so it's kept.
   trees.only_kept_have_two_users(tree, is_kept)
 }
 
 // Whether every node that's flagged is in the chain of the one operation that uses it.
-spec fn marks_inner_links(is_inner: [Bool], tree: Tree, is_kept: [Bool]) -> Bool {
+spec fn flags_inner_links(is_inner: [Bool], tree: Tree, is_kept: [Bool]) -> Bool {
   opaque
   is_inner.size == tree.nodes.size
     and is_kept.size == tree.nodes.size
@@ -89,54 +89,54 @@ proof fn next_node_is_no_later(earlier: Tree, draft: Tree, ids: [NodeId], id: No
   claim are_no_later(draft, ids + [id], tree)
 }
 
-// Whether the nodes at `ids` have the marks of the old nodes, and no others have any.
-spec fn are_carried(draft_marks: Marks, ids: [NodeId], marks: Marks) -> Bool {
+// Whether the nodes at `ids` have the labels of the old nodes, and no others have any.
+spec fn are_carried(draft_labels: Labels, ids: [NodeId], labels: Labels) -> Bool {
   opaque
-  (every done, id in ids { draft_marks.at(id) == marks.at(done) })
-    and every id, mark in draft_marks.by_id { mark is none or ids.any(each => each == id) }
+  (every done, id in ids { draft_labels.at(id) == labels.at(done) })
+    and every id, label in draft_labels.by_id { label is none or ids.any(each => each == id) }
 }
 
-spec fn with_mark(marks: Marks, draft: Tree, id: NodeId, mark: Mark?) -> Marks {
+spec fn with_label(labels: Labels, draft: Tree, id: NodeId, label: Label?) -> Labels {
   added =
-    range_list(marks.by_id.size, draft.nodes.size).map(new => if new == id { mark } else { none })
-  Marks { by_id: marks.by_id + added }
+    range_list(labels.by_id.size, draft.nodes.size).map(new => if new == id { label } else { none })
+  Labels { by_id: labels.by_id + added }
 }
 
-proof fn next_node_is_marked(
+proof fn next_node_is_labeled(
   earlier: Tree,
   draft: Tree,
   ids: [NodeId],
   id: NodeId,
-  draft_marks: Marks,
-  marks: Marks,
+  draft_labels: Labels,
+  labels: Labels,
 ) {
   require earlier.nodes.is_prefix_of(draft.nodes), earlier.nodes.size <= id < draft.nodes.size
-  require draft_marks.by_id.size == earlier.nodes.size,
+  require draft_labels.by_id.size == earlier.nodes.size,
     every done in ids { done < earlier.nodes.size }
-  require are_carried(draft_marks, ids, marks)
+  require are_carried(draft_labels, ids, labels)
 
-  spec mark = marks.at(ids.size)
-  spec all_marks = with_mark(draft_marks, draft, id, mark)
+  spec label = labels.at(ids.size)
+  spec all_labels = with_label(draft_labels, draft, id, label)
 
-  claim are_carried(all_marks, ids + [id], marks)
-  claim pick(draft.terms(all_marks), ids + [id])
-    == pick(earlier.terms(draft_marks), ids) + [marked(draft.terms(draft_marks)[id], mark)]
+  claim are_carried(all_labels, ids + [id], labels)
+  claim pick(draft.terms(all_labels), ids + [id])
+    == pick(earlier.terms(draft_labels), ids) + [labeled(draft.terms(draft_labels)[id], label)]
 
-  terms.terms_stay(earlier.nodes, draft_marks, draft.nodes, all_marks)
-  terms.terms_stay(draft.nodes[..id], draft_marks, draft.nodes, all_marks)
-  terms.terms_stay(draft.nodes[..id], draft_marks, draft.nodes, draft_marks)
-  terms.term_of_node(draft.nodes, id, draft_marks)
-  terms.term_of_node(draft.nodes, id, all_marks)
-  prove pick(draft.terms(all_marks), draft.nodes[id].operands)
-    == pick(draft.terms(draft_marks), draft.nodes[id].operands)
-  prove draft.terms(all_marks)[id] == marked(draft.terms(draft_marks)[id], mark)
+  terms.terms_stay(earlier.nodes, draft_labels, draft.nodes, all_labels)
+  terms.terms_stay(draft.nodes[..id], draft_labels, draft.nodes, all_labels)
+  terms.terms_stay(draft.nodes[..id], draft_labels, draft.nodes, draft_labels)
+  terms.term_of_node(draft.nodes, id, draft_labels)
+  terms.term_of_node(draft.nodes, id, all_labels)
+  prove pick(draft.terms(all_labels), draft.nodes[id].operands)
+    == pick(draft.terms(draft_labels), draft.nodes[id].operands)
+  prove draft.terms(all_labels)[id] == labeled(draft.terms(draft_labels)[id], label)
 }
 
 // Whether these are allowed rewrites of the first nodes of a tree, and give the draft's terms.
 spec fn are_rewrites(
   rewrites: [Rewrite],
   tree: Tree,
-  marks: Marks,
+  labels: Labels,
   is_fixed: [Bool],
   done: [Term],
 ) -> Bool {
@@ -144,9 +144,9 @@ spec fn are_rewrites(
   rewrites.size == done.size
     and rewrites.size <= min(tree.nodes.size, is_fixed.size)
     and every id, rewrite in rewrites {
-      rewrite.before == tree.terms(marks)[id]
+      rewrite.before == tree.terms(labels)[id]
         and rewrite.after == done[id]
-        and (marks.at(id) is not none or rewrite.after.kind == tree.nodes[id].kind)
+        and (labels.at(id) is not none or rewrite.after.kind == tree.nodes[id].kind)
         and is_allowed(rewrite)
         and (not is_fixed[id] or rewrite.after == rewrite.before)
     }
@@ -160,55 +160,55 @@ spec fn next_copy(tree: Tree, done: [Term]) -> Term {
   Term { kind: node.kind, operands: pick(done, node.operands) }
 }
 
-// How the next node became `after`, inside any mark that it has.
-spec fn inner_rewrite(rewrites: [Rewrite], tree: Tree, marks: Marks, after: Term) -> Rewrite {
+// How the next node became `after`, inside any label that it has.
+spec fn inner_rewrite(rewrites: [Rewrite], tree: Tree, labels: Labels, after: Term) -> Rewrite {
   require rewrites.size < tree.nodes.size
 
   node = tree.nodes[rewrites.size]
   Rewrite {
-    before: Term { kind: node.kind, operands: pick(tree.terms(marks), node.operands) },
+    before: Term { kind: node.kind, operands: pick(tree.terms(labels), node.operands) },
     after,
     of_operands: node.operands.map(operand => rewrites[operand]),
   }
 }
 
-spec fn next_rewrite(rewrites: [Rewrite], tree: Tree, marks: Marks, after: Term) -> Rewrite {
+spec fn next_rewrite(rewrites: [Rewrite], tree: Tree, labels: Labels, after: Term) -> Rewrite {
   require rewrites.size < tree.nodes.size
 
-  terms.marked_rewrite(inner_rewrite(rewrites, tree, marks, after), marks.at(rewrites.size))
+  terms.labeled_rewrite(inner_rewrite(rewrites, tree, labels, after), labels.at(rewrites.size))
 }
 
 proof fn next_node_is_rewritten(
   rewrites: [Rewrite],
   tree: Tree,
-  marks: Marks,
+  labels: Labels,
   is_kept: [Bool],
   is_fixed: [Bool],
   done: [Term],
   after: Term,
 ) {
-  require done.size < tree.nodes.size, marks_fixed(is_fixed, tree, is_kept)
-  require are_marks_for(marks, tree, is_kept, is_fixed),
-    are_rewrites(rewrites, tree, marks, is_fixed, done)
+  require done.size < tree.nodes.size, flags_fixed(is_fixed, tree, is_kept)
+  require are_labels_for(labels, tree, is_kept, is_fixed),
+    are_rewrites(rewrites, tree, labels, is_fixed, done)
   require after == next_copy(tree, done)
     or (not is_fixed[done.size] and is_same_chain(next_copy(tree, done), after))
   claim rewrites.size == done.size
   claim are_rewrites(
-    rewrites + [next_rewrite(rewrites, tree, marks, after)],
+    rewrites + [next_rewrite(rewrites, tree, labels, after)],
     tree,
-    marks,
+    labels,
     is_fixed,
-    done + [marked(after, marks.at(done.size))],
+    done + [labeled(after, labels.at(done.size))],
   )
 
   id = done.size
-  terms.term_of_node(tree.nodes, id, marks)
-  rewrite = inner_rewrite(rewrites, tree, marks, after)
+  terms.term_of_node(tree.nodes, id, labels)
+  rewrite = inner_rewrite(rewrites, tree, labels, after)
   prove rewrite.of_operands.map(inner => inner.before) == rewrite.before.operands
   prove rewrite.of_operands.map(inner => inner.after) == next_copy(tree, done).operands
   prove if is_fixed[id] or tree.nodes[id].kind is :input(_) { after == rewrite.before }
   prove is_allowed(rewrite)
-  terms.marked_rewrite_is_allowed(rewrite, marks.at(id))
+  terms.labeled_rewrite_is_allowed(rewrite, labels.at(id))
 }
 
 // Whether each node that's done is as early as it can be. Unless it's kept, an inner link only
@@ -224,16 +224,16 @@ spec fn are_tight(done: [Term], is_kept: [Bool], is_inner: [Bool], is_fixed: [Bo
 proof fn next_node_is_tight(
   rewrites: [Rewrite],
   tree: Tree,
-  marks: Marks,
+  labels: Labels,
   is_kept: [Bool],
   is_inner: [Bool],
   is_fixed: [Bool],
   done: [Term],
   after: Term,
 ) {
-  require done.size < tree.nodes.size, are_marks_for(marks, tree, is_kept, is_fixed)
-  require marks_fixed(is_fixed, tree, is_kept), marks_inner_links(is_inner, tree, is_kept)
-  require are_rewrites(rewrites, tree, marks, is_fixed, done),
+  require done.size < tree.nodes.size, are_labels_for(labels, tree, is_kept, is_fixed)
+  require flags_fixed(is_fixed, tree, is_kept), flags_inner_links(is_inner, tree, is_kept)
+  require are_rewrites(rewrites, tree, labels, is_fixed, done),
     are_tight(done, is_kept, is_inner, is_fixed)
   require after == next_copy(tree, done) or is_same_chain(next_copy(tree, done), after)
   require if is_inner[done.size] or is_fixed[done.size] {
@@ -242,7 +242,7 @@ proof fn next_node_is_tight(
     finishes.is_binary(after) and finishes.is_best_shape(after, next_copy(tree, done))
   }
 
-  claim are_tight(done + [marked(after, marks.at(done.size))], is_kept, is_inner, is_fixed)
+  claim are_tight(done + [labeled(after, labels.at(done.size))], is_kept, is_inner, is_fixed)
 
   id = done.size
   if not is_fixed[id] {
@@ -255,10 +255,10 @@ proof fn next_node_is_tight(
     prove has_tight_operands(next_copy(tree, done))
     if not is_inner[id] {
       finishes.best_shape_is_tight(next_copy(tree, done), after)
-      finishes.marked_is_tight(after, marks.at(id))
+      finishes.labeled_is_tight(after, labels.at(id))
     }
   } else if is_kept[id] {
-    finishes.marked_is_tight(after, marks.at(id))
+    finishes.labeled_is_tight(after, labels.at(id))
   }
 }
 
@@ -269,15 +269,15 @@ spec fn are_regrouped(
   tree: Tree,
   is_kept: [Bool],
   is_fixed: [Bool],
-  marks: Marks,
+  labels: Labels,
 ) -> Bool {
   opaque
   done.size == tree.nodes.size
     and is_kept.size == done.size
     and is_fixed.size == done.size
     and every id, term in done {
-      is_regrouping(tree.terms(marks)[id], term)
-        and (not is_fixed[id] or term == tree.terms(marks)[id])
+      is_regrouping(tree.terms(labels)[id], term)
+        and (not is_fixed[id] or term == tree.terms(labels)[id])
         and (is_tight(term) or (not is_kept[id] and use_count(tree.nodes, id) > 0))
     }
 }
@@ -285,17 +285,17 @@ spec fn are_regrouped(
 proof fn all_are_done(
   rewrites: [Rewrite],
   tree: Tree,
-  marks: Marks,
+  labels: Labels,
   is_kept: [Bool],
   is_inner: [Bool],
   is_fixed: [Bool],
   done: [Term],
 ) {
-  require done.size == tree.nodes.size, are_marks_for(marks, tree, is_kept, is_fixed)
-  require marks_fixed(is_fixed, tree, is_kept), marks_inner_links(is_inner, tree, is_kept)
-  require are_rewrites(rewrites, tree, marks, is_fixed, done),
+  require done.size == tree.nodes.size, are_labels_for(labels, tree, is_kept, is_fixed)
+  require flags_fixed(is_fixed, tree, is_kept), flags_inner_links(is_inner, tree, is_kept)
+  require are_rewrites(rewrites, tree, labels, is_fixed, done),
     are_tight(done, is_kept, is_inner, is_fixed)
-  claim are_regrouped(done, tree, is_kept, is_fixed, marks)
+  claim are_regrouped(done, tree, is_kept, is_fixed, labels)
 
   // A fixed root can't change, so it's already as early as it can be.
   prove every id, term in done {

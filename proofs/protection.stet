@@ -22,7 +22,7 @@ proof fn next_node_is_intact(
   ids: [NodeId],
   winner: NodeId,
   losers: [Int],
-  marks: Marks,
+  labels: Labels,
   tree: Tree,
   is_kept: [Bool],
   is_fixed: [Bool],
@@ -30,11 +30,11 @@ proof fn next_node_is_intact(
   spec copied = earlier.nodes.size
   spec done = ids.size
 
-  require done < tree.nodes.size, marks_fixed(is_fixed, tree, is_kept)
+  require done < tree.nodes.size, flags_fixed(is_fixed, tree, is_kept)
   require with_copy.nodes.size == copied + 1, with_copy.nodes[..copied] == earlier.nodes
   require with_copy.nodes[copied].kind == tree.nodes[done].kind
   require with_copy.nodes[copied].operands == tree.nodes[done].operands.map(operand => ids[operand])
-  require winner < draft.nodes.size, replaces(draft, winner, losers, with_copy, copied, marks)
+  require winner < draft.nodes.size, replaces(draft, winner, losers, with_copy, copied, labels)
   require are_intact(earlier, ids, tree, is_fixed), winner == copied or not is_fixed[done]
 
   claim are_intact(draft, ids + [winner], tree, is_fixed)
@@ -59,9 +59,9 @@ proof fn dropping_keeps_groups(
 }
 
 // Whether the flags are on just the nodes in fixed groups, and those have been rebuilt intact.
-spec fn is_rebuilt_intact(rebuilt: Rebuilt, tree: Tree, is_fixed: [Bool], marks: Marks) -> Bool {
+spec fn is_rebuilt_intact(rebuilt: Rebuilt, tree: Tree, is_fixed: [Bool], labels: Labels) -> Bool {
   blocks.has_same_nodes(rebuilt.tree, rebuilt.new_ids, tree)
-    and lacks_only_links(rebuilt.new_ids, tree, marks)
+    and lacks_only_links(rebuilt.new_ids, tree, labels)
     and has_intact_groups(rebuilt.tree, rebuilt.new_ids, tree, is_fixed)
     and every id, flag in is_fixed { flag == trees.is_in_fixed_group(tree.nodes, id) }
 }
@@ -71,16 +71,16 @@ proof fn fixed_node_stays_fixed(
   rebuilt: Rebuilt,
   tree: Tree,
   is_fixed: [Bool],
-  marks: Marks,
+  labels: Labels,
   id: Int,
 ) {
-  require is_rebuilt_intact(rebuilt, tree, is_fixed, marks), 0 <= id < tree.nodes.size
+  require is_rebuilt_intact(rebuilt, tree, is_fixed, labels), 0 <= id < tree.nodes.size
   decreases tree.nodes.size - id
   claim if is_fixed[id] { blocks.is_protected(rebuilt.tree, rebuilt.new_ids[id]) }
 
   if is_fixed[id] and tree.nodes[id].kind is not :fixed(_) {
     user = trees.fixed_user(tree, id)
-    fixed_node_stays_fixed(rebuilt, tree, is_fixed, marks, user)
+    fixed_node_stays_fixed(rebuilt, tree, is_fixed, labels, user)
     if rebuilt.new_ids[user] is some(new_user) { trees.operands_are_fixed(rebuilt.tree, new_user) }
   }
 }
@@ -89,10 +89,10 @@ proof fn fixed_node_was_fixed(
   rebuilt: Rebuilt,
   tree: Tree,
   is_fixed: [Bool],
-  marks: Marks,
+  labels: Labels,
   at: Int,
 ) {
-  require is_rebuilt_intact(rebuilt, tree, is_fixed, marks), 0 <= at < rebuilt.tree.nodes.size
+  require is_rebuilt_intact(rebuilt, tree, is_fixed, labels), 0 <= at < rebuilt.tree.nodes.size
   decreases rebuilt.tree.nodes.size - at
   claim if trees.is_in_fixed_group(rebuilt.tree.nodes, at) {
     old_id(rebuilt.new_ids, at) is some(id) and is_fixed[id]
@@ -101,7 +101,7 @@ proof fn fixed_node_was_fixed(
   nodes = rebuilt.tree.nodes
   if trees.is_in_fixed_group(nodes, at) and nodes[at].kind is not :fixed(_) {
     user = trees.fixed_user(rebuilt.tree, at)
-    fixed_node_was_fixed(rebuilt, tree, is_fixed, marks, user)
+    fixed_node_was_fixed(rebuilt, tree, is_fixed, labels, user)
     if old_id(rebuilt.new_ids, user) is some(old_user)
         and nodes[user].operands.find(at) is some(place) {
       prove rebuilt.new_ids[tree.nodes[old_user].operands[place]] == nodes[user].operands[place]
@@ -109,14 +109,14 @@ proof fn fixed_node_was_fixed(
   }
 }
 
-pub proof fn protection_stays(rebuilt: Rebuilt, tree: Tree, is_fixed: [Bool], marks: Marks) {
-  require is_rebuilt_intact(rebuilt, tree, is_fixed, marks)
+pub proof fn protection_stays(rebuilt: Rebuilt, tree: Tree, is_fixed: [Bool], labels: Labels) {
+  require is_rebuilt_intact(rebuilt, tree, is_fixed, labels)
   claim blocks.has_same_protection(rebuilt.tree, rebuilt.new_ids, tree)
 
   prove every id, flag in is_fixed {
     if flag { blocks.is_protected(rebuilt.tree, rebuilt.new_ids[id]) }
   } by {
-    fixed_node_stays_fixed(rebuilt, tree, is_fixed, marks, id)
+    fixed_node_stays_fixed(rebuilt, tree, is_fixed, labels, id)
   }
 
   prove every at in 0..rebuilt.tree.nodes.size {
@@ -124,6 +124,6 @@ pub proof fn protection_stays(rebuilt: Rebuilt, tree: Tree, is_fixed: [Bool], ma
       old_id(rebuilt.new_ids, at) is some(id) and is_fixed[id]
     }
   } by {
-    fixed_node_was_fixed(rebuilt, tree, is_fixed, marks, at)
+    fixed_node_was_fixed(rebuilt, tree, is_fixed, labels, at)
   }
 }

@@ -2,21 +2,21 @@
 
 part of regroup
 
-// A tree is a block with one result, which is its last node, and with no marks.
+// A tree is a block with one result, which is its last node, and with no labels.
 proof fn one_tree_stays_one(tree: Tree, regrouped: Tree, new_ids: [NodeId?]) {
   require is_one_tree(tree), blocks.has_same_nodes(regrouped, new_ids, tree)
   require new_ids[tree.nodes.size - 1] is not none
 
-  spec marks = blocks.carried(terms.no_marks(), new_ids, regrouped)
+  spec labels = blocks.carried(terms.no_labels(), new_ids, regrouped)
   spec root = regrouped.nodes.size - 1
 
   claim is_one_tree(regrouped) and new_ids[tree.nodes.size - 1] is some(at) and at == root
-  claim regrouped.terms(marks) == regrouped.terms(terms.no_marks())
+  claim regrouped.terms(labels) == regrouped.terms(terms.no_labels())
 
   trees.later_nodes_are_unused(regrouped, root)
   prove every id in 0..root { use_count(regrouped.nodes, id) == 1 }
 
-  terms.terms_stay(regrouped.nodes, marks, regrouped.nodes, terms.no_marks())
+  terms.terms_stay(regrouped.nodes, labels, regrouped.nodes, terms.no_labels())
 }
 
 proof fn block_stays_one(tree: Tree, results: [NodeId], rebuilt: chains.Rebuilt) {
@@ -36,24 +36,24 @@ proof fn kept_values_are_unbeaten(
   is_kept: [Bool],
   rebuilt: chains.Rebuilt,
 ) {
-  spec marks = blocks.marks_of(tree, results)
+  spec labels = blocks.labels_of(tree, results)
 
   require is_kept.size == tree.nodes.size
   require every id in 0..tree.nodes.size { is_kept[id] == blocks.keeps(tree, results, id) }
-  require blocks.lacks_only_links(rebuilt.new_ids, tree, marks)
-  require blocks.has_same_values(rebuilt.tree, rebuilt.new_ids, tree, marks)
-  require chains.has_tight_values(rebuilt.tree, rebuilt.new_ids, results, is_kept, marks)
+  require blocks.lacks_only_links(rebuilt.new_ids, tree, labels)
+  require blocks.has_same_values(rebuilt.tree, rebuilt.new_ids, tree, labels)
+  require chains.has_tight_values(rebuilt.tree, rebuilt.new_ids, results, is_kept, labels)
 
   claim blocks.has_unbeaten_values(rebuilt.tree, rebuilt.new_ids, tree, results)
 
-  new_marks = blocks.carried(marks, rebuilt.new_ids, rebuilt.tree)
+  new_labels = blocks.carried(labels, rebuilt.new_ids, rebuilt.tree)
   prove every id, new_id in rebuilt.new_ids {
     if is_kept[id] and new_id is some(at) {
-      finishes.is_unbeaten_in_any_block(rebuilt.tree.nodes[at].ready, tree.terms(marks)[id])
+      finishes.is_unbeaten_in_any_block(rebuilt.tree.nodes[at].ready, tree.terms(labels)[id])
     }
   } by {
     if new_id is some(own) {
-      finishes.tight_value_is_unbeaten(tree.terms(marks)[id], rebuilt.tree, new_marks, own)
+      finishes.tight_value_is_unbeaten(tree.terms(labels)[id], rebuilt.tree, new_labels, own)
     }
   }
 }
@@ -63,7 +63,7 @@ proof fn whole_block_is_rebuilt_alike(tree: Tree, results: [NodeId], rest: remai
   require blocks.is_block(tree, results), remainders.is_remainder(rest, tree, results)
   claim identical(rest.tree, tree) and rest.results == results
   claim rest.is_kept == blocks.find_kept(tree, results) and rest.is_fixed == chains.find_fixed(tree)
-  claim remainders.remaining_marks(tree, results) == blocks.marks_of(tree, results)
+  claim remainders.remaining_labels(tree, results) == blocks.labels_of(tree, results)
   claim rest.ids.size == tree.nodes.size
     and every id in 0..tree.nodes.size { rest.is_needed[id] and rest.ids[id] == id }
 

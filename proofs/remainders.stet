@@ -5,7 +5,7 @@ part of remainders
 proof fn finds_needed_nodes(is_needed: [Bool], tree: Tree, results: [NodeId], first: Int) {
   require is_needed.size == tree.nodes.size, 0 <= first <= tree.nodes.size
   require every id in 0..tree.nodes.size {
-    is_needed[id] == (results.has(id) or tree.has_marked_user(id, is_needed, 0))
+    is_needed[id] == (results.has(id) or tree.has_flagged_user(id, is_needed, 0))
   }
 
   decreases tree.nodes.size - first
@@ -129,9 +129,11 @@ pub spec fn is_remainder(rest: Remainder, tree: Tree, results: [NodeId]) -> Bool
     }
 }
 
-// The marks of the needed nodes, by the ids that those have once the others are left out.
-pub spec fn remaining_marks(tree: Tree, results: [NodeId]) -> Marks {
-  Marks { by_id: ids_where(needed_flags(tree, results)).map(id => marks_of(tree, results).at(id)) }
+// The labels of the needed nodes, by the ids that those have once the others are left out.
+pub spec fn remaining_labels(tree: Tree, results: [NodeId]) -> Labels {
+  Labels {
+    by_id: ids_where(needed_flags(tree, results)).map(id => labels_of(tree, results).at(id)),
+  }
 }
 
 // Going up from an operation through its needed, fixed users ends at one that has a mark.
@@ -186,9 +188,14 @@ proof fn groups_remain(rest: Remainder, tree: Tree, results: [NodeId]) {
   }
 }
 
-proof fn kept_values_are_marked(rest: Remainder, tree: Tree, results: [NodeId]) {
+proof fn kept_values_are_labeled(rest: Remainder, tree: Tree, results: [NodeId]) {
   require is_remainder(rest, tree, results)
-  claim chains.are_marks_for(remaining_marks(tree, results), rest.tree, rest.is_kept, rest.is_fixed)
+  claim chains.are_labels_for(
+    remaining_labels(tree, results),
+    rest.tree,
+    rest.is_kept,
+    rest.is_fixed,
+  )
 
   groups_remain(rest, tree, results)
   prove every at, id in ids_where(rest.is_needed) {
@@ -201,13 +208,18 @@ proof fn kept_values_are_marked(rest: Remainder, tree: Tree, results: [NodeId]) 
 pub proof fn can_be_rebuilt(rest: Remainder, tree: Tree, results: [NodeId]) {
   require is_remainder(rest, tree, results)
   claim chains.needs_others_once(rest.is_kept, rest.tree, rest.results)
-  claim chains.marks_fixed(rest.is_fixed, rest.tree, rest.is_kept)
-  claim chains.are_marks_for(remaining_marks(tree, results), rest.tree, rest.is_kept, rest.is_fixed)
+  claim chains.flags_fixed(rest.is_fixed, rest.tree, rest.is_kept)
+  claim chains.are_labels_for(
+    remaining_labels(tree, results),
+    rest.tree,
+    rest.is_kept,
+    rest.is_fixed,
+  )
   claim every id, needed in rest.is_needed { not needed or rest.ids[id] < rest.tree.nodes.size }
   claim every id in results { rest.is_needed[id] }
 
-  chains.fixed_groups_are_marked(rest.is_fixed, rest.tree, rest.is_kept)
-  kept_values_are_marked(rest, tree, results)
+  chains.fixed_groups_are_flagged(rest.is_fixed, rest.tree, rest.is_kept)
+  kept_values_are_labeled(rest, tree, results)
 }
 
 // In a block, following a node's users always ends at a result.
@@ -251,13 +263,13 @@ proof fn block_keeps_its_ids(rest: Remainder, tree: Tree, results: [NodeId]) {
   all_flags_give_all_ids(rest.is_needed)
 }
 
-// Nothing is left out of a block, so it's rebuilt from the same nodes, flags and marks.
+// Nothing is left out of a block, so it's rebuilt from the same nodes, flags and labels.
 pub proof fn whole_block_remains(rest: Remainder, tree: Tree, results: [NodeId]) {
   require is_remainder(rest, tree, results)
   claim if blocks.is_block(tree, results) {
     identical(rest.tree, tree)
       and rest.results == results
-      and remaining_marks(tree, results) == blocks.marks_of(tree, results)
+      and remaining_labels(tree, results) == blocks.labels_of(tree, results)
       and every id in 0..tree.nodes.size {
         rest.is_needed[id]
           and rest.ids[id] == id

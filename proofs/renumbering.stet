@@ -45,7 +45,7 @@ pub proof fn old_ids_lead_to_same_nodes(
   spec marked = with_new_marks(tree, results)
 
   require is_remainder(rest, tree, results), leads_through(new_ids, rest, rebuilt)
-  require blocks.lacks_only_links(rebuilt.new_ids, rest.tree, remaining_marks(tree, results))
+  require blocks.lacks_only_links(rebuilt.new_ids, rest.tree, remaining_labels(tree, results))
 
   claim trees.kinds_of(rest.tree.nodes) == trees.kinds_of(needed_nodes(tree, results))
   claim lacks_unneeded(new_ids, tree, results) by {
@@ -73,31 +73,31 @@ pub proof fn old_ids_lead_to_same_nodes(
 
 // A needed node has the same term once the others are left out.
 proof fn terms_remain(rest: Remainder, tree: Tree, results: [NodeId]) {
-  spec rest_marks = remaining_marks(tree, results)
-  spec marks = marks_of(tree, results)
+  spec rest_labels = remaining_labels(tree, results)
+  spec labels = labels_of(tree, results)
   spec marked = with_new_marks(tree, results)
 
   require is_remainder(rest, tree, results)
 
   claim every id, needed in rest.is_needed {
     if needed {
-      rest.tree.terms(rest_marks).get(rest.ids[id]) == marked.terms(marks)[id]
+      rest.tree.terms(rest_labels).get(rest.ids[id]) == marked.terms(labels)[id]
     }
   } by {
-    trees.copy_has_same_term(rest.tree, rest_marks, marked, marks, rest.is_needed, rest.ids, id)
+    trees.copy_has_same_term(rest.tree, rest_labels, marked, labels, rest.is_needed, rest.ids, id)
   }
 }
 
-// The new nodes get the same marks, whether those come from the old nodes or the remaining ones.
-proof fn same_marks_are_carried(
+// The new nodes get the same labels, whether those come from the old nodes or the remaining ones.
+proof fn same_labels_are_carried(
   rebuilt: Rebuilt,
   new_ids: [NodeId?],
   rest: Remainder,
   tree: Tree,
   results: [NodeId],
 ) {
-  spec direct = carried(marks_of(tree, results), new_ids, rebuilt.tree)
-  spec indirect = carried(remaining_marks(tree, results), rebuilt.new_ids, rebuilt.tree)
+  spec direct = carried(labels_of(tree, results), new_ids, rebuilt.tree)
+  spec indirect = carried(remaining_labels(tree, results), rebuilt.new_ids, rebuilt.tree)
 
   require is_remainder(rest, tree, results), leads_through(new_ids, rest, rebuilt)
 
@@ -117,39 +117,39 @@ pub proof fn old_ids_lead_to_same_values(
   tree: Tree,
   results: [NodeId],
 ) {
-  spec rest_marks = remaining_marks(tree, results)
-  spec marks = marks_of(tree, results)
+  spec rest_labels = remaining_labels(tree, results)
+  spec labels = labels_of(tree, results)
   spec marked = with_new_marks(tree, results)
 
   require is_remainder(rest, tree, results), leads_through(new_ids, rest, rebuilt)
   require lacks_unneeded(new_ids, tree, results)
   require chains.has_regrouped_values(
-    rebuilt.tree, rebuilt.new_ids, rest.tree, rest.is_fixed, rest_marks,
+    rebuilt.tree, rebuilt.new_ids, rest.tree, rest.is_fixed, rest_labels,
   )
   require chains.has_tight_values(
-    rebuilt.tree, rebuilt.new_ids, rest.results, rest.is_kept, rest_marks,
+    rebuilt.tree, rebuilt.new_ids, rest.results, rest.is_kept, rest_labels,
   )
 
   claim has_same_values(rebuilt.tree, new_ids, tree, results) by {
     groups_remain(rest, tree, results)
     trees.needed_are_copied(rest.tree, marked, rest.is_needed, rest.ids)
     terms_remain(rest, tree, results)
-    same_marks_are_carried(rebuilt, new_ids, rest, tree, results)
+    same_labels_are_carried(rebuilt, new_ids, rest, tree, results)
   }
 
   claim has_unbeaten_values(rebuilt.tree, new_ids, tree, results) by {
     trees.needed_are_copied(rest.tree, marked, rest.is_needed, rest.ids)
     terms_remain(rest, tree, results)
-    new_marks = carried(rest_marks, rebuilt.new_ids, rebuilt.tree)
+    new_labels = carried(rest_labels, rebuilt.new_ids, rebuilt.tree)
     prove every id, new_id in new_ids {
       if keeps(tree, results, id) and new_id is some(at) {
-        finishes.is_unbeaten_in_any_block(rebuilt.tree.nodes[at].ready, marked.terms(marks)[id])
+        finishes.is_unbeaten_in_any_block(rebuilt.tree.nodes[at].ready, marked.terms(labels)[id])
       }
     } by {
       if new_id is some(own) {
         uses_remain(rest.tree, rest.results, rest.ids, tree, results, id)
         prove rest.is_kept[rest.ids[id]]
-        finishes.tight_value_is_unbeaten(marked.terms(marks)[id], rebuilt.tree, new_marks, own)
+        finishes.tight_value_is_unbeaten(marked.terms(labels)[id], rebuilt.tree, new_labels, own)
       }
     }
   }

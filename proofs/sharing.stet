@@ -89,11 +89,11 @@ spec fn tally(nodes: [Node], lost: [Int], id: Int) -> Int {
   use_count(nodes, id) - use_count(nodes_at(nodes, lost), id) + lost.count_of(id)
 }
 
-// Whether these are links of chains, none of which has a mark.
-spec fn are_links(ids: [Int], nodes: [Node], marks: Marks) -> Bool {
+// Whether these are links of chains, none of which has a label.
+spec fn are_links(ids: [Int], nodes: [Node], labels: Labels) -> Bool {
   every id in ids {
     0 <= id < nodes.size
-      and marks.at(id) is none
+      and labels.at(id) is none
       and nodes[id].kind is :operation(operator)
       and operator.is_associative
   }
@@ -121,12 +121,12 @@ spec fn replaces(
   losers: [Int],
   earlier: Tree,
   head: NodeId,
-  marks: Marks,
+  labels: Labels,
 ) -> Bool {
   opaque
   earlier.nodes.is_prefix_of(draft.nodes)
     and (winner == head or winner >= earlier.nodes.size)
-    and are_links(losers, draft.nodes, marks)
+    and are_links(losers, draft.nodes, labels)
     and not losers.has(winner)
     and kinds_of(nodes_at(draft.nodes, losers)) == kinds_of(draft.nodes[earlier.nodes.size..])
     and every id in 0..draft.nodes.size {
@@ -135,8 +135,8 @@ spec fn replaces(
     }
 }
 
-proof fn replaces_itself(tree: Tree, head: NodeId, marks: Marks) {
-  claim replaces(tree, head, [], tree, head, marks)
+proof fn replaces_itself(tree: Tree, head: NodeId, labels: Labels) {
+  claim replaces(tree, head, [], tree, head, labels)
 }
 
 proof fn either_version_can_lose(
@@ -147,9 +147,9 @@ proof fn either_version_can_lose(
   operands: [NodeId],
   draft: Tree,
   rebuilt: NodeId,
-  marks: Marks,
+  labels: Labels,
 ) {
-  require head < earlier.nodes.size <= rebuilt, are_on_kept(marks, is_kept, earlier.nodes)
+  require head < earlier.nodes.size <= rebuilt, are_on_kept(labels, is_kept, earlier.nodes)
   require earlier.nodes[head].kind == :operation(operator), operator.is_associative
   require is_permutation(operands, operands_under(earlier.nodes, is_kept, head, operator))
   require is_joined_from(draft, [rebuilt], earlier, operands, operator)
@@ -162,12 +162,12 @@ proof fn either_version_can_lose(
     range_list(earlier.nodes.size, draft.nodes.size),
     earlier,
     head,
-    marks,
+    labels,
   ) by {
-    joins_can_lose(earlier, head, operator, draft, marks)
+    joins_can_lose(earlier, head, operator, draft, labels)
   }
 
-  claim replaces(draft, rebuilt, links, earlier, head, marks) by {
+  claim replaces(draft, rebuilt, links, earlier, head, labels) by {
     prove nodes_at(draft.nodes, links) == nodes_at(earlier.nodes, links)
     links_use_operands(earlier.nodes, is_kept, head, operator, 0)
     prove every id in 0..draft.nodes.size {
@@ -184,17 +184,17 @@ proof fn joins_can_lose(
   head: NodeId,
   operator: Operator,
   draft: Tree,
-  marks: Marks,
+  labels: Labels,
 ) {
   spec joins = range_list(earlier.nodes.size, draft.nodes.size)
 
-  require head < earlier.nodes.size, marks.by_id.size <= earlier.nodes.size
+  require head < earlier.nodes.size, labels.by_id.size <= earlier.nodes.size
   require earlier.nodes.is_prefix_of(draft.nodes), operator.is_associative
   require every id in earlier.nodes.size..draft.nodes.size {
     draft.nodes[id].kind == :operation(operator)
   }
 
-  claim replaces(draft, head, joins, earlier, head, marks)
+  claim replaces(draft, head, joins, earlier, head, labels)
 
   prove nodes_at(draft.nodes, joins) == draft.nodes[earlier.nodes.size..]
   prove draft.nodes == earlier.nodes + draft.nodes[earlier.nodes.size..]
@@ -211,10 +211,10 @@ proof fn range_has_each_once(from: Int, to: Int, id: Int) {
 
 // Whether the draft's nodes that haven't lost are of the same kinds as the first nodes of the tree.
 // The new version of a node is used as often as it was, and any other node once.
-spec fn are_counted(draft: Tree, ids: [NodeId], lost: [Int], marks: Marks, tree: Tree) -> Bool {
+spec fn are_counted(draft: Tree, ids: [NodeId], lost: [Int], labels: Labels, tree: Tree) -> Bool {
   opaque
   ids.size <= tree.nodes.size
-    and are_links(lost, draft.nodes, marks)
+    and are_links(lost, draft.nodes, labels)
     and is_permutation(
       kinds_of(draft.nodes),
       kinds_of(tree.nodes[..ids.size]) + kinds_of(nodes_at(draft.nodes, lost)),
@@ -235,25 +235,25 @@ proof fn next_node_is_counted(
   winner: NodeId,
   lost: [Int],
   losers: [Int],
-  marks: Marks,
-  mark: Mark?,
+  labels: Labels,
+  label: Label?,
   tree: Tree,
 ) {
   spec copied = earlier.nodes.size
   spec done = ids.size
 
-  require done < tree.nodes.size, are_no_later(earlier, ids, tree), marks.by_id.size == copied
+  require done < tree.nodes.size, are_no_later(earlier, ids, tree), labels.by_id.size == copied
   require with_copy.nodes.size == copied + 1, with_copy.nodes[..copied] == earlier.nodes
   require with_copy.nodes[copied].kind == tree.nodes[done].kind
   require with_copy.nodes[copied].operands == tree.nodes[done].operands.map(operand => ids[operand])
-  require winner < draft.nodes.size, replaces(draft, winner, losers, with_copy, copied, marks)
-  require are_counted(earlier, ids, lost, marks, tree)
+  require winner < draft.nodes.size, replaces(draft, winner, losers, with_copy, copied, labels)
+  require are_counted(earlier, ids, lost, labels, tree)
 
   claim are_counted(
     draft,
     ids + [winner],
     lost + losers,
-    with_mark(marks, draft, winner, mark),
+    with_label(labels, draft, winner, label),
     tree,
   )
 
@@ -262,7 +262,7 @@ proof fn next_node_is_counted(
   prove tree.nodes[..done + 1] == tree.nodes[..done] + [tree.nodes[done]]
   prove nodes_at(draft.nodes, lost + losers)
     == nodes_at(earlier.nodes, lost) + nodes_at(draft.nodes, losers)
-  prove are_links(lost + losers, draft.nodes, with_mark(marks, draft, winner, mark))
+  prove are_links(lost + losers, draft.nodes, with_label(labels, draft, winner, label))
   prove kinds_of(draft.nodes)
     == kinds_of(earlier.nodes) + [node.kind] + kinds_of(nodes_at(draft.nodes, losers))
   prove is_permutation(

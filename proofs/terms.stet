@@ -2,45 +2,47 @@
 
 part of terms
 
-// A node's term is made of its kind, its operands' terms and its mark.
-pub proof fn term_of_node(nodes: [Node], id: Int, marks: Marks) {
+// A node's term is made of its kind, its operands' terms and its label.
+pub proof fn term_of_node(nodes: [Node], id: Int, labels: Labels) {
   require 0 <= id < nodes.size, every operand in nodes[id].operands { operand < id }
   decreases nodes.size
 
-  spec all = terms_of(nodes, marks)
+  spec all = terms_of(nodes, labels)
 
-  claim all[id]
-    == marked(Term { kind: nodes[id].kind, operands: pick(all, nodes[id].operands) }, marks.at(id))
+  claim all[id] == labeled(
+    Term { kind: nodes[id].kind, operands: pick(all, nodes[id].operands) },
+    labels.at(id),
+  )
 
-  if id < nodes.size - 1 { term_of_node(nodes[..nodes.size - 1], id, marks) }
+  if id < nodes.size - 1 { term_of_node(nodes[..nodes.size - 1], id, labels) }
 }
 
-// Later nodes and their marks make no difference to a term.
-pub proof fn terms_stay(earlier: [Node], earlier_marks: Marks, nodes: [Node], marks: Marks) {
+// Later nodes and their labels make no difference to a term.
+pub proof fn terms_stay(earlier: [Node], earlier_labels: Labels, nodes: [Node], labels: Labels) {
   require earlier.is_prefix_of(nodes),
-    every id in 0..earlier.size { marks.at(id) == earlier_marks.at(id) }
+    every id in 0..earlier.size { labels.at(id) == earlier_labels.at(id) }
   decreases nodes.size
-  claim terms_of(earlier, earlier_marks).is_prefix_of(terms_of(nodes, marks))
+  claim terms_of(earlier, earlier_labels).is_prefix_of(terms_of(nodes, labels))
 
   if nodes.size > earlier.size {
-    terms_stay(earlier, earlier_marks, nodes[..nodes.size - 1], marks)
+    terms_stay(earlier, earlier_labels, nodes[..nodes.size - 1], labels)
   } else if nodes.size > 0 {
-    terms_stay(earlier[..nodes.size - 1], earlier_marks, nodes[..nodes.size - 1], marks)
+    terms_stay(earlier[..nodes.size - 1], earlier_labels, nodes[..nodes.size - 1], labels)
   }
 }
 
-pub spec fn marked_rewrite(inner: Rewrite, mark: Mark?) -> Rewrite {
-  if mark is none { return inner }
+pub spec fn labeled_rewrite(inner: Rewrite, label: Label?) -> Rewrite {
+  if label is none { return inner }
   Rewrite {
-    before: marked(inner.before, mark),
-    after: marked(inner.after, mark),
+    before: labeled(inner.before, label),
+    after: labeled(inner.after, label),
     of_operands: [inner],
   }
 }
 
-pub proof fn marked_rewrite_is_allowed(inner: Rewrite, mark: Mark?) {
-  require is_allowed(inner), if mark is some(own) and own.is_fixed { inner.after == inner.before }
-  claim is_allowed(marked_rewrite(inner, mark))
+pub proof fn labeled_rewrite_is_allowed(inner: Rewrite, label: Label?) {
+  require is_allowed(inner), if label is some(own) and own.is_fixed { inner.after == inner.before }
+  claim is_allowed(labeled_rewrite(inner, label))
 }
 
 // Replacing the last two ids with that of their join leaves the same operands in the same order.
