@@ -16,7 +16,8 @@ pub fn find_kept(tree: Tree, results: [NodeId]) -> List<Bool> fails NotABlock {
       and every id in 0..tree.nodes.size { result[id] == keeps(tree, results, id) }
   }
 
-  var is_kept = find_results(tree, results)
+  check_results(tree, results)
+  var is_kept = tree.flags_at(results)
   var is_used = copy is_kept
   for done, node in tree.nodes {
     invariant every id in 0..tree.nodes.size {
@@ -41,24 +42,15 @@ pub fn find_kept(tree: Tree, results: [NodeId]) -> List<Bool> fails NotABlock {
   is_kept
 }
 
-// Says of each node whether it's a result.
-pub fn find_results(tree: Tree, results: [NodeId]) -> List<Bool> fails NotABlock {
+// Refuses a list of results that's empty, or that has an id which isn't a node's.
+pub fn check_results(tree: Tree, results: [NodeId]) fails NotABlock {
   claim succeeds == has_results(tree, results)
   claim if fails NotABlock(reason) {
     reason is not :unused(_) and is_first_fault(reason, tree, results)
   }
 
-  claim if succeeds {
-    result.size == tree.nodes.size
-      and every id in 0..tree.nodes.size { result[id] == results.has(id) }
-  }
-
   if results.is_empty() { fail :no_results }
   if results.first_where(id => id >= tree.nodes.size) is some(id) { fail :unknown_result(id) }
-
-  var is_result = List.filled(tree.nodes.size, false)
-  for id in results { is_result[id] = true }
-  is_result
 }
 
 // The claims above are written in terms of these definitions.

@@ -24,7 +24,7 @@ import ./trees {
 pub data Rebuilt { tree: Tree, results: List<NodeId>, new_ids: List<NodeId?> }
 
 // Gives every chain its earliest shape, but leaves the nodes in `is_fixed` as they are. A node that
-// isn't kept has to be needed just once.
+// isn't kept has to be used just once, as an operand or as a result.
 pub fn rebuild_all(
   tree: Tree,
   results: [NodeId],
@@ -33,7 +33,7 @@ pub fn rebuild_all(
   labels: ProofOnly<Labels>,
 ) -> Rebuilt {
   require is_kept.size == tree.nodes.size, is_fixed.size == tree.nodes.size
-  proved require is_block(tree, results) and needs_others_once(is_kept, tree, results)
+  proved require is_block(tree, results) and uses_others_once(is_kept, tree, results)
   proved require flags_fixed(is_fixed, tree, is_kept)
   proved require are_labels_for(labels, tree, is_kept, is_fixed)
   claim result.results.size == results.size
@@ -48,26 +48,18 @@ pub fn rebuild_all(
 
   draft = make_draft(tree, is_kept, is_fixed, labels)
   draft_results = trees.renumber(results, draft.ids)
-  var is_result = List.filled(draft.tree.nodes.size, false)
-  for at, id in draft_results {
-    invariant every other in 0..is_result.size {
-      is_result[other] == draft_results[..at].has(other)
-    }
 
-    is_result[id] = true
-  }
+  // The version of a chain that lost is all that can't be reached from a result.
+  survives = draft.tree.with_descendants(draft.tree.flags_at(draft_results))
+  proof just_the_lost_are_dropped(draft, tree, results, is_kept, is_fixed, labels, survives, 0)
+  (regrouped, final_ids) = draft.tree.only(survives)
+  new_ids = draft.ids.map(id => if survives[id] { final_ids[id] } else { none })
 
-  // The version of a chain that lost is what no result needs.
-  is_needed = draft.tree.with_descendants(is_result)
-  proof just_the_lost_are_dropped(draft, tree, results, is_kept, is_fixed, labels, is_needed, 0)
-  (regrouped, final_ids) = draft.tree.only(is_needed)
-  new_ids = draft.ids.map(id => if is_needed[id] { final_ids[id] } else { none })
-
-  proof dropping_keeps_nodes(regrouped, new_ids, draft, is_needed, final_ids, tree, labels)
+  proof dropping_keeps_nodes(regrouped, new_ids, draft, survives, final_ids, tree, labels)
   proof dropping_keeps_values(
-    regrouped, new_ids, draft, is_needed, final_ids, tree, results, is_kept, is_fixed, labels,
+    regrouped, new_ids, draft, survives, final_ids, tree, results, is_kept, is_fixed, labels,
   )
-  proof dropping_keeps_groups(regrouped, new_ids, draft, is_needed, final_ids, tree, is_fixed)
+  proof dropping_keeps_groups(regrouped, new_ids, draft, survives, final_ids, tree, is_fixed)
   Rebuilt { tree: regrouped, results: trees.renumber(draft_results, final_ids), new_ids }
 }
 
@@ -406,7 +398,7 @@ fn join_top(
 }
 
 // Whether each node that isn't kept is either a result or an operand, just once.
-pub spec fn needs_others_once(is_kept: [Bool], tree: Tree, results: [NodeId]) -> Bool {
+pub spec fn uses_others_once(is_kept: [Bool], tree: Tree, results: [NodeId]) -> Bool {
   is_kept.size == tree.nodes.size and every id, kept in is_kept {
     kept or use_count(tree.nodes, id) == if results.any(each => each == id) { 0 } else { 1 }
   }

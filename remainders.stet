@@ -31,6 +31,7 @@ pub fn remainder_of(tree: Tree, results: [NodeId]) -> Remainder fails NotABlock 
 
   claim if succeeds { is_remainder(result, tree, results) }
 
+  blocks.check_results(tree, results)
   is_needed = find_needed(tree, results)
   var (remaining, ids) = tree.only(is_needed)
   spec needed = remaining
@@ -62,17 +63,11 @@ pub fn Remainder.by_old_id(self, new_ids: [NodeId?]) -> List<NodeId?> {
 }
 
 // Says of each node whether it's needed.
-fn find_needed(tree: Tree, results: [NodeId]) -> List<Bool> fails NotABlock {
-  claim succeeds == blocks.has_results(tree, results)
-  claim if fails NotABlock(reason) {
-    reason is not :unused(_) and blocks.is_first_fault(reason, tree, results)
-  }
+fn find_needed(tree: Tree, results: [NodeId]) -> List<Bool> {
+  proved require blocks.has_results(tree, results)
+  claim result == needed_flags(tree, results) and tree.has_all_operands(result)
 
-  claim if succeeds {
-    result == needed_flags(tree, results) and tree.has_all_operands(result)
-  }
-
-  is_needed = tree.with_descendants(blocks.find_results(tree, results))
+  is_needed = tree.with_descendants(tree.flags_at(results))
   proof finds_needed_nodes(is_needed, tree, results, 0)
   is_needed
 }

@@ -149,23 +149,23 @@ pub fn Tree.critical_path(self, end: NodeId) -> List<NodeId> {
   path
 }
 
-// Returns just the needed nodes, in the order that they have here, and the id that each one gets.
-internal fn Tree.only(self, is_needed: [Bool]) -> (Tree, List<NodeId>) {
-  require is_needed.size == @nodes.size
-  proved require @has_all_operands(is_needed)
-  claim result.0.is_copy_of(self, ids_where(is_needed), result.1)
+// Returns just the chosen nodes, in the order that they have here, and the id that each one gets.
+internal fn Tree.only(self, is_chosen: [Bool]) -> (Tree, List<NodeId>) {
+  require is_chosen.size == @nodes.size
+  proved require @has_all_operands(is_chosen)
+  claim result.0.is_copy_of(self, ids_where(is_chosen), result.1)
 
   var copied = Tree(), new_ids = List<NodeId>.filled(@nodes.size, 0)
   for id, node in @nodes {
-    // The needed nodes so far have been copied, and no others.
-    invariant copied.is_copy_of(self, ids_where(is_needed[..id]), new_ids)
+    // The chosen nodes so far have been copied, and no others.
+    invariant copied.is_copy_of(self, ids_where(is_chosen[..id]), new_ids)
 
-    if not is_needed[id] { continue }
+    if not is_chosen[id] { continue }
     spec earlier = copied
     spec earlier_ids = new_ids
-    proof operands_are_copied(copied, self, is_needed, id, new_ids)
+    proof operands_are_copied(copied, self, is_chosen, id, new_ids)
     new_ids[id] = copied.add(node.kind, renumber(node.operands, new_ids))
-    proof copy_grows(earlier, earlier_ids, copied, new_ids, self, ids_where(is_needed[..id]), id)
+    proof copy_grows(earlier, earlier_ids, copied, new_ids, self, ids_where(is_chosen[..id]), id)
   }
 
   (copied, new_ids)
@@ -187,6 +187,16 @@ internal fn renumber(ids: [NodeId], new_ids: [NodeId]) -> List<NodeId> {
   claim never panics
 
   ids.map(id => new_ids[id])
+}
+
+// Returns a flag for each node, which is set for just the given ones.
+internal fn Tree.flags_at(self, ids: [NodeId]) -> List<Bool> {
+  proved require every id in ids { id < @nodes.size }
+  claim result.size == @nodes.size and every id in 0..@nodes.size { result[id] == ids.has(id) }
+
+  var flags = List.filled(@nodes.size, false)
+  for id in ids { flags[id] = true }
+  flags
 }
 
 // Takes a flag for each node, and also flags every node that's under a flagged one.

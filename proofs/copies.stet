@@ -23,11 +23,11 @@ internal spec fn Tree.is_copy_of(self, source: Tree, origins: [Int], new_ids: [N
   }
 }
 
-pub proof fn needed_are_copied(copied: Tree, source: Tree, is_needed: [Bool], new_ids: [NodeId]) {
-  require copied.is_copy_of(source, ids_where(is_needed), new_ids), is_needed.size <= new_ids.size
-  claim every id, needed in is_needed {
-    if needed {
-      new_ids[id] < copied.nodes.size and ids_where(is_needed)[new_ids[id]] == id
+pub proof fn chosen_are_copied(copied: Tree, source: Tree, is_chosen: [Bool], new_ids: [NodeId]) {
+  require copied.is_copy_of(source, ids_where(is_chosen), new_ids), is_chosen.size <= new_ids.size
+  claim every id, chosen in is_chosen {
+    if chosen {
+      new_ids[id] < copied.nodes.size and ids_where(is_chosen)[new_ids[id]] == id
     }
   }
 }
@@ -35,18 +35,18 @@ pub proof fn needed_are_copied(copied: Tree, source: Tree, is_needed: [Bool], ne
 proof fn operands_are_copied(
   copied: Tree,
   source: Tree,
-  is_needed: [Bool],
+  is_chosen: [Bool],
   id: Int,
   new_ids: [NodeId],
 ) {
-  require source.has_all_operands(is_needed), 0 <= id < is_needed.size, is_needed[id]
-  require copied.is_copy_of(source, ids_where(is_needed[..id]), new_ids)
+  require source.has_all_operands(is_chosen), 0 <= id < is_chosen.size, is_chosen[id]
+  require copied.is_copy_of(source, ids_where(is_chosen[..id]), new_ids)
   claim every operand in source.nodes[id].operands {
     new_ids[operand] < copied.nodes.size
       and copied.nodes[new_ids[operand]].ready == source.nodes[operand].ready
   }
 
-  needed_are_copied(copied, source, is_needed[..id], new_ids)
+  chosen_are_copied(copied, source, is_chosen[..id], new_ids)
 }
 
 proof fn copy_grows(
@@ -80,26 +80,26 @@ pub proof fn copy_has_same_term(
   new_labels: Labels,
   source: Tree,
   labels: Labels,
-  is_needed: [Bool],
+  is_chosen: [Bool],
   new_ids: [NodeId],
   id: Int,
 ) {
-  require source.has_all_operands(is_needed),
-    copied.is_copy_of(source, ids_where(is_needed), new_ids)
-  require every other, needed in is_needed {
-    not needed or new_labels.at(new_ids[other]) == labels.at(other)
+  require source.has_all_operands(is_chosen),
+    copied.is_copy_of(source, ids_where(is_chosen), new_ids)
+  require every other, chosen in is_chosen {
+    not chosen or new_labels.at(new_ids[other]) == labels.at(other)
   }
 
-  require 0 <= id < is_needed.size, is_needed[id]
+  require 0 <= id < is_chosen.size, is_chosen[id]
   decreases id
   claim copied.terms(new_labels).get(new_ids[id]) == source.terms(labels)[id]
 
-  needed_are_copied(copied, source, is_needed, new_ids)
+  chosen_are_copied(copied, source, is_chosen, new_ids)
   operands = source.nodes[id].operands
   prove every operand in operands {
     copied.terms(new_labels).get(new_ids[operand]) == source.terms(labels)[operand]
   } by {
-    copy_has_same_term(copied, new_labels, source, labels, is_needed, new_ids, operand)
+    copy_has_same_term(copied, new_labels, source, labels, is_chosen, new_ids, operand)
   }
 
   terms.term_of_node(source.nodes, id, labels)
@@ -111,19 +111,19 @@ pub proof fn copy_has_same_term(
 pub proof fn copy_has_same_uses(
   copied: Tree,
   source: Tree,
-  is_needed: [Bool],
+  is_chosen: [Bool],
   new_ids: [NodeId],
   id: Int,
 ) {
-  require source.has_all_operands(is_needed),
-    copied.is_copy_of(source, ids_where(is_needed), new_ids)
-  require 0 <= id < is_needed.size, is_needed[id]
+  require source.has_all_operands(is_chosen),
+    copied.is_copy_of(source, ids_where(is_chosen), new_ids)
+  require 0 <= id < is_chosen.size, is_chosen[id]
 
-  spec originals = nodes_at(source.nodes, ids_where(is_needed))
+  spec originals = nodes_at(source.nodes, ids_where(is_chosen))
 
   claim use_count(copied.nodes, new_ids[id]) == use_count(originals, id)
 
-  needed_are_copied(copied, source, is_needed, new_ids)
+  chosen_are_copied(copied, source, is_chosen, new_ids)
   prove every at, node in originals {
     copied.nodes[at].operands.count(each => each == new_ids[id])
       == node.operands.count(each => each == id)

@@ -1,12 +1,11 @@
-// Shows that the nodes that no result needs are just those that lost, and that what's known of the
-// draft stays true once they're dropped.
+// Shows that the nodes that no result reaches are just those that lost, and that what's known of
+// the draft stays true once they're dropped.
 
 part of chains
 
-// Whether each node from `first` on either is needed or has lost, once.
-spec fn are_needed_or_lost(is_needed: [Bool], lost: [Int], first: Int) -> Bool {
-  first >= 0
-    and every id in first..is_needed.size { lost.count_of(id) == one_if(not is_needed[id]) }
+// Whether each node from `first` on either survives or has lost, once.
+spec fn survive_or_lose(survives: [Bool], lost: [Int], first: Int) -> Bool {
+  first >= 0 and every id in first..survives.size { lost.count_of(id) == one_if(not survives[id]) }
 }
 
 proof fn filter_keeps_count(ids: [Int], first: Int, id: Int) {
@@ -14,11 +13,11 @@ proof fn filter_keeps_count(ids: [Int], first: Int, id: Int) {
     == if id >= first { ids.count_of(id) } else { 0 }
 }
 
-proof fn needed_and_lost_are_all(is_needed: [Bool], lost: [Int], first: Int) {
-  require are_needed_or_lost(is_needed, lost, first), every id in lost { 0 <= id < is_needed.size }
+proof fn survivors_and_losers_are_all(survives: [Bool], lost: [Int], first: Int) {
+  require survive_or_lose(survives, lost, first), every id in lost { 0 <= id < survives.size }
 
-  spec all = range_list(0, is_needed.size)
-  spec parts = ids_where(is_needed) + lost
+  spec all = range_list(0, survives.size)
+  spec parts = ids_where(survives) + lost
 
   claim is_permutation(parts.filter(id => id >= first), all.filter(id => id >= first))
 
@@ -26,7 +25,7 @@ proof fn needed_and_lost_are_all(is_needed: [Bool], lost: [Int], first: Int) {
     parts.filter(each => each >= first).count_of(id)
       == all.filter(each => each >= first).count_of(id)
   } by {
-    range_has_each_once(0, is_needed.size, id)
+    range_has_each_once(0, survives.size, id)
     filter_keeps_count(parts, first, id)
   }
 }
@@ -45,17 +44,17 @@ proof fn earlier_nodes_are_no_users(tree: Tree, users: [Int], id: Int) {
   }
 }
 
-// Once that's known of the later nodes, a node's tally counts the needed nodes that use it.
-proof fn tally_counts_needed_users(draft: Tree, is_needed: [Bool], lost: [Int], id: Int) {
-  require is_needed.size == draft.nodes.size, 0 <= id < is_needed.size
-  require are_needed_or_lost(is_needed, lost, id + 1),
-    every loser in lost { 0 <= loser < is_needed.size }
+// Once that's known of the later nodes, a node's tally counts the survivors that use it.
+proof fn tally_counts_surviving_users(draft: Tree, survives: [Bool], lost: [Int], id: Int) {
+  require survives.size == draft.nodes.size, 0 <= id < survives.size
+  require survive_or_lose(survives, lost, id + 1),
+    every loser in lost { 0 <= loser < survives.size }
 
-  spec uses = use_count(nodes_at(draft.nodes, ids_where(is_needed)), id)
+  spec uses = use_count(nodes_at(draft.nodes, ids_where(survives)), id)
 
   claim tally(draft.nodes, lost, id) == uses + lost.count_of(id) by {
-    (all, parts) = (range_list(0, is_needed.size), ids_where(is_needed) + lost)
-    needed_and_lost_are_all(is_needed, lost, id + 1)
+    (all, parts) = (range_list(0, survives.size), ids_where(survives) + lost)
+    survivors_and_losers_are_all(survives, lost, id + 1)
     earlier_nodes_are_no_users(draft, parts, id)
     earlier_nodes_are_no_users(draft, all, id)
     permutation_sum(
@@ -66,13 +65,13 @@ proof fn tally_counts_needed_users(draft: Tree, is_needed: [Bool], lost: [Int], 
     prove nodes_at(draft.nodes, all) == draft.nodes
   }
 
-  claim uses >= 0 and (uses > 0) == draft.has_flagged_user(id, is_needed, 0) by {
-    counts_any_user(draft.nodes, ids_where(is_needed), id)
-    prove every user in 0..is_needed.size {
-      if is_needed[user] and draft.nodes[user].operands.has(id) { uses > 0 }
+  claim uses >= 0 and (uses > 0) == draft.has_flagged_user(id, survives, 0) by {
+    counts_any_user(draft.nodes, ids_where(survives), id)
+    prove every user in 0..survives.size {
+      if survives[user] and draft.nodes[user].operands.has(id) { uses > 0 }
     } by {
-      prove ids_where(is_needed).count_of(user) == 1
-      prove ids_where(is_needed).has(user)
+      prove ids_where(survives).count_of(user) == 1
+      prove ids_where(survives).has(user)
     }
   }
 }
@@ -96,28 +95,28 @@ proof fn just_the_lost_are_dropped(
   is_kept: [Bool],
   is_fixed: [Bool],
   labels: Labels,
-  is_needed: [Bool],
+  survives: [Bool],
   first: Int,
 ) {
   require is_block(tree, results),
-    needs_others_once(is_kept, tree, results),
+    uses_others_once(is_kept, tree, results),
     are_labels_for(labels, tree, is_kept, is_fixed)
   require draft.ids.size == tree.nodes.size, are_no_later(draft.tree, draft.ids, tree)
   require are_carried(draft.labels, draft.ids, labels)
   require are_counted(draft.tree, draft.ids, draft.lost.ids, draft.labels, tree)
-  require is_needed.size == draft.tree.nodes.size, 0 <= first <= is_needed.size
-  require every id, needed in is_needed {
-    needed
+  require survives.size == draft.tree.nodes.size, 0 <= first <= survives.size
+  require every id, is_survivor in survives {
+    is_survivor
       == (results.any(listed => draft.ids[listed] == id)
-        or draft.tree.has_flagged_user(id, is_needed, 0))
+        or draft.tree.has_flagged_user(id, survives, 0))
   }
 
-  decreases is_needed.size - first
-  claim are_needed_or_lost(is_needed, draft.lost.ids, first)
+  decreases survives.size - first
+  claim survive_or_lose(survives, draft.lost.ids, first)
 
-  if first < is_needed.size {
-    just_the_lost_are_dropped(draft, tree, results, is_kept, is_fixed, labels, is_needed, first + 1)
-    tally_counts_needed_users(draft.tree, is_needed, draft.lost.ids, first)
+  if first < survives.size {
+    just_the_lost_are_dropped(draft, tree, results, is_kept, is_fixed, labels, survives, first + 1)
+    tally_counts_surviving_users(draft.tree, survives, draft.lost.ids, first)
     times_lost = draft.lost.ids.count_of(first)
     if draft.ids.find_where(id => id == first) is some(origin) {
       // A kept value never loses, and is a result or is used. Any other has one use or loss at
@@ -126,7 +125,7 @@ proof fn just_the_lost_are_dropped(
       prove results.any(listed => draft.ids[listed] == first) == results.has(origin)
       prove if is_kept[origin] { times_lost == 0 }
     } else {
-      // A node that no old id leads to either has one needed user or has lost once.
+      // A node that no old id leads to either has one surviving user or has lost once.
       prove tally(draft.tree.nodes, draft.lost.ids, first) == 1
     }
   }
@@ -137,63 +136,63 @@ spec fn is_final(
   regrouped: Tree,
   new_ids: [NodeId?],
   draft: Draft,
-  is_needed: [Bool],
+  survives: [Bool],
   final_ids: [NodeId],
 ) -> Bool {
-  draft.tree.has_all_operands(is_needed)
-    and are_needed_or_lost(is_needed, draft.lost.ids, 0)
-    and regrouped.is_copy_of(draft.tree, ids_where(is_needed), final_ids)
+  draft.tree.has_all_operands(survives)
+    and survive_or_lose(survives, draft.lost.ids, 0)
+    and regrouped.is_copy_of(draft.tree, ids_where(survives), final_ids)
     and new_ids.size == draft.ids.size
     and every done, id in draft.ids {
-      id < is_needed.size and new_ids[done] == if is_needed[id] { final_ids[id] } else { none }
+      id < survives.size and new_ids[done] == if survives[id] { final_ids[id] } else { none }
     }
 }
 
-// A needed node of the draft is the new version of the same old node before and after.
+// A surviving node of the draft is the new version of the same old node before and after.
 proof fn old_id_stays(
   regrouped: Tree,
   new_ids: [NodeId?],
   draft: Draft,
-  is_needed: [Bool],
+  survives: [Bool],
   final_ids: [NodeId],
   tree: Tree,
   id: Int,
 ) {
-  require is_final(regrouped, new_ids, draft, is_needed, final_ids),
+  require is_final(regrouped, new_ids, draft, survives, final_ids),
     are_no_later(draft.tree, draft.ids, tree)
-  require 0 <= id < is_needed.size, is_needed[id]
+  require 0 <= id < survives.size, survives[id]
   claim every done, draft_id in draft.ids {
     (old_id(new_ids, final_ids[id]) == done) == (draft_id == id)
   }
 
-  trees.needed_are_copied(regrouped, draft.tree, is_needed, final_ids)
+  trees.chosen_are_copied(regrouped, draft.tree, survives, final_ids)
 }
 
 proof fn dropping_keeps_nodes(
   regrouped: Tree,
   new_ids: [NodeId?],
   draft: Draft,
-  is_needed: [Bool],
+  survives: [Bool],
   final_ids: [NodeId],
   tree: Tree,
   labels: Labels,
 ) {
   spec nodes = draft.tree.nodes
   spec lost = draft.lost.ids
-  spec origins = ids_where(is_needed)
+  spec origins = ids_where(survives)
 
-  require is_final(regrouped, new_ids, draft, is_needed, final_ids)
+  require is_final(regrouped, new_ids, draft, survives, final_ids)
   require draft.ids.size == tree.nodes.size, are_no_later(draft.tree, draft.ids, tree)
   require are_carried(draft.labels, draft.ids, labels),
     are_counted(draft.tree, draft.ids, lost, draft.labels, tree)
 
   claim lacks_only_links(new_ids, tree, labels) by {
-    prove every id in draft.ids { is_needed[id] or lost.has(id) }
+    prove every id in draft.ids { survives[id] or lost.has(id) }
   }
 
   claim is_permutation(kinds_of(regrouped.nodes), kinds_of(tree.nodes)) by {
     all = range_list(0, nodes.size)
-    needed_and_lost_are_all(is_needed, lost, 0)
+    survivors_and_losers_are_all(survives, lost, 0)
     prove is_permutation(origins + lost, all)
     prove nodes_at(nodes, all) == nodes
     prove is_permutation(nodes_at(nodes, origins + lost), nodes)
@@ -206,29 +205,29 @@ proof fn dropping_keeps_nodes(
   }
 
   claim blocks.has_same_nodes(regrouped, new_ids, tree) by {
-    trees.needed_are_copied(regrouped, draft.tree, is_needed, final_ids)
-    prove every id, needed in is_needed {
-      if needed {
+    trees.chosen_are_copied(regrouped, draft.tree, survives, final_ids)
+    prove every id, is_survivor in survives {
+      if is_survivor {
         use_count(regrouped.nodes, final_ids[id]) == tally(nodes, lost, id)
       }
     } by {
-      trees.copy_has_same_uses(regrouped, draft.tree, is_needed, final_ids, id)
-      tally_counts_needed_users(draft.tree, is_needed, lost, id)
+      trees.copy_has_same_uses(regrouped, draft.tree, survives, final_ids, id)
+      tally_counts_surviving_users(draft.tree, survives, lost, id)
     }
 
     prove every done, id in draft.ids {
-      if is_needed[id] {
+      if survives[id] {
         old_id(new_ids, final_ids[id]) == done
           and use_count(regrouped.nodes, final_ids[id]) == use_count(tree.nodes, done)
       }
     } by {
-      old_id_stays(regrouped, new_ids, draft, is_needed, final_ids, tree, id)
+      old_id_stays(regrouped, new_ids, draft, survives, final_ids, tree, id)
     }
 
     prove every at in 0..regrouped.nodes.size {
       old_id(new_ids, at) is not none or use_count(regrouped.nodes, at) == 1
     } by {
-      old_id_stays(regrouped, new_ids, draft, is_needed, final_ids, tree, origins[at])
+      old_id_stays(regrouped, new_ids, draft, survives, final_ids, tree, origins[at])
     }
   }
 }
@@ -237,7 +236,7 @@ proof fn dropping_keeps_values(
   regrouped: Tree,
   new_ids: [NodeId?],
   draft: Draft,
-  is_needed: [Bool],
+  survives: [Bool],
   final_ids: [NodeId],
   tree: Tree,
   results: [NodeId],
@@ -245,8 +244,8 @@ proof fn dropping_keeps_values(
   is_fixed: [Bool],
   labels: Labels,
 ) {
-  require is_final(regrouped, new_ids, draft, is_needed, final_ids),
-    needs_others_once(is_kept, tree, results)
+  require is_final(regrouped, new_ids, draft, survives, final_ids),
+    uses_others_once(is_kept, tree, results)
   require are_no_later(draft.tree, draft.ids, tree), are_carried(draft.labels, draft.ids, labels)
   require are_regrouped(
     pick(draft.tree.terms(draft.labels), draft.ids),
@@ -259,10 +258,10 @@ proof fn dropping_keeps_values(
   claim has_tight_values(regrouped, new_ids, results, is_kept, labels)
 
   new_labels = carried(labels, new_ids, regrouped)
-  prove every id, needed in is_needed {
-    if needed { new_labels.at(final_ids[id]) == draft.labels.at(id) }
+  prove every id, is_survivor in survives {
+    if is_survivor { new_labels.at(final_ids[id]) == draft.labels.at(id) }
   } by {
-    old_id_stays(regrouped, new_ids, draft, is_needed, final_ids, tree, id)
+    old_id_stays(regrouped, new_ids, draft, survives, final_ids, tree, id)
   }
 
   done = pick(draft.tree.terms(draft.labels), draft.ids)
@@ -276,7 +275,7 @@ proof fn dropping_keeps_values(
       new_labels,
       draft.tree,
       draft.labels,
-      is_needed,
+      survives,
       final_ids,
       draft.ids[id],
     )

@@ -47,12 +47,12 @@ proof fn dropping_keeps_groups(
   regrouped: Tree,
   new_ids: [NodeId?],
   draft: Draft,
-  is_needed: [Bool],
+  survives: [Bool],
   final_ids: [NodeId],
   tree: Tree,
   is_fixed: [Bool],
 ) {
-  require is_final(regrouped, new_ids, draft, is_needed, final_ids)
+  require is_final(regrouped, new_ids, draft, survives, final_ids)
   require draft.ids.size == tree.nodes.size, is_fixed.size == tree.nodes.size
   require are_intact(draft.tree, draft.ids, tree, is_fixed)
   claim has_intact_groups(regrouped, new_ids, tree, is_fixed)

@@ -62,7 +62,7 @@ proof fn uses_remain(
   claim remaining_results.has(ids[id]) == results.has(id)
   claim use_count(remaining.nodes, ids[id]) == use_count(needed_nodes(tree, results), id)
 
-  trees.needed_are_copied(
+  trees.chosen_are_copied(
     remaining,
     with_new_marks(tree, results),
     needed_flags(tree, results),
@@ -101,7 +101,7 @@ proof fn needed_nodes_are_a_block(
   require is_trimmed(remaining, remaining_results, ids, tree, results)
   claim blocks.is_block(remaining, remaining_results)
 
-  trees.needed_are_copied(
+  trees.chosen_are_copied(
     remaining,
     with_new_marks(tree, results),
     needed_flags(tree, results),
@@ -143,7 +143,7 @@ proof fn part_stays_fixed(rest: Remainder, tree: Tree, results: [NodeId], id: In
   decreases tree.nodes.size - id
   claim rest.ids[id] < rest.tree.nodes.size and is_in_fixed_group(rest.tree.nodes, rest.ids[id])
 
-  trees.needed_are_copied(rest.tree, with_new_marks(tree, results), rest.is_needed, rest.ids)
+  trees.chosen_are_copied(rest.tree, with_new_marks(tree, results), rest.is_needed, rest.ids)
   prove every user in 0..tree.nodes.size {
     if is_in_fixed_group(tree.nodes, user)
         and needs(tree, results, user)
@@ -166,7 +166,7 @@ proof fn only_parts_are_fixed(rest: Remainder, tree: Tree, results: [NodeId], at
 
   claim stays_fixed(tree, results, origins[at])
 
-  trees.needed_are_copied(rest.tree, with_new_marks(tree, results), rest.is_needed, rest.ids)
+  trees.chosen_are_copied(rest.tree, with_new_marks(tree, results), rest.is_needed, rest.ids)
   if rest.tree.nodes[at].kind is not :fixed(_) {
     user = trees.fixed_user(rest.tree, at)
     only_parts_are_fixed(rest, tree, results, user)
@@ -207,7 +207,7 @@ proof fn kept_values_are_labeled(rest: Remainder, tree: Tree, results: [NodeId])
 
 pub proof fn can_be_rebuilt(rest: Remainder, tree: Tree, results: [NodeId]) {
   require is_remainder(rest, tree, results)
-  claim chains.needs_others_once(rest.is_kept, rest.tree, rest.results)
+  claim chains.uses_others_once(rest.is_kept, rest.tree, rest.results)
   claim chains.flags_fixed(rest.is_fixed, rest.tree, rest.is_kept)
   claim chains.are_labels_for(
     remaining_labels(tree, results),

@@ -32,7 +32,7 @@ proof fn old_id_is_origin(
     none => old_id(new_ids, at) is none
   }
 
-  trees.needed_are_copied(rest.tree, source, rest.is_needed, rest.ids)
+  trees.chosen_are_copied(rest.tree, source, rest.is_needed, rest.ids)
 }
 
 pub proof fn old_ids_lead_to_same_nodes(
@@ -49,7 +49,7 @@ pub proof fn old_ids_lead_to_same_nodes(
 
   claim trees.kinds_of(rest.tree.nodes) == trees.kinds_of(needed_nodes(tree, results))
   claim lacks_unneeded(new_ids, tree, results) by {
-    trees.needed_are_copied(rest.tree, marked, rest.is_needed, rest.ids)
+    trees.chosen_are_copied(rest.tree, marked, rest.is_needed, rest.ids)
   }
 
   claim has_same_nodes(rebuilt.tree, new_ids, tree, results) by {
@@ -132,13 +132,13 @@ pub proof fn old_ids_lead_to_same_values(
 
   claim has_same_values(rebuilt.tree, new_ids, tree, results) by {
     groups_remain(rest, tree, results)
-    trees.needed_are_copied(rest.tree, marked, rest.is_needed, rest.ids)
+    trees.chosen_are_copied(rest.tree, marked, rest.is_needed, rest.ids)
     terms_remain(rest, tree, results)
     same_labels_are_carried(rebuilt, new_ids, rest, tree, results)
   }
 
   claim has_unbeaten_values(rebuilt.tree, new_ids, tree, results) by {
-    trees.needed_are_copied(rest.tree, marked, rest.is_needed, rest.ids)
+    trees.chosen_are_copied(rest.tree, marked, rest.is_needed, rest.ids)
     terms_remain(rest, tree, results)
     new_labels = carried(rest_labels, rebuilt.new_ids, rebuilt.tree)
     prove every id, new_id in new_ids {
