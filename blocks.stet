@@ -100,7 +100,7 @@ spec fn label_of(tree: Tree, results: [NodeId], id: Int) -> Label? {
   require 0 <= id < tree.nodes.size
 
   if not keeps(tree, results, id) and tree.nodes[id].kind is not :input(_) { return none }
-  Label { id, is_fixed: trees.is_in_fixed_group(tree.nodes, id) }
+  Label { number: id, is_fixed: trees.is_in_fixed_group(tree.nodes, id) }
 }
 
 // The same labels, on the new nodes that the old ids lead to.

@@ -313,23 +313,19 @@ pub fn needed_for_earliest_finish(tree: Tree, results: [NodeId]) -> BlockPlan fa
       }
   }
 
+  blocks.check_results(tree, results)
   rest = remainders.remainder_of(tree, results)
-  spec rest_labels = remainders.remaining_labels(tree, results)
-  proof remainders.can_be_rebuilt(rest, tree, results)
-  rebuilt = chains.rebuild_all(
-    rest.tree,
-    rest.results,
-    rest.is_kept,
-    rest.is_fixed,
-    proof_only(rest_labels),
+  plan = block_for_earliest_finish(rest.tree, rest.results)
+  proof remainders.needed_nodes_remain(rest, tree, results)
+  new_ids = rest.by_old_id(plan.new_ids)
+  proof remainders.old_ids_lead_to_same_nodes(plan.tree, plan.new_ids, new_ids, rest, tree, results)
+  proof remainders.old_ids_lead_to_same_values(
+    plan.tree, plan.new_ids, new_ids, rest, tree, results,
   )
-  proof block_stays_one(rest.tree, rest.results, rebuilt)
-  new_ids = rest.by_old_id(rebuilt.new_ids)
-  proof remainders.old_ids_lead_to_same_nodes(rebuilt, new_ids, rest, tree, results)
-  proof remainders.old_ids_lead_to_same_values(rebuilt, new_ids, rest, tree, results)
-  proof chains.protection_stays(rebuilt, rest.tree, rest.is_fixed, rest_labels)
-  proof remainders.old_ids_lead_to_same_protection(rebuilt, new_ids, rest, tree, results)
-  plan_of(chains.Rebuilt { ..rebuilt, new_ids })
+  proof remainders.old_ids_lead_to_same_protection(
+    plan.tree, plan.new_ids, new_ids, rest, tree, results,
+  )
+  BlockPlan { ..plan, new_ids }
 }
 
 // A block that's accepted as it is gets just the same answer from both calls, whose own claims say
@@ -341,7 +337,7 @@ pub proof fn whole_block_gets_same_plan(tree: Tree, results: [NodeId]) {
   }
 
   if remainders.remainder_of(tree, results) returns rest {
-    whole_block_is_rebuilt_alike(tree, results, rest)
+    remainders.whole_block_remains(rest, tree, results)
     if block_for_earliest_finish(tree, results) returns plain {
       prove rest.by_old_id(plain.new_ids) == plain.new_ids
     }

@@ -5,9 +5,8 @@
 part proofs/remainders, proofs/renumbering
 
 import ./blocks { carried, old_id }
-import ./chains { Rebuilt }
+import ./chains
 import ./finishes
-import ./regroup { NotABlock }
 import ./terms { Label, Labels }
 import ./trees { Node, NodeId, Tree, ids_where, is_in_fixed_group, use_count }
 
@@ -15,23 +14,16 @@ import ./trees { Node, NodeId, Tree, ids_where, is_in_fixed_group, use_count }
 pub data Remainder {
   tree: Tree,
   results: List<NodeId>,
-  is_kept: List<Bool>,
-  is_fixed: List<Bool>,
 
   // Only these go by old id. They say whether each node remains, and if so, its id here.
   is_needed: List<Bool>,
   ids: List<NodeId>,
 }
 
-pub fn remainder_of(tree: Tree, results: [NodeId]) -> Remainder fails NotABlock {
-  claim succeeds == blocks.has_results(tree, results)
-  claim if fails NotABlock(reason) {
-    reason is not :unused(_) and blocks.is_first_fault(reason, tree, results)
-  }
+pub fn remainder_of(tree: Tree, results: [NodeId]) -> Remainder {
+  proved require blocks.has_results(tree, results)
+  claim is_remainder(result, tree, results)
 
-  claim if succeeds { is_remainder(result, tree, results) }
-
-  blocks.check_results(tree, results)
   is_needed = find_needed(tree, results)
   var (remaining, ids) = tree.only(is_needed)
   spec needed = remaining
@@ -41,14 +33,7 @@ pub fn remainder_of(tree: Tree, results: [NodeId]) -> Remainder fails NotABlock 
   remaining_results = trees.renumber(results, ids)
   proof marks_go_on_copy(needed, remaining, ids, tree, results)
   proof needed_nodes_are_a_block(remaining, remaining_results, ids, tree, results)
-  Remainder {
-    is_kept: blocks.find_kept(remaining, remaining_results),
-    is_fixed: chains.find_fixed(remaining),
-    tree: remaining,
-    results: remaining_results,
-    is_needed,
-    ids,
-  }
+  Remainder { tree: remaining, results: remaining_results, is_needed, ids }
 }
 
 // Takes the new id of each remaining node, and returns that of each old one.
@@ -162,7 +147,7 @@ spec fn stays_fixed(tree: Tree, results: [NodeId], id: Int) -> Bool {
     and (tree.nodes[id].kind is not :input(_) or has_fixed_user(tree, results, id))
 }
 
-// Each kept value and each input is labeled with its id, as in any block.
+// Each kept value and each input is labeled with its place among the needed nodes.
 spec fn labels_of(tree: Tree, results: [NodeId]) -> Labels {
   Labels { by_id: range_list(0, tree.nodes.size).map(id => label_of(tree, results, id)) }
 }
@@ -171,7 +156,10 @@ spec fn label_of(tree: Tree, results: [NodeId], id: Int) -> Label? {
   require 0 <= id < tree.nodes.size
 
   if not keeps(tree, results, id) and tree.nodes[id].kind is not :input(_) { return none }
-  Label { id, is_fixed: stays_fixed(tree, results, id) }
+  Label {
+    number: needed_flags(tree, results)[..id].count(needed => needed),
+    is_fixed: stays_fixed(tree, results, id),
+  }
 }
 
 // Whether the old ids that lead nowhere are all those that aren't needed, and otherwise only those

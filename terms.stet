@@ -12,9 +12,8 @@ import ./trees { Input, Kind, Node, NodeId, Operator }
 // An expression with no ids or ready times, so that those of different trees can be compared.
 pub spec data Term { kind: Kind, operands: List<Term> }
 
-// Tells one of a block's values from all others, however alike they look, by its id in the old
-// block.
-pub spec data Label { id: NodeId, is_fixed: Bool }
+// Tells one of a block's values from all others, however alike they look, by a number of its own.
+pub spec data Label { number: Size, is_fixed: Bool }
 
 // A label, or none, for each of the first nodes. A tree needs no labels.
 pub spec data Labels { by_id: List<Label?> }
@@ -36,7 +35,7 @@ pub spec fn labeled(term: Term, label: Label?) -> Term {
   }
 }
 
-spec fn wrapper(label: Label) -> Operator { Operator { name: "%{label.id}", delay: 0 } }
+spec fn wrapper(label: Label) -> Operator { Operator { name: "%{label.number}", delay: 0 } }
 
 // The expression under each node.
 pub spec fn terms_of(nodes: [Node], labels: Labels) -> [Term] {

@@ -57,15 +57,3 @@ proof fn kept_values_are_unbeaten(
     }
   }
 }
-
-// If every node is needed, both calls on blocks pass the same arguments to `rebuild_all`.
-proof fn whole_block_is_rebuilt_alike(tree: Tree, results: [NodeId], rest: remainders.Remainder) {
-  require blocks.is_block(tree, results), remainders.is_remainder(rest, tree, results)
-  claim identical(rest.tree, tree) and rest.results == results
-  claim rest.is_kept == blocks.find_kept(tree, results) and rest.is_fixed == chains.find_fixed(tree)
-  claim remainders.remaining_labels(tree, results) == blocks.labels_of(tree, results)
-  claim rest.ids.size == tree.nodes.size
-    and every id in 0..tree.nodes.size { rest.is_needed[id] and rest.ids[id] == id }
-
-  remainders.whole_block_remains(rest, tree, results)
-}

@@ -1,4 +1,4 @@
-// Shows that the needed nodes are a block that can be rebuilt.
+// Shows that the needed nodes are a block, with the same fixed groups and labels.
 
 part of remainders
 
@@ -121,19 +121,6 @@ pub spec fn is_remainder(rest: Remainder, tree: Tree, results: [NodeId]) -> Bool
   rest.is_needed == needed_flags(tree, results)
     and is_trimmed(rest.tree, rest.results, rest.ids, tree, results)
     and blocks.is_block(rest.tree, rest.results)
-    and rest.is_kept.size == rest.tree.nodes.size
-    and rest.is_fixed.size == rest.tree.nodes.size
-    and every at in 0..rest.tree.nodes.size {
-      rest.is_fixed[at] == is_in_fixed_group(rest.tree.nodes, at)
-        and rest.is_kept[at] == blocks.keeps(rest.tree, rest.results, at)
-    }
-}
-
-// The labels of the needed nodes, by the ids that those have once the others are left out.
-pub spec fn remaining_labels(tree: Tree, results: [NodeId]) -> Labels {
-  Labels {
-    by_id: ids_where(needed_flags(tree, results)).map(id => labels_of(tree, results).at(id)),
-  }
 }
 
 // Going up from an operation through its needed, fixed users ends at one that has a mark.
@@ -181,45 +168,37 @@ proof fn only_parts_are_fixed(rest: Remainder, tree: Tree, results: [NodeId], at
 proof fn groups_remain(rest: Remainder, tree: Tree, results: [NodeId]) {
   require is_remainder(rest, tree, results)
   claim every at, id in ids_where(rest.is_needed) {
-    rest.is_fixed[at] == stays_fixed(tree, results, id)
+    is_in_fixed_group(rest.tree.nodes, at) == stays_fixed(tree, results, id)
   } by {
-    if rest.is_fixed[at] { only_parts_are_fixed(rest, tree, results, at) }
+    if is_in_fixed_group(rest.tree.nodes, at) { only_parts_are_fixed(rest, tree, results, at) }
     if stays_fixed(tree, results, id) { part_stays_fixed(rest, tree, results, id) }
   }
 }
 
-proof fn kept_values_are_labeled(rest: Remainder, tree: Tree, results: [NodeId]) {
-  require is_remainder(rest, tree, results)
-  claim chains.are_labels_for(
-    remaining_labels(tree, results),
-    rest.tree,
-    rest.is_kept,
-    rest.is_fixed,
-  )
+proof fn place_counts_earlier_flags(flags: [Bool]) {
+  decreases flags.size
+  claim ids_where(flags).size == flags.count(flag => flag)
+  claim every at, id in ids_where(flags) { flags[..id].count(flag => flag) == at }
 
-  groups_remain(rest, tree, results)
-  prove every at, id in ids_where(rest.is_needed) {
-    rest.is_kept[at] == keeps(tree, results, id)
+  if flags.size > 0 { place_counts_earlier_flags(flags[..flags.size - 1]) }
+}
+
+proof fn labels_remain(rest: Remainder, tree: Tree, results: [NodeId]) {
+  require is_remainder(rest, tree, results)
+  claim every at, id in ids_where(rest.is_needed) {
+    blocks.keeps(rest.tree, rest.results, at) == keeps(tree, results, id)
+      and blocks.labels_of(rest.tree, rest.results).at(at) == labels_of(tree, results).at(id)
   } by {
+    groups_remain(rest, tree, results)
+    place_counts_earlier_flags(rest.is_needed)
     uses_remain(rest.tree, rest.results, rest.ids, tree, results, id)
   }
 }
 
-pub proof fn can_be_rebuilt(rest: Remainder, tree: Tree, results: [NodeId]) {
+pub proof fn needed_nodes_remain(rest: Remainder, tree: Tree, results: [NodeId]) {
   require is_remainder(rest, tree, results)
-  claim chains.uses_others_once(rest.is_kept, rest.tree, rest.results)
-  claim chains.flags_fixed(rest.is_fixed, rest.tree, rest.is_kept)
-  claim chains.are_labels_for(
-    remaining_labels(tree, results),
-    rest.tree,
-    rest.is_kept,
-    rest.is_fixed,
-  )
   claim every id, needed in rest.is_needed { not needed or rest.ids[id] < rest.tree.nodes.size }
   claim every id in results { rest.is_needed[id] }
-
-  chains.fixed_groups_are_flagged(rest.is_fixed, rest.tree, rest.is_kept)
-  kept_values_are_labeled(rest, tree, results)
 }
 
 // In a block, following a node's users always ends at a result.
@@ -243,40 +222,17 @@ proof fn all_flags_give_all_ids(flags: [Bool]) {
 proof fn block_gets_no_marks(tree: Tree, results: [NodeId]) {
   require every id in 0..tree.nodes.size { needs(tree, results, id) }
   claim with_new_marks(tree, results).nodes == tree.nodes
-  claim every id in 0..tree.nodes.size {
-    stays_fixed(tree, results, id) == is_in_fixed_group(tree.nodes, id)
-  }
 }
 
-proof fn block_keeps_its_ids(rest: Remainder, tree: Tree, results: [NodeId]) {
+// Nothing is left out of a block, so it keeps its nodes and their ids.
+pub proof fn whole_block_remains(rest: Remainder, tree: Tree, results: [NodeId]) {
   require is_remainder(rest, tree, results), blocks.is_block(tree, results)
-  claim ids_where(rest.is_needed) == range_list(0, tree.nodes.size)
-  claim every id in 0..tree.nodes.size { needs(tree, results, id) and rest.ids[id] == id }
-  claim rest.tree.nodes == tree.nodes and rest.results == results
-  claim needed_nodes(tree, results) == tree.nodes
-  claim every id in 0..tree.nodes.size {
-    stays_fixed(tree, results, id) == is_in_fixed_group(tree.nodes, id)
-  }
+  claim rest.ids.size == tree.nodes.size
+    and every id in 0..tree.nodes.size { rest.is_needed[id] and rest.ids[id] == id }
+  claim identical(rest.tree, tree) and rest.results == results
 
   block_needs_all(tree, results, 0)
   block_gets_no_marks(tree, results)
   all_flags_give_all_ids(rest.is_needed)
-}
-
-// Nothing is left out of a block, so it's rebuilt from the same nodes, flags and labels.
-pub proof fn whole_block_remains(rest: Remainder, tree: Tree, results: [NodeId]) {
-  require is_remainder(rest, tree, results)
-  claim if blocks.is_block(tree, results) {
-    identical(rest.tree, tree)
-      and rest.results == results
-      and remaining_labels(tree, results) == blocks.labels_of(tree, results)
-      and every id in 0..tree.nodes.size {
-        rest.is_needed[id]
-          and rest.ids[id] == id
-          and rest.is_kept[id] == blocks.keeps(tree, results, id)
-          and rest.is_fixed[id] == is_in_fixed_group(tree.nodes, id)
-      }
-  }
-
-  if blocks.is_block(tree, results) { block_keeps_its_ids(rest, tree, results) }
+  prove rest.tree.nodes == tree.nodes
 }

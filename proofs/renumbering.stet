@@ -1,15 +1,21 @@
-// Shows that what's known of the remaining nodes, once they're rebuilt, holds by their old ids too.
+// Shows that what's known of the remaining nodes, once they're regrouped, holds by their old ids
+// too.
 
 part of remainders
 
-// Whether `new_ids` leads each old id through the remainder to the rebuilt nodes.
-pub spec fn leads_through(new_ids: [NodeId?], rest: Remainder, rebuilt: Rebuilt) -> Bool {
-  blocks.has_same_nodes(rebuilt.tree, rebuilt.new_ids, rest.tree)
+// Whether `new_ids` leads each old id to the remainder, and on from there as `rest_ids` does.
+pub spec fn leads_through(
+  regrouped: Tree,
+  rest_ids: [NodeId?],
+  new_ids: [NodeId?],
+  rest: Remainder,
+) -> Bool {
+  blocks.has_same_nodes(regrouped, rest_ids, rest.tree)
     and new_ids.size == rest.is_needed.size
     and new_ids.size == rest.ids.size
     and every id, needed in rest.is_needed {
       if needed {
-        rest.ids[id] < rebuilt.new_ids.size and new_ids[id] == rebuilt.new_ids[rest.ids[id]]
+        rest.ids[id] < rest_ids.size and new_ids[id] == rest_ids[rest.ids[id]]
       } else {
         new_ids[id] is none
       }
@@ -17,7 +23,8 @@ pub spec fn leads_through(new_ids: [NodeId?], rest: Remainder, rebuilt: Rebuilt)
 }
 
 proof fn old_id_is_origin(
-  rebuilt: Rebuilt,
+  regrouped: Tree,
+  rest_ids: [NodeId?],
   new_ids: [NodeId?],
   rest: Remainder,
   source: Tree,
@@ -25,9 +32,10 @@ proof fn old_id_is_origin(
 ) {
   spec origins = ids_where(rest.is_needed)
 
-  require rest.tree.is_copy_of(source, origins, rest.ids), leads_through(new_ids, rest, rebuilt)
+  require rest.tree.is_copy_of(source, origins, rest.ids),
+    leads_through(regrouped, rest_ids, new_ids, rest)
 
-  claim match old_id(rebuilt.new_ids, at) {
+  claim match old_id(rest_ids, at) {
     some(between) => old_id(new_ids, at) == origins[between]
     none => old_id(new_ids, at) is none
   }
@@ -36,7 +44,8 @@ proof fn old_id_is_origin(
 }
 
 pub proof fn old_ids_lead_to_same_nodes(
-  rebuilt: Rebuilt,
+  regrouped: Tree,
+  rest_ids: [NodeId?],
   new_ids: [NodeId?],
   rest: Remainder,
   tree: Tree,
@@ -44,36 +53,37 @@ pub proof fn old_ids_lead_to_same_nodes(
 ) {
   spec marked = with_new_marks(tree, results)
 
-  require is_remainder(rest, tree, results), leads_through(new_ids, rest, rebuilt)
-  require blocks.lacks_only_links(rebuilt.new_ids, rest.tree, remaining_labels(tree, results))
+  require is_remainder(rest, tree, results), leads_through(regrouped, rest_ids, new_ids, rest)
+  require blocks.lacks_only_links(rest_ids, rest.tree, blocks.labels_of(rest.tree, rest.results))
 
   claim trees.kinds_of(rest.tree.nodes) == trees.kinds_of(needed_nodes(tree, results))
   claim lacks_unneeded(new_ids, tree, results) by {
+    labels_remain(rest, tree, results)
     trees.chosen_are_copied(rest.tree, marked, rest.is_needed, rest.ids)
   }
 
-  claim has_same_nodes(rebuilt.tree, new_ids, tree, results) by {
+  claim has_same_nodes(regrouped, new_ids, tree, results) by {
     prove every id, new_id in new_ids {
       if new_id is some(at) {
         old_id(new_ids, at) == id
-          and use_count(rebuilt.tree.nodes, at) == use_count(needed_nodes(tree, results), id)
+          and use_count(regrouped.nodes, at) == use_count(needed_nodes(tree, results), id)
       }
     } by {
       if new_id is some(own) {
-        old_id_is_origin(rebuilt, new_ids, rest, marked, own)
+        old_id_is_origin(regrouped, rest_ids, new_ids, rest, marked, own)
         uses_remain(rest.tree, rest.results, rest.ids, tree, results, id)
       }
     }
 
-    prove every at in 0..rebuilt.tree.nodes.size {
-      old_id(new_ids, at) is not none or use_count(rebuilt.tree.nodes, at) == 1
+    prove every at in 0..regrouped.nodes.size {
+      old_id(new_ids, at) is not none or use_count(regrouped.nodes, at) == 1
     }
   }
 }
 
 // A needed node has the same term once the others are left out.
 proof fn terms_remain(rest: Remainder, tree: Tree, results: [NodeId]) {
-  spec rest_labels = remaining_labels(tree, results)
+  spec rest_labels = blocks.labels_of(rest.tree, rest.results)
   spec labels = labels_of(tree, results)
   spec marked = with_new_marks(tree, results)
 
@@ -84,79 +94,69 @@ proof fn terms_remain(rest: Remainder, tree: Tree, results: [NodeId]) {
       rest.tree.terms(rest_labels).get(rest.ids[id]) == marked.terms(labels)[id]
     }
   } by {
+    labels_remain(rest, tree, results)
+    trees.chosen_are_copied(rest.tree, marked, rest.is_needed, rest.ids)
     trees.copy_has_same_term(rest.tree, rest_labels, marked, labels, rest.is_needed, rest.ids, id)
   }
 }
 
 // The new nodes get the same labels, whether those come from the old nodes or the remaining ones.
 proof fn same_labels_are_carried(
-  rebuilt: Rebuilt,
+  regrouped: Tree,
+  rest_ids: [NodeId?],
   new_ids: [NodeId?],
   rest: Remainder,
   tree: Tree,
   results: [NodeId],
 ) {
-  spec direct = carried(labels_of(tree, results), new_ids, rebuilt.tree)
-  spec indirect = carried(remaining_labels(tree, results), rebuilt.new_ids, rebuilt.tree)
+  spec direct = carried(labels_of(tree, results), new_ids, regrouped)
+  spec indirect = carried(blocks.labels_of(rest.tree, rest.results), rest_ids, regrouped)
 
-  require is_remainder(rest, tree, results), leads_through(new_ids, rest, rebuilt)
+  require is_remainder(rest, tree, results), leads_through(regrouped, rest_ids, new_ids, rest)
 
-  claim rebuilt.tree.terms(direct) == rebuilt.tree.terms(indirect)
+  claim regrouped.terms(direct) == regrouped.terms(indirect)
 
-  prove every at in 0..rebuilt.tree.nodes.size { direct.at(at) == indirect.at(at) } by {
-    old_id_is_origin(rebuilt, new_ids, rest, with_new_marks(tree, results), at)
+  labels_remain(rest, tree, results)
+  prove every at in 0..regrouped.nodes.size { direct.at(at) == indirect.at(at) } by {
+    old_id_is_origin(regrouped, rest_ids, new_ids, rest, with_new_marks(tree, results), at)
   }
 
-  terms.terms_stay(rebuilt.tree.nodes, direct, rebuilt.tree.nodes, indirect)
+  terms.terms_stay(regrouped.nodes, direct, regrouped.nodes, indirect)
 }
 
 pub proof fn old_ids_lead_to_same_values(
-  rebuilt: Rebuilt,
+  regrouped: Tree,
+  rest_ids: [NodeId?],
   new_ids: [NodeId?],
   rest: Remainder,
   tree: Tree,
   results: [NodeId],
 ) {
-  spec rest_labels = remaining_labels(tree, results)
-  spec labels = labels_of(tree, results)
+  spec rest_labels = blocks.labels_of(rest.tree, rest.results)
   spec marked = with_new_marks(tree, results)
 
-  require is_remainder(rest, tree, results), leads_through(new_ids, rest, rebuilt)
+  require is_remainder(rest, tree, results), leads_through(regrouped, rest_ids, new_ids, rest)
   require lacks_unneeded(new_ids, tree, results)
-  require chains.has_regrouped_values(
-    rebuilt.tree, rebuilt.new_ids, rest.tree, rest.is_fixed, rest_labels,
-  )
-  require chains.has_tight_values(
-    rebuilt.tree, rebuilt.new_ids, rest.results, rest.is_kept, rest_labels,
-  )
+  require blocks.has_same_values(regrouped, rest_ids, rest.tree, rest_labels)
+  require blocks.has_unbeaten_values(regrouped, rest_ids, rest.tree, rest.results)
 
-  claim has_same_values(rebuilt.tree, new_ids, tree, results) by {
+  claim has_same_values(regrouped, new_ids, tree, results) by {
     groups_remain(rest, tree, results)
     trees.chosen_are_copied(rest.tree, marked, rest.is_needed, rest.ids)
     terms_remain(rest, tree, results)
-    same_labels_are_carried(rebuilt, new_ids, rest, tree, results)
+    same_labels_are_carried(regrouped, rest_ids, new_ids, rest, tree, results)
   }
 
-  claim has_unbeaten_values(rebuilt.tree, new_ids, tree, results) by {
+  claim has_unbeaten_values(regrouped, new_ids, tree, results) by {
     trees.chosen_are_copied(rest.tree, marked, rest.is_needed, rest.ids)
     terms_remain(rest, tree, results)
-    new_labels = carried(rest_labels, rebuilt.new_ids, rebuilt.tree)
-    prove every id, new_id in new_ids {
-      if keeps(tree, results, id) and new_id is some(at) {
-        finishes.is_unbeaten_in_any_block(rebuilt.tree.nodes[at].ready, marked.terms(labels)[id])
-      }
-    } by {
-      if new_id is some(own) {
-        uses_remain(rest.tree, rest.results, rest.ids, tree, results, id)
-        prove rest.is_kept[rest.ids[id]]
-        finishes.tight_value_is_unbeaten(marked.terms(labels)[id], rebuilt.tree, new_labels, own)
-      }
-    }
+    labels_remain(rest, tree, results)
   }
 }
 
 pub proof fn old_ids_lead_to_same_protection(
-  rebuilt: Rebuilt,
+  regrouped: Tree,
+  rest_ids: [NodeId?],
   new_ids: [NodeId?],
   rest: Remainder,
   tree: Tree,
@@ -164,17 +164,17 @@ pub proof fn old_ids_lead_to_same_protection(
 ) {
   spec marked = with_new_marks(tree, results)
 
-  require is_remainder(rest, tree, results), leads_through(new_ids, rest, rebuilt)
-  require blocks.has_same_protection(rebuilt.tree, rebuilt.new_ids, rest.tree)
+  require is_remainder(rest, tree, results), leads_through(regrouped, rest_ids, new_ids, rest)
+  require blocks.has_same_protection(regrouped, rest_ids, rest.tree)
 
-  claim has_same_protection(rebuilt.tree, new_ids, tree, results)
+  claim has_same_protection(regrouped, new_ids, tree, results)
 
   groups_remain(rest, tree, results)
-  prove every at in 0..rebuilt.tree.nodes.size {
-    if is_in_fixed_group(rebuilt.tree.nodes, at) {
+  prove every at in 0..regrouped.nodes.size {
+    if is_in_fixed_group(regrouped.nodes, at) {
       old_id(new_ids, at) is some(id) and is_in_fixed_group(tree.nodes, id)
     }
   } by {
-    old_id_is_origin(rebuilt, new_ids, rest, marked, at)
+    old_id_is_origin(regrouped, rest_ids, new_ids, rest, marked, at)
   }
 }
