@@ -1,11 +1,57 @@
-// Checks that some nodes and results are a block, and finds the values that it keeps.
+// Checks that some nodes and results are a block, and finds its kept values and its fixed groups.
 //
 // A value is *kept* if it's a result, or is an operand more than once.
+
+part proofs/blocks
 
 import ./finishes
 import ./regroup { NotABlock }
 import ./terms { Label, Labels }
-import ./trees { NodeId, Tree, use_count }
+import ./trees { NodeId, Tree, keeps_all_shared, use_count }
+
+// A block that has been checked, with all that has to be known of its nodes to rebuild it.
+pub type Block {
+  pub readonly tree: read Tree,
+  pub readonly results: List<NodeId>,
+  pub readonly is_kept: List<Bool>,        // For each node, whether chains have to stop there.
+  pub readonly is_fixed: List<Bool>,       // For each node, whether it's in a fixed group.
+  pub readonly labels: ProofOnly<Labels>,  // terms.stet says what these mean.
+} where is_kept.size == tree.nodes.size and is_fixed.size == tree.nodes.size
+  claim is_block(@tree, @results) and uses_others_once(@is_kept, @tree, @results)
+  claim flags_fixed(@is_fixed, @tree, @is_kept)
+  claim are_labels_for(@labels, @tree, @is_kept, @is_fixed)
+
+pub fn Block.new(tree: Tree, results: [NodeId]) -> Block fails NotABlock {
+  from tree
+  claim succeeds == is_block(tree, results)
+  claim if fails NotABlock(reason) { is_first_fault(reason, tree, results) }
+  claim if succeeds { result.is_of(tree, results, labels_of(tree, results)) }
+  claim if succeeds {
+    every id in 0..tree.nodes.size { result.is_kept[id] == keeps(tree, results, id) }
+  }
+
+  is_kept = find_kept(tree, results)
+  is_fixed = find_fixed(tree)
+  proof fixed_groups_are_flagged(is_fixed, tree, is_kept)
+  Block { tree, results, is_kept, is_fixed, labels: proof_only(labels_of(tree, results)) }
+}
+
+// One tree shares no node, so no chain has to stop early, and no value needs a label.
+pub fn Block.of_one_tree(tree: Tree) -> Block {
+  proved require trees.is_one_tree(tree)
+  claim result.is_of(tree, [tree.nodes.size - 1], terms.no_labels())
+
+  is_kept = List.filled(tree.nodes.size, false)
+  is_fixed = find_fixed(tree)
+  proof fixed_groups_are_flagged(is_fixed, tree, is_kept)
+  Block {
+    tree,
+    results: [tree.nodes.size - 1],
+    is_kept,
+    is_fixed,
+    labels: proof_only(terms.no_labels()),
+  }
+}
 
 // Says of each node whether it's kept.
 pub fn find_kept(tree: Tree, results: [NodeId]) -> List<Bool> fails NotABlock {
@@ -53,7 +99,24 @@ pub fn check_results(tree: Tree, results: [NodeId]) fails NotABlock {
   if results.first_where(id => id >= tree.nodes.size) is some(id) { fail :unknown_result(id) }
 }
 
+// Says of each node whether it's in a fixed group.
+pub fn find_fixed(tree: Tree) -> List<Bool> {
+  claim result.size == tree.nodes.size
+  claim every id in 0..tree.nodes.size { result[id] == trees.is_in_fixed_group(tree.nodes, id) }
+
+  is_fixed = tree.with_descendants(tree.nodes.map(node => node.kind is :fixed(_)))
+  proof finds_fixed_groups(is_fixed, tree, 0)
+  is_fixed
+}
+
 // The claims above are written in terms of these definitions.
+
+spec fn Block.is_of(self, tree: Tree, results: [NodeId], labels: Labels) -> Bool {
+  identical(@tree, tree)
+    and @results == results
+    and @labels == labels
+    and every id, flag in @is_fixed { flag == trees.is_in_fixed_group(tree.nodes, id) }
+}
 
 pub spec fn is_block(tree: Tree, results: [NodeId]) -> Bool {
   results.size > 0
@@ -89,6 +152,48 @@ spec fn uses(tree: Tree, results: [NodeId], id: NodeId) -> Bool {
 
 pub spec fn keeps(tree: Tree, results: [NodeId], id: NodeId) -> Bool {
   results.has(id) or use_count(tree.nodes, id) > 1
+}
+
+// Whether each node that isn't kept is either a result or an operand, just once.
+spec fn uses_others_once(is_kept: [Bool], tree: Tree, results: [NodeId]) -> Bool {
+  is_kept.size == tree.nodes.size and every id, kept in is_kept {
+    kept or use_count(tree.nodes, id) == if results.any(each => each == id) { 0 } else { 1 }
+  }
+}
+
+// Whether the flags are on each fixed node, and on all that's under a flagged one. An operation
+// outside a group can only use its top, or a part of it whose label is fixed.
+spec fn flags_fixed(is_fixed: [Bool], tree: Tree, is_kept: [Bool]) -> Bool {
+  opaque
+  is_fixed.size == tree.nodes.size
+    and is_kept.size == tree.nodes.size
+    and every id, node in tree.nodes {
+      (if node.kind is :fixed(_) {
+        is_fixed[id]
+      } else {
+        not is_fixed[id] or is_kept[id] or use_count(tree.nodes, id) > 0
+      })
+        and every operand in node.operands {
+          if is_fixed[id] {
+            is_fixed[operand]
+          } else {
+            not is_fixed[operand] or is_kept[operand] or tree.nodes[operand].kind is :fixed(_)
+          }
+        }
+    }
+}
+
+// Whether there's a label for each kept node, which says if it's in a fixed group, and none for any
+// other operation.
+spec fn are_labels_for(labels: Labels, tree: Tree, is_kept: [Bool], is_fixed: [Bool]) -> Bool {
+  is_kept.size == tree.nodes.size
+    and is_fixed.size == tree.nodes.size
+    and every id, node in tree.nodes {
+      match labels.at(id) {
+        some(label) => (is_kept[id] or node.kind is :input(_)) and label.is_fixed == is_fixed[id]
+        none => not is_kept[id]
+      }
+    }
 }
 
 // Each kept value and each input is labeled with its id, so that no other can stand in for it.

@@ -3,12 +3,10 @@
 // A *chain* is a connected set of operations that all have the same associative operator. Its top
 // operation is its *head*, and its operands are the nodes just below it. A fixed group or a kept
 // value is one operand, whatever its operator is.
-//
-// The `labels` that are passed around here are only for the claims. terms.stet says what they mean.
 
 part proofs/links, proofs/progress, proofs/sharing, proofs/dropping, proofs/protection
 
-import ./blocks { carried, is_block, lacks_only_links, old_id }
+import ./blocks { Block, carried, lacks_only_links, old_id }
 import ./finishes { has_tight_operands, is_tight }
 import ./groupings
 import ./shapes { Shape, are_all_by, finish_with, is_grouping, joined, stack_after }
@@ -16,50 +14,35 @@ import ./terms {
   Label, Labels, Rewrite, Term, is_allowed, is_regrouping, is_same_chain, labeled, pick, spread,
   spread_all,
 }
-import ./trees {
-  Kind, Node, NodeId, Operator, Tree, ids_where, keeps_all_shared, kinds_of, nodes_at, use_count,
-}
+import ./trees { Kind, Node, NodeId, Operator, Tree, ids_where, kinds_of, nodes_at, use_count }
 
 // The new nodes, and the ids that the results and the old nodes have among them.
 pub data Rebuilt { tree: Tree, results: List<NodeId>, new_ids: List<NodeId?> }
 
-// Gives every chain its earliest shape, but leaves the nodes in `is_fixed` as they are. A node that
-// isn't kept has to be used just once, as an operand or as a result.
-pub fn rebuild_all(
-  tree: Tree,
-  results: [NodeId],
-  is_kept: [Bool],
-  is_fixed: [Bool],
-  labels: ProofOnly<Labels>,
-) -> Rebuilt {
-  require is_kept.size == tree.nodes.size, is_fixed.size == tree.nodes.size
-  proved require is_block(tree, results) and uses_others_once(is_kept, tree, results)
-  proved require flags_fixed(is_fixed, tree, is_kept)
-  proved require are_labels_for(labels, tree, is_kept, is_fixed)
-  claim result.results.size == results.size
+// Gives every chain outside the fixed groups its earliest shape.
+pub fn rebuild_all(block: Block) -> Rebuilt {
+  claim result.results.size == block.results.size
     and every id in result.results { id < result.tree.nodes.size }
-  claim blocks.has_same_nodes(result.tree, result.new_ids, tree)
-  claim every at, id in results { result.new_ids[id] == result.results[at] }
-  claim is_permutation(kinds_of(result.tree.nodes), kinds_of(tree.nodes))
-  claim lacks_only_links(result.new_ids, tree, labels)
-  claim has_regrouped_values(result.tree, result.new_ids, tree, is_fixed, labels)
-  claim has_tight_values(result.tree, result.new_ids, results, is_kept, labels)
-  claim has_intact_groups(result.tree, result.new_ids, tree, is_fixed)
+  claim blocks.has_same_nodes(result.tree, result.new_ids, block.tree)
+  claim every at, id in block.results { result.new_ids[id] == result.results[at] }
+  claim is_permutation(kinds_of(result.tree.nodes), kinds_of(block.tree.nodes))
+  claim lacks_only_links(result.new_ids, block.tree, block.labels)
+  claim has_regrouped_values(result.tree, result.new_ids, block.tree, block.is_fixed, block.labels)
+  claim has_tight_values(result.tree, result.new_ids, block.results, block.is_kept, block.labels)
+  claim has_intact_groups(result.tree, result.new_ids, block.tree, block.is_fixed)
 
-  draft = make_draft(tree, is_kept, is_fixed, labels)
-  draft_results = trees.renumber(results, draft.ids)
+  draft = make_draft(block)
+  draft_results = trees.renumber(block.results, draft.ids)
 
   // The version of a chain that lost is all that can't be reached from a result.
   survives = draft.tree.with_descendants(draft.tree.flags_at(draft_results))
-  proof just_the_lost_are_dropped(draft, tree, results, is_kept, is_fixed, labels, survives, 0)
+  proof just_the_lost_are_dropped(draft, block, survives, 0)
   (regrouped, final_ids) = draft.tree.only(survives)
   new_ids = draft.ids.map(id => if survives[id] { final_ids[id] } else { none })
 
-  proof dropping_keeps_nodes(regrouped, new_ids, draft, survives, final_ids, tree, labels)
-  proof dropping_keeps_values(
-    regrouped, new_ids, draft, survives, final_ids, tree, results, is_kept, is_fixed, labels,
-  )
-  proof dropping_keeps_groups(regrouped, new_ids, draft, survives, final_ids, tree, is_fixed)
+  proof dropping_keeps_nodes(regrouped, new_ids, draft, survives, final_ids, block)
+  proof dropping_keeps_values(regrouped, new_ids, draft, survives, final_ids, block)
+  proof dropping_keeps_groups(regrouped, new_ids, draft, survives, final_ids, block)
   Rebuilt { tree: regrouped, results: trees.renumber(draft_results, final_ids), new_ids }
 }
 
@@ -68,63 +51,49 @@ type Draft { tree: Tree, ids: List<NodeId>, labels: ProofOnly<Labels>, lost: Pro
 
 // A node is only helped by an operand that comes sooner, so the best shape for each chain, taken
 // from the inputs up, is the best for every result.
-fn make_draft(tree: Tree, is_kept: [Bool], is_fixed: [Bool], labels: ProofOnly<Labels>) -> Draft {
-  require is_kept.size == tree.nodes.size, is_fixed.size == tree.nodes.size
-  proved require keeps_all_shared(is_kept, tree) and flags_fixed(is_fixed, tree, is_kept)
-  proved require are_labels_for(labels, tree, is_kept, is_fixed)
-  claim result.ids.size == tree.nodes.size and are_no_later(result.tree, result.ids, tree)
-  claim are_carried(result.labels, result.ids, labels)
-  claim are_regrouped(
-    pick(result.tree.terms(result.labels), result.ids),
-    tree,
-    is_kept,
-    is_fixed,
-    labels,
-  )
-  claim are_counted(result.tree, result.ids, result.lost.ids, result.labels, tree)
-  claim are_intact(result.tree, result.ids, tree, is_fixed)
+fn make_draft(block: Block) -> Draft {
+  claim result.ids.size == block.tree.nodes.size
+    and are_no_later(result.tree, result.ids, block.tree)
+  claim are_carried(result.labels, result.ids, block.labels)
+  claim are_regrouped(pick(result.tree.terms(result.labels), result.ids), block)
+  claim are_counted(result.tree, result.ids, result.lost.ids, result.labels, block.tree)
+  claim are_intact(result.tree, result.ids, block)
 
   var draft = Tree(), draft_ids = List<NodeId>(), is_kept_in_draft = List<Bool>()
-  is_inner = find_inner_links(tree, is_kept)
+  is_inner = find_inner_links(block)
 
-  // For the proof: how each node that's done became its new one, the labels of the new ones, and
-  // the operations of the versions that lost.
+  // For the proof: how each node that's done became its new one, the block.labels of the new ones,
+  // and the operations of the versions that lost.
   spec var rewrites = List<Rewrite>()
   spec var draft_labels = terms.no_labels()
   spec var lost = List<Int>()
-  for id, node in tree.nodes {
-    invariant draft_ids.size == id and are_no_later(draft, draft_ids, tree)
+  for id, node in block.tree.nodes {
+    invariant draft_ids.size == id and are_no_later(draft, draft_ids, block.tree)
     invariant is_kept_in_draft.size == draft.nodes.size
     invariant are_on_kept(draft_labels, is_kept_in_draft, draft.nodes)
-    invariant are_carried(draft_labels, draft_ids, labels)
+    invariant are_carried(draft_labels, draft_ids, block.labels)
 
     // Each node that's done was changed only as its laws allow.
-    invariant are_rewrites(
-      rewrites,
-      tree,
-      labels,
-      is_fixed,
-      pick(draft.terms(draft_labels), draft_ids),
-    )
+    invariant are_rewrites(rewrites, block, pick(draft.terms(draft_labels), draft_ids))
 
     // It's as early as it can be.
-    invariant are_tight(pick(draft.terms(draft_labels), draft_ids), is_kept, is_inner, is_fixed)
+    invariant are_tight(pick(draft.terms(draft_labels), draft_ids), block, is_inner)
 
     // Leaving out what lost, no node has been copied or merged.
-    invariant are_counted(draft, draft_ids, lost, draft_labels, tree)
+    invariant are_counted(draft, draft_ids, lost, draft_labels, block.tree)
 
     // Each node in a fixed group has its own operands still.
-    invariant are_intact(draft, draft_ids, tree, is_fixed)
+    invariant are_intact(draft, draft_ids, block)
 
     spec earlier = draft
     spec was_kept = is_kept_in_draft
     spec done = pick(draft.terms(draft_labels), draft_ids)
     copied = draft.add(node.kind, trees.renumber(node.operands, draft_ids))
-    prove draft.terms(draft_labels)[copied] == next_copy(tree, done)
+    prove draft.terms(draft_labels)[copied] == next_copy(block.tree, done)
     prove are_on_kept(draft_labels, is_kept_in_draft, draft.nodes)
     spec with_copy = draft
     proof replaces_itself(draft, copied, draft_labels)
-    draft_id = if is_inner[id] or is_fixed[id] {
+    draft_id = if is_inner[id] or block.is_fixed[id] {
       copied
     } else {
       improve(edit draft, is_kept_in_draft, copied, proof_only(draft_labels))
@@ -133,14 +102,14 @@ fn make_draft(tree: Tree, is_kept: [Bool], is_fixed: [Bool], labels: ProofOnly<L
     spec losers = losing_links(with_copy, was_kept, copied, draft, draft_id)
     prove replaces(draft, draft_id, losers, with_copy, copied, draft_labels)
     is_kept_in_draft.grow_to(draft.nodes.size, false)
-    is_kept_in_draft[draft_id] = is_kept[id]
+    is_kept_in_draft[draft_id] = block.is_kept[id]
 
     spec after = draft.terms(draft_labels)[draft_id]
     proof finishes.ready_is_finish(draft, draft_id, draft_labels)
-    proof next_node_is_no_later(earlier, draft, draft_ids, draft_id, tree)
-    proof next_node_is_labeled(earlier, draft, draft_ids, draft_id, draft_labels, labels)
-    proof next_node_is_rewritten(rewrites, tree, labels, is_kept, is_fixed, done, after)
-    proof next_node_is_tight(rewrites, tree, labels, is_kept, is_inner, is_fixed, done, after)
+    proof next_node_is_no_later(earlier, draft, draft_ids, draft_id, block.tree)
+    proof next_node_is_labeled(earlier, draft, draft_ids, draft_id, draft_labels, block.labels)
+    proof next_node_is_rewritten(rewrites, block, done, after)
+    proof next_node_is_tight(rewrites, block, is_inner, done, after)
     proof next_node_is_counted(
       earlier,
       with_copy,
@@ -150,27 +119,19 @@ fn make_draft(tree: Tree, is_kept: [Bool], is_fixed: [Bool], labels: ProofOnly<L
       lost,
       losers,
       draft_labels,
-      labels.at(id),
-      tree,
+      block.labels.at(id),
+      block.tree,
     )
     proof next_node_is_intact(
-      earlier, with_copy, draft, draft_ids, draft_id, losers, draft_labels, tree, is_kept, is_fixed,
+      earlier, with_copy, draft, draft_ids, draft_id, losers, draft_labels, block,
     )
     spec lost = lost + losers
-    spec rewrites = rewrites + [next_rewrite(rewrites, tree, labels, after)]
-    spec draft_labels = with_label(draft_labels, draft, draft_id, labels.at(id))
+    spec rewrites = rewrites + [next_rewrite(rewrites, block, after)]
+    spec draft_labels = with_label(draft_labels, draft, draft_id, block.labels.at(id))
     draft_ids.push(draft_id)
   }
 
-  proof all_are_done(
-    rewrites,
-    tree,
-    labels,
-    is_kept,
-    is_inner,
-    is_fixed,
-    pick(draft.terms(draft_labels), draft_ids),
-  )
+  proof all_are_done(rewrites, block, is_inner, pick(draft.terms(draft_labels), draft_ids))
   Draft {
     tree: draft,
     ids: draft_ids,
@@ -180,30 +141,19 @@ fn make_draft(tree: Tree, is_kept: [Bool], is_fixed: [Bool], labels: ProofOnly<L
 }
 
 // Says of each node whether it's in a chain, below the head.
-fn find_inner_links(tree: Tree, is_kept: [Bool]) -> List<Bool> {
-  require is_kept.size == tree.nodes.size
-  proved require keeps_all_shared(is_kept, tree)
-  claim result.size == tree.nodes.size and flags_inner_links(result, tree, is_kept)
+fn find_inner_links(block: Block) -> List<Bool> {
+  claim result.size == block.tree.nodes.size and flags_inner_links(result, block)
 
-  var is_inner = List.filled(tree.nodes.size, false)
-  for node in tree.nodes {
+  var is_inner = List.filled(block.tree.nodes.size, false)
+  for node in block.tree.nodes {
     operator = chain_operator(node.kind) else continue
     for operand in node.operands {
-      is_inner[operand] = not is_kept[operand] and is_link(tree.nodes[operand].kind, operator)
+      is_inner[operand] =
+        not block.is_kept[operand] and is_link(block.tree.nodes[operand].kind, operator)
     }
   }
 
   is_inner
-}
-
-// Says of each node whether it's in a fixed group.
-pub fn find_fixed(tree: Tree) -> List<Bool> {
-  claim result.size == tree.nodes.size
-  claim every id in 0..tree.nodes.size { result[id] == trees.is_in_fixed_group(tree.nodes, id) }
-
-  is_fixed = tree.with_descendants(tree.nodes.map(node => node.kind is :fixed(_)))
-  proof finds_fixed_groups(is_fixed, tree, 0)
-  is_fixed
 }
 
 fn chain_operator(kind: Kind) -> read Operator? {
@@ -397,13 +347,6 @@ fn join_top(
   }
 }
 
-// Whether each node that isn't kept is either a result or an operand, just once.
-pub spec fn uses_others_once(is_kept: [Bool], tree: Tree, results: [NodeId]) -> Bool {
-  is_kept.size == tree.nodes.size and every id, kept in is_kept {
-    kept or use_count(tree.nodes, id) == if results.any(each => each == id) { 0 } else { 1 }
-  }
-}
-
 // Whether each node that an old id leads to is a regrouping of the old one, and is just the same if
 // that's flagged as fixed.
 pub spec fn has_regrouped_values(
@@ -465,19 +408,6 @@ pub spec fn has_tight_values(
       at < after.size and is_tight(after[at])
     }
   }
-}
-
-// Whether there's a label for each kept node, which says if it's in a fixed group, and none for any
-// other operation.
-pub spec fn are_labels_for(labels: Labels, tree: Tree, is_kept: [Bool], is_fixed: [Bool]) -> Bool {
-  is_kept.size == tree.nodes.size
-    and is_fixed.size == tree.nodes.size
-    and every id, node in tree.nodes {
-      match labels.at(id) {
-        some(label) => (is_kept[id] or node.kind is :input(_)) and label.is_fixed == is_fixed[id]
-        none => not is_kept[id]
-      }
-    }
 }
 
 // The operands of the chains under some nodes, from left to right.

@@ -7,7 +7,7 @@ must terminate
 
 part proofs/regroup
 
-import ./blocks
+import ./blocks { Block }
 import ./chains
 import ./finishes
 import ./formulas
@@ -129,18 +129,7 @@ pub fn for_earliest_finish(tree: Tree) -> Plan fails NotATree {
   }
 
   check_is_one_tree(tree)
-
-  // A tree keeps none of its operands, so no chain has to stop early.
-  is_kept = List.filled(tree.nodes.size, false)
-  is_fixed = chains.find_fixed(tree)
-  proof chains.fixed_groups_are_flagged(is_fixed, tree, is_kept)
-  chains.Rebuilt { tree: regrouped, new_ids, .. } = chains.rebuild_all(
-    tree,
-    [tree.nodes.size - 1],
-    is_kept,
-    is_fixed,
-    proof_only(terms.no_labels()),
-  )
+  chains.Rebuilt { tree: regrouped, new_ids, .. } = chains.rebuild_all(Block.of_one_tree(tree))
   proof one_tree_stays_one(tree, regrouped, new_ids)
   proof terms.regrouping_keeps_pieces(terms.root_term(tree.nodes), terms.root_term(regrouped.nodes))
   proof finishes.tight_tree_is_unbeaten(terms.root_term(tree.nodes), regrouped)
@@ -244,13 +233,11 @@ pub fn block_for_earliest_finish(tree: Tree, results: [NodeId]) -> BlockPlan fai
       }
   }
 
-  is_kept = blocks.find_kept(tree, results)
-  is_fixed = chains.find_fixed(tree)
-  proof chains.fixed_groups_are_flagged(is_fixed, tree, is_kept)
-  rebuilt = chains.rebuild_all(tree, results, is_kept, is_fixed, proof_only(labels))
+  block = Block(tree, results)
+  rebuilt = chains.rebuild_all(block)
   proof block_stays_one(tree, results, rebuilt)
-  proof kept_values_are_unbeaten(tree, results, is_kept, rebuilt)
-  proof chains.protection_stays(rebuilt, tree, is_fixed, labels)
+  proof kept_values_are_unbeaten(tree, results, block.is_kept, rebuilt)
+  proof chains.protection_stays(rebuilt, block)
   plan_of(rebuilt)
 }
 

@@ -27,7 +27,7 @@ pub fn remainder_of(tree: Tree, results: [NodeId]) -> Remainder {
   is_needed = find_needed(tree, results)
   var (remaining, ids) = tree.only(is_needed)
   spec needed = remaining
-  is_top = find_outermost(tree, chains.find_fixed(tree), is_needed)
+  is_top = find_outermost(tree, blocks.find_fixed(tree), is_needed)
   prove is_top == outermost_flags(tree, results)
   remaining.fix(of_needed(is_top, is_needed))
   remaining_results = trees.renumber(results, ids)

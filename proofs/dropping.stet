@@ -88,26 +88,14 @@ pub proof fn counts_any_user(nodes: [Node], users: [Int], id: NodeId) {
 }
 
 // By induction from the last node down.
-proof fn just_the_lost_are_dropped(
-  draft: Draft,
-  tree: Tree,
-  results: [NodeId],
-  is_kept: [Bool],
-  is_fixed: [Bool],
-  labels: Labels,
-  survives: [Bool],
-  first: Int,
-) {
-  require is_block(tree, results),
-    uses_others_once(is_kept, tree, results),
-    are_labels_for(labels, tree, is_kept, is_fixed)
-  require draft.ids.size == tree.nodes.size, are_no_later(draft.tree, draft.ids, tree)
-  require are_carried(draft.labels, draft.ids, labels)
-  require are_counted(draft.tree, draft.ids, draft.lost.ids, draft.labels, tree)
+proof fn just_the_lost_are_dropped(draft: Draft, block: Block, survives: [Bool], first: Int) {
+  require draft.ids.size == block.tree.nodes.size, are_no_later(draft.tree, draft.ids, block.tree)
+  require are_carried(draft.labels, draft.ids, block.labels)
+  require are_counted(draft.tree, draft.ids, draft.lost.ids, draft.labels, block.tree)
   require survives.size == draft.tree.nodes.size, 0 <= first <= survives.size
   require every id, is_survivor in survives {
     is_survivor
-      == (results.any(listed => draft.ids[listed] == id)
+      == (block.results.any(listed => draft.ids[listed] == id)
         or draft.tree.has_flagged_user(id, survives, 0))
   }
 
@@ -115,15 +103,15 @@ proof fn just_the_lost_are_dropped(
   claim survive_or_lose(survives, draft.lost.ids, first)
 
   if first < survives.size {
-    just_the_lost_are_dropped(draft, tree, results, is_kept, is_fixed, labels, survives, first + 1)
+    just_the_lost_are_dropped(draft, block, survives, first + 1)
     tally_counts_surviving_users(draft.tree, survives, draft.lost.ids, first)
     times_lost = draft.lost.ids.count_of(first)
     if draft.ids.find_where(id => id == first) is some(origin) {
       // A kept value never loses, and is a result or is used. Any other has one use or loss at
       // most.
-      prove tally(draft.tree.nodes, draft.lost.ids, first) == use_count(tree.nodes, origin)
-      prove results.any(listed => draft.ids[listed] == first) == results.has(origin)
-      prove if is_kept[origin] { times_lost == 0 }
+      prove tally(draft.tree.nodes, draft.lost.ids, first) == use_count(block.tree.nodes, origin)
+      prove block.results.any(listed => draft.ids[listed] == first) == block.results.has(origin)
+      prove if block.is_kept[origin] { times_lost == 0 }
     } else {
       // A node that no old id leads to either has one surviving user or has lost once.
       prove tally(draft.tree.nodes, draft.lost.ids, first) == 1
@@ -174,23 +162,22 @@ proof fn dropping_keeps_nodes(
   draft: Draft,
   survives: [Bool],
   final_ids: [NodeId],
-  tree: Tree,
-  labels: Labels,
+  block: Block,
 ) {
   spec nodes = draft.tree.nodes
   spec lost = draft.lost.ids
   spec origins = ids_where(survives)
 
   require is_final(regrouped, new_ids, draft, survives, final_ids)
-  require draft.ids.size == tree.nodes.size, are_no_later(draft.tree, draft.ids, tree)
-  require are_carried(draft.labels, draft.ids, labels),
-    are_counted(draft.tree, draft.ids, lost, draft.labels, tree)
+  require draft.ids.size == block.tree.nodes.size, are_no_later(draft.tree, draft.ids, block.tree)
+  require are_carried(draft.labels, draft.ids, block.labels),
+    are_counted(draft.tree, draft.ids, lost, draft.labels, block.tree)
 
-  claim lacks_only_links(new_ids, tree, labels) by {
+  claim lacks_only_links(new_ids, block.tree, block.labels) by {
     prove every id in draft.ids { survives[id] or lost.has(id) }
   }
 
-  claim is_permutation(kinds_of(regrouped.nodes), kinds_of(tree.nodes)) by {
+  claim is_permutation(kinds_of(regrouped.nodes), kinds_of(block.tree.nodes)) by {
     all = range_list(0, nodes.size)
     survivors_and_losers_are_all(survives, lost, 0)
     prove is_permutation(origins + lost, all)
@@ -204,7 +191,7 @@ proof fn dropping_keeps_nodes(
     )
   }
 
-  claim blocks.has_same_nodes(regrouped, new_ids, tree) by {
+  claim blocks.has_same_nodes(regrouped, new_ids, block.tree) by {
     trees.chosen_are_copied(regrouped, draft.tree, survives, final_ids)
     prove every id, is_survivor in survives {
       if is_survivor {
@@ -218,16 +205,16 @@ proof fn dropping_keeps_nodes(
     prove every done, id in draft.ids {
       if survives[id] {
         old_id(new_ids, final_ids[id]) == done
-          and use_count(regrouped.nodes, final_ids[id]) == use_count(tree.nodes, done)
+          and use_count(regrouped.nodes, final_ids[id]) == use_count(block.tree.nodes, done)
       }
     } by {
-      old_id_stays(regrouped, new_ids, draft, survives, final_ids, tree, id)
+      old_id_stays(regrouped, new_ids, draft, survives, final_ids, block.tree, id)
     }
 
     prove every at in 0..regrouped.nodes.size {
       old_id(new_ids, at) is not none or use_count(regrouped.nodes, at) == 1
     } by {
-      old_id_stays(regrouped, new_ids, draft, survives, final_ids, tree, origins[at])
+      old_id_stays(regrouped, new_ids, draft, survives, final_ids, block.tree, origins[at])
     }
   }
 }
@@ -238,30 +225,20 @@ proof fn dropping_keeps_values(
   draft: Draft,
   survives: [Bool],
   final_ids: [NodeId],
-  tree: Tree,
-  results: [NodeId],
-  is_kept: [Bool],
-  is_fixed: [Bool],
-  labels: Labels,
+  block: Block,
 ) {
-  require is_final(regrouped, new_ids, draft, survives, final_ids),
-    uses_others_once(is_kept, tree, results)
-  require are_no_later(draft.tree, draft.ids, tree), are_carried(draft.labels, draft.ids, labels)
-  require are_regrouped(
-    pick(draft.tree.terms(draft.labels), draft.ids),
-    tree,
-    is_kept,
-    is_fixed,
-    labels,
-  )
-  claim has_regrouped_values(regrouped, new_ids, tree, is_fixed, labels)
-  claim has_tight_values(regrouped, new_ids, results, is_kept, labels)
+  require is_final(regrouped, new_ids, draft, survives, final_ids)
+  require are_no_later(draft.tree, draft.ids, block.tree),
+    are_carried(draft.labels, draft.ids, block.labels)
+  require are_regrouped(pick(draft.tree.terms(draft.labels), draft.ids), block)
+  claim has_regrouped_values(regrouped, new_ids, block.tree, block.is_fixed, block.labels)
+  claim has_tight_values(regrouped, new_ids, block.results, block.is_kept, block.labels)
 
-  new_labels = carried(labels, new_ids, regrouped)
+  new_labels = carried(block.labels, new_ids, regrouped)
   prove every id, is_survivor in survives {
     if is_survivor { new_labels.at(final_ids[id]) == draft.labels.at(id) }
   } by {
-    old_id_stays(regrouped, new_ids, draft, survives, final_ids, tree, id)
+    old_id_stays(regrouped, new_ids, draft, survives, final_ids, block.tree, id)
   }
 
   done = pick(draft.tree.terms(draft.labels), draft.ids)

@@ -2,61 +2,18 @@
 
 part of chains
 
-proof fn finds_fixed_groups(is_fixed: [Bool], tree: Tree, first: Int) {
-  require is_fixed.size == tree.nodes.size, 0 <= first <= tree.nodes.size
-  require every id, node in tree.nodes {
-    is_fixed[id] == (node.kind is :fixed(_) or tree.has_flagged_user(id, is_fixed, 0))
-  }
-
-  decreases tree.nodes.size - first
-  claim every id in first..tree.nodes.size {
-    is_fixed[id] == trees.is_in_fixed_group(tree.nodes, id)
-  }
-
-  if first < tree.nodes.size { finds_fixed_groups(is_fixed, tree, first + 1) }
-}
-
-// Whether the flags are on each fixed node, and on all that's under a flagged one. An operation
-// outside a group can only use its top, or a part of it whose label is fixed.
-pub spec fn flags_fixed(is_fixed: [Bool], tree: Tree, is_kept: [Bool]) -> Bool {
-  opaque
-  is_fixed.size == tree.nodes.size
-    and is_kept.size == tree.nodes.size
-    and every id, node in tree.nodes {
-      (if node.kind is :fixed(_) {
-        is_fixed[id]
-      } else {
-        not is_fixed[id] or is_kept[id] or use_count(tree.nodes, id) > 0
-      })
-        and every operand in node.operands {
-          if is_fixed[id] {
-            is_fixed[operand]
-          } else {
-            not is_fixed[operand] or is_kept[operand] or tree.nodes[operand].kind is :fixed(_)
-          }
-        }
-    }
-}
-
-pub proof fn fixed_groups_are_flagged(is_fixed: [Bool], tree: Tree, is_kept: [Bool]) {
-  require is_fixed.size == tree.nodes.size, keeps_all_shared(is_kept, tree)
-  require every id in 0..tree.nodes.size { is_fixed[id] == trees.is_in_fixed_group(tree.nodes, id) }
-  claim flags_fixed(is_fixed, tree, is_kept)
-
-  // A part that's used outside its group has a user inside it too, so it's kept.
-  trees.only_kept_have_two_users(tree, is_kept)
-}
-
 // Whether every node that's flagged is in the chain of the one operation that uses it.
-spec fn flags_inner_links(is_inner: [Bool], tree: Tree, is_kept: [Bool]) -> Bool {
+spec fn flags_inner_links(is_inner: [Bool], block: Block) -> Bool {
   opaque
-  is_inner.size == tree.nodes.size
-    and is_kept.size == tree.nodes.size
-    and every id, node in tree.nodes {
+  is_inner.size == block.tree.nodes.size
+    and block.is_kept.size == block.tree.nodes.size
+    and every id, node in block.tree.nodes {
       (not is_inner[id]
-          or (not is_kept[id] and node.kind is :operation(_) and use_count(tree.nodes, id) > 0))
+          or (not block.is_kept[id]
+            and node.kind is :operation(_)
+            and use_count(block.tree.nodes, id) > 0))
         and every operand in node.operands {
-          not is_inner[operand] or is_in_chain_of(tree.nodes[operand].kind, node.kind)
+          not is_inner[operand] or is_in_chain_of(block.tree.nodes[operand].kind, node.kind)
         }
     }
 }
@@ -133,22 +90,16 @@ proof fn next_node_is_labeled(
 }
 
 // Whether these are allowed rewrites of the first nodes of a tree, and give the draft's terms.
-spec fn are_rewrites(
-  rewrites: [Rewrite],
-  tree: Tree,
-  labels: Labels,
-  is_fixed: [Bool],
-  done: [Term],
-) -> Bool {
+spec fn are_rewrites(rewrites: [Rewrite], block: Block, done: [Term]) -> Bool {
   opaque
   rewrites.size == done.size
-    and rewrites.size <= min(tree.nodes.size, is_fixed.size)
+    and rewrites.size <= min(block.tree.nodes.size, block.is_fixed.size)
     and every id, rewrite in rewrites {
-      rewrite.before == tree.terms(labels)[id]
+      rewrite.before == block.tree.terms(block.labels)[id]
         and rewrite.after == done[id]
-        and (labels.at(id) is not none or rewrite.after.kind == tree.nodes[id].kind)
+        and (block.labels.at(id) is not none or rewrite.after.kind == block.tree.nodes[id].kind)
         and is_allowed(rewrite)
-        and (not is_fixed[id] or rewrite.after == rewrite.before)
+        and (not block.is_fixed[id] or rewrite.after == rewrite.before)
     }
 }
 
@@ -161,144 +112,115 @@ spec fn next_copy(tree: Tree, done: [Term]) -> Term {
 }
 
 // How the next node became `after`, inside any label that it has.
-spec fn inner_rewrite(rewrites: [Rewrite], tree: Tree, labels: Labels, after: Term) -> Rewrite {
-  require rewrites.size < tree.nodes.size
+spec fn inner_rewrite(rewrites: [Rewrite], block: Block, after: Term) -> Rewrite {
+  require rewrites.size < block.tree.nodes.size
 
-  node = tree.nodes[rewrites.size]
+  node = block.tree.nodes[rewrites.size]
   Rewrite {
-    before: Term { kind: node.kind, operands: pick(tree.terms(labels), node.operands) },
+    before: Term { kind: node.kind, operands: pick(block.tree.terms(block.labels), node.operands) },
     after,
     of_operands: node.operands.map(operand => rewrites[operand]),
   }
 }
 
-spec fn next_rewrite(rewrites: [Rewrite], tree: Tree, labels: Labels, after: Term) -> Rewrite {
-  require rewrites.size < tree.nodes.size
+spec fn next_rewrite(rewrites: [Rewrite], block: Block, after: Term) -> Rewrite {
+  require rewrites.size < block.tree.nodes.size
 
-  terms.labeled_rewrite(inner_rewrite(rewrites, tree, labels, after), labels.at(rewrites.size))
+  terms.labeled_rewrite(inner_rewrite(rewrites, block, after), block.labels.at(rewrites.size))
 }
 
-proof fn next_node_is_rewritten(
-  rewrites: [Rewrite],
-  tree: Tree,
-  labels: Labels,
-  is_kept: [Bool],
-  is_fixed: [Bool],
-  done: [Term],
-  after: Term,
-) {
-  require done.size < tree.nodes.size, flags_fixed(is_fixed, tree, is_kept)
-  require are_labels_for(labels, tree, is_kept, is_fixed),
-    are_rewrites(rewrites, tree, labels, is_fixed, done)
-  require after == next_copy(tree, done)
-    or (not is_fixed[done.size] and is_same_chain(next_copy(tree, done), after))
+proof fn next_node_is_rewritten(rewrites: [Rewrite], block: Block, done: [Term], after: Term) {
+  require done.size < block.tree.nodes.size
+  require are_rewrites(rewrites, block, done)
+  require after == next_copy(block.tree, done)
+    or (not block.is_fixed[done.size] and is_same_chain(next_copy(block.tree, done), after))
   claim rewrites.size == done.size
   claim are_rewrites(
-    rewrites + [next_rewrite(rewrites, tree, labels, after)],
-    tree,
-    labels,
-    is_fixed,
-    done + [labeled(after, labels.at(done.size))],
+    rewrites + [next_rewrite(rewrites, block, after)],
+    block,
+    done + [labeled(after, block.labels.at(done.size))],
   )
 
   id = done.size
-  terms.term_of_node(tree.nodes, id, labels)
-  rewrite = inner_rewrite(rewrites, tree, labels, after)
+  terms.term_of_node(block.tree.nodes, id, block.labels)
+  rewrite = inner_rewrite(rewrites, block, after)
   prove rewrite.of_operands.map(inner => inner.before) == rewrite.before.operands
-  prove rewrite.of_operands.map(inner => inner.after) == next_copy(tree, done).operands
-  prove if is_fixed[id] or tree.nodes[id].kind is :input(_) { after == rewrite.before }
+  prove rewrite.of_operands.map(inner => inner.after) == next_copy(block.tree, done).operands
+  prove if block.is_fixed[id] or block.tree.nodes[id].kind is :input(_) { after == rewrite.before }
   prove is_allowed(rewrite)
-  terms.labeled_rewrite_is_allowed(rewrite, labels.at(id))
+  terms.labeled_rewrite_is_allowed(rewrite, block.labels.at(id))
 }
 
 // Whether each node that's done is as early as it can be. Unless it's kept, an inner link only
 // needs operands that are, and what's in a fixed group stays as it is.
-spec fn are_tight(done: [Term], is_kept: [Bool], is_inner: [Bool], is_fixed: [Bool]) -> Bool {
+spec fn are_tight(done: [Term], block: Block, is_inner: [Bool]) -> Bool {
   opaque
-  done.size <= min(is_kept.size, min(is_inner.size, is_fixed.size)) and every id, term in done {
-    (is_fixed[id] and not is_kept[id])
-      or if is_inner[id] { has_tight_operands(term) } else { is_tight(term) }
-  }
+  done.size <= min(block.is_kept.size, min(is_inner.size, block.is_fixed.size))
+    and every id, term in done {
+      (block.is_fixed[id] and not block.is_kept[id])
+        or if is_inner[id] { has_tight_operands(term) } else { is_tight(term) }
+    }
 }
 
 proof fn next_node_is_tight(
   rewrites: [Rewrite],
-  tree: Tree,
-  labels: Labels,
-  is_kept: [Bool],
+  block: Block,
   is_inner: [Bool],
-  is_fixed: [Bool],
   done: [Term],
   after: Term,
 ) {
-  require done.size < tree.nodes.size, are_labels_for(labels, tree, is_kept, is_fixed)
-  require flags_fixed(is_fixed, tree, is_kept), flags_inner_links(is_inner, tree, is_kept)
-  require are_rewrites(rewrites, tree, labels, is_fixed, done),
-    are_tight(done, is_kept, is_inner, is_fixed)
-  require after == next_copy(tree, done) or is_same_chain(next_copy(tree, done), after)
-  require if is_inner[done.size] or is_fixed[done.size] {
-    after == next_copy(tree, done)
+  require done.size < block.tree.nodes.size
+  require flags_inner_links(is_inner, block)
+  require are_rewrites(rewrites, block, done), are_tight(done, block, is_inner)
+  require after == next_copy(block.tree, done) or is_same_chain(next_copy(block.tree, done), after)
+  require if is_inner[done.size] or block.is_fixed[done.size] {
+    after == next_copy(block.tree, done)
   } else {
-    finishes.is_binary(after) and finishes.is_best_shape(after, next_copy(tree, done))
+    finishes.is_binary(after) and finishes.is_best_shape(after, next_copy(block.tree, done))
   }
 
-  claim are_tight(done + [labeled(after, labels.at(done.size))], is_kept, is_inner, is_fixed)
+  claim are_tight(done + [labeled(after, block.labels.at(done.size))], block, is_inner)
 
   id = done.size
-  if not is_fixed[id] {
-    prove every operand in tree.nodes[id].operands {
-      if is_fixed[operand] { is_tight(done[operand]) }
+  if not block.is_fixed[id] {
+    prove every operand in block.tree.nodes[id].operands {
+      if block.is_fixed[operand] { is_tight(done[operand]) }
     } by {
-      if not is_kept[operand] { finishes.pieces_are_tight(done[operand]) }
+      if not block.is_kept[operand] { finishes.pieces_are_tight(done[operand]) }
     }
 
-    prove has_tight_operands(next_copy(tree, done))
+    prove has_tight_operands(next_copy(block.tree, done))
     if not is_inner[id] {
-      finishes.best_shape_is_tight(next_copy(tree, done), after)
-      finishes.labeled_is_tight(after, labels.at(id))
+      finishes.best_shape_is_tight(next_copy(block.tree, done), after)
+      finishes.labeled_is_tight(after, block.labels.at(id))
     }
-  } else if is_kept[id] {
-    finishes.labeled_is_tight(after, labels.at(id))
+  } else if block.is_kept[id] {
+    finishes.labeled_is_tight(after, block.labels.at(id))
   }
 }
 
 // Whether each node became a regrouping of itself, or stayed as it was if it's in a fixed group.
 // One that's kept, or that no operation uses, is as early as it can be.
-spec fn are_regrouped(
-  done: [Term],
-  tree: Tree,
-  is_kept: [Bool],
-  is_fixed: [Bool],
-  labels: Labels,
-) -> Bool {
+spec fn are_regrouped(done: [Term], block: Block) -> Bool {
   opaque
-  done.size == tree.nodes.size
-    and is_kept.size == done.size
-    and is_fixed.size == done.size
+  done.size == block.tree.nodes.size
+    and block.is_kept.size == done.size
+    and block.is_fixed.size == done.size
     and every id, term in done {
-      is_regrouping(tree.terms(labels)[id], term)
-        and (not is_fixed[id] or term == tree.terms(labels)[id])
-        and (is_tight(term) or (not is_kept[id] and use_count(tree.nodes, id) > 0))
+      is_regrouping(block.tree.terms(block.labels)[id], term)
+        and (not block.is_fixed[id] or term == block.tree.terms(block.labels)[id])
+        and (is_tight(term) or (not block.is_kept[id] and use_count(block.tree.nodes, id) > 0))
     }
 }
 
-proof fn all_are_done(
-  rewrites: [Rewrite],
-  tree: Tree,
-  labels: Labels,
-  is_kept: [Bool],
-  is_inner: [Bool],
-  is_fixed: [Bool],
-  done: [Term],
-) {
-  require done.size == tree.nodes.size, are_labels_for(labels, tree, is_kept, is_fixed)
-  require flags_fixed(is_fixed, tree, is_kept), flags_inner_links(is_inner, tree, is_kept)
-  require are_rewrites(rewrites, tree, labels, is_fixed, done),
-    are_tight(done, is_kept, is_inner, is_fixed)
-  claim are_regrouped(done, tree, is_kept, is_fixed, labels)
+proof fn all_are_done(rewrites: [Rewrite], block: Block, is_inner: [Bool], done: [Term]) {
+  require done.size == block.tree.nodes.size
+  require flags_inner_links(is_inner, block)
+  require are_rewrites(rewrites, block, done), are_tight(done, block, is_inner)
+  claim are_regrouped(done, block)
 
   // A fixed root can't change, so it's already as early as it can be.
   prove every id, term in done {
-    if not is_kept[id] and tree.nodes[id].kind is :fixed(_) { is_tight(term) }
+    if not block.is_kept[id] and block.tree.nodes[id].kind is :fixed(_) { is_tight(term) }
   }
 }

@@ -4,13 +4,14 @@ part of chains
 
 // Whether each flagged node that's done has the new versions of its own operands, and each fixed
 // mark in the draft is on the new version of an old node.
-spec fn are_intact(draft: Tree, ids: [NodeId], tree: Tree, is_fixed: [Bool]) -> Bool {
+spec fn are_intact(draft: Tree, ids: [NodeId], block: Block) -> Bool {
   opaque
-  ids.size <= min(tree.nodes.size, is_fixed.size)
+  ids.size <= min(block.tree.nodes.size, block.is_fixed.size)
     and (every done, id in ids {
       id < draft.nodes.size
-        and (not is_fixed[done]
-          or draft.nodes[id].operands == tree.nodes[done].operands.map(operand => ids[operand]))
+        and (not block.is_fixed[done]
+          or draft.nodes[id].operands
+            == block.tree.nodes[done].operands.map(operand => ids[operand]))
     })
     and every id, node in draft.nodes { node.kind is not :fixed(_) or ids.any(each => each == id) }
 }
@@ -23,21 +24,20 @@ proof fn next_node_is_intact(
   winner: NodeId,
   losers: [Int],
   labels: Labels,
-  tree: Tree,
-  is_kept: [Bool],
-  is_fixed: [Bool],
+  block: Block,
 ) {
   spec copied = earlier.nodes.size
   spec done = ids.size
 
-  require done < tree.nodes.size, flags_fixed(is_fixed, tree, is_kept)
+  require done < block.tree.nodes.size
   require with_copy.nodes.size == copied + 1, with_copy.nodes[..copied] == earlier.nodes
-  require with_copy.nodes[copied].kind == tree.nodes[done].kind
-  require with_copy.nodes[copied].operands == tree.nodes[done].operands.map(operand => ids[operand])
+  require with_copy.nodes[copied].kind == block.tree.nodes[done].kind
+  require with_copy.nodes[copied].operands
+    == block.tree.nodes[done].operands.map(operand => ids[operand])
   require winner < draft.nodes.size, replaces(draft, winner, losers, with_copy, copied, labels)
-  require are_intact(earlier, ids, tree, is_fixed), winner == copied or not is_fixed[done]
+  require are_intact(earlier, ids, block), winner == copied or not block.is_fixed[done]
 
-  claim are_intact(draft, ids + [winner], tree, is_fixed)
+  claim are_intact(draft, ids + [winner], block)
 
   // The nodes that were added are of the same kinds as those that lost.
   prove every id in copied + 1..draft.nodes.size { draft.nodes[id].kind is :operation(_) }
@@ -49,81 +49,69 @@ proof fn dropping_keeps_groups(
   draft: Draft,
   survives: [Bool],
   final_ids: [NodeId],
-  tree: Tree,
-  is_fixed: [Bool],
+  block: Block,
 ) {
   require is_final(regrouped, new_ids, draft, survives, final_ids)
-  require draft.ids.size == tree.nodes.size, is_fixed.size == tree.nodes.size
-  require are_intact(draft.tree, draft.ids, tree, is_fixed)
-  claim has_intact_groups(regrouped, new_ids, tree, is_fixed)
+  require draft.ids.size == block.tree.nodes.size, block.is_fixed.size == block.tree.nodes.size
+  require are_intact(draft.tree, draft.ids, block)
+  claim has_intact_groups(regrouped, new_ids, block.tree, block.is_fixed)
 }
 
 // Whether the flags are on just the nodes in fixed groups, and those have been rebuilt intact.
-spec fn is_rebuilt_intact(rebuilt: Rebuilt, tree: Tree, is_fixed: [Bool], labels: Labels) -> Bool {
-  blocks.has_same_nodes(rebuilt.tree, rebuilt.new_ids, tree)
-    and lacks_only_links(rebuilt.new_ids, tree, labels)
-    and has_intact_groups(rebuilt.tree, rebuilt.new_ids, tree, is_fixed)
-    and every id, flag in is_fixed { flag == trees.is_in_fixed_group(tree.nodes, id) }
+spec fn is_rebuilt_intact(rebuilt: Rebuilt, block: Block) -> Bool {
+  blocks.has_same_nodes(rebuilt.tree, rebuilt.new_ids, block.tree)
+    and lacks_only_links(rebuilt.new_ids, block.tree, block.labels)
+    and has_intact_groups(rebuilt.tree, rebuilt.new_ids, block.tree, block.is_fixed)
+    and every id, flag in block.is_fixed { flag == trees.is_in_fixed_group(block.tree.nodes, id) }
 }
 
 // By induction from a group's top down.
-proof fn fixed_node_stays_fixed(
-  rebuilt: Rebuilt,
-  tree: Tree,
-  is_fixed: [Bool],
-  labels: Labels,
-  id: Int,
-) {
-  require is_rebuilt_intact(rebuilt, tree, is_fixed, labels), 0 <= id < tree.nodes.size
-  decreases tree.nodes.size - id
-  claim if is_fixed[id] { blocks.is_protected(rebuilt.tree, rebuilt.new_ids[id]) }
+proof fn fixed_node_stays_fixed(rebuilt: Rebuilt, block: Block, id: Int) {
+  require is_rebuilt_intact(rebuilt, block), 0 <= id < block.tree.nodes.size
+  decreases block.tree.nodes.size - id
+  claim if block.is_fixed[id] { blocks.is_protected(rebuilt.tree, rebuilt.new_ids[id]) }
 
-  if is_fixed[id] and tree.nodes[id].kind is not :fixed(_) {
-    user = trees.fixed_user(tree, id)
-    fixed_node_stays_fixed(rebuilt, tree, is_fixed, labels, user)
+  if block.is_fixed[id] and block.tree.nodes[id].kind is not :fixed(_) {
+    user = trees.fixed_user(block.tree, id)
+    fixed_node_stays_fixed(rebuilt, block, user)
     if rebuilt.new_ids[user] is some(new_user) { trees.operands_are_fixed(rebuilt.tree, new_user) }
   }
 }
 
-proof fn fixed_node_was_fixed(
-  rebuilt: Rebuilt,
-  tree: Tree,
-  is_fixed: [Bool],
-  labels: Labels,
-  at: Int,
-) {
-  require is_rebuilt_intact(rebuilt, tree, is_fixed, labels), 0 <= at < rebuilt.tree.nodes.size
+proof fn fixed_node_was_fixed(rebuilt: Rebuilt, block: Block, at: Int) {
+  require is_rebuilt_intact(rebuilt, block), 0 <= at < rebuilt.tree.nodes.size
   decreases rebuilt.tree.nodes.size - at
   claim if trees.is_in_fixed_group(rebuilt.tree.nodes, at) {
-    old_id(rebuilt.new_ids, at) is some(id) and is_fixed[id]
+    old_id(rebuilt.new_ids, at) is some(id) and block.is_fixed[id]
   }
 
   nodes = rebuilt.tree.nodes
   if trees.is_in_fixed_group(nodes, at) and nodes[at].kind is not :fixed(_) {
     user = trees.fixed_user(rebuilt.tree, at)
-    fixed_node_was_fixed(rebuilt, tree, is_fixed, labels, user)
+    fixed_node_was_fixed(rebuilt, block, user)
     if old_id(rebuilt.new_ids, user) is some(old_user)
         and nodes[user].operands.find(at) is some(place) {
-      prove rebuilt.new_ids[tree.nodes[old_user].operands[place]] == nodes[user].operands[place]
+      prove rebuilt.new_ids[block.tree.nodes[old_user].operands[place]]
+        == nodes[user].operands[place]
     }
   }
 }
 
-pub proof fn protection_stays(rebuilt: Rebuilt, tree: Tree, is_fixed: [Bool], labels: Labels) {
-  require is_rebuilt_intact(rebuilt, tree, is_fixed, labels)
-  claim blocks.has_same_protection(rebuilt.tree, rebuilt.new_ids, tree)
+pub proof fn protection_stays(rebuilt: Rebuilt, block: Block) {
+  require is_rebuilt_intact(rebuilt, block)
+  claim blocks.has_same_protection(rebuilt.tree, rebuilt.new_ids, block.tree)
 
-  prove every id, flag in is_fixed {
+  prove every id, flag in block.is_fixed {
     if flag { blocks.is_protected(rebuilt.tree, rebuilt.new_ids[id]) }
   } by {
-    fixed_node_stays_fixed(rebuilt, tree, is_fixed, labels, id)
+    fixed_node_stays_fixed(rebuilt, block, id)
   }
 
   prove every at in 0..rebuilt.tree.nodes.size {
     if trees.is_in_fixed_group(rebuilt.tree.nodes, at) {
-      old_id(rebuilt.new_ids, at) is some(id) and is_fixed[id]
+      old_id(rebuilt.new_ids, at) is some(id) and block.is_fixed[id]
     }
   } by {
-    fixed_node_was_fixed(rebuilt, tree, is_fixed, labels, at)
+    fixed_node_was_fixed(rebuilt, block, at)
   }
 }
