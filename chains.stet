@@ -47,97 +47,46 @@ pub fn rebuild_all(block: Block) -> Rebuilt {
 }
 
 // A copy of each node, and a second version of each chain. The version that loses is left unused.
-type Draft { tree: Tree, ids: List<NodeId>, labels: ProofOnly<Labels>, lost: ProofOnly<Lost> }
+type Draft {
+  tree: Tree = Tree(),
+  ids: List<NodeId> = [],  // For each old node that's done, the version that won.
+
+  // For each node of the draft, whether it's a kept value that's done. The flags are added only
+  // once a node is done, so a kept value stops its users' chains, but doesn't stop its own.
+  stops_chain: List<Bool> = [],
+  history: ProofOnly<History> = proof_only(no_history()),
+}
 
 // A node is only helped by an operand that comes sooner, so the best shape for each chain, taken
-// from the inputs up, is the best for every result.
+// from the inputs up, is the best for every result. The argument is in proofs/progress.stet.
 fn make_draft(block: Block) -> Draft {
-  claim result.ids.size == block.tree.nodes.size
-    and are_no_later(result.tree, result.ids, block.tree)
-  claim are_carried(result.labels, result.ids, block.labels)
-  claim are_regrouped(pick(result.tree.terms(result.labels), result.ids), block)
-  claim are_counted(result.tree, result.ids, result.lost.ids, result.labels, block.tree)
-  claim are_intact(result.tree, result.ids, block)
+  claim is_finished(result, block)
 
-  var draft = Tree(), draft_ids = List<NodeId>(), is_kept_in_draft = List<Bool>()
   is_inner = find_inner_links(block)
-
-  // For the proof: how each node that's done became its new one, the block.labels of the new ones,
-  // and the operations of the versions that lost.
-  spec var rewrites = List<Rewrite>()
-  spec var draft_labels = terms.no_labels()
-  spec var lost = List<Int>()
+  var draft = Draft {}
   for id, node in block.tree.nodes {
-    invariant draft_ids.size == id and are_no_later(draft, draft_ids, block.tree)
-    invariant is_kept_in_draft.size == draft.nodes.size
-    invariant are_on_kept(draft_labels, is_kept_in_draft, draft.nodes)
-    invariant are_carried(draft_labels, draft_ids, block.labels)
-
-    // Each node that's done was changed only as its laws allow.
-    invariant are_rewrites(rewrites, block, pick(draft.terms(draft_labels), draft_ids))
-
-    // It's as early as it can be.
-    invariant are_tight(pick(draft.terms(draft_labels), draft_ids), block, is_inner)
-
-    // Leaving out what lost, no node has been copied or merged.
-    invariant are_counted(draft, draft_ids, lost, draft_labels, block.tree)
-
-    // Each node in a fixed group has its own operands still.
-    invariant are_intact(draft, draft_ids, block)
+    invariant draft.ids.size == id and is_sound(draft, block, is_inner)
 
     spec earlier = draft
-    spec was_kept = is_kept_in_draft
-    spec done = pick(draft.terms(draft_labels), draft_ids)
-    copied = draft.add(node.kind, trees.renumber(node.operands, draft_ids))
-    prove draft.terms(draft_labels)[copied] == next_copy(block.tree, done)
-    prove are_on_kept(draft_labels, is_kept_in_draft, draft.nodes)
-    spec with_copy = draft
-    proof replaces_itself(draft, copied, draft_labels)
-    draft_id = if is_inner[id] or block.is_fixed[id] {
+    copied = draft.tree.add(node.kind, trees.renumber(node.operands, draft.ids))
+    spec with_copy = draft.tree
+    winner = if is_inner[id] or block.is_fixed[id] {
       copied
     } else {
-      improve(edit draft, is_kept_in_draft, copied, proof_only(draft_labels))
+      improve(edit draft.tree, draft.stops_chain, copied, proof_only(draft.history.labels))
     }
 
-    spec losers = losing_links(with_copy, was_kept, copied, draft, draft_id)
-    prove replaces(draft, draft_id, losers, with_copy, copied, draft_labels)
-    is_kept_in_draft.grow_to(draft.nodes.size, false)
-    is_kept_in_draft[draft_id] = block.is_kept[id]
+    draft.ids.push(winner)
+    draft.stops_chain.grow_to(draft.tree.nodes.size, false)
+    draft.stops_chain[winner] = block.is_kept[id]
 
-    spec after = draft.terms(draft_labels)[draft_id]
-    proof finishes.ready_is_finish(draft, draft_id, draft_labels)
-    proof next_node_is_no_later(earlier, draft, draft_ids, draft_id, block.tree)
-    proof next_node_is_labeled(earlier, draft, draft_ids, draft_id, draft_labels, block.labels)
-    proof next_node_is_rewritten(rewrites, block, done, after)
-    proof next_node_is_tight(rewrites, block, is_inner, done, after)
-    proof next_node_is_counted(
-      earlier,
-      with_copy,
-      draft,
-      draft_ids,
-      draft_id,
-      lost,
-      losers,
-      draft_labels,
-      block.labels.at(id),
-      block.tree,
-    )
-    proof next_node_is_intact(
-      earlier, with_copy, draft, draft_ids, draft_id, losers, draft_labels, block,
-    )
-    spec lost = lost + losers
-    spec rewrites = rewrites + [next_rewrite(rewrites, block, after)]
-    spec draft_labels = with_label(draft_labels, draft, draft_id, block.labels.at(id))
-    draft_ids.push(draft_id)
+    spec step = Step { earlier, with_copy, tree: draft.tree, winner }
+    draft.history = proof_only(step.history(block))
+    proof step_leaves_sound(draft, step, block, is_inner)
   }
 
-  proof all_are_done(rewrites, block, is_inner, pick(draft.terms(draft_labels), draft_ids))
-  Draft {
-    tree: draft,
-    ids: draft_ids,
-    labels: proof_only(draft_labels),
-    lost: proof_only(Lost { ids: lost }),
-  }
+  proof all_are_done(draft, block, is_inner)
+  draft
 }
 
 // Says of each node whether it's in a chain, below the head.
@@ -163,27 +112,20 @@ fn chain_operator(kind: Kind) -> read Operator? {
 fn is_link(kind: Kind, operator: Operator) -> Bool { kind is :operation(own) and own == operator }
 
 // Returns the head of a faster version of the chain under `head`, or `head` itself if there's none.
-fn improve(edit draft: Tree, is_kept: [Bool], head: NodeId, labels: ProofOnly<Labels>) -> NodeId {
-  proved require is_kept.size <= head < draft.nodes.size
-    and are_on_kept(labels, is_kept, draft.nodes)
-  claim draft.extends(old draft, labels) and result < draft.nodes.size
-  claim result >= head and draft.nodes[result].kind == draft.nodes[head].kind
-  claim draft.nodes[result].ready <= draft.nodes[head].ready
-  claim result == head or is_same_chain(draft.terms(labels)[head], draft.terms(labels)[result])
-  claim finishes.is_best_shape(draft.terms(labels)[result], draft.terms(labels)[head])
-  claim replaces(
-    draft,
-    result,
-    losing_links(old draft, is_kept, head, draft, result),
-    old draft,
-    head,
-    labels,
-  )
+fn improve(
+  edit draft: Tree,
+  stops_chain: [Bool],
+  head: NodeId,
+  labels: ProofOnly<Labels>,
+) -> NodeId {
+  proved require stops_chain.size <= head < draft.nodes.size
+    and are_on_stops(labels, stops_chain, draft.nodes)
+  claim is_best_version(draft, result, old draft, head, stops_chain, labels)
 
   proof terms.term_of_node(draft.nodes, head, labels)
   operator = chain_operator(draft.nodes[head].kind) else return head
-  var operands = chain_operands(draft, is_kept, head, operator)
-  proof operands_are_spread(draft, is_kept, head, operator, labels)
+  var operands = chain_operands(draft, stops_chain, head, operator)
+  proof operands_are_spread(draft, stops_chain, head, operator, labels)
   proof finishes.best_shape_is_no_later(draft.terms(labels)[head], operator)
   if operands.size <= 2 or operator.delay == 0 { return head }  // Every shape takes the same time.
 
@@ -200,7 +142,16 @@ fn improve(edit draft: Tree, is_kept: [Bool], head: NodeId, labels: ProofOnly<La
   shape = shapes.earliest(times, operator.delay)
   rebuilt = build(edit draft, operator, operands, shape, labels)
   proof finishes.ready_is_finish(draft, rebuilt, labels)
-  proof either_version_can_lose(old draft, is_kept, head, chain, operands, draft, rebuilt, labels)
+  proof either_version_can_lose(
+    old draft,
+    stops_chain,
+    head,
+    chain,
+    operands,
+    draft,
+    rebuilt,
+    labels,
+  )
   if draft.nodes[rebuilt].ready < draft.nodes[head].ready { rebuilt } else { head }
 }
 
@@ -216,18 +167,22 @@ fn sort_by_ready(tree: Tree, edit ids: List<NodeId>) {
   )
 }
 
-// Returns a chain's operands from left to right. The flags in `is_kept` end before the head, so
-// that a kept value's own chain is opened.
-fn chain_operands(tree: Tree, is_kept: [Bool], head: NodeId, operator: Operator) -> List<NodeId> {
+// Returns a chain's operands from left to right. A node that has no flag yet doesn't stop it.
+fn chain_operands(
+  tree: Tree,
+  stops_chain: [Bool],
+  head: NodeId,
+  operator: Operator,
+) -> List<NodeId> {
   proved require head < tree.nodes.size and operator.is_associative
   claim every id in result { id < tree.nodes.size }
-  claim result == operands_under(tree.nodes, is_kept, head, operator)
+  claim result == operands_under(tree.nodes, stops_chain, head, operator)
 
   var found = List<NodeId>(), pending: List<NodeId> = [head]
   while pending.pop() is some(id) {
-    invariant pending.flat_map(top => operands_under(tree.nodes, is_kept, top, operator))
+    invariant pending.flat_map(top => operands_under(tree.nodes, stops_chain, top, operator))
         + found.reversed()
-      == operands_under(tree.nodes, is_kept, head, operator)
+      == operands_under(tree.nodes, stops_chain, head, operator)
 
     // A user's project needs a measure that takes no claims, so this is the room left in the lists.
     decreases (2 * Size.max_items() - pending.size - found.size, pending.size)
@@ -236,7 +191,7 @@ fn chain_operands(tree: Tree, is_kept: [Bool], head: NodeId, operator: Operator)
     proof terms.term_of_node(tree.nodes, id, terms.no_labels())
     prove pending + (found + [id]).reversed() == pending + [id] + found.reversed()
     spec nodes_left = terms.total_size(pick(tree.terms(terms.no_labels()), pending + [id]))
-    if is_link(node.kind, operator) and is_kept.get(id) != true {
+    if is_link(node.kind, operator) and stops_chain.get(id) != true {
       // A link has just these two, and naming them shows that the room left falls.
       prove node.operands[..2] == node.operands
       pending.extend(node.operands[..2])
@@ -408,6 +363,34 @@ pub spec fn has_tight_values(
       at < after.size and is_tight(after[at])
     }
   }
+}
+
+// Whether the draft has only gained a version of the chain under `head`, if anything, and `winner`
+// is the head of one that no shape beats.
+spec fn is_best_version(
+  draft: Tree,
+  winner: NodeId,
+  earlier: Tree,
+  head: NodeId,
+  stops_chain: [Bool],
+  labels: Labels,
+) -> Bool {
+  all = draft.terms(labels)
+  head < earlier.nodes.size
+    and draft.extends(earlier, labels)
+    and head <= winner < draft.nodes.size
+    and draft.nodes[winner].kind == draft.nodes[head].kind
+    and draft.nodes[winner].ready <= draft.nodes[head].ready
+    and (winner == head or is_same_chain(all[head], all[winner]))
+    and finishes.is_best_shape(all[winner], all[head])
+    and replaces(
+      draft,
+      winner,
+      losing_links(earlier, stops_chain, head, draft, winner),
+      earlier,
+      head,
+      labels,
+    )
 }
 
 // The operands of the chains under some nodes, from left to right.

@@ -89,9 +89,7 @@ pub proof fn counts_any_user(nodes: [Node], users: [Int], id: NodeId) {
 
 // By induction from the last node down.
 proof fn just_the_lost_are_dropped(draft: Draft, block: Block, survives: [Bool], first: Int) {
-  require draft.ids.size == block.tree.nodes.size, are_no_later(draft.tree, draft.ids, block.tree)
-  require are_carried(draft.labels, draft.ids, block.labels)
-  require are_counted(draft.tree, draft.ids, draft.lost.ids, draft.labels, block.tree)
+  require is_finished(draft, block)
   require survives.size == draft.tree.nodes.size, 0 <= first <= survives.size
   require every id, is_survivor in survives {
     is_survivor
@@ -100,21 +98,22 @@ proof fn just_the_lost_are_dropped(draft: Draft, block: Block, survives: [Bool],
   }
 
   decreases survives.size - first
-  claim survive_or_lose(survives, draft.lost.ids, first)
+  claim survive_or_lose(survives, draft.history.lost, first)
 
   if first < survives.size {
     just_the_lost_are_dropped(draft, block, survives, first + 1)
-    tally_counts_surviving_users(draft.tree, survives, draft.lost.ids, first)
-    times_lost = draft.lost.ids.count_of(first)
+    tally_counts_surviving_users(draft.tree, survives, draft.history.lost, first)
+    times_lost = draft.history.lost.count_of(first)
     if draft.ids.find_where(id => id == first) is some(origin) {
       // A kept value never loses, and is a result or is used. Any other has one use or loss at
       // most.
-      prove tally(draft.tree.nodes, draft.lost.ids, first) == use_count(block.tree.nodes, origin)
+      prove tally(draft.tree.nodes, draft.history.lost, first)
+        == use_count(block.tree.nodes, origin)
       prove block.results.any(listed => draft.ids[listed] == first) == block.results.has(origin)
       prove if block.is_kept[origin] { times_lost == 0 }
     } else {
       // A node that no old id leads to either has one surviving user or has lost once.
-      prove tally(draft.tree.nodes, draft.lost.ids, first) == 1
+      prove tally(draft.tree.nodes, draft.history.lost, first) == 1
     }
   }
 }
@@ -128,7 +127,7 @@ spec fn is_final(
   final_ids: [NodeId],
 ) -> Bool {
   draft.tree.has_all_operands(survives)
-    and survive_or_lose(survives, draft.lost.ids, 0)
+    and survive_or_lose(survives, draft.history.lost, 0)
     and regrouped.is_copy_of(draft.tree, ids_where(survives), final_ids)
     and new_ids.size == draft.ids.size
     and every done, id in draft.ids {
@@ -165,13 +164,13 @@ proof fn dropping_keeps_nodes(
   block: Block,
 ) {
   spec nodes = draft.tree.nodes
-  spec lost = draft.lost.ids
+  spec lost = draft.history.lost
   spec origins = ids_where(survives)
 
   require is_final(regrouped, new_ids, draft, survives, final_ids)
   require draft.ids.size == block.tree.nodes.size, are_no_later(draft.tree, draft.ids, block.tree)
-  require are_carried(draft.labels, draft.ids, block.labels),
-    are_counted(draft.tree, draft.ids, lost, draft.labels, block.tree)
+  require are_carried(draft.history.labels, draft.ids, block.labels)
+  require are_counted(draft.tree, draft.ids, lost, draft.history.labels, block.tree)
 
   claim lacks_only_links(new_ids, block.tree, block.labels) by {
     prove every id in draft.ids { survives[id] or lost.has(id) }
@@ -227,21 +226,18 @@ proof fn dropping_keeps_values(
   final_ids: [NodeId],
   block: Block,
 ) {
-  require is_final(regrouped, new_ids, draft, survives, final_ids)
-  require are_no_later(draft.tree, draft.ids, block.tree),
-    are_carried(draft.labels, draft.ids, block.labels)
-  require are_regrouped(pick(draft.tree.terms(draft.labels), draft.ids), block)
+  require is_final(regrouped, new_ids, draft, survives, final_ids), is_finished(draft, block)
   claim has_regrouped_values(regrouped, new_ids, block.tree, block.is_fixed, block.labels)
   claim has_tight_values(regrouped, new_ids, block.results, block.is_kept, block.labels)
 
   new_labels = carried(block.labels, new_ids, regrouped)
   prove every id, is_survivor in survives {
-    if is_survivor { new_labels.at(final_ids[id]) == draft.labels.at(id) }
+    if is_survivor { new_labels.at(final_ids[id]) == draft.history.labels.at(id) }
   } by {
     old_id_stays(regrouped, new_ids, draft, survives, final_ids, block.tree, id)
   }
 
-  done = pick(draft.tree.terms(draft.labels), draft.ids)
+  done = draft.done()
   prove every id, new_id in new_ids {
     if new_id is some(at) {
       at < regrouped.nodes.size and regrouped.terms(new_labels)[at] == done[id]
@@ -251,7 +247,7 @@ proof fn dropping_keeps_values(
       regrouped,
       new_labels,
       draft.tree,
-      draft.labels,
+      draft.history.labels,
       survives,
       final_ids,
       draft.ids[id],

@@ -2,6 +2,131 @@
 
 part of chains
 
+// What only the proof remembers about a draft.
+spec data History {
+  labels: Labels,           // Those of the draft's nodes.
+  rewrites: List<Rewrite>,  // How each old node that's done became its new version.
+  lost: List<Int>,          // The operations of the versions that lost.
+}
+
+spec fn no_history() -> History {
+  History { labels: terms.no_labels(), rewrites: [], lost: [] }
+}
+
+// The new version of each old node that's done.
+spec fn Draft.done(self) -> [Term] { pick(@tree.terms(@history.labels), @ids) }
+
+// What's true before each step, and after the last.
+spec fn is_sound(draft: Draft, block: Block, is_inner: [Bool]) -> Bool {
+  draft.stops_chain.size == draft.tree.nodes.size
+    and are_on_stops(draft.history.labels, draft.stops_chain, draft.tree.nodes)
+    and are_accounted_for(draft, block)
+    // Each node that's done was changed only as its laws allow, and is as early as it can be.
+    and are_rewrites(draft.history.rewrites, block, draft.done())
+    and are_tight(draft.done(), block, is_inner)
+}
+
+spec fn is_finished(draft: Draft, block: Block) -> Bool {
+  draft.ids.size == block.tree.nodes.size
+    and are_accounted_for(draft, block)
+    and are_regrouped(draft.done(), block)
+}
+
+spec fn are_accounted_for(draft: Draft, block: Block) -> Bool {
+  are_no_later(draft.tree, draft.ids, block.tree)
+    and are_carried(draft.history.labels, draft.ids, block.labels)
+    // Leaving out what lost, no node has been copied or merged.
+    and are_counted(draft.tree, draft.ids, draft.history.lost, draft.history.labels, block.tree)
+    // Each node in a fixed group has its own operands still.
+    and are_intact(draft.tree, draft.ids, block)
+}
+
+// How one more node was done: it was copied, and then the copy may have been given a rival.
+spec data Step { earlier: Draft, with_copy: Tree, tree: Tree, winner: NodeId }
+
+// The node's id in the block, and that of its copy in the draft.
+spec fn Step.id(self) -> Int { @earlier.ids.size }
+spec fn Step.copied(self) -> Int { @earlier.tree.nodes.size }
+
+spec fn Step.copies_next_node(self, block: Block) -> Bool {
+  node = block.tree.nodes.get(@id()) else return false
+  @with_copy.nodes.size == @copied() + 1
+    and @with_copy.nodes[..@copied()] == @earlier.tree.nodes
+    and @with_copy.nodes[@copied()].kind == node.kind
+    and @with_copy.nodes[@copied()].operands == node.operands.map(operand => @earlier.ids[operand])
+}
+
+spec fn Step.losers(self) -> [Int] {
+  require @copied() < @with_copy.nodes.size
+
+  losing_links(@with_copy, @earlier.stops_chain, @copied(), @tree, @winner)
+}
+
+spec fn Step.replaces_copy(self) -> Bool {
+  @copied() < @with_copy.nodes.size
+    and @winner < @tree.nodes.size
+    and replaces(@tree, @winner, @losers(), @with_copy, @copied(), @earlier.history.labels)
+}
+
+// The winner's term, without the label that it's about to get.
+spec fn Step.after(self) -> Term { pick(@tree.terms(@earlier.history.labels), [@winner])[0] }
+
+spec fn Step.labels(self, block: Block) -> Labels {
+  with_label(@earlier.history.labels, @tree, @winner, block.labels.at(@id()))
+}
+
+spec fn Step.history(self, block: Block) -> History {
+  require @copied() < @with_copy.nodes.size
+  require @earlier.history.rewrites.size < block.tree.nodes.size
+
+  rewrites = @earlier.history.rewrites
+  History {
+    labels: @labels(block),
+    rewrites: rewrites + [next_rewrite(rewrites, block, @after())],
+    lost: @earlier.history.lost + @losers(),
+  }
+}
+
+proof fn step_leaves_sound(draft: Draft, step: Step, block: Block, is_inner: [Bool]) {
+  spec earlier = step.earlier
+  spec labels = earlier.history.labels
+  spec id = step.id()
+
+  require flags_inner_links(is_inner, block), is_sound(earlier, block, is_inner)
+  require step.copies_next_node(block), is_inner.size == block.tree.nodes.size
+  require if is_inner[id] or block.is_fixed[id] {
+    identical(step.tree, step.with_copy) and step.winner == step.copied()
+  } else {
+    is_best_version(
+      step.tree,
+      step.winner,
+      step.with_copy,
+      step.copied(),
+      earlier.stops_chain,
+      labels,
+    )
+  }
+
+  require identical(draft.tree, step.tree), draft.ids == earlier.ids + [step.winner]
+  require draft.history == step.history(block), draft.stops_chain.size == draft.tree.nodes.size
+  require every at, stops in draft.stops_chain {
+    stops == if at == step.winner { block.is_kept[id] } else { earlier.stops_chain.get(at) == true }
+  }
+
+  claim is_sound(draft, block, is_inner)
+
+  prove step.with_copy.terms(labels)[step.copied()] == next_copy(block.tree, earlier.done())
+  replaces_itself(step.with_copy, step.copied(), labels)
+  prove step.replaces_copy()
+  finishes.ready_is_finish(step.tree, step.winner, labels)
+  next_node_is_no_later(step, block)
+  next_node_is_labeled(step, block)
+  next_node_is_rewritten(earlier.history.rewrites, block, earlier.done(), step.after())
+  next_node_is_tight(earlier.history.rewrites, block, is_inner, earlier.done(), step.after())
+  next_node_is_counted(step, block)
+  next_node_is_intact(step, block)
+}
+
 // Whether every node that's flagged is in the chain of the one operation that uses it.
 spec fn flags_inner_links(is_inner: [Bool], block: Block) -> Bool {
   opaque
@@ -33,17 +158,16 @@ spec fn are_no_later(draft: Tree, ids: [NodeId], tree: Tree) -> Bool {
   }
 }
 
-proof fn next_node_is_no_later(earlier: Tree, draft: Tree, ids: [NodeId], id: NodeId, tree: Tree) {
-  require are_no_later(earlier, ids, tree), ids.size < tree.nodes.size
-  require earlier.nodes.is_prefix_of(draft.nodes), earlier.nodes.size <= id < draft.nodes.size
+proof fn next_node_is_no_later(step: Step, block: Block) {
+  spec nodes = step.tree.nodes
 
-  spec node = tree.nodes[ids.size]
-  spec copied = draft.nodes[earlier.nodes.size]
+  require are_no_later(step.earlier.tree, step.earlier.ids, block.tree),
+    step.copies_next_node(block)
+  require step.with_copy.nodes.is_prefix_of(nodes), step.copied() <= step.winner < nodes.size
+  require nodes[step.winner].kind == nodes[step.copied()].kind
+  require nodes[step.winner].ready <= nodes[step.copied()].ready
 
-  require copied.kind == node.kind, copied.operands == node.operands.map(operand => ids[operand])
-  require draft.nodes[id].kind == copied.kind, draft.nodes[id].ready <= copied.ready
-
-  claim are_no_later(draft, ids + [id], tree)
+  claim are_no_later(step.tree, step.earlier.ids + [step.winner], block.tree)
 }
 
 // Whether the nodes at `ids` have the labels of the old nodes, and no others have any.
@@ -59,23 +183,22 @@ spec fn with_label(labels: Labels, draft: Tree, id: NodeId, label: Label?) -> La
   Labels { by_id: labels.by_id + added }
 }
 
-proof fn next_node_is_labeled(
-  earlier: Tree,
-  draft: Tree,
-  ids: [NodeId],
-  id: NodeId,
-  draft_labels: Labels,
-  labels: Labels,
-) {
+proof fn next_node_is_labeled(step: Step, block: Block) {
+  spec earlier = step.earlier.tree
+  spec draft = step.tree
+  spec ids = step.earlier.ids
+  spec id = step.winner
+  spec draft_labels = step.earlier.history.labels
+
   require earlier.nodes.is_prefix_of(draft.nodes), earlier.nodes.size <= id < draft.nodes.size
   require draft_labels.by_id.size == earlier.nodes.size,
     every done in ids { done < earlier.nodes.size }
-  require are_carried(draft_labels, ids, labels)
+  require are_carried(draft_labels, ids, block.labels)
 
-  spec label = labels.at(ids.size)
-  spec all_labels = with_label(draft_labels, draft, id, label)
+  spec label = block.labels.at(ids.size)
+  spec all_labels = step.labels(block)
 
-  claim are_carried(all_labels, ids + [id], labels)
+  claim are_carried(all_labels, ids + [id], block.labels)
   claim pick(draft.terms(all_labels), ids + [id])
     == pick(earlier.terms(draft_labels), ids) + [labeled(draft.terms(draft_labels)[id], label)]
 
@@ -213,14 +336,13 @@ spec fn are_regrouped(done: [Term], block: Block) -> Bool {
     }
 }
 
-proof fn all_are_done(rewrites: [Rewrite], block: Block, is_inner: [Bool], done: [Term]) {
-  require done.size == block.tree.nodes.size
-  require flags_inner_links(is_inner, block)
-  require are_rewrites(rewrites, block, done), are_tight(done, block, is_inner)
-  claim are_regrouped(done, block)
+proof fn all_are_done(draft: Draft, block: Block, is_inner: [Bool]) {
+  require draft.ids.size == block.tree.nodes.size, flags_inner_links(is_inner, block)
+  require is_sound(draft, block, is_inner)
+  claim is_finished(draft, block)
 
   // A fixed root can't change, so it's already as early as it can be.
-  prove every id, term in done {
+  prove every id, term in draft.done() {
     if not block.is_kept[id] and block.tree.nodes[id].kind is :fixed(_) { is_tight(term) }
   }
 }

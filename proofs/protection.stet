@@ -16,31 +16,16 @@ spec fn are_intact(draft: Tree, ids: [NodeId], block: Block) -> Bool {
     and every id, node in draft.nodes { node.kind is not :fixed(_) or ids.any(each => each == id) }
 }
 
-proof fn next_node_is_intact(
-  earlier: Tree,
-  with_copy: Tree,
-  draft: Tree,
-  ids: [NodeId],
-  winner: NodeId,
-  losers: [Int],
-  labels: Labels,
-  block: Block,
-) {
-  spec copied = earlier.nodes.size
-  spec done = ids.size
-
-  require done < block.tree.nodes.size
-  require with_copy.nodes.size == copied + 1, with_copy.nodes[..copied] == earlier.nodes
-  require with_copy.nodes[copied].kind == block.tree.nodes[done].kind
-  require with_copy.nodes[copied].operands
-    == block.tree.nodes[done].operands.map(operand => ids[operand])
-  require winner < draft.nodes.size, replaces(draft, winner, losers, with_copy, copied, labels)
-  require are_intact(earlier, ids, block), winner == copied or not block.is_fixed[done]
-
-  claim are_intact(draft, ids + [winner], block)
+proof fn next_node_is_intact(step: Step, block: Block) {
+  require step.copies_next_node(block), step.replaces_copy()
+  require step.winner == step.copied() or not block.is_fixed[step.id()]
+  require are_intact(step.earlier.tree, step.earlier.ids, block)
+  claim are_intact(step.tree, step.earlier.ids + [step.winner], block)
 
   // The nodes that were added are of the same kinds as those that lost.
-  prove every id in copied + 1..draft.nodes.size { draft.nodes[id].kind is :operation(_) }
+  prove every id in step.copied() + 1..step.tree.nodes.size {
+    step.tree.nodes[id].kind is :operation(_)
+  }
 }
 
 proof fn dropping_keeps_groups(
@@ -51,9 +36,7 @@ proof fn dropping_keeps_groups(
   final_ids: [NodeId],
   block: Block,
 ) {
-  require is_final(regrouped, new_ids, draft, survives, final_ids)
-  require draft.ids.size == block.tree.nodes.size, block.is_fixed.size == block.tree.nodes.size
-  require are_intact(draft.tree, draft.ids, block)
+  require is_final(regrouped, new_ids, draft, survives, final_ids), is_finished(draft, block)
   claim has_intact_groups(regrouped, new_ids, block.tree, block.is_fixed)
 }
 

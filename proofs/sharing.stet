@@ -5,8 +5,6 @@
 
 part of chains
 
-spec data Lost { ids: List<Int> }
-
 spec fn one_if(condition: Bool) -> Int {
   if condition { 1 } else { 0 }
 }
@@ -102,7 +100,7 @@ spec fn are_links(ids: [Int], nodes: [Node], labels: Labels) -> Bool {
 // The operations of the version of a chain that isn't under `winner`.
 spec fn losing_links(
   earlier: Tree,
-  is_kept: [Bool],
+  stops_chain: [Bool],
   head: NodeId,
   draft: Tree,
   winner: NodeId,
@@ -111,7 +109,7 @@ spec fn losing_links(
 
   if winner == head { return range_list(earlier.nodes.size, draft.nodes.size) }
   :operation(operator) = earlier.nodes[head].kind else return []
-  links_under(earlier.nodes, is_kept, head, operator)
+  links_under(earlier.nodes, stops_chain, head, operator)
 }
 
 // Whether `winner` takes the place of `head`, and the losers make up for the nodes that were added.
@@ -141,7 +139,7 @@ proof fn replaces_itself(tree: Tree, head: NodeId, labels: Labels) {
 
 proof fn either_version_can_lose(
   earlier: Tree,
-  is_kept: [Bool],
+  stops_chain: [Bool],
   head: NodeId,
   operator: Operator,
   operands: [NodeId],
@@ -149,12 +147,12 @@ proof fn either_version_can_lose(
   rebuilt: NodeId,
   labels: Labels,
 ) {
-  require head < earlier.nodes.size <= rebuilt, are_on_kept(labels, is_kept, earlier.nodes)
+  require head < earlier.nodes.size <= rebuilt, are_on_stops(labels, stops_chain, earlier.nodes)
   require earlier.nodes[head].kind == :operation(operator), operator.is_associative
-  require is_permutation(operands, operands_under(earlier.nodes, is_kept, head, operator))
+  require is_permutation(operands, operands_under(earlier.nodes, stops_chain, head, operator))
   require is_joined_from(draft, [rebuilt], earlier, operands, operator)
 
-  spec links = links_under(earlier.nodes, is_kept, head, operator)
+  spec links = links_under(earlier.nodes, stops_chain, head, operator)
 
   claim replaces(
     draft,
@@ -169,12 +167,12 @@ proof fn either_version_can_lose(
 
   claim replaces(draft, rebuilt, links, earlier, head, labels) by {
     prove nodes_at(draft.nodes, links) == nodes_at(earlier.nodes, links)
-    links_use_operands(earlier.nodes, is_kept, head, operator, 0)
+    links_use_operands(earlier.nodes, stops_chain, head, operator, 0)
     prove every id in 0..draft.nodes.size {
       tally(draft.nodes, links, id) + one_if(id == rebuilt)
         == use_count(earlier.nodes, id) + one_if(id == head) + one_if(id >= earlier.nodes.size)
     } by {
-      links_use_operands(earlier.nodes, is_kept, head, operator, id)
+      links_use_operands(earlier.nodes, stops_chain, head, operator, id)
     }
   }
 }
@@ -227,42 +225,32 @@ spec fn are_counted(draft: Tree, ids: [NodeId], lost: [Int], labels: Labels, tre
     }
 }
 
-proof fn next_node_is_counted(
-  earlier: Tree,
-  with_copy: Tree,
-  draft: Tree,
-  ids: [NodeId],
-  winner: NodeId,
-  lost: [Int],
-  losers: [Int],
-  labels: Labels,
-  label: Label?,
-  tree: Tree,
-) {
-  spec copied = earlier.nodes.size
-  spec done = ids.size
+proof fn next_node_is_counted(step: Step, block: Block) {
+  spec earlier = step.earlier.tree
+  spec ids = step.earlier.ids
+  spec lost = step.earlier.history.lost
+  spec labels = step.earlier.history.labels
 
-  require done < tree.nodes.size, are_no_later(earlier, ids, tree), labels.by_id.size == copied
-  require with_copy.nodes.size == copied + 1, with_copy.nodes[..copied] == earlier.nodes
-  require with_copy.nodes[copied].kind == tree.nodes[done].kind
-  require with_copy.nodes[copied].operands == tree.nodes[done].operands.map(operand => ids[operand])
-  require winner < draft.nodes.size, replaces(draft, winner, losers, with_copy, copied, labels)
-  require are_counted(earlier, ids, lost, labels, tree)
+  require step.copies_next_node(block), step.replaces_copy(), labels.by_id.size == step.copied()
+  require are_no_later(earlier, ids, block.tree),
+    are_counted(earlier, ids, lost, labels, block.tree)
 
   claim are_counted(
-    draft,
-    ids + [winner],
-    lost + losers,
-    with_label(labels, draft, winner, label),
-    tree,
+    step.tree,
+    ids + [step.winner],
+    lost + step.losers(),
+    step.labels(block),
+    block.tree,
   )
 
+  (tree, with_copy, draft) = (block.tree, step.with_copy, step.tree)
+  (done, copied, winner, losers) = (step.id(), step.copied(), step.winner, step.losers())
   node = with_copy.nodes[copied]
   prove with_copy.nodes == earlier.nodes + [node]
   prove tree.nodes[..done + 1] == tree.nodes[..done] + [tree.nodes[done]]
   prove nodes_at(draft.nodes, lost + losers)
     == nodes_at(earlier.nodes, lost) + nodes_at(draft.nodes, losers)
-  prove are_links(lost + losers, draft.nodes, with_label(labels, draft, winner, label))
+  prove are_links(lost + losers, draft.nodes, step.labels(block))
   prove kinds_of(draft.nodes)
     == kinds_of(earlier.nodes) + [node.kind] + kinds_of(nodes_at(draft.nodes, losers))
   prove is_permutation(
