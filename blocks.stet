@@ -4,9 +4,9 @@
 
 part proofs/blocks
 
-import ./finishes
+import ./answers { Baseline, whole_block }
 import ./regroup { NotABlock }
-import ./terms { Label, Labels }
+import ./terms { Labels }
 import ./trees { NodeId, Tree, keeps_all_shared, use_count }
 
 // A block that has been checked, with all that has to be known of its nodes to rebuild it.
@@ -25,15 +25,24 @@ pub fn Block.new(tree: Tree, results: [NodeId]) -> Block fails NotABlock {
   from tree
   claim succeeds == is_block(tree, results)
   claim if fails NotABlock(reason) { is_first_fault(reason, tree, results) }
-  claim if succeeds { result.is_of(tree, results, labels_of(tree, results)) }
   claim if succeeds {
-    every id in 0..tree.nodes.size { result.is_kept[id] == keeps(tree, results, id) }
+    result.is_of(tree, results, whole_block(tree, results).labels())
+  }
+
+  claim if succeeds {
+    every id in 0..tree.nodes.size { result.is_kept[id] == whole_block(tree, results).keeps(id) }
   }
 
   is_kept = find_kept(tree, results)
   is_fixed = find_fixed(tree)
   proof fixed_groups_are_flagged(is_fixed, tree, is_kept)
-  Block { tree, results, is_kept, is_fixed, labels: proof_only(labels_of(tree, results)) }
+  Block {
+    tree,
+    results,
+    is_kept,
+    is_fixed,
+    labels: proof_only(whole_block(tree, results).labels()),
+  }
 }
 
 // One tree shares no node, so no chain has to stop early, and no value needs a label.
@@ -59,7 +68,7 @@ pub fn find_kept(tree: Tree, results: [NodeId]) -> List<Bool> fails NotABlock {
   claim if fails NotABlock(reason) { is_first_fault(reason, tree, results) }
   claim if succeeds {
     result.size == tree.nodes.size
-      and every id in 0..tree.nodes.size { result[id] == keeps(tree, results, id) }
+      and every id in 0..tree.nodes.size { result[id] == whole_block(tree, results).keeps(id) }
   }
 
   check_results(tree, results)
@@ -111,11 +120,13 @@ pub fn find_fixed(tree: Tree) -> List<Bool> {
 
 // The claims above are written in terms of these definitions.
 
+// What the rebuilding is held to, which takes the block's word for what's fixed.
+pub spec fn Block.baseline(self) -> Baseline {
+  Baseline { ..whole_block(@tree, @results), is_fixed: @is_fixed }
+}
+
 spec fn Block.is_of(self, tree: Tree, results: [NodeId], labels: Labels) -> Bool {
-  identical(@tree, tree)
-    and @results == results
-    and @labels == labels
-    and every id, flag in @is_fixed { flag == trees.is_in_fixed_group(tree.nodes, id) }
+  identical(@baseline(), whole_block(tree, results)) and @labels == labels
 }
 
 pub spec fn is_block(tree: Tree, results: [NodeId]) -> Bool {
@@ -148,10 +159,6 @@ spec fn are_nodes(ids: [NodeId], tree: Tree) -> Bool {
 
 spec fn uses(tree: Tree, results: [NodeId], id: NodeId) -> Bool {
   results.has(id) or use_count(tree.nodes, id) > 0
-}
-
-pub spec fn keeps(tree: Tree, results: [NodeId], id: NodeId) -> Bool {
-  results.has(id) or use_count(tree.nodes, id) > 1
 }
 
 // Whether each node that isn't kept is either a result or an operand, just once.
@@ -194,112 +201,4 @@ spec fn are_labels_for(labels: Labels, tree: Tree, is_kept: [Bool], is_fixed: [B
         none => not is_kept[id]
       }
     }
-}
-
-// Each kept value and each input is labeled with its id, so that no other can stand in for it.
-pub spec fn labels_of(tree: Tree, results: [NodeId]) -> Labels {
-  Labels { by_id: range_list(0, tree.nodes.size).map(id => label_of(tree, results, id)) }
-}
-
-spec fn label_of(tree: Tree, results: [NodeId], id: Int) -> Label? {
-  require 0 <= id < tree.nodes.size
-
-  if not keeps(tree, results, id) and tree.nodes[id].kind is not :input(_) { return none }
-  Label { number: id, is_fixed: trees.is_in_fixed_group(tree.nodes, id) }
-}
-
-// The same labels, on the new nodes that the old ids lead to.
-pub spec fn carried(labels: Labels, new_ids: [NodeId?], regrouped: Tree) -> Labels {
-  Labels {
-    by_id: range_list(0, regrouped.nodes.size).map(at => labels.at(try old_id(new_ids, at))),
-  }
-}
-
-pub spec fn old_id(new_ids: [NodeId?], at: Int) -> Int? {
-  new_ids.find_where(new_id => new_id is some(own) and own == at)
-}
-
-// Whether the old ids that lead nowhere are all of unlabeled, associative operations.
-pub spec fn lacks_only_links(new_ids: [NodeId?], tree: Tree, labels: Labels) -> Bool {
-  new_ids.size == tree.nodes.size and every id, new_id in new_ids {
-    new_id is not none
-      or (labels.at(id) is none
-        and tree.nodes[id].kind is :operation(operator)
-        and operator.is_associative)
-  }
-}
-
-// Whether each old id leads to a node of its own, if any, which is of the same kind, is no later
-// and is an operand just as often. Any other new node is an operand once.
-pub spec fn has_same_nodes(regrouped: Tree, new_ids: [NodeId?], tree: Tree) -> Bool {
-  new_ids.size == tree.nodes.size
-    and (every id, new_id in new_ids {
-      if new_id is some(at) {
-        at < regrouped.nodes.size
-          and old_id(new_ids, at) == id
-          and regrouped.nodes[at].kind == tree.nodes[id].kind
-          and regrouped.nodes[at].ready <= tree.nodes[id].ready
-          and use_count(regrouped.nodes, at) == use_count(tree.nodes, id)
-      }
-    })
-    and every at in 0..regrouped.nodes.size {
-      old_id(new_ids, at) is not none or use_count(regrouped.nodes, at) == 1
-    }
-}
-
-// Whether each node that an old id leads to is a regrouping of the old one, and is just the same if
-// that's in a fixed group.
-pub spec fn has_same_values(
-  regrouped: Tree,
-  new_ids: [NodeId?],
-  tree: Tree,
-  labels: Labels,
-) -> Bool {
-  before = tree.terms(labels)
-  after = regrouped.terms(carried(labels, new_ids, regrouped))
-  new_ids.size == tree.nodes.size and every id, new_id in new_ids {
-    if new_id is some(at) {
-      at < after.size
-        and terms.is_regrouping(before[id], after[at])
-        and (not trees.is_in_fixed_group(tree.nodes, id) or after[at] == before[id])
-    }
-  }
-}
-
-// Whether each node that was in a fixed group leads to one that's in a fixed group, and no others
-// are.
-pub spec fn has_same_protection(regrouped: Tree, new_ids: [NodeId?], tree: Tree) -> Bool {
-  fixes_nothing_free(regrouped, new_ids, tree) and every id, new_id in new_ids {
-    if trees.is_in_fixed_group(tree.nodes, id) { is_protected(regrouped, new_id) }
-  }
-}
-
-pub spec fn is_protected(tree: Tree, id: NodeId?) -> Bool {
-  id is some(at) and at < tree.nodes.size and trees.is_in_fixed_group(tree.nodes, at)
-}
-
-// Whether each new node that's in a fixed group comes from an old one that was.
-pub spec fn fixes_nothing_free(regrouped: Tree, new_ids: [NodeId?], tree: Tree) -> Bool {
-  new_ids.size == tree.nodes.size and every at in 0..regrouped.nodes.size {
-    if trees.is_in_fixed_group(regrouped.nodes, at) {
-      old_id(new_ids, at) is some(id) and trees.is_in_fixed_group(tree.nodes, id)
-    }
-  }
-}
-
-// Whether each kept value leads to a node, and no allowed regrouping of it is ready before that is.
-pub spec fn has_unbeaten_values(
-  regrouped: Tree,
-  new_ids: [NodeId?],
-  tree: Tree,
-  results: [NodeId],
-) -> Bool {
-  before = tree.terms(labels_of(tree, results))
-  new_ids.size == tree.nodes.size and every id in 0..tree.nodes.size {
-    if keeps(tree, results, id) {
-      new_ids[id] is some(at)
-        and at < regrouped.nodes.size
-        and finishes.is_unbeaten_in_any_block(regrouped.nodes[at].ready, before[id])
-    }
-  }
 }

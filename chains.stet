@@ -6,7 +6,8 @@
 
 part proofs/links, proofs/progress, proofs/sharing, proofs/dropping, proofs/protection
 
-import ./blocks { Block, carried, lacks_only_links, old_id }
+import ./answers { carried, has_expected_ids, has_same_nodes, has_same_values, old_id }
+import ./blocks { Block }
 import ./finishes { has_tight_operands, is_tight }
 import ./groupings
 import ./shapes { Shape, are_all_by, finish_with, is_grouping, joined, stack_after }
@@ -23,11 +24,11 @@ pub data Rebuilt { tree: Tree, results: List<NodeId>, new_ids: List<NodeId?> }
 pub fn rebuild_all(block: Block) -> Rebuilt {
   claim result.results.size == block.results.size
     and every id in result.results { id < result.tree.nodes.size }
-  claim blocks.has_same_nodes(result.tree, result.new_ids, block.tree)
+  claim has_same_nodes(result.tree, result.new_ids, block.baseline())
   claim every at, id in block.results { result.new_ids[id] == result.results[at] }
   claim is_permutation(kinds_of(result.tree.nodes), kinds_of(block.tree.nodes))
-  claim lacks_only_links(result.new_ids, block.tree, block.labels)
-  claim has_regrouped_values(result.tree, result.new_ids, block.tree, block.is_fixed, block.labels)
+  claim has_expected_ids(result.new_ids, block.baseline(), block.labels)
+  claim has_same_values(result.tree, result.new_ids, block.baseline(), block.labels)
   claim has_tight_values(result.tree, result.new_ids, block.results, block.is_kept, block.labels)
   claim has_intact_groups(result.tree, result.new_ids, block.tree, block.is_fixed)
 
@@ -300,28 +301,6 @@ fn join_top(
     proof terms.join_keeps_spread(earlier.terms(labels), draft.terms(labels), ids, stack, operator)
     prove draft.ready_at(stack) == groupings.join_at(times, ids.size - 2, operator.delay)
   }
-}
-
-// Whether each node that an old id leads to is a regrouping of the old one, and is just the same if
-// that's flagged as fixed.
-pub spec fn has_regrouped_values(
-  regrouped: Tree,
-  new_ids: [NodeId?],
-  tree: Tree,
-  is_fixed: [Bool],
-  labels: Labels,
-) -> Bool {
-  before = tree.terms(labels)
-  after = regrouped.terms(carried(labels, new_ids, regrouped))
-  new_ids.size == tree.nodes.size
-    and is_fixed.size == new_ids.size
-    and every id, new_id in new_ids {
-      if new_id is some(at) {
-        at < after.size
-          and is_regrouping(before[id], after[at])
-          and (not is_fixed[id] or after[at] == before[id])
-      }
-    }
 }
 
 // Whether each flagged node that leads anywhere has the nodes that its own operands lead to, and

@@ -7,6 +7,7 @@ must terminate
 
 part proofs/regroup
 
+import ./answers { Baseline, whole_block }
 import ./blocks { Block }
 import ./chains
 import ./finishes
@@ -185,58 +186,14 @@ spec fn is_true_of(reason: NotATree, tree: Tree) -> Bool {
 // operators allow. A value that's a result, or is an operand more than once, is *kept*: it stays
 // one node, and the chains that use it stop there.
 pub fn block_for_earliest_finish(tree: Tree, results: [NodeId]) -> BlockPlan fails NotABlock {
-  spec labels = blocks.labels_of(tree, results)
-
   claim succeeds == blocks.is_block(tree, results)
   claim if fails NotABlock(reason) { blocks.is_first_fault(reason, tree, results) }
-
-  // The new nodes are a block too, whose results are the old ones, in the same order.
-  claim if succeeds { blocks.is_block(result.tree, result.results) }
-  claim if succeeds {
-    result.new_ids.size == tree.nodes.size
-      and result.results.size == results.size
-      and every at, id in results { result.new_ids[id] == result.results[at] }
-  }
-
-  // There are just as many of each input, and of each operator's operations.
-  claim if succeeds {
-    is_permutation(trees.kinds_of(result.tree.nodes), trees.kinds_of(tree.nodes))
-  }
-
-  // Only an associative operation that isn't kept can lead nowhere.
-  claim if succeeds { blocks.lacks_only_links(result.new_ids, tree, labels) }
-
-  // No node is copied or merged, and none is later than it was.
-  claim if succeeds { blocks.has_same_nodes(result.tree, result.new_ids, tree) }
-
-  // Each value changes only as its laws allow, and still reads the very same inputs and kept
-  // values.
-  claim if succeeds {
-    blocks.has_same_values(result.tree, result.new_ids, tree, labels)
-  }
-
-  // What was protected still is, so a second pass can't change it, and nothing else is.
-  claim if succeeds {
-    blocks.has_same_protection(result.tree, result.new_ids, tree)
-  }
-
-  // No other block that's allowed would have any result, or any other kept value, sooner.
-  claim if succeeds {
-    blocks.has_unbeaten_values(result.tree, result.new_ids, tree, results)
-  }
-
-  claim if succeeds {
-    (every id in result.results { result.tree.nodes[id].ready <= result.finish })
-      and any id in result.results {
-        result.tree.nodes[id].ready == result.finish
-          and trees.is_critical_path(result.critical_path, result.tree.nodes, id)
-      }
-  }
+  claim if succeeds { is_good_plan(result, whole_block(tree, results)) }
 
   block = Block(tree, results)
   rebuilt = chains.rebuild_all(block)
-  proof block_stays_one(tree, results, rebuilt)
-  proof kept_values_are_unbeaten(tree, results, block.is_kept, rebuilt)
+  proof rebuilt_nodes_are_a_block(rebuilt, block)
+  proof kept_values_are_unbeaten(rebuilt, block)
   proof chains.protection_stays(rebuilt, block)
   plan_of(rebuilt)
 }
@@ -251,68 +208,45 @@ pub fn needed_for_earliest_finish(tree: Tree, results: [NodeId]) -> BlockPlan fa
     reason is not :unused(_) and blocks.is_first_fault(reason, tree, results)
   }
 
-  // The new nodes are a block, whose results are the old ones, in the same order.
-  claim if succeeds { blocks.is_block(result.tree, result.results) }
-  claim if succeeds {
-    result.new_ids.size == tree.nodes.size
-      and result.results.size == results.size
-      and every at, id in results { result.new_ids[id] == result.results[at] }
-  }
-
-  // There are just as many of each input, and of each operator's operations, as were needed.
-  claim if succeeds {
-    is_permutation(
-      trees.kinds_of(result.tree.nodes),
-      trees.kinds_of(remainders.needed_nodes(tree, results)),
-    )
-  }
-
-  // A node that isn't needed leads nowhere. Of the rest, only an associative operation that isn't
-  // kept can.
-  claim if succeeds { remainders.lacks_unneeded(result.new_ids, tree, results) }
-
-  // No node is copied or merged, and none is later than it was. Just the outermost parts of a fixed
-  // group get a new mark.
-  claim if succeeds {
-    remainders.has_same_nodes(result.tree, result.new_ids, tree, results)
-  }
-
-  // Each value changes only as its laws allow, and not at all if it was in a fixed group.
-  claim if succeeds {
-    remainders.has_same_values(result.tree, result.new_ids, tree, results)
-  }
-
-  // What was protected still is if it's needed, and nothing else is.
-  claim if succeeds {
-    remainders.has_same_protection(result.tree, result.new_ids, tree, results)
-  }
-
-  // No other block that's allowed would have any result, or any other kept value, sooner.
-  claim if succeeds {
-    remainders.has_unbeaten_values(result.tree, result.new_ids, tree, results)
-  }
-
-  claim if succeeds {
-    (every id in result.results { result.tree.nodes[id].ready <= result.finish })
-      and any id in result.results {
-        result.tree.nodes[id].ready == result.finish
-          and trees.is_critical_path(result.critical_path, result.tree.nodes, id)
-      }
-  }
+  claim if succeeds { is_good_plan(result, remainders.needed_part(tree, results)) }
 
   blocks.check_results(tree, results)
   rest = remainders.remainder_of(tree, results)
   plan = block_for_earliest_finish(rest.tree, rest.results)
   proof remainders.needed_nodes_remain(rest, tree, results)
   new_ids = rest.by_old_id(plan.new_ids)
-  proof remainders.old_ids_lead_to_same_nodes(plan.tree, plan.new_ids, new_ids, rest, tree, results)
-  proof remainders.old_ids_lead_to_same_values(
-    plan.tree, plan.new_ids, new_ids, rest, tree, results,
-  )
-  proof remainders.old_ids_lead_to_same_protection(
-    plan.tree, plan.new_ids, new_ids, rest, tree, results,
-  )
+  proof plan_is_good_by_old_ids(plan, new_ids, rest, tree, results)
   BlockPlan { ..plan, new_ids }
+}
+
+// What both calls on blocks promise. answers.stet spells out each part.
+spec fn is_good_plan(plan: BlockPlan, baseline: Baseline) -> Bool {
+  (regrouped, new_ids) = (plan.tree, plan.new_ids)
+
+  // The new nodes are a block, whose results are the old ones, in the same order.
+  blocks.is_block(regrouped, plan.results)
+    and plan.results.size == baseline.results.size
+    and (every at, id in baseline.results { id < new_ids.size and new_ids[id] == plan.results[at] })
+    // There are just as many of each input, and of each operator's operations, as were needed.
+    and is_permutation(trees.kinds_of(regrouped.nodes), trees.kinds_of(baseline.needed_nodes))
+    // A node that isn't needed leads nowhere. Of the rest, only an associative operation that isn't
+    // kept can.
+    and answers.has_expected_ids(new_ids, baseline, baseline.labels())
+    // No node is copied or merged, and none is later than it was.
+    and answers.has_same_nodes(regrouped, new_ids, baseline)
+    // Each value changes only as its laws allow, and still reads the very same inputs and kept
+    // values.
+    and answers.has_same_values(regrouped, new_ids, baseline, baseline.labels())
+    // What was protected still is, so a second pass can't change it, and nothing else is.
+    and answers.has_same_protection(regrouped, new_ids, baseline)
+    // No other block that's allowed would have any result, or any other kept value, sooner.
+    and answers.has_unbeaten_values(regrouped, new_ids, baseline)
+    // The finish is that of the latest result, and the path leads to one that's ready then.
+    and (every id in plan.results { regrouped.nodes[id].ready <= plan.finish })
+    and any id in plan.results {
+      regrouped.nodes[id].ready == plan.finish
+        and trees.is_critical_path(plan.critical_path, regrouped.nodes, id)
+    }
 }
 
 // A block that's accepted as it is gets just the same answer from both calls, whose own claims say

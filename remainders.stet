@@ -4,10 +4,10 @@
 
 part proofs/remainders, proofs/renumbering
 
-import ./blocks { carried, old_id }
+import ./answers { Baseline, carried, old_id, whole_block }
+import ./blocks
 import ./chains
-import ./finishes
-import ./terms { Label, Labels }
+import ./terms
 import ./trees { Node, NodeId, Tree, ids_where, is_in_fixed_group, use_count }
 
 // The needed nodes, in their old order. What remains of each fixed group has a mark at its top.
@@ -92,7 +92,19 @@ fn of_needed(flags: [Bool], is_needed: [Bool]) -> List<Bool> {
 // The claims on leaving nodes out are written in terms of these definitions. Their ids are those of
 // the block as it was given.
 
-pub spec fn needs(tree: Tree, results: [NodeId], id: Int) -> Bool {
+// All that leaving nodes out changes about a good answer, next to `answers.whole_block`. Only the
+// needed nodes and their uses count, and what's needed of a fixed group gets marks of its own.
+pub spec fn needed_part(tree: Tree, results: [NodeId]) -> Baseline {
+  Baseline {
+    tree: with_new_marks(tree, results),
+    results,
+    is_needed: needed_flags(tree, results),
+    needed_nodes: needed_nodes(tree, results),
+    is_fixed: range_list(0, tree.nodes.size).map(id => stays_fixed(tree, results, id)),
+  }
+}
+
+spec fn needs(tree: Tree, results: [NodeId], id: Int) -> Bool {
   require 0 <= id < tree.nodes.size
   decreases tree.nodes.size - id
 
@@ -130,13 +142,8 @@ spec fn with_new_marks(tree: Tree, results: [NodeId]) -> Tree {
   tree.with_fixed(outermost_flags(tree, results))
 }
 
-pub spec fn needed_nodes(tree: Tree, results: [NodeId]) -> [Node] {
+spec fn needed_nodes(tree: Tree, results: [NodeId]) -> [Node] {
   trees.nodes_at(with_new_marks(tree, results).nodes, ids_where(needed_flags(tree, results)))
-}
-
-// Only the uses by needed nodes count.
-spec fn keeps(tree: Tree, results: [NodeId], id: NodeId) -> Bool {
-  results.has(id) or use_count(needed_nodes(tree, results), id) > 1
 }
 
 // An operation stays in a fixed group if it was in one, and an input only along with a user.
@@ -145,110 +152,4 @@ spec fn stays_fixed(tree: Tree, results: [NodeId], id: Int) -> Bool {
 
   is_in_fixed_group(tree.nodes, id)
     and (tree.nodes[id].kind is not :input(_) or has_fixed_user(tree, results, id))
-}
-
-// Each kept value and each input is labeled with its place among the needed nodes.
-spec fn labels_of(tree: Tree, results: [NodeId]) -> Labels {
-  Labels { by_id: range_list(0, tree.nodes.size).map(id => label_of(tree, results, id)) }
-}
-
-spec fn label_of(tree: Tree, results: [NodeId], id: Int) -> Label? {
-  require 0 <= id < tree.nodes.size
-
-  if not keeps(tree, results, id) and tree.nodes[id].kind is not :input(_) { return none }
-  Label {
-    number: needed_flags(tree, results)[..id].count(needed => needed),
-    is_fixed: stays_fixed(tree, results, id),
-  }
-}
-
-// Whether the old ids that lead nowhere are all those that aren't needed, and otherwise only those
-// of unlabeled, associative operations.
-pub spec fn lacks_unneeded(new_ids: [NodeId?], tree: Tree, results: [NodeId]) -> Bool {
-  new_ids.size == tree.nodes.size and every id, new_id in new_ids {
-    if needs(tree, results, id) {
-      new_id is not none
-        or (labels_of(tree, results).at(id) is none
-          and tree.nodes[id].kind is :operation(operator)
-          and operator.is_associative)
-    } else {
-      new_id is none
-    }
-  }
-}
-
-// Whether each old id leads to a node of its own, if any, which is of the same kind but for a new
-// mark, is no later and is an operand as often as it was of needed nodes. Any other new node is an
-// operand once.
-pub spec fn has_same_nodes(
-  regrouped: Tree,
-  new_ids: [NodeId?],
-  tree: Tree,
-  results: [NodeId],
-) -> Bool {
-  new_ids.size == tree.nodes.size
-    and (every id, new_id in new_ids {
-      if new_id is some(at) {
-        at < regrouped.nodes.size
-          and old_id(new_ids, at) == id
-          and regrouped.nodes[at].kind == with_new_marks(tree, results).nodes[id].kind
-          and regrouped.nodes[at].ready <= tree.nodes[id].ready
-          and use_count(regrouped.nodes, at) == use_count(needed_nodes(tree, results), id)
-      }
-    })
-    and every at in 0..regrouped.nodes.size {
-      old_id(new_ids, at) is not none or use_count(regrouped.nodes, at) == 1
-    }
-}
-
-// Whether each node that an old id leads to is a regrouping of the old one with its new marks, and
-// is just the same if that's in a fixed group.
-pub spec fn has_same_values(
-  regrouped: Tree,
-  new_ids: [NodeId?],
-  tree: Tree,
-  results: [NodeId],
-) -> Bool {
-  labels = labels_of(tree, results)
-  before = with_new_marks(tree, results).terms(labels)
-  after = regrouped.terms(carried(labels, new_ids, regrouped))
-  new_ids.size == tree.nodes.size and every id, new_id in new_ids {
-    if new_id is some(at) {
-      at < after.size
-        and terms.is_regrouping(before[id], after[at])
-        and (not stays_fixed(tree, results, id) or after[at] == before[id])
-    }
-  }
-}
-
-// Whether each needed operation that was in a fixed group leads to one that's in a fixed group, and
-// nothing that was free does.
-pub spec fn has_same_protection(
-  regrouped: Tree,
-  new_ids: [NodeId?],
-  tree: Tree,
-  results: [NodeId],
-) -> Bool {
-  blocks.fixes_nothing_free(regrouped, new_ids, tree) and every id, node in tree.nodes {
-    if is_in_fixed_group(tree.nodes, id) and needs(tree, results, id) {
-      node.kind is :input(_) or blocks.is_protected(regrouped, new_ids[id])
-    }
-  }
-}
-
-// Whether each kept value leads to a node, and no allowed regrouping of it is ready before that is.
-pub spec fn has_unbeaten_values(
-  regrouped: Tree,
-  new_ids: [NodeId?],
-  tree: Tree,
-  results: [NodeId],
-) -> Bool {
-  before = with_new_marks(tree, results).terms(labels_of(tree, results))
-  new_ids.size == tree.nodes.size and every id in 0..tree.nodes.size {
-    if needs(tree, results, id) and keeps(tree, results, id) {
-      new_ids[id] is some(at)
-        and at < regrouped.nodes.size
-        and finishes.is_unbeaten_in_any_block(regrouped.nodes[at].ready, before[id])
-    }
-  }
 }

@@ -172,7 +172,7 @@ proof fn dropping_keeps_nodes(
   require are_carried(draft.history.labels, draft.ids, block.labels)
   require are_counted(draft.tree, draft.ids, lost, draft.history.labels, block.tree)
 
-  claim lacks_only_links(new_ids, block.tree, block.labels) by {
+  claim has_expected_ids(new_ids, block.baseline(), block.labels) by {
     prove every id in draft.ids { survives[id] or lost.has(id) }
   }
 
@@ -190,7 +190,7 @@ proof fn dropping_keeps_nodes(
     )
   }
 
-  claim blocks.has_same_nodes(regrouped, new_ids, block.tree) by {
+  claim has_same_nodes(regrouped, new_ids, block.baseline()) by {
     trees.chosen_are_copied(regrouped, draft.tree, survives, final_ids)
     prove every id, is_survivor in survives {
       if is_survivor {
@@ -227,7 +227,7 @@ proof fn dropping_keeps_values(
   block: Block,
 ) {
   require is_final(regrouped, new_ids, draft, survives, final_ids), is_finished(draft, block)
-  claim has_regrouped_values(regrouped, new_ids, block.tree, block.is_fixed, block.labels)
+  claim has_same_values(regrouped, new_ids, block.baseline(), block.labels)
   claim has_tight_values(regrouped, new_ids, block.results, block.is_kept, block.labels)
 
   new_labels = carried(block.labels, new_ids, regrouped)

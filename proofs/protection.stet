@@ -42,8 +42,8 @@ proof fn dropping_keeps_groups(
 
 // Whether the flags are on just the nodes in fixed groups, and those have been rebuilt intact.
 spec fn is_rebuilt_intact(rebuilt: Rebuilt, block: Block) -> Bool {
-  blocks.has_same_nodes(rebuilt.tree, rebuilt.new_ids, block.tree)
-    and lacks_only_links(rebuilt.new_ids, block.tree, block.labels)
+  has_same_nodes(rebuilt.tree, rebuilt.new_ids, block.baseline())
+    and has_expected_ids(rebuilt.new_ids, block.baseline(), block.labels)
     and has_intact_groups(rebuilt.tree, rebuilt.new_ids, block.tree, block.is_fixed)
     and every id, flag in block.is_fixed { flag == trees.is_in_fixed_group(block.tree.nodes, id) }
 }
@@ -52,7 +52,7 @@ spec fn is_rebuilt_intact(rebuilt: Rebuilt, block: Block) -> Bool {
 proof fn fixed_node_stays_fixed(rebuilt: Rebuilt, block: Block, id: Int) {
   require is_rebuilt_intact(rebuilt, block), 0 <= id < block.tree.nodes.size
   decreases block.tree.nodes.size - id
-  claim if block.is_fixed[id] { blocks.is_protected(rebuilt.tree, rebuilt.new_ids[id]) }
+  claim if block.is_fixed[id] { answers.is_protected(rebuilt.tree, rebuilt.new_ids[id]) }
 
   if block.is_fixed[id] and block.tree.nodes[id].kind is not :fixed(_) {
     user = trees.fixed_user(block.tree, id)
@@ -82,10 +82,10 @@ proof fn fixed_node_was_fixed(rebuilt: Rebuilt, block: Block, at: Int) {
 
 pub proof fn protection_stays(rebuilt: Rebuilt, block: Block) {
   require is_rebuilt_intact(rebuilt, block)
-  claim blocks.has_same_protection(rebuilt.tree, rebuilt.new_ids, block.tree)
+  claim answers.has_same_protection(rebuilt.tree, rebuilt.new_ids, block.baseline())
 
   prove every id, flag in block.is_fixed {
-    if flag { blocks.is_protected(rebuilt.tree, rebuilt.new_ids[id]) }
+    if flag { answers.is_protected(rebuilt.tree, rebuilt.new_ids[id]) }
   } by {
     fixed_node_stays_fixed(rebuilt, block, id)
   }

@@ -4,10 +4,11 @@ part of regroup
 
 // A tree is a block with one result, which is its last node, and with no labels.
 proof fn one_tree_stays_one(tree: Tree, regrouped: Tree, new_ids: [NodeId?]) {
-  require is_one_tree(tree), blocks.has_same_nodes(regrouped, new_ids, tree)
+  require is_one_tree(tree)
+  require answers.has_same_nodes(regrouped, new_ids, whole_block(tree, [tree.nodes.size - 1]))
   require new_ids[tree.nodes.size - 1] is not none
 
-  spec labels = blocks.carried(terms.no_labels(), new_ids, regrouped)
+  spec labels = answers.carried(terms.no_labels(), new_ids, regrouped)
   spec root = regrouped.nodes.size - 1
 
   claim is_one_tree(regrouped) and new_ids[tree.nodes.size - 1] is some(at) and at == root
@@ -19,10 +20,11 @@ proof fn one_tree_stays_one(tree: Tree, regrouped: Tree, new_ids: [NodeId?]) {
   terms.terms_stay(regrouped.nodes, labels, regrouped.nodes, terms.no_labels())
 }
 
-proof fn block_stays_one(tree: Tree, results: [NodeId], rebuilt: chains.Rebuilt) {
-  require blocks.is_block(tree, results), blocks.has_same_nodes(rebuilt.tree, rebuilt.new_ids, tree)
-  require rebuilt.results.size == results.size
-  require every at, id in results { rebuilt.new_ids[id] == rebuilt.results[at] }
+// Each new node is a result or an operand, so none is left unused.
+proof fn rebuilt_nodes_are_a_block(rebuilt: chains.Rebuilt, block: Block) {
+  require answers.has_same_nodes(rebuilt.tree, rebuilt.new_ids, block.baseline())
+  require rebuilt.results.size == block.results.size
+  require every at, id in block.results { rebuilt.new_ids[id] == rebuilt.results[at] }
   claim blocks.is_block(rebuilt.tree, rebuilt.results)
 
   prove every at in 0..rebuilt.tree.nodes.size {
@@ -30,30 +32,46 @@ proof fn block_stays_one(tree: Tree, results: [NodeId], rebuilt: chains.Rebuilt)
   }
 }
 
-proof fn kept_values_are_unbeaten(
-  tree: Tree,
-  results: [NodeId],
-  is_kept: [Bool],
-  rebuilt: chains.Rebuilt,
-) {
-  spec labels = blocks.labels_of(tree, results)
+proof fn kept_values_are_unbeaten(rebuilt: chains.Rebuilt, block: Block) {
+  spec baseline = block.baseline()
+  spec labels = baseline.labels()
 
-  require is_kept.size == tree.nodes.size
-  require every id in 0..tree.nodes.size { is_kept[id] == blocks.keeps(tree, results, id) }
-  require blocks.lacks_only_links(rebuilt.new_ids, tree, labels)
-  require blocks.has_same_values(rebuilt.tree, rebuilt.new_ids, tree, labels)
-  require chains.has_tight_values(rebuilt.tree, rebuilt.new_ids, results, is_kept, labels)
+  require every id, kept in block.is_kept { kept == baseline.keeps(id) }
+  require answers.has_expected_ids(rebuilt.new_ids, baseline, labels)
+  require answers.has_same_values(rebuilt.tree, rebuilt.new_ids, baseline, labels)
+  require chains.has_tight_values(
+    rebuilt.tree, rebuilt.new_ids, block.results, block.is_kept, labels,
+  )
 
-  claim blocks.has_unbeaten_values(rebuilt.tree, rebuilt.new_ids, tree, results)
+  claim answers.has_unbeaten_values(rebuilt.tree, rebuilt.new_ids, baseline)
 
-  new_labels = blocks.carried(labels, rebuilt.new_ids, rebuilt.tree)
+  before = block.tree.terms(labels)
+  new_labels = answers.carried(labels, rebuilt.new_ids, rebuilt.tree)
   prove every id, new_id in rebuilt.new_ids {
-    if is_kept[id] and new_id is some(at) {
-      finishes.is_unbeaten_in_any_block(rebuilt.tree.nodes[at].ready, tree.terms(labels)[id])
+    if block.is_kept[id] and new_id is some(at) {
+      finishes.is_unbeaten_in_any_block(rebuilt.tree.nodes[at].ready, before[id])
     }
   } by {
     if new_id is some(own) {
-      finishes.tight_value_is_unbeaten(tree.terms(labels)[id], rebuilt.tree, new_labels, own)
+      finishes.tight_value_is_unbeaten(before[id], rebuilt.tree, new_labels, own)
     }
   }
+}
+
+// A good plan for the nodes that remain is good for those that were given, once it has their ids.
+proof fn plan_is_good_by_old_ids(
+  plan: BlockPlan,
+  new_ids: [NodeId?],
+  rest: remainders.Remainder,
+  tree: Tree,
+  results: [NodeId],
+) {
+  require remainders.is_remainder(rest, tree, results), is_good_plan(plan, rest.baseline())
+  require remainders.leads_through(plan.tree, plan.new_ids, new_ids, rest)
+  claim is_good_plan(BlockPlan { ..plan, new_ids }, remainders.needed_part(tree, results))
+
+  remainders.needed_nodes_remain(rest, tree, results)
+  remainders.old_ids_lead_to_same_nodes(plan.tree, plan.new_ids, new_ids, rest, tree, results)
+  remainders.old_ids_lead_to_same_values(plan.tree, plan.new_ids, new_ids, rest, tree, results)
+  remainders.old_ids_lead_to_same_protection(plan.tree, plan.new_ids, new_ids, rest, tree, results)
 }

@@ -123,6 +123,8 @@ pub spec fn is_remainder(rest: Remainder, tree: Tree, results: [NodeId]) -> Bool
     and blocks.is_block(rest.tree, rest.results)
 }
 
+pub spec fn Remainder.baseline(self) -> Baseline { whole_block(@tree, @results) }
+
 // Going up from an operation through its needed, fixed users ends at one that has a mark.
 proof fn part_stays_fixed(rest: Remainder, tree: Tree, results: [NodeId], id: Int) {
   require is_remainder(rest, tree, results), 0 <= id < tree.nodes.size, needs(tree, results, id)
@@ -186,8 +188,8 @@ proof fn place_counts_earlier_flags(flags: [Bool]) {
 proof fn labels_remain(rest: Remainder, tree: Tree, results: [NodeId]) {
   require is_remainder(rest, tree, results)
   claim every at, id in ids_where(rest.is_needed) {
-    blocks.keeps(rest.tree, rest.results, at) == keeps(tree, results, id)
-      and blocks.labels_of(rest.tree, rest.results).at(at) == labels_of(tree, results).at(id)
+    rest.baseline().keeps(at) == needed_part(tree, results).keeps(id)
+      and rest.baseline().labels().at(at) == needed_part(tree, results).labels().at(id)
   } by {
     groups_remain(rest, tree, results)
     place_counts_earlier_flags(rest.is_needed)

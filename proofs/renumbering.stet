@@ -10,7 +10,7 @@ pub spec fn leads_through(
   new_ids: [NodeId?],
   rest: Remainder,
 ) -> Bool {
-  blocks.has_same_nodes(regrouped, rest_ids, rest.tree)
+  answers.has_same_nodes(regrouped, rest_ids, rest.baseline())
     and new_ids.size == rest.is_needed.size
     and new_ids.size == rest.ids.size
     and every id, needed in rest.is_needed {
@@ -51,18 +51,18 @@ pub proof fn old_ids_lead_to_same_nodes(
   tree: Tree,
   results: [NodeId],
 ) {
-  spec marked = with_new_marks(tree, results)
+  spec baseline = needed_part(tree, results)
 
   require is_remainder(rest, tree, results), leads_through(regrouped, rest_ids, new_ids, rest)
-  require blocks.lacks_only_links(rest_ids, rest.tree, blocks.labels_of(rest.tree, rest.results))
+  require answers.has_expected_ids(rest_ids, rest.baseline(), rest.baseline().labels())
 
   claim trees.kinds_of(rest.tree.nodes) == trees.kinds_of(needed_nodes(tree, results))
-  claim lacks_unneeded(new_ids, tree, results) by {
+  claim answers.has_expected_ids(new_ids, baseline, baseline.labels()) by {
     labels_remain(rest, tree, results)
-    trees.chosen_are_copied(rest.tree, marked, rest.is_needed, rest.ids)
+    trees.chosen_are_copied(rest.tree, baseline.tree, rest.is_needed, rest.ids)
   }
 
-  claim has_same_nodes(regrouped, new_ids, tree, results) by {
+  claim answers.has_same_nodes(regrouped, new_ids, baseline) by {
     prove every id, new_id in new_ids {
       if new_id is some(at) {
         old_id(new_ids, at) == id
@@ -70,7 +70,7 @@ pub proof fn old_ids_lead_to_same_nodes(
       }
     } by {
       if new_id is some(own) {
-        old_id_is_origin(regrouped, rest_ids, new_ids, rest, marked, own)
+        old_id_is_origin(regrouped, rest_ids, new_ids, rest, baseline.tree, own)
         uses_remain(rest.tree, rest.results, rest.ids, tree, results, id)
       }
     }
@@ -83,8 +83,8 @@ pub proof fn old_ids_lead_to_same_nodes(
 
 // A needed node has the same term once the others are left out.
 proof fn terms_remain(rest: Remainder, tree: Tree, results: [NodeId]) {
-  spec rest_labels = blocks.labels_of(rest.tree, rest.results)
-  spec labels = labels_of(tree, results)
+  spec rest_labels = rest.baseline().labels()
+  spec labels = needed_part(tree, results).labels()
   spec marked = with_new_marks(tree, results)
 
   require is_remainder(rest, tree, results)
@@ -109,8 +109,8 @@ proof fn same_labels_are_carried(
   tree: Tree,
   results: [NodeId],
 ) {
-  spec direct = carried(labels_of(tree, results), new_ids, regrouped)
-  spec indirect = carried(blocks.labels_of(rest.tree, rest.results), rest_ids, regrouped)
+  spec direct = carried(needed_part(tree, results).labels(), new_ids, regrouped)
+  spec indirect = carried(rest.baseline().labels(), rest_ids, regrouped)
 
   require is_remainder(rest, tree, results), leads_through(regrouped, rest_ids, new_ids, rest)
 
@@ -132,23 +132,23 @@ pub proof fn old_ids_lead_to_same_values(
   tree: Tree,
   results: [NodeId],
 ) {
-  spec rest_labels = blocks.labels_of(rest.tree, rest.results)
-  spec marked = with_new_marks(tree, results)
+  spec rest_labels = rest.baseline().labels()
+  spec baseline = needed_part(tree, results)
 
   require is_remainder(rest, tree, results), leads_through(regrouped, rest_ids, new_ids, rest)
-  require lacks_unneeded(new_ids, tree, results)
-  require blocks.has_same_values(regrouped, rest_ids, rest.tree, rest_labels)
-  require blocks.has_unbeaten_values(regrouped, rest_ids, rest.tree, rest.results)
+  require answers.has_expected_ids(new_ids, baseline, baseline.labels())
+  require answers.has_same_values(regrouped, rest_ids, rest.baseline(), rest_labels)
+  require answers.has_unbeaten_values(regrouped, rest_ids, rest.baseline())
 
-  claim has_same_values(regrouped, new_ids, tree, results) by {
+  claim answers.has_same_values(regrouped, new_ids, baseline, baseline.labels()) by {
     groups_remain(rest, tree, results)
-    trees.chosen_are_copied(rest.tree, marked, rest.is_needed, rest.ids)
+    trees.chosen_are_copied(rest.tree, baseline.tree, rest.is_needed, rest.ids)
     terms_remain(rest, tree, results)
     same_labels_are_carried(regrouped, rest_ids, new_ids, rest, tree, results)
   }
 
-  claim has_unbeaten_values(regrouped, new_ids, tree, results) by {
-    trees.chosen_are_copied(rest.tree, marked, rest.is_needed, rest.ids)
+  claim answers.has_unbeaten_values(regrouped, new_ids, baseline) by {
+    trees.chosen_are_copied(rest.tree, baseline.tree, rest.is_needed, rest.ids)
     terms_remain(rest, tree, results)
     labels_remain(rest, tree, results)
   }
@@ -162,19 +162,19 @@ pub proof fn old_ids_lead_to_same_protection(
   tree: Tree,
   results: [NodeId],
 ) {
-  spec marked = with_new_marks(tree, results)
+  spec baseline = needed_part(tree, results)
 
   require is_remainder(rest, tree, results), leads_through(regrouped, rest_ids, new_ids, rest)
-  require blocks.has_same_protection(regrouped, rest_ids, rest.tree)
+  require answers.has_same_protection(regrouped, rest_ids, rest.baseline())
 
-  claim has_same_protection(regrouped, new_ids, tree, results)
+  claim answers.has_same_protection(regrouped, new_ids, baseline)
 
   groups_remain(rest, tree, results)
   prove every at in 0..regrouped.nodes.size {
     if is_in_fixed_group(regrouped.nodes, at) {
-      old_id(new_ids, at) is some(id) and is_in_fixed_group(tree.nodes, id)
+      old_id(new_ids, at) is some(id) and baseline.fixes(id)
     }
   } by {
-    old_id_is_origin(regrouped, rest_ids, new_ids, rest, marked, at)
+    old_id_is_origin(regrouped, rest_ids, new_ids, rest, baseline.tree, at)
   }
 }
