@@ -5,29 +5,35 @@ part proofs/formulas
 import ./terms
 import ./trees { NodeId, Tree }
 
+// A formula writes everything out as it is. A listing has a flag for each node that has a line of
+// its own. It writes those as their ids, as in "%2", and quotes a name that could look like one.
+type Style = formula | listing([Bool])
+
 type Piece = node(NodeId) | text(Text)
 
-// Returns a line for each kept operation, in which the other kept operations go by their ids, and
-// no input can be taken for one of those.
-pub fn write_block(tree: Tree, is_kept: [Bool]) -> Text {
+// Returns the expression under `root`, as in "((a + b) * neg(c))". An operation on two operands is
+// written between them, and any other as a call. A fixed group has square brackets.
+pub fn write_formula(tree: Tree, root: NodeId) -> Text {
+  require root < tree.nodes.size
+
+  write(tree, root, :formula)
+}
+
+// Returns a line for each kept operation, as in "%4 = (%2 * c)".
+pub fn write_listing(tree: Tree, is_kept: [Bool]) -> Text {
   require is_kept.size == tree.nodes.size
 
   has_line =
     List.filled_by(is_kept.size, id => is_kept[id] and tree.nodes[id].kind is not :input(_))
   var lines = List<Text>()
   for id in 0..tree.nodes.size {
-    if has_line[id] {
-      lines.push("%{id} = {write(tree, id, has_line, quotes_names: true)}")
-    }
+    if has_line[id] { lines.push("%{id} = {write(tree, id, :listing(has_line))}") }
   }
 
   lines.join("\n")
 }
 
-// Returns the expression under `root`, as in "((a + b) * neg(c))". An operation on two operands is
-// written between them, and any other as a call. A fixed group has square brackets. A node
-// below the root that has a line of its own is written as its id, as in "%2".
-pub fn write(tree: Tree, root: NodeId, has_line: [Bool] = [], quotes_names: Bool = false) -> Text {
+fn write(tree: Tree, root: NodeId, style: Style) -> Text {
   require root < tree.nodes.size
   claim terminates
 
@@ -43,10 +49,13 @@ pub fn write(tree: Tree, root: NodeId, has_line: [Bool] = [], quotes_names: Bool
     spec before = pending + [piece]
     match piece {
       :text(text) => written.add(text)
-      :node(id) if id != root and has_line.get(id) == true => written.add("%{id}")
-      :node(id) if quotes_names and tree.nodes[id].kind is :input(input) =>
-        write_listed_name(edit written, input.name)
-      :node(id) => pending.append(start_node(edit written, tree, id).reversed())
+      :node(id) if id != root and style is :listing(has_line) and has_line.get(id) == true =>
+        written.add("%{id}")
+      :node(id) => {
+        var pieces = start_node(edit written, tree, id, style)
+        pieces.reverse()
+        pending.append(pieces)
+      }
     }
 
     // Each pass leaves less to write, so the loop would end even with unlimited memory.
@@ -57,22 +66,8 @@ pub fn write(tree: Tree, root: NodeId, has_line: [Bool] = [], quotes_names: Bool
   written
 }
 
-// A name with a `%` could be taken for an id, and one with a `"` for another name in its quotes.
-fn write_listed_name(edit written: Text, name: Str) {
-  claim written.size >= old written.size
-  claim not written.bytes[old written.size..].starts_with("%")
-
-  if name.has('%') or name.has('"') {
-    written.push('"')
-    written.add(name.replace(`\`, `\\`).replace(`"`, `\"`))
-    written.push('"')
-  } else {
-    written.add(name)
-  }
-}
-
 // Writes a node as far as its first operand, and returns the pieces that are left.
-fn start_node(edit written: Text, tree: Tree, id: NodeId) -> List<Piece> {
+fn start_node(edit written: Text, tree: Tree, id: NodeId, style: Style) -> List<Piece> {
   proved require id < tree.nodes.size
   claim written.size > old written.size or (written.size == old written.size and result.is_empty())
   claim every piece in result {
@@ -85,11 +80,26 @@ fn start_node(edit written: Text, tree: Tree, id: NodeId) -> List<Piece> {
   proof terms.term_of_node(tree.nodes, id, terms.no_labels())
   match node.kind {
     :input(input) => {
-      written.add(input.name)
+      write_name(edit written, input.name, style)
       []
     }
     :operation(operator) => start_operation(edit written, operator.name, node.operands, "(", ")")
     :fixed(operator) => start_operation(edit written, operator.name, node.operands, "[", "]")
+  }
+}
+
+// In a listing, a name with a `%` could be taken for an id, and one with a `"` for another name in
+// its quotes.
+fn write_name(edit written: Text, name: Str, style: Style) {
+  claim written.size >= old written.size
+  claim if style is :listing(_) { not written.bytes[old written.size..].starts_with("%") }
+
+  if style is :listing(_) and (name.has('%') or name.has('"')) {
+    written.push('"')
+    written.add(name.replace(`\`, `\\`).replace(`"`, `\"`))
+    written.push('"')
+  } else {
+    written.add(name)
   }
 }
 

@@ -283,7 +283,7 @@ fn plan_of(take rebuilt: chains.Rebuilt) -> BlockPlan {
 pub fn formula(tree: Tree, root: NodeId) -> Text {
   require root < tree.nodes.size
 
-  formulas.write(tree, root)
+  formulas.write_formula(tree, root)
 }
 
 // Returns a line such as "%4 = ((%2 * %2) + a)" for each kept operation of a block, by rising id.
@@ -292,5 +292,5 @@ pub fn listing(tree: Tree, results: [NodeId]) -> Text fails NotABlock {
   claim succeeds == blocks.is_block(tree, results)
   claim if fails NotABlock(reason) { blocks.is_first_fault(reason, tree, results) }
 
-  formulas.write_block(tree, blocks.find_kept(tree, results))
+  formulas.write_listing(tree, blocks.find_kept(tree, results))
 }
