@@ -12,7 +12,7 @@ import ./trees { NodeId, Tree, keeps_all_shared, use_count }
 // A block that has been checked, with all that has to be known of its nodes to rebuild it.
 pub type Block {
   pub readonly tree: read Tree,
-  pub readonly results: List<NodeId>,
+  pub readonly results: [NodeId],
   pub readonly is_kept: List<Bool>,        // For each node, whether chains have to stop there.
   pub readonly is_fixed: List<Bool>,       // For each node, whether it's in a fixed group.
   pub readonly labels: ProofOnly<Labels>,  // terms.stet says what these mean.
@@ -22,7 +22,6 @@ pub type Block {
   claim are_labels_for(@labels, @tree, @is_kept, @is_fixed)
 
 pub fn Block.new(tree: Tree, results: [NodeId]) -> Block fails NotABlock {
-  from tree
   claim succeeds == is_block(tree, results)
   claim if fails NotABlock(reason) { is_first_fault(reason, tree, results) }
   claim if succeeds {
@@ -46,20 +45,14 @@ pub fn Block.new(tree: Tree, results: [NodeId]) -> Block fails NotABlock {
 }
 
 // One tree shares no node, so no chain has to stop early, and no value needs a label.
-pub fn Block.of_one_tree(tree: Tree) -> Block {
-  proved require trees.is_one_tree(tree)
-  claim result.is_of(tree, [tree.nodes.size - 1], terms.no_labels())
+pub fn Block.of_one_tree(tree: Tree, results: [NodeId]) -> Block {
+  proved require trees.is_one_tree(tree) and results == [tree.nodes.size - 1]
+  claim result.is_of(tree, results, terms.no_labels())
 
   is_kept = List.filled(tree.nodes.size, false)
   is_fixed = find_fixed(tree)
   proof fixed_groups_are_flagged(is_fixed, tree, is_kept)
-  Block {
-    tree,
-    results: [tree.nodes.size - 1],
-    is_kept,
-    is_fixed,
-    labels: proof_only(terms.no_labels()),
-  }
+  Block { tree, results, is_kept, is_fixed, labels: proof_only(terms.no_labels()) }
 }
 
 // Says of each node whether it's kept.

@@ -130,7 +130,8 @@ pub fn for_earliest_finish(tree: Tree) -> Plan fails NotATree {
   }
 
   check_is_one_tree(tree)
-  chains.Rebuilt { tree: regrouped, new_ids, .. } = chains.rebuild_all(Block.of_one_tree(tree))
+  chains.Rebuilt { tree: regrouped, new_ids, .. } =
+    chains.rebuild_all(Block.of_one_tree(tree, [tree.nodes.size - 1]))
   proof one_tree_stays_one(tree, regrouped, new_ids)
   proof terms.regrouping_keeps_pieces(terms.root_term(tree.nodes), terms.root_term(regrouped.nodes))
   proof finishes.tight_tree_is_unbeaten(terms.root_term(tree.nodes), regrouped)
