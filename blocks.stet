@@ -5,6 +5,8 @@
 part proofs/blocks
 
 import ./answers { Baseline, whole_block }
+
+// The refusals have to be declared in the public module, or no wrapper could pass them to Python.
 import ./regroup { NotABlock }
 import ./terms { Labels }
 import ./trees { NodeId, Tree, keeps_all_shared, use_count }

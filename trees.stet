@@ -5,6 +5,7 @@
 
 part proofs/trees, proofs/copies
 
+// The refusals have to be declared in the public module, or no wrapper could pass them to Python.
 import ./regroup { BuildError }
 import ./terms { Labels, Term, terms_of }
 
@@ -29,7 +30,8 @@ pub type NodeId = Size
 
 pub data Node { kind: Kind, operands: List<NodeId>, ready: Int }
 
-// Each node comes after its operands, so the last one is the root.
+// The nodes of one tree, or of a block. Each comes after its operands, so one tree's root is its
+// last node, while a block's results may be anywhere.
 pub type Tree { pub readonly nodes: List<Node> }
   claim every id, node in @nodes { is_well_formed(node.kind, node.operands, id) }
   claim every node in @nodes { has_right_time(node, @nodes) }
@@ -110,17 +112,17 @@ fn Tree.start_time(self, operands: [NodeId]) -> Int {
   @nodes[latest(@nodes, operands)].ready
 }
 
-// Returns the operand that's ready last, or the leftmost of those that tie.
-internal fn latest(nodes: [Node], operands: [NodeId]) -> NodeId {
-  require not operands.is_empty()
-  proved require every operand in operands { operand < nodes.size }
+// Returns the one of `ids` that's ready last, or the first listed of those that tie.
+internal fn latest(nodes: [Node], ids: [NodeId]) -> NodeId {
+  require not ids.is_empty()
+  proved require every id in ids { id < nodes.size }
   claim result < nodes.size
-  claim operands.has(result)
-  claim every operand in operands { nodes[operand].ready <= nodes[result].ready }
+  claim ids.has(result)
+  claim every id in ids { nodes[id].ready <= nodes[result].ready }
 
-  var found = operands[0]
-  for operand in operands {
-    if nodes[operand].ready > nodes[found].ready { found = operand }
+  var found = ids[0]
+  for id in ids {
+    if nodes[id].ready > nodes[found].ready { found = id }
   }
 
   found
