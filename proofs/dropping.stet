@@ -208,6 +208,9 @@ proof fn dropping_keeps_nodes(
       }
     } by {
       old_id_stays(regrouped, new_ids, draft, survives, final_ids, block.tree, id)
+
+      // This step saves each user's first proof a long search.
+      prove tally(nodes, lost, id) == use_count(block.tree.nodes, done)
     }
 
     prove every at in 0..regrouped.nodes.size {

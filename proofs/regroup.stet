@@ -29,6 +29,12 @@ proof fn rebuilt_nodes_are_a_block(rebuilt: chains.Rebuilt, block: Block) {
 
   prove every at in 0..rebuilt.tree.nodes.size {
     rebuilt.results.has(at) or use_count(rebuilt.tree.nodes, at) > 0
+  } by {
+    // A node that an old id leads to is used as that one was.
+    if answers.old_id(rebuilt.new_ids, at) is some(id) {
+      prove block.results.has(id) or use_count(block.tree.nodes, id) > 0
+      prove use_count(rebuilt.tree.nodes, at) == use_count(block.tree.nodes, id)
+    }
   }
 }
 

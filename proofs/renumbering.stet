@@ -77,6 +77,8 @@ pub proof fn old_ids_lead_to_same_nodes(
 
     prove every at in 0..regrouped.nodes.size {
       old_id(new_ids, at) is not none or use_count(regrouped.nodes, at) == 1
+    } by {
+      old_id_is_origin(regrouped, rest_ids, new_ids, rest, baseline.tree, at)
     }
   }
 }

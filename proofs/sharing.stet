@@ -173,6 +173,14 @@ proof fn either_version_can_lose(
         == use_count(earlier.nodes, id) + one_if(id == head) + one_if(id >= earlier.nodes.size)
     } by {
       links_use_operands(earlier.nodes, stops_chain, head, operator, id)
+
+      // These two steps save each user's first proof a long search.
+      prove operands.count(each => each == id)
+        == operands_under(earlier.nodes, stops_chain, head, operator).count(each => each == id)
+      prove use_count(draft.nodes, id) + one_if(id == rebuilt)
+        == use_count(earlier.nodes, id)
+          + operands.count(each => each == id)
+          + one_if(id >= earlier.nodes.size)
     }
   }
 }
@@ -262,6 +270,10 @@ proof fn next_node_is_counted(step: Step, block: Block) {
   prove every id in 0..copied {
     tally(draft.nodes, lost + losers, id)
       == tally(earlier.nodes, lost, id) + node.operands.count(each => each == id)
+  } by {
+    // These two steps save each user's first proof a long search.
+    prove tally(draft.nodes, losers, id) == use_count(with_copy.nodes, id)
+    prove (lost + losers).count_of(id) == lost.count_of(id) + losers.count_of(id)
   }
 
   prove every id in copied..draft.nodes.size {
