@@ -1,7 +1,8 @@
-const plus = Operator { name: "+", delay: 1, is_associative: true, is_commutative: true }
+// Single trees whose answers were worked out by hand.
+
+import ./tests/helpers { compose, join, plus }
+
 const mean = Operator { name: "mean", delay: 1, is_commutative: true }
-const join = Operator { name: "++", delay: 1, is_associative: true }
-const compose = Operator { name: ".", delay: 3, is_associative: true }
 const minus = Operator { name: "-", delay: 1 }
 const free = Operator { name: "&", delay: 0, is_associative: true }
 const operators: List<Operator> = [plus, mean, join, compose, minus, free]

@@ -19,17 +19,25 @@ fn regrouped(title: Str, tree: Tree, results: [NodeId], lines: Int) -> BlockPlan
   plan
 }
 
-// s = s + a + b + c, again and again, with each s as a result.
-fn running_sums() {
-  var tree = Tree(), sum = tree.input("s"), results = List<NodeId>()
+// s = s + a + b + c, again and again. Returns the nodes, and each s.
+fn running_sums() -> (Tree, List<NodeId>) {
+  var tree = Tree(), sum = tree.input("s"), sums = List<NodeId>()
   terms = [tree.input("a"), tree.input("b"), tree.input("c")]
   for _ in 0..300_000 {
     for term in terms { sum = tree.apply(plus, [sum, term]) }
-    results.push(sum)
+    sums.push(sum)
   }
 
-  plan = regrouped("running sums", tree, results, lines: 300_000)
-  if tree.nodes[sum].ready != 900_000 or plan.finish != 300_001 { panic("the finish is wrong") }
+  (tree, sums)
+}
+
+fn all_running_sums() {
+  (tree, sums) = running_sums()
+  plan = regrouped("running sums", tree, sums, lines: 300_000)
+  if tree.nodes[sums[299_999]].ready != 900_000 or plan.finish != 300_001 {
+    panic("the finish is wrong")
+  }
+
   for at, id in plan.results {
     if plan.tree.nodes[id].ready != at + 2 { panic("sum {at} isn't ready at {at + 2}") }
   }
@@ -63,15 +71,9 @@ fn needed(title: Str, tree: Tree, results: [NodeId], nodes: Int, finish: Int) ->
   plan
 }
 
-// The running sums again, where only the 100,000th is wanted.
+// Only the 100,000th of the running sums is wanted.
 fn one_running_sum() {
-  var tree = Tree(), sum = tree.input("s"), sums = List<NodeId>()
-  terms = [tree.input("a"), tree.input("b"), tree.input("c")]
-  for _ in 0..300_000 {
-    for term in terms { sum = tree.apply(plus, [sum, term]) }
-    sums.push(sum)
-  }
-
+  (tree, sums) = running_sums()
   plan = needed("one running sum", tree, [sums[99_999]], nodes: 300_004, finish: 19)
   if plan.tree.nodes.count(node => node.kind is :input(_)) != 4 { panic("there aren't 4 inputs") }
 }
@@ -113,7 +115,7 @@ fn many_lost_marks() {
 fn count_marks(tree: Tree) -> Int { tree.nodes.count(node => node.kind is :fixed(_)) }
 
 fn main() {
-  running_sums()
+  all_running_sums()
   doublings()
   shared_sum()
   one_running_sum()

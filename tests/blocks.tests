@@ -1,40 +1,7 @@
 // Small blocks whose answers were worked out by hand.
 
-import regroup {
-  BlockPlan, NodeId, NotABlock, Operator, Tree, block_for_earliest_finish, formula, listing,
-}
-
-pub const plus = Operator { name: "+", delay: 1, is_associative: true, is_commutative: true }
-pub const times = Operator { ..plus, name: "*", delay: 3 }
-const join = Operator { name: "++", delay: 1, is_associative: true }
-
-// Combines a node with a new input for each name, from left to right.
-pub fn chain(edit tree: Tree, operator: Operator, first: NodeId, names: Str) -> NodeId {
-  var head = first
-  for name in names.words() { head = tree.apply(operator, [head, tree.input(name)]) }
-  head
-}
-
-pub fn ready_at(tree: Tree, ids: [NodeId]) -> List<Int> { ids.map(id => tree.nodes[id].ready) }
-
-pub fn path_of(plan: BlockPlan) -> List<Text> {
-  plan.critical_path.map(id => formula(plan.tree, id))
-}
-
-// Node 2 is a + b, and node 3 is its square.
-fn squared_sum() -> Tree {
-  var tree = Tree()
-  sum = tree.apply(plus, [tree.input("a"), tree.input("b")])
-  _ = tree.apply(times, [sum, sum])
-  tree
-}
-
-// An input that's doubled 60 times, which makes node 60.
-fn doublings() -> Tree {
-  var tree = Tree(), x = tree.input("x")
-  for _ in 0..60 { x = tree.apply(plus, [x, x]) }
-  tree
-}
+import regroup { NodeId, NotABlock, Operator, Tree, block_for_earliest_finish, formula, listing }
+import ./helpers { chain, compose, doublings, join, path_of, plus, ready_at, squared_sum, times }
 
 fn expect_refusal(tree: Tree, results: [NodeId], reason: NotABlock) {
   expect listing(tree, results) fails reason
@@ -170,7 +137,6 @@ test "a chain that takes no time comes back as written" {
 }
 
 test "a shared value keeps its places in a chain that can't be reordered" {
-  compose = Operator { name: ".", delay: 3, is_associative: true }
   var tree = Tree()
   t = chain(edit tree, compose, tree.input("a", 3), "b")
   r = tree.apply(compose, [chain(edit tree, compose, t, "c d"), t])
@@ -220,46 +186,4 @@ test "a refusal says which node is at fault" {
   expect "{NotABlock.no_results}" == "the block has no results"
   expect "{NotABlock.unknown_result(9)}" == "the block has no node 9, which is listed as a result"
   expect "{NotABlock.unused(3)}" == "node 3 is neither a result nor an operand"
-}
-
-test "a listing has a line for each kept operation, by rising id" {
-  var tree = squared_sum()
-  _ = tree.apply(plus, [3, 0])
-  expect listing(tree, [4]) == "%2 = (a + b)\n%4 = ((%2 * %2) + a)"
-  expect listing(tree, [4, 1, 3, 4]) == "%2 = (a + b)\n%3 = (%2 * %2)\n%4 = (%3 + a)"
-  expect formula(tree, 4) == "(((a + b) * (a + b)) + a)"
-}
-
-test "a listing writes a shared value once" {
-  lines = listing(doublings(), [60]).lines()
-  expect lines.size == 60 and lines[0] == "%1 = (x + x)" and lines[59] == "%60 = (%59 + %59)"
-}
-
-test "a listing writes fixed groups and calls as a formula does" {
-  var tree = squared_sum()
-  negated = tree.apply_fixed(Operator { name: "neg", delay: 1 }, [3])
-  root = tree.apply(Operator { name: "select", delay: 1 }, [negated, 2, negated])
-  expect listing(tree, [root]) == "%2 = (a + b)\n%4 = neg[(%2 * %2)]\n%5 = select(%4, %2, %4)"
-}
-
-test "a block of inputs alone has an empty listing" {
-  var tree = Tree()
-  a = tree.input("a")
-  expect listing(tree, [a]) == ""
-}
-
-test "a listing quotes an input whose name could be taken for an id" {
-  var tree = Tree()
-  _ = tree.apply(plus, [tree.input("%2"), tree.input("%3")])
-  _ = tree.apply(plus, [tree.apply(times, [2, 0]), 2])
-  expect listing(tree, [4]).lines() == [`%2 = ("%2" + "%3")`, `%4 = ((%2 * "%2") + %2)`]
-  expect formula(tree, 2) == "(%2 + %3)"
-  expect tree.nodes[0].kind is :input(input) and input.name == "%2"
-}
-
-test "a listing escapes quotes and backslashes, but only in a name that it quotes" {
-  var tree = Tree()
-  for name in [`"%2"`, `a\b`, `5%\`] { _ = tree.input(name) }
-  _ = tree.apply(Operator { name: "%", delay: 1 }, [tree.apply(plus, [0, 1]), 2])
-  expect listing(tree, [4]) == `%4 = (("\"%2\"" + a\b) % "5%\\")`
 }

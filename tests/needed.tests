@@ -1,9 +1,9 @@
 // Small blocks with nodes that no result needs, whose answers were worked out by hand.
 
 import regroup {
-  Node, NodeId, Tree, block_for_earliest_finish, formula, listing, needed_for_earliest_finish,
+  NodeId, Tree, block_for_earliest_finish, formula, listing, needed_for_earliest_finish,
 }
-import ./blocks { chain, path_of, plus, ready_at, times }
+import ./helpers { chain, path_of, plus, ready_at, times }
 
 // Nodes 0 to 2 are a, b and c, and node 3 is a + b.
 fn sum_with_unused_input() -> Tree {
@@ -91,44 +91,4 @@ test "a block is still refused for no results, or for the first that isn't a nod
   expect needed_for_earliest_finish(tree, [4]) fails :unknown_result(4)
   expect needed_for_earliest_finish(Tree(), []) fails :no_results
   expect needed_for_earliest_finish(Tree(), [0]) fails :unknown_result(0)
-}
-
-test "a result stays as written if it's in a fixed group whose top is left out" {
-  var tree = Tree()
-  t = chain(edit tree, plus, tree.input("a"), "b c d")
-  top = tree.apply_fixed(times, [chain(edit tree, plus, t, each("", "e f")), tree.input("g")])
-
-  plan = needed_for_earliest_finish(tree, [t])
-  expect plan.tree.nodes == tree.nodes[..t] + [Node { ..tree.nodes[t], kind: :fixed(plus) }]
-  expect plan.finish == 3 and plan.new_ids[top] is none
-}
-
-test "what's needed of a fixed group is one operand of the chain around it" {
-  var tree = Tree()
-  t = chain(edit tree, plus, tree.input("a", 5), "b c")
-  _ = tree.apply_fixed(times, [t, tree.input("e")])
-  u = chain(edit tree, plus, t, "x y z")
-
-  plan = needed_for_earliest_finish(tree, [u])
-  expect listing(plan.tree, plan.results) == "%10 = (((x + y) + z) + [(a + b) + c])"
-  expect plan.new_ids[t] == 4 and plan.finish == 8
-}
-
-test "a fixed group that's left out fixes nothing above its own nodes" {
-  var tree = Tree()
-  a = tree.input("a")
-  _ = tree.apply_fixed(times, [a, a])
-  sum = chain(edit tree, plus, a, "b c d")
-
-  plan = needed_for_earliest_finish(tree, [sum])
-  expect listing(plan.tree, plan.results) == "%6 = ((a + b) + (c + d))"
-}
-
-test "a fixed group that's needed keeps its mark" {
-  var tree = Tree()
-  _ = tree.input("unused")
-  group = tree.apply_fixed(plus, [chain(edit tree, plus, tree.input("a"), "b c"), tree.input("d")])
-
-  plan = needed_for_earliest_finish(tree, [group])
-  expect listing(plan.tree, plan.results) == "%6 = [((a + b) + c) + d]"
 }

@@ -1,9 +1,10 @@
 // What's needed of a fixed group has to stay protected in the answer, even if its top is left out.
 
 import regroup {
-  BlockPlan, NodeId, Operator, Tree, block_for_earliest_finish, formula, needed_for_earliest_finish,
+  BlockPlan, Node, NodeId, Tree, block_for_earliest_finish, formula, listing,
+  needed_for_earliest_finish,
 }
-import ./blocks { chain, plus, ready_at, times }
+import ./helpers { chain, formulas_of, negate, plus, ready_at, times }
 
 // s = a + b, t = s + c + d, and a fixed t * e.
 type Group { tree: Tree, s: NodeId, t: NodeId, e: NodeId }
@@ -16,8 +17,6 @@ fn group() -> Group {
   _ = tree.apply_fixed(times, [t, e])
   Group { tree, s, t, e }
 }
-
-fn formulas_of(plan: BlockPlan) -> List<Text> { plan.results.map(id => formula(plan.tree, id)) }
 
 fn expect_no_further_change(plan: BlockPlan) {
   expect regroup.for_earliest_finish(plan.tree).tree.nodes == plan.tree.nodes
@@ -96,7 +95,7 @@ test "each outermost part gets a mark, whatever its operator" {
   var tree = Tree()
   s = chain(edit tree, plus, tree.input("a"), "b")
   sum = chain(edit tree, plus, tree.input("c"), "d e f")
-  n = tree.apply(Operator { name: "neg", delay: 1 }, [sum])
+  n = tree.apply(negate, [sum])
   _ = tree.apply_fixed(times, [s, n])
   u = chain(edit tree, plus, tree.apply(plus, [n, s]), "x y")
 
@@ -104,4 +103,44 @@ test "each outermost part gets a mark, whatever its operator" {
   expect formulas_of(plan) == ["(((x + y) + [a + b]) + neg[(((c + d) + e) + f)])"]
   expect plan.finish == 5 and plan.tree.nodes.count(node => node.kind is :fixed(_)) == 2
   expect formula(plan.tree, plan.critical_path[0]) == "c"
+}
+
+test "a result stays as written if it's in a fixed group whose top is left out" {
+  var tree = Tree()
+  t = chain(edit tree, plus, tree.input("a"), "b c d")
+  top = tree.apply_fixed(times, [chain(edit tree, plus, t, each("", "e f")), tree.input("g")])
+
+  plan = needed_for_earliest_finish(tree, [t])
+  expect plan.tree.nodes == tree.nodes[..t] + [Node { ..tree.nodes[t], kind: :fixed(plus) }]
+  expect plan.finish == 3 and plan.new_ids[top] is none
+}
+
+test "what's needed of a fixed group is one operand of the chain around it" {
+  var tree = Tree()
+  t = chain(edit tree, plus, tree.input("a", 5), "b c")
+  _ = tree.apply_fixed(times, [t, tree.input("e")])
+  u = chain(edit tree, plus, t, "x y z")
+
+  plan = needed_for_earliest_finish(tree, [u])
+  expect listing(plan.tree, plan.results) == "%10 = (((x + y) + z) + [(a + b) + c])"
+  expect plan.new_ids[t] == 4 and plan.finish == 8
+}
+
+test "a fixed group that's left out fixes nothing above its own nodes" {
+  var tree = Tree()
+  a = tree.input("a")
+  _ = tree.apply_fixed(times, [a, a])
+  sum = chain(edit tree, plus, a, "b c d")
+
+  plan = needed_for_earliest_finish(tree, [sum])
+  expect listing(plan.tree, plan.results) == "%6 = ((a + b) + (c + d))"
+}
+
+test "a fixed group that's needed keeps its mark" {
+  var tree = Tree()
+  _ = tree.input("unused")
+  group = tree.apply_fixed(plus, [chain(edit tree, plus, tree.input("a"), "b c"), tree.input("d")])
+
+  plan = needed_for_earliest_finish(tree, [group])
+  expect listing(plan.tree, plan.results) == "%6 = [((a + b) + c) + d]"
 }
