@@ -1,4 +1,5 @@
 import random
+import ./tests/models/textbook { by_splits }
 
 // Runs the stack machine on times.
 fn finish_of(shape: Shape, times: [Int], delay: Int) -> Int {
@@ -18,23 +19,8 @@ fn join_times(edit stack: List<Int>, delay: Int) {
   stack.push(max(left, right) + delay)
 }
 
-// Tries every way to split every run of operands. best[from][to] is for times[from..=to].
-fn best_finish(times: [Int], delay: Int) -> Int {
-  var best = times.map(time => List.filled(times.size, time))
-  for from in reverse 0..times.size {
-    for to in from + 1..times.size {
-      best[from][to] = Int.max_value()
-      for cut in from..to {
-        best[from][to] = min(best[from][to], max(best[from][cut], best[cut + 1][to]) + delay)
-      }
-    }
-  }
-
-  best[0][times.size - 1]
-}
-
 fn is_best(times: [Int], delay: Int) -> Bool {
-  finish_of(earliest(times, delay), times, delay) == best_finish(times, delay)
+  finish_of(earliest(times, delay), times, delay) == by_splits(times, delay)
 }
 
 test "operands that arrive together are balanced" {

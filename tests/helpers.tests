@@ -1,6 +1,7 @@
 // The operators, small blocks and ways of reading an answer that several files of tests use.
 
-import regroup { BlockPlan, NodeId, Operator, Tree, formula }
+import regroup { BlockPlan, NodeId, Operator, Plan, Tree, formula }
+import ./models/expressions { Expr, add_expr }
 
 pub const plus = Operator { name: "+", delay: 1, is_associative: true, is_commutative: true }
 pub const times = Operator { ..plus, name: "*", delay: 3 }
@@ -37,4 +38,20 @@ pub fn doublings() -> Tree {
   var tree = Tree(), x = tree.input("x")
   for _ in 0..60 { x = tree.apply(plus, [x, x]) }
   tree
+}
+
+pub data Block { tree: Tree, results: List<NodeId> }
+
+pub fn Block.ids(self) -> List<NodeId> { List.filled_by(@tree.nodes.size, id => NodeId(id)) }
+
+pub fn Block.regrouped(self) -> BlockPlan { regroup.block_for_earliest_finish(@tree, @results) }
+
+pub fn Block.needed_regrouped(self) -> BlockPlan {
+  regroup.needed_for_earliest_finish(@tree, @results)
+}
+
+pub fn plan_for(expr: Expr) -> Plan {
+  var tree = Tree()
+  _ = add_expr(edit tree, expr)
+  regroup.for_earliest_finish(tree)
 }

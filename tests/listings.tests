@@ -1,8 +1,11 @@
-// The text of listings.
+// The text of listings and formulas, as a user gets it.
 
 import random
-import regroup { NodeId, Operator, Tree, formula, listing }
-import ./helpers { doublings, negate, plus, select, squared_sum, times }
+import regroup { BlockPlan, NodeId, Operator, Tree, formula, listing }
+import ./generators { random_block, random_case }
+import ./helpers { Block, doublings, negate, plan_for, plus, select, squared_sum, times }
+import ./models/cutting { listing_by_hand }
+import ./models/expressions { expr_at, text_of }
 
 test "a listing has a line for each kept operation, by rising id" {
   var tree = squared_sum()
@@ -104,4 +107,16 @@ test "each operand in a listing reads back as the operation or the name that it 
 
     expect [read_operand(left.trim_prefix("(")), read_operand(right.trim_suffix(")"))] == operands
   }
+}
+
+test "the formula of any node is its expression" (seed: Int) {
+  tree = plan_for(random_case(seed, most_inputs: 30)).tree
+  for id in 0..tree.nodes.size { expect formula(tree, id) == text_of(expr_at(tree, id)) }
+}
+
+test "a listing has the formula of each kept operation, before and after" (seed: Int) {
+  block = random_block(seed, most_operations: 30)
+  BlockPlan { tree, results, .. } = block.regrouped()
+  expect listing(block.tree, block.results) == listing_by_hand(block)
+  expect listing(tree, results) == listing_by_hand(Block { tree, results })
 }

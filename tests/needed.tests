@@ -1,9 +1,15 @@
-// Small blocks with nodes that no result needs, whose answers were worked out by hand.
+// Blocks with nodes that no result needs: first small ones whose answers were worked out by hand,
+// and then random ones against the slow models.
 
 import regroup {
   NodeId, Tree, block_for_earliest_finish, formula, listing, needed_for_earliest_finish,
 }
+import ./generators { random_block, with_some_results }
 import ./helpers { chain, path_of, plus, ready_at, times }
+import ./models/cutting { fixed_ids }
+import ./models/expressions { expr_at, finish }
+import ./models/textbook { normal_form }
+import ./models/trimming { needed_ids, trimmed_by_hand }
 
 // Nodes 0 to 2 are a, b and c, and node 3 is a + b.
 fn sum_with_unused_input() -> Tree {
@@ -91,4 +97,43 @@ test "a block is still refused for no results, or for the first that isn't a nod
   expect needed_for_earliest_finish(tree, [4]) fails :unknown_result(4)
   expect needed_for_earliest_finish(Tree(), []) fails :no_results
   expect needed_for_earliest_finish(Tree(), [0]) fails :unknown_result(0)
+}
+
+test "leaving out the unneeded nodes gives what trimming the block by hand does" (seed: Int) {
+  block = with_some_results(seed, most_operations: 60)
+  trimmed = trimmed_by_hand(block)
+  (plan, by_hand) = (block.needed_regrouped(), trimmed.regrouped())
+  expect plan.tree.nodes == by_hand.tree.nodes
+  expect plan.results == by_hand.results and plan.finish == by_hand.finish
+  expect plan.critical_path == by_hand.critical_path
+
+  needed = needed_ids(block)
+  expect plan.new_ids == block.ids().map(id => by_hand.new_ids[try needed.find(id)])
+  expect plan.tree.nodes.map(node => "{node.kind}").sorted()
+    == trimmed.tree.nodes.map(node => "{node.kind}").sorted()
+}
+
+test "leaving nodes out changes no value, and no part of a fixed group" (seed: Int) {
+  block = with_some_results(seed, most_operations: 24)
+  (plan, fixed) = (block.needed_regrouped(), fixed_ids(block))
+  for at, id in block.results { expect plan.new_ids[id] == plan.results[at] }
+  trimmed = trimmed_by_hand(block)
+  for trimmed_id, id in needed_ids(block) {
+    some(new_id) = plan.new_ids[id] else {
+      expect not fixed.has(id)
+      continue
+    }
+
+    (before, after) = (expr_at(trimmed.tree, trimmed_id), expr_at(plan.tree, new_id))
+    expect normal_form(after) == normal_form(before) and finish(after) <= finish(before)
+    if fixed.has(id) { expect after == before }
+  }
+}
+
+test "a block with no unneeded nodes gets the same answer from both calls" (seed: Int) {
+  block = random_block(seed, most_operations: 40)
+  (asked, plain) = (block.needed_regrouped(), block.regrouped())
+  expect asked.tree.nodes == plain.tree.nodes and asked.new_ids == plain.new_ids
+  expect asked.results == plain.results and asked.finish == plain.finish
+  expect asked.critical_path == plain.critical_path
 }

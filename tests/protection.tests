@@ -1,10 +1,14 @@
 // What's needed of a fixed group has to stay protected in the answer, even if its top is left out.
 
+import random
 import regroup {
   BlockPlan, Node, NodeId, Tree, block_for_earliest_finish, formula, listing,
   needed_for_earliest_finish,
 }
-import ./helpers { chain, formulas_of, negate, plus, ready_at, times }
+import ./generators { with_some_results }
+import ./helpers { Block, chain, formulas_of, negate, plus, ready_at, times }
+import ./models/cutting { fixed_ids }
+import ./models/trimming { needed_ids }
 
 // s = a + b, t = s + c + d, and a fixed t * e.
 type Group { tree: Tree, s: NodeId, t: NodeId, e: NodeId }
@@ -143,4 +147,30 @@ test "a fixed group that's needed keeps its mark" {
 
   plan = needed_for_earliest_finish(tree, [group])
   expect listing(plan.tree, plan.results) == "%6 = [((a + b) + c) + d]"
+}
+
+test "just what I protected stays protected, however often the answer is regrouped" (seed: Int) {
+  var rng = random.new(seed), block = with_some_results(seed, most_operations: 24)
+  for pass in 0..4 {
+    plan = if pass % 2 == 0 { block.needed_regrouped() } else { block.regrouped() }
+    answer = Block { tree: plan.tree, results: plan.results }
+    (was_fixed, is_fixed) = (fixed_ids(block), fixed_ids(answer))
+    for id in needed_ids(block) {
+      if not was_fixed.has(id) or block.tree.nodes[id].kind is :input(_) { continue }
+      expect plan.new_ids[id] is some(new_id)
+        and is_fixed.has(new_id)
+        and block.tree.nodes[id].operands.map(operand => plan.new_ids[operand])
+          == plan.tree.nodes[new_id].operands.map(operand => some(operand))
+    }
+
+    for new_id in is_fixed {
+      expect plan.new_ids.find(new_id) is some(id) and was_fixed.has(id)
+    }
+
+    // A pass that leaves nodes out asks for other results, so that more tops are lost.
+    block = answer
+    if pass % 2 == 1 {
+      block.results = List.filled_by(2, _ => NodeId(rng.below(plan.tree.nodes.size)))
+    }
+  }
 }
