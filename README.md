@@ -1,7 +1,15 @@
 # regroup
-Reshapes chains of associative operations so that an expression's result is ready soonest. You give it a tree, the time at which each input arrives and how long each operator takes. It returns a new tree, every node's ready time and the path that holds up the result. It assumes that independent operations can run at once. It can also take a whole [block](#blocks), with shared values and several results, and can [leave out](#leaving-out-unneeded-nodes) the nodes that no result needs.
+This Stet package reshapes chains of associative operations so that a result is ready soonest. Adding eight values from left to right takes seven rounds, while a balanced grouping takes three, and a late input changes the best shape again. You give it an expression, the time at which each input arrives and how long each operator takes. It returns the regrouped expression, every node's ready time and the path that holds up the result.
 
-Add it to a Stet project with `stet add PATH/TO/THIS/FOLDER local/regroup`, and then:
+## Which call to choose
+| If you have | Call |
+|-|-|
+| One tree, whose last node is the root and whose other nodes are each an operand exactly once | `for_earliest_finish(tree)` |
+| A [block](#regrouping-a-block), which may have shared values, as `x * x` does, and several results | `block_for_earliest_finish(tree, results)` |
+| A block that may have nodes that no result needs, and you want those [left out](#leaving-out-unneeded-nodes) rather than refused | `needed_for_earliest_finish(tree, results)` |
+
+## Regrouping a tree
+Add the package to a Stet project with `stet add PATH/TO/THIS/FOLDER local/regroup`. Then put this in src/main.stet, and run it with `stet run src/main.stet`.
 
 ```stet
 import local/regroup { Operator, Tree }
@@ -26,10 +34,17 @@ fn main() {
 }
 ```
 
-demo/main.stet also shows an operator that can't be reordered, and a fixed group. Build it with `stet build demo/main.stet -o tmp/demo`, and run `tmp/demo`.
+All three calls take nodes that you build in the same way:
+- `tree.input(name, arrival)` adds an input and returns its id. The arrival is 0 if you leave it out.
+- `tree.apply(operator, operands)` adds an operation on earlier nodes. An associative operator takes two operands, and any other takes one or more. It fails with a `BuildError` if they don't fit, or if the ready time would overflow.
+- `tree.apply_fixed(operator, operands)` also puts a **mark** on the operation, which makes it and everything under it a **fixed group**. All of that stays as written, even a part that's a result or is also used outside the group.
 
-## Blocks
-A block is nodes, built in the same way, and a list of result ids. A node may be an operand any number of times. A result may be an input, may feed other operations, and may be listed twice.
+To read an answer, `tree.nodes` lists each node's `kind`, `operands` and `ready` time, with operands before their users. `tree.critical_path(id)` returns the nodes that hold up any node, and `regroup.formula(tree, id)` writes its expression, with square brackets for a mark.
+
+demo/main.stet also shows an operator that can't be reordered, and a fixed group. Run it with `stet run demo/main.stet`.
+
+## Regrouping a block
+A block is nodes and a list of result ids. A result may be an input, may feed other operations, and may be listed twice. A value is **kept** if it's a result, or is an operand more than once. It stays one node, so the chains that use it stop there, though its own chain is regrouped too.
 
 ```stet
 import local/regroup { Operator, Tree }
@@ -61,21 +76,14 @@ fn main() {
 }
 ```
 
-A value is **kept** if it's a result, or is an operand more than once (`t * t` counts twice). It's one node in the new block, and all its users read that node. So a chain stops at a kept value, whose own chain is regrouped too. Nothing is copied, even where that would be sooner, and nodes that look alike aren't merged. Everything under a fixed mark stays as written, even a part that's a result or is also used outside the group.
+The plan's `results` are the new ids of yours, and its `finish` and `critical_path` are those of the latest result. `new_ids` leads from each old id to the new node that computes the same value. The inner operations of a rebuilt chain have none, even if the same grouping happens to come back.
 
-| A `BlockPlan` has | Which is |
-|-|-|
-| `tree` | The new nodes, with their ready times. |
-| `results` | Each result's new id, in the order that you listed them. |
-| `finish`, `critical_path` | The latest result's ready time, and its path. Of results that tie, it's the first listed. |
-| `new_ids` | For each old id, the new node that computes the same value. Only the inner operations of a rebuilt chain have none, even if the same grouping happens to come back, and any nodes that were left out. |
+`regroup.listing(tree, results)` writes any block, old or new, with a line for each kept operation, by rising id. An input whose name has a `%` or a `"` in it is written between double quotes, with a backslash before each `"` and each backslash. So `%3 = (%2 * "%2")` is node 2 times the input named `%2`. Nothing else is quoted, and `formula` never quotes.
 
-`block_for_earliest_finish` and `listing` fail with `NotABlock`, for the first of these that applies: `:no_results`, `:unknown_result(id)` for the first listed result that isn't a node, and `:unused(id)` for the lowest node that's neither a result nor an operand.
+Both calls fail with `NotABlock`, for the first of these that applies: `:no_results`, `:unknown_result(id)` for the first listed result that isn't a node, and `:unused(id)` for the lowest node that's neither a result nor an operand.
 
-In a `listing`, an input whose name has a `%` or a `"` anywhere in it is written between double quotes, with a backslash before each `"` and each backslash in the name. So `%3 = (%2 * "%2")` is node 2 times the input named `%2`. Other names, operators' names and the text from `formula` are never quoted. Two inputs of one name still look alike, and a name such as `a + b` still reads as a formula.
-
-### Leaving out unneeded nodes
-To have unneeded nodes left out rather than refused, call `needed_for_earliest_finish`. A node is **needed** if it's a result, or is an operand of a needed node.
+## Leaving out unneeded nodes
+A node is **needed** if it's a result, or is an operand of a needed node. `needed_for_earliest_finish` leaves out all the others, so it never fails with `:unused`. What remains is regrouped as any block is, and only uses by needed nodes make a value kept. You still give and read your own old ids.
 
 ```stet
 import local/regroup { Operator, Tree }
@@ -99,90 +107,64 @@ fn main() {
 }
 ```
 
-- The other nodes, inputs and operations alike, aren't in the new block, and their old ids lead to none. You still give and read your own old ids.
-- A use by a node that's left out doesn't count toward making a value kept. What remains is regrouped as any block is.
-- A fixed mark still counts when its own node is left out, even where that makes a result later. What's needed of the group stays as written, and its outermost operations get a mark, so they stay protected if you regroup the answer. With `t = a + b + c + d` under a fixed `t * e`, asking for t alone gives `[((a + b) + c) + d]`.
-- An operation gets no new mark if it's under another needed one that was in a fixed group, so a group whose top remains comes back exactly as you wrote it. Your own marks on needed nodes stay, and an input never gets one.
-- It fails with `:no_results` or `:unknown_result(id)` as above, and never with `:unused`.
-
-## Calls
-| Call | What it does |
-|-|-|
-| `tree.input(name, arrival)` | Adds an input and returns its id. The arrival is 0 if you leave it out. |
-| `tree.apply(operator, operands)` | Adds an operation on earlier nodes. An associative operator takes two operands, and any other takes one or more. It fails with a `BuildError` if they don't fit, or if the ready time would overflow. |
-| `tree.apply_fixed(operator, operands)` | The same, and marks the operation and everything under it as a fixed group. |
-| `tree.nodes` | Lists each node's `kind`, `operands` and `ready` time. Operands come first, so one loop can turn a tree back into your own form. |
-| `tree.critical_path(id)` | Returns the nodes that hold up a node, starting from an input. |
-| `regroup.for_earliest_finish(tree)` | Returns a `Plan`, with the new `tree`, its `root`, its `finish` and its `critical_path`. |
-| `regroup.formula(tree, id)` | Writes an expression as text, with a fixed group in square brackets. It writes a shared node out at each use, so use `listing` for those. |
-| `regroup.block_for_earliest_finish(tree, results)` | Returns a `BlockPlan`. |
-| `regroup.needed_for_earliest_finish(tree, results)` | The same, but leaves out the nodes that no result needs. |
-| `regroup.listing(tree, results)` | Writes any block, old or new, as text with a line `%ID = FORMULA` for each kept operation, by rising id. A kept operation inside a formula is written `%ID`, and an input by its name, [quoted](#blocks) if it has a `%` or a `"`. |
-
-- In a tree, the last node that you add is the root, and every other node has to be an operand exactly once, or `for_earliest_finish` fails with `NotATree`. For `x * x`, add the input twice, or use a block.
-- Times are whole numbers in any unit. An arrival may be negative, but a delay may not.
-- An id is a position in one tree, so the old tree's ids mean nothing in the new one. An old id that's in range there is accepted, though it may name some other node. Know your inputs by their names, or use a block's `new_ids`.
-- A package that wraps this one for another language, such as Python, can pass `BuildError`, `NotATree` and `NotABlock` on as they are.
-- The package takes your word for an operator's laws. Floating-point addition, for one, rounds differently once it's regrouped.
-- It takes O(n log n) time and doesn't recurse, so a tree can be any depth. Two million nodes, which is a sum of a million inputs, take about a second, and about 1 GB with both trees.
-- The same goes for a block, however many results it has and however much is shared or left out. A million operations are regrouped and listed in about a second. Leaving nodes out can take a third more memory.
+If the top of a fixed group is left out, the outermost operations that remain of it get marks of their own. With `t = a + b + c + d` under a fixed `t * e`, asking for t alone gives `[((a + b) + c) + d]`.
 
 ## What's proved
-A change is **allowed** if it regroups a chain of one associative operator, or reorders the operands of a commutative one, outside your fixed groups. Two operators are the same only if their names, delays and laws all agree, so a `+` that takes 1 is never regrouped with a `+` that takes 2.
+A change is **allowed** if it regroups a chain of one associative operator, or reorders the operands of a commutative one, outside your fixed groups. In a block, a chain has to stop at a kept value.
 
-Of `for_earliest_finish`, for every tree:
-- **No allowed tree finishes sooner,** however many changes it takes to reach.
-- Every chain outside the fixed groups is as early as it can be too, whether or not the root waits for it.
-- The new tree never finishes later than the old one.
-- The result is one tree, with no shared or unused nodes. Every input is used exactly as often as it was, and every fixed group comes back unaltered.
-- Only allowed changes are made, and operands are reordered only if their operator is associative too.
-- The critical path leads from an input to the root, and each operation on it starts the moment that the node before it is ready.
-- It refuses your nodes exactly when they aren't one tree, and gives a true reason.
+These are proved of all three calls, for every input. Where nodes are left out, they're about the needed nodes and their new marks.
+- **No allowed changes would make any result sooner,** however many it takes, and no result is later than it was.
+- **Each result computes what it did before.** Only allowed changes are made, and operands are reordered only if their operator is associative too.
+- **What was in a fixed group stays as written and is still in one,** so it's protected however often you regroup the answer. Nothing that was free becomes fixed. The one exception is an input, which is free again if all its fixed users are left out.
+- Each input is used exactly as often as it was, and the answer has no unused node.
+- The finish is the latest result's ready time. The critical path leads from an input to a result that's ready then, and each operation on it starts the moment that the node before it is ready.
 
-Of `block_for_earliest_finish`, for every block:
-- **No allowed block has any result sooner,** nor any other kept value. Here a chain has to stop at a kept value, so a block that copied one might still be sooner.
-- No result, and no node that an old id leads to, is later than it was.
-- Each result, and each node that an old id leads to, computes what it did before, from the very same inputs and kept values, even where others look alike. Only allowed changes are made, so there are none in a fixed group.
-- **What was in a fixed group still is, and nothing else is.** So it stays protected, however often you regroup the answer.
-- Each kept value is computed exactly once. Each kept value and each input has a new node of its own, which is an operand just as often as before. No other node becomes shared, and none is unused.
-- There are just as many inputs as before, and just as many operations of each operator.
-- The results keep their order. The finish is the latest one's ready time, and the critical path leads to a result that's ready then, with no wait along it.
-- It refuses a block exactly as described above, with the first reason that applies and the right node. So does `listing`.
+`for_earliest_finish` adds these:
+- The answer is one tree. Every chain outside the fixed groups is as early as it can be, whether or not the root waits for it.
+- It fails with `NotATree` exactly when your nodes aren't one tree, and gives a true reason.
 
-Of `needed_for_earliest_finish`, for any nodes and results:
-- **Nothing that a result needs is lost, and each result computes what it did before.** So does each node that an old id leads to.
-- **A block that `block_for_earliest_finish` accepts gets just the same answer.**
-- The old id of each node that isn't needed leads to none. There are just as many inputs as were needed, and just as many operations of each operator.
-- **Each needed operation that was in a fixed group stays as written and is still in one,** even if the group's top is left out. Nothing that was free is in one.
+Both calls on blocks add these:
+- Each kept value is as early as it can be, and is computed exactly once. Each kept value and each input has a new node of its own, which is an operand as often as before. No other node becomes shared.
+- Each node that an old id leads to is no later, and computes what it did before from the very same inputs and kept values, even where others look alike.
+- The results keep their order, and there are just as many inputs as before, and as many operations of each operator.
+- They refuse a block exactly as described above, with the right reason and node. So does `listing`.
+
+`needed_for_earliest_finish` adds these too:
+- Nothing that a result needs is lost, and the old id of every other node leads to none.
 - An operation gets a new mark exactly when it has none, was in a fixed group, and isn't an operand of a needed one that was. Your own marks on needed nodes stay, and an input never gets one.
-- All else that's proved of a block's answer holds too, counting only the needed nodes, their uses and their new marks. So no allowed block has any result sooner. A fixed group that's left out still counts as fixed, though, so deleting it yourself might give a sooner result.
-- It refuses exactly when there are no results or one isn't a node, and names the first that isn't.
+- A block that `block_for_earliest_finish` accepts gets just the same answer.
 
-Of the rest:
+These are proved of the rest:
 - In any tree, an input is ready when it arrives, and an operation one delay after its last operand.
 - `input`, `apply` and `apply_fixed` add just the node that you asked for, or else fail and change nothing. An operation is refused exactly when it has the wrong number of operands, one of them isn't in the tree, or its ready time would overflow. The reason given is true of it.
-- Every call with valid arguments ends without a panic, even with times at the ends of Int's range. A program with `must terminate` can use the package.
+- Every call with valid arguments ends without a panic, even with times at the ends of Int's range.
 
-The claims are in regroup.stet and trees.stet. What they mean by "allowed" is in laws.stet and terms.stet, and by "sooner" in finishes.stet. What they say of blocks is spelled out in blocks.stet, and of needed nodes in remainders.stet. The arguments are in proofs/.
-
-### Where the proofs stop
-- "Computes what it did before" is only as true as the laws that you declared.
-- The proofs assume that memory doesn't run out, and that Stet's own library does what it claims. They don't say how long a call takes. `formula` writes a shared node out at each use, so for nodes that aren't one tree its text can be exponentially long. `listing` writes each operation once.
-- Your own arguments are checked at run time. Passing `formula` or `critical_path` an id that's out of range panics, as a negative id or delay does.
-- A program with `must not panic` can't use the package, because that line doesn't use the package's proofs. `must only panic explicitly` works, and so does `claim never panics` on your own function.
-- Under `must only panic explicitly`, your own code has to check that an id is in range before it indexes `nodes` or `new_ids` with it, or passes it to `formula` or `critical_path`, wherever Stet can't prove that, as the examples do with `get(id) else panic("…")`.
-- `stet add` and your first `stet prove` repeat the proof that nothing panics, which can take about a minute.
+The claims are in regroup.stet and trees.stet, and AGENTS.md says where their terms are defined.
 
 ## What's only tested
-- A chain that can't be made faster keeps its shape and its order. One that's rebuilt under a commutative operator has its operands in order of ready time, with ties as they were.
-- The critical path takes the leftmost of the operands that tie.
-- The order in which you add the nodes makes no difference to the new expression.
-- In a block, the same rules on ties and on leaving a chain alone hold, a chain that no kept value waits for is as early as it can be, and the first listed of the results that tie has the path.
-- Those rules also hold when nodes are left out. What remains gets the nodes, ids and path that it would if you trimmed and renumbered it by hand, and marked the outermost operations that remain of your fixed groups.
-- Just which of the needed nodes' old ids lead nowhere. It's only proved that they're associative operations that aren't kept or in a fixed group.
-- One tree, given as a block with its root as the only result, gets the same nodes and path as from `for_earliest_finish`.
-- The text from `formula` and `listing`, and the wording of failures. Listings with awkward names are read back, to check that no input is taken for an id or for another name.
-- That a wrapper for Python releases, and passes on each refusal with its wording.
-- Depth and size: scripts regroup trees of a million inputs, regroup and list blocks of a million operations, and leave nodes out of such blocks. The time and memory given above were measured by hand.
+- A chain that can't be made strictly faster keeps its shape and its order. One that's rebuilt under a commutative operator has its operands in order of ready time, with ties as they were.
+- The critical path takes the leftmost of the operands that tie, and the first listed of the results that tie.
+- The order in which you add a tree's nodes makes no difference to the new expression.
+- In a block, a chain that no kept value waits for is as early as it can be.
+- Of the needed nodes, just the inner operations of rebuilt chains have no new id. It's only proved that those without one are associative operations that aren't kept or in a fixed group.
+- One tree, given as a block with its root as the only result, gets the same nodes and path as from `for_earliest_finish`. Leaving nodes out gives the same nodes, ids and path as trimming, renumbering and marking the block by hand.
+- The text from `formula` and `listing` is right, as is the wording of failures. Listings with awkward names are read back, to check that no input is taken for an id or for another name.
+- A package that wraps this one for Python can pass on `BuildError`, `NotATree` and `NotABlock` as they are.
+- Trees of a million inputs and blocks of a million operations can be regrouped, and the blocks can be listed and trimmed.
 
-Tests also check the proved rules without the claims' definitions. Small random trees are compared with every tree that their laws allow, and larger ones with the textbook algorithms. Random blocks are cut into trees at their kept values, and compared in the same ways.
+Tests also check the proved rules without the claims' definitions, by comparing random trees and blocks with slow models.
+
+## Limits
+- The package assumes that independent operations can run at once, and takes your word for an operator's laws. Floating-point addition, for one, rounds differently once it's regrouped.
+- Times are whole numbers in any unit. An arrival may be negative, but a delay may not.
+- Two operators are the same only if their names, delays and laws all agree, so a `+` that takes 1 is never regrouped with a `+` that takes 2.
+- A kept value is never copied, even where that would be sooner, and nodes that look alike aren't merged.
+- A fixed group whose top is left out still counts as fixed, so deleting it yourself might give a sooner result.
+- An id is a position in one tree. An old id that's in range in the new tree is accepted there, though it may name some other node. Know your inputs by their names, or use a block's `new_ids`.
+- `formula` writes a shared node out at each use, so a block's text can be exponentially long. `listing` writes each operation once, but two inputs of one name look alike there, and a name such as `a + b` reads as a formula.
+- Passing `formula` or `critical_path` an id that's out of range panics, as a negative id or delay does.
+- A program with `must not panic` can't use the package, because that line doesn't use the package's proofs. `must terminate` and `must only panic explicitly` work, and so does `claim never panics` on your own function.
+- Under `must only panic explicitly`, wherever Stet can't prove that an id is in range, your code has to check it before it indexes `nodes` or `new_ids`, or calls `formula` or `critical_path`. The examples do that with `get(id) else panic("…")`.
+- `stet add` and your first `stet prove` repeat the proof that nothing panics, which can take about a minute.
+- The proofs assume that memory doesn't run out, and that Stet's own library does what it claims. They don't say how long a call takes.
+- Regrouping takes O(n log n) time and doesn't recurse, so nodes can be any depth, with any number of results and any amount shared or left out. Measured by hand, a sum of a million inputs takes about a second, and about 1 GB with both trees. A block of a million operations is regrouped and listed in about a second, and leaving nodes out can take a third more memory.
