@@ -260,9 +260,6 @@ pub proof fn whole_block_gets_same_plan(tree: Tree, results: [NodeId]) {
 
   if remainders.remainder_of(tree, results) returns rest {
     remainders.whole_block_remains(rest, tree, results)
-    if block_for_earliest_finish(tree, results) returns plain {
-      prove rest.by_old_id(plain.new_ids) == plain.new_ids
-    }
   }
 }
 

@@ -309,6 +309,7 @@ proof fn next_node_is_tight(
     prove every operand in block.tree.nodes[id].operands {
       if block.is_fixed[operand] { is_tight(done[operand]) }
     } by {
+      // An operand that's fixed but not kept is the top of its group, which can't change.
       if not block.is_kept[operand] { finishes.pieces_are_tight(done[operand]) }
     }
 
@@ -318,6 +319,7 @@ proof fn next_node_is_tight(
       finishes.labeled_is_tight(after, block.labels.at(id))
     }
   } else if block.is_kept[id] {
+    // Its label is a fixed one, which leaves nothing to improve.
     finishes.labeled_is_tight(after, block.labels.at(id))
   }
 }

@@ -141,7 +141,6 @@ proof fn part_stays_fixed(rest: Remainder, tree: Tree, results: [NodeId], id: In
     }
   } by {
     part_stays_fixed(rest, tree, results, user)
-    trees.operands_are_fixed(rest.tree, rest.ids[user])
     prove rest.tree.nodes[rest.ids[user]].operands.has(rest.ids[id])
   }
 }
@@ -236,5 +235,4 @@ pub proof fn whole_block_remains(rest: Remainder, tree: Tree, results: [NodeId])
   block_needs_all(tree, results, 0)
   block_gets_no_marks(tree, results)
   all_flags_give_all_ids(rest.is_needed)
-  prove rest.tree.nodes == tree.nodes
 }

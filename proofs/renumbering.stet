@@ -150,6 +150,7 @@ pub proof fn old_ids_lead_to_same_values(
   }
 
   claim answers.has_unbeaten_values(regrouped, new_ids, baseline) by {
+    // A kept value is a node of the remainder, with the same term, so the same trees may beat it.
     trees.chosen_are_copied(rest.tree, baseline.tree, rest.is_needed, rest.ids)
     terms_remain(rest, tree, results)
     labels_remain(rest, tree, results)
