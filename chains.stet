@@ -29,8 +29,8 @@ pub fn rebuild_all(block: Block) -> Rebuilt {
   claim is_permutation(kinds_of(result.tree.nodes), kinds_of(block.tree.nodes))
   claim has_expected_ids(result.new_ids, block.baseline(), block.labels)
   claim has_same_values(result.tree, result.new_ids, block.baseline(), block.labels)
-  claim has_tight_values(result.tree, result.new_ids, block.results, block.is_kept, block.labels)
-  claim has_intact_groups(result.tree, result.new_ids, block.tree, block.is_fixed)
+  claim has_tight_values(result.tree, result.new_ids, block)
+  claim has_intact_groups(result.tree, result.new_ids, block)
 
   draft = make_draft(block)
   draft_results = trees.renumber(block.results, draft.ids)
@@ -303,19 +303,14 @@ fn join_top(
   }
 }
 
-// Whether each flagged node that leads anywhere has the nodes that its own operands lead to, and
+// Whether each fixed node that leads anywhere has the nodes that its own operands lead to, and
 // each fixed mark is on a node that an old id leads to.
-pub spec fn has_intact_groups(
-  regrouped: Tree,
-  new_ids: [NodeId?],
-  tree: Tree,
-  is_fixed: [Bool],
-) -> Bool {
+pub spec fn has_intact_groups(regrouped: Tree, new_ids: [NodeId?], block: Block) -> Bool {
   opaque
-  new_ids.size == tree.nodes.size
-    and is_fixed.size == new_ids.size
-    and (every id, node in tree.nodes {
-      if is_fixed[id] and new_ids[id] is some(at) {
+  new_ids.size == block.tree.nodes.size
+    and block.is_fixed.size == new_ids.size
+    and (every id, node in block.tree.nodes {
+      if block.is_fixed[id] and new_ids[id] is some(at) {
         at < regrouped.nodes.size
           and regrouped.nodes[at].operands.size == node.operands.size
           and every place, operand in node.operands {
@@ -329,16 +324,10 @@ pub spec fn has_intact_groups(
 }
 
 // Whether each result and each kept value is as early as it can be.
-pub spec fn has_tight_values(
-  regrouped: Tree,
-  new_ids: [NodeId?],
-  results: [NodeId],
-  is_kept: [Bool],
-  labels: Labels,
-) -> Bool {
-  after = regrouped.terms(carried(labels, new_ids, regrouped))
-  is_kept.size == new_ids.size and every id, new_id in new_ids {
-    if new_id is some(at) and (is_kept[id] or results.any(each => each == id)) {
+pub spec fn has_tight_values(regrouped: Tree, new_ids: [NodeId?], block: Block) -> Bool {
+  after = regrouped.terms(carried(block.labels, new_ids, regrouped))
+  block.is_kept.size == new_ids.size and every id, new_id in new_ids {
+    if new_id is some(at) and (block.is_kept[id] or block.results.any(each => each == id)) {
       at < after.size and is_tight(after[at])
     }
   }

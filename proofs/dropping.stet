@@ -231,7 +231,7 @@ proof fn dropping_keeps_values(
 ) {
   require is_final(regrouped, new_ids, draft, survives, final_ids), is_finished(draft, block)
   claim has_same_values(regrouped, new_ids, block.baseline(), block.labels)
-  claim has_tight_values(regrouped, new_ids, block.results, block.is_kept, block.labels)
+  claim has_tight_values(regrouped, new_ids, block)
 
   new_labels = carried(block.labels, new_ids, regrouped)
   prove every id, is_survivor in survives {

@@ -37,14 +37,14 @@ proof fn dropping_keeps_groups(
   block: Block,
 ) {
   require is_final(regrouped, new_ids, draft, survives, final_ids), is_finished(draft, block)
-  claim has_intact_groups(regrouped, new_ids, block.tree, block.is_fixed)
+  claim has_intact_groups(regrouped, new_ids, block)
 }
 
 // Whether the flags are on just the nodes in fixed groups, and those have been rebuilt intact.
 spec fn is_rebuilt_intact(rebuilt: Rebuilt, block: Block) -> Bool {
   has_same_nodes(rebuilt.tree, rebuilt.new_ids, block.baseline())
     and has_expected_ids(rebuilt.new_ids, block.baseline(), block.labels)
-    and has_intact_groups(rebuilt.tree, rebuilt.new_ids, block.tree, block.is_fixed)
+    and has_intact_groups(rebuilt.tree, rebuilt.new_ids, block)
     and every id, flag in block.is_fixed { flag == trees.is_in_fixed_group(block.tree.nodes, id) }
 }
 

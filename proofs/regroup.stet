@@ -42,12 +42,10 @@ proof fn kept_values_are_unbeaten(rebuilt: chains.Rebuilt, block: Block) {
   spec baseline = block.baseline()
   spec labels = baseline.labels()
 
-  require every id, kept in block.is_kept { kept == baseline.keeps(id) }
+  require block.labels == labels, every id, kept in block.is_kept { kept == baseline.keeps(id) }
   require answers.has_expected_ids(rebuilt.new_ids, baseline, labels)
   require answers.has_same_values(rebuilt.tree, rebuilt.new_ids, baseline, labels)
-  require chains.has_tight_values(
-    rebuilt.tree, rebuilt.new_ids, block.results, block.is_kept, labels,
-  )
+  require chains.has_tight_values(rebuilt.tree, rebuilt.new_ids, block)
 
   claim answers.has_unbeaten_values(rebuilt.tree, rebuilt.new_ids, baseline)
 
